@@ -1,0 +1,95 @@
+// Says what kind of sound a recorder has written. Whether that's a fault depends on the other
+// recorder, and is decided in inputs.stet.
+import json { Json }
+import ./pcm { Format }
+
+// A sound is steady if its level hardly moves, as with mains hum or an amplifier's hiss. A voice is
+// loud, and its level swings. `looping` repeats earlier samples exactly, which no room does, so it
+// doesn't count as loud whatever its level.
+pub table Sound | is_loud: Bool | is_steady: Bool {
+  silent        | false         | false
+  murmur        | false         | false
+  hiss          | false         | true
+  drone         | true          | true
+  noise         | true          | false
+  voice         | true          | false
+  looping       | false         | false
+}
+
+pub Sound is Json
+
+// In decibels from full scale. Between the two, a sound is neither silent nor loud, so that two
+// microphones with slightly different gain can't land on opposite sides.
+pub data Levels { silence: Int, sound: Int }
+
+// Each verdict is about this much sound, which is measured in several blocks.
+pub const window = 250ms
+const block_count = 5
+
+// The longest loop that's found. A driver's ring buffer is usually far shorter.
+const longest_loop = 2s
+
+// How far the level moves within a window, in decibels.
+const max_steady_swing = 2.0
+const min_voice_swing = 6.0
+
+// Follows one recorder's samples from file to file, so that a change of file doesn't hide a loop.
+pub type Ear { format: Format, levels: Levels, recent: List<u8> }
+
+pub fn Ear.new(format: Format, levels: Levels) -> Ear { Ear { format, levels, recent: [] } }
+
+// Takes the next whole frames, and judges the window that ends with them.
+pub fn Ear.hear(edit self, frames: [u8]) -> Sound {
+  memory = @format.bytes_in(longest_loop + window)
+  if @recent.size > 2 * memory { @recent.remove_range(0, @recent.size - memory) }
+  @recent.extend(frames)
+
+  remembered = @recent.last_items(memory)
+  latest = remembered.last_items(@format.bytes_in(window))
+  blocks = block_levels(@format, latest).sorted()
+
+  // The loudest block is left out, so that a loose plug's click doesn't pass for a live input.
+  level = blocks[block_count - 2]
+  if level < F64(@levels.silence) { return :silent }
+  if remembered[..remembered.size - 1].contains(latest) { return :looping }
+
+  swing = level - blocks[0]
+  if level < F64(@levels.sound) {
+    return if swing <= max_steady_swing { :hiss } else { :murmur }
+  }
+
+  if swing <= max_steady_swing { :drone } else if swing < min_voice_swing { :noise } else { :voice }
+}
+
+// Returns the level of each block's loudest channel, in decibels.
+fn block_levels(format: Format, frames: [u8]) -> List<F64> {
+  step = format.frame_bytes()
+  frame_count = frames.size / step
+  List.filled_by(block_count, index => {
+    start = frame_count * index / block_count * step
+    end = frame_count * (index + 1) / block_count * step
+    var loudest = 0.0
+    for channel in 0..format.channels {
+      loudest = max(loudest, power(format, frames[start..end], channel))
+    }
+
+    10.0 * loudest.log10()
+  })
+}
+
+// This is the variance, and not the mean square, so an input that's stuck at one value is silent
+// whatever that value is.
+fn power(format: Format, frames: [u8], channel: Int) -> F64 {
+  if frames.is_empty() { return 0.0 }
+  first_at = channel * format.encoding.width
+  first = format.encoding.sample(frames, first_at)
+  var sum = 0.0, squares = 0.0
+  for at in first_at..frames.size by format.frame_bytes() {
+    value = format.encoding.sample(frames, at) - first
+    sum += value
+    squares += value * value
+  }
+
+  count = F64(frames.size / format.frame_bytes())
+  squares / count - (sum / count).powi(2)
+}
