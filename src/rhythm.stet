@@ -1,0 +1,45 @@
+// Learns how long a recorder normally pauses between its bursts of writing.
+import ./limits { Limits }
+
+// A pause is forgotten after this long, so that the watcher keeps up with a change of habit.
+const memory = 5m
+
+// Only the longest pauses matter, since one burst may be several writes in quick succession.
+const kept_pauses = 8
+
+// At first every pause counts as normal, since there has been no time for one to come twice.
+const learning_time = 1m
+
+// This allows for the time between two looks at a folder, and for a busy machine.
+const margin = 2s
+
+data Pause { length: Duration, ended: Duration }
+
+// `pauses` has the longest first.
+pub type Rhythm { pauses: List<Pause> = [], first_ended: Duration? = none }
+
+// Takes note of a pause in writing that lost no sound.
+pub fn Rhythm.learn(edit self, length: Duration, ended: Duration) {
+  first = @first_ended else ended
+  @first_ended = first
+  @pauses.retain(pause => ended - pause.ended < memory)
+  @pauses.push(Pause { length, ended })
+  if ended - first < learning_time { @pauses.push(Pause { length, ended }) }
+  @pauses.sort_by(pause => (-pause.length, -pause.ended))
+  @pauses.truncate(kept_pauses)
+}
+
+// The longest pause that has come twice. One hiccup doesn't make a habit.
+pub fn Rhythm.usual_pause(self) -> Duration? { @pauses.get(1)?.length }
+
+// How long the recorder may go without writing before it counts as stalled.
+pub fn Rhythm.patience(self, limits: Limits) -> Duration {
+  // Nothing that's learned can put off the alarm past the limit.
+  claim result <= limits.stall
+
+  // A change of file has time for the last burst of one file and the first of the next.
+  claim if @usual_pause() is some(usual) { result >= min(usual * 2 + limits.slack, limits.stall) }
+
+  pause = @usual_pause() else return limits.stall
+  min(pause * 2 + limits.slack + margin, limits.stall)
+}
