@@ -43,6 +43,13 @@ pub fn Format.duration(self, bytes: Size) -> Duration {
 // The size of the whole frames that play in this time.
 pub fn Format.bytes_in(self, time: Duration) -> Size { time * @rate / 1s * @frame_bytes() }
 
+// Returns the start of the frame that's `part` in `whole` of the way from one byte to another.
+pub fn Format.part_way(self, from: Size, to: Size, part: Int, whole: Int) -> Size {
+  require from <= to and 0 <= part <= whole and whole > 0
+
+  from + @whole_frames((to - from).mul_div(part, whole, :floor) else never)
+}
+
 // Returns the sample that begins at this byte, where full scale is 1. A float that isn't a finite
 // number carries no sound, and is read as 0.
 pub fn Encoding.sample(self, bytes: [u8], at: Size) -> F64 {

@@ -18,6 +18,8 @@ data Pause { length: Duration, ended: Duration }
 // `pauses` has the longest first.
 pub type Rhythm { pauses: List<Pause> = [], first_ended: Duration? = none }
 
+pub fn Rhythm.new() -> Rhythm { Rhythm {} }
+
 // Takes note of a pause in writing that lost no sound.
 pub fn Rhythm.learn(edit self, length: Duration, ended: Duration) {
   first = @first_ended else ended

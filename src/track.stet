@@ -1,0 +1,197 @@
+// Works out when in the meeting each part of a recorder's files was recorded. Every time here is
+// counted from the start of the meeting.
+//
+// Raw samples carry no times, so all that's known is when they were written, and a sound can't be
+// written before it's made. A write that comes late may only have been held up, and then the
+// recorder soon catches up with the clock. If it stays behind, that much time was lost. So a late
+// write waits here until later ones show which it was.
+import json { Json }
+import time
+import ./limits { Limits }
+import ./pcm { Format }
+import ./rhythm { Rhythm }
+import ./sound { Sound }
+
+// Counts a recorder's files in the order that they were found.
+pub type FileId = Size
+
+// The bytes that a file had gained at the time `at`. Each of `sounds` is for an equal part of them.
+pub data Write { file: FileId, from: Size, to: Size, at: time.Milliseconds, sounds: List<Sound> }
+  where from < to and not sounds.is_empty()
+
+pub Write is Json
+
+// Some bytes of a file, and when they were recorded. `is_unsure` marks the first write after lost
+// time, since any part of it may be from before the loss.
+pub data Piece {
+  start: Duration,
+  end: Duration,
+  file: FileId,
+  from: Size,
+  to: Size,
+  sound: Sound,
+  is_unsure: Bool,
+}
+
+// `lost` has the amount that's missing, and when the recorder took up again. `surplus` means that
+// the files hold more sound than there has been time for.
+pub type Finding = lost(amount: Duration, until: Duration) | surplus
+
+// How long a late write waits for the recorder to catch up, or for the end of the file before it.
+const settling_time = 3s
+
+// A sound card's clock is taken to be right to one part in this many.
+const drift_ratio = 2000
+
+// `pause` is the time since the write before.
+data Waiting { write: Write, length: Duration, pause: Duration }
+
+pub type Track {
+  format: Format,
+  limits: Limits,
+  // These are in order, and don't overlap.
+  pub readonly pieces: List<Piece> = [],
+  // Everything before this time is decided.
+  pub readonly settled: Duration = 0s,
+  pub readonly last_write_at: Duration? = none,
+  pub readonly rhythm: Rhythm = Rhythm.new(),
+  // These are in the order that they were recorded.
+  waiting: List<Waiting> = [],
+  // The file of the latest write that's been placed.
+  file: FileId? = none,
+  // Small losses in that file, which are reported once they add up.
+  unreported_loss: Duration = 0s,
+  surplus: Duration = 0s,
+}
+
+pub fn Track.new(format: Format, limits: Limits) -> Track { Track { format, limits } }
+
+pub fn Track.add(edit self, take write: Write) -> List<Finding> {
+  previous = @last_write_at else write.at
+  now = max(previous, write.at)
+  @last_write_at = now
+  length = @format.duration(write.to - write.from)
+  position = @position_for(write.file)
+  @waiting.insert(position, Waiting { write, length, pause: now - previous })
+
+  var findings = List<Finding>()
+  while not @waiting.is_empty() and @can_place_next(now) { @place_next(edit findings) }
+  findings
+}
+
+// Places the writes that are still waiting, since no more will come.
+pub fn Track.finish(edit self) -> List<Finding> {
+  var findings = List<Finding>()
+  while not @waiting.is_empty() { @place_next(edit findings) }
+  findings
+}
+
+// A recorder may write the end of one file after it has begun the next.
+fn Track.position_for(self, file: FileId) -> Size {
+  if @waiting.find_last_where(each => each.write.file == file) is some(last) { return last + 1 }
+  if @file == file { 0 } else { @waiting.size }
+}
+
+// The latest time at which the waiting sound can have begun, going by the writes up to `until`.
+fn Track.latest_start(self, until: Duration = forever) -> Duration {
+  var latest = forever, total = 0s
+  for each in @waiting {
+    total += each.length
+    if each.write.at <= until { latest = min(latest, each.write.at - total) }
+  }
+
+  latest
+}
+
+fn Track.can_place_next(self, now: Duration) -> Bool {
+  next = @waiting[0].write
+  has_waited = now - next.at >= settling_time
+  if @file is none { return has_waited }
+
+  // At a change of file, even a small lag may be the end of the old file, which is still to come.
+  lag = @latest_start() - @settled
+  if lag <= @limits.slack {
+    return has_waited or @file == next.file or lag <= @limits.slack / 10
+  }
+
+  is_catching_up = @latest_start(now - settling_time) - @latest_start() > @limits.slack / 2
+  has_waited and not is_catching_up
+}
+
+fn Track.place_next(edit self, edit findings: List<Finding>) {
+  latest = @latest_start()
+  Waiting { write, length, pause } = @waiting.remove(0)
+  is_first = @file is none
+  is_same_file = @file == write.file
+  has_gap = latest - @settled > @limits.slack
+
+  // The first write may begin with sound from before the meeting.
+  start = if has_gap or (is_first and latest < 0s) { latest } else { @settled }
+
+  // A slow clock is made up for a little at a time, and a fast one is held to the time of writing.
+  stretch = (latest - start).clamp(0s, length / drift_ratio)
+  end = max(start, min(start + length + stretch, write.at))
+  squeeze = max(length - (end - start), 0s)
+
+  if not is_first {
+    if not has_gap and pause <= @limits.stall { @rhythm.learn(pause, write.at) }
+    if @count_loss(start - @settled - squeeze, is_same_file) is some(amount) {
+      findings.push(:lost(amount, start))
+    }
+  }
+
+  if @count_surplus(squeeze - length / drift_ratio) { findings.push(:surplus) }
+  @add_pieces(write, start, end, has_gap and is_same_file and length > @limits.slack)
+  @file = write.file
+  @settled = end
+}
+
+// Returns the loss so far, if it's now enough to report. A change of file may lose the slack, and
+// may bring to light as much again from before it, so the bar is twice the slack.
+fn Track.count_loss(edit self, loss: Duration, is_same_file: Bool) -> Duration? {
+  // Changes of file never add up to an alarm, and no large loss goes unreported.
+  claim if not is_same_file and loss <= @limits.slack * 2 { result is none }
+  claim if loss > @limits.slack * 2 and old @unreported_loss >= 0s { result is not none }
+
+  total = if is_same_file { max(@unreported_loss + loss, 0s) } else { loss }
+  is_reported = total > @limits.slack * 2
+  @unreported_loss = if is_same_file and not is_reported { total } else { 0s }
+  if is_reported { total } else { none }
+}
+
+// Returns true if the surplus so far is now enough to report.
+fn Track.count_surplus(edit self, excess: Duration) -> Bool {
+  @surplus = max(@surplus + excess, 0s)
+  is_reported = @surplus > @limits.slack * 2
+  if is_reported { @surplus = 0s }
+  is_reported
+}
+
+fn Track.add_pieces(edit self, write: Write, start: Duration, end: Duration, is_unsure: Bool) {
+  count = write.sounds.size
+  for index, sound in write.sounds {
+    piece = Piece {
+      start: start + (end - start) * index / count,
+      end: start + (end - start) * (index + 1) / count,
+      file: write.file,
+      from: @format.part_way(write.from, write.to, index, count),
+      to: @format.part_way(write.from, write.to, index + 1, count),
+      sound,
+      is_unsure,
+    }
+
+    if piece.start < piece.end { @pieces.push(piece) }
+  }
+}
+
+// Returns the piece that was recorded at this time, if any, and the time when that changes.
+pub fn Track.piece_at(self, moment: Duration) -> (Piece?, Duration) {
+  index = @pieces.partition_point(piece => piece.end <= moment)
+  piece = @pieces.get(index) else return (none, forever)
+  if piece.start <= moment { (piece, piece.end) } else { (none, piece.start) }
+}
+
+// Returns the byte of the file that was recorded at this time, which has to be within the piece.
+pub fn Piece.byte_at(self, moment: Duration, format: Format) -> Size {
+  format.part_way(@from, @to, (moment - @start).micros(), (@end - @start).micros())
+}
