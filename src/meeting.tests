@@ -1,0 +1,116 @@
+import ./plays { Doing, Play, step }
+
+const voice = Doing.hears(:voice)
+const silent = Doing.hears(:silent)
+
+// These count steps of 100 ms.
+type Burst = Int where 1 <= it <= 80
+type FileLength = Int where 1 <= it <= 300
+type OrdinaryLoss = Int where 0 <= it <= 5
+
+// A meeting that has been going well for 20 s.
+fn under_way(main_burst: Burst = 5, backup_burst: Burst = 5) -> Play {
+  var play = Play {}
+  play.machines[0].burst = step * main_burst
+  play.machines[1].burst = step * backup_burst
+  play.run(20s, voice, voice)
+  play.told.clear()
+  play
+}
+
+test "an ordinary change of file never raises an alarm" (
+  main_burst: Burst,
+  backup_burst: Burst,
+  files: List<(FileLength, OrdinaryLoss)>,
+) {
+  var play = under_way(main_burst, backup_burst)
+  for (length, loss) in files {
+    play.change_file(:main)
+    play.run(step * loss, :off, voice)
+    play.run(step * length, voice, voice)
+  }
+
+  play.run(20s, voice, voice)
+  play.finish()
+  expect play.alarms() == []
+}
+
+test "silence against sound is reported within two bursts of the limit, in whatever files" (
+  bursts: (Burst, Burst),
+  side: Side,
+  changes_file_after: FileLength,
+) {
+  var play = under_way(bursts.0, bursts.1)
+  deadline = 10s + step * max(bursts.0, bursts.1) * 2
+  for count in 1..=deadline / step {
+    sound = if count <= 101 { silent } else { voice }
+    if side is :main { play.run(step, sound, voice) } else { play.run(step, voice, sound) }
+    if count == changes_file_after { play.change_file(side) }
+  }
+
+  expect play.alarms().map(((_, notice)) => notice) == [:trouble(side, :input(:silence), 20s)]
+}
+
+test "a quiet room raises no alarm, and a long hush gets one mention" (bursts: (Burst, Burst)) {
+  var play = under_way(bursts.0, bursts.1)
+  play.run(3m, silent, silent)
+  play.run(10s, voice, voice)
+  expect play.told is [(_, :hush(_))]
+}
+
+test "a stall is reported by the recorder's own habits, and again each minute" {
+  var play = under_way(5, 50)
+  play.run(70s, :off, :off)
+  expect play.alarms() == [
+    (23.6s, :trouble(:main, :stall, 20s)),
+    (32.6s, :trouble(:backup, :stall, 20s)),
+    (83.6s, :trouble(:main, :stall, 20s)),
+  ]
+}
+
+test "a recorder that never starts is reported" {
+  var play = Play {}
+  play.run(30s, voice, :off)
+  expect play.alarms() == [(20.1s, :trouble(:backup, :stall, 0s))]
+}
+
+test "after a stall, the clerk hears whether any sound was lost" {
+  is_lost = each(true, false)
+  var play = under_way()
+  play.run(10s, if is_lost { :off } else { :held(:voice) }, voice)
+  play.run(10s, voice, voice)
+  var expected: List<Notice> = [:trouble(:main, :stall, 20s), :mended(:main, :stall)]
+  if is_lost { expected.push(:lost(:main, 10s, 30s)) }
+  expect play.told.map(((_, notice)) => notice) == expected
+}
+
+test "silence is still reported if the other recorder's sound is held up" {
+  var play = under_way()
+  play.run(12s, silent, :held(:voice))
+  play.run(12s, voice, :held(:voice))
+  play.run(1s, voice, voice)
+  expect play.alarms().has((44.1s, :trouble(:main, :input(:silence), 20s)))
+}
+
+test "while the other recorder is down, a repair is confirmed and a loop is found" {
+  var play = under_way()
+  play.run(12s, silent, voice)
+  play.run(5s, silent, :off)
+  play.run(1s, voice, :off)
+  expect play.told.last() == (37.5s, :mended(:main, :input(:silence)))
+  play.run(11s, :hears(:looping), :off)
+  expect play.told.last() == (48.5s, :trouble(:main, :input(:repetition), 38s))
+}
+
+test "an overwritten file is an alarm, and one that's moved away is only noted" {
+  var play = under_way()
+  play.lose_file(:main, 0, :left)
+  play.lose_file(:backup, 0, :overwritten)
+  expect play.told == [(20s, :left(:main, "m0.raw")), (20s, :overwritten(:backup, "b0.raw"))]
+  expect play.alarms().size == 1
+}
+
+test "the watcher's own absence isn't taken for a stall" {
+  var play = under_way()
+  expect play.meeting.tick(10m) == [:away(20s)]
+}

@@ -1,0 +1,78 @@
+// What the clerk is told during the meeting.
+import printf
+import zone { Zone }
+import ./inputs { Fault }
+import ./spans { Side }
+
+// Something that stays wrong until it's mended.
+pub type Trouble = stall | input(Fault)
+
+pub type Notice =
+  | trouble(Side, Trouble, since: Duration)
+  | mended(Side, Trouble)
+  | lost(Side, amount: Duration, until: Duration)
+  | surplus(Side)
+  | overwritten(Side, name: Text)
+  | new_file(Side, name: Text)
+  | left(Side, name: Text)
+  | unreadable(Side, reason: Text)
+  | hush(since: Duration)
+  | away(since: Duration)
+
+pub fn Notice.is_alarm(self) -> Bool {
+  match self {
+    :trouble(_, _, _) | :lost(_, _, _) | :surplus(_) | :overwritten(_, _) => true
+    :mended(_, _) | :new_file(_, _) | :left(_, _) | :unreadable(_, _) | :hush(_) | :away(_) => false
+  }
+}
+
+// Turns times in the meeting into times of day.
+pub data WallClock { began: Moment, zone: Zone }
+
+pub fn WallClock.time(self, at: Duration) -> Text { @zone.format("%H:%M:%S", @began + at) }
+
+// Returns one line, which is safe to print whatever a file is named.
+pub fn Notice.line(self, clock: WallClock, now: Duration) -> Text {
+  label = if @is_alarm() { "ALARM" } else if self is :mended(_, _) { "ok" } else { "note" }
+  printf.replace_control_chars("{clock.time(now)}  {label.pad_end(5)}  {@message(clock)}")
+}
+
+fn Notice.message(self, clock: WallClock) -> Text {
+  match self {
+    :trouble(side, trouble, since) => trouble.warning(side, clock.time(since))
+    :mended(side, trouble) => "{side.name} {trouble.relief()}."
+    :lost(side, amount, until) =>
+      "{side.name} lost {amount.float_seconds().to_fixed(1)} s of sound before {clock.time(until)}."
+    :surplus(side) =>
+      "{side.name} has written more sound than there was time for. Check its format and its folder."
+    :overwritten(side, name) => "{side.name} has overwritten {name}, which had part of the meeting."
+    :new_file(side, name) => "{side.name} is writing {name}."
+    :left(side, name) => "{name}, which has part of the meeting, has left {side.name}'s folder."
+    :unreadable(side, reason) => "{side.name}'s files can't be read: {reason}."
+    :hush(since) =>
+      "No sound since {clock.time(since)}. If the room isn't quiet, check both microphones."
+    :away(since) => "The watcher wasn't running from {clock.time(since)} until now."
+  }
+}
+
+fn Trouble.warning(self, side: Side, since: Str) -> Text {
+  other = side.other().name
+  match self {
+    :stall => "{side.name} has written nothing since {since}. Check the recorder and its disk."
+    :input(:silence) =>
+      "{side.name} has been silent since {since}, while {other} hears sound. Check its microphone."
+    :input(:hum) =>
+      "{side.name} has had only a hum since {since}, while {other} hears voices. Check its cable."
+    :input(:repetition) =>
+      "{side.name} has been repeating the same samples since {since}. Its input is stuck."
+  }
+}
+
+fn Trouble.relief(self) -> Str {
+  match self {
+    :stall => "is writing again"
+    :input(:silence) => "is no longer silent"
+    :input(:hum) => "no longer has only a hum"
+    :input(:repetition) => "is no longer stuck"
+  }
+}

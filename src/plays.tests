@@ -1,0 +1,84 @@
+// Plays two imaginary recorders to a Meeting.
+import ./catalog { File }
+import ./limits { Limits }
+import ./meeting { Event, Meeting, Setup }
+import ./notices { Notice }
+import ./signals { mono }
+import ./sound { Sound }
+import ./spans { Side }
+import ./track { FileId, Write }
+
+pub const step = 100ms
+
+// A recorder that's `off` records nothing. One that's `held` records, and can't write.
+pub type Doing = hears(Sound) | held(Sound) | off
+
+// It writes whenever it has `burst` of sound in its buffer.
+pub data Machine {
+  side: Side,
+  burst: Duration = 500ms,
+  buffer: List<Sound> = [],
+  file: FileId = 0,
+  size: Size = 0,
+}
+
+pub data Play {
+  meeting: Meeting =
+    Meeting.new(Setup { main_format: mono, backup_format: mono, limits: Limits {} }),
+  machines: [Machine; 2] = [Machine { side: :main }, Machine { side: :backup }],
+  now: Duration = 0s,
+  told: List<(Duration, Notice)> = [],
+}
+
+pub fn Play.run(edit self, length: Duration, main: Doing, backup: Doing) {
+  for _ in 0..length / step {
+    @now += step
+    for (side, doing) in [(Side.main, main), (Side.backup, backup)] {
+      edit machine = @machines[Int(side)]
+      if doing is :hears(sound) | :held(sound) { machine.buffer.push(sound) }
+      if doing is :hears(_) and step * machine.buffer.size >= machine.burst { @flush(side) }
+    }
+
+    @note(@meeting.tick(@now))
+  }
+}
+
+pub fn Play.flush(edit self, side: Side) {
+  machine = copy @machines[Int(side)]
+  if machine.buffer.is_empty() { return }
+  if machine.size == 0 { @apply(:file(side, file_record(side, machine.file))) }
+  to = machine.size + mono.bytes_in(step * machine.buffer.size)
+  write = Write { file: machine.file, from: machine.size, to, at: @now, sounds: machine.buffer }
+  @apply(:wrote(side, write))
+  @machines[Int(side)] = Machine { ..machine, buffer: [], size: to }
+}
+
+pub fn Play.change_file(edit self, side: Side) {
+  @flush(side)
+  @machines[Int(side)].file += 1
+  @machines[Int(side)].size = 0
+}
+
+// Says that one of a recorder's files has left its folder, or has been overwritten.
+pub fn Play.lose_file(edit self, side: Side, id: FileId, presence: catalog.Presence) {
+  @apply(:file(side, File { ..@meeting.recorder(side).catalog.file(id), presence }))
+}
+
+pub fn Play.finish(edit self) {
+  for side in Side.all { @flush(side) }
+  @note(@meeting.finish())
+}
+
+pub fn Play.alarms(self) -> List<(Duration, Notice)> {
+  @told.filter(((_, notice)) => notice.is_alarm())
+}
+
+fn file_record(side: Side, id: FileId) -> File {
+  File { id, name: "{side.name[..1]}{id}.raw", inode: id, followed: 0 }
+}
+
+fn Play.apply(edit self, event: Event) { @note(@meeting.apply(event)) }
+
+fn Play.note(edit self, notices: [Notice]) {
+  for notice in notices { @told.push((@now, notice)) }
+}
