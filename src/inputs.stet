@@ -35,51 +35,57 @@ fn Fault.is_confirmed_by(self, other: Sound?) -> Bool {
 // People pause for breath, and a pause this short counts as part of the sound around it.
 const longest_breath = 2s
 
-// Gathers the evidence that one recorder has one fault, since it last showed that it hasn't.
-pub type Check {
-  pub readonly side: Side,
-  pub readonly fault: Fault,
-  pub readonly evidence: Duration = 0s,
-  // When the first of that evidence began.
-  pub readonly since: Duration = 0s,
-  // The time since the last of it.
-  pause: Duration = 0s,
-}
+// How long one recorder has shown a fault, since it last showed that it hasn't. `since` is when the
+// first of that began, and `pause` is the time since the last of it.
+pub data Evidence { amount: Duration = 0s, since: Duration = 0s, pause: Duration = 0s }
 
-pub fn Check.new(side: Side, fault: Fault) -> Check { Check { side, fault } }
-
-// Takes the next span into account.
-pub fn Check.add(edit self, span: Span) {
-  own = span.sound(@side)
-  if own is some(sound) and @fault.is_ruled_out_by(sound) {
-    @evidence = 0s
-  } else if own is some(sound)
-      and @fault.sounds_like(sound)
-      and @fault.is_confirmed_by(span.sound(@side.other())) {
-    if @evidence == 0s {
-      @since = span.start
-    } else if @pause <= longest_breath {
-      @evidence += @pause
-    }
-
-    @evidence += span.length()
+fn Evidence.add(edit self, fault: Fault, span: Span, own: Sound?, other: Sound?) {
+  if own is some(sound) and fault.is_ruled_out_by(sound) {
+    @amount = 0s
+  } else if own is some(sound) and fault.sounds_like(sound) and fault.is_confirmed_by(other) {
+    if @amount == 0s { @since = span.start }
+    if @amount > 0s and @pause <= longest_breath { @amount += @pause }
+    @amount += span.length()
     @pause = 0s
   } else {
     @pause += span.length()
   }
 }
 
+// Watches one recorder for one fault.
+pub type Check {
+  pub readonly side: Side,
+  pub readonly fault: Fault,
+  limit: Duration,
+  pub readonly evidence: Evidence = Evidence {},
+  other_hum: Evidence = Evidence {},
+}
+
+pub fn Check.new(side: Side, fault: Fault, limit: Duration) -> Check {
+  Check { side, fault, limit }
+}
+
+pub fn Check.is_over_limit(self) -> Bool { @evidence.amount > @limit }
+
+// Takes the next span into account. Once the other recorder's hum has been reported, it no longer
+// counts as sound, or a working recorder would be blamed whenever the room fell quiet.
+pub fn Check.add(edit self, span: Span) {
+  (own, other) = (span.sound(@side), span.sound(@side.other()))
+  @other_hum.add(:hum, span, other, own)
+  @evidence.add(@fault, span, own, if @other_hum.amount > @limit { none } else { other })
+}
+
 pub type Change = began(since: Duration) | ended
 
 // Takes the next spans into account, and returns each time that the evidence passed the limit or
 // was cleared again. A burst of writing may hold a whole fault, which is still reported.
-pub fn Check.follow(edit self, spans: [Span], limit: Duration) -> List<Change> {
+pub fn Check.follow(edit self, spans: [Span]) -> List<Change> {
   var changes = List<Change>()
   for span in spans {
-    was_over = @evidence > limit
+    was_over = @is_over_limit()
     @add(span)
-    is_over = @evidence > limit
-    if is_over and not was_over { changes.push(:began(@since)) }
+    is_over = @is_over_limit()
+    if is_over and not was_over { changes.push(:began(@evidence.since)) }
     if was_over and not is_over { changes.push(:ended) }
   }
 

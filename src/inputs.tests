@@ -2,11 +2,11 @@ import ./spans { Heard }
 
 // Each step is a length of time, what the main recorder heard, and what the backup heard.
 fn changes(fault: Fault, steps: [(Duration, Sound?, Sound?)]) -> List<Change> {
-  var check = Check.new(:main, fault), all = List<Change>(), start = 0s
+  var check = Check.new(:main, fault, 10s), all = List<Change>(), start = 0s
   for (length, own, other) in steps {
     main = own.map(sound => Heard { file: 0, sound })
     backup = other.map(sound => Heard { file: 0, sound })
-    all.append(check.follow([Span { start, end: start + length, main, backup }], 10s))
+    all.append(check.follow([Span { start, end: start + length, main, backup }]))
     start += length
   }
 
@@ -48,4 +48,9 @@ test "a loop is a fault whatever the other recorder hears" {
   other: Sound? = each(:voice, :silent, :looping, none)
   expect changes(:repetition, [(6s, :looping, other), (1s, :silent, other), (6s, :looping, other)])
     == [:began(0s)]
+}
+
+test "a hum that's been reported isn't held against the recorder that works" {
+  expect changes(:silence, [(11s, :voice, :drone), (1h, :silent, :drone)]) == []
+  expect changes(:silence, [(11s, :voice, :drone), (11s, :silent, :voice)]) == [:began(11s)]
 }

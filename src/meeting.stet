@@ -43,7 +43,9 @@ pub type Meeting {
 pub fn Meeting.new(setup: Setup) -> Meeting {
   var checks = List<Progress>()
   for side in Side.all {
-    for fault in Fault.all { checks.push(Progress { check: Check.new(side, fault) }) }
+    for fault in Fault.all {
+      checks.push(Progress { check: Check.new(side, fault, setup.limits.silence) })
+    }
   }
 
   recorders = arrays.map(Side.all, side => Recorder.new(side, setup.format(side), setup.limits))
@@ -121,7 +123,7 @@ fn Meeting.check_inputs(edit self, edit told: List<Notice>) {
 
     edit progress = @checks[index]
     progress.at = max(progress.at, until)
-    changes = progress.check.follow(fresh, @setup.limits.silence)
+    changes = progress.check.follow(fresh)
     @recorders[Int(side)].judge(fault, changes, @now, edit told)
   }
 }
