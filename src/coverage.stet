@@ -1,0 +1,73 @@
+// Chooses the file that best covers each stretch of the meeting.
+import ./spans { Side }
+import ./track { FileId }
+
+// Why a recorder didn't capture a stretch.
+pub table Failure | reason: Str {
+  nothing         | "nothing recorded"
+  overwritten     | "file overwritten"
+  stuck           | "input stuck"
+  silent          | "input silent"
+  hum             | "only a hum"
+}
+
+// How good a recording of a stretch is. A higher rank is better.
+pub table Quality | rank: Int | remark: Str {
+  dropout         | 1         | "the input may have dropped out"
+  unconfirmed     | 1         | "silent, with nothing to compare it with"
+  unsure          | 2         | "may be from before the lost time"
+  moved           | 3         | ""
+  quiet           | 4         | "quiet on both"
+  good            | 4         | ""
+}
+
+pub type Offer = captured(FileId, Quality) | failed(Failure)
+
+pub fn Offer.rank(self) -> Int {
+  if self is :captured(_, quality) { quality.rank } else { 0 }
+}
+
+// What each recorder has for a short time.
+pub data Stretch { start: Duration, end: Duration, main: Offer, backup: Offer }
+
+pub fn Stretch.offer(self, side: Side) -> Offer {
+  if side is :main { @main } else { @backup }
+}
+
+pub type Pick = file(Side, FileId, Quality) | neither(main: Failure, backup: Failure)
+
+// One line of the final list.
+pub data Row { start: Duration, end: Duration, pick: Pick }
+
+// It stays with one recorder until the other is better, so that there are few cuts to make.
+pub fn cover(stretches: [Stretch]) -> List<Row> {
+  var rows = List<Row>()
+  var side = stretches.filter_map(stretch => stretch.better_side()).first() else Side.main
+  for stretch in stretches {
+    side = stretch.better_side() else side
+    pick = stretch.pick(side)
+    if rows.last()?.pick == pick {
+      rows[rows.size - 1].end = stretch.end
+    } else {
+      rows.push(Row { start: stretch.start, end: stretch.end, pick })
+    }
+  }
+
+  rows
+}
+
+fn Stretch.better_side(self) -> Side? {
+  if @main.rank() == @backup.rank() { return none }
+  if @main.rank() > @backup.rank() { :main } else { :backup }
+}
+
+// Takes the preferred side's file if both have one.
+fn Stretch.pick(self, preferred: Side) -> Pick {
+  match (@main, @backup) {
+    (:failed(main), :failed(backup)) => :neither(main, backup)
+    (:failed(_), :captured(file, quality)) => :file(:backup, file, quality)
+    (:captured(_, _), :captured(file, quality)) if preferred is :backup =>
+      :file(:backup, file, quality)
+    (:captured(file, quality), _) => :file(:main, file, quality)
+  }
+}
