@@ -34,6 +34,19 @@ pub fn Stretch.offer(self, side: Side) -> Offer {
   if side is :main { @main } else { @backup }
 }
 
+// Gives a recording this quality, unless it's already worse.
+pub fn Stretch.mark(edit self, side: Side, quality: Quality) {
+  edit offer = if side is :main { @main } else { @backup }
+  if offer is :captured(file, before) and quality.rank <= before.rank {
+    offer = :captured(file, quality)
+  }
+}
+
+pub fn Stretch.rule_out(edit self, side: Side, failure: Failure) {
+  edit offer = if side is :main { @main } else { @backup }
+  if offer is :captured(_, _) { offer = :failed(failure) }
+}
+
 pub type Pick = file(Side, FileId, Quality) | neither(main: Failure, backup: Failure)
 
 // One line of the final list.

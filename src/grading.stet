@@ -1,0 +1,105 @@
+// Judges, with hindsight, what each recorder has to offer for each moment of the meeting. A fault
+// counts from where it began, and not from where it passed the limit.
+import ./catalog { Presence }
+import ./coverage { Failure, Offer, Quality, Stretch }
+import ./inputs { Check, Fault }
+import ./limits { Limits }
+import ./meeting { Meeting, long_hush }
+import ./spans { Heard, Side, Span }
+
+// Returns a stretch for each span of the meeting up to `end`.
+pub fn grade(meeting: Meeting, end: Duration) -> List<Stretch> {
+  var spans = meeting.spans(0s, end)
+  var stretches = spans.map(span => Stretch {
+    start: span.start,
+    end: span.end,
+    main: first_offer(meeting, :main, span.main),
+    backup: first_offer(meeting, :backup, span.backup),
+  })
+
+  // Hum goes first and is then left out, so that it isn't taken for sound that the other missed.
+  limits = meeting.setup.limits
+  for side in Side.all { mark_fault(edit stretches, spans, side, :hum, limits) }
+  for index, stretch in stretches {
+    if stretch.main == :failed(:hum) { spans[index].main = none }
+    if stretch.backup == :failed(:hum) { spans[index].backup = none }
+  }
+
+  for side in Side.all { mark_fault(edit stretches, spans, side, :silence, limits) }
+  for side in Side.all { mark_unconfirmed(edit stretches, spans, side, limits) }
+  mark_quiet(edit stretches, spans)
+  stretches
+}
+
+fn first_offer(meeting: Meeting, side: Side, heard: Heard?) -> Offer {
+  found = heard else return :failed(:nothing)
+  offer_for(found, meeting.recorder(side).catalog.file(found.file).presence)
+}
+
+fn offer_for(heard: Heard, presence: Presence) -> Offer {
+  if presence is :overwritten { return :failed(:overwritten) }
+  if heard.sound is :looping { return :failed(:stuck) }
+  :captured(
+    heard.file,
+    if heard.is_unsure { :unsure } else if presence is :left { :moved } else { :good },
+  )
+}
+
+// A fault that passed the limit spoils all that sounded like it, until it was ruled out. A shorter
+// one only makes the other recorder the better choice.
+fn mark_fault(edit stretches: [Stretch], spans: [Span], side: Side, fault: Fault, limits: Limits) {
+  failure: Failure = if fault is :hum { :hum } else { :silent }
+  var check = Check.new(side, fault, limits.silence), suspects = List<Size>(), amount = 0s
+  for index, span in spans {
+    check.add(span)
+    amount = max(amount, check.evidence.amount)
+    sound = span.sound(side)
+    if sound is some(own) and fault.sounds_like(own) { suspects.push(index) }
+    has_ended = index == spans.size - 1 or (sound is some(own) and fault.is_ruled_out_by(own))
+    if not has_ended { continue }
+
+    for suspect in suspects {
+      if amount > limits.silence {
+        stretches[suspect].rule_out(side, failure)
+      } else if amount > limits.slack {
+        stretches[suspect].mark(side, :dropout)
+      }
+    }
+
+    suspects.clear()
+    amount = 0s
+  }
+}
+
+// With the other recorder out of action, silence may be a quiet room or a dead input.
+fn mark_unconfirmed(edit stretches: [Stretch], spans: [Span], side: Side, limits: Limits) {
+  is_alone = List.filled_by(spans.size, index => {
+    spans[index].sound(side) == :silent and stretches[index].offer(side.other()) is :failed(_)
+  })
+
+  for index in long_runs(spans, is_alone, limits.silence) {
+    stretches[index].mark(side, :unconfirmed)
+  }
+}
+
+fn mark_quiet(edit stretches: [Stretch], spans: [Span]) {
+  is_quiet = spans.map(span => Side.all.all(side => span.sound(side)?.is_loud == false))
+  for index in long_runs(spans, is_quiet, long_hush) {
+    for side in Side.all { stretches[index].mark(side, :quiet) }
+  }
+}
+
+// Returns the indexes of the spans that are in a flagged run of more than this length.
+fn long_runs(spans: [Span], flags: [Bool], length: Duration) -> List<Size> {
+  var found = List<Size>(), first = 0
+  for index in 0..=spans.size {
+    if flags.get(index) == true { continue }
+    if index > first and spans[index - 1].end - spans[first].start > length {
+      for member in first..index { found.push(member) }
+    }
+
+    first = index + 1
+  }
+
+  found
+}

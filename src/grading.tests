@@ -1,0 +1,80 @@
+import ./coverage { Pick }
+import ./plays { Doing, Play, step }
+
+const voice = Doing.hears(:voice)
+const silent = Doing.hears(:silent)
+const from_main = Pick.file(:main, 0, :good)
+const from_backup = Pick.file(:backup, 0, :good)
+
+// Returns when each row ends, and what it picks.
+fn Play.picks(edit self) -> List<(Duration, Pick)> {
+  @finish()
+  coverage.cover(grade(@meeting, @now)).map(row => (row.end, row.pick))
+}
+
+// The recorders write at every step, so that the times come out round.
+fn play_of(scenes: [(Duration, Doing, Doing)]) -> Play {
+  var play = Play {}
+  for edit machine in play.machines { machine.burst = step }
+  for (length, main, backup) in scenes { play.run(length, main, backup) }
+  play
+}
+
+test "a dead input is passed over from the moment that it died" {
+  bad = each(Doing.hears(:silent), Doing.hears(:drone), Doing.hears(:looping))
+  var play = play_of([(5s, voice, :off), (5s, voice, voice), (each(2s, 30s), bad, voice)])
+  expect play.picks() == [(10s, from_main), (play.now, from_backup)]
+}
+
+test "a dead input captures nothing, even while it's the only recorder" {
+  var play = play_of([(20s, silent, voice), (5s, silent, :off), (5s, silent, voice)])
+  expect play.picks()
+    == [(20s, from_backup), (25s, :neither(:silent, :nothing)), (30s, from_backup)]
+}
+
+test "a quiet room is captured, and a long hush is pointed out" {
+  var play = play_of([(30s, silent, silent), (5s, voice, voice), (2m, silent, silent)])
+  expect play.picks() == [(35s, from_main), (155s, :file(:main, 0, :quiet))]
+}
+
+test "silence with nothing to compare it with is pointed out" {
+  other = each(Doing.off, Doing.hears(:drone))
+  var play = play_of([(15s, silent, other), (15s, voice, other)])
+  expect play.picks() == [(15s, :file(:main, 0, :unconfirmed)), (30s, from_main)]
+}
+
+test "a file that's overwritten is no use, and one that has been moved is a last resort" {
+  var play = play_of([(5s, voice, :off), (5s, voice, voice)])
+  play.lose_file(:main, 0, :left)
+  expect play.picks() == [(5s, :file(:main, 0, :moved)), (10s, from_backup)]
+  play.lose_file(:main, 0, :overwritten)
+  expect play.picks() == [(5s, :neither(:overwritten, :nothing)), (10s, from_backup)]
+}
+
+test "a long write after lost time isn't trusted if the other recorder was working" {
+  var play = play_of([(10s, voice, voice), (5s, :held(:voice), voice), (10s, :off, voice)])
+  play.run(5s, voice, voice)
+  play.run(5s, voice, :off)
+  stretches = grade(play.meeting, play.now)
+  expect stretches.first_where(stretch => stretch.start == 22s)?.main == :captured(0, :unsure)
+  expect play.picks() == [(30s, from_backup), (35s, from_main)]
+}
+
+// Each scene lasts a multiple of 5 s, which is long enough for a loss to be placed.
+test "just the times when both recorders were off are named" (scenes: List<(Bool, Bool)>) {
+  var play = play_of(scenes.map(((is_main_on, is_backup_on)) => {
+    (5s, if is_main_on { voice } else { Doing.off }, if is_backup_on { voice } else { Doing.off })
+  }))
+
+  picks = play.picks()
+  for index, (is_main_on, is_backup_on) in scenes {
+    for moment in [5s * index, 5s * index + 4.999s] {
+      match picks.first_where(((end, _)) => end > moment)?.1 else panic("the list has a hole") {
+        :neither(_, _) => { expect not is_main_on and not is_backup_on }
+        :file(side, _, _) => {
+          expect if side is :main { is_main_on } else { is_backup_on }
+        }
+      }
+    }
+  }
+}
