@@ -18,11 +18,14 @@ pub type Notice =
   | unreadable(Side, reason: Text)
   | hush(since: Duration)
   | away(since: Duration)
+  | watching
+  | ending
 
 pub fn Notice.is_alarm(self) -> Bool {
   match self {
     :trouble(_, _, _) | :lost(_, _, _) | :surplus(_) | :overwritten(_, _) => true
     :mended(_, _) | :new_file(_, _) | :left(_, _) | :unreadable(_, _) | :hush(_) | :away(_) => false
+    :watching | :ending => false
   }
 }
 
@@ -52,6 +55,8 @@ fn Notice.message(self, clock: WallClock) -> Text {
     :hush(since) =>
       "No sound since {clock.time(since)}. If the room isn't quiet, check both microphones."
     :away(since) => "The watcher wasn't running from {clock.time(since)} until now."
+    :watching => "Watching. Press Ctrl-C when the meeting ends, and then stop the recorders."
+    :ending => "Waiting for the recorders' last writes. Press Ctrl-C to skip that."
   }
 }
 

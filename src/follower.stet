@@ -1,0 +1,112 @@
+// Keeps looking at one recorder's folder, and listens to whatever is added to its files.
+import cores
+import glob
+import io
+import tasks
+import ./catalog { Catalog, File, Listed }
+import ./folder
+import ./meeting { Event }
+import ./notices { Notice }
+import ./pcm { Format }
+import ./sound { Ear, Levels, Sound }
+import ./spans { Side }
+import ./stopwatch { Stopwatch }
+import ./track { FileId, Write }
+
+const look_interval = 200ms
+
+// `names` is a pattern for the names of recordings.
+pub data Source { side: Side, folder: Path, names: Text, format: Format, levels: Levels }
+
+fn Source.is_recording(self, name: Str) -> Bool {
+  not name.starts_with(".") and glob.matches_wildcard(@names, name)
+}
+
+// Returns the files that are there already. What they hold so far is no part of the meeting.
+pub fn Source.earlier_files(self) -> List<File> {
+  var catalog = Catalog.new()
+  survey = catalog.survey(folder.list(@folder), name => @is_recording(name))
+  for (id, listed) in survey.grown { catalog.follow_to(id, @format.whole_frames(listed.size)) }
+  catalog.files.values()
+}
+
+pub type News = event(Event) | notice(Notice)
+
+type Follower {
+  source: Source,
+  stopwatch: Stopwatch,
+  catalog: Catalog,
+  ear: Ear,
+  // When the latest look that worked began.
+  looked_at: Duration = 0s,
+  // Why the latest look failed, if it did.
+  problem: Text? = none,
+}
+
+// Runs until its task is canceled. A failure is passed on once, and doesn't stop it from trying.
+pub fn follow(source: Source, known: Catalog, stopwatch: Stopwatch, send: fn(take News)) {
+  ear = Ear.new(source.format, source.levels)
+  var follower = Follower { source, stopwatch, catalog: known, ear }
+  loop {
+    problem = follower.look(send) catch cores.Interrupted(_) { return }
+    if problem is some(reason) and problem != follower.problem {
+      send(:notice(:unreadable(source.side, reason)))
+    }
+
+    follower.problem = problem
+    if tasks.sleep(look_interval) is not :woke { return }
+  }
+}
+
+// Returns what went wrong, if anything. A file that can't be read doesn't hold up the others.
+fn Follower.look(edit self, send: fn(take News)) -> Text? {
+  began = @stopwatch.now()
+  listing = folder.list(@source.folder) catch io.Error(e) { return e.unquoted() }
+  (now, date) = (@stopwatch.now(), Clock.now())
+  survey = @catalog.survey(listing, name => @source.is_recording(name))
+  for file in survey.changed { send(:event(:file(@source.side, file))) }
+
+  var problem: Text? = none
+  for (id, listed) in survey.grown {
+    at = time_written(date - listed.modified, @looked_at, now)
+    @read_growth(id, listed, at, send) catch io.Error(e) { problem = e.unquoted() }
+  }
+
+  @looked_at = began
+  problem
+}
+
+// A file's own time says best when it grew, above all after the watcher has been away. But it comes
+// from a clock that may be wrong, so it's only believed if it falls between the two looks.
+fn time_written(age: Duration, looked_at: Duration, now: Duration) -> Duration {
+  claim result <= now and (result == now or result >= looked_at)
+
+  stamped = (now - age).round_up(1ms)
+  if looked_at <= stamped <= now { stamped } else { now }
+}
+
+// Reads a window at a time, so that hours of sound take no more memory than a moment of it.
+fn Follower.read_growth(edit self, id: FileId, listed: Listed, at: Duration, send: fn(take News)) {
+  format = @source.format
+  (from, end) = (@catalog.file(id).followed, format.whole_frames(listed.size))
+  count = (end - from).ceil_div(format.bytes_in(sound.window))
+  var sounds = List<Sound>(), to = from, failure: io.Error? = none
+  for part in 1..=count {
+    next = format.part_way(from, end, part, count)
+    read = folder.read_part(@source.folder, listed, to, next) catch io.Error(e) {
+      failure = e
+      break
+    }
+
+    sounds.push(@ear.hear(read else break))
+    to = next
+  }
+
+  // What has been heard is kept even after a failure, since hearing it again would be a loop.
+  if to > from {
+    @catalog.follow_to(id, to)
+    send(:event(:wrote(@source.side, Write { file: id, from, to, at, sounds })))
+  }
+
+  if failure is some(e) { fail e }
+}

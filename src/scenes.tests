@@ -1,0 +1,52 @@
+// Plays two recorders on the simulated machine that the real program runs on.
+import io
+import system
+import server/scenarios { HostProcess, main_host, start_command, wait }
+import ./signals { Signal, samples }
+
+pub const burst = 500ms
+
+// The files of an earlier meeting.
+pub const earlier_files: [(Str, [u8])] = [("a/old.raw", "earlier".bytes), ("b/old.raw", "".bytes)]
+
+// `files` has the file that each recorder is writing.
+pub data Room { files: [Text; 2] = ["a/1.raw", "b/1.raw"], now: Duration }
+
+pub fn Room.new() -> Room { Room { now: scene_time() } }
+
+fn scene_time() -> Duration { 1ms * scenarios.now() }
+
+// A recorder whose signal is none writes nothing.
+pub fn Room.record(edit self, length: Duration, main: Signal?, backup: Signal?) {
+  for _ in 0..length / burst {
+    wait(max(@now + burst - scene_time(), 0s))  // Writing takes time too.
+    for index, signal in [main, backup] {
+      append(@files[index], samples(signal else continue, @now, @now + burst, seed: index))
+    }
+
+    @now += burst
+  }
+}
+
+pub fn append(path: Str, bytes: [u8]) {
+  main_host().run_function(() => {
+    file = io.open_to_write(system.any_path(path)) catch e { panic("{e}") }
+    file.add(bytes) catch e { panic("{e}") }
+    file.sync() catch e { panic("{e}") }
+  })
+}
+
+pub fn start_watch(options: Str = "") -> HostProcess {
+  start_command("watch a b --format s16le,2000,1 {options}")
+}
+
+// Presses Ctrl-C while the recorders carry on, and returns the exit code.
+pub fn Room.stop(edit self, watcher: HostProcess) -> Int? {
+  watcher.signal(:int)
+  @record(1s, :speech, :speech)
+  watcher.wait_for_exit(30s)
+}
+
+pub fn lines_with(word: Str, watcher: HostProcess) -> List<Text> {
+  watcher.stdout().lines().filter(line => line.contains(word)).map(line => copy line)
+}
