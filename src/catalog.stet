@@ -15,13 +15,17 @@ pub File is Json
 pub data Listed { name: Text, inode: Int, size: Size, modified: Moment }
 
 // `files` is in the order that they were found.
-pub type Catalog { pub readonly files: Map<FileId, File> = Map(), next_id: FileId = 0 }
+pub type Catalog { pub readonly files: Map<FileId, File> = Map() }
 
 pub fn Catalog.new() -> Catalog { Catalog {} }
 
-pub fn Catalog.put(edit self, file: File) {
-  @files[file.id] = file
-  @next_id = max(@next_id, file.id + 1)
+pub fn Catalog.put(edit self, file: File) { @files[file.id] = file }
+
+// A damaged journal may have left holes in the numbering.
+fn Catalog.free_id(self) -> FileId {
+  var id = @files.size
+  while @files.has(id) { id += 1 }
+  id
 }
 
 pub fn Catalog.file(self, id: FileId) -> read File {
@@ -61,7 +65,7 @@ pub fn Catalog.survey(edit self, listing: [Listed], is_recording: fn(Str) -> Boo
   for listed in listing {
     // A second name for a file, as in the middle of a rename by linking, isn't a new file.
     if not is_recording(listed.name) or not inodes.add(listed.inode) { continue }
-    file = File { id: @next_id, name: listed.name, inode: listed.inode, followed: 0 }
+    file = File { id: @free_id(), name: listed.name, inode: listed.inode, followed: 0 }
     all.push((file.id, listed))
     @put(file)
     changed.push(file)

@@ -59,3 +59,12 @@ test "files come back when their disk is mounted again, even with new inodes" {
   expect catalog.see([]) == "0 b.raw left"
   expect catalog.see([("b.raw", each(7, 70), 150)]) == "0 b.raw present, 0 +50"
 }
+
+test "a new file never takes another's number" {
+  var catalog = Catalog.new()
+  for id in [2, 1 << 56] {
+    catalog.put(File { id, name: "", inode: id, followed: 0, presence: :left })
+  }
+
+  expect catalog.see([("b.raw", 7, 1)]) == "3 b.raw present, 3 +1"
+}

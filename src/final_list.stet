@@ -65,8 +65,8 @@ fn source_cells(meeting: Meeting, row: Row) -> List<Text> {
 // Returns the row's first byte, and the one after its last.
 fn bytes_of(meeting: Meeting, side: Side, row: Row) -> (Size, Size) {
   track = meeting.recorder(side).track
-  first = track.piece_at(row.start).0 else panic("a row's file was recorded throughout the row")
-  last = track.piece_at(row.end - 1us).0 else panic("a row's file was recorded throughout the row")
+  first = track.piece_from(row.start) else panic("a row's file was recorded throughout the row")
+  last = track.piece_from(row.end - 1us) else panic("a row's file was recorded throughout the row")
   format = meeting.setup.format(side)
   (first.byte_at(row.start, format), last.byte_at(row.end, format))
 }

@@ -91,6 +91,13 @@ pub fn Meeting.tick(edit self, now: Duration) -> List<Notice> {
   told
 }
 
+// Takes up a meeting that was last watched at this time. Alarms that still stand are told again.
+pub fn Meeting.resume(edit self, last_watched: Duration) {
+  @last_tick = last_watched
+  @now = max(@now, last_watched)
+  for edit recorder in @recorders { recorder.remind_at_next_tick() }
+}
+
 fn Meeting.written_until(self) -> Duration {
   max(@recorder(:main).track.settled, @recorder(:backup).track.settled)
 }

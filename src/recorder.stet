@@ -106,6 +106,10 @@ pub fn Recorder.tick(edit self, watched: Duration, now: Duration, edit told: Lis
   }
 }
 
+pub fn Recorder.remind_at_next_tick(edit self) {
+  for edit alarm in @alarms { alarm.told_at -= reminder_interval }
+}
+
 fn Recorder.raise(
   edit self,
   trouble: Trouble,

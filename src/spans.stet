@@ -1,7 +1,7 @@
 // Lays the two recorders' tracks side by side.
 import json { Json }
 import ./sound { Sound }
-import ./track { FileId, Piece, Track }
+import ./track { FileId, Track }
 
 pub type Side = main | backup
 pub Side is Json
@@ -26,16 +26,18 @@ pub fn Span.length(self) -> Duration { @end - @start }
 pub fn cut(main: Track, backup: Track, start: Duration, end: Duration) -> List<Span> {
   var spans = List<Span>(), at = start
   while at < end {
-    (on_main, main_until) = main.piece_at(at)
-    (on_backup, backup_until) = backup.piece_at(at)
-    until = min(min(main_until, backup_until), end)
-    spans.push(Span { start: at, end: until, main: heard_in(on_main), backup: heard_in(on_backup) })
+    (on_main, main_until) = heard_at(main, at, end)
+    (on_backup, until) = heard_at(backup, at, main_until)
+    spans.push(Span { start: at, end: until, main: on_main, backup: on_backup })
     at = until
   }
 
   spans
 }
 
-fn heard_in(piece: Piece?) -> Heard? {
-  piece.map(found => Heard { file: found.file, sound: found.sound, is_unsure: found.is_unsure })
+// Returns what a track has at this time, and how long that lasts, up to `end` at the most.
+fn heard_at(recorded: Track, at: Duration, end: Duration) -> (Heard?, Duration) {
+  piece = recorded.piece_from(at) else return (none, end)
+  if piece.start > at { return (none, min(piece.start, end)) }
+  (Heard { file: piece.file, sound: piece.sound, is_unsure: piece.is_unsure }, min(piece.end, end))
 }

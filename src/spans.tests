@@ -19,3 +19,9 @@ test "a span ends wherever either track changes" {
     (5s, 6s, none, none),
   ]
 }
+
+// A machine with no clock battery may begin a meeting in 1970, and take it up again today.
+test "a span may be longer than `forever`" {
+  recorded = track_of(4s, 4s, [:voice])
+  expect cut(recorded, recorded, 0s, 500_000h).map(span => span.end) == [4s, 500_000h]
+}

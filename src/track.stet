@@ -93,8 +93,8 @@ fn Track.position_for(self, file: FileId) -> Size {
 }
 
 // The latest time at which the waiting sound can have begun, going by the writes up to `until`.
-fn Track.latest_start(self, until: Duration = forever) -> Duration {
-  var latest = forever, total = 0s
+fn Track.latest_start(self, until: Duration) -> Duration {
+  var latest = until, total = 0s
   for each in @waiting {
     total += each.length
     if each.write.at <= until { latest = min(latest, each.write.at - total) }
@@ -109,17 +109,18 @@ fn Track.can_place_next(self, now: Duration) -> Bool {
   if @file is none { return has_waited }
 
   // At a change of file, even a small lag may be the end of the old file, which is still to come.
-  lag = @latest_start() - @settled
+  latest = @latest_start(now)
+  lag = latest - @settled
   if lag <= @limits.slack {
     return has_waited or @file == next.file or lag <= @limits.slack / 10
   }
 
-  is_catching_up = @latest_start(now - settling_time) - @latest_start() > @limits.slack / 2
+  is_catching_up = @latest_start(now - settling_time) - latest > @limits.slack / 2
   has_waited and not is_catching_up
 }
 
 fn Track.place_next(edit self, edit findings: List<Finding>) {
-  latest = @latest_start()
+  latest = @latest_start(@last_write_at else panic("a write is waiting"))
   Waiting { write, length, pause } = @waiting.remove(0)
   is_first = @file is none
   is_same_file = @file == write.file
@@ -184,11 +185,9 @@ fn Track.add_pieces(edit self, write: Write, start: Duration, end: Duration, is_
   }
 }
 
-// Returns the piece that was recorded at this time, if any, and the time when that changes.
-pub fn Track.piece_at(self, moment: Duration) -> (Piece?, Duration) {
-  index = @pieces.partition_point(piece => piece.end <= moment)
-  piece = @pieces.get(index) else return (none, forever)
-  if piece.start <= moment { (piece, piece.end) } else { (none, piece.start) }
+// Returns the piece that was recorded at this time, or else the next one.
+pub fn Track.piece_from(self, moment: Duration) -> Piece? {
+  @pieces.get(@pieces.partition_point(piece => piece.end <= moment))
 }
 
 // Returns the byte of the file that was recorded at this time, which has to be within the piece.

@@ -113,8 +113,8 @@ test "a time leads to the byte that was recorded then" {
   var bench = Bench {}
   bench.write(1s, 3s)
   bench.write(1s, 1s, times: 5)
-  (some(piece), until) = bench.track.piece_at(0s) else panic("the first write covers it")
-  expect piece.byte_at(0s, mono) == mono.bytes_in(2s) and until == 1s
+  piece = bench.track.piece_from(0s) else panic("the first write covers it")
+  expect piece.byte_at(0s, mono) == mono.bytes_in(2s) and piece.end == 1s
 }
 
 test "whatever is written, pieces are in order and none is later than the last write" (

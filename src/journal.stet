@@ -1,0 +1,68 @@
+// The record of all that the watcher saw, with one entry of JSON on each line. Playing it back
+// gives the same Meeting, so the list can be made again, and a watcher that was cut off can carry
+// on.
+import json { Json }
+import time
+import ./catalog { File }
+import ./meeting { Event, Meeting, Setup }
+
+// One run of the watcher. `began` is when the meeting did, so it's the same in every run.
+pub data Run { began: Moment, main_folder: Text, backup_folder: Text, setup: Setup }
+
+// Whether a run is about the same recordings. Its limits may differ.
+pub fn Run.continues(self, earlier: Run) -> Bool {
+  @main_folder == earlier.main_folder
+    and @backup_folder == earlier.backup_folder
+    and Setup { ..@setup, limits: earlier.setup.limits } == earlier.setup
+}
+
+pub type Entry = started(Run) | saw(Event) | running(time.Milliseconds) | stopped(time.Milliseconds)
+
+pub Entry is Json { is_saved = true }
+
+pub fn lines(entries: [Entry]) -> Text { entries.map(entry => "{json.encode(entry)}\n").join("") }
+
+// What a journal holds. `run` is the latest, and `end` is the last time that it was known to run.
+pub data History {
+  run: Run? = none,
+  events: List<Event> = [],
+  end: Duration = 0s,
+  was_stopped: Bool = false,
+  damaged_lines: Size = 0,
+}
+
+// A power cut can leave a torn line, and a later run writes on after it.
+pub fn History.add_line(edit self, line: [u8]) {
+  entry = json.decode<Entry>(line) catch _ {
+    @damaged_lines += 1
+    return
+  }
+
+  match take entry {
+    :started(run) => { (@run, @was_stopped) = (run, false) }
+    :saw(event) => @events.push(event)
+    :running(at) => @end = at
+    :stopped(at) => { (@end, @was_stopped) = (at, true) }
+  }
+}
+
+// A save that failed may have been written and then tried again, so an event may come twice. And a
+// write is no use if its file's line was damaged.
+pub fn History.replay(self, setup: Setup) -> Meeting {
+  var replayed = Meeting.new(setup)
+  for event in @events {
+    match event {
+      :file(side, file) => {
+        before = replayed.recorder(side).catalog.files.get(file.id)?.followed else 0
+        _ = replayed.apply(:file(side, File { ..file, followed: max(file.followed, before) }))
+      }
+      :wrote(side, write) => {
+        followed = replayed.recorder(side).catalog.files.get(write.file)?.followed else continue
+        if write.from >= followed { _ = replayed.apply(event) }
+      }
+    }
+  }
+
+  replayed.resume(@end)
+  replayed
+}
