@@ -8,6 +8,7 @@ import ./folder
 import ./meeting { Event }
 import ./notices { Notice }
 import ./pcm { Format }
+import ./recorder { Recorder }
 import ./sound { Ear, Levels, Sound }
 import ./spans { Side }
 import ./stopwatch { Stopwatch }
@@ -38,15 +39,16 @@ type Follower {
   catalog: Catalog,
   ear: Ear,
   // When the latest look that worked began.
-  looked_at: Duration = 0s,
+  looked_at: Duration,
   // Why the latest look failed, if it did.
   problem: Text? = none,
 }
 
 // Runs until its task is canceled. A failure is passed on once, and doesn't stop it from trying.
-pub fn follow(source: Source, known: Catalog, stopwatch: Stopwatch, send: fn(take News)) {
+pub fn follow(source: Source, known: Recorder, stopwatch: Stopwatch, send: fn(take News)) {
   ear = Ear.new(source.format, source.levels)
-  var follower = Follower { source, stopwatch, catalog: known, ear }
+  looked_at = known.track.last_write_at else 0s
+  var follower = Follower { source, stopwatch, catalog: known.catalog, ear, looked_at }
   loop {
     problem = follower.look(send) catch cores.Interrupted(_) { return }
     if problem is some(reason) and problem != follower.problem {

@@ -5,6 +5,7 @@ import json { Json }
 import time
 import ./catalog { File }
 import ./meeting { Event, Meeting, Setup }
+import ./spans { Side }
 
 // One run of the watcher. `began` is when the meeting did, so it's the same in every run.
 pub data Run { began: Moment, main_folder: Text, backup_folder: Text, setup: Setup }
@@ -44,6 +45,23 @@ pub fn History.add_line(edit self, line: [u8]) {
     :running(at) => @end = at
     :stopped(at) => { (@end, @was_stopped) = (at, true) }
   }
+}
+
+// Where the list should end. If the watcher was cut off, the last of the sound was still in the
+// buffers of the recorders that were working, and it's too soon to call that lost.
+pub fn History.end_of_list(self, replayed: Meeting) -> Duration {
+  if @was_stopped { return @end }
+  var end = @end
+  for side in Side.all {
+    recorded = replayed.recorder(side).track
+    if recorded.pieces.is_empty() or @end - recorded.settled > replayed.setup.limits.stall {
+      continue
+    }
+
+    end = min(end, recorded.settled)
+  }
+
+  end
 }
 
 // A save that failed may have been written and then tried again, so an event may come twice. And a

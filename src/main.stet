@@ -1,42 +1,110 @@
-// still-recording watch MAIN BACKUP [OPTIONS]
+// still-recording watch MAIN BACKUP --meeting FOLDER [OPTIONS]
+// still-recording list MEETING
 import cli
 import error
 import io
 import sockets
 import system
 import zone
+import ./archive { Archive }
 import ./final_list { FinalList }
-import ./meeting { Meeting }
+import ./follower { Source }
+import ./journal { Entry, History, Run }
 import ./notices { WallClock }
 import ./options { Options, WatchOptions }
 import ./stopwatch { Stopwatch }
 import ./watch { Watch }
 
-const program = "still-recording"
-
 fn watch_meeting(main_folder: Path, backup_folder: Path, options: WatchOptions) -> FinalList {
-  error.check(not io.is_same_file(main_folder, backup_folder), "each recorder needs its own folder")
+  local_zone = zone.local(system.time_zone())
+  kept = Archive { folder: options.meeting.path() }
+  _lock = kept.lock()
+  error.check(
+    not io.is_same_file(main_folder, backup_folder)
+      and not io.is_same_file(kept.folder, main_folder)
+      and not io.is_same_file(kept.folder, backup_folder),
+    "the two recorders and the meeting need three different folders",
+  )
+
   sources = [options.source(:main, main_folder), options.source(:backup, backup_folder)]
-  clock = WallClock { began: Clock.now(), zone: zone.local(system.time_zone()) }
-  var state = Watch { meeting: Meeting.new(options.setup()), clock, stopwatch: Stopwatch.start(0s) }
-  for source in sources {
-    for file in source.earlier_files() { _ = state.meeting.apply(:file(source.side, file)) }
+  var run = Run {
+    began: Clock.now().round_down(1ms),
+    main_folder: main_folder.display(),
+    backup_folder: backup_folder.display(),
+    setup: options.setup(),
   }
 
-  end = sockets.receive_signals([:int, :term, :hup], signals => {
-    state.run(sources, options.length else forever, signals)
+  // A new meeting is taken up from its journal just as an interrupted one is.
+  if not kept.has_journal() { kept.begin_journal(first_entries(run, sources)) }
+  (history, earlier) = read_history(kept)
+  error.check(
+    run.continues(earlier),
+    "that meeting was watched with other folders or formats, so give --meeting a new folder",
+  )
+
+  run.began = earlier.began
+  var state = Watch {
+    run,
+    meeting: history.replay(run.setup),
+    clock: WallClock { began: run.began, zone: local_zone },
+    stopwatch: Stopwatch.start(max(Clock.now() - run.began, history.end)),
+  }
+
+  outcome = sockets.receive_signals([:int, :term, :hup], signals => {
+    state.keep(sources, kept, options.length, signals)
   })
 
-  list = final_list.make(state.meeting, end, clock)
+  // It's printed first, so that the clerk has it even if the disk is full.
+  list = final_list.make(state.meeting, outcome.end, state.clock)
   io.write_stdout("\n{list.text}")
+  error.check(outcome.is_saved, "the journal couldn't be saved, so keep the list that's above")
+  kept.save_list(list.text)
   list
 }
 
-fn main() -> u8 {
-  options = cli.read<Options>(program) catch e { return cli.report(e) }
-  list = match options.command {
+fn first_entries(run: Run, sources: [Source]) -> List<Entry> {
+  var entries: List<Entry> = [:started(run)]
+  for source in sources {
+    for file in source.earlier_files() { entries.push(:saw(:file(source.side, file))) }
+  }
+
+  entries
+}
+
+fn read_history(kept: Archive) -> (History, Run) {
+  history = kept.history()
+  run = copy (history.run else fail error.other("the meeting's journal has no readable first line"))
+  if history.damaged_lines > 0 {
+    Log.line("still-recording: skipped damaged lines in the journal: {history.damaged_lines}")
+  }
+
+  (history, run)
+}
+
+fn list_meeting(kept: Archive) -> FinalList {
+  (history, run) = read_history(kept)
+  if not history.was_stopped {
+    Log.line("still-recording: the watcher is running or was cut off, so the list may end early")
+  }
+
+  var replayed = history.replay(run.setup)
+  _ = replayed.finish()
+  clock = WallClock { began: run.began, zone: zone.local(system.time_zone()) }
+  list = final_list.make(replayed, history.end_of_list(replayed), clock)
+  io.write_stdout(list.text)
+  list
+}
+
+fn carry_out(command: options.Command) -> FinalList {
+  match command {
     :watch(main, backup, chosen) => watch_meeting(main.path(), backup.path(), chosen)
-  } catch e {
+    :list(meeting) => list_meeting(Archive { folder: meeting.path() })
+  }
+}
+
+fn main() -> u8 {
+  Options { command } = cli.read<Options>("still-recording") catch e { return cli.report(e) }
+  list = carry_out(command) catch e {
     return io.report(2, "still-recording: {system.unquoted_line("{e}")}")
   }
 

@@ -1,7 +1,8 @@
 // These tests run the real main on a simulated machine.
-import sim
-import server/scenarios { CommandResult, move_clock, run_command, set_disk_fault }
-import ./scenes { Room, lines_with, start_watch }
+import server/scenarios {
+  CommandResult, move_clock, power_loss, read_file, run_command, set_disk_fault,
+}
+import ./scenes { Room, deny, lines_with, start_watch }
 import ./signals { Signal }
 
 fn with_folders(scene: fn()) {
@@ -29,8 +30,8 @@ test "a meeting with changes of file and a quiet spell raises no alarm" with sce
       Meeting of 2027-03-01, from 09:00:00 to 09:00:30
 
       From         To           Length      Recorder  File   Starting at  Bytes     Remarks
-      09:00:00.00  09:00:09.99  0:00:10.00  main      1.raw  0:00:00.01   20-40000
-      09:00:09.99  09:00:30.01  0:00:20.02  main      2.raw  0:00:00.00   0-80076
+      09:00:00.10  09:00:10.09  0:00:09.99  main      1.raw  0:00:00.02   44-40000
+      09:00:10.09  09:00:30.11  0:00:20.02  main      2.raw  0:00:00.00   0-80076
 
       The whole meeting was captured.
 
@@ -62,7 +63,6 @@ test "each kind of dead input is reported once, even across a change of file" wi
 }
 
 test "a stretch that neither recorder captured is named" with scenarios {
-  sim.set_max_delay(0ms)  // The times below are exact.
   with_folders(() => {
     var room = Room.new()
     watcher = start_watch("--for 30s")
@@ -77,7 +77,7 @@ test "a stretch that neither recorder captured is named" with scenarios {
       "main lost 10.0 s of sound before 09:00:20.",
       "backup lost 5.0 s of sound before 09:00:20.",
     ]
-    expect lines_with("neither", watcher) is [row] and row.starts_with("09:00:15.0")
+    expect lines_with("neither", watcher) is [row] and row.starts_with("09:00:15.09  09:00:20.09")
   })
 }
 
@@ -117,13 +117,90 @@ test "a mistake on the command line is refused at once" with scenarios {
   with_folders(() => {
     for (arguments, message) in [
       ("a c", "\"c\": no such file or folder"),
-      ("a ./a", "each recorder needs its own folder"),
+      ("a ./a", "need three different folders"),
+      ("a m", "need three different folders"),
       ("a b --format s16le,48,1", "--format"),
       ("a b --silence 0s", "must be more than 0s"),
       ("a b --silence-level -20", "--silence-level is above --sound-level"),
     ] {
-      expect run_command("watch {arguments}") is CommandResult { exit_code: 2, stdout: "", stderr }
+      expect run_command("watch --meeting m {arguments}")
+          is CommandResult { exit_code: 2, stdout: "", stderr }
         and stderr.contains(message)
     }
+  })
+}
+
+test "the list is saved, and the journal gives the same one" with scenarios {
+  with_folders(() => {
+    var room = Room.new()
+    watcher = start_watch()
+    room.record(5s, :speech, :zeros)
+    room.record(4s, none, :stuck_loop)
+    expect room.stop(watcher) == 1
+    saved = read_file("m/list.txt") else ""
+    expect saved.contains("backup: input stuck") and watcher.stdout().ends_with("\n\n{saved}")
+    expect run_command("list m") == CommandResult { exit_code: 1, stdout: saved }
+  })
+}
+
+test "a watcher that's cut off takes up the meeting where it left it" with scenarios {
+  with_folders(() => {
+    var room = Room.new()
+    first = start_watch()
+    room.record(8s, :speech, :speech)
+    if each(true, false) { first.signal(:kill) } else { power_loss() }
+    so_far = run_command("list m")
+    expect so_far.exit_code == 0 and so_far.stderr.contains("the list may end early")
+
+    room.record(10s, :speech, :speech)
+    room.files = ["a/2.raw", "b/2.raw"]
+    room.record(20s, :zeros, :speech)
+    second = start_watch()
+    room.record(5s, :speech, :speech)
+    expect room.stop(second) == 0
+    expect lines_with("ALARM", second) is [alarm]
+      and alarm.contains("main has been silent since 09:00:18")
+    expect lines_with("  backup    ", second).map(row => copy row.words().list()[4])
+      == ["1.raw", "2.raw"]
+    expect run_command("list m").stdout == read_file("m/list.txt")
+  })
+}
+
+test "a meeting has one watcher, and one pair of recorders" with scenarios {
+  with_folders(() => {
+    var room = Room.new()
+    watchers = [start_watch(), start_watch()]
+    room.record(5s, :speech, :speech)
+    [refused] = watchers.filter(watcher => watcher.exit_code() == 2) else panic("one gives way")
+    expect refused.stderr() == "still-recording: another watcher is using m\n"
+    expect room.stop(if refused == watchers[0] { watchers[1] } else { watchers[0] }) == 0
+    expect run_command("watch b a --meeting m").stderr.contains("other folders or formats")
+  })
+}
+
+test "warnings go on while the journal's disk fails, and the journal catches up" with scenarios {
+  with_folders(() => {
+    var room = Room.new()
+    watcher = start_watch()
+    room.record(5s, :speech, :speech)
+    is_hung = each(true, false)
+    if is_hung { set_disk_fault(:stalled("m")) } else { deny(["m/journal.jsonl"]) }
+    room.record(12s, :speech, :zeros)
+    expect lines_with("ALARM", watcher).size == 1
+    expect lines_with("can't be saved", watcher).size == if is_hung { 0 } else { 1 }
+    if is_hung { set_disk_fault(:ok) } else { deny([]) }
+    expect room.stop(watcher) == 0
+    expect run_command("list m") == CommandResult { stdout: read_file("m/list.txt") else "" }
+  })
+}
+
+test "the list is printed even if nothing can be saved" with scenarios {
+  with_folders(() => {
+    var room = Room.new()
+    watcher = start_watch()
+    room.record(5s, :speech, :speech)
+    deny(["m/journal.jsonl"])
+    expect room.stop(watcher) == 2
+    expect watcher.stdout().ends_with("The whole meeting was captured.\n")
   })
 }

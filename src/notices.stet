@@ -18,6 +18,7 @@ pub type Notice =
   | unreadable(Side, reason: Text)
   | hush(since: Duration)
   | away(since: Duration)
+  | unsaved(reason: Text)
   | watching
   | ending
 
@@ -25,7 +26,7 @@ pub fn Notice.is_alarm(self) -> Bool {
   match self {
     :trouble(_, _, _) | :lost(_, _, _) | :surplus(_) | :overwritten(_, _) => true
     :mended(_, _) | :new_file(_, _) | :left(_, _) | :unreadable(_, _) | :hush(_) | :away(_) => false
-    :watching | :ending => false
+    :unsaved(_) | :watching | :ending => false
   }
 }
 
@@ -55,6 +56,7 @@ fn Notice.message(self, clock: WallClock) -> Text {
     :hush(since) =>
       "No sound since {clock.time(since)}. If the room isn't quiet, check both microphones."
     :away(since) => "The watcher wasn't running from {clock.time(since)} until now."
+    :unsaved(reason) => "The journal can't be saved: {reason}. Still watching."
     :watching => "Watching. Press Ctrl-C when the meeting ends, and then stop the recorders."
     :ending => "Waiting for the recorders' last writes. Press Ctrl-C to skip that."
   }

@@ -13,6 +13,7 @@ pub data Options { command: Command }
 pub type Command =
   // watch two recorders' folders until Ctrl-C
   | watch(main: cli.File, backup: cli.File, WatchOptions)
+  | list(meeting: cli.File)  // print a meeting's list again, from its journal
 
 pub Options is cli.Cli { command as "COMMAND" }
 
@@ -22,6 +23,7 @@ type Decibels = Int where it < 0, "must be below 0, which is full scale"
 const defaults = Limits {}
 
 pub data WatchOptions {
+  meeting: cli.File,  // the folder for this meeting's journal and list
   // the samples' encoding (s16le, s24le, s32le or f32le), rate and channels
   format: Format = Format { encoding: :s16le, rate: 48_000, channels: 1 },
   backup_format: Format?,                // the backup's format, if it's different
@@ -35,6 +37,7 @@ pub data WatchOptions {
 } where silence_level <= sound_level, "--silence-level is above --sound-level"
 
 pub WatchOptions is cli.Cli {
+  meeting as "--meeting FOLDER"
   format as "--format FORMAT"
   backup_format as "--backup-format FORMAT"
   files as "--files PATTERN"

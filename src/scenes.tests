@@ -12,7 +12,11 @@ pub const earlier_files: [(Str, [u8])] = [("a/old.raw", "earlier".bytes), ("b/ol
 // `files` has the file that each recorder is writing.
 pub data Room { files: [Text; 2] = ["a/1.raw", "b/1.raw"], now: Duration }
 
-pub fn Room.new() -> Room { Room { now: scene_time() } }
+// It begins a little after a whole second, so that the times that are printed aren't on an edge.
+pub fn Room.new() -> Room {
+  wait(100ms)
+  Room { now: scene_time() }
+}
 
 fn scene_time() -> Duration { 1ms * scenarios.now() }
 
@@ -37,7 +41,7 @@ pub fn append(path: Str, bytes: [u8]) {
 }
 
 pub fn start_watch(options: Str = "") -> HostProcess {
-  start_command("watch a b --format s16le,2000,1 {options}")
+  start_command("watch a b --meeting m --format s16le,2000,1 {options}")
 }
 
 // Presses Ctrl-C while the recorders carry on, and returns the exit code.
@@ -49,4 +53,9 @@ pub fn Room.stop(edit self, watcher: HostProcess) -> Int? {
 
 pub fn lines_with(word: Str, watcher: HostProcess) -> List<Text> {
   watcher.stdout().lines().filter(line => line.contains(word)).map(line => copy line)
+}
+
+// Makes every call on these paths fail, and no others.
+pub fn deny(paths: [Text]) {
+  main_host().edit_disk(disk => { disk.denied = paths })
 }

@@ -3,7 +3,10 @@
 import io
 import queue { Queue }
 import sockets { SignalQueue }
+import system
 import tasks
+import ./archive { Archive }
+import ./journal { Entry, Run }
 import ./follower { News, Source }
 import ./meeting { Meeting }
 import ./notices { Notice, WallClock }
@@ -11,43 +14,104 @@ import ./stopwatch { Stopwatch }
 
 const tick_interval = 100ms
 
+// Saving no more often than this keeps the syncs from disturbing a recorder on the same disk. What
+// a power cut loses from the journal is read from the recordings again.
+const save_interval = 1s
+
+// How long the journal's disk gets at the end.
+const last_save_limit = 10s
+
 shared port Inbox = Queue<News> { handle }
 
 fn inbox(take request: queue.Request<News>) -> queue.Response<News> { Inbox.handle(request) }
 
-pub data Watch { meeting: Meeting, clock: WallClock, stopwatch: Stopwatch }
+type Batch = List<Entry>
 
-// Watches until a signal comes or the stopwatch reaches `planned_end`, and returns when that was.
-pub fn Watch.run(
+// Entries wait here for as long as the journal's disk is slow, so that it never delays a warning.
+shared port Unsaved = Queue<Batch> { handle }
+
+fn unsaved(take request: queue.Request<Batch>) -> queue.Response<Batch> { Unsaved.handle(request) }
+
+pub data Watch {
+  run: Run,
+  meeting: Meeting,
+  clock: WallClock,
+  stopwatch: Stopwatch,
+  batch: List<Entry> = [],
+}
+
+fn Watch.save_batch(edit self, take last: Entry) {
+  @batch.push(last)
+  _ = queue.put(unsaved, replace(edit @batch, []))
+}
+
+// When the meeting ended, and whether all of it reached the journal.
+pub data Outcome { end: Duration, is_saved: Bool }
+
+// Watches until a signal comes or `length` has passed.
+pub fn Watch.keep(
   edit self,
   sources: [Source],
-  planned_end: Duration,
+  kept: Archive,
+  length: Duration?,
   signals: SignalQueue,
-) -> Duration {
-  stopwatch = @stopwatch
-  catalogs = sources.map(source => @meeting.recorder(source.side).catalog)
-  with Inbox = Queue<News>.new(1024) {
+) -> Outcome {
+  with Inbox = Queue<News>.new(1024), Unsaved = Queue<Batch>.new(system.no_limit) {
     tasks.cancel_when(
-      () => @keep_watch(planned_end, signals),
       () => {
-        _ = tasks.map_index(sources.size, index => {
-          follower.follow(sources[index], catalogs[index], stopwatch, news => {
-            _ = queue.put(inbox, news)
-          })
-        })
+        @save_batch(:started(@run))
+        end = @follow_recorders(sources, length, signals)
+        @save_batch(:stopped(end))
+        queue.close(unsaved)
+
+        // The other task cuts this short, by ending once it has saved everything.
+        Outcome { end, is_saved: tasks.sleep(last_save_limit) is :canceled }
       },
+      () => kept.keep_journal(
+        () => queue.pop_many(unsaved, system.no_limit),
+        reason => { _ = queue.put(inbox, :notice(:unsaved(reason))) },
+      ),
     )
   }
 }
 
-fn Watch.keep_watch(edit self, planned_end: Duration, signals: SignalQueue) -> Duration {
+// Returns when the meeting ended.
+fn Watch.follow_recorders(
+  edit self,
+  sources: [Source],
+  length: Duration?,
+  signals: SignalQueue,
+) -> Duration {
+  (stopwatch, known) = (@stopwatch, copy @meeting)
+  tasks.cancel_when(
+    () => @run_until_stopped(length, signals),
+    () => {
+      _ = tasks.map(sources, source => {
+        follower.follow(source, known.recorder(source.side), stopwatch, news => {
+          _ = queue.put(inbox, news)
+        })
+      })
+    },
+  )
+}
+
+fn Watch.run_until_stopped(edit self, length: Duration?, signals: SignalQueue) -> Duration {
+  began = @stopwatch.now()
+  var end = began, saved_at = began
   @tell([:watching])
-  while @meeting.now < planned_end and signals.next(wait: tick_interval) is none {
+  while length != end - began {
+    is_stopped = signals.next(wait: tick_interval) is not none
     @take_news()
-    @tell(@meeting.tick(@stopwatch.now()))
+    now = @stopwatch.now()
+    @tell(@meeting.tick(now))
+    end = if length is some(planned) { min(now, began + planned) } else { now }
+    if is_stopped { break }
+    if end - saved_at >= save_interval {
+      @save_batch(:running(end))
+      saved_at = end
+    }
   }
 
-  end = min(@stopwatch.now(), planned_end)
   @wait_for_buffers(end, signals)
   @tell(@meeting.finish())
   end
@@ -68,7 +132,10 @@ fn Watch.wait_for_buffers(edit self, end: Duration, signals: SignalQueue) {
 fn Watch.take_news(edit self) {
   for news in queue.drain(inbox) {
     match news {
-      :event(event) => @tell(@meeting.apply(event))
+      :event(event) => {
+        @batch.push(:saw(event))
+        @tell(@meeting.apply(event))
+      }
       :notice(notice) => @tell([notice])
     }
   }

@@ -19,11 +19,13 @@ expect_text() {
 }
 
 mkdir a b
-expect_exit 1 "$PROGRAM" watch a b --stall 1s --for 2s
+expect_exit 1 "$PROGRAM" watch a b --meeting m --stall 1s --for 2s
 expect_text out 'ALARM  backup has written nothing'
 expect_text out 'NOT CAPTURED: 0:00:02.00, in 1 stretch.'
+expect_exit 1 "$PROGRAM" list m
+diff out m/list.txt
 
-expect_exit 2 "$PROGRAM" watch a missing
+expect_exit 2 "$PROGRAM" watch a missing --meeting n
 expect_text err 'no such file or folder'
 
 expect_exit 0 "$PROGRAM" --help
