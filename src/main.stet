@@ -54,12 +54,20 @@ fn watch_meeting(main_folder: Path, backup_folder: Path, options: WatchOptions) 
     state.keep(sources, kept, options.length, signals)
   })
 
-  // It's printed first, so that the clerk has it even if the disk is full.
   list = final_list.make(state.meeting, outcome.end, state.clock)
-  io.write_stdout("\n{list.text}")
-  error.check(outcome.is_saved, "the journal couldn't be saved, so keep the list that's above")
-  kept.save_list(list.text)
+  deliver(list, kept, outcome.is_saved)
   list
+}
+
+// The clerk gets the list even if the disk is full, or if the terminal has been closed.
+fn deliver(list: FinalList, kept: Archive, is_journal_saved: Bool) {
+  io.write_stdout("\n{list.text}") catch e {
+    if is_journal_saved { kept.save_list(list.text) }
+    fail e
+  }
+
+  error.check(is_journal_saved, "the journal couldn't be saved, so keep the list that's above")
+  kept.save_list(list.text)
 }
 
 fn first_entries(run: Run, sources: [Source]) -> List<Entry> {

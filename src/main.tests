@@ -204,3 +204,15 @@ test "the list is printed even if nothing can be saved" with scenarios {
     expect watcher.stdout().ends_with("The whole meeting was captured.\n")
   })
 }
+
+test "a watcher whose output is closed stops, and saves the list" with scenarios {
+  with_folders(() => {
+    var room = Room.new()
+    watcher = start_watch()
+    room.record(5s, :speech, :speech)
+    watcher.close_output()
+    room.record(13s, :speech, :zeros)
+    expect watcher.exit_code() == 2
+    expect run_command("list m") == CommandResult { stdout: read_file("m/list.txt") else "" }
+  })
+}

@@ -38,6 +38,7 @@ pub data Watch {
   clock: WallClock,
   stopwatch: Stopwatch,
   batch: List<Entry> = [],
+  is_output_lost: Bool = false,
 }
 
 fn Watch.save_batch(edit self, take last: Entry) {
@@ -105,7 +106,7 @@ fn Watch.run_until_stopped(edit self, length: Duration?, signals: SignalQueue) -
     now = @stopwatch.now()
     @tell(@meeting.tick(now))
     end = if length is some(planned) { min(now, began + planned) } else { now }
-    if is_stopped { break }
+    if is_stopped or @is_output_lost { break }
     if end - saved_at >= save_interval {
       @save_batch(:running(end))
       saved_at = end
@@ -141,9 +142,12 @@ fn Watch.take_news(edit self) {
   }
 }
 
-fn Watch.tell(self, notices: [Notice]) {
+// A watcher that nobody can hear mustn't seem to be at work, so a failure here ends the watch.
+fn Watch.tell(edit self, notices: [Notice]) {
   for notice in notices {
     bell = if notice.is_alarm() and Terminal.is_terminal(:output) { "\u{7}" } else { "" }
-    io.write_stdout("{bell}{notice.line(@clock, @stopwatch.now())}\n")
+    io.write_stdout("{bell}{notice.line(@clock, @stopwatch.now())}\n") catch _ {
+      @is_output_lost = true
+    }
   }
 }
