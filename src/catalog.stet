@@ -14,6 +14,10 @@ pub File is Json
 // A file in a listing of the folder.
 pub data Listed { name: Text, inode: Int, size: Size, modified: Moment }
 
+pub fn File.has_only_grown(self, listed: Listed) -> Bool {
+  @presence is :present and listed.inode == @inode and listed.size >= @followed
+}
+
 // `files` is in the order that they were found.
 pub type Catalog { pub readonly files: Map<FileId, File> = Map() }
 

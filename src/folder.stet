@@ -2,12 +2,19 @@
 // answering holds up only its own follower, and the stall is still reported.
 import cores
 import file_details
+import file_watch { TreeWatch }
 import io
 import system
+import tasks
+import unix
 import ./catalog { Listed }
 
 pub fn list(folder: Path) -> List<Listed> {
   cores.without_blocking(() => io.list(folder)).filter_map(entry => listed(entry.name, entry.stat))
+}
+
+pub fn look_up(folder: Path, name: Str) -> Listed? {
+  listed(name, try cores.without_blocking(() => io.stat_no_follow("{folder}/{name}")))
 }
 
 fn listed(name: Str, stat: io.Stat) -> Listed? {
@@ -27,4 +34,42 @@ pub fn read_part(folder: Path, file: Listed, from: Size, to: Size) -> List<u8>? 
     if opened.stat().inode != file.inode { return none }
     opened.read_exact(from, to - from)
   })
+}
+
+// What the kernel says has changed in a folder. That's only a hint to list it sooner: it says
+// nothing of what another machine writes to a share, and may have no watches left to give.
+pub type Hints { watch: TreeWatch? }
+
+pub fn Hints.open(folder: Path) -> Hints {
+  watch = file_watch.watch_tree_filtered(folder, [], is_subfolder) catch _ {
+    return Hints { watch: none }
+  }
+
+  Hints { watch }
+}
+
+fn is_subfolder(_name: [u8], is_folder: Bool) -> Bool { is_folder }
+
+// Waits for this long, and returns whether anything happened apart from writes to the file `name`.
+pub fn Hints.wait(edit self, time: Duration, name: Str) -> Bool {
+  edit watch = @watch else {
+    _ = tasks.sleep(time)
+    return false
+  }
+
+  var has_news = false
+  tasks.limit_waits(time, () => {
+    while watch.next_skipping(is_subfolder) is some(changes) {
+      if changes.any(change => not is_write_to(change, name)) { has_news = true }
+    }
+  }) catch _ {
+    @watch = none
+    return true
+  }
+
+  has_news
+}
+
+fn is_write_to(change: unix.Change, name: Str) -> Bool {
+  change.kind is :written and system.decode_file_name(change.name) == name
 }

@@ -3,8 +3,8 @@ import cores
 import glob
 import io
 import tasks
-import ./catalog { Catalog, File, Listed }
-import ./folder
+import ./catalog { Catalog, File, Listed, Survey }
+import ./folder { Hints }
 import ./meeting { Event }
 import ./notices { Notice }
 import ./pcm { Format }
@@ -15,6 +15,12 @@ import ./stopwatch { Stopwatch }
 import ./track { FileId, Write }
 
 const look_interval = 200ms
+
+// The whole folder is listed this often, even if the kernel has reported no change.
+const listing_interval = 1s
+
+// Failures that are no further apart than this are one piece of news.
+const failure_spell = 10s
 
 // `names` is a pattern for the names of recordings.
 pub data Source { side: Side, folder: Path, names: Text, format: Format, levels: Levels }
@@ -38,34 +44,44 @@ type Follower {
   stopwatch: Stopwatch,
   catalog: Catalog,
   ear: Ear,
+  hints: Hints,
+  // The file that grew last.
+  current: FileId? = none,
+  next_listing: Duration = 0s,
   // When the latest look that worked began.
   looked_at: Duration,
-  // Why the latest look failed, if it did.
-  problem: Text? = none,
 }
 
 // Runs until its task is canceled. A failure is passed on once, and doesn't stop it from trying.
 pub fn follow(source: Source, known: Recorder, stopwatch: Stopwatch, send: fn(take News)) {
   ear = Ear.new(source.format, source.levels)
   looked_at = known.track.last_write_at else 0s
-  var follower = Follower { source, stopwatch, catalog: known.catalog, ear, looked_at }
-  loop {
+  hints = Hints.open(source.folder)
+  var follower = Follower { source, stopwatch, catalog: known.catalog, ear, hints, looked_at }
+  var failed_at: Duration? = none
+  while not tasks.is_canceled() {
     problem = follower.look(send) catch cores.Interrupted(_) { return }
-    if problem is some(reason) and problem != follower.problem {
-      send(:notice(:unreadable(source.side, reason)))
+    if problem is some(reason) {
+      now = stopwatch.now()
+      is_news = failed_at.map(last => now - last > failure_spell) else true
+      if is_news { send(:notice(:unreadable(source.side, reason))) }
+      failed_at = now
     }
 
-    follower.problem = problem
-    if tasks.sleep(look_interval) is not :woke { return }
+    follower.wait_for_next_look()
   }
+}
+
+fn Follower.wait_for_next_look(edit self) {
+  name: Text = if @current is some(id) { @catalog.file(id).name } else { "" }
+  if @hints.wait(look_interval, name) { @next_listing = 0s }
 }
 
 // Returns what went wrong, if anything. A file that can't be read doesn't hold up the others.
 fn Follower.look(edit self, send: fn(take News)) -> Text? {
   began = @stopwatch.now()
-  listing = folder.list(@source.folder) catch io.Error(e) { return e.unquoted() }
+  survey = @survey(began) catch io.Error(e) { return e.unquoted() }
   (now, date) = (@stopwatch.now(), Clock.now())
-  survey = @catalog.survey(listing, name => @source.is_recording(name))
   for file in survey.changed { send(:event(:file(@source.side, file))) }
 
   var problem: Text? = none
@@ -76,6 +92,20 @@ fn Follower.look(edit self, send: fn(take News)) -> Text? {
 
   @looked_at = began
   problem
+}
+
+// Most looks are only at the current file, since a folder may hold years of recordings.
+fn Follower.survey(edit self, now: Duration) -> Survey {
+  if now < @next_listing {
+    file = @catalog.file(@current else return Survey { changed: [], grown: [] })
+    if folder.look_up(@source.folder, file.name) is some(listed) and file.has_only_grown(listed) {
+      return Survey { changed: [], grown: [(file.id, listed)] }
+    }
+  }
+
+  @next_listing = now + listing_interval
+  listing = folder.list(@source.folder)
+  @catalog.survey(listing, name => @source.is_recording(name))
 }
 
 // A file's own time says best when it grew, above all after the watcher has been away. But it comes
@@ -107,6 +137,7 @@ fn Follower.read_growth(edit self, id: FileId, listed: Listed, at: Duration, sen
   // What has been heard is kept even after a failure, since hearing it again would be a loop.
   if to > from {
     @catalog.follow_to(id, to)
+    @current = id
     send(:event(:wrote(@source.side, Write { file: id, from, to, at, sounds })))
   }
 

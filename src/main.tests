@@ -1,6 +1,7 @@
 // These tests run the real main on a simulated machine.
 import server/scenarios {
-  CommandResult, move_clock, power_loss, read_file, run_command, set_disk_fault,
+  CommandResult, main_host, move_clock, power_loss, read_file, run_command, set_disk_fault, wait,
+  write_file,
 }
 import ./scenes { Room, deny, lines_with, start_watch }
 import ./signals { Signal }
@@ -71,11 +72,11 @@ test "a stretch that neither recorder captured is named" with scenarios {
     room.record(5s, none, none)
     room.record(11s, :speech, :speech)
     expect watcher.wait_for_exit(1s) == 1
-    expect lines_with("ALARM", watcher).map(line => copy line[17..]) == [
-      "main has written nothing since 09:00:10. Check the recorder and its disk.",
+    expect lines_with("ALARM", watcher).map(line => copy line[17..]).sorted() == [
       "backup has written nothing since 09:00:15. Check the recorder and its disk.",
-      "main lost 10.0 s of sound before 09:00:20.",
       "backup lost 5.0 s of sound before 09:00:20.",
+      "main has written nothing since 09:00:10. Check the recorder and its disk.",
+      "main lost 10.0 s of sound before 09:00:20.",
     ]
     expect lines_with("neither", watcher) is [row] and row.starts_with("09:00:15.09  09:00:20.09")
   })
@@ -214,5 +215,53 @@ test "a watcher whose output is closed stops, and saves the list" with scenarios
     room.record(13s, :speech, :zeros)
     expect watcher.exit_code() == 2
     expect run_command("list m") == CommandResult { stdout: read_file("m/list.txt") else "" }
+  })
+}
+
+test "a recorder that renames each finished file is followed, with or without inotify"
+    with scenarios {
+  with_folders(() => {
+    main_host().edit_disk(disk => { disk.max_watches = each(none, 0) })
+    var room = Room.new()
+    watcher = start_watch()
+    for part in 2..=4 {
+      room.record(5s, :speech, :speech)
+      scenes.rename("a/1.raw", "a/part{part}.raw")
+      room.files[1] = "b/{part}.raw"
+    }
+
+    expect room.stop(watcher) == 0
+    expect lines_with("ALARM", watcher) == []
+    expect lines_with("  main      ", watcher).map(row => copy row.words().list()[4]).first_items(3)
+      == ["part2.raw", "part3.raw", "part4.raw"]
+  })
+}
+
+test "files that aren't recordings are left out, and an overwritten one is reported"
+    with scenarios {
+  with_folders(() => {
+    var room = Room.new()
+    watcher = start_watch("--files '*.raw'")
+    room.record(5s, :speech, :speech)
+    for name in ["a/minutes.txt", "a/.copy.raw"] { write_file(name, "x".repeat(50_000)) }
+    room.record(2s, :speech, :speech)
+    write_file("a/1.raw", "")
+    room.record(5s, :speech, :speech)
+    expect room.stop(watcher) == 0
+    expect lines_with("ALARM", watcher) is [alarm] and alarm.contains("main has overwritten 1.raw")
+  })
+}
+
+test "a folder that can't be read is named once, and its sound is picked up later" with scenarios {
+  with_folders(() => {
+    var room = Room.new()
+    watcher = start_watch()
+    room.record(5s, :speech, none)
+    deny(["a", "a/1.raw"])
+    wait(3s)
+    deny([])
+    room.record(8s, :speech, none)
+    expect lines_with("can't be read", watcher).size == 1
+    expect room.stop(watcher) == 0
   })
 }

@@ -59,3 +59,7 @@ pub fn lines_with(word: Str, watcher: HostProcess) -> List<Text> {
 pub fn deny(paths: [Text]) {
   main_host().edit_disk(disk => { disk.denied = paths })
 }
+
+pub fn rename(from: Path, to: Path) {
+  main_host().run_function(() => io.rename(from, to) catch e { panic("{e}") })
+}
