@@ -37,8 +37,12 @@ pub data Piece {
 // the files hold more sound than there has been time for.
 pub type Finding = lost(amount: Duration, until: Duration) | surplus
 
-// How long a late write waits for the recorder to catch up, or for the end of the file before it.
+// How long a late write waits for the recorder to catch up.
 const settling_time = 3s
+
+// How long a new file waits for the end of the one before it, if that would be less than the slack.
+// It's shorter, since every ordinary change of file may hold up the warnings for this long.
+const tail_time = 1s
 
 // A sound card's clock is taken to be right to one part in this many.
 const drift_ratio = 2000
@@ -112,7 +116,7 @@ fn Track.can_place_next(self, now: Duration) -> Bool {
   latest = @latest_start(now)
   lag = latest - @settled
   if lag <= @limits.slack {
-    return has_waited or @file == next.file or lag <= @limits.slack / 10
+    return @file == next.file or lag <= @limits.slack / 10 or now - next.at >= tail_time
   }
 
   is_catching_up = @latest_start(now - settling_time) - latest > @limits.slack / 2

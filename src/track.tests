@@ -131,3 +131,21 @@ test "whatever is written, pieces are in order and none is later than the last w
   expect pieces.all(piece => piece.start < piece.end <= bench.now)
   for index in 1..pieces.size { expect pieces[index - 1].end <= pieces[index].start }
 }
+
+// These count steps of 50 ms, so together they're the whole slack.
+type Loss = Int where 0 <= it <= 4
+type Delay = Int where 0 <= it <= 6
+
+test "writes that are late by turns and changes of file raise no alarm" (
+  writes: List<(Delay, Loss?)>,
+) {
+  var bench = Bench {}, late = 0s
+  burst = each(400ms, 2s, 9s)
+  for (delay, loss) in writes {
+    if loss is not none { bench.next_file() }
+    bench.write(burst - late + 50ms * (delay + (loss else 0)), burst)
+    late = 50ms * delay
+  }
+
+  expect bench.findings == [] and bench.track.finish() == []
+}
