@@ -22,6 +22,8 @@ const listing_interval = 1s
 // Failures that are no further apart than this are one piece of news.
 const failure_spell = 10s
 
+const windows_per_report = 100
+
 // `names` is a pattern for the names of recordings.
 pub data Source { side: Side, folder: Path, names: Text, format: Format, levels: Levels }
 
@@ -37,7 +39,8 @@ pub fn Source.earlier_files(self) -> List<File> {
   catalog.files.values()
 }
 
-pub type News = event(Event) | notice(Notice)
+// `reading` means that the follower is still working through a backlog.
+pub type News = event(Event) | notice(Notice) | reading(Side)
 
 type Follower {
   source: Source,
@@ -132,6 +135,7 @@ fn Follower.read_growth(edit self, id: FileId, listed: Listed, at: Duration, sen
 
     sounds.push(@ear.hear(read else break))
     to = next
+    if part % windows_per_report == 0 { send(:reading(@source.side)) }
   }
 
   // What has been heard is kept even after a failure, since hearing it again would be a loop.

@@ -91,6 +91,11 @@ pub fn Meeting.tick(edit self, now: Duration) -> List<Notice> {
   told
 }
 
+// The time that it takes to read a backlog is the watcher's delay, and not the recorder's.
+pub fn Meeting.restart_stall_timer(edit self, side: Side) {
+  @recorders[Int(side)].restart_stall_timer()
+}
+
 // Takes up a meeting that was last watched at this time. Alarms that still stand are told again.
 pub fn Meeting.resume(edit self, last_watched: Duration) {
   @last_tick = last_watched

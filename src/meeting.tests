@@ -114,3 +114,13 @@ test "the watcher's own absence isn't taken for a stall" {
   var play = under_way()
   expect play.meeting.tick(10m) == [:away(20s)]
 }
+
+test "the time that it takes to read a backlog isn't taken for a stall" {
+  var play = under_way()
+  for _ in 0..30 {
+    play.meeting.restart_stall_timer(:main)
+    play.run(1s, :off, voice)
+  }
+
+  expect play.told == []
+}

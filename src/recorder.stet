@@ -92,6 +92,8 @@ pub fn Recorder.judge(
   }
 }
 
+pub fn Recorder.restart_stall_timer(edit self) { @idle = 0s }
+
 pub fn Recorder.is_stalled(self) -> Bool { @idle > @track.rhythm.patience(@limits) }
 
 // Lets time pass. `watched` is how much of it the watcher was running for.

@@ -138,6 +138,7 @@ fn Watch.take_news(edit self) {
         @tell(@meeting.apply(event))
       }
       :notice(notice) => @tell([notice])
+      :reading(side) => @meeting.restart_stall_timer(side)
     }
   }
 }
