@@ -52,11 +52,60 @@ pub type Pick = file(Side, FileId, Quality) | neither(main: Failure, backup: Fai
 // One line of the final list.
 pub data Row { start: Duration, end: Duration, pick: Pick }
 
+// Whether the first stretch begins with the meeting, and each other where the one before it ends.
+pub spec fn are_unbroken(stretches: [Stretch]) -> Bool {
+  every i in 0..stretches.size {
+    stretches[i].start == end_of(stretches[..i]) and stretches[i].start < stretches[i].end
+  }
+}
+
+pub spec fn end_of(stretches: [Stretch]) -> Duration { stretches.last()?.end else 0s }
+
+// Whether the rows run from the start of the meeting to `end`, with no hole and no overlap.
+pub spec fn rows_cover(rows: [Row], end: Duration) -> Bool {
+  (rows.last()?.end else 0s) == end and every i in 0..rows.size {
+    rows[i].start == (if i == 0 { 0s } else { rows[i - 1].end }) and rows[i].start < rows[i].end
+  }
+}
+
+// A file is named only where it captured the meeting and the other recorder did no better, and
+// `neither` only where both failed.
+pub spec fn is_right(pick: Pick, stretch: Stretch) -> Bool {
+  match pick {
+    :neither(main, backup) => stretch.main == :failed(main) and stretch.backup == :failed(backup)
+    :file(:main, file, quality) =>
+      stretch.main == :captured(file, quality) and is_no_better(stretch.backup, quality)
+    :file(:backup, file, quality) =>
+      stretch.backup == :captured(file, quality) and is_no_better(stretch.main, quality)
+  }
+}
+
+spec fn is_no_better(offer: Offer, chosen: Quality) -> Bool {
+  if offer is :captured(_, quality) { quality.rank <= chosen.rank } else { true }
+}
+
 // It stays with one recorder until the other is better, so that there are few cuts to make.
 pub fn cover(stretches: [Stretch]) -> List<Row> {
+  proved require are_unbroken(stretches)
+  claim rows_cover(result, end_of(stretches))
+  claim every row in result {
+    every stretch in stretches {
+      if row.start < stretch.end and stretch.start < row.end { is_right(row.pick, stretch) }
+    }
+  }
+
   var rows = List<Row>()
   var side = stretches.filter_map(stretch => stretch.better_side()).first() else Side.main
-  for stretch in stretches {
+  for done, stretch in stretches {
+    invariant rows_cover(rows, end_of(stretches[..done]))
+    invariant every row in rows { row.end <= end_of(stretches[..done]) }
+    invariant every earlier in stretches[..done] { earlier.end <= end_of(stretches[..done]) }
+    invariant every row in rows {
+      every earlier in stretches[..done] {
+        if row.start < earlier.end and earlier.start < row.end { is_right(row.pick, earlier) }
+      }
+    }
+
     side = stretch.better_side() else side
     pick = stretch.pick(side)
     if rows.last()?.pick == pick {

@@ -6,9 +6,46 @@ import ./inputs { Check, Fault }
 import ./limits { Limits }
 import ./meeting { Meeting, long_hush }
 import ./spans { Heard, Side, Span }
+import ./track { Track }
+
+// A file is only offered for a time that it was recorded in, and a recorder is only said to have
+// recorded nothing when that's so.
+spec fn is_honest(offer: Offer, recorded: Track, start: Duration, end: Duration) -> Bool {
+  match offer {
+    :captured(file, _) => any piece in recorded.pieces {
+      piece.start <= start and end <= piece.end and piece.file == file and piece.sound != :looping
+    }
+    :failed(:nothing) => every piece in recorded.pieces { piece.end <= start or end <= piece.start }
+    :failed(_) => true
+  }
+}
+
+// Marking may change a recording's quality or rule it out, and nothing else.
+spec fn are_regraded(before: [Stretch], after: [Stretch]) -> Bool {
+  before.size == after.size and every i in 0..before.size {
+    before[i].start == after[i].start
+      and before[i].end == after[i].end
+      and is_regraded(before[i].main, after[i].main)
+      and is_regraded(before[i].backup, after[i].backup)
+  }
+}
+
+spec fn is_regraded(before: Offer, after: Offer) -> Bool {
+  match (before, after) {
+    (:captured(file, _), :captured(same, _)) => file == same
+    (:captured(_, _), :failed(failure)) => failure is :silent | :hum
+    (:failed(_), _) => before == after
+  }
+}
 
 // Returns a stretch for each span of the meeting up to `end`.
 pub fn grade(meeting: Meeting, end: Duration) -> List<Stretch> {
+  claim coverage.are_unbroken(result) and coverage.end_of(result) == max(end, 0s)
+  claim every stretch in result {
+    is_honest(stretch.main, meeting.recorder(:main).track, stretch.start, stretch.end)
+      and is_honest(stretch.backup, meeting.recorder(:backup).track, stretch.start, stretch.end)
+  }
+
   var spans = meeting.spans(0s, end)
   var stretches = spans.map(span => Stretch {
     start: span.start,
@@ -16,6 +53,11 @@ pub fn grade(meeting: Meeting, end: Duration) -> List<Stretch> {
     main: first_offer(meeting, :main, span.main),
     backup: first_offer(meeting, :backup, span.backup),
   })
+
+  prove every stretch in stretches {
+    is_honest(stretch.main, meeting.recorder(:main).track, stretch.start, stretch.end)
+      and is_honest(stretch.backup, meeting.recorder(:backup).track, stretch.start, stretch.end)
+  }
 
   // Hum goes first and is then left out, so that it isn't taken for sound that the other missed.
   limits = meeting.setup.limits
@@ -48,10 +90,12 @@ fn offer_for(heard: Heard, presence: Presence) -> Offer {
 // A fault that passed the limit spoils all that sounded like it, until it was ruled out. A shorter
 // one only makes the other recorder the better choice.
 fn mark_fault(edit stretches: [Stretch], spans: [Span], side: Side, fault: Fault, limits: Limits) {
+  claim are_regraded(old stretches, stretches)
+
   failure: Failure = if fault is :hum { :hum } else { :silent }
   var check = Check.new(side, fault, limits.silence), suspects = List<Size>(), amount = 0s
   for index, span in spans {
-    check.add(span)
+    _ = check.add(span)
     amount = max(amount, check.evidence.amount)
     sound = span.sound(side)
     if sound is some(own) and fault.sounds_like(own) { suspects.push(index) }
@@ -73,6 +117,8 @@ fn mark_fault(edit stretches: [Stretch], spans: [Span], side: Side, fault: Fault
 
 // With the other recorder out of action, silence may be a quiet room or a dead input.
 fn mark_unconfirmed(edit stretches: [Stretch], spans: [Span], side: Side, limits: Limits) {
+  claim are_regraded(old stretches, stretches)
+
   is_alone = List.filled_by(spans.size, index => {
     spans[index].sound(side) == :silent and stretches[index].offer(side.other()) is :failed(_)
   })
@@ -83,6 +129,8 @@ fn mark_unconfirmed(edit stretches: [Stretch], spans: [Span], side: Side, limits
 }
 
 fn mark_quiet(edit stretches: [Stretch], spans: [Span]) {
+  claim are_regraded(old stretches, stretches)
+
   is_quiet = spans.map(span => Side.all.all(side => span.sound(side)?.is_loud == false))
   for index in long_runs(spans, is_quiet, long_hush) {
     for side in Side.all { stretches[index].mark(side, :quiet) }

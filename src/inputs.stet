@@ -56,37 +56,77 @@ fn Evidence.add(edit self, fault: Fault, span: Span, own: Sound?, other: Sound?)
 pub type Check {
   pub readonly side: Side,
   pub readonly fault: Fault,
-  limit: Duration,
+  pub readonly limit: Duration,
   pub readonly evidence: Evidence = Evidence {},
   other_hum: Evidence = Evidence {},
+  pub readonly seen: ProofOnly<List<Span>> = proof_only([]),
+}
+  claim @limit > 0s and @evidence.amount >= 0s and @evidence.pause >= 0s
+  // No silence against sound goes uncounted, however the time was cut up. A Duration ends at 2^60.
+  claim if @fault is :silence {
+    @evidence.amount.micros() >= min(missed_micros(@seen, @side), 1 << 60)
+  }
+
+// How long the other recorder has heard sound while this one was silent, since this one last heard
+// anything. A steady drone is left out here, since it stops counting once it's reported as hum.
+pub spec fn missed_micros(spans: [Span], side: Side) -> Int {
+  claim result >= 0
+
+  last = spans.last() else return 0
+  before = missed_micros(spans[..spans.size - 1], side)
+  (own, other) = if side is :main { (last.main, last.backup) } else { (last.backup, last.main) }
+  match (own?.sound, other?.sound) {
+    (some(:silent), some(:voice | :noise)) => before + last.end.micros() - last.start.micros()
+    (some(:silent) | none, _) => before
+    (some(_), _) => 0
+  }
 }
 
 pub fn Check.new(side: Side, fault: Fault, limit: Duration) -> Check {
+  require limit > 0s
+
   Check { side, fault, limit }
-}
-
-pub fn Check.is_over_limit(self) -> Bool { @evidence.amount > @limit }
-
-// Takes the next span into account. Once the other recorder's hum has been reported, it no longer
-// counts as sound, or a working recorder would be blamed whenever the room fell quiet.
-pub fn Check.add(edit self, span: Span) {
-  (own, other) = (span.sound(@side), span.sound(@side.other()))
-  @other_hum.add(:hum, span, other, own)
-  @evidence.add(@fault, span, own, if @other_hum.amount > @limit { none } else { other })
 }
 
 pub type Change = began(since: Duration) | ended
 
-// Takes the next spans into account, and returns each time that the evidence passed the limit or
-// was cleared again. A burst of writing may hold a whole fault, which is still reported.
+// Takes the next span into account, and says if that takes the evidence past the limit or clears
+// it.
+pub fn Check.add(edit self, span: Span) -> Change? {
+  claim @seen == old @seen + [span]
+  claim @side == old @side and @fault == old @fault and @limit == old @limit
+  claim (result is some(:began(_)))
+    == (@evidence.amount > @limit and old @evidence.amount <= @limit)
+
+  // Only something that this recorder hears can end an alarm for silence.
+  claim if @fault is :silence and result is some(:ended) {
+    span.sound(@side) is some(own) and own is not :silent
+  }
+
+  // Nothing but a loop raises an alarm unless the other recorder hears sound at that very time.
+  claim if result is some(:began(_)) {
+    span.sound(@side) is some(:looping)
+      or span.sound(@side.other()) is some(:voice | :noise | :drone)
+  }
+
+  was_over = @evidence.amount > @limit
+  (own, other) = (span.sound(@side), span.sound(@side.other()))
+
+  // Once the other recorder's hum has been reported, it no longer counts as sound, or a working
+  // recorder would be blamed whenever the room fell quiet.
+  @other_hum.add(:hum, span, other, own)
+  @evidence.add(@fault, span, own, if @other_hum.amount > @limit { none } else { other })
+  @seen = proof_only(@seen + [span])
+
+  is_over = @evidence.amount > @limit
+  if is_over == was_over { none } else if is_over { :began(@evidence.since) } else { :ended }
+}
+
+// A burst of writing may hold a whole fault, which is still reported.
 pub fn Check.follow(edit self, spans: [Span]) -> List<Change> {
   var changes = List<Change>()
   for span in spans {
-    was_over = @is_over_limit()
-    @add(span)
-    is_over = @is_over_limit()
-    if is_over and not was_over { changes.push(:began(@evidence.since)) }
-    if was_over and not is_over { changes.push(:ended) }
+    if @add(span) is some(change) { changes.push(change) }
   }
 
   changes

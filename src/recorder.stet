@@ -98,6 +98,12 @@ pub fn Recorder.is_stalled(self) -> Bool { @idle > @track.rhythm.patience(@limit
 
 // Lets time pass. `watched` is how much of it the watcher was running for.
 pub fn Recorder.tick(edit self, watched: Duration, now: Duration, edit told: List<Notice>) {
+  // Past the limit, the clerk is told of a stall or already has been, whatever has been learned.
+  claim if min(old @idle + watched, now - (@track.last_write_at else 0s)) > @limits.stall {
+    (any alarm in old @alarms { alarm.trouble is :stall })
+      or any notice in told { notice is :trouble(_, :stall, _) }
+  }
+
   since = @track.last_write_at else 0s
   @idle = min(@idle + watched, now - since)
   if @is_stalled() { @raise(:stall, since, now, edit told) }

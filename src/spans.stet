@@ -22,8 +22,32 @@ pub fn Span.heard(self, side: Side) -> Heard? {
 pub fn Span.sound(self, side: Side) -> Sound? { @heard(side)?.sound }
 pub fn Span.length(self) -> Duration { @end - @start }
 
+// Whether `heard` is what this track has throughout the time from `start` to `end`.
+pub spec fn is_true_of(heard: Heard?, recorded: Track, start: Duration, end: Duration) -> Bool {
+  if heard is some(found) {
+    any piece in recorded.pieces {
+      piece.start <= start
+        and end <= piece.end
+        and piece.file == found.file
+        and piece.sound == found.sound
+    }
+  } else {
+    every piece in recorded.pieces { piece.end <= start or end <= piece.start }
+  }
+}
+
 // Cuts the time from `start` to `end` wherever either track changes.
 pub fn cut(main: Track, backup: Track, start: Duration, end: Duration) -> List<Span> {
+  claim (result.last()?.end else start) == max(start, end)
+  claim every i in 0..result.size {
+    result[i].start == if i == 0 { start } else { result[i - 1].end }
+  }
+
+  claim every span in result {
+    is_true_of(span.main, main, span.start, span.end)
+      and is_true_of(span.backup, backup, span.start, span.end)
+  }
+
   var spans = List<Span>(), at = start
   while at < end {
     (on_main, main_until) = heard_at(main, at, end)

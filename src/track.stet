@@ -53,7 +53,6 @@ data Waiting { write: Write, length: Duration, pause: Duration }
 pub type Track {
   format: Format,
   limits: Limits,
-  // These are in order, and don't overlap.
   pub readonly pieces: List<Piece> = [],
   // Everything before this time is decided.
   pub readonly settled: Duration = 0s,
@@ -67,6 +66,12 @@ pub type Track {
   unreported_loss: Duration = 0s,
   surplus: Duration = 0s,
 }
+  // The pieces are in order, and don't overlap.
+  claim every i in 0..@pieces.size {
+    every j in 0..i { @pieces[j].end <= @pieces[i].start }
+  }
+  claim every piece in @pieces { piece.start < piece.end }
+  claim every piece in @pieces { piece.end <= @settled }
 
 pub fn Track.new(format: Format, limits: Limits) -> Track { Track { format, limits } }
 
@@ -131,7 +136,11 @@ fn Track.place_next(edit self, edit findings: List<Finding>) {
   has_gap = latest - @settled > @limits.slack
 
   // The first write may begin with sound from before the meeting.
-  start = if has_gap or (is_first and latest < 0s) { latest } else { @settled }
+  start = if has_gap or (@pieces.is_empty() and is_first and latest < 0s) {
+    latest
+  } else {
+    @settled
+  }
 
   // A slow clock is made up for a little at a time, and a fast one is held to the time of writing.
   stretch = (latest - start).clamp(0s, length / drift_ratio)
@@ -146,9 +155,11 @@ fn Track.place_next(edit self, edit findings: List<Finding>) {
   }
 
   if @count_surplus(squeeze - length / drift_ratio) { findings.push(:surplus) }
-  @add_pieces(write, start, end, has_gap and is_same_file and length > @limits.slack)
+  is_unsure = has_gap and is_same_file and length > @limits.slack
+  fresh = cut_up(write, @format, start, end, is_unsure)
   @file = write.file
   @settled = end
+  @pieces.extend(fresh)
 }
 
 // Returns the loss so far, if it's now enough to report. A change of file may lose the slack, and
@@ -172,25 +183,40 @@ fn Track.count_surplus(edit self, excess: Duration) -> Bool {
   is_reported
 }
 
-fn Track.add_pieces(edit self, write: Write, start: Duration, end: Duration, is_unsure: Bool) {
-  count = write.sounds.size
-  for index, sound in write.sounds {
-    piece = Piece {
-      start: start + (end - start) * index / count,
-      end: start + (end - start) * (index + 1) / count,
-      file: write.file,
-      from: @format.part_way(write.from, write.to, index, count),
-      to: @format.part_way(write.from, write.to, index + 1, count),
-      sound,
-      is_unsure,
-    }
-
-    if piece.start < piece.end { @pieces.push(piece) }
+// Makes a piece of each of a write's sounds, apart from those that there's no time for.
+fn cut_up(
+  write: Write,
+  format: Format,
+  start: Duration,
+  end: Duration,
+  is_unsure: Bool,
+) -> List<Piece> {
+  claim every piece in result { start <= piece.start < piece.end <= end }
+  claim every i in 0..result.size {
+    every j in 0..i { result[j].end <= result[i].start }
   }
+
+  count = write.sounds.size
+  var pieces = List<Piece>(), at = start
+  for index, sound in write.sounds {
+    until = end - (end - start) * (count - index - 1) / count
+    if until <= at { continue }
+    from = format.part_way(write.from, write.to, index, count)
+    to = format.part_way(write.from, write.to, index + 1, count)
+    pieces.push(Piece { start: at, end: until, file: write.file, from, to, sound, is_unsure })
+    at = until
+  }
+
+  pieces
 }
 
 // Returns the piece that was recorded at this time, or else the next one.
 pub fn Track.piece_from(self, moment: Duration) -> Piece? {
+  claim if result is some(found) { @pieces.has(found) and found.end > moment }
+  claim every piece in @pieces {
+    if piece.end > moment { result is some(found) and found.start <= piece.start }
+  }
+
   @pieces.get(@pieces.partition_point(piece => piece.end <= moment))
 }
 
