@@ -124,3 +124,12 @@ test "the time that it takes to read a backlog isn't taken for a stall" {
 
   expect play.told == []
 }
+
+test "sound that has no place in the meeting doesn't call off an alarm" {
+  var play = under_way()
+  play.run(12s, silent, voice)
+  play.machines[0].buffer.push(:voice)
+  play.flush(:main)
+  play.run(5s, silent, voice)
+  expect play.told == [(30.5s, :trouble(:main, :input(:silence), 20s))]
+}

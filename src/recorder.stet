@@ -4,7 +4,6 @@ import ./inputs { Change, Fault }
 import ./limits { Limits }
 import ./notices { Notice, Trouble }
 import ./pcm { Format }
-import ./sound { Sound }
 import ./spans { Side }
 import ./track { FileId, Finding, Track, Write }
 
@@ -20,7 +19,6 @@ pub type Recorder {
   pub readonly track: Track,
   // The files that have part of the meeting.
   used_files: Set<FileId> = Set(),
-  newest_sound: Sound? = none,
   // How long it has been watched since it last wrote.
   idle: Duration = 0s,
   alarms: List<Alarm> = [],
@@ -44,7 +42,6 @@ pub fn Recorder.update_file(edit self, file: File, edit told: List<Notice>) {
 
 pub fn Recorder.add(edit self, write: Write, now: Duration, edit told: List<Notice>) {
   @catalog.follow_to(write.file, write.to)
-  @newest_sound = write.sounds.last()
   @idle = 0s
   @clear(:stall, edit told)
   if @used_files.add(write.file) { told.push(:new_file(@side, @catalog.file(write.file).name)) }
@@ -87,7 +84,7 @@ pub fn Recorder.judge(
   }
 
   // The check waits for both recorders, but the clerk should hear at once that a repair worked.
-  if @newest_sound is some(sound) and fault.is_ruled_out_by(sound) {
+  if @track.pieces.last() is some(newest) and fault.is_ruled_out_by(newest.sound) {
     @clear(:input(fault), edit told)
   }
 }
