@@ -27,8 +27,7 @@ pub fn make(meeting: Meeting, end: Duration, clock: WallClock) -> FinalList {
     }
   }
 
-  date = clock.zone.format("%Y-%m-%d", clock.began)
-  title = "Meeting of {date}, from {clock.time(0s)} to {clock.time(end)}"
+  title = "Meeting of {clock.date(0s)}, from {clock.time(0s)} to {clock.time(end)}"
   verdict = if gaps == 0 {
     "The whole meeting was captured."
   } else {

@@ -43,12 +43,10 @@ fn watch_meeting(main_folder: Path, backup_folder: Path, options: WatchOptions) 
   )
 
   run.began = earlier.began
-  var state = Watch {
-    run,
-    meeting: history.replay(run.setup),
-    clock: WallClock { began: run.began, zone: local_zone },
-    stopwatch: Stopwatch.start(max(Clock.now() - run.began, history.end)),
-  }
+  replayed = history.replay(run.setup)
+  stopwatch = Stopwatch.start(max(Clock.now() - run.began, replayed.now))
+  clock = WallClock { began: run.began, zone: local_zone }
+  var state = Watch { run, meeting: replayed, clock, stopwatch }
 
   outcome = sockets.receive_signals([:int, :term, :hup], signals => {
     state.keep(sources, kept, options.length, signals)

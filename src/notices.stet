@@ -35,6 +35,8 @@ pub data WallClock { began: Moment, zone: Zone }
 
 pub fn WallClock.time(self, at: Duration) -> Text { @zone.format("%H:%M:%S", @began + at) }
 
+pub fn WallClock.date(self, at: Duration) -> Text { @zone.format("%Y-%m-%d", @began + at) }
+
 // Returns one line, which is safe to print whatever a file is named.
 pub fn Notice.line(self, clock: WallClock, now: Duration) -> Text {
   label = if @is_alarm() { "ALARM" } else if self is :mended(_, _) { "ok" } else { "note" }
@@ -55,7 +57,9 @@ fn Notice.message(self, clock: WallClock) -> Text {
     :unreadable(side, reason) => "{side.name}'s files can't be read: {reason}."
     :hush(since) =>
       "No sound since {clock.time(since)}. If the room isn't quiet, check both microphones."
-    :away(since) => "The watcher wasn't running from {clock.time(since)} until now."
+    // The date gives away a folder that's been used for an earlier meeting.
+    :away(since) =>
+      "The watcher wasn't running from {clock.time(since)} on {clock.date(since)} until now."
     :unsaved(reason) => "The journal can't be saved: {reason}. Still watching."
     :watching => "Watching. Press Ctrl-C when the meeting ends, and then stop the recorders."
     :ending => "Waiting for the recorders' last writes. Press Ctrl-C to skip that."
