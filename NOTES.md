@@ -4,9 +4,13 @@
 - The spec gives no numbers. The limit for silence is 10 s, silence is under -60 dB, and sound is
   -45 dB or more. Do those suit the council's room? Each is an option.
 - The spec doesn't say when a meeting begins or ends. It's taken to last from when the watcher is
-  started until it's stopped.
+  started until it's stopped, so recorders that are stopped first leave a stretch not captured.
 - What is an ordinary change of file? It's taken to be one that loses half a second at most, where
   the new file is written to at about the recorder's usual pace.
+- How short a loss has to be named? One within the slack can't be told from jitter, so it's only
+  listed once several add up to more than that.
+- Should a stuck input be reported when both recorders have one? It is, since no room repeats itself
+  exactly. So a digital test tone counts as a stuck input, and not as sound.
 
 ## Rules that must always hold
 1. An ordinary change of file never raises an alarm.
@@ -16,3 +20,48 @@
 5. The final list covers the meeting without overlaps, and names every stretch that neither
    recorder captured.
 6. The watcher never changes a recording.
+
+## Other rules
+### Inputs
+- Sound is judged once both recorders have written it, so an alarm may come a burst or two after the
+  limit, or when a stall on the other recorder ends.
+- A pause of up to 2 s in the other recorder's sound counts toward the limit. A longer one doesn't,
+  and doesn't start the count again.
+- An input that's stuck at one value is silent, and a lone click doesn't end a silence.
+- A level that stays within 2 dB while the other recorder hears voices is a hum. Once it's been
+  reported, it no longer counts as sound that the other recorder should hear.
+- A loop is found if it's up to 2 s long.
+- With several channels, the loudest one counts.
+- A minute with no sound on either recorder gets a note, and no alarm.
+
+### Time
+- A recorder has stalled after twice its usual pause, plus the slack and 2 s. Its usual pause is the
+  longest that has come twice in five minutes without losing sound, or once in the first minute.
+- Time when the watcher isn't running doesn't count toward a stall.
+- Lost time is an alarm once it adds up to twice the slack within one file, or at one change of file.
+  It's reported some 3 s after writing resumes, if the recorder isn't catching up by then.
+- A recorder that writes more sound than there has been time for raises an alarm, at most once a
+  minute. A clock that's off by up to 0.05% is no fault.
+- Between two runs of the watcher, time is measured by the date, and files are placed by their
+  modification times.
+
+### Files
+- Only regular files directly in the folder count, and not those whose names begin with a dot. What
+  they held when the meeting began is left out.
+- Files have to grow as they're recorded, and not be given their full size first.
+- Files are taken in the order that they're written, whatever their names, and may be renamed within
+  the folder. One that's moved out before its last write has been seen loses that write.
+- A file of the meeting that's cut short raises an alarm, and its sound counts as not captured. One
+  that leaves the folder gets a note, and is listed only where the other recorder is worse.
+- Both folders have to exist when a meeting begins. A folder or a journal that fails later gets a
+  note, and the watch goes on.
+
+### The list
+- It stays with one recorder until the other is better. If they're always equal, it uses main.
+- An input that passed the limit counts as dead from the start of its silence or hum. A loop never
+  counts as captured.
+- Quiet on both recorders counts as captured, with a remark if it lasts over a minute.
+- A range of bytes leaves out its last number.
+- A `--meeting` folder that has a journal always continues that meeting. The limits and levels may
+  change, but not the folders or formats.
+- SIGTERM, SIGHUP and closed output end the watch as Ctrl-C does.
