@@ -42,14 +42,16 @@ fn watch_meeting(main_folder: Path, backup_folder: Path, options: WatchOptions) 
     "that meeting was watched with other folders or formats, so give --meeting a new folder",
   )
 
-  run.began = earlier.began
   replayed = history.replay(run.setup)
+  started_at = max(run.began - earlier.began, replayed.now)
+  planned_end = options.length.map(length => started_at + length)
+  run.began = earlier.began
   stopwatch = Stopwatch.start(max(Clock.now() - run.began, replayed.now))
   clock = WallClock { began: run.began, zone: local_zone }
   var state = Watch { run, meeting: replayed, clock, stopwatch }
 
   outcome = sockets.receive_signals([:int, :term, :hup], signals => {
-    state.keep(sources, kept, options.length, signals)
+    state.keep(sources, kept, planned_end, signals)
   })
 
   list = final_list.make(state.meeting, outcome.end, state.clock)

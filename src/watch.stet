@@ -49,19 +49,19 @@ fn Watch.save_batch(edit self, take last: Entry) {
 // When the meeting ended, and whether all of it reached the journal.
 pub data Outcome { end: Duration, is_saved: Bool }
 
-// Watches until a signal comes or `length` has passed.
+// Watches until a signal comes or the stopwatch reaches `planned_end`.
 pub fn Watch.keep(
   edit self,
   sources: [Source],
   kept: Archive,
-  length: Duration?,
+  planned_end: Duration?,
   signals: SignalQueue,
 ) -> Outcome {
   with Inbox = Queue<News>.new(1024), Unsaved = Queue<Batch>.new(system.no_limit) {
     tasks.cancel_when(
       () => {
         @save_batch(:started(@run))
-        end = @follow_recorders(sources, length, signals)
+        end = @follow_recorders(sources, planned_end, signals)
         @save_batch(:stopped(end))
         queue.close(unsaved)
 
@@ -80,12 +80,12 @@ pub fn Watch.keep(
 fn Watch.follow_recorders(
   edit self,
   sources: [Source],
-  length: Duration?,
+  planned_end: Duration?,
   signals: SignalQueue,
 ) -> Duration {
   (stopwatch, known) = (@stopwatch, copy @meeting)
   tasks.cancel_when(
-    () => @run_until_stopped(length, signals),
+    () => @run_until_stopped(planned_end, signals),
     () => {
       _ = tasks.map(sources, source => {
         follower.follow(source, known.recorder(source.side), stopwatch, news => {
@@ -96,16 +96,15 @@ fn Watch.follow_recorders(
   )
 }
 
-fn Watch.run_until_stopped(edit self, length: Duration?, signals: SignalQueue) -> Duration {
-  began = @stopwatch.now()
-  var end = began, saved_at = began
+fn Watch.run_until_stopped(edit self, planned_end: Duration?, signals: SignalQueue) -> Duration {
+  var end = @meeting.now, saved_at = @stopwatch.now()
   @tell([:watching])
-  while length != end - began {
+  while planned_end != end {
     is_stopped = signals.next(wait: tick_interval) is not none
     @take_news()
     now = @stopwatch.now()
     @tell(@meeting.tick(now))
-    end = if length is some(planned) { min(now, began + planned) } else { now }
+    end = min(now, planned_end else now)
     if is_stopped or @is_output_lost { break }
     if end - saved_at >= save_interval {
       @save_batch(:running(end))
