@@ -54,6 +54,12 @@ pub fn grade(meeting: Meeting, end: Duration) -> List<Stretch> {
     backup: first_offer(meeting, :backup, span.backup),
   })
 
+  // The first offers are honest, and marking them keeps them so.
+  prove every stretch in stretches {
+    is_honest(stretch.main, meeting.recorder(:main).track, stretch.start, stretch.end)
+      and is_honest(stretch.backup, meeting.recorder(:backup).track, stretch.start, stretch.end)
+  }
+
   // Hum goes first and is then left out, so that it isn't taken for sound that the other missed.
   limits = meeting.setup.limits
   for side in Side.all { mark_fault(edit stretches, spans, side, :hum, limits) }
