@@ -1,6 +1,5 @@
 // The state of a meeting. It takes what the recorders did and the time, and returns what the clerk
 // should be told. It uses no ports, so a saved meeting can be played through it again.
-import arrays
 import json { Json }
 import ./catalog { File }
 import ./inputs { Check, Fault }
@@ -48,8 +47,9 @@ pub fn Meeting.new(setup: Setup) -> Meeting {
     }
   }
 
-  recorders = arrays.map(Side.all, side => Recorder.new(side, setup.format(side), setup.limits))
-  Meeting { setup, recorders, checks }
+  main = Recorder.new(:main, setup.main_format, setup.limits)
+  backup = Recorder.new(:backup, setup.backup_format, setup.limits)
+  Meeting { setup, recorders: [main, backup], checks }
 }
 
 pub fn Meeting.recorder(self, side: Side) -> read Recorder { @recorders[Int(side)] }
