@@ -3,11 +3,21 @@ import server/scenarios {
   CommandResult, main_host, move_clock, power_loss, read_file, run_command, set_disk_fault, wait,
   write_file,
 }
-import ./scenes { Room, deny, lines_with, start_watch }
-import ./signals { Signal }
+import ./scenes { Report, Room, deny, lines_with, start_watch }
+import ./signals { Signal, speaker }
 
 fn with_folders(scene: fn()) {
   scenarios.run(main, autostart: false, files: scenes.earlier_files, scene)
+}
+
+// Watches a meeting in which, for each length of time, main and backup record these signals.
+fn expect_report(parts: [(Duration, Signal?, Signal?)], expected: Report) {
+  with_folders(() => {
+    var room = Room.new()
+    watcher = start_watch()
+    for (length, main, backup) in parts { room.record(length, main, backup) }
+    expect room.report(watcher) == expected
+  })
 }
 
 test "a meeting with changes of file and a quiet spell raises no alarm" with scenarios {
@@ -61,6 +71,20 @@ test "each kind of dead input is reported once, even across a change of file" wi
     expect room.stop(watcher) == 0
     expect lines_with("  backup    1.raw", watcher).size == 1
   })
+}
+
+test "an input with only steady noise is reported once, at any level" with scenarios {
+  pinks = [-61, -60, -58, -56, -52, -48, -40].map(level => Signal.pink(level))
+  noise = each(pinks + [Signal.white(-60), Signal.white(-54)])
+  expect_report([(10s, speaker, speaker), (55s, noise, speaker), (5s, speaker, speaker)], Report {
+    alarms: [("main", 20)],
+    oks: [("main", 65)],
+    rows: [("backup", 70)],
+  })
+}
+
+test "a recorder that's far from the speakers raises no alarm" with scenarios {
+  expect_report([(60s, :talk(-46, -60), speaker)], Report { rows: [("main", 60)] })
 }
 
 test "a stretch that neither recorder captured is named" with scenarios {

@@ -63,3 +63,34 @@ pub fn deny(paths: [Text]) {
 pub fn rename(from: Path, to: Path) {
   main_host().run_function(() => io.rename(from, to) catch e { panic("{e}") })
 }
+
+// What the clerk got. Each line has a recorder's name and a time, in seconds from the start of the
+// meeting. A row's time is its end, to the nearest second.
+pub data Report {
+  alarms: List<(Text, Int)> = [],
+  oks: List<(Text, Int)> = [],
+  rows: List<(Text, Int)>,
+  exit_code: Int? = 0,
+}
+
+// Ends the meeting, and reads what the watcher printed.
+pub fn Room.report(edit self, watcher: HostProcess) -> Report {
+  var report = Report { rows: [], exit_code: @stop(watcher) }
+  for line in watcher.stdout().lines() {
+    match line.words().list() {
+      [time, "ALARM", side, ..] => report.alarms.push((side, second_of(time)))
+      [time, "ok", side, ..] => report.oks.push((side, second_of(time)))
+      [_, end, _, side, ..] if end.starts_with("09:") => report.rows.push((side, second_of(end)))
+      else => {}
+    }
+  }
+
+  report.alarms.sort()
+  report.oks.sort()
+  report
+}
+
+fn second_of(time: Str) -> Int {
+  [_, minutes, seconds] = time.split(':').filter_map(part => part.to_float()) else panic("{time}")
+  (minutes * 60.0 + seconds).round().to_int() else panic("{time}")
+}

@@ -5,12 +5,26 @@ import ./pcm { Format }
 
 pub const mono = Format { encoding: :s16le, rate: 2000, channels: 1 }
 
-pub type Signal = zeros | room | speech | hum | stuck_value | stuck_loop
+// Levels are in decibels from full scale. `talk` has syllables, and a pause every three seconds.
+pub type Signal =
+  | zeros
+  | room
+  | speech
+  | hum
+  | stuck_value
+  | stuck_loop
+  | white(level: Int)
+  | pink(level: Int)
+  | talk(level: Int, room_level: Int)
+
+// What a working recorder hears while someone has the floor.
+pub const speaker = Signal.talk(-26, -66)
 
 // Returns the frames from `start` to `end`. The same seed and times give the same samples.
 pub fn samples(signal: Signal, start: Duration, end: Duration, seed: Int = 0) -> List<u8> {
   var bytes = List<u8>()
   var rng = random.new(u64.wrap(start.micros() * 2 + seed))
+  var octaves = List.filled_by(7, _ => rng.normal())
   for frame in start * mono.rate / 1s..end * mono.rate / 1s {
     seconds = F64(frame) / F64(mono.rate)
     value = match signal {
@@ -20,10 +34,26 @@ pub fn samples(signal: Signal, start: Duration, end: Duration, seed: Int = 0) ->
       :hum => (2000.0 * (tau * 50.0 * seconds).sin()).to_int_clamped(-2000, 2000) + rng.below(9)
       :stuck_value => 20_000
       :stuck_loop => (frame % 1024).pow(3) % 9973
+      :white(level) => scaled(rng.normal(), level)
+      :pink(level) => {
+        for index in 0..octaves.size {
+          if frame % (1 << index) == 0 { octaves[index] = rng.normal() }
+        }
+
+        scaled(octaves.sum() / F64(octaves.size).sqrt(), level)
+      }
+      :talk(level, room_level) => {
+        syllable = if frame % (3 * mono.rate) < 5000 { (tau * 2.0 * seconds).sin() } else { 0.0 }
+        scaled(rng.normal() * syllable.powi(2), level) + scaled(rng.normal(), room_level)
+      }
     }
 
     bytes.put_le16(u16.wrap(value))
   }
 
   bytes
+}
+
+fn scaled(value: F64, level: Int) -> Int {
+  (value * 32_768.0 * 10.0.pow(F64(level) / 20.0)).round().to_int_clamped(-16_000, 16_000)
 }
