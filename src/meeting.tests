@@ -1,4 +1,6 @@
+import ./grading
 import ./plays { Doing, Play, step }
+import ./signals { Signal, speaker }
 
 const voice = Doing.hears(:voice)
 const silent = Doing.hears(:silent)
@@ -49,6 +51,48 @@ test "silence against sound is reported within two bursts of the limit, in whate
   }
 
   expect play.alarms().map(((_, notice)) => notice) == [:trouble(side, :input(:silence), 20s)]
+}
+
+type Level = Int where -80 <= it <= -20
+type DeadInput = zeros | stuck_value | hum | white(Level) | pink(Level)
+
+table signal_of(input: DeadInput) -> Signal {
+  :zeros        => :zeros
+  :stuck_value  => :stuck_value
+  :hum          => :hum
+  :white(level) => :white(level)
+  :pink(level)  => :pink(level)
+}
+
+fn Play.record_on(edit self, side: Side, length: Duration, own: Signal?, other: Signal?) {
+  if side is :main { @record(length, own, other) } else { @record(length, other, own) }
+}
+
+// After the alarm, the input may go on to other ways of being dead, and the room may fall quiet.
+test "whatever a dead input sounds like, it gets one alarm, which stands until it hears the room" (
+  bursts: (Burst, Burst),
+  side: Side,
+  first: DeadInput,
+  later: [(DeadInput, Bool); 2],
+) {
+  var play = under_way(bursts.0, bursts.1)
+  play.record_on(side, 12s + step * max(bursts.0, bursts.1), signal_of(first), speaker)
+  expect play.told is [(told_at, :trouble(blamed, :input(_), _))]
+    and blamed == side
+    and told_at > 30s
+
+  first_end = play.now
+  for (input, is_quiet) in later {
+    play.record_on(side, 12s, signal_of(input), if is_quiet { Signal.room } else { speaker })
+  }
+
+  expect play.told.size == 1
+  play.record(3s, speaker, speaker)
+  play.finish()
+  expect play.told is [_, (_, :mended(mended, :input(_)))] and mended == side
+  for stretch in grading.grade(play.meeting, play.now) {
+    if 20.5s < stretch.end <= first_end { expect stretch.offer(side) is :failed(_) }
+  }
 }
 
 test "a quiet room raises no alarm, and a long hush gets one mention" (bursts: (Burst, Burst)) {

@@ -3,8 +3,8 @@ import ./catalog { File }
 import ./limits { Limits }
 import ./meeting { Event, Meeting, Setup }
 import ./notices { Notice }
-import ./signals { mono }
-import ./sound { Sound }
+import ./signals { Signal, mono, samples }
+import ./sound { Ear, Levels, Sound }
 import ./spans { Side }
 import ./track { FileId, Write }
 
@@ -20,6 +20,7 @@ pub data Machine {
   buffer: List<Sound> = [],
   file: FileId = 0,
   size: Size = 0,
+  ear: Ear = Ear.new(mono, Levels { silence: -60, sound: -45 }),
 }
 
 pub data Play {
@@ -41,6 +42,19 @@ pub fn Play.run(edit self, length: Duration, main: Doing, backup: Doing) {
 
     @note(@meeting.tick(@now))
   }
+}
+
+// Like `run`, but from samples. A recorder whose signal is none is off.
+pub fn Play.record(edit self, length: Duration, main: Signal?, backup: Signal?) {
+  for _ in 0..length / step {
+    (on_main, on_backup) = (@listen(:main, main), @listen(:backup, backup))
+    @run(step, on_main, on_backup)
+  }
+}
+
+fn Play.listen(edit self, side: Side, signal: Signal?) -> Doing {
+  frames = samples(signal else return :off, @now, @now + step, seed: Int(side))
+  :hears(@machines[Int(side)].ear.hear(frames))
 }
 
 pub fn Play.flush(edit self, side: Side) {
