@@ -28,8 +28,14 @@
 - A pause of up to 2 s in the other recorder's sound counts toward the limit. A longer one doesn't,
   and doesn't start the count again.
 - An input that's stuck at one value is silent, and a lone click doesn't end a silence.
-- A level that stays within 2 dB while the other recorder hears voices is a hum. Once it's been
-  reported, it no longer counts as sound that the other recorder should hear.
+- Voices are sound at `--sound-level` or above whose level moves by 6 dB within a quarter of a
+  second. An input whose level doesn't, while the other hears voices, is deaf. Once that has been
+  reported, its noise no longer counts as sound that the other recorder should hear.
+- An input has one alarm at a time, worded for the first rule that fits. Its reminders have more
+  general words once the input sounds different.
+- An input hears the room again once its level has moved by 6 dB for 0.4 s, with no pause over 2 s.
+  If it hasn't missed any voices, less will do: loud sound ends a silence, and new sound a loop.
+- An outage that's only found during a later one is reported too, with no "ok" of its own.
 - A loop is found if it's up to 2 s long.
 - With several channels, the loudest one counts.
 - A minute with no sound on either recorder gets a note, and no alarm.
@@ -58,8 +64,9 @@
 
 ### The list
 - It stays with one recorder until the other is better. If they're always equal, it uses main.
-- An input that passed the limit counts as dead from the start of its silence or hum. A loop never
-  counts as captured.
+- An input that passed the limit counts as dead from the start of its silence, hum or noise. A loop
+  never counts as captured.
+- A silence within the limit, or a hum that stays within 2 dB, makes the other recorder the better.
 - Quiet on both recorders counts as captured, with a remark if it lasts over a minute.
 - A range of bytes leaves out its last number.
 - A `--meeting` folder that has a journal always continues that meeting. The limits and levels may

@@ -8,7 +8,7 @@ pub table Failure | reason: Str {
   overwritten     | "file overwritten"
   stuck           | "input stuck"
   silent          | "input silent"
-  hum             | "only a hum"
+  hum             | "only a hum or hiss"
 }
 
 // How good a recording of a stretch is. A higher rank is better.

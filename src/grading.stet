@@ -60,14 +60,16 @@ pub fn grade(meeting: Meeting, end: Duration) -> List<Stretch> {
       and is_honest(stretch.backup, meeting.recorder(:backup).track, stretch.start, stretch.end)
   }
 
-  // Hum goes first and is then left out, so that it isn't taken for sound that the other missed.
+  // Deafness goes first and is then left out, so that its noise isn't taken for sound that the
+  // other recorder missed.
   limits = meeting.setup.limits
-  for side in Side.all { mark_fault(edit stretches, spans, side, :hum, limits) }
+  for side in Side.all { mark_fault(edit stretches, spans, side, :deafness, limits) }
   for index, stretch in stretches {
-    if stretch.main == :failed(:hum) { spans[index].main = none }
-    if stretch.backup == :failed(:hum) { spans[index].backup = none }
+    if stretch.main is :failed(:silent | :hum) { spans[index].main = none }
+    if stretch.backup is :failed(:silent | :hum) { spans[index].backup = none }
   }
 
+  for side in Side.all { mark_fault(edit stretches, spans, side, :hum, limits) }
   for side in Side.all { mark_fault(edit stretches, spans, side, :silence, limits) }
   for side in Side.all { mark_unconfirmed(edit stretches, spans, side, limits) }
   mark_quiet(edit stretches, spans)
@@ -89,11 +91,11 @@ fn offer_for(heard: Heard, presence: Presence) -> Offer {
 }
 
 // A fault that passed the limit spoils all that sounded like it, until it was ruled out. A shorter
-// one only makes the other recorder the better choice.
+// silence or hum only makes the other recorder the better choice. A short deafness doesn't, since a
+// working recorder often swings a little less than the other.
 fn mark_fault(edit stretches: [Stretch], spans: [Span], side: Side, fault: Fault, limits: Limits) {
   claim are_regraded(old stretches, stretches)
 
-  failure: Failure = if fault is :hum { :hum } else { :silent }
   var check = Check.new(side, fault, limits.silence), suspects = List<Size>(), amount = 0s
   for index, span in spans {
     _ = check.add(span)
@@ -103,10 +105,13 @@ fn mark_fault(edit stretches: [Stretch], spans: [Span], side: Side, fault: Fault
     has_ended = index == spans.size - 1 or (sound is some(own) and fault.is_ruled_out_by(own))
     if not has_ended { continue }
 
+    // One reason stands for it all, or noise that wanders about the level would make many rows.
+    is_silent = suspects.all(suspect => spans[suspect].sound(side) == :silent)
+    failure: Failure = if is_silent { :silent } else { :hum }
     for suspect in suspects {
       if amount > limits.silence {
         stretches[suspect].rule_out(side, failure)
-      } else if amount > limits.slack {
+      } else if amount > limits.slack and fault is :silence | :hum {
         stretches[suspect].mark(side, :dropout)
       }
     }

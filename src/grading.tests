@@ -32,6 +32,17 @@ test "a dead input captures nothing, even while it's the only recorder" {
     == [(20s, from_backup), (25s, :neither(:silent, :nothing)), (30s, from_backup)]
 }
 
+test "noise that wanders in and out of silence is one dead stretch" {
+  wander = [(3s, silent, voice), (3s, Doing.hears(:rustle), voice), (6s, silent, voice)]
+  var play = play_of(wander + [(2s, Doing.hears(:noise), Doing.off), (2s, silent, Doing.off)])
+  expect play.picks() == [(12s, from_backup), (16s, :neither(:hum, :nothing))]
+}
+
+test "a recorder that swings less than the other for a while is as good" {
+  var play = play_of([(5s, voice, voice), (5s, :hears(:noise), voice), (5s, voice, voice)])
+  expect play.picks() == [(15s, from_main)]
+}
+
 test "a quiet room is captured, and a long hush is pointed out" {
   var play = play_of([(30s, silent, silent), (5s, voice, voice), (2m, silent, silent)])
   expect play.picks() == [(35s, from_main), (155s, :file(:main, 0, :quiet))]

@@ -3,10 +3,13 @@ import ./sound { Sound }
 import ./spans { Side, Span }
 
 // A loop is a fault whatever the other recorder hears, so it's found even while that one is down.
+// Deafness is any mixture of silence, hum and noise while the other hears voices. It comes last,
+// since the first fault that fits gives the alarm its words.
 pub table Fault | needs_other: Bool {
   silence       | true
   hum           | true
   repetition    | false
+  deafness      | true
 }
 
 // Whether this sound is what the fault sounds like.
@@ -15,6 +18,7 @@ pub fn Fault.sounds_like(self, sound: Sound) -> Bool {
     :silence => sound is :silent
     :hum => sound.is_steady
     :repetition => sound is :looping
+    :deafness => not sound.is_lively and sound is not :looping
   }
 }
 
@@ -27,13 +31,13 @@ pub fn Fault.is_ruled_out_by(self, sound: Sound) -> Bool {
 fn Fault.is_confirmed_by(self, other: Sound?) -> Bool {
   match self {
     :silence => other is some(sound) and sound.is_loud
-    :hum => other == :voice
+    :hum | :deafness => other == :voice
     :repetition => true
   }
 }
 
 // People pause for breath, and a pause this short counts as part of the sound around it.
-const longest_breath = 2s
+pub const longest_breath = 2s
 
 // How long one recorder has shown a fault, since it last showed that it hasn't. `since` is when the
 // first of that began, and `pause` is the time since the last of it.
@@ -58,7 +62,7 @@ pub type Check {
   pub readonly fault: Fault,
   pub readonly limit: Duration,
   pub readonly evidence: Evidence = Evidence {},
-  other_hum: Evidence = Evidence {},
+  pub readonly other_deafness: Evidence = Evidence {},
   pub readonly seen: ProofOnly<List<Span>> = proof_only([]),
 }
   claim @limit > 0s and @evidence.amount >= 0s and @evidence.pause >= 0s
@@ -67,8 +71,8 @@ pub type Check {
     @evidence.amount.micros() >= min(missed_micros(@seen, @side), 1 << 60)
   }
 
-// How long the other recorder has heard sound while this one was silent, since this one last heard
-// anything. A steady drone is left out here, since it stops counting once it's reported as hum.
+// How long the other recorder has heard voices while this one was silent, since this one last heard
+// anything. Other sound is left to a claim on `add`, since it may come from a dead input.
 pub spec fn missed_micros(spans: [Span], side: Side) -> Int {
   claim result >= 0
 
@@ -76,7 +80,7 @@ pub spec fn missed_micros(spans: [Span], side: Side) -> Int {
   before = missed_micros(spans[..spans.size - 1], side)
   (own, other) = if side is :main { (last.main, last.backup) } else { (last.backup, last.main) }
   match (own?.sound, other?.sound) {
-    (some(:silent), some(:voice | :noise)) => before + last.end.micros() - last.start.micros()
+    (some(:silent), some(:voice)) => before + last.end.micros() - last.start.micros()
     (some(:silent) | none, _) => before
     (some(_), _) => 0
   }
@@ -88,23 +92,30 @@ pub fn Check.new(side: Side, fault: Fault, limit: Duration) -> Check {
   Check { side, fault, limit }
 }
 
-pub type Change = began(since: Duration) | ended
+// A fault that began at `since`, and had passed the limit by `passed_at`.
+pub data Proven { fault: Fault, since: Duration, passed_at: Duration }
 
-// Takes the next span into account, and says if that takes the evidence past the limit or clears
-// it.
-pub fn Check.add(edit self, span: Span) -> Change? {
+// Takes the next span into account, and says if that takes the evidence past the limit.
+pub fn Check.add(edit self, span: Span) -> Proven? {
   claim @seen == old @seen + [span]
   claim @side == old @side and @fault == old @fault and @limit == old @limit
-  claim (result is some(:began(_)))
-    == (@evidence.amount > @limit and old @evidence.amount <= @limit)
+  claim (result is not none) == (@evidence.amount > @limit and old @evidence.amount <= @limit)
 
-  // Only something that this recorder hears can end an alarm for silence.
-  claim if @fault is :silence and result is some(:ended) {
+  // Any loud sound counts against silence, unless it's from a recorder that's been found deaf.
+  claim if @fault is :silence
+      and span.sound(@side) is some(:silent)
+      and span.sound(@side.other()) is some(:voice | :noise | :drone)
+      and @other_deafness.amount <= @limit {
+    @evidence.amount >= old @evidence.amount + span.length()
+  }
+
+  // Only something that this recorder hears can start the count of silence again.
+  claim if @fault is :silence and @evidence.amount < old @evidence.amount {
     span.sound(@side) is some(own) and own is not :silent
   }
 
   // Nothing but a loop raises an alarm unless the other recorder hears sound at that very time.
-  claim if result is some(:began(_)) {
+  claim if result is not none {
     span.sound(@side) is some(:looping)
       or span.sound(@side.other()) is some(:voice | :noise | :drone)
   }
@@ -112,22 +123,22 @@ pub fn Check.add(edit self, span: Span) -> Change? {
   was_over = @evidence.amount > @limit
   (own, other) = (span.sound(@side), span.sound(@side.other()))
 
-  // Once the other recorder's hum has been reported, it no longer counts as sound, or a working
-  // recorder would be blamed whenever the room fell quiet.
-  @other_hum.add(:hum, span, other, own)
-  @evidence.add(@fault, span, own, if @other_hum.amount > @limit { none } else { other })
+  // Once the other recorder has been reported as deaf, its noise no longer counts as sound, or a
+  // working recorder would be blamed whenever the room fell quiet.
+  @other_deafness.add(:deafness, span, other, own)
+  @evidence.add(@fault, span, own, if @other_deafness.amount > @limit { none } else { other })
   @seen = proof_only(@seen + [span])
 
-  is_over = @evidence.amount > @limit
-  if is_over == was_over { none } else if is_over { :began(@evidence.since) } else { :ended }
+  if was_over or @evidence.amount <= @limit { return none }
+  Proven { fault: @fault, since: @evidence.since, passed_at: span.end }
 }
 
 // A burst of writing may hold a whole fault, which is still reported.
-pub fn Check.follow(edit self, spans: [Span]) -> List<Change> {
-  var changes = List<Change>()
+pub fn Check.follow(edit self, spans: [Span]) -> List<Proven> {
+  var found = List<Proven>()
   for span in spans {
-    if @add(span) is some(change) { changes.push(change) }
+    if @add(span) is some(proven) { found.push(proven) }
   }
 
-  changes
+  found
 }

@@ -1,12 +1,17 @@
 import ./spans { Heard }
 
+type Change = began(since: Duration) | ended
+
 // Each step is a length of time, what the main recorder heard, and what the backup heard.
 fn changes(fault: Fault, steps: [(Duration, Sound?, Sound?)]) -> List<Change> {
   var check = Check.new(:main, fault, 10s), all = List<Change>(), start = 0s
   for (length, own, other) in steps {
     main = own.map(sound => Heard { file: 0, sound })
     backup = other.map(sound => Heard { file: 0, sound })
-    all.append(check.follow([Span { start, end: start + length, main, backup }]))
+    was_over = check.evidence.amount > 10s
+    found = check.follow([Span { start, end: start + length, main, backup }])
+    for proven in found { all.push(:began(proven.since)) }
+    if was_over and check.evidence.amount <= 10s { all.push(:ended) }
     start += length
   }
 
@@ -44,6 +49,15 @@ test "a steady hum is a fault only while the other recorder hears voices" {
   expect changes(:hum, [(11s, steady, :voice), (1s, :voice, :voice)]) == [:began(0s), :ended]
 }
 
+test "any mixture of silence and steady noise is deafness, while the other hears voices" {
+  dull = [Sound.silent, Sound.hiss, Sound.rustle, Sound.drone, Sound.noise]
+  (first, second) = (each(dull), each(dull))
+  expect changes(:deafness, [(6s, first, :voice), (5s, second, :voice), (1s, :murmur, :voice)])
+    == [:began(0s), :ended]
+  expect changes(:deafness, [(6s, first, :voice), (4s, second, :voice)]) == []
+  expect changes(:deafness, [(1h, first, second), (1h, first, :murmur)]) == []
+}
+
 test "a loop is a fault whatever the other recorder hears" {
   other: Sound? = each(:voice, :silent, :looping, none)
   expect changes(:repetition, [(6s, :looping, other), (1s, :silent, other), (6s, :looping, other)])
@@ -51,6 +65,7 @@ test "a loop is a fault whatever the other recorder hears" {
 }
 
 test "a hum that's been reported isn't held against the recorder that works" {
-  expect changes(:silence, [(11s, :voice, :drone), (1h, :silent, :drone)]) == []
-  expect changes(:silence, [(11s, :voice, :drone), (11s, :silent, :voice)]) == [:began(11s)]
+  hum = each(Sound.drone, Sound.noise)
+  expect changes(:silence, [(11s, :voice, hum), (1h, :silent, hum)]) == []
+  expect changes(:silence, [(11s, :voice, hum), (11s, :silent, :voice)]) == [:began(11s)]
 }

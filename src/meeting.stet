@@ -2,7 +2,7 @@
 // should be told. It uses no ports, so a saved meeting can be played through it again.
 import json { Json }
 import ./catalog { File }
-import ./inputs { Check, Fault }
+import ./inputs { Check, Fault, Proven }
 import ./limits { Limits }
 import ./notices { Notice }
 import ./pcm { Format }
@@ -127,15 +127,23 @@ pub fn Meeting.spans(self, start: Duration, end: Duration) -> List<spans.Span> {
 // A check never skips a time that the other recorder may yet write, so a stall there only puts off
 // the comparison.
 fn Meeting.check_inputs(edit self, edit told: List<Notice>) {
-  for index in 0..@checks.size {
-    (side, fault) = (@checks[index].check.side, @checks[index].check.fault)
-    var until = @recorder(side).track.settled
-    if fault.needs_other { until = min(until, @recorder(side.other()).track.settled) }
-    fresh = @spans(@checks[index].at, until)
+  for side in Side.all {
+    var found = List<Proven>(), has_missed_voices = false
+    for index in 0..@checks.size {
+      if @checks[index].check.side != side { continue }
+      fault = @checks[index].check.fault
+      var until = @recorder(side).track.settled
+      if fault.needs_other { until = min(until, @recorder(side.other()).track.settled) }
+      fresh = @spans(@checks[index].at, until)
 
-    edit progress = @checks[index]
-    progress.at = max(progress.at, until)
-    changes = progress.check.follow(fresh)
-    @recorders[Int(side)].judge(fault, changes, @now, edit told)
+      edit progress = @checks[index]
+      progress.at = max(progress.at, until)
+      found.append(progress.check.follow(fresh))
+      if fault is :deafness {
+        has_missed_voices = progress.check.evidence.amount > @setup.limits.slack
+      }
+    }
+
+    @recorders[Int(side)].judge(found, has_missed_voices, @now, edit told)
   }
 }

@@ -1,6 +1,7 @@
 import ./grading
 import ./plays { Doing, Play, step }
 import ./signals { Signal, speaker }
+import ./sound { Sound }
 
 const voice = Doing.hears(:voice)
 const silent = Doing.hears(:silent)
@@ -93,6 +94,56 @@ test "whatever a dead input sounds like, it gets one alarm, which stands until i
   for stretch in grading.grade(play.meeting, play.now) {
     if 20.5s < stretch.end <= first_end { expect stretch.offer(side) is :failed(_) }
   }
+}
+
+test "a reminder stays true when a silent input begins to hiss, and a pop is no repair" {
+  var play = under_way()
+  play.run(12s, silent, voice)
+  play.run(300ms, voice, voice)
+  play.run(60.7s, :hears(:rustle), voice)
+  play.run(1s, :hears(:murmur), voice)
+  expect play.told == [
+    (30.5s, :trouble(:main, :input(:silence), 20s)),
+    (90.5s, :trouble(:main, :input(:deafness), 20s)),
+    (93.5s, :mended(:main, :input(:silence))),
+  ]
+}
+
+test "silence against a steady sound is mended by that sound, and not by hiss" {
+  var play = under_way()
+  play.run(12s, silent, :hears(:drone))
+  play.run(12s, :hears(:hiss), :hears(:drone))
+  play.run(1s, :hears(:drone), :hears(:drone))
+  expect play.told.map(((at, _)) => at) == [30.5s, 44.5s]
+}
+
+test "each outage in one backlog gets its own alarm" {
+  var play = under_way()
+  for sound in [Sound.silent, Sound.rustle] {
+    play.run(12s, :hears(sound), :held(:voice))
+    play.run(1s, voice, :held(:voice))
+  }
+
+  play.told.clear()
+  play.run(step, voice, voice)
+  expect play.told.map(((_, notice)) => notice) == [
+    :mended(:backup, :stall),
+    :trouble(:main, :input(:silence), 20s),
+    :mended(:main, :input(:silence)),
+    :trouble(:main, :input(:deafness), 33s),
+    :mended(:main, :input(:deafness)),
+  ]
+}
+
+test "a silence that comes to light during a later alarm is told, and doesn't call that off" {
+  var play = under_way()
+  play.run(12s, silent, :held(:voice))
+  play.run(1s, voice, :held(:voice))
+  play.run(12s, :hears(:looping), :held(:voice))
+  play.told.clear()
+  play.run(1s, :hears(:looping), voice)
+  expect play.told.map(((_, notice)) => notice)
+    == [:mended(:backup, :stall), :trouble(:main, :input(:silence), 20s)]
 }
 
 test "a quiet room raises no alarm, and a long hush gets one mention" (bursts: (Burst, Burst)) {

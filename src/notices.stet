@@ -76,6 +76,8 @@ fn Trouble.warning(self, side: Side, since: Str) -> Text {
       "{side.name} has had only a hum since {since}, while {other} hears voices. Check its cable."
     :input(:repetition) =>
       "{side.name} has been repeating the same samples since {since}. Its input is stuck."
+    :input(:deafness) =>
+      "{side.name} hasn't picked up the room since {since}. Check its microphone and cable."
   }
 }
 
@@ -85,5 +87,6 @@ fn Trouble.relief(self) -> Str {
     :input(:silence) => "is no longer silent"
     :input(:hum) => "no longer has only a hum"
     :input(:repetition) => "is no longer stuck"
+    :input(:deafness) => "hears the room again"
   }
 }

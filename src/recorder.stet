@@ -1,8 +1,9 @@
 // All that's known about one recorder, and the alarms that it has raised.
 import ./catalog { Catalog, File }
-import ./inputs { Change, Fault }
+import ./inputs { Proven }
 import ./limits { Limits }
 import ./notices { Notice, Trouble }
+import ./outage { Outage }
 import ./pcm { Format }
 import ./spans { Side }
 import ./track { FileId, Finding, Track, Write }
@@ -22,6 +23,9 @@ pub type Recorder {
   // How long it has been watched since it last wrote.
   idle: Duration = 0s,
   alarms: List<Alarm> = [],
+  // The outage that an alarm stands for, and those that the clerk was told of before.
+  outage: Outage? = none,
+  past_outages: List<Outage> = [],
   surplus_told_at: Duration? = none,
 }
 
@@ -68,25 +72,50 @@ fn Recorder.report(edit self, findings: [Finding], now: Duration, edit told: Lis
   }
 }
 
-// Passes on what the check for one fault has found.
+// Passes on what the checks have found, with one alarm for each outage. An input that has missed
+// some voices has to hear some before its alarm is called off, or it might soon get another.
 pub fn Recorder.judge(
   edit self,
-  fault: Fault,
-  changes: [Change],
+  found: [Proven],
+  has_missed_voices: Bool,
   now: Duration,
   edit told: List<Notice>,
 ) {
-  for change in changes {
-    match change {
-      :began(since) => @raise(:input(fault), since, now, edit told)
-      :ended => @clear(:input(fault), edit told)
-    }
+  for proven in found.sorted_by(proven => proven.passed_at) {
+    @follow_outage(proven.passed_at, edit told)
+    @take_up(proven, now, edit told)
   }
 
-  // The check waits for both recorders, but the clerk should hear at once that a repair worked.
-  if @track.pieces.last() is some(newest) and fault.is_ruled_out_by(newest.sound) {
-    @clear(:input(fault), edit told)
+  if has_missed_voices and edit @outage is some(standing) { standing.include(:deafness) }
+  @follow_outage(@track.settled, edit told)
+}
+
+// A comparison waits for the other recorder, so it may find a fault that's long over.
+fn Recorder.take_up(edit self, proven: Proven, now: Duration, edit told: List<Notice>) {
+  var probe = Outage.new(proven)
+  probe.follow(@track, @outage?.first.since else @track.settled)
+  if probe.has_ended() and @past_outages.any(past => probe.overlaps(past)) { return }
+
+  if @outage is none {
+    @outage = Outage.new(proven)
+    @raise(:input(proven.fault), proven.since, now, edit told)
+  } else if edit @outage is some(standing) and not probe.has_ended() {
+    standing.include(proven.fault)
+  } else {
+    // It ended before the standing one began, so an "ok" would mislead.
+    @past_outages.push(probe)
+    told.push(:trouble(@side, :input(proven.fault), proven.since))
   }
+}
+
+fn Recorder.follow_outage(edit self, end: Duration, edit told: List<Notice>) {
+  edit standing = @outage else return
+  standing.follow(@track, end)
+  if not standing.has_ended() { return }
+  fault = standing.first.fault
+  @past_outages.push(standing)
+  @outage = none
+  @clear(:input(fault), edit told)
 }
 
 pub fn Recorder.restart_stall_timer(edit self) { @idle = 0s }
@@ -107,7 +136,11 @@ pub fn Recorder.tick(edit self, watched: Duration, now: Duration, edit told: Lis
   for edit alarm in @alarms {
     if now - alarm.told_at < reminder_interval { continue }
     alarm.told_at = now
-    told.push(:trouble(@side, alarm.trouble, alarm.since))
+
+    // The words for deafness are true of any dead input.
+    has_changed = alarm.trouble is :input(_) and @outage?.has_changed == true
+    trouble: Trouble = if has_changed { :input(:deafness) } else { alarm.trouble }
+    told.push(:trouble(@side, trouble, alarm.since))
   }
 }
 

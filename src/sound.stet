@@ -3,17 +3,19 @@
 import json { Json }
 import ./pcm { Format }
 
-// A sound is steady if its level hardly moves, as with mains hum or an amplifier's hiss. A voice is
-// loud, and its level swings. `looping` repeats earlier samples exactly, which no room does, so it
-// doesn't count as loud whatever its level.
-pub table Sound | is_loud: Bool | is_steady: Bool {
-  silent        | false         | false
-  murmur        | false         | false
-  hiss          | false         | true
-  drone         | true          | true
-  noise         | true          | false
-  voice         | true          | false
-  looping       | false         | false
+// A sound is steady if its level hardly moves, as with mains hum, and is lively if its level swings
+// as speech does. `rustle` and `noise` are between the two, as an amplifier's hiss often is.
+// `looping` repeats earlier samples exactly, which no room does, so it doesn't count as loud
+// whatever its level.
+pub table Sound | is_loud: Bool | is_steady: Bool | is_lively: Bool {
+  silent        | false         | false           | false
+  hiss          | false         | true            | false
+  rustle        | false         | false           | false
+  murmur        | false         | false           | true
+  drone         | true          | true            | false
+  noise         | true          | false           | false
+  voice         | true          | false           | true
+  looping       | false         | false           | false
 }
 
 pub Sound is Json
@@ -54,11 +56,16 @@ pub fn Ear.hear(edit self, frames: [u8]) -> Sound {
   if remembered[..remembered.size - 1].contains(latest) { return :looping }
 
   swing = level - blocks[0]
-  if level < F64(@levels.sound) {
-    return if swing <= max_steady_swing { :hiss } else { :murmur }
+  is_loud = level >= F64(@levels.sound)
+  if swing <= max_steady_swing {
+    return if is_loud { :drone } else { :hiss }
   }
 
-  if swing <= max_steady_swing { :drone } else if swing < min_voice_swing { :noise } else { :voice }
+  if swing < min_voice_swing {
+    return if is_loud { :noise } else { :rustle }
+  }
+
+  if is_loud { :voice } else { :murmur }
 }
 
 // Returns the level of each block's loudest channel, in decibels.
