@@ -87,6 +87,68 @@ test "a recorder that's far from the speakers raises no alarm" with scenarios {
   expect_report([(60s, :talk(-46, -60), speaker)], Report { rows: [("main", 60)] })
 }
 
+test "two inputs that only write zeros are both reported, and capture nothing" with scenarios {
+  expect_report([(40s, :zeros, :zeros)], Report {
+    alarms: [("backup", 10), ("main", 10)],
+    oks: [("backup", 40), ("main", 40)],
+    rows: [("neither", 40)],
+    exit_code: 1,
+  })
+}
+
+test "a stuck input is reported while the other has stalled, across changes of file"
+    with scenarios {
+  with_folders(() => {
+    var room = Room.new()
+    watcher = start_watch()
+    room.record(10s, speaker, speaker)
+    for second in 0..35 {
+      room.files[0] = "a/stuck{second / 4}.raw"
+      room.record(1s, :constant(13_107), none)
+    }
+
+    room.record(15s, speaker, speaker)
+    expect room.report(watcher) == Report {
+      alarms: [("backup", 13), ("backup", 48), ("main", 20)],
+      oks: [("backup", 45), ("main", 45)],
+      rows: [("main", 10), ("neither", 45), ("main", 60)],
+      exit_code: 1,
+    }
+
+    expect lines_with("main: input flat; backup: nothing recorded", watcher).size == 1
+  })
+}
+
+test "a flat input is reported though the other is already known to be dead" with scenarios {
+  expect_report(
+    [
+      (5s, speaker, speaker),
+      (20s, :zeros, speaker),
+      (25s, :zeros, :zeros),
+      (10s, speaker, speaker),
+    ],
+    Report {
+      alarms: [("backup", 35), ("main", 15)],
+      oks: [("backup", 50), ("main", 50)],
+      rows: [("backup", 25), ("neither", 50), ("backup", 60)],
+      exit_code: 1,
+    },
+  )
+}
+
+test "a quiet room whose samples hardly move is captured" with scenarios {
+  expect_report(
+    [(10s, speaker, speaker), (35s, :faintest, :white(-50)), (15s, speaker, speaker)],
+    Report { rows: [("main", 60)] },
+  )
+}
+
+test "zeros on both within the limit are no fault" with scenarios {
+  expect_report([(10s, speaker, speaker), (8s, :zeros, :zeros), (22s, speaker, speaker)], Report {
+    rows: [("main", 40)],
+  })
+}
+
 test "a stretch that neither recorder captured is named" with scenarios {
   with_folders(() => {
     var room = Room.new()

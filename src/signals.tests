@@ -13,6 +13,8 @@ pub type Signal =
   | hum
   | stuck_value
   | stuck_loop
+  | constant(value: i16)
+  | faintest
   | white(level: Int)
   | pink(level: Int)
   | talk(level: Int, room_level: Int)
@@ -34,6 +36,8 @@ pub fn samples(signal: Signal, start: Duration, end: Duration, seed: Int = 0) ->
       :hum => (2000.0 * (tau * 50.0 * seconds).sin()).to_int_clamped(-2000, 2000) + rng.below(9)
       :stuck_value => 20_000
       :stuck_loop => (frame % 1024).pow(3) % 9973
+      :constant(value) => Int(value)
+      :faintest => rng.between(-1, 1)
       :white(level) => scaled(rng.normal(), level)
       :pink(level) => {
         for index in 0..octaves.size {
