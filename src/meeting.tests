@@ -1,3 +1,4 @@
+import ./coverage
 import ./grading
 import ./plays { Doing, Play, step }
 import ./signals { Signal, speaker }
@@ -94,6 +95,65 @@ test "whatever a dead input sounds like, it gets one alarm, which stands until i
   for stretch in grading.grade(play.meeting, play.now) {
     if 20.5s < stretch.end <= first_end { expect stretch.offer(side) is :failed(_) }
   }
+}
+
+type Feed = off | speaker | faintest | hum | constant(i16)
+
+table signal_in(feed: Feed) -> Signal? {
+  :off             => none
+  :speaker         => speaker
+  :faintest        => some(:faintest)
+  :hum             => some(:hum)
+  :constant(value) => some(:constant(value))
+}
+
+fn Play.has_input_alarm(self, side: Side) -> Bool {
+  latest = @told.last_where(((_, notice)) => {
+    notice is :trouble(which, :input(_), _) | :mended(which, :input(_)) and which == side
+  })
+
+  latest?.1 is some(:trouble(_, _, _))
+}
+
+// The other recorder does one thing after another, and may hold one value too.
+test "a flat input is reported and never listed, whatever came before and whatever the other does" (
+  side: Side,
+  before: (Feed, Feed),
+  value: i16,
+  meanwhile: [Feed; 3],
+  after: (Feed, Feed),
+) {
+  var play = Play {}
+  play.record_on(side, 12s, signal_in(before.0), signal_in(before.1))
+  for feed in meanwhile {
+    play.change_file(side)
+    play.record_on(side, 3.5s, :constant(value), signal_in(feed))
+  }
+
+  expect play.has_input_alarm(side)
+  play.record_on(side, 5s, signal_in(after.0), signal_in(after.1))
+  play.finish()
+  for row in coverage.cover(grading.grade(play.meeting, play.now)) {
+    if row.pick is :file(named, _, _) and named == side {
+      expect row.end <= 12s or row.start >= 22.5s
+    }
+  }
+}
+
+type QuietLevel = Int where -90 <= it <= -48
+
+test "a quiet room on working inputs raises no alarm and is captured, however faint it is" (
+  levels: (QuietLevel?, QuietLevel?),
+  is_backup_off: Bool,
+) {
+  var play = under_way()
+  main = levels.0.map(level => Signal.white(level)) else Signal.faintest
+  backup = levels.1.map(level => Signal.pink(level)) else Signal.faintest
+  play.record(15s, main, if is_backup_off { none } else { backup })
+  play.finish()
+  expect not play.told.any(((_, notice)) => notice is :trouble(_, :input(_), _))
+  expect coverage.cover(grading.grade(play.meeting, play.now))
+    .all(row => row.pick is :file(_, _, _))
 }
 
 test "a reminder stays true when a silent input begins to hiss, and a pop is no repair" {
