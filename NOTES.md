@@ -15,26 +15,30 @@
 ## Rules that must always hold
 1. An ordinary change of file never raises an alarm.
 2. Silence on one recorder while the other hears sound is always reported once it passes the limit.
-3. A room that's quiet on both recorders never raises an alarm.
+3. A quiet room on working inputs never raises an alarm.
 4. A recorder that stops writing is always reported, whatever the watcher has learned about it.
 5. The final list covers the meeting without overlaps, and names every stretch that neither
    recorder captured.
-6. The watcher never changes a recording.
+6. The list never counts a stretch as captured by an input that was flat for longer than the limit.
+7. The watcher never changes a recording.
 
 ## Other rules
 ### Inputs
-- Sound is judged once both recorders have written it, so an alarm may come a burst or two after the
-  limit, or when a stall on the other recorder ends.
+- Flatness and loops are judged at once. Other sound is judged once both recorders have written it,
+  so an alarm may come a burst or two after the limit, or when a stall on the other recorder ends.
 - A pause of up to 2 s in the other recorder's sound counts toward the limit. A longer one doesn't,
   and doesn't start the count again.
-- An input that's stuck at one value is silent, and a lone click doesn't end a silence.
+- A flat input is silent too, and within the limit it's nothing more. A lone click doesn't end a
+  silence, but any change of value ends a flatness.
 - Voices are sound at `--sound-level` or above whose level moves by 6 dB within a quarter of a
   second. An input whose level doesn't, while the other hears voices, is deaf. Once that has been
   reported, its noise no longer counts as sound that the other recorder should hear.
 - An input has one alarm at a time, worded for the first rule that fits. Its reminders have more
   general words once the input sounds different.
 - An input hears the room again once its level has moved by 6 dB for 0.4 s, with no pause over 2 s.
-  If it hasn't missed any voices, less will do: loud sound ends a silence, and new sound a loop.
+  If it hasn't missed any voices, less will do: loud sound ends a silence, new sound a loop, and any
+  movement a flatness. So one that goes from flat to hiss in a quiet room gets an "ok", and a new
+  alarm if it then misses voices.
 - An outage that's only found during a later one is reported too, with no "ok" of its own.
 - A loop is found if it's up to 2 s long.
 - With several channels, the loudest one counts.
@@ -64,8 +68,8 @@
 
 ### The list
 - It stays with one recorder until the other is better. If they're always equal, it uses main.
-- An input that passed the limit counts as dead from the start of its silence, hum or noise. A loop
-  never counts as captured.
+- An input that passed the limit counts as dead from the start of its flatness, silence, hum or
+  noise. A loop never counts as captured.
 - A silence within the limit, or a hum that stays within 2 dB, makes the other recorder the better.
 - Quiet on both recorders counts as captured, with a remark if it lasts over a minute.
 - A range of bytes leaves out its last number.

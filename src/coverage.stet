@@ -7,6 +7,7 @@ pub table Failure | reason: Str {
   nothing         | "nothing recorded"
   overwritten     | "file overwritten"
   stuck           | "input stuck"
+  flat            | "input flat"
   silent          | "input silent"
   hum             | "only a hum or hiss"
 }

@@ -33,7 +33,7 @@ spec fn are_regraded(before: [Stretch], after: [Stretch]) -> Bool {
 spec fn is_regraded(before: Offer, after: Offer) -> Bool {
   match (before, after) {
     (:captured(file, _), :captured(same, _)) => file == same
-    (:captured(_, _), :failed(failure)) => failure is :silent | :hum
+    (:captured(_, _), :failed(failure)) => failure is :flat | :silent | :hum
     (:failed(_), _) => before == after
   }
 }
@@ -60,9 +60,11 @@ pub fn grade(meeting: Meeting, end: Duration) -> List<Stretch> {
       and is_honest(stretch.backup, meeting.recorder(:backup).track, stretch.start, stretch.end)
   }
 
-  // Deafness goes first and is then left out, so that its noise isn't taken for sound that the
-  // other recorder missed.
   limits = meeting.setup.limits
+  for side in Side.all { mark_fault(edit stretches, spans, side, :flatness, limits) }
+
+  // Deafness goes next and is then left out, so that its noise isn't taken for sound that the other
+  // recorder missed.
   for side in Side.all { mark_fault(edit stretches, spans, side, :deafness, limits) }
   for index, stretch in stretches {
     if stretch.main is :failed(:silent | :hum) { spans[index].main = none }
@@ -106,8 +108,8 @@ fn mark_fault(edit stretches: [Stretch], spans: [Span], side: Side, fault: Fault
     if not has_ended { continue }
 
     // One reason stands for it all, or noise that wanders about the level would make many rows.
-    is_silent = suspects.all(suspect => spans[suspect].sound(side) == :silent)
-    failure: Failure = if is_silent { :silent } else { :hum }
+    is_silent = suspects.all(suspect => spans[suspect].is_silent(side))
+    failure: Failure = if fault is :flatness { :flat } else if is_silent { :silent } else { :hum }
     for suspect in suspects {
       if amount > limits.silence {
         stretches[suspect].rule_out(side, failure)
@@ -126,7 +128,7 @@ fn mark_unconfirmed(edit stretches: [Stretch], spans: [Span], side: Side, limits
   claim are_regraded(old stretches, stretches)
 
   is_alone = List.filled_by(spans.size, index => {
-    spans[index].sound(side) == :silent and stretches[index].offer(side.other()) is :failed(_)
+    spans[index].is_silent(side) and stretches[index].offer(side.other()) is :failed(_)
   })
 
   for index in long_runs(spans, is_alone, limits.silence) {
@@ -137,7 +139,10 @@ fn mark_unconfirmed(edit stretches: [Stretch], spans: [Span], side: Side, limits
 fn mark_quiet(edit stretches: [Stretch], spans: [Span]) {
   claim are_regraded(old stretches, stretches)
 
-  is_quiet = spans.map(span => Side.all.all(side => span.sound(side)?.is_loud == false))
+  is_quiet = List.filled_by(spans.size, index => Side.all.all(side => {
+    spans[index].sound(side)?.is_loud == false and stretches[index].offer(side) != :failed(:flat)
+  }))
+
   for index in long_runs(spans, is_quiet, long_hush) {
     for side in Side.all { stretches[index].mark(side, :quiet) }
   }

@@ -43,6 +43,11 @@ test "a recorder that swings less than the other for a while is as good" {
   expect play.picks() == [(15s, from_main)]
 }
 
+test "beside a flat input, a long hush isn't called quiet on both" {
+  var play = play_of([(2m, :hears(:flat), :hears(:hiss))])
+  expect play.picks() == [(2m, from_backup)]
+}
+
 test "a quiet room is captured, and a long hush is pointed out" {
   var play = play_of([(30s, silent, silent), (5s, voice, voice), (2m, silent, silent)])
   expect play.picks() == [(35s, from_main), (155s, :file(:main, 0, :quiet))]

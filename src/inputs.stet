@@ -2,10 +2,12 @@
 import ./sound { Sound }
 import ./spans { Side, Span }
 
-// A loop is a fault whatever the other recorder hears, so it's found even while that one is down.
+// Flatness and loops are faults whatever the other recorder hears, so they're found even while that
+// one is down.
 // Deafness is any mixture of silence, hum and noise while the other hears voices. It comes last,
 // since the first fault that fits gives the alarm its words.
 pub table Fault | needs_other: Bool {
+  flatness      | false
   silence       | true
   hum           | true
   repetition    | false
@@ -15,7 +17,8 @@ pub table Fault | needs_other: Bool {
 // Whether this sound is what the fault sounds like.
 pub fn Fault.sounds_like(self, sound: Sound) -> Bool {
   match self {
-    :silence => sound is :silent
+    :flatness => sound is :flat
+    :silence => sound.is_silent()
     :hum => sound.is_steady
     :repetition => sound is :looping
     :deafness => not sound.is_lively and sound is not :looping
@@ -24,7 +27,7 @@ pub fn Fault.sounds_like(self, sound: Sound) -> Bool {
 
 // Whether this sound shows that the input doesn't have the fault. A loop may have silence in it.
 pub fn Fault.is_ruled_out_by(self, sound: Sound) -> Bool {
-  not @sounds_like(sound) and not (self is :repetition and sound is :silent)
+  not @sounds_like(sound) and not (self is :repetition and sound.is_silent())
 }
 
 // Whether the other recorder shows that the room doesn't explain what this one heard.
@@ -32,7 +35,7 @@ fn Fault.is_confirmed_by(self, other: Sound?) -> Bool {
   match self {
     :silence => other is some(sound) and sound.is_loud
     :hum | :deafness => other == :voice
-    :repetition => true
+    :flatness | :repetition => true
   }
 }
 
@@ -80,8 +83,8 @@ pub spec fn missed_micros(spans: [Span], side: Side) -> Int {
   before = missed_micros(spans[..spans.size - 1], side)
   (own, other) = if side is :main { (last.main, last.backup) } else { (last.backup, last.main) }
   match (own?.sound, other?.sound) {
-    (some(:silent), some(:voice)) => before + last.end.micros() - last.start.micros()
-    (some(:silent) | none, _) => before
+    (some(:flat | :silent), some(:voice)) => before + last.end.micros() - last.start.micros()
+    (some(:flat | :silent) | none, _) => before
     (some(_), _) => 0
   }
 }
@@ -103,7 +106,7 @@ pub fn Check.add(edit self, span: Span) -> Proven? {
 
   // Any loud sound counts against silence, unless it's from a recorder that's been found deaf.
   claim if @fault is :silence
-      and span.sound(@side) is some(:silent)
+      and span.sound(@side) is some(:flat | :silent)
       and span.sound(@side.other()) is some(:voice | :noise | :drone)
       and @other_deafness.amount <= @limit {
     @evidence.amount >= old @evidence.amount + span.length()
@@ -111,12 +114,12 @@ pub fn Check.add(edit self, span: Span) -> Proven? {
 
   // Only something that this recorder hears can start the count of silence again.
   claim if @fault is :silence and @evidence.amount < old @evidence.amount {
-    span.sound(@side) is some(own) and own is not :silent
+    span.sound(@side) is some(own) and own is not :flat | :silent
   }
 
-  // Nothing but a loop raises an alarm unless the other recorder hears sound at that very time.
+  // Any fault but flatness or a loop needs the other recorder to hear sound at that very time.
   claim if result is not none {
-    span.sound(@side) is some(:looping)
+    span.sound(@side) is some(:flat | :looping)
       or span.sound(@side.other()) is some(:voice | :noise | :drone)
   }
 

@@ -26,7 +26,7 @@ test "a meeting with changes of file and a quiet spell raises no alarm" with sce
     watcher = start_watch()
     room.record(10s, :speech, :speech)
     room.files[0] = "a/2.raw"
-    room.record(15s, :room, :zeros)
+    room.record(15s, :room, :faintest)
     room.files[1] = "b/2.raw"
     room.record(5s, :speech, :speech)
     expect room.stop(watcher) == 0
@@ -52,8 +52,9 @@ test "a meeting with changes of file and a quiet spell raises no alarm" with sce
 
 test "each kind of dead input is reported once, even across a change of file" with scenarios {
   (signal, warning) = each(
-    (Signal.zeros, "main has been silent since 09:00:05"),
-    (Signal.stuck_value, "main has been silent since 09:00:05"),
+    (Signal.zeros, "main has been flat since 09:00:05"),
+    (Signal.stuck_value, "main has been flat since 09:00:05"),
+    (Signal.room, "main has been silent since 09:00:05"),
     (Signal.hum, "main has had only a hum since 09:00:05"),
     (Signal.stuck_loop, "main has been repeating the same samples since 09:00:06"),
   )
@@ -88,11 +89,12 @@ test "a recorder that's far from the speakers raises no alarm" with scenarios {
 }
 
 test "two inputs that only write zeros are both reported, and capture nothing" with scenarios {
-  expect_report([(40s, :zeros, :zeros)], Report {
-    alarms: [("backup", 10), ("main", 10)],
-    oks: [("backup", 40), ("main", 40)],
-    rows: [("neither", 40)],
-    exit_code: 1,
+  with_folders(() => {
+    var room = Room.new()
+    watcher = start_watch("--for 40s")
+    room.record(41s, :zeros, :zeros)
+    expect room.report(watcher)
+      == Report { alarms: [("backup", 10), ("main", 10)], rows: [("neither", 40)], exit_code: 1 }
   })
 }
 
@@ -111,7 +113,7 @@ test "a stuck input is reported while the other has stalled, across changes of f
     expect room.report(watcher) == Report {
       alarms: [("backup", 13), ("backup", 48), ("main", 20)],
       oks: [("backup", 45), ("main", 45)],
-      rows: [("main", 10), ("neither", 45), ("main", 60)],
+      rows: [("backup", 10), ("neither", 45), ("main", 60)],
       exit_code: 1,
     }
 
@@ -130,7 +132,7 @@ test "a flat input is reported though the other is already known to be dead" wit
     Report {
       alarms: [("backup", 35), ("main", 15)],
       oks: [("backup", 50), ("main", 50)],
-      rows: [("backup", 25), ("neither", 50), ("backup", 60)],
+      rows: [("backup", 25), ("neither", 50), ("main", 60)],
       exit_code: 1,
     },
   )
@@ -246,7 +248,7 @@ test "a watcher that's cut off takes up the meeting where it left it" with scena
     room.record(5s, :speech, :speech)
     expect room.stop(second) == 0
     expect lines_with("ALARM", second) is [alarm]
-      and alarm.contains("main has been silent since 09:00:18")
+      and alarm.contains("main has been flat since 09:00:18")
     expect lines_with("  backup    ", second).map(row => copy row.words().list()[4])
       == ["1.raw", "2.raw"]
     expect run_command("list m").stdout == read_file("m/list.txt")

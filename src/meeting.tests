@@ -177,6 +177,34 @@ test "silence against a steady sound is mended by that sound, and not by hiss" {
   expect play.told.map(((at, _)) => at) == [30.5s, 44.5s]
 }
 
+test "in a quiet room, a flat input is mended once its samples move" {
+  var play = under_way()
+  play.run(12s, :hears(:flat), each(silent, Doing.off))
+  play.run(5s, silent, silent)
+  expect play.told.filter(((_, notice)) => notice is :trouble(:main, _, _) | :mended(:main, _)) == [
+    (30.5s, :trouble(:main, :input(:flatness), 20s)),
+    (32.5s, :mended(:main, :input(:flatness))),
+  ]
+}
+
+test "a flat input that has missed some voices isn't mended by hiss" {
+  var play = under_way()
+  play.run(8s, :hears(:flat), silent)
+  play.run(4s, :hears(:flat), voice)
+  play.run(20s, :hears(:rustle), voice)
+  play.run(1s, voice, voice)
+  expect play.told.map(((at, _)) => at) == [30.5s, 52.5s]
+}
+
+test "a flat input isn't reported again when the other's sound comes in late" {
+  var play = under_way()
+  play.run(12s, :hears(:flat), :held(:voice))
+  play.run(each(0s, 5s), voice, :held(:voice))
+  play.run(1s, voice, voice)
+  expect play.told.count(((_, notice)) => notice is :trouble(:main, _, _)) == 1
+  expect play.told.count(((_, notice)) => notice is :mended(:main, _)) == 1
+}
+
 test "each outage in one backlog gets its own alarm" {
   var play = under_way()
   for sound in [Sound.silent, Sound.rustle] {

@@ -70,6 +70,8 @@ fn Trouble.warning(self, side: Side, since: Str) -> Text {
   other = side.other().name
   match self {
     :stall => "{side.name} has written nothing since {since}. Check the recorder and its disk."
+    :input(:flatness) =>
+      "{side.name} has been flat since {since}, with no signal at all. Check what feeds it."
     :input(:silence) =>
       "{side.name} has been silent since {since}, while {other} hears sound. Check its microphone."
     :input(:hum) =>
@@ -84,6 +86,7 @@ fn Trouble.warning(self, side: Side, since: Str) -> Text {
 fn Trouble.relief(self) -> Str {
   match self {
     :stall => "is writing again"
+    :input(:flatness) => "is no longer flat"
     :input(:silence) => "is no longer silent"
     :input(:hum) => "no longer has only a hum"
     :input(:repetition) => "is no longer stuck"

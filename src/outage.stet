@@ -13,12 +13,14 @@ fn is_sign_of_life(sound: Sound, fault: Fault) -> Bool {
   // Voices count whatever the fault was, and for a deaf input nothing else does.
   claim if sound is :voice | :murmur { result }
   claim if fault is :deafness and result { sound is :voice | :murmur }
-  claim if sound is :silent | :looping { not result }
+  claim if sound is :flat | :looping { not result }
+  claim if sound is :silent { result == (fault is :flatness) }
 
-  if fault is :silence | :hum | :deafness {
-    sound.is_lively or (fault is :silence and sound.is_loud)
-  } else {
-    fault.is_ruled_out_by(sound)
+  match fault {
+    :flatness => sound is not :flat | :looping
+    :repetition => fault.is_ruled_out_by(sound)
+    :silence => sound.is_lively or sound.is_loud
+    :hum | :deafness => sound.is_lively
   }
 }
 

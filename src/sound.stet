@@ -6,8 +6,9 @@ import ./pcm { Format }
 // A sound is steady if its level hardly moves, as with mains hum, and is lively if its level swings
 // as speech does. `rustle` and `noise` are between the two, as an amplifier's hiss often is.
 // `looping` repeats earlier samples exactly, which no room does, so it doesn't count as loud
-// whatever its level.
+// whatever its level. In a `flat` sound each channel holds one value, which no room does either.
 pub table Sound | is_loud: Bool | is_steady: Bool | is_lively: Bool {
+  flat          | false         | false           | false
   silent        | false         | false           | false
   hiss          | false         | true            | false
   rustle        | false         | false           | false
@@ -19,6 +20,8 @@ pub table Sound | is_loud: Bool | is_steady: Bool | is_lively: Bool {
 }
 
 pub Sound is Json
+
+pub fn Sound.is_silent(self) -> Bool { self is :flat | :silent }
 
 // In decibels from full scale. Between the two, a sound is neither silent nor loud, so that two
 // microphones with slightly different gain can't land on opposite sides.
@@ -36,7 +39,7 @@ const max_steady_swing = 2.0
 const min_voice_swing = 6.0
 
 // Follows one recorder's samples from file to file, so that a change of file doesn't hide a loop.
-pub type Ear { format: Format, levels: Levels, recent: List<u8> }
+pub type Ear { format: Format, levels: Levels, recent: List<u8>, was_flat: Bool = false }
 
 pub fn Ear.new(format: Format, levels: Levels) -> Ear { Ear { format, levels, recent: [] } }
 
@@ -45,6 +48,11 @@ pub fn Ear.hear(edit self, frames: [u8]) -> Sound {
   memory = @format.bytes_in(longest_loop + window)
   if @recent.size > 2 * memory { @recent.remove_range(0, @recent.size - memory) }
   @recent.extend(frames)
+
+  // Going from one held value to another is a change too.
+  overlap = if @was_flat { @format.frame_bytes() } else { 0 }
+  @was_flat = is_flat(@format, @recent.last_items(frames.size + overlap))
+  if @was_flat { return :flat }
 
   remembered = @recent.last_items(memory)
   latest = remembered.last_items(@format.bytes_in(window))
@@ -68,6 +76,16 @@ pub fn Ear.hear(edit self, frames: [u8]) -> Sound {
   if is_loud { :voice } else { :murmur }
 }
 
+// Whether each sample is the same as its channel's in the frame before.
+fn is_flat(format: Format, frames: [u8]) -> Bool {
+  (encoding, step) = (format.encoding, format.frame_bytes())
+  for at in step..frames.size by encoding.width {
+    if encoding.sample(frames, at) != encoding.sample(frames, at - step) { return false }
+  }
+
+  true
+}
+
 // Returns the level of each block's loudest channel, in decibels.
 fn block_levels(format: Format, frames: [u8]) -> List<F64> {
   step = format.frame_bytes()
@@ -84,8 +102,7 @@ fn block_levels(format: Format, frames: [u8]) -> List<F64> {
   })
 }
 
-// This is the variance, and not the mean square, so an input that's stuck at one value is silent
-// whatever that value is.
+// This is the variance, and not the mean square, so a constant offset doesn't count as sound.
 fn power(format: Format, frames: [u8], channel: Int) -> F64 {
   if frames.is_empty() { return 0.0 }
   first_at = channel * format.encoding.width

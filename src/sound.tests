@@ -11,9 +11,10 @@ fn verdicts(signal: Signal, step: Duration, levels: Levels = usual) -> List<Soun
 
 test "each signal is told from the others, however it's cut up" {
   (signal, expected) = each(
-    (Signal.zeros, Sound.silent),
+    (Signal.zeros, Sound.flat),
+    (Signal.faintest, Sound.silent),
     (Signal.room, Sound.silent),
-    (Signal.stuck_value, Sound.silent),
+    (Signal.stuck_value, Sound.flat),
     (Signal.speech, Sound.voice),
     (Signal.hum, Sound.drone),
     (Signal.stuck_loop, Sound.looping),
@@ -32,6 +33,22 @@ test "a click on a dead input is still silence" {
   var ear = Ear.new(mono, usual), frames = samples(:zeros, 0s, 250ms)
   frames[301] = 0x7f
   expect ear.hear(frames) is :silent
+}
+
+test "each channel may hold its own value, and the least change in any of them isn't flat" {
+  format = Format { encoding: each(pcm.Encoding.all), rate: 1000, channels: 2 }
+  width = format.encoding.width
+  held = List.filled_by(format.bytes_in(window), at => u8(1 + at / width % 2))
+  var ear = Ear.new(format, usual), moved = copy held
+  expect ear.hear(held) is :flat and ear.hear(held) is :flat
+  moved[each(0, width, held.size - width)] += 1
+  expect ear.hear(moved) is :silent
+}
+
+test "a step from one held value to another isn't flat, even between two writes" {
+  var ear = Ear.new(mono, usual)
+  heard = [0, 0, 1, 1].map(value => ear.hear(samples(:constant(i16(value)), 0s, window)))
+  expect heard == [:flat, :flat, :silent, :flat]
 }
 
 test "a loop of two seconds is found for as long as it lasts" {

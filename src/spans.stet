@@ -20,6 +20,11 @@ pub fn Span.heard(self, side: Side) -> Heard? {
 }
 
 pub fn Span.sound(self, side: Side) -> Sound? { @heard(side)?.sound }
+
+pub fn Span.is_silent(self, side: Side) -> Bool {
+  @sound(side) is some(sound) and sound.is_silent()
+}
+
 pub fn Span.length(self) -> Duration { @end - @start }
 
 // Whether `heard` is what this track has throughout the time from `start` to `end`.

@@ -55,7 +55,7 @@ assert alarms[1].startswith("backup lost "), alarms
 
 [gap] = [line for line in output.splitlines() if "  neither  " in line]
 assert abs(float(gap.split()[2].split(":")[2]) - 6) <= 0.5, gap
-assert gap.endswith("main: input silent; backup: nothing recorded")
+assert gap.endswith("main: input flat; backup: nothing recorded")
 
 again = subprocess.run([program, "list", "m"], capture_output=True, text=True)
 assert again.stdout == open("m/list.txt").read() and output.endswith(again.stdout)

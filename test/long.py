@@ -43,7 +43,7 @@ with begin_journal("day", 0) as journal:
 day = run("list", "day")
 assert day.returncode == 0 and day.stdout.count("  main  ") == 72, day
 
-# The main recorder has one file, whose second half is silent. The backup has ten.
+# The main recorder has one file, whose second half is zeros. The backup has ten.
 seconds = int(float(os.environ.get("HOURS", "0.25")) * 360) * 10
 began = int(time.time()) - seconds
 begin_journal("missed", began).close()
@@ -64,7 +64,7 @@ for part in range(10):
 
 missed = run("watch", "a", "b", "--meeting", "missed", "--for", "1s")
 print(missed.stdout)
-assert "ALARM  main has been silent" in missed.stdout, missed
+assert "ALARM  main has been flat" in missed.stdout, missed
 rows = [line.split() for line in missed.stdout.splitlines() if "  backup    " in line]
 size = seconds // 10 * PER_SECOND
 assert [(row[4], row[6]) for row in rows] == [(f"{part}.raw", f"0-{size}") for part in range(10)]
