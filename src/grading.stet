@@ -38,12 +38,46 @@ spec fn is_regraded(before: Offer, after: Offer) -> Bool {
   }
 }
 
+// Whether `first` is a flat span, and the samples don't move again before the end of `last`, by
+// when they've been flat for longer than the limit.
+spec fn is_flat_too_long(
+  spans: [Span],
+  side: Side,
+  first: Int,
+  last: Int,
+  limit: Duration,
+) -> Bool {
+  0 <= first <= last < spans.size
+    and spans[first].sound(side) is some(:flat)
+    and (every i in first..=last { spans[i].sound(side) is some(:flat) | none })
+    and inputs.flat_micros(spans[..last + 1], side) > limit.micros()
+}
+
+spec fn is_flatness_ruled_out(
+  stretches: [Stretch],
+  spans: [Span],
+  side: Side,
+  limit: Duration,
+) -> Bool {
+  stretches.size == spans.size and every first in 0..spans.size {
+    every last in first..spans.size {
+      if is_flat_too_long(spans, side, first, last, limit) {
+        stretches[first].offer(side) is :failed(_)
+      }
+    }
+  }
+}
+
 // Returns a stretch for each span of the meeting up to `end`.
 pub fn grade(meeting: Meeting, end: Duration) -> List<Stretch> {
   claim coverage.are_unbroken(result) and coverage.end_of(result) == max(end, 0s)
   claim every stretch in result {
     is_honest(stretch.main, meeting.recorder(:main).track, stretch.start, stretch.end)
       and is_honest(stretch.backup, meeting.recorder(:backup).track, stretch.start, stretch.end)
+  }
+
+  claim every side: Side {
+    is_flatness_ruled_out(result, meeting.spans(0s, end), side, meeting.setup.limits.silence)
   }
 
   var spans = meeting.spans(0s, end)
@@ -61,7 +95,8 @@ pub fn grade(meeting: Meeting, end: Duration) -> List<Stretch> {
   }
 
   limits = meeting.setup.limits
-  for side in Side.all { mark_fault(edit stretches, spans, side, :flatness, limits) }
+  mark_fault(edit stretches, spans, :main, :flatness, limits)
+  mark_fault(edit stretches, spans, :backup, :flatness, limits)
 
   // Deafness goes next and is then left out, so that its noise isn't taken for sound that the other
   // recorder missed.
@@ -97,9 +132,35 @@ fn offer_for(heard: Heard, presence: Presence) -> Offer {
 // working recorder often swings a little less than the other.
 fn mark_fault(edit stretches: [Stretch], spans: [Span], side: Side, fault: Fault, limits: Limits) {
   claim are_regraded(old stretches, stretches)
+  claim if fault is :flatness and stretches.size == spans.size {
+    is_flatness_ruled_out(stretches, spans, side, limits.silence)
+  }
 
   var check = Check.new(side, fault, limits.silence), suspects = List<Size>(), amount = 0s
   for index, span in spans {
+    invariant are_regraded(old stretches, stretches)
+    invariant check.seen == spans[..index] and check.side == side and check.fault == fault
+    invariant if fault is :flatness {
+      every first in 0..index {
+        if spans[first].sound(side) is some(:flat)
+            and index < spans.size
+            and (every i in first..index { spans[i].sound(side) is some(:flat) | none }) {
+          suspects.has(first)
+        }
+      }
+    }
+
+    invariant if fault is :flatness and stretches.size == spans.size {
+      every first in 0..index {
+        every last in first..index {
+          if is_flat_too_long(spans, side, first, last, limits.silence) {
+            stretches[first].offer(side) is :failed(_)
+              or (index < spans.size and suspects.has(first) and amount > limits.silence)
+          }
+        }
+      }
+    }
+
     _ = check.add(span)
     amount = max(amount, check.evidence.amount)
     sound = span.sound(side)
@@ -110,7 +171,13 @@ fn mark_fault(edit stretches: [Stretch], spans: [Span], side: Side, fault: Fault
     // One reason stands for it all, or noise that wanders about the level would make many rows.
     is_silent = suspects.all(suspect => spans[suspect].is_silent(side))
     failure: Failure = if fault is :flatness { :flat } else if is_silent { :silent } else { :hum }
-    for suspect in suspects {
+    spec before = stretches
+    for done, suspect in suspects {
+      invariant are_regraded(before, stretches)
+      invariant if amount > limits.silence {
+        every each in suspects[..done] { stretches[each].offer(side) is :failed(_) }
+      }
+
       if amount > limits.silence {
         stretches[suspect].rule_out(side, failure)
       } else if amount > limits.slack and fault is :silence | :hum {

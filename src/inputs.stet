@@ -73,6 +73,21 @@ pub type Check {
   claim if @fault is :silence {
     @evidence.amount.micros() >= min(missed_micros(@seen, @side), 1 << 60)
   }
+  // Nor does any flatness, whatever the other recorder did.
+  claim if @fault is :flatness { @evidence.amount.micros() >= flat_micros(@seen, @side) }
+
+// How much flat sound this recorder has written, in any files, since its samples last moved.
+pub spec fn flat_micros(spans: [Span], side: Side) -> Int {
+  claim result >= 0
+
+  last = spans.last() else return 0
+  before = flat_micros(spans[..spans.size - 1], side)
+  match last.sound(side) {
+    some(:flat) => min(before + last.end.micros() - last.start.micros(), 1 << 60)
+    some(_) => 0
+    none => before
+  }
+}
 
 // How long the other recorder has heard voices while this one was silent, since this one last heard
 // anything. Other sound is left to a claim on `add`, since it may come from a dead input.
