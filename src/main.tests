@@ -151,6 +151,13 @@ test "zeros on both within the limit are no fault" with scenarios {
   })
 }
 
+test "a soft speaker is taken from the recorder that heard them, with no alarm" with scenarios {
+  soft = Signal.talk(-52, -66)
+  expect_report([(10s, soft, soft), (35s, :white(-72), soft), (5s, soft, soft)], Report {
+    rows: [("backup", 50)],
+  })
+}
+
 test "a stretch that neither recorder captured is named" with scenarios {
   with_folders(() => {
     var room = Room.new()
