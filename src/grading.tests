@@ -1,5 +1,6 @@
 import ./coverage { Pick }
 import ./plays { Doing, Play, step }
+import ./sound { Sound }
 
 const voice = Doing.hears(:voice)
 const silent = Doing.hears(:silent)
@@ -92,5 +93,30 @@ test "just the times when both recorders were off are named" (scenes: List<(Bool
         }
       }
     }
+  }
+}
+
+// The other recorder has each of its sounds for a second, which is too short for it to fail. Its
+// file may have been moved, which usually makes it the last resort.
+test "through a long silence, all that the other heard is listed from it, with no hop back" (
+  side: Side,
+  others: [Sound; 10],
+  is_moved: Bool,
+) {
+  var scenes: List<(Duration, Doing, Doing)> = [(5s, voice, voice), (1s, silent, silent)]
+  for sound in others { scenes.push((1s, silent, :hears(sound))) }
+  scenes.extend([(1s, silent, silent), (5s, voice, voice)])
+  var play = play_of(scenes.map(((length, own, other)) => {
+    if side is :main { (length, own, other) } else { (length, other, own) }
+  }))
+
+  if is_moved { play.lose_file(side.other(), 0, :left) }
+  picks = play.picks()
+  first = others.find_where(sound => sound is not :flat | :silent | :looping) else return
+  last = others.find_last_where(sound => sound is not :flat | :silent | :looping) else return
+  for index in first..=last {
+    if others[index] is :looping { continue }
+    pick = picks.first_where(((end, _)) => end > 6.5s + 1s * index)?.1
+    expect pick is some(:file(named, _, _)) and named == side.other()
   }
 }
