@@ -71,6 +71,9 @@
 - An input that passed the limit counts as dead from the start of its flatness, silence, hum or
   noise. A loop never counts as captured.
 - A silence within the limit, or a hum that stays within 2 dB, makes the other recorder the better.
+- Through a silence that's over the limit, the other recorder is the better one from its start up to
+  the last thing that it heard, even if its file has left the folder. That needs something heard more
+  than half a second from either end, since two recorders seldom fall quiet at the same instant.
 - Quiet on both recorders counts as captured, with a remark if it lasts over a minute.
 - A range of bytes leaves out its last number.
 - A `--meeting` folder that has a journal always continues that meeting. The limits and levels may

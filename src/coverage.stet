@@ -14,12 +14,13 @@ pub table Failure | reason: Str {
 
 // How good a recording of a stretch is. A higher rank is better.
 pub table Quality | rank: Int | remark: Str {
-  dropout         | 1         | "the input may have dropped out"
-  unconfirmed     | 1         | "silent, with nothing to compare it with"
-  unsure          | 2         | "may be from before the lost time"
-  moved           | 3         | ""
-  quiet           | 4         | "quiet on both"
-  good            | 4         | ""
+  outheard        | 1         | "silent, while the other heard something"
+  dropout         | 2         | "the input may have dropped out"
+  unconfirmed     | 2         | "silent, with nothing to compare it with"
+  unsure          | 3         | "may be from before the lost time"
+  moved           | 4         | ""
+  quiet           | 5         | "quiet on both"
+  good            | 5         | ""
 }
 
 pub type Offer = captured(FileId, Quality) | failed(Failure)

@@ -5,6 +5,7 @@ import ./coverage { Failure, Offer, Quality, Stretch }
 import ./inputs { Check, Fault }
 import ./limits { Limits }
 import ./meeting { Meeting, long_hush }
+import ./sound
 import ./spans { Heard, Side, Span }
 import ./track { Track }
 
@@ -109,6 +110,7 @@ pub fn grade(meeting: Meeting, end: Duration) -> List<Stretch> {
   for side in Side.all { mark_fault(edit stretches, spans, side, :hum, limits) }
   for side in Side.all { mark_fault(edit stretches, spans, side, :silence, limits) }
   for side in Side.all { mark_unconfirmed(edit stretches, spans, side, limits) }
+  for side in Side.all { mark_outheard(edit stretches, spans, side, limits) }
   mark_quiet(edit stretches, spans)
   stretches
 }
@@ -198,8 +200,34 @@ fn mark_unconfirmed(edit stretches: [Stretch], spans: [Span], side: Side, limits
     spans[index].is_silent(side) and stretches[index].offer(side.other()) is :failed(_)
   })
 
-  for index in long_runs(spans, is_alone, limits.silence) {
-    stretches[index].mark(side, :unconfirmed)
+  for run in long_runs(spans, is_alone, limits.silence) {
+    for index in run { stretches[index].mark(side, :unconfirmed) }
+  }
+}
+
+// Each recorder's verdicts may be a window out, so by this much they can disagree on where a quiet
+// spell begins and ends.
+const blur = sound.window * 2
+
+// Through a long silence the other recorder is the better one, up to the last thing that it heard,
+// however soft. Lost time doesn't end a silence.
+fn mark_outheard(edit stretches: [Stretch], spans: [Span], side: Side, limits: Limits) {
+  claim are_regraded(old stretches, stretches)
+
+  is_blank = spans.map(span => span.is_silent(side) or span.sound(side) is none)
+  for run in long_runs(spans, is_blank, limits.silence) {
+    silence = run.filter(index => spans[index].is_silent(side))
+    start = spans[silence.first() else continue].start
+    end = spans[silence.last() else continue].end
+    covered = silence.filter(index => stretches[index].offer(side.other()) is :captured(_, _))
+    heard = covered.filter(index => not spans[index].is_silent(side.other()))
+    is_clear =
+      heard.any(index => spans[index].end > start + blur and spans[index].start < end - blur)
+    if end - start <= limits.silence or not is_clear { continue }
+
+    for index in covered {
+      if index <= heard[heard.size - 1] { stretches[index].mark(side, :outheard) }
+    }
   }
 }
 
@@ -210,18 +238,20 @@ fn mark_quiet(edit stretches: [Stretch], spans: [Span]) {
     spans[index].sound(side)?.is_loud == false and stretches[index].offer(side) != :failed(:flat)
   }))
 
-  for index in long_runs(spans, is_quiet, long_hush) {
-    for side in Side.all { stretches[index].mark(side, :quiet) }
+  for run in long_runs(spans, is_quiet, long_hush) {
+    for index in run {
+      for side in Side.all { stretches[index].mark(side, :quiet) }
+    }
   }
 }
 
-// Returns the indexes of the spans that are in a flagged run of more than this length.
-fn long_runs(spans: [Span], flags: [Bool], length: Duration) -> List<Size> {
-  var found = List<Size>(), first = 0
+// Returns the indexes of the spans in each flagged run of more than this length.
+fn long_runs(spans: [Span], flags: [Bool], length: Duration) -> List<List<Size>> {
+  var found = List<List<Size>>(), first = 0
   for index in 0..=spans.size {
     if flags.get(index) == true { continue }
     if index > first and spans[index - 1].end - spans[first].start > length {
-      for member in first..index { found.push(member) }
+      found.push(List.filled_by(index - first, offset => first + offset))
     }
 
     first = index + 1

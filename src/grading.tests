@@ -49,6 +49,20 @@ test "beside a flat input, a long hush isn't called quiet on both" {
   expect play.picks() == [(2m, from_backup)]
 }
 
+test "soft sound only decides a silence that's over the limit, even if time is lost in it" {
+  soft = Doing.hears(:murmur)
+  var short = play_of([(5s, voice, :off), (10s, silent, soft), (5s, voice, voice)])
+  expect short.picks() == [(20s, from_main)]
+  var long = play_of([(5s, voice, :off), (6s, silent, soft), (1s, :off, soft), (6s, silent, soft)])
+  expect long.picks() == [(5s, from_main), (18s, from_backup)]
+}
+
+test "recorders that fall quiet a moment apart are as good as each other" {
+  apart = (300ms, silent, voice)
+  var play = play_of([(5s, voice, voice), apart, (30s, silent, silent), (5s, voice, voice)])
+  expect play.picks() == [(40.3s, from_main)]
+}
+
 test "a quiet room is captured, and a long hush is pointed out" {
   var play = play_of([(30s, silent, silent), (5s, voice, voice), (2m, silent, silent)])
   expect play.picks() == [(35s, from_main), (155s, :file(:main, 0, :quiet))]

@@ -141,7 +141,7 @@ test "a flat input is reported though the other is already known to be dead" wit
 test "a quiet room whose samples hardly move is captured" with scenarios {
   expect_report(
     [(10s, speaker, speaker), (35s, :faintest, :white(-50)), (15s, speaker, speaker)],
-    Report { rows: [("main", 60)] },
+    Report { rows: [("backup", 60)] },
   )
 }
 
