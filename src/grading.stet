@@ -197,7 +197,9 @@ fn mark_unconfirmed(edit stretches: [Stretch], spans: [Span], side: Side, limits
   claim are_regraded(old stretches, stretches)
 
   is_alone = List.filled_by(spans.size, index => {
-    spans[index].is_silent(side) and stretches[index].offer(side.other()) is :failed(_)
+    spans[index].is_silent(side)
+      and stretches[index].offer(side) != :failed(:flat)
+      and stretches[index].offer(side.other()) is :failed(_)
   })
 
   for run in long_runs(spans, is_alone, limits.silence) {

@@ -44,6 +44,11 @@ test "a recorder that swings less than the other for a while is as good" {
   expect play.picks() == [(15s, from_main)]
 }
 
+test "a moment's silence before a flat input isn't pointed out as a long one" {
+  var play = play_of([(5s, voice, :off), (300ms, silent, :off), (20s, :hears(:flat), :off)])
+  expect play.picks() == [(5.3s, from_main), (25.3s, :neither(:flat, :nothing))]
+}
+
 test "beside a flat input, a long hush isn't called quiet on both" {
   var play = play_of([(2m, :hears(:flat), :hears(:hiss))])
   expect play.picks() == [(2m, from_backup)]
