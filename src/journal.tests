@@ -76,3 +76,11 @@ test "an alarm that still stands is told again after a replay" {
   var replayed = history.replay(setup)
   expect replayed.tick(30s) == [:away(20s), :trouble(:main, :input(:repetition), 5s)]
 }
+
+test "a write that the first release saved is read as it was" {
+  sounds = `["silent","murmur","hiss","drone","noise","voice","looping"]`
+  line =
+    `{"saw":{"wrote":["main",{"file":0,"from":0,"to":7000,"at":1750,"sounds":` + sounds + "}]}}"
+  expect history_of(line).events is [:wrote(:main, write)]
+    and write.sounds == [:silent, :murmur, :hiss, :drone, :noise, :voice, :looping]
+}
