@@ -95,6 +95,7 @@ pub fn grade(meeting: Meeting, end: Duration) -> List<Stretch> {
       and is_honest(stretch.backup, meeting.recorder(:backup).track, stretch.start, stretch.end)
   }
 
+  spec offered = stretches
   limits = meeting.setup.limits
   mark_fault(edit stretches, spans, :main, :flatness, limits)
   mark_fault(edit stretches, spans, :backup, :flatness, limits)
@@ -112,6 +113,7 @@ pub fn grade(meeting: Meeting, end: Duration) -> List<Stretch> {
   for side in Side.all { mark_unconfirmed(edit stretches, spans, side, limits) }
   for side in Side.all { mark_outheard(edit stretches, spans, side, limits) }
   mark_quiet(edit stretches, spans)
+  prove coverage.are_unbroken(offered) and are_regraded(offered, stretches)
   stretches
 }
 
