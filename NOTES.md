@@ -1,16 +1,11 @@
 # Notes
 
 ## Open questions
-- The spec gives no numbers. The limit for silence is 10 s, silence is under -60 dB, and sound is
-  -45 dB or more. Do those suit the council's room? Each is an option.
-- The spec doesn't say when a meeting begins or ends. It's taken to last from when the watcher is
-  started until it's stopped, so recorders that are stopped first leave a stretch not captured.
-- What is an ordinary change of file? It's taken to be one that loses half a second at most, where
-  the new file is written to at about the recorder's usual pace.
-- How short a loss has to be named? One within the slack can't be told from jitter, so it's only
-  listed once several add up to more than that.
-- Should a stuck input be reported when both recorders have one? It is, since no room repeats itself
-  exactly. So a digital test tone counts as a stuck input, and not as sound.
+- Should the list pass over a hiss above `--silence-level` when the other recorder has only soft
+  speech? It doesn't, since that's no silence, and speech under `--sound-level` isn't voices.
+- Is flatness measured finely enough? It goes by parts of up to a quarter of a second, and a part
+  with any change in it isn't flat. So up to that much at each end still counts as captured, and an
+  input that's flat for less than half a second past the limit may be taken to be within it.
 
 ## Rules that must always hold
 1. An ordinary change of file never raises an alarm.
@@ -40,16 +35,22 @@
   movement a flatness. So one that goes from flat to hiss in a quiet room gets an "ok", and a new
   alarm if it then misses voices.
 - An outage that's only found during a later one is reported too, with no "ok" of its own.
-- A loop is found if it's up to 2 s long.
+- A loop is found if it's up to 2 s long, even on both recorders. So a digital test tone counts as a
+  stuck input, and not as sound.
 - With several channels, the loudest one counts.
 - A minute with no sound on either recorder gets a note, and no alarm.
 
 ### Time
+- The meeting lasts from when the watcher is started until it's stopped, so recorders that are
+  stopped first leave a stretch not captured.
+- An ordinary change of file loses the slack at most, and the new file is written to at about the
+  recorder's usual pace.
+- Losses within the slack are listed once several add up to more than that.
 - A recorder has stalled after twice its usual pause, plus the slack and 2 s. Its usual pause is the
   longest that has come twice in five minutes without losing sound, or once in the first minute.
 - Time when the watcher isn't running doesn't count toward a stall.
-- Lost time is an alarm once it adds up to twice the slack within one file, or at one change of file.
-  It's reported some 3 s after writing resumes, if the recorder isn't catching up by then.
+- Lost time is an alarm once it adds up to twice the slack within one file, or at one change of
+  file. It's reported some 3 s after writing resumes, if the recorder isn't catching up by then.
 - A recorder that writes more sound than there has been time for raises an alarm, at most once a
   minute. A clock that's off by up to 0.05% is no fault.
 - Between two runs of the watcher, time is measured by the date, and files are placed by their
@@ -72,10 +73,13 @@
   noise. A loop never counts as captured.
 - A silence within the limit, or a hum that stays within 2 dB, makes the other recorder the better.
 - Through a silence that's over the limit, the other recorder is the better one from its start up to
-  the last thing that it heard, even if its file has left the folder. That needs something heard more
-  than half a second from either end, since two recorders seldom fall quiet at the same instant.
+  the last thing that it heard, even if its file has left the folder. That needs something heard
+  more than half a second from either end, since two recorders seldom fall quiet at the same
+  instant.
 - Quiet on both recorders counts as captured, with a remark if it lasts over a minute.
 - A range of bytes leaves out its last number.
 - A `--meeting` folder that has a journal always continues that meeting. The limits and levels may
   change, but not the folders or formats.
+- A journal keeps what each sound was taken for. Those from before flatness was told from silence
+  still open, and their zeros count as silence.
 - SIGTERM, SIGHUP and closed output end the watch as Ctrl-C does.
