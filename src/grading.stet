@@ -142,8 +142,9 @@ fn mark_fault(edit stretches: [Stretch], spans: [Span], side: Side, fault: Fault
 
   var check = Check.new(side, fault, limits.silence), suspects = List<Size>(), amount = 0s
   for index, span in spans {
-    invariant are_regraded(old stretches, stretches)
     invariant check.seen == spans[..index] and check.side == side and check.fault == fault
+
+    // Each flat span since the samples last moved is a suspect.
     invariant if fault is :flatness {
       every first in 0..index {
         if spans[first].sound(side) is some(:flat)
@@ -154,6 +155,7 @@ fn mark_fault(edit stretches: [Stretch], spans: [Span], side: Side, fault: Fault
       }
     }
 
+    // What's been flat too long is ruled out, or will be when the flatness ends.
     invariant if fault is :flatness and stretches.size == spans.size {
       every first in 0..index {
         every last in first..index {
