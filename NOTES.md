@@ -27,7 +27,7 @@
   silence, but any change of value ends a flatness.
 - Voices are sound at `--sound-level` or above whose level moves by 6 dB within a quarter of a
   second. An input whose level doesn't, while the other hears voices, is deaf. Once that has been
-  reported, its noise no longer counts as sound that the other recorder should hear.
+  reported, its noise doesn't count as sound that the other should hear, until it hears the room.
 - An input has one alarm at a time, worded for the first rule that fits. Its reminders have more
   general words once the input sounds different.
 - An input hears the room again once its level has moved by 6 dB for 0.4 s, with no pause over 2 s.

@@ -102,7 +102,7 @@ pub fn grade(meeting: Meeting, end: Duration) -> List<Stretch> {
 
   // Deafness goes next and is then left out, so that its noise isn't taken for sound that the other
   // recorder missed.
-  for side in Side.all { mark_fault(edit stretches, spans, side, :deafness, limits) }
+  for side in Side.all { mark_deafness(edit stretches, spans, side, limits) }
   for index, stretch in stretches {
     if stretch.main is :failed(:silent | :hum) { spans[index].main = none }
     if stretch.backup is :failed(:silent | :hum) { spans[index].backup = none }
@@ -132,14 +132,14 @@ fn offer_for(heard: Heard, presence: Presence) -> Offer {
 }
 
 // A fault that passed the limit spoils all that sounded like it, until it was ruled out. A shorter
-// silence or hum only makes the other recorder the better choice. A short deafness doesn't, since a
-// working recorder often swings a little less than the other.
+// silence or hum only makes the other recorder the better choice.
 fn mark_fault(edit stretches: [Stretch], spans: [Span], side: Side, fault: Fault, limits: Limits) {
   claim are_regraded(old stretches, stretches)
   claim if fault is :flatness and stretches.size == spans.size {
     is_flatness_ruled_out(stretches, spans, side, limits.silence)
   }
 
+  failure: Failure = if fault is :flatness { :flat } else if fault is :hum { :hum } else { :silent }
   var check = Check.new(side, fault, limits.silence), suspects = List<Size>(), amount = 0s
   for index, span in spans {
     invariant check.seen == spans[..index] and check.side == side and check.fault == fault
@@ -174,9 +174,6 @@ fn mark_fault(edit stretches: [Stretch], spans: [Span], side: Side, fault: Fault
     has_ended = index == spans.size - 1 or (sound is some(own) and fault.is_ruled_out_by(own))
     if not has_ended { continue }
 
-    // One reason stands for it all, or noise that wanders about the level would make many rows.
-    is_silent = suspects.all(suspect => spans[suspect].is_silent(side))
-    failure: Failure = if fault is :flatness { :flat } else if is_silent { :silent } else { :hum }
     spec before = stretches
     for done, suspect in suspects {
       invariant are_regraded(before, stretches)
@@ -186,13 +183,44 @@ fn mark_fault(edit stretches: [Stretch], spans: [Span], side: Side, fault: Fault
 
       if amount > limits.silence {
         stretches[suspect].rule_out(side, failure)
-      } else if amount > limits.slack and fault is :silence | :hum {
+      } else if amount > limits.slack and fault is not :flatness {
         stretches[suspect].mark(side, :dropout)
       }
     }
 
     suspects.clear()
     amount = 0s
+  }
+}
+
+// A deaf input captures nothing from when it last heard the room until it next does. Within the
+// limit it's as good as the other, since a working recorder often swings a little less.
+fn mark_deafness(edit stretches: [Stretch], spans: [Span], side: Side, limits: Limits) {
+  claim are_regraded(old stretches, stretches)
+
+  var check = Check.new(side, :deafness, limits.silence), suspects = List<Size>(), is_proven = false
+  for index, span in spans {
+    if check.add(span) is not none { is_proven = true }
+    suspects.push(index)
+    signs = check.evidence.signs
+    is_mended = is_proven and signs.are_enough()
+    if is_mended {
+      suspects.retain(suspect => spans[suspect].end <= signs.since)
+    }
+
+    if is_mended or (is_proven and index == spans.size - 1) {
+      // One reason stands for it all, or noise that wanders about the level would make many rows.
+      is_silent = suspects.all(suspect => spans[suspect].is_blank(side))
+      for suspect in suspects {
+        stretches[suspect].rule_out(side, if is_silent { :silent } else { :hum })
+      }
+
+      is_proven = false
+    }
+
+    if not is_proven and span.sound(side) is some(own) and Fault.deafness.is_ruled_out_by(own) {
+      suspects.clear()
+    }
   }
 }
 
@@ -220,7 +248,7 @@ const blur = sound.window * 2
 fn mark_outheard(edit stretches: [Stretch], spans: [Span], side: Side, limits: Limits) {
   claim are_regraded(old stretches, stretches)
 
-  is_blank = spans.map(span => span.is_silent(side) or span.sound(side) is none)
+  is_blank = spans.map(span => span.is_blank(side))
   for run in long_runs(spans, is_blank, limits.silence) {
     silence = run.filter(index => spans[index].is_silent(side))
     start = spans[silence.first() else continue].start

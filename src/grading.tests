@@ -39,6 +39,19 @@ test "noise that wanders in and out of silence is one dead stretch" {
   expect play.picks() == [(12s, from_backup), (16s, :neither(:hum, :nothing))]
 }
 
+test "a deaf input stays dead through a pop, and counts again from the first that it hears" {
+  hum = Doing.hears(:drone)
+  var play = play_of([(12s, silent, voice), (200ms, voice, silent), (20s, hum, silent)])
+  play.run(2.8s, hum, :off)
+  for doing in [voice, hum, voice] { play.run(300ms, doing, :off) }
+  expect play.picks() == [
+    (12s, from_backup),
+    (32.2s, :file(:backup, 0, :unconfirmed)),
+    (35s, :neither(:hum, :nothing)),
+    (35.9s, from_main),
+  ]
+}
+
 test "a recorder that swings less than the other for a while is as good" {
   var play = play_of([(5s, voice, voice), (5s, :hears(:noise), voice), (5s, voice, voice)])
   expect play.picks() == [(15s, from_main)]

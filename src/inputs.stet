@@ -40,20 +40,44 @@ fn Fault.is_confirmed_by(self, other: Sound?) -> Bool {
 }
 
 // People pause for breath, and a pause this short counts as part of the sound around it.
-pub const longest_breath = 2s
+const longest_breath = 2s
+
+// A step from one kind of noise to another swings like speech, but for less time than this.
+const mending_time = 400ms
+
+// The latest signs that a dead input has been mended, which are no more than a breath apart.
+pub data Signs { amount: Duration = 0s, since: Duration = 0s, until: Duration = 0s }
+
+pub fn Signs.add(edit self, start: Duration, end: Duration) {
+  if @amount == 0s or start - @until > longest_breath { self = Signs { since: start } }
+  @amount += end - start
+  @until = end
+}
+
+pub fn Signs.are_enough(self) -> Bool { @amount >= mending_time }
 
 // How long one recorder has shown a fault, since it last showed that it hasn't. `since` is when the
 // first of that began, and `pause` is the time since the last of it.
-pub data Evidence { amount: Duration = 0s, since: Duration = 0s, pause: Duration = 0s }
+pub data Evidence {
+  amount: Duration = 0s,
+  since: Duration = 0s,
+  pause: Duration = 0s,
+  signs: Signs = Signs {},
+}
 
-fn Evidence.add(edit self, fault: Fault, span: Span, own: Sound?, other: Sound?) {
-  if own is some(sound) and fault.is_ruled_out_by(sound) {
+fn Evidence.add(edit self, fault: Fault, limit: Duration, span: Span, own: Sound?, other: Sound?) {
+  if fault is :deafness and @amount > limit {
+    // Past the limit, one pop is no longer enough to clear it.
+    if own is some(sound) and sound.is_lively { @signs.add(span.start, span.end) }
+    if @signs.are_enough() { @amount = 0s }
+  } else if own is some(sound) and fault.is_ruled_out_by(sound) {
     @amount = 0s
   } else if own is some(sound) and fault.sounds_like(sound) and fault.is_confirmed_by(other) {
     if @amount == 0s { @since = span.start }
     if @amount > 0s and @pause <= longest_breath { @amount += @pause }
     @amount += span.length()
     @pause = 0s
+    @signs = Signs {}
   } else {
     @pause += span.length()
   }
@@ -143,8 +167,9 @@ pub fn Check.add(edit self, span: Span) -> Proven? {
 
   // Once the other recorder has been reported as deaf, its noise no longer counts as sound, or a
   // working recorder would be blamed whenever the room fell quiet.
-  @other_deafness.add(:deafness, span, other, own)
-  @evidence.add(@fault, span, own, if @other_deafness.amount > @limit { none } else { other })
+  @other_deafness.add(:deafness, @limit, span, other, own)
+  is_discounted = @other_deafness.amount > @limit and other != :voice
+  @evidence.add(@fault, @limit, span, own, if is_discounted { none } else { other })
   @seen = proof_only(@seen + [span])
 
   if was_over or @evidence.amount <= @limit { return none }

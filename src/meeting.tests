@@ -83,17 +83,17 @@ test "whatever a dead input sounds like, it gets one alarm, which stands until i
     and blamed == side
     and told_at > 30s
 
-  first_end = play.now
   for (input, is_quiet) in later {
     play.record_on(side, 12s, signal_of(input), if is_quiet { Signal.room } else { speaker })
   }
 
   expect play.told.size == 1
+  mended_at = play.now
   play.record(3s, speaker, speaker)
   play.finish()
   expect play.told is [_, (_, :mended(mended, :input(_)))] and mended == side
   for stretch in grading.grade(play.meeting, play.now) {
-    if 20.5s < stretch.end <= first_end { expect stretch.offer(side) is :failed(_) }
+    if 20.5s < stretch.end <= mended_at { expect stretch.offer(side) is :failed(_) }
   }
 }
 
@@ -167,6 +167,13 @@ test "a reminder stays true when a silent input begins to hiss, and a pop is no 
     (90.5s, :trouble(:main, :input(:deafness), 20s)),
     (93.5s, :mended(:main, :input(:silence))),
   ]
+}
+
+test "a working input in a quiet room isn't blamed when a dead one steps up to a hum" {
+  var play = under_way()
+  play.record(13s, speaker, :zeros)
+  play.record(20s, :room, :hum)
+  expect play.told is [(_, :trouble(:backup, _, _))]
 }
 
 test "silence against a steady sound is mended by that sound, and not by hiss" {

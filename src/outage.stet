@@ -1,12 +1,9 @@
 // The time for which an input is dead. It may pass from one fault to another, and it only ends with
 // a sound that none of them explains. That takes just the recorder's own sound, so the clerk hears
 // at once that a repair worked, even while the other recorder is down.
-import ./inputs { Fault, Proven, longest_breath }
+import ./inputs { Fault, Proven, Signs }
 import ./sound { Sound }
 import ./track { Track }
-
-// A step from one kind of noise to another swings like speech, but for less time than this.
-const mending_time = 400ms
 
 // Whether this sound speaks for a repair. Noise that has drifted up out of silence doesn't.
 fn is_sign_of_life(sound: Sound, fault: Fault) -> Bool {
@@ -32,18 +29,24 @@ pub type Outage {
   pub readonly has_changed: Bool = false,
   // How far it has been followed, which is its end if it has ended.
   pub readonly until: Duration,
-  // How long the latest signs of life add up to, and when the last of them ended.
-  life: Duration = 0s,
-  life_at: Duration = 0s,
+  signs: Signs = Signs {},
 }
 
 pub fn Outage.new(first: Proven) -> Outage {
   Outage { first, faults: [first.fault], until: first.passed_at }
 }
 
-pub fn Outage.include(edit self, fault: Fault) { _ = @faults.push_unique(fault) }
+// Earlier signs of life say nothing about this fault, so they're forgotten.
+pub fn Outage.include(edit self, fault: Fault) {
+  _ = @faults.push_unique(fault)
+  @signs = Signs {}
+}
 
-pub fn Outage.has_ended(self) -> Bool { @life >= mending_time }
+pub fn Outage.wait_for_voices(edit self) {
+  if not @faults.has(:deafness) { @include(:deafness) }
+}
+
+pub fn Outage.has_ended(self) -> Bool { @signs.are_enough() }
 
 pub fn Outage.overlaps(self, other: Outage) -> Bool {
   @first.passed_at <= other.until and other.first.since < @until
@@ -53,9 +56,7 @@ pub fn Outage.overlaps(self, other: Outage) -> Bool {
 pub fn Outage.follow(edit self, recorded: Track, end: Duration) {
   while not @has_ended() and recorded.piece_from(@until) is some(piece) and piece.end <= end {
     if @faults.all(fault => is_sign_of_life(piece.sound, fault)) {
-      if piece.start - @life_at > longest_breath { @life = 0s }
-      @life += piece.end - piece.start
-      @life_at = piece.end
+      @signs.add(piece.start, piece.end)
     }
 
     if @first.fault.is_ruled_out_by(piece.sound) { @has_changed = true }

@@ -86,7 +86,7 @@ pub fn Recorder.judge(
     @take_up(proven, now, edit told)
   }
 
-  if has_missed_voices and edit @outage is some(standing) { standing.include(:deafness) }
+  if has_missed_voices and edit @outage is some(standing) { standing.wait_for_voices() }
   @follow_outage(@track.settled, edit told)
 }
 

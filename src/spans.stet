@@ -25,6 +25,9 @@ pub fn Span.is_silent(self, side: Side) -> Bool {
   @sound(side) is some(sound) and sound.is_silent()
 }
 
+// Whether this recorder was silent or recorded nothing.
+pub fn Span.is_blank(self, side: Side) -> Bool { @is_silent(side) or @sound(side) is none }
+
 pub fn Span.length(self) -> Duration { @end - @start }
 
 // Whether `heard` is what this track has throughout the time from `start` to `end`.
