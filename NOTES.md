@@ -71,6 +71,7 @@
 - It stays with one recorder until the other is better. If they're always equal, it uses main.
 - An input that passed the limit counts as dead from the start of its flatness, silence, hum or
   noise. A loop never counts as captured.
+- A click or a step between two flat stretches that are over the limit is listed as part of them.
 - A silence within the limit, or a hum that stays within 2 dB, makes the other recorder the better.
 - Through a silence that's over the limit, the other recorder is the better one from its start up to
   the last thing that it heard, even if its file has left the folder. That needs something heard

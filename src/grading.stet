@@ -99,6 +99,7 @@ pub fn grade(meeting: Meeting, end: Duration) -> List<Stretch> {
   limits = meeting.setup.limits
   mark_fault(edit stretches, spans, :main, :flatness, limits)
   mark_fault(edit stretches, spans, :backup, :flatness, limits)
+  for side in Side.all { join_flats(edit stretches, spans, side) }
 
   // Deafness goes next and is then left out, so that its noise isn't taken for sound that the other
   // recorder missed.
@@ -193,6 +194,26 @@ fn mark_fault(edit stretches: [Stretch], spans: [Span], side: Side, fault: Fault
   }
 }
 
+// A verdict is about a whole window, so a change may be seen that much early or late.
+const blur = sound.window * 2
+
+// A click or a step to another value spoils the verdict on the flat sound around it.
+fn join_flats(edit stretches: [Stretch], spans: [Span], side: Side) {
+  claim are_regraded(old stretches, stretches)
+
+  var previous: Size? = none
+  for index, span in spans {
+    if stretches[index].offer(side) != :failed(:flat) { continue }
+    if previous is some(last) and span.start - spans[last].end <= blur {
+      for between in last + 1..index {
+        if spans[between].is_silent(side) { stretches[between].rule_out(side, :flat) }
+      }
+    }
+
+    previous = index
+  }
+}
+
 // A deaf input captures nothing from when it last heard the room until it next does. Within the
 // limit it's as good as the other, since a working recorder often swings a little less.
 fn mark_deafness(edit stretches: [Stretch], spans: [Span], side: Side, limits: Limits) {
@@ -239,10 +260,6 @@ fn mark_unconfirmed(edit stretches: [Stretch], spans: [Span], side: Side, limits
   }
 }
 
-// Each recorder's verdicts may be a window out, so by this much they can disagree on where a quiet
-// spell begins and ends.
-const blur = sound.window * 2
-
 // Through a long silence the other recorder is the better one, up to the last thing that it heard,
 // however soft. Lost time doesn't end a silence.
 fn mark_outheard(edit stretches: [Stretch], spans: [Span], side: Side, limits: Limits) {
@@ -255,6 +272,8 @@ fn mark_outheard(edit stretches: [Stretch], spans: [Span], side: Side, limits: L
     end = spans[silence.last() else continue].end
     covered = silence.filter(index => stretches[index].offer(side.other()) is :captured(_, _))
     heard = covered.filter(index => not spans[index].is_silent(side.other()))
+
+    // The recorders may disagree on where a quiet spell begins and ends, which shows nothing.
     is_clear =
       heard.any(index => spans[index].end > start + blur and spans[index].start < end - blur)
     if end - start <= limits.silence or not is_clear { continue }

@@ -62,6 +62,12 @@ test "a moment's silence before a flat input isn't pointed out as a long one" {
   expect play.picks() == [(5.3s, from_main), (25.3s, :neither(:flat, :nothing))]
 }
 
+test "a step from one held value to another isn't listed as a moment of sound" {
+  var play = Play {}
+  for value in [1, 0] { play.record(12s, :constant(i16(value)), none) }
+  expect play.picks() == [(24s, :neither(:flat, :nothing))]
+}
+
 test "beside a flat input, a long hush isn't called quiet on both" {
   var play = play_of([(2m, :hears(:flat), :hears(:hiss))])
   expect play.picks() == [(2m, from_backup)]
