@@ -27,8 +27,14 @@ test "an ordinary change of file never raises an alarm" (
   backup_burst: Burst,
   files: List<(FileLength, OrdinaryLoss)>,
 ) {
-  var play = under_way(main_burst, backup_burst)
+  var play = under_way(main_burst, backup_burst), full_bursts_at = 0s
   for (length, loss) in files {
+    // Short files cut the bursts short, and after five minutes of that a full one isn't usual.
+    if play.now - full_bursts_at > 4m {
+      full_bursts_at = play.now
+      play.run(step * main_burst * 3, voice, voice)
+    }
+
     play.change_file(:main)
     play.run(step * loss, :off, voice)
     play.run(step * length, voice, voice)
@@ -37,6 +43,19 @@ test "an ordinary change of file never raises an alarm" (
   play.run(20s, voice, voice)
   play.finish()
   expect play.alarms() == []
+}
+
+test "a recorder that slows to a pace that's been forgotten stalls until that has come twice" {
+  var play = under_way(56, 1)
+  for _ in 0..220 {
+    play.change_file(:main)
+    play.run(1.4s, voice, voice)
+  }
+
+  expect play.alarms() == []
+  play.run(1m, voice, voice)
+  expect play.alarms()
+    == [(332s, :trouble(:main, :stall, 326.6s)), (337.6s, :trouble(:main, :stall, 332.2s))]
 }
 
 test "silence against sound is reported within two bursts of the limit, in whatever files" (
