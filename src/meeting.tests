@@ -75,14 +75,14 @@ test "silence against sound is reported within two bursts of the limit, in whate
 }
 
 type Level = Int where -80 <= it <= -20
-type DeadInput = zeros | stuck_value | hum | white(Level) | pink(Level)
+type DeadInput = zeros | stuck_value | hum | white(Level) | wandering(Level)
 
 table signal_of(input: DeadInput) -> Signal {
-  :zeros        => :zeros
-  :stuck_value  => :stuck_value
-  :hum          => :hum
-  :white(level) => :white(level)
-  :pink(level)  => :pink(level)
+  :zeros            => :zeros
+  :stuck_value      => :stuck_value
+  :hum              => :hum
+  :white(level)     => :white(level)
+  :wandering(level) => :wandering(level)
 }
 
 fn Play.record_on(edit self, side: Side, length: Duration, own: Signal?, other: Signal?) {

@@ -6,6 +6,8 @@ import ./pcm { Format }
 pub const mono = Format { encoding: :s16le, rate: 2000, channels: 1 }
 
 // Levels are in decibels from full scale. `talk` has syllables, and a pause every three seconds.
+// `wandering` is noise whose level moves by up to 5 dB. At this rate, `pink` can now and then move
+// by more than 6.
 pub type Signal =
   | zeros
   | room
@@ -17,6 +19,7 @@ pub type Signal =
   | faintest
   | white(level: Int)
   | pink(level: Int)
+  | wandering(level: Int)
   | talk(level: Int, room_level: Int)
 
 // What a working recorder hears while someone has the floor.
@@ -26,7 +29,7 @@ pub const speaker = Signal.talk(-26, -66)
 pub fn samples(signal: Signal, start: Duration, end: Duration, seed: Int = 0) -> List<u8> {
   var bytes = List<u8>()
   var rng = random.new(u64.wrap(start.micros() * 2 + seed))
-  var octaves = List.filled_by(7, _ => rng.normal())
+  var octaves = List.filled_by(7, _ => rng.normal()), gain = 1.0
   for frame in start * mono.rate / 1s..end * mono.rate / 1s {
     seconds = F64(frame) / F64(mono.rate)
     value = match signal {
@@ -45,6 +48,10 @@ pub fn samples(signal: Signal, start: Duration, end: Duration, seed: Int = 0) ->
         }
 
         scaled(octaves.sum() / F64(octaves.size).sqrt(), level)
+      }
+      :wandering(level) => {
+        if frame % 100 == 0 { gain = 10.0.pow((rng.float() - 0.5) * 5.0 / 20.0) }
+        scaled(if rng.chance(0.5) { gain } else { -gain }, level)
       }
       :talk(level, room_level) => {
         syllable = if frame % (3 * mono.rate) < 5000 { (tau * 2.0 * seconds).sin() } else { 0.0 }
