@@ -1,4 +1,5 @@
 // Tells a dead or stuck input from a quiet room, by comparing what the two recorders heard.
+import ./rules
 import ./sound { Sound }
 import ./spans { Side, Span }
 
@@ -93,9 +94,12 @@ pub type Check {
   pub readonly seen: ProofOnly<List<Span>> = proof_only([]),
 }
   claim @limit > 0s and @evidence.amount >= 0s and @evidence.pause >= 0s
+  // Both counts are just what the rules make of the spans so far.
+  claim @evidence == rules.evidence_in(@seen, @side, @fault, @limit)
+  claim @other_deafness == rules.deafness_in(@seen, @side.other(), @limit)
   // No silence against sound goes uncounted, however the time was cut up. A Duration ends at 2^60.
   claim if @fault is :silence {
-    @evidence.amount.micros() >= min(missed_micros(@seen, @side), 1 << 60)
+    @evidence.amount.micros() >= min(missed_micros(@seen, @side, @limit), 1 << 60)
   }
   // Nor does any flatness, whatever the other recorder did.
   claim if @fault is :flatness { @evidence.amount.micros() >= flat_micros(@seen, @side) }
@@ -113,16 +117,22 @@ pub spec fn flat_micros(spans: [Span], side: Side) -> Int {
   }
 }
 
-// How long the other recorder has heard voices while this one was silent, since this one last heard
-// anything. Other sound is left to a claim on `add`, since it may come from a dead input.
-pub spec fn missed_micros(spans: [Span], side: Side) -> Int {
+// How long the other recorder has heard loud sound while this one was silent, since this one last
+// heard anything. It leaves out only the steady noise of an input that's deaf by the rules.
+pub spec fn missed_micros(spans: [Span], side: Side, limit: Duration) -> Int {
   claim result >= 0
 
   last = spans.last() else return 0
-  before = missed_micros(spans[..spans.size - 1], side)
+  before = missed_micros(spans[..spans.size - 1], side, limit)
   (own, other) = if side is :main { (last.main, last.backup) } else { (last.backup, last.main) }
+  longer = before + last.end.micros() - last.start.micros()
   match (own?.sound, other?.sound) {
-    (some(:flat | :silent), some(:voice)) => before + last.end.micros() - last.start.micros()
+    (some(:flat | :silent), some(:voice)) => longer
+    (some(:flat | :silent), some(:noise | :drone)) => if rules.is_deaf(spans, side.other(), limit) {
+      before
+    } else {
+      longer
+    }
     (some(:flat | :silent) | none, _) => before
     (some(_), _) => 0
   }

@@ -69,3 +69,11 @@ test "a hum that's been reported isn't held against the recorder that works" {
   expect changes(:silence, [(11s, :voice, hum), (1h, :silent, hum)]) == []
   expect changes(:silence, [(11s, :voice, hum), (11s, :silent, :voice)]) == [:began(11s)]
 }
+
+test "the other's noise counts until it has been deaf past the limit, and again once it hears" {
+  hum = each(Sound.drone, Sound.noise)
+  expect changes(:silence, [(10s, :voice, hum), (11s, :silent, hum)]) == [:began(10s)]
+  expect changes(:silence, [(11s, :voice, hum), (399ms, :voice, :murmur), (1h, :silent, hum)]) == []
+  expect changes(:silence, [(11s, :voice, hum), (400ms, :voice, :murmur), (11s, :silent, hum)])
+    == [:began(11.4s)]
+}

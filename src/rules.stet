@@ -1,0 +1,174 @@
+// The rules for a dead input, as NOTES.md gives them, for claims to use. They share no test and no
+// constant with the checks, so a slip in either shows up in the proof.
+import ./inputs { Evidence, Fault, Signs }
+import ./sound { Sound }
+import ./spans { Side, Span }
+
+pub spec fn sounds_like(own: Sound?, fault: Fault) -> Bool {
+  match fault {
+    :flatness => own is some(:flat)
+    :silence => own is some(:flat | :silent)
+    :hum => own is some(:hiss | :drone)
+    :repetition => own is some(:looping)
+    :deafness => own is some(:flat | :silent | :hiss | :rustle | :drone | :noise)
+  }
+}
+
+// Whether this sound starts the count again. Lost time never does.
+pub spec fn clears(own: Sound?, fault: Fault) -> Bool {
+  own is not none
+    and not sounds_like(own, fault)
+    and not (fault is :repetition and own is some(:flat | :silent))
+}
+
+pub spec fn is_lively(own: Sound?) -> Bool { own is some(:voice | :murmur) }
+
+// Whether the last of the spans counts toward the limit. Beside silence any loud sound does, unless
+// it's the steady noise of a deaf input.
+pub spec fn counts(spans: [Span], side: Side, fault: Fault, limit: Duration) -> Bool {
+  span = spans.last() else return false
+  other = span.sound(side.other())
+  sounds_like(span.sound(side), fault) and match fault {
+    :flatness | :repetition => true
+    :hum | :deafness => other is some(:voice)
+    :silence => other is some(:voice)
+      or (other is some(:noise | :drone) and not is_deaf(spans, side.other(), limit))
+  }
+}
+
+// Adds a span to the count. A pause of up to 2 s between two spans that count is counted too.
+spec fn counted(before: Evidence, span: Span, is_cleared: Bool, is_counted: Bool) -> Evidence {
+  length = span.end - span.start
+  if is_cleared { return Evidence { ..before, amount: 0s } }
+  if not is_counted { return Evidence { ..before, pause: before.pause + length } }
+  if before.amount == 0s { return Evidence { amount: length, since: span.start } }
+  breath = if before.pause <= 2s { before.pause } else { 0s }
+  Evidence { amount: before.amount + breath + length, since: before.since }
+}
+
+// Past the limit, it takes 0.4 s of lively sound, with no pause over 2 s, to clear deafness.
+pub spec fn deafness_in(spans: [Span], side: Side, limit: Duration) -> Evidence {
+  claim result.amount >= 0s and result.pause >= 0s and result.signs.amount >= 0s
+
+  span = spans.last() else return Evidence {}
+  before = deafness_in(spans[..spans.size - 1], side, limit)
+  own = span.sound(side)
+  if before.amount <= limit {
+    is_counted = sounds_like(own, :deafness) and span.sound(side.other()) is some(:voice)
+    return counted(before, span, clears(own, :deafness), is_counted)
+  }
+
+  signs = if is_lively(own) { with_sign(before.signs, span) } else { before.signs }
+  Evidence { ..before, amount: if signs.amount >= 400ms { 0s } else { before.amount }, signs }
+}
+
+spec fn with_sign(signs: Signs, span: Span) -> Signs {
+  length = span.end - span.start
+  if signs.amount > 0s and span.start - signs.until <= 2s {
+    Signs { amount: signs.amount + length, since: signs.since, until: span.end }
+  } else {
+    Signs { amount: length, since: span.start, until: span.end }
+  }
+}
+
+pub spec fn is_deaf(spans: [Span], side: Side, limit: Duration) -> Bool {
+  deafness_in(spans, side, limit).amount > limit
+}
+
+// What there is against one recorder, at the end of these spans.
+pub spec fn evidence_in(spans: [Span], side: Side, fault: Fault, limit: Duration) -> Evidence {
+  claim result.amount >= 0s and result.pause >= 0s
+
+  if fault is :deafness { return deafness_in(spans, side, limit) }
+  span = spans.last() else return Evidence {}
+  before = evidence_in(spans[..spans.size - 1], side, fault, limit)
+  counted(before, span, clears(span.sound(side), fault), counts(spans, side, fault, limit))
+}
+
+pub spec fn is_over(spans: [Span], side: Side, fault: Fault, limit: Duration) -> Bool {
+  evidence_in(spans, side, fault, limit).amount > limit
+}
+
+// Whether the span at this index is the one that takes the count past the limit.
+pub spec fn passes_at(
+  spans: [Span],
+  index: Int,
+  side: Side,
+  fault: Fault,
+  limit: Duration,
+) -> Bool {
+  0 <= index < spans.size
+    and is_over(spans[..index + 1], side, fault, limit)
+    and not is_over(spans[..index], side, fault, limit)
+}
+
+// How much time has passed since this recorder last had a sound that clears the fault.
+pub spec fn uncleared_micros(spans: [Span], side: Side, fault: Fault) -> Int {
+  claim result >= 0
+
+  last = spans.last() else return 0
+  if clears(last.sound(side), fault) { return 0 }
+  uncleared_micros(spans[..spans.size - 1], side, fault) + last.end.micros() - last.start.micros()
+}
+
+// No input is found dead, or deaf, until it has gone for longer than the limit without a sound that
+// would clear it.
+pub proof fn none_is_blamed_too_soon(spans: [Span], side: Side, fault: Fault, limit: Duration) {
+  require limit > 0s
+
+  claim if passes_at(spans, spans.size - 1, side, fault, limit) {
+    uncleared_micros(spans, side, fault) > limit.micros()
+  }
+
+  if spans.size > 0 {
+    count_is_within_time(spans[..spans.size - 1], side, fault, limit)
+  }
+}
+
+proof fn count_is_within_time(spans: [Span], side: Side, fault: Fault, limit: Duration) {
+  require limit > 0s
+
+  spec found = evidence_in(spans, side, fault, limit)
+  claim if 0s < found.amount <= limit {
+    found.amount.micros() + found.pause.micros() <= uncleared_micros(spans, side, fault)
+  }
+
+  if spans.size > 0 {
+    count_is_within_time(spans[..spans.size - 1], side, fault, limit)
+  }
+}
+
+// How long this recorder's sound has been lively, with no break, at the end of these spans.
+pub spec fn lively_micros(spans: [Span], side: Side) -> Int {
+  claim result >= 0
+
+  last = spans.last() else return 0
+  if not is_lively(last.sound(side)) { return 0 }
+  earlier = spans[..spans.size - 1]
+  before = if earlier.last()?.end == last.start { lively_micros(earlier, side) } else { 0 }
+  before + last.end.micros() - last.start.micros()
+}
+
+// No input is deaf for good: 0.4 s of speech ends that, whatever came before.
+pub proof fn none_is_deaf_for_good(spans: [Span], side: Side, limit: Duration) {
+  require limit > 0s
+
+  claim if lively_micros(spans, side) >= 400_000 { not is_deaf(spans, side, limit) }
+
+  speech_is_counted(spans, side, limit)
+}
+
+proof fn speech_is_counted(spans: [Span], side: Side, limit: Duration) {
+  require limit > 0s
+
+  spec signs = deafness_in(spans, side, limit).signs
+  claim if is_deaf(spans, side, limit) {
+    lively_micros(spans, side) <= signs.amount.micros() < 400_000
+  }
+
+  claim if is_deaf(spans, side, limit) and lively_micros(spans, side) > 0 {
+    spans.last()?.end == signs.until
+  }
+
+  if spans.size > 0 { speech_is_counted(spans[..spans.size - 1], side, limit) }
+}
