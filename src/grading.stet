@@ -1,73 +1,16 @@
 // Judges, with hindsight, what each recorder has to offer for each moment of the meeting. A fault
 // counts from where it began, and not from where it passed the limit.
+part grading_rules
+
 import ./catalog { Presence }
 import ./coverage { Failure, Offer, Quality, Stretch }
 import ./inputs { Check, Fault }
 import ./limits { Limits }
 import ./meeting { Meeting, long_hush }
+import ./rules
 import ./sound
-import ./spans { Heard, Side, Span }
+import ./spans { Heard, Side, Span, are_joined }
 import ./track { Track }
-
-// A file is only offered for a time that it was recorded in, and a recorder is only said to have
-// recorded nothing when that's so.
-spec fn is_honest(offer: Offer, recorded: Track, start: Duration, end: Duration) -> Bool {
-  match offer {
-    :captured(file, _) => any piece in recorded.pieces {
-      piece.start <= start and end <= piece.end and piece.file == file and piece.sound != :looping
-    }
-    :failed(:nothing) => every piece in recorded.pieces { piece.end <= start or end <= piece.start }
-    :failed(_) => true
-  }
-}
-
-// Marking may change a recording's quality or rule it out, and nothing else.
-spec fn are_regraded(before: [Stretch], after: [Stretch]) -> Bool {
-  before.size == after.size and every i in 0..before.size {
-    before[i].start == after[i].start
-      and before[i].end == after[i].end
-      and is_regraded(before[i].main, after[i].main)
-      and is_regraded(before[i].backup, after[i].backup)
-  }
-}
-
-spec fn is_regraded(before: Offer, after: Offer) -> Bool {
-  match (before, after) {
-    (:captured(file, _), :captured(same, _)) => file == same
-    (:captured(_, _), :failed(failure)) => failure is :flat | :silent | :hum
-    (:failed(_), _) => before == after
-  }
-}
-
-// Whether `first` is a flat span, and the samples don't move again before the end of `last`, by
-// when they've been flat for longer than the limit.
-spec fn is_flat_too_long(
-  spans: [Span],
-  side: Side,
-  first: Int,
-  last: Int,
-  limit: Duration,
-) -> Bool {
-  0 <= first <= last < spans.size
-    and spans[first].sound(side) is some(:flat)
-    and (every i in first..=last { spans[i].sound(side) is some(:flat) | none })
-    and inputs.flat_micros(spans[..last + 1], side) > limit.micros()
-}
-
-spec fn is_flatness_ruled_out(
-  stretches: [Stretch],
-  spans: [Span],
-  side: Side,
-  limit: Duration,
-) -> Bool {
-  stretches.size == spans.size and every first in 0..spans.size {
-    every last in first..spans.size {
-      if is_flat_too_long(spans, side, first, last, limit) {
-        stretches[first].offer(side) is :failed(_)
-      }
-    }
-  }
-}
 
 // Returns a stretch for each span of the meeting up to `end`.
 pub fn grade(meeting: Meeting, end: Duration) -> List<Stretch> {
@@ -77,8 +20,40 @@ pub fn grade(meeting: Meeting, end: Duration) -> List<Stretch> {
       and is_honest(stretch.backup, meeting.recorder(:backup).track, stretch.start, stretch.end)
   }
 
+  spec all = meeting.spans(0s, end)
+  spec limit = meeting.setup.limits.silence
+  claim every side: Side { is_flatness_ruled_out(result, all, side, limit) }
+
+  // All that was dead past the limit is ruled out, and nothing else that's still in its file.
+  claim result.size == all.size and every i in 0..all.size {
+    result[i].start == all[i].start and result[i].end == all[i].end and every side: Side {
+      is_judged(
+        untested_offer(meeting, side, all[i]),
+        result[i].offer(side),
+        all,
+        without_deaf(result, all, limit),
+        i,
+        side,
+        limit,
+      )
+    }
+  }
+
+  // No input is offered for a time when it was missing the other's voices for longer than the
+  // limit.
   claim every side: Side {
-    is_flatness_ruled_out(result, meeting.spans(0s, end), side, meeting.setup.limits.silence)
+    if limit >= 2s { are_missed_voices_ruled_out(result, all, side, limit) }
+  }
+
+  // Speech is never called dead, unless it's too little to end a deafness that had passed the
+  // limit.
+  claim every i in 0..all.size {
+    every side: Side {
+      if all[i].sound(side) is some(:voice | :murmur)
+          and not rules.is_deaf(all[..i + 1], side, limit) {
+        result[i].offer(side) is :captured(_, _) | :failed(:overwritten)
+      }
+    }
   }
 
   var spans = meeting.spans(0s, end)
@@ -89,33 +64,132 @@ pub fn grade(meeting: Meeting, end: Duration) -> List<Stretch> {
     backup: first_offer(meeting, :backup, span.backup),
   })
 
-  // The first offers are honest, and marking them keeps them so.
-  prove every stretch in stretches {
-    is_honest(stretch.main, meeting.recorder(:main).track, stretch.start, stretch.end)
-      and is_honest(stretch.backup, meeting.recorder(:backup).track, stretch.start, stretch.end)
+  limits = meeting.setup.limits
+  spec offered = stretches
+  rule_out_dead(edit stretches, edit spans, limits)
+  spec judged = stretches
+  mark_doubts(edit stretches, spans, limits)
+  prove without_deaf(stretches, all, limit) == spans by {
+    regrading_leaves_out_the_same(judged, stretches, all, limit)
   }
 
-  spec offered = stretches
-  limits = meeting.setup.limits
-  mark_fault(edit stretches, spans, :main, :flatness, limits)
-  mark_fault(edit stretches, spans, :backup, :flatness, limits)
-  for side in Side.all { join_flats(edit stretches, spans, side) }
+  prove every i in 0..all.size {
+    every side: Side {
+      is_judged(offered[i].offer(side), stretches[i].offer(side), all, spans, i, side, limit)
+    }
+  }
 
-  // Deafness goes next and is then left out, so that its noise isn't taken for sound that the other
-  // recorder missed.
-  for side in Side.all { mark_deafness(edit stretches, spans, side, limits) }
+  prove every side: Side {
+    if limit >= 2s { are_missed_voices_ruled_out(stretches, all, side, limit) }
+  } by {
+    dead_deafness_is_enough(stretches, all, side, limit)
+  }
+
+  prove every side: Side { is_flatness_ruled_out(stretches, all, side, limit) } by {
+    dead_flatness_is_enough(stretches, all, side, limit)
+  }
+
+  stretches
+}
+
+fn rule_out_dead(edit stretches: [Stretch], edit spans: [Span], limits: Limits) {
+  proved require stretches.size == spans.size and are_joined(spans)
+  proved require every stretch in stretches {
+    stretch.main is not :failed(:flat | :silent | :hum)
+      and stretch.backup is not :failed(:flat | :silent | :hum)
+  }
+
+  claim spans == without_deaf(stretches, old spans, limits.silence)
+  claim stretches.size == spans.size and every i in 0..spans.size {
+    stretches[i].start == (old stretches)[i].start
+      and stretches[i].end == (old stretches)[i].end
+      and every side: Side {
+        is_judged(
+          (old stretches)[i].offer(side),
+          stretches[i].offer(side),
+          old spans,
+          spans,
+          i,
+          side,
+          limits.silence,
+        )
+      }
+  }
+
+  judge_alone(edit stretches, spans, :main, limits)
+  judge_alone(edit stretches, spans, :backup, limits)
+  leave_out_deaf(edit spans, stretches)
+  compare(edit stretches, spans, :main, limits)
+  compare(edit stretches, spans, :backup, limits)
+}
+
+fn judge_alone(edit stretches: [Stretch], spans: [Span], side: Side, limits: Limits) {
+  proved require stretches.size == spans.size and are_joined(spans)
+  proved require every stretch in stretches { stretch.offer(side) != :failed(:flat) }
+  claim is_rest_kept(old stretches, stretches, side)
+  claim every i in 0..spans.size {
+    is_judged_alone(
+      (old stretches)[i].offer(side),
+      stretches[i].offer(side),
+      spans,
+      i,
+      side,
+      limits.silence,
+    )
+  }
+
+  mark_fault(edit stretches, spans, side, :flatness, limits)
+  join_flats(edit stretches, spans, side, proof_only(limits.silence))
+  mark_deafness(edit stretches, spans, side, limits)
+}
+
+// A deaf input's noise mustn't be taken for sound that the other recorder missed.
+fn leave_out_deaf(edit spans: [Span], stretches: [Stretch]) {
+  proved require stretches.size == spans.size
+  claim spans.size == stretches.size and every i in 0..spans.size {
+    spans[i] == Span {
+      ..(old spans)[i],
+      main: if stretches[i].main is :failed(:silent | :hum) { none } else { (old spans)[i].main },
+      backup: if stretches[i].backup is :failed(:silent | :hum) {
+        none
+      } else {
+        (old spans)[i].backup
+      },
+    }
+  }
+
   for index, stretch in stretches {
     if stretch.main is :failed(:silent | :hum) { spans[index].main = none }
     if stretch.backup is :failed(:silent | :hum) { spans[index].backup = none }
   }
+}
 
-  for side in Side.all { mark_fault(edit stretches, spans, side, :hum, limits) }
-  for side in Side.all { mark_fault(edit stretches, spans, side, :silence, limits) }
+fn compare(edit stretches: [Stretch], spans: [Span], side: Side, limits: Limits) {
+  proved require stretches.size == spans.size
+  claim is_rest_kept(old stretches, stretches, side)
+  claim every i in 0..spans.size {
+    if rules.is_dead(spans, i, side, :hum, limits.silence) {
+      is_ruled((old stretches)[i].offer(side), stretches[i].offer(side), true, :hum)
+    } else {
+      is_ruled(
+        (old stretches)[i].offer(side),
+        stretches[i].offer(side),
+        rules.is_dead(spans, i, side, :silence, limits.silence),
+        :silent,
+      )
+    }
+  }
+
+  mark_fault(edit stretches, spans, side, :hum, limits)
+  mark_fault(edit stretches, spans, side, :silence, limits)
+}
+
+fn mark_doubts(edit stretches: [Stretch], spans: [Span], limits: Limits) {
+  claim are_regraded(old stretches, stretches)
+
   for side in Side.all { mark_unconfirmed(edit stretches, spans, side, limits) }
   for side in Side.all { mark_outheard(edit stretches, spans, side, limits) }
   mark_quiet(edit stretches, spans)
-  prove coverage.are_unbroken(offered) and are_regraded(offered, stretches)
-  stretches
 }
 
 fn first_offer(meeting: Meeting, side: Side, heard: Heard?) -> Offer {
@@ -132,81 +206,146 @@ fn offer_for(heard: Heard, presence: Presence) -> Offer {
   )
 }
 
+table failure_for(fault: Fault) -> Failure {
+  :flatness => :flat
+  :hum      => :hum
+  else      => :silent
+}
+
 // A fault that passed the limit spoils all that sounded like it, until it was ruled out. A shorter
 // silence or hum only makes the other recorder the better choice.
 fn mark_fault(edit stretches: [Stretch], spans: [Span], side: Side, fault: Fault, limits: Limits) {
-  claim are_regraded(old stretches, stretches)
-  claim if fault is :flatness and stretches.size == spans.size {
-    is_flatness_ruled_out(stretches, spans, side, limits.silence)
+  proved require stretches.size == spans.size and fault is not :deafness
+  claim is_rest_kept(old stretches, stretches, side)
+  claim every i in 0..spans.size {
+    is_ruled(
+      (old stretches)[i].offer(side),
+      stretches[i].offer(side),
+      rules.is_dead(spans, i, side, fault, limits.silence),
+      failure_for(fault),
+    )
   }
 
-  failure: Failure = if fault is :flatness { :flat } else if fault is :hum { :hum } else { :silent }
+  spec limit = limits.silence
+  spec var first = 0
   var check = Check.new(side, fault, limits.silence), suspects = List<Size>(), amount = 0s
   for index, span in spans {
-    invariant check.seen == spans[..index] and check.side == side and check.fault == fault
+    invariant check.seen == spans[..index]
+      and check.side == side
+      and check.fault == fault
+      and check.limit == limit
+    invariant 0 <= first <= index and (index < spans.size or first == index)
+    invariant is_rest_kept(old stretches, stretches, side)
+    invariant if index < spans.size { amount == check.evidence.amount }
 
-    // Each flat span since the samples last moved is a suspect.
-    invariant if fault is :flatness {
-      every first in 0..index {
-        if spans[first].sound(side) is some(:flat)
-            and index < spans.size
-            and (every i in first..index { spans[i].sound(side) is some(:flat) | none }) {
-          suspects.has(first)
-        }
-      }
+    // What's before `first` has been decided, and the rest stands or falls with this span.
+    invariant every i in 0..first {
+      is_ruled(
+        (old stretches)[i].offer(side),
+        stretches[i].offer(side),
+        rules.is_dead(spans, i, side, fault, limit),
+        failure_for(fault),
+      )
     }
 
-    // What's been flat too long is ruled out, or will be when the flatness ends.
-    invariant if fault is :flatness and stretches.size == spans.size {
-      every first in 0..index {
-        every last in first..index {
-          if is_flat_too_long(spans, side, first, last, limits.silence) {
-            stretches[first].offer(side) is :failed(_)
-              or (index < spans.size and suspects.has(first) and amount > limits.silence)
-          }
-        }
-      }
+    invariant every i in first..spans.size { stretches[i] == (old stretches)[i] }
+    invariant every i in first..index {
+      rules.leads_over(spans, i, side, fault, limit)
+        == (amount > limit or rules.leads_over(spans, index, side, fault, limit))
+    }
+
+    invariant every i in first..index {
+      if rules.sounds_like(spans[i].sound(side), fault) { suspects.has(i) }
+    }
+
+    invariant every i in suspects {
+      first <= i < index and rules.sounds_like(spans[i].sound(side), fault)
     }
 
     _ = check.add(span)
+    prove check.seen == spans[..index + 1]
     amount = max(amount, check.evidence.amount)
     sound = span.sound(side)
     if sound is some(own) and fault.sounds_like(own) { suspects.push(index) }
     has_ended = index == spans.size - 1 or (sound is some(own) and fault.is_ruled_out_by(own))
     if not has_ended { continue }
 
-    spec before = stretches
-    for done, suspect in suspects {
-      invariant are_regraded(before, stretches)
-      invariant if amount > limits.silence {
-        every each in suspects[..done] { stretches[each].offer(side) is :failed(_) }
-      }
-
-      if amount > limits.silence {
-        stretches[suspect].rule_out(side, failure)
-      } else if amount > limits.slack and fault is not :flatness {
-        stretches[suspect].mark(side, :dropout)
-      }
+    prove not rules.leads_over(spans, spans.size, side, fault, limit)
+    prove every i in first..=index {
+      rules.is_dead(spans, i, side, fault, limit) == (amount > limit and suspects.has(i))
     }
 
+    if amount > limits.silence {
+      rule_out_each(edit stretches, suspects, side, failure_for(fault))
+    } else if amount > limits.slack and fault is not :flatness {
+      mark_each(edit stretches, suspects, side, :dropout)
+    }
+
+    spec first = index + 1
     suspects.clear()
     amount = 0s
   }
+}
+
+fn rule_out_each(edit stretches: [Stretch], indexes: [Size], side: Side, failure: Failure) {
+  claim is_rest_kept(old stretches, stretches, side)
+  claim every i in 0..stretches.size {
+    if indexes.has(i) {
+      is_ruled((old stretches)[i].offer(side), stretches[i].offer(side), true, failure)
+    } else {
+      stretches[i] == (old stretches)[i]
+    }
+  }
+
+  for index in indexes { stretches[index].rule_out(side, failure) }
+}
+
+fn mark_each(edit stretches: [Stretch], indexes: [Size], side: Side, quality: Quality) {
+  claim is_rest_kept(old stretches, stretches, side) and are_regraded(old stretches, stretches)
+  claim every i in 0..stretches.size { indexes.has(i) or stretches[i] == (old stretches)[i] }
+
+  for index in indexes { stretches[index].mark(side, quality) }
 }
 
 // A verdict is about a whole window, so a change may be seen that much early or late.
 const blur = sound.window * 2
 
 // A click or a step to another value spoils the verdict on the flat sound around it.
-fn join_flats(edit stretches: [Stretch], spans: [Span], side: Side) {
-  claim are_regraded(old stretches, stretches)
+fn join_flats(edit stretches: [Stretch], spans: [Span], side: Side, limit: ProofOnly<Duration>) {
+  proved require stretches.size == spans.size and every i in 0..spans.size {
+    if stretches[i].offer(side) == :failed(:flat) {
+      rules.is_dead(spans, i, side, :flatness, limit)
+    }
+  }
+
+  claim is_rest_kept(old stretches, stretches, side)
+  claim every i in 0..spans.size {
+    stretches[i] == (old stretches)[i]
+      or (is_ruled((old stretches)[i].offer(side), stretches[i].offer(side), true, :flat)
+        and is_between_flats(spans, i, side, limit))
+  }
 
   var previous: Size? = none
   for index, span in spans {
+    invariant is_rest_kept(old stretches, stretches, side)
+    invariant every i in index..spans.size { stretches[i] == (old stretches)[i] }
+    invariant every i in 0..index {
+      stretches[i] == (old stretches)[i]
+        or (is_ruled((old stretches)[i].offer(side), stretches[i].offer(side), true, :flat)
+          and is_between_flats(spans, i, side, limit))
+    }
+
+    invariant if previous is some(last) {
+      last < index and rules.is_dead(spans, last, side, :flatness, limit)
+    }
+
     if stretches[index].offer(side) != :failed(:flat) { continue }
     if previous is some(last) and span.start - spans[last].end <= blur {
       for between in last + 1..index {
-        if spans[between].is_silent(side) { stretches[between].rule_out(side, :flat) }
+        if spans[between].is_silent(side) {
+          prove is_between_flats(spans, between, side, limit)
+          stretches[between].rule_out(side, :flat)
+        }
       }
     }
 
@@ -217,11 +356,65 @@ fn join_flats(edit stretches: [Stretch], spans: [Span], side: Side) {
 // A deaf input captures nothing from when it last heard the room until it next does. Within the
 // limit it's as good as the other, since a working recorder often swings a little less.
 fn mark_deafness(edit stretches: [Stretch], spans: [Span], side: Side, limits: Limits) {
-  claim are_regraded(old stretches, stretches)
+  proved require stretches.size == spans.size and are_joined(spans)
+  claim is_rest_kept(old stretches, stretches, side)
+  claim every i in 0..spans.size {
+    is_ruled_for_deafness(
+      (old stretches)[i].offer(side),
+      stretches[i].offer(side),
+      spans,
+      i,
+      side,
+      limits.silence,
+    )
+  }
 
+  spec limit = limits.silence
+  spec var first = 0
   var check = Check.new(side, :deafness, limits.silence), suspects = List<Size>(), is_proven = false
   for index, span in spans {
+    invariant check.seen == spans[..index]
+      and check.side == side
+      and check.fault == :deafness
+      and check.limit == limit
+    invariant 0 <= first <= index
+    invariant is_rest_kept(old stretches, stretches, side)
+    invariant if index < spans.size {
+      is_proven == (check.evidence.amount > limit)
+    } else {
+      not is_proven
+    }
+
+    invariant if is_proven { not check.evidence.signs.are_enough() }
+    invariant if index < spans.size and check.evidence.signs.amount > 0s {
+      check.evidence.signs.since <= spans[index].start
+    }
+
+    // What's before `first` has been decided, and the rest stands or falls with this span.
+    invariant every i in 0..first {
+      is_ruled_for_deafness(
+        (old stretches)[i].offer(side),
+        stretches[i].offer(side),
+        spans,
+        i,
+        side,
+        limit,
+      )
+    }
+
+    invariant every i in first..spans.size { stretches[i] == (old stretches)[i] }
+    invariant every i in first..index {
+      rules.leads_over(spans, i, side, :deafness, limit)
+          == (is_proven or rules.leads_over(spans, index, side, :deafness, limit))
+        and rules.next_repair(spans, i, side, limit) == rules.next_repair(spans, index, side, limit)
+    }
+
+    invariant if index < spans.size {
+      (every i in first..index { suspects.has(i) }) and every i in suspects { first <= i < index }
+    }
+
     if check.add(span) is not none { is_proven = true }
+    prove check.seen == spans[..index + 1]
     suspects.push(index)
     signs = check.evidence.signs
     is_mended = is_proven and signs.are_enough()
@@ -229,18 +422,23 @@ fn mark_deafness(edit stretches: [Stretch], spans: [Span], side: Side, limits: L
       suspects.retain(suspect => spans[suspect].end <= signs.since)
     }
 
+    prove not rules.leads_over(spans, spans.size, side, :deafness, limit)
+    prove rules.next_repair(spans, spans.size, side, limit) is none
     if is_mended or (is_proven and index == spans.size - 1) {
-      // One reason stands for it all, or noise that wanders about the level would make many rows.
-      is_silent = suspects.all(suspect => spans[suspect].is_blank(side))
-      for suspect in suspects {
-        stretches[suspect].rule_out(side, if is_silent { :silent } else { :hum })
+      prove every i in first..=index {
+        rules.is_dead(spans, i, side, :deafness, limit) == suspects.has(i)
       }
 
+      // One reason stands for it all, or noise that wanders about the level would make many rows.
+      is_silent = suspects.all(suspect => spans[suspect].is_blank(side))
+      rule_out_each(edit stretches, suspects, side, if is_silent { :silent } else { :hum })
       is_proven = false
+      spec first = index + 1
     }
 
     if not is_proven and span.sound(side) is some(own) and Fault.deafness.is_ruled_out_by(own) {
       suspects.clear()
+      spec first = index + 1
     }
   }
 }

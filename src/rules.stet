@@ -2,7 +2,7 @@
 // constant with the checks, so a slip in either shows up in the proof.
 import ./inputs { Evidence, Fault, Signs }
 import ./sound { Sound }
-import ./spans { Side, Span }
+import ./spans { Side, Span, are_joined }
 
 pub spec fn sounds_like(own: Sound?, fault: Fault) -> Bool {
   match fault {
@@ -171,4 +171,187 @@ proof fn speech_is_counted(spans: [Span], side: Side, limit: Duration) {
   }
 
   if spans.size > 0 { speech_is_counted(spans[..spans.size - 1], side, limit) }
+}
+
+// Whether the count is past the limit at this span, or gets there before anything clears it.
+pub spec fn leads_over(
+  spans: [Span],
+  index: Int,
+  side: Side,
+  fault: Fault,
+  limit: Duration,
+) -> Bool {
+  decreases spans.size - index
+
+  if not 0 <= index < spans.size { return false }
+  is_over(spans[..index + 1], side, fault, limit)
+    or (not clears(spans[index].sound(side), fault)
+      and leads_over(spans, index + 1, side, fault, limit))
+}
+
+// When the sound began that next ends this recorder's deafness, from this span on.
+pub spec fn next_repair(spans: [Span], index: Int, side: Side, limit: Duration) -> Duration? {
+  decreases spans.size - index
+
+  if not 0 <= index < spans.size { return none }
+  if is_deaf(spans[..index], side, limit) and not is_deaf(spans[..index + 1], side, limit) {
+    return deafness_in(spans[..index + 1], side, limit).signs.since
+  }
+
+  next_repair(spans, index + 1, side, limit)
+}
+
+// Whether, with hindsight, this recorder had the fault at this span. Deafness takes in a pop, and
+// lasts until the repair begins.
+pub spec fn is_dead(spans: [Span], index: Int, side: Side, fault: Fault, limit: Duration) -> Bool {
+  if not 0 <= index < spans.size or not leads_over(spans, index, side, fault, limit) {
+    return false
+  }
+
+  if fault is not :deafness { return sounds_like(spans[index].sound(side), fault) }
+  if next_repair(spans, index, side, limit) is some(repair) {
+    spans[index].end <= repair
+  } else {
+    true
+  }
+}
+
+// A fault that passes the limit counts from its start.
+pub proof fn counts_from_its_start(
+  spans: [Span],
+  first: Int,
+  last: Int,
+  side: Side,
+  fault: Fault,
+  limit: Duration,
+) {
+  require 0 <= first <= last < spans.size and is_over(spans[..last + 1], side, fault, limit)
+  require every i in first..last { not clears(spans[i].sound(side), fault) }
+  decreases last - first
+
+  claim leads_over(spans, first, side, fault, limit)
+
+  if first < last {
+    counts_from_its_start(spans, first + 1, last, side, fault, limit)
+  }
+}
+
+pub proof fn flatness_is_counted(spans: [Span], side: Side, limit: Duration) {
+  claim evidence_in(spans, side, :flatness, limit).amount.micros()
+    >= inputs.flat_micros(spans, side)
+
+  if spans.size > 0 { flatness_is_counted(spans[..spans.size - 1], side, limit) }
+}
+
+// Whether this recorder's level never swings from `first` to `last`, while the other's voices there
+// add up to more than the limit. This is said without the counts above.
+pub spec fn misses_voices(
+  spans: [Span],
+  first: Int,
+  last: Int,
+  side: Side,
+  limit: Duration,
+) -> Bool {
+  0 <= first <= last < spans.size
+    and (every i in first..=last {
+      spans[i].sound(side) is not some(:voice | :murmur | :looping)
+    })
+    and min(voice_micros(spans, first, last + 1, side), 1 << 60) > limit.micros()
+}
+
+// How long the other recorder heard voices while this one was recording, from `first` up to `end`.
+spec fn voice_micros(spans: [Span], first: Int, end: Int, side: Side) -> Int {
+  decreases end - first
+
+  if not 0 <= first < end <= spans.size { return 0 }
+  span = spans[end - 1]
+  is_missed = span.sound(side) is not none and span.sound(side.other()) is some(:voice)
+  voice_micros(spans, first, end - 1, side)
+    + if is_missed { span.end.micros() - span.start.micros() } else { 0 }
+}
+
+// Under a limit of 2 s, all of it could lie between two sounds that make up one repair.
+pub proof fn missing_voices_is_deafness(
+  spans: [Span],
+  first: Int,
+  last: Int,
+  side: Side,
+  limit: Duration,
+) {
+  require are_joined(spans) and limit >= 2s and misses_voices(spans, first, last, side, limit)
+
+  claim every i in first..=last { is_dead(spans, i, side, :deafness, limit) }
+
+  voices_are_counted(spans, first, last + 1, side, limit)
+  repair_is_later(spans, last + 1, side, limit, spans[last].end)
+  prove every i in first..=last { is_dead(spans, i, side, :deafness, limit) } by {
+    counts_from_its_start(spans, i, last, side, :deafness, limit)
+    dull_sound_is_no_repair(spans, i, last + 1, side, limit)
+  }
+}
+
+proof fn voices_are_counted(spans: [Span], first: Int, end: Int, side: Side, limit: Duration) {
+  require are_joined(spans)
+    and limit > 0s
+    and 0 <= first <= end <= spans.size
+    and first < spans.size
+  require every i in first..end { not clears(spans[i].sound(side), :deafness) }
+  decreases end - first
+
+  spec found = deafness_in(spans[..end], side, limit)
+  spec voices = voice_micros(spans, first, end, side)
+  spec now = if end == first { spans[first].start } else { spans[end - 1].end }
+  claim found.amount > limit or found.amount.micros() >= min(voices, 1 << 60)
+  claim if found.amount > limit and found.signs.amount > 0s {
+    found.signs.amount < 400ms and found.signs.until.micros() + voices <= now.micros()
+  }
+
+  if end > first {
+    voices_are_counted(spans, first, end - 1, side, limit)
+  } else {
+    signs_are_past(spans[..end], side, limit)
+  }
+}
+
+proof fn signs_are_past(spans: [Span], side: Side, limit: Duration) {
+  require are_joined(spans) and limit > 0s
+
+  spec signs = deafness_in(spans, side, limit).signs
+  claim if is_deaf(spans, side, limit) and signs.amount > 0s {
+    signs.amount < 400ms and spans.last() is some(last) and signs.until <= last.end
+  }
+
+  if spans.size > 0 { signs_are_past(spans[..spans.size - 1], side, limit) }
+}
+
+proof fn dull_sound_is_no_repair(spans: [Span], first: Int, end: Int, side: Side, limit: Duration) {
+  require are_joined(spans) and limit > 0s and 0 <= first <= end <= spans.size
+  require every i in first..end { not clears(spans[i].sound(side), :deafness) }
+  decreases end - first
+
+  claim next_repair(spans, first, side, limit) == next_repair(spans, end, side, limit)
+
+  if first < end {
+    signs_are_past(spans[..first], side, limit)
+    dull_sound_is_no_repair(spans, first + 1, end, side, limit)
+  }
+}
+
+proof fn repair_is_later(spans: [Span], index: Int, side: Side, limit: Duration, time: Duration) {
+  require are_joined(spans)
+    and limit > 0s
+    and 0 < index <= spans.size
+    and time <= spans[index - 1].end
+
+  spec signs = deafness_in(spans[..index], side, limit).signs
+
+  require not is_deaf(spans[..index], side, limit)
+    or signs.amount == 0s
+    or (signs.amount < 400ms
+      and (signs.since >= time or time.micros() - signs.until.micros() > 2_000_000))
+  decreases spans.size - index
+
+  claim if next_repair(spans, index, side, limit) is some(repair) { repair >= time }
+
+  if index < spans.size { repair_is_later(spans, index + 1, side, limit, time) }
 }

@@ -44,6 +44,11 @@ pub spec fn is_true_of(heard: Heard?, recorded: Track, start: Duration, end: Dur
   }
 }
 
+// Whether each span begins where the one before it ends.
+pub spec fn are_joined(spans: [Span]) -> Bool {
+  every i in 1..spans.size { spans[i].start == spans[i - 1].end }
+}
+
 // Cuts the time from `start` to `end` wherever either track changes.
 pub fn cut(main: Track, backup: Track, start: Duration, end: Duration) -> List<Span> {
   claim (result.last()?.end else start) == max(start, end)
