@@ -54,6 +54,8 @@ pub type Pick = file(Side, FileId, Quality) | neither(main: Failure, backup: Fai
 // One line of the final list.
 pub data Row { start: Duration, end: Duration, pick: Pick }
 
+pub fn Row.is_gap(self) -> Bool { @pick is :neither(_, _) }
+
 // Whether the first stretch begins with the meeting, and each other where the one before it ends.
 pub spec fn are_unbroken(stretches: [Stretch]) -> Bool {
   every i in 0..stretches.size {
@@ -86,15 +88,18 @@ spec fn is_no_better(offer: Offer, chosen: Quality) -> Bool {
   if offer is :captured(_, quality) { quality.rank <= chosen.rank } else { true }
 }
 
-// It stays with one recorder until the other is better, so that there are few cuts to make.
-pub fn cover(stretches: [Stretch]) -> List<Row> {
-  proved require are_unbroken(stretches)
-  claim rows_cover(result, end_of(stretches))
-  claim every row in result {
+pub spec fn is_cover_of(rows: [Row], stretches: [Stretch]) -> Bool {
+  are_unbroken(stretches) and rows_cover(rows, end_of(stretches)) and every row in rows {
     every stretch in stretches {
       if row.start < stretch.end and stretch.start < row.end { is_right(row.pick, stretch) }
     }
   }
+}
+
+// It stays with one recorder until the other is better, so that there are few cuts to make.
+pub fn cover(stretches: [Stretch]) -> List<Row> {
+  proved require are_unbroken(stretches)
+  claim is_cover_of(result, stretches)
 
   var rows = List<Row>()
   var side = stretches.filter_map(stretch => stretch.better_side()).first() else Side.main
@@ -134,4 +139,45 @@ fn Stretch.pick(self, preferred: Side) -> Pick {
       :file(:backup, file, quality)
     (:captured(file, quality), _) => :file(:main, file, quality)
   }
+}
+
+pub proof fn each_moment_has_a_stretch(stretches: [Stretch], moment: Duration) {
+  require are_unbroken(stretches) and 0s <= moment < end_of(stretches)
+
+  claim any stretch in stretches { stretch.start <= moment < stretch.end }
+
+  if stretches.last() is some(last) and moment < last.start {
+    each_moment_has_a_stretch(stretches[..stretches.size - 1], moment)
+  }
+}
+
+pub proof fn each_moment_has_a_row(rows: [Row], moment: Duration) {
+  spec end = rows.last()?.end else 0s
+
+  require rows_cover(rows, end) and 0s <= moment < end
+
+  claim any row in rows { row.start <= moment < row.end }
+
+  if rows.last() is some(last) and moment < last.start {
+    each_moment_has_a_row(rows[..rows.size - 1], moment)
+  }
+}
+
+pub proof fn stretches_are_within(stretches: [Stretch]) {
+  require are_unbroken(stretches)
+
+  claim end_of(stretches) >= 0s
+  claim every stretch in stretches { 0s <= stretch.start < stretch.end <= end_of(stretches) }
+
+  if stretches.size > 0 { stretches_are_within(stretches[..stretches.size - 1]) }
+}
+
+pub proof fn rows_are_within(rows: [Row]) {
+  spec end = rows.last()?.end else 0s
+
+  require rows_cover(rows, end)
+
+  claim end >= 0s and every row in rows { 0s <= row.start < row.end <= end }
+
+  if rows.size > 0 { rows_are_within(rows[..rows.size - 1]) }
 }

@@ -1,19 +1,156 @@
 // Writes out the list that the clerk gets after the meeting.
 import unicode
-import ./coverage { Row }
+import ./coverage { Row, Stretch }
 import ./grading
 import ./meeting { Meeting }
 import ./notices { WallClock }
-import ./spans { Side }
+import ./pcm { Format }
+import ./track { FileId, Track }
 
-pub data FinalList { text: Text, has_gaps: Bool }
+pub type FinalList { pub readonly text: Text, pub readonly has_gaps: Bool }
+  // The last line says that all was captured just when there's no gap.
+  claim @has_gaps != @text.ends_with("The whole meeting was captured.\n")
+
+// Whether this track has sound from this file for the row's first and last moments.
+spec fn has_both_ends(recorded: Track, file: FileId, row: Row) -> Bool {
+  (any piece in recorded.pieces { piece.file == file and piece.start <= row.start < piece.end })
+    and any piece in recorded.pieces { piece.file == file and piece.start < row.end <= piece.end }
+}
+
+spec fn is_recorded(meeting: Meeting, row: Row) -> Bool {
+  if row.pick is :file(side, file, _) {
+    has_both_ends(meeting.recorder(side).track, file, row)
+  } else {
+    true
+  }
+}
 
 pub fn make(meeting: Meeting, end: Duration, clock: WallClock) -> FinalList {
-  rows = coverage.cover(grading.grade(meeting, end))
+  spec stretches = grading.grade(meeting, end)
+  claim result.has_gaps
+    == any stretch in stretches { stretch.main is :failed(_) and stretch.backup is :failed(_) }
+
+  // The rows that are laid out are the ones that `cover` makes of the whole meeting.
+  claim result.text == lay_out(meeting, coverage.cover(stretches), end, clock)
+
+  graded = grading.grade(meeting, end)
+  rows = coverage.cover(graded)
+  prove every row in rows { is_recorded(meeting, row) } by {
+    row_is_recorded(meeting, graded, rows, row)
+  }
+
+  proof gaps_are_rows(graded, rows)
+  FinalList { text: lay_out(meeting, rows, end, clock), has_gaps: rows.any(row => row.is_gap()) }
+}
+
+fn lay_out(meeting: Meeting, rows: [Row], end: Duration, clock: WallClock) -> Text {
+  proved require every row in rows { is_recorded(meeting, row) }
+  claim result.ends_with("\n{verdict(rows)}\n")
+  claim result.ends_with("The whole meeting was captured.\n")
+    == every row in rows { row.pick is :file(_, _, _) }
+
+  title = "Meeting of {clock.date(0s)}, from {clock.time(0s)} to {clock.time(end)}"
+  last_line = verdict(rows)
+  text = "{title}\n\n{unicode.format_table(table_of(meeting, rows, clock), [])}\n{last_line}\n"
+  prove last_line.size >= 2 and text[text.size - 3] == last_line[last_line.size - 2]
+  prove if text.ends_with("The whole meeting was captured.\n") { text[text.size - 3] == 'd' }
+  prove if last_line.ends_with(" stretch.") or last_line.ends_with(" stretches.") {
+    last_line[last_line.size - 2] != 'd'
+  }
+
+  text
+}
+
+fn verdict(rows: [Row]) -> Text {
+  spec gaps = rows.count(row => row.pick is :neither(_, _))
+  spec micros = rows.sum(row => if row.pick is :neither(_, _) {
+    row.end.micros() - row.start.micros()
+  } else {
+    0
+  })
+
+  claim if gaps == 0 {
+    result == "The whole meeting was captured."
+  } else {
+    result.starts_with("NOT CAPTURED: ")
+      and (result.ends_with(" stretch.") or result.ends_with(" stretches."))
+  }
+
+  claim every total: Duration {
+    if gaps > 0 and total.micros() == micros and (every row in rows { 0s <= row.start < row.end }) {
+      result == "NOT CAPTURED: {length(total)}, in {gaps.with_noun("stretch", "stretches")}."
+    }
+  }
+
+  var count = 0, missing = 0s
+  for done, row in rows {
+    invariant count == rows[..done].count(each => each.pick is :neither(_, _))
+    invariant if every each in rows { 0s <= each.start < each.end } {
+      missing >= 0s
+        and missing.micros() == min(
+          rows[..done].sum(each => if each.pick is :neither(_, _) {
+            each.end.micros() - each.start.micros()
+          } else {
+            0
+          }),
+          1 << 60,
+        )
+    }
+
+    if row.is_gap() {
+      count += 1
+      missing += row.end - row.start
+    }
+  }
+
+  if count == 0 { return "The whole meeting was captured." }
+  "NOT CAPTURED: {length(missing)}, in {count.with_noun("stretch", "stretches")}."
+}
+
+spec fn are_bytes_of(
+  from: Int,
+  to: Int,
+  row: Row,
+  file: FileId,
+  recorded: Track,
+  format: Format,
+) -> Bool {
+  every piece in recorded.pieces {
+    (if piece.start <= row.start < piece.end {
+      piece.file == file and track.is_byte_at(from, row.start, piece, format)
+    })
+      and (if piece.start < row.end <= piece.end {
+        piece.file == file and track.is_byte_at(to, row.end, piece, format)
+      })
+  }
+}
+
+// Whether these cells, under Recorder, File, Starting at and Bytes, say what the row does.
+spec fn is_source_of(cells: [Text], meeting: Meeting, row: Row) -> Bool {
+  if cells.size != 5 { return false }
+  :file(side, id, _) = row.pick else return cells[0] == "neither" and cells[1] == "NOT CAPTURED"
+  (recorder, format) = (meeting.recorder(side), meeting.setup.format(side))
+  cells[0] == side.name and recorder.catalog.files.get(id)?.name == cells[1] and any from: Size {
+    any to: Size {
+      are_bytes_of(from, to, row, id, recorder.track, format) and cells[3] == "{from}-{to}"
+    }
+  }
+}
+
+fn table_of(meeting: Meeting, rows: [Row], clock: WallClock) -> List<List<Text>> {
+  proved require every row in rows { is_recorded(meeting, row) }
+
+  // Under the headings, each row has one line, in order.
+  claim result.size == rows.size + 1 and every i, row in rows {
+    result[i + 1].size == 8
+      and result[i + 1][0] == time_of_day(clock, row.start)
+      and result[i + 1][1] == time_of_day(clock, row.end)
+      and is_source_of(result[i + 1][3..], meeting, row)
+  }
+
   var table: List<List<Text>> = [
     ["From", "To", "Length", "Recorder", "File", "Starting at", "Bytes", "Remarks"],
   ]
-  var gaps = 0, missing = 0s
   for row in rows {
     times: List<Text> = [
       time_of_day(clock, row.start),
@@ -21,26 +158,15 @@ pub fn make(meeting: Meeting, end: Duration, clock: WallClock) -> FinalList {
       length(row.end - row.start),
     ]
     table.push(times + source_cells(meeting, row))
-    if row.pick is :neither(_, _) {
-      gaps += 1
-      missing += row.end - row.start
-    }
   }
 
-  title = "Meeting of {clock.date(0s)}, from {clock.time(0s)} to {clock.time(end)}"
-  verdict = if gaps == 0 {
-    "The whole meeting was captured."
-  } else {
-    "NOT CAPTURED: {length(missing)}, in {gaps.with_noun("stretch", "stretches")}."
-  }
-
-  FinalList {
-    text: "{title}\n\n{unicode.format_table(table, [])}\n{verdict}\n",
-    has_gaps: gaps > 0,
-  }
+  table
 }
 
 fn source_cells(meeting: Meeting, row: Row) -> List<Text> {
+  proved require is_recorded(meeting, row)
+  claim is_source_of(result, meeting, row)
+
   match row.pick {
     :neither(main, backup) => [
       "neither",
@@ -51,7 +177,7 @@ fn source_cells(meeting: Meeting, row: Row) -> List<Text> {
     ]
     :file(side, id, quality) => {
       file = meeting.recorder(side).catalog.file(id)
-      (from, to) = bytes_of(meeting, side, row)
+      (from, to) = bytes_of(meeting.recorder(side).track, meeting.setup.format(side), row)
       var remarks = List<Text>()
       if not quality.remark.is_empty() { remarks.push(quality.remark) }
       if file.presence is :left { remarks.push("the file has left its folder") }
@@ -62,11 +188,14 @@ fn source_cells(meeting: Meeting, row: Row) -> List<Text> {
 }
 
 // Returns the row's first byte, and the one after its last.
-fn bytes_of(meeting: Meeting, side: Side, row: Row) -> (Size, Size) {
-  track = meeting.recorder(side).track
-  first = track.piece_from(row.start) else panic("a row's file was recorded throughout the row")
-  last = track.piece_from(row.end - 1us) else panic("a row's file was recorded throughout the row")
-  format = meeting.setup.format(side)
+fn bytes_of(recorded: Track, format: Format, row: Row) -> (Size, Size) {
+  proved require row.pick is :file(_, file, _) and has_both_ends(recorded, file, row)
+  claim row.pick is :file(_, file, _)
+    and are_bytes_of(result.0, result.1, row, file, recorded, format)
+
+  first = recorded.piece_from(row.start) else panic("a row's file was recorded throughout the row")
+  last =
+    recorded.piece_from(row.end - 1us) else panic("a row's file was recorded throughout the row")
   (first.byte_at(row.start, format), last.byte_at(row.end, format))
 }
 
@@ -80,4 +209,36 @@ fn length(time: Duration) -> Text {
   seconds = rounded.seconds()
   hundredths = (rounded.ms() % 1000 / 10).zero_pad(2)
   "{seconds / 3600}:{(seconds / 60 % 60).zero_pad(2)}:{(seconds % 60).zero_pad(2)}.{hundredths}"
+}
+
+proof fn row_is_recorded(meeting: Meeting, stretches: [Stretch], rows: [Row], row: Row) {
+  require coverage.is_cover_of(rows, stretches) and rows.has(row)
+  require every stretch in stretches { grading.are_honest(stretch, meeting) }
+
+  claim is_recorded(meeting, row)
+
+  coverage.rows_are_within(rows)
+  coverage.each_moment_has_a_stretch(stretches, row.start)
+  coverage.each_moment_has_a_stretch(stretches, row.end - 1us)
+}
+
+proof fn gaps_are_rows(stretches: [Stretch], rows: [Row]) {
+  require coverage.is_cover_of(rows, stretches)
+
+  claim (any row in rows { row.pick is :neither(_, _) })
+    == any stretch in stretches { stretch.main is :failed(_) and stretch.backup is :failed(_) }
+
+  prove every row in rows {
+    any stretch in stretches { coverage.is_right(row.pick, stretch) }
+  } by {
+    coverage.rows_are_within(rows)
+    coverage.each_moment_has_a_stretch(stretches, row.start)
+  }
+
+  prove every stretch in stretches {
+    any row in rows { coverage.is_right(row.pick, stretch) }
+  } by {
+    coverage.stretches_are_within(stretches)
+    coverage.each_moment_has_a_row(rows, stretch.start)
+  }
 }

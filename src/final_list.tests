@@ -1,5 +1,7 @@
 import zone { Zone }
-import ./plays { Doing, Play }
+import ./plays { Doing, Play, step }
+import ./signals { mono }
+import ./spans { Side }
 
 const voice = Doing.hears(:voice)
 
@@ -39,6 +41,54 @@ test "one working recorder is enough" {
   play.run(30s, :off, voice)
   list = play.final_list()
   expect not list.has_gaps and list.text.ends_with("\nThe whole meeting was captured.\n")
+}
+
+type Turn = carries_on | changes_file | is_off
+type Burst = Int where it == 1 or it == 5 or it == 25
+
+// "19:00:05.20" is 5.2 s into the meeting.
+fn time_in(cell: Str) -> Duration {
+  [_, minutes, seconds] =
+    cell.replace(".", "").split(':').filter_map(part => part.to_int()) else panic("{cell}")
+  1m * minutes + 10ms * seconds
+}
+
+// In each scene of 5 s, each recorder takes a turn. The test notes when each step of each file was
+// recorded, and cuts the files as the list's text says.
+test "cutting out each row's bytes gives each moment that was recorded, once and in order" (
+  bursts: [Burst; 2],
+  scenes: List<[Turn; 2]>,
+) {
+  var play = Play {}, files = Map<Text, List<Duration>>(), recorded = List<Duration>()
+  for index, burst in bursts { play.machines[index].burst = step * burst }
+  for turns in scenes {
+    moments = List.filled_by(5s / step, n => play.now + step * n)
+    for index, side in Side.all {
+      if turns[index] is :changes_file { play.change_file(side) }
+      name = "{side.name[..1]}{play.machines[index].file}.raw"
+      if turns[index] is not :is_off { files.get_or_insert(name, []).extend(moments) }
+    }
+
+    if turns != [:is_off, :is_off] { recorded.extend(moments) }
+    doings = turns.map(turn => if turn is :is_off { Doing.off } else { voice })
+    play.run(5s, doings[0], doings[1])
+  }
+
+  list = play.final_list()
+  var cut = List<Duration>()
+  for line in list.text.lines() {
+    [start, end, _, "main" | "backup", name, _, bytes, ..] = line.words().list() else continue
+    [from, to] = bytes.split('-').filter_map(number => number.to_int()) else panic("{line}")
+    file = files.get(name) else panic("{line}")
+    part = file[from / mono.bytes_in(step)..to / mono.bytes_in(step)]
+    expect part.first() == time_in(start)
+      and mono.duration(to - from) == time_in(end) - time_in(start)
+    cut.extend(part)
+  }
+
+  missing = play.now - step * recorded.size
+  expect cut == recorded and list.has_gaps == (missing > 0s)
+  expect list.text.contains("NOT CAPTURED: {length(missing)}, in ") == (missing > 0s)
 }
 
 expect length(3h + 25m + 7.001s) == "3:25:07.01"

@@ -15,10 +15,7 @@ import ./track { Track }
 // Returns a stretch for each span of the meeting up to `end`.
 pub fn grade(meeting: Meeting, end: Duration) -> List<Stretch> {
   claim coverage.are_unbroken(result) and coverage.end_of(result) == max(end, 0s)
-  claim every stretch in result {
-    is_honest(stretch.main, meeting.recorder(:main).track, stretch.start, stretch.end)
-      and is_honest(stretch.backup, meeting.recorder(:backup).track, stretch.start, stretch.end)
-  }
+  claim every stretch in result { are_honest(stretch, meeting) }
 
   spec all = meeting.spans(0s, end)
   spec limit = meeting.setup.limits.silence

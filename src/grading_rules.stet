@@ -13,6 +13,11 @@ spec fn is_honest(offer: Offer, recorded: Track, start: Duration, end: Duration)
   }
 }
 
+pub spec fn are_honest(stretch: Stretch, meeting: Meeting) -> Bool {
+  is_honest(stretch.main, meeting.recorder(:main).track, stretch.start, stretch.end)
+    and is_honest(stretch.backup, meeting.recorder(:backup).track, stretch.start, stretch.end)
+}
+
 // Marking may change a recording's quality, and nothing else.
 spec fn is_regraded(before: Offer, after: Offer) -> Bool {
   if before is :captured(file, _) {

@@ -104,6 +104,13 @@ fn list_meeting(kept: Archive) -> FinalList {
 }
 
 fn carry_out(command: options.Command) -> FinalList {
+  // A command that succeeds has made one list, and printed it.
+  claim if succeeds {
+    final_list.make.calls.size == 1
+      and final_list.make returned result
+      and any io.write_stdout(text) returned _ { text.ends_with(result.text) }
+  }
+
   match command {
     :watch(main, backup, chosen) => watch_meeting(main.path(), backup.path(), chosen)
     :list(meeting) => list_meeting(Archive { folder: meeting.path() })
@@ -111,6 +118,13 @@ fn carry_out(command: options.Command) -> FinalList {
 }
 
 fn main() -> u8 {
+  // The code is 0 or 1 just as the list says, and 2 if the command failed.
+  claim every carry_out(_) returned list {
+    result == if list.has_gaps { 1 } else { 0 }
+  }
+
+  claim if carry_out failed _ { result == 2 }
+
   Options { command } = cli.read<Options>("still-recording") catch e { return cli.report(e) }
   list = carry_out(command) catch e {
     return io.report(2, "still-recording: {system.unquoted_line("{e}")}")

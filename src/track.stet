@@ -220,7 +220,21 @@ pub fn Track.piece_from(self, moment: Duration) -> Piece? {
   @pieces.get(@pieces.partition_point(piece => piece.end <= moment))
 }
 
+// Whether this byte begins the frame that was recorded at this time, if a piece's frames are spread
+// evenly over its time.
+pub spec fn is_byte_at(byte: Int, moment: Duration, piece: Piece, format: Format) -> Bool {
+  frame = format.encoding.width * format.channels
+  (part, whole) =
+    (moment.micros() - piece.start.micros(), piece.end.micros() - piece.start.micros())
+  if whole > 1 << 60 { return true }  // No Duration is that long.
+  whole > 0
+    and piece.from <= byte <= piece.to
+    and byte == piece.from + (piece.to - piece.from) * part / whole / frame * frame
+}
+
 // Returns the byte of the file that was recorded at this time, which has to be within the piece.
 pub fn Piece.byte_at(self, moment: Duration, format: Format) -> Size {
+  claim if @start <= moment <= @end { is_byte_at(result, moment, self, format) }
+
   format.part_way(@from, @to, (moment - @start).micros(), (@end - @start).micros())
 }
