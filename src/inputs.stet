@@ -152,6 +152,9 @@ pub fn Check.add(edit self, span: Span) -> Proven? {
   claim @seen == old @seen + [span]
   claim @side == old @side and @fault == old @fault and @limit == old @limit
   claim (result is not none) == (@evidence.amount > @limit and old @evidence.amount <= @limit)
+  claim if result is some(proven) {
+    proven == Proven { fault: @fault, since: @evidence.since, passed_at: span.end }
+  }
 
   // Any loud sound counts against silence, unless it's from a recorder that's been found deaf.
   claim if @fault is :silence
@@ -188,8 +191,21 @@ pub fn Check.add(edit self, span: Span) -> Proven? {
 
 // A burst of writing may hold a whole fault, which is still reported.
 pub fn Check.follow(edit self, spans: [Span]) -> List<Proven> {
+  claim @seen == old @seen + spans
+  claim @side == old @side and @fault == old @fault and @limit == old @limit
+  claim rules.signals_in(@seen, @side, @fault, @limit)
+    == rules.signals_in(old @seen, @side, @fault, @limit) + result
+  claim every proven in result {
+    any span in spans { proven.passed_at == span.end }
+  }
+
   var found = List<Proven>()
-  for span in spans {
+  for done, span in spans {
+    invariant @seen == old @seen + spans[..done]
+    invariant @side == old @side and @fault == old @fault and @limit == old @limit
+    invariant rules.signals_in(@seen, @side, @fault, @limit)
+      == rules.signals_in(old @seen, @side, @fault, @limit) + found
+
     if @add(span) is some(proven) { found.push(proven) }
   }
 

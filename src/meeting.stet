@@ -2,7 +2,7 @@
 // should be told. It uses no ports, so a saved meeting can be played through it again.
 import json { Json }
 import ./catalog { File }
-import ./inputs { Check, Fault, Proven }
+import ./comparison { Comparison }
 import ./limits { Limits }
 import ./notices { Notice }
 import ./pcm { Format }
@@ -26,30 +26,31 @@ pub const long_hush = 1m
 // If ticks are further apart than this, the watcher was stopped or the machine was asleep.
 const longest_tick = 2s
 
-// A check, and how far into the meeting it has got.
-data Progress { check: Check, at: Duration = 0s }
-
 pub type Meeting {
   pub readonly setup: Setup,
   recorders: [Recorder; 2],
-  checks: List<Progress>,
+  comparisons: [Comparison; 2],
   pub readonly now: Duration = 0s,
   last_tick: Duration = 0s,
   last_sound_at: Duration = 0s,
   is_hush_told: Bool = false,
 }
+  claim are_for_each_side(@comparisons, @setup.limits.silence)
+  // Every check has been given all that the recorders have written and that's been placed.
+  claim every each in @comparisons { each.is_up_to_date(@recorders[0].track, @recorders[1].track) }
+
+spec fn are_for_each_side(comparisons: [Comparison; 2], limit: Duration) -> Bool {
+  every i in 0..2 {
+    comparisons[i].side == Side.all[i] and comparisons[i].limit == limit
+  }
+}
 
 pub fn Meeting.new(setup: Setup) -> Meeting {
-  var checks = List<Progress>()
-  for side in Side.all {
-    for fault in Fault.all {
-      checks.push(Progress { check: Check.new(side, fault, setup.limits.silence) })
-    }
-  }
-
+  limit = setup.limits.silence
+  comparisons = [Comparison.new(:main, limit), Comparison.new(:backup, limit)]
   main = Recorder.new(:main, setup.main_format, setup.limits)
   backup = Recorder.new(:backup, setup.backup_format, setup.limits)
-  Meeting { setup, recorders: [main, backup], checks }
+  Meeting { setup, recorders: [main, backup], comparisons }
 }
 
 pub fn Meeting.recorder(self, side: Side) -> read Recorder { @recorders[Int(side)] }
@@ -66,7 +67,8 @@ pub fn Meeting.apply(edit self, event: Event) -> List<Notice> {
       }
 
       @recorders[Int(side)].add(write, @now, edit told)
-      @check_inputs(edit told)
+      proof all_stay_true(@comparisons, old @recorders, @recorders)
+      check_inputs(edit @recorders, edit @comparisons, @setup.limits, @now, edit told)
     }
   }
 
@@ -116,7 +118,8 @@ pub fn Meeting.is_complete_until(self, end: Duration) -> Bool {
 pub fn Meeting.finish(edit self) -> List<Notice> {
   var told = List<Notice>()
   for edit recorder in @recorders { recorder.finish(@now, edit told) }
-  @check_inputs(edit told)
+  proof all_stay_true(@comparisons, old @recorders, @recorders)
+  check_inputs(edit @recorders, edit @comparisons, @setup.limits, @now, edit told)
   told
 }
 
@@ -124,26 +127,52 @@ pub fn Meeting.spans(self, start: Duration, end: Duration) -> List<spans.Span> {
   spans.cut(@recorder(:main).track, @recorder(:backup).track, start, end)
 }
 
-// A check never skips a time that the other recorder may yet write, so a stall there only puts off
-// the comparison.
-fn Meeting.check_inputs(edit self, edit told: List<Notice>) {
-  for side in Side.all {
-    var found = List<Proven>(), has_missed_voices = false
-    for index in 0..@checks.size {
-      if @checks[index].check.side != side { continue }
-      fault = @checks[index].check.fault
-      var until = @recorder(side).track.settled
-      if fault.needs_other { until = min(until, @recorder(side.other()).track.settled) }
-      fresh = @spans(@checks[index].at, until)
+proof fn all_stay_true(comparisons: [Comparison; 2], before: [Recorder; 2], after: [Recorder; 2]) {
+  require every each in comparisons { each.is_true_to(before[0].track, before[1].track) }
+  require after[0].track.continues(before[0].track) and after[1].track.continues(before[1].track)
 
-      edit progress = @checks[index]
-      progress.at = max(progress.at, until)
-      found.append(progress.check.follow(fresh))
-      if fault is :deafness {
-        has_missed_voices = progress.check.evidence.amount > @setup.limits.slack
-      }
+  claim every each in comparisons { each.is_true_to(after[0].track, after[1].track) }
+
+  comparison.stays_true(
+    comparisons[0],
+    before[0].track,
+    before[1].track,
+    after[0].track,
+    after[1].track,
+  )
+  comparison.stays_true(
+    comparisons[1],
+    before[0].track,
+    before[1].track,
+    after[0].track,
+    after[1].track,
+  )
+}
+
+fn check_inputs(
+  edit recorders: [Recorder; 2],
+  edit comparisons: [Comparison; 2],
+  limits: Limits,
+  now: Duration,
+  edit told: List<Notice>,
+) {
+  proved require are_for_each_side(comparisons, limits.silence)
+  proved require every each in comparisons {
+    each.is_true_to(recorders[0].track, recorders[1].track)
+  }
+
+  claim are_for_each_side(comparisons, limits.silence)
+  claim every each in comparisons { each.is_up_to_date(recorders[0].track, recorders[1].track) }
+
+  for index in 0..2 {
+    invariant are_for_each_side(comparisons, limits.silence)
+    invariant every each in comparisons { each.is_true_to(recorders[0].track, recorders[1].track) }
+    invariant every each in comparisons[..index] {
+      each.is_up_to_date(recorders[0].track, recorders[1].track)
     }
 
-    @recorders[Int(side)].judge(found, has_missed_voices, @now, edit told)
+    found = comparisons[index].catch_up(recorders[0].track, recorders[1].track)
+    has_missed_voices = comparisons[index].missed_voices() > limits.slack
+    recorders[index].judge(found, has_missed_voices, now, edit told)
   }
 }

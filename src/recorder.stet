@@ -45,6 +45,8 @@ pub fn Recorder.update_file(edit self, file: File, edit told: List<Notice>) {
 }
 
 pub fn Recorder.add(edit self, write: Write, now: Duration, edit told: List<Notice>) {
+  claim @track.continues(old @track)
+
   @catalog.follow_to(write.file, write.to)
   @idle = 0s
   @clear(:stall, edit told)
@@ -54,6 +56,8 @@ pub fn Recorder.add(edit self, write: Write, now: Duration, edit told: List<Noti
 }
 
 pub fn Recorder.finish(edit self, now: Duration, edit told: List<Notice>) {
+  claim @track.continues(old @track)
+
   findings = @track.finish()
   @report(findings, now, edit told)
 }

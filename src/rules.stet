@@ -1,6 +1,6 @@
 // The rules for a dead input, as NOTES.md gives them, for claims to use. They share no test and no
 // constant with the checks, so a slip in either shows up in the proof.
-import ./inputs { Evidence, Fault, Signs }
+import ./inputs { Evidence, Fault, Proven, Signs }
 import ./sound { Sound }
 import ./spans { Side, Span, are_joined }
 
@@ -100,6 +100,15 @@ pub spec fn passes_at(
   0 <= index < spans.size
     and is_over(spans[..index + 1], side, fault, limit)
     and not is_over(spans[..index], side, fault, limit)
+}
+
+// Each time that the count passed the limit, in order.
+pub spec fn signals_in(spans: [Span], side: Side, fault: Fault, limit: Duration) -> [Proven] {
+  span = spans.last() else return []
+  before = signals_in(spans[..spans.size - 1], side, fault, limit)
+  if not passes_at(spans, spans.size - 1, side, fault, limit) { return before }
+  before
+    + [Proven { fault, since: evidence_in(spans, side, fault, limit).since, passed_at: span.end }]
 }
 
 // How much time has passed since this recorder last had a sound that clears the fault.

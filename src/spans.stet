@@ -49,9 +49,23 @@ pub spec fn are_joined(spans: [Span]) -> Bool {
   every i in 1..spans.size { spans[i].start == spans[i - 1].end }
 }
 
+// Whether the spans run from the start of the meeting to `end`, with no hole and no overlap.
+pub spec fn run_to(spans: [Span], end: Duration) -> Bool {
+  are_joined(spans) and (spans.first()?.start else 0s) == 0s and (spans.last()?.end else 0s) == end
+}
+
+pub proof fn are_within(spans: [Span], end: Duration) {
+  require run_to(spans, end)
+
+  claim end >= 0s and every span in spans { 0s <= span.start and span.end <= end }
+
+  if spans.last() is some(last) { are_within(spans[..spans.size - 1], last.start) }
+}
+
 // Cuts the time from `start` to `end` wherever either track changes.
 pub fn cut(main: Track, backup: Track, start: Duration, end: Duration) -> List<Span> {
   claim (result.last()?.end else start) == max(start, end)
+  claim every span in result { start < span.end <= end }
   claim every i in 0..result.size {
     result[i].start == if i == 0 { start } else { result[i - 1].end }
   }

@@ -72,10 +72,23 @@ pub type Track {
   }
   claim every piece in @pieces { piece.start < piece.end }
   claim every piece in @pieces { piece.end <= @settled }
+  claim if @file is none { @settled == 0s }
+
+// Whether all that was settled in an earlier track still stands in this one. Until the meeting's
+// first moment is settled, sound from before it may still come.
+pub spec fn Track.continues(self, earlier: Track) -> Bool {
+  earlier.pieces.is_prefix_of(@pieces)
+    and if earlier.settled > 0s {
+      @settled >= earlier.settled
+        and every i in earlier.pieces.size..@pieces.size { @pieces[i].start >= earlier.settled }
+    }
+}
 
 pub fn Track.new(format: Format, limits: Limits) -> Track { Track { format, limits } }
 
 pub fn Track.add(edit self, take write: Write) -> List<Finding> {
+  claim @continues(old self)
+
   previous = @last_write_at else write.at
   now = max(previous, write.at)
   @last_write_at = now
@@ -90,6 +103,8 @@ pub fn Track.add(edit self, take write: Write) -> List<Finding> {
 
 // Places the writes that are still waiting, since no more will come.
 pub fn Track.finish(edit self) -> List<Finding> {
+  claim @continues(old self)
+
   var findings = List<Finding>()
   while not @waiting.is_empty() { @place_next(edit findings) }
   findings
@@ -129,6 +144,8 @@ fn Track.can_place_next(self, now: Duration) -> Bool {
 }
 
 fn Track.place_next(edit self, edit findings: List<Finding>) {
+  claim @continues(old self)
+
   latest = @latest_start(@last_write_at else panic("a write is waiting"))
   Waiting { write, length, pause } = @waiting.remove(0)
   is_first = @file is none
