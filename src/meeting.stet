@@ -4,7 +4,9 @@ import json { Json }
 import ./catalog { File }
 import ./comparison { Comparison }
 import ./limits { Limits }
-import ./notices { Notice }
+import ./inputs { Proven }
+import ./notices { Notice, shows_dead }
+import ./outage
 import ./pcm { Format }
 import ./recorder { Recorder }
 import ./spans { Side }
@@ -35,13 +37,19 @@ pub type Meeting {
   last_sound_at: Duration = 0s,
   is_hush_told: Bool = false,
 }
-  claim are_for_each_side(@comparisons, @setup.limits.silence)
+  claim are_for_each_side(@recorders, @comparisons, @setup.limits.silence)
   // Every check has been given all that the recorders have written and that's been placed.
   claim every each in @comparisons { each.is_up_to_date(@recorders[0].track, @recorders[1].track) }
 
-spec fn are_for_each_side(comparisons: [Comparison; 2], limit: Duration) -> Bool {
+spec fn are_for_each_side(
+  recorders: [Recorder; 2],
+  comparisons: [Comparison; 2],
+  limit: Duration,
+) -> Bool {
   every i in 0..2 {
-    comparisons[i].side == Side.all[i] and comparisons[i].limit == limit
+    recorders[i].side == Side.all[i]
+      and comparisons[i].side == Side.all[i]
+      and comparisons[i].limit == limit
   }
 }
 
@@ -156,16 +164,16 @@ fn check_inputs(
   now: Duration,
   edit told: List<Notice>,
 ) {
-  proved require are_for_each_side(comparisons, limits.silence)
+  proved require are_for_each_side(recorders, comparisons, limits.silence)
   proved require every each in comparisons {
     each.is_true_to(recorders[0].track, recorders[1].track)
   }
 
-  claim are_for_each_side(comparisons, limits.silence)
+  claim are_for_each_side(recorders, comparisons, limits.silence)
   claim every each in comparisons { each.is_up_to_date(recorders[0].track, recorders[1].track) }
 
   for index in 0..2 {
-    invariant are_for_each_side(comparisons, limits.silence)
+    invariant are_for_each_side(recorders, comparisons, limits.silence)
     invariant every each in comparisons { each.is_true_to(recorders[0].track, recorders[1].track) }
     invariant every each in comparisons[..index] {
       each.is_up_to_date(recorders[0].track, recorders[1].track)

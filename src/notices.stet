@@ -30,6 +30,40 @@ pub fn Notice.is_alarm(self) -> Bool {
   }
 }
 
+// Whether the latest word on this recorder's input is an alarm, and not an "ok". `at_first` says
+// whether it was before these notices.
+pub spec fn shows_dead(told: [Notice], side: Side, at_first: Bool) -> Bool {
+  last = told.last() else return at_first
+  match last {
+    :trouble(which, :input(_), _) if which == side => true
+    :mended(which, :input(_)) if which == side => false
+    else => shows_dead(told[..told.size - 1], side, at_first)
+  }
+}
+
+// Whether notices have only been added, and none of them changes the latest word on an input. If
+// `dead` is given, its alarm may be repeated.
+pub spec fn adds_no_word(before: [Notice], after: [Notice], dead: Side?) -> Bool {
+  before.is_prefix_of(after) and every i in before.size..after.size {
+    after[i] is not :mended(_, :input(_))
+      and if after[i] is :trouble(side, :input(_), _) { dead == side }
+  }
+}
+
+pub proof fn latest_word_stands(before: [Notice], after: [Notice], dead: Side?) {
+  require adds_no_word(before, after, dead)
+
+  claim every side: Side {
+    every at_first: Bool {
+      if dead != side or shows_dead(before, side, at_first) {
+        shows_dead(after, side, at_first) == shows_dead(before, side, at_first)
+      }
+    }
+  }
+
+  if after.size > before.size { latest_word_stands(before, after[..after.size - 1], dead) }
+}
+
 // Turns times in the meeting into times of day.
 pub data WallClock { began: Moment, zone: Zone }
 

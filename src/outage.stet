@@ -2,8 +2,9 @@
 // a sound that none of them explains. That takes just the recorder's own sound, so the clerk hears
 // at once that a repair worked, even while the other recorder is down.
 import ./inputs { Fault, Proven, Signs }
+import ./rules
 import ./sound { Sound }
-import ./track { Track }
+import ./track { Piece, Track }
 
 // Whether this sound speaks for a repair. Noise that has drifted up out of silence doesn't.
 fn is_sign_of_life(sound: Sound, fault: Fault) -> Bool {
@@ -12,6 +13,7 @@ fn is_sign_of_life(sound: Sound, fault: Fault) -> Bool {
   claim if fault is :deafness and result { sound is :voice | :murmur }
   claim if sound is :flat | :looping { not result }
   claim if sound is :silent { result == (fault is :flatness) }
+  claim result == rules.mends(sound, fault)
 
   match fault {
     :flatness => sound is not :flat | :looping
@@ -30,6 +32,62 @@ pub type Outage {
   // How far it has been followed, which is its end if it has ended.
   pub readonly until: Duration,
   signs: Signs = Signs {},
+}
+  claim @signs.amount >= 0s
+
+// Whether the input has had 0.4 s of sound that speaks for a repair, since this fault passed the
+// limit.
+pub spec fn is_mended(recorded: Track, proven: Proven) -> Bool {
+  rules.mending_micros(recorded.pieces, proven, recorded.settled) >= 400_000
+}
+
+// Whether all that's still to be listened to comes after this time.
+pub spec fn Outage.has_reached(self, recorded: Track, time: Duration) -> Bool {
+  every piece in recorded.pieces {
+    if piece.end > @until { piece.end > time }
+  }
+}
+
+// Whether this outage can't end until that fault is mended.
+pub spec fn Outage.waits_for(self, recorded: Track, proven: Proven) -> Bool {
+  @faults.has(proven.fault)
+    and @has_reached(recorded, proven.passed_at)
+    and @signs.amount.micros() <= rules.mending_micros(recorded.pieces, proven, @until)
+}
+
+pub proof fn ends_when_mended(outage: Outage, recorded: Track, proven: Proven) {
+  claim if outage.has_ended() and outage.waits_for(recorded, proven) { is_mended(recorded, proven) }
+
+  counts_no_more_later(recorded.pieces, proven, outage.until, recorded.settled)
+}
+
+proof fn counts_no_more_later(pieces: [Piece], proven: Proven, end: Duration, settled: Duration) {
+  require every piece in pieces { piece.end <= settled }
+
+  claim rules.mending_micros(pieces, proven, end) <= rules.mending_micros(pieces, proven, settled)
+
+  if pieces.size > 0 {
+    counts_no_more_later(pieces[..pieces.size - 1], proven, end, settled)
+  }
+}
+
+pub proof fn later_sound_undoes_nothing(
+  outage: Outage?,
+  recorded: Track,
+  later: Track,
+  proven: Proven,
+) {
+  require later.continues(recorded) and 0s < proven.passed_at <= recorded.settled
+
+  claim if is_mended(recorded, proven) { is_mended(later, proven) }
+  claim if outage is some(standing) and standing.waits_for(recorded, proven) {
+    standing.waits_for(later, proven)
+  }
+
+  rules.mending_only_grows(recorded.pieces, later.pieces, proven, recorded.settled, later.settled)
+  if outage is some(standing) {
+    rules.mending_only_grows(recorded.pieces, later.pieces, proven, standing.until, standing.until)
+  }
 }
 
 pub fn Outage.new(first: Proven) -> Outage {
@@ -54,7 +112,36 @@ pub fn Outage.overlaps(self, other: Outage) -> Bool {
 
 // Listens on as far as `end`, unless the outage ends sooner.
 pub fn Outage.follow(edit self, recorded: Track, end: Duration) {
+  claim @first == old @first and (@has_ended() or @has_reached(recorded, end))
+  claim every proven: Proven {
+    if (old self).waits_for(recorded, proven) { @waits_for(recorded, proven) }
+  }
+
   while not @has_ended() and recorded.piece_from(@until) is some(piece) and piece.end <= end {
+    invariant every proven: Proven {
+      if (old self).waits_for(recorded, proven) { @waits_for(recorded, proven) }
+    }
+
+    invariant @signs.amount >= 0s
+
+    prove every proven: Proven {
+      rules.mending_micros(recorded.pieces, proven, @until)
+        <= rules.mending_micros(recorded.pieces, proven, piece.end)
+    } by {
+      rules.mending_only_grows(recorded.pieces, recorded.pieces, proven, @until, piece.end)
+    }
+
+    prove every proven: Proven {
+      if proven.passed_at < piece.end and rules.mends(piece.sound, proven.fault) {
+        rules.mending_micros(recorded.pieces, proven, piece.end)
+          >= rules.mending_micros(recorded.pieces, proven, @until)
+            + piece.end.micros()
+            - piece.start.micros()
+      }
+    } by {
+      rules.mending_piece_counts(recorded.pieces, piece, proven, @until)
+    }
+
     if @faults.all(fault => is_sign_of_life(piece.sound, fault)) {
       @signs.add(piece.start, piece.end)
     }

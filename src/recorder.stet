@@ -1,39 +1,88 @@
 // All that's known about one recorder, and the alarms that it has raised.
+import ./alarms { Alarms, reminder_interval }
 import ./catalog { Catalog, File }
-import ./inputs { Proven }
+import ./inputs { Fault, Proven }
 import ./limits { Limits }
-import ./notices { Notice, Trouble }
+import ./notices { Notice, adds_no_word, shows_dead }
 import ./outage { Outage }
 import ./pcm { Format }
 import ./spans { Side }
 import ./track { FileId, Finding, Track, Write }
 
-// An alarm is repeated this often until its cause is mended.
-const reminder_interval = 1m
-
-data Alarm { trouble: Trouble, since: Duration, told_at: Duration }
-
 pub type Recorder {
-  side: Side,
-  limits: Limits,
+  pub readonly side: Side,
+  pub readonly limits: Limits,
   pub readonly catalog: Catalog = Catalog.new(),
   pub readonly track: Track,
   // The files that have part of the meeting.
   used_files: Set<FileId> = Set(),
   // How long it has been watched since it last wrote.
   idle: Duration = 0s,
-  alarms: List<Alarm> = [],
+  alarms: Alarms,
   // The outage that an alarm stands for, and those that the clerk was told of before.
   outage: Outage? = none,
   past_outages: List<Outage> = [],
   surplus_told_at: Duration? = none,
+  // Every fault that the checks have found.
+  pub readonly judged: ProofOnly<List<Proven>> = proof_only([]),
+}
+  // An alarm stands for the input just while there's an outage.
+  claim @alarms.side == @side and every fault: Fault {
+    @alarms.has(:input(fault)) == (@outage?.first.fault == fault)
+  }
+  // Each fault that was found has been mended, or else there's an outage that lasts until it is.
+  claim every proven in @judged { is_followed_up(proven, @track, @outage) }
+
+spec fn is_followed_up(proven: Proven, recorded: Track, standing: Outage?) -> Bool {
+  0s < proven.passed_at <= recorded.settled
+    and (outage.is_mended(recorded, proven)
+      or (standing is some(each) and each.waits_for(recorded, proven)))
+}
+
+proof fn all_stay_followed_up(judged: [Proven], recorded: Track, later: Track, standing: Outage?) {
+  require later.continues(recorded)
+    and every proven in judged { is_followed_up(proven, recorded, standing) }
+
+  claim every proven in judged { is_followed_up(proven, later, standing) } by {
+    outage.later_sound_undoes_nothing(standing, recorded, later, proven)
+  }
+}
+
+pub spec fn Recorder.is_dead(self) -> Bool { @outage is not none }
+
+// Whether the notices that were added to `before` leave the clerk knowing if this input is dead.
+pub spec fn Recorder.has_kept_clerk_told(
+  self,
+  earlier: Recorder,
+  before: [Notice],
+  after: [Notice],
+) -> Bool {
+  @side == earlier.side and before.is_prefix_of(after) and every at_first: Bool {
+    shows_dead(after, @side.other(), at_first) == shows_dead(before, @side.other(), at_first)
+      and if shows_dead(before, @side, at_first) == earlier.is_dead() {
+        shows_dead(after, @side, at_first) == @is_dead()
+      }
+  }
+}
+
+// Whether there's an alarm for this recorder's input among the notices that were added to `before`.
+pub spec fn Recorder.has_raised(self, before: [Notice], after: [Notice]) -> Bool {
+  any i in before.size..after.size { after[i] is :trouble(side, :input(_), _) and side == @side }
+}
+
+// Whether the clerk has had an alarm that still stands, or one for an outage that lasted until
+// then.
+pub spec fn Recorder.was_alarmed_at(self, time: Duration) -> Bool {
+  @is_dead() or any past in @past_outages { time <= past.until }
 }
 
 pub fn Recorder.new(side: Side, format: Format, limits: Limits) -> Recorder {
-  Recorder { side, limits, track: Track.new(format, limits) }
+  Recorder { side, limits, track: Track.new(format, limits), alarms: Alarms.new(side) }
 }
 
 pub fn Recorder.update_file(edit self, file: File, edit told: List<Notice>) {
+  claim adds_no_word(old told, told, none)
+
   presence_before = @catalog.files.get(file.id)?.presence
   @catalog.put(file)
   if not @used_files.has(file.id) or presence_before == file.presence { return }
@@ -45,24 +94,28 @@ pub fn Recorder.update_file(edit self, file: File, edit told: List<Notice>) {
 }
 
 pub fn Recorder.add(edit self, write: Write, now: Duration, edit told: List<Notice>) {
-  claim @track.continues(old @track)
+  claim @track.continues(old @track) and adds_no_word(old told, told, none)
 
   @catalog.follow_to(write.file, write.to)
   @idle = 0s
-  @clear(:stall, edit told)
+  @alarms.clear(:stall, edit told)
   if @used_files.add(write.file) { told.push(:new_file(@side, @catalog.file(write.file).name)) }
   findings = @track.add(write)
+  proof all_stay_followed_up(@judged, old @track, @track, @outage)
   @report(findings, now, edit told)
 }
 
 pub fn Recorder.finish(edit self, now: Duration, edit told: List<Notice>) {
-  claim @track.continues(old @track)
+  claim @track.continues(old @track) and adds_no_word(old told, told, none)
 
   findings = @track.finish()
+  proof all_stay_followed_up(@judged, old @track, @track, @outage)
   @report(findings, now, edit told)
 }
 
 fn Recorder.report(edit self, findings: [Finding], now: Duration, edit told: List<Notice>) {
+  claim adds_no_word(old told, told, none)
+
   for finding in findings {
     match finding {
       :lost(amount, until) => told.push(:lost(@side, amount, until))
@@ -85,7 +138,33 @@ pub fn Recorder.judge(
   now: Duration,
   edit told: List<Notice>,
 ) {
-  for proven in found.sorted_by(proven => proven.passed_at) {
+  proved require every proven in found { 0s < proven.passed_at <= @track.settled }
+  claim every proven: Proven {
+    @judged.has(proven) == ((old @judged).has(proven) or found.has(proven))
+  }
+
+  claim @has_kept_clerk_told(old self, old told, told)
+
+  // Each fault raises an alarm unless the clerk has had one for it, and nothing else raises any.
+  claim every proven in found {
+    @has_raised(old told, told) or (old self).was_alarmed_at(proven.passed_at)
+  }
+
+  claim every i in (old told).size..told.size { is_word_on(told[i], @side, found) }
+
+  in_order = found.sorted_by(proven => proven.passed_at)
+  for done, proven in in_order {
+    invariant @judged == old @judged + in_order[..done]
+    invariant @has_kept_clerk_told(old self, old told, told)
+    invariant @has_raised(old told, told)
+      or (old self).is_dead()
+      or (not @is_dead() and @past_outages == old @past_outages)
+    invariant every earlier in in_order[..done] {
+      @has_raised(old told, told) or (old self).was_alarmed_at(earlier.passed_at)
+    }
+
+    invariant every i in (old told).size..told.size { is_word_on(told[i], @side, found) }
+
     @follow_outage(proven.passed_at, edit told)
     @take_up(proven, now, edit told)
   }
@@ -94,15 +173,39 @@ pub fn Recorder.judge(
   @follow_outage(@track.settled, edit told)
 }
 
+// Whether this is an "ok" for this input, or an alarm that says just what a check found.
+pub spec fn is_word_on(notice: Notice, side: Side, found: [Proven]) -> Bool {
+  match notice {
+    :mended(which, :input(_)) => which == side
+    :trouble(which, :input(fault), since) => which == side
+      and any proven in found { proven.fault == fault and proven.since == since }
+    else => false
+  }
+}
+
 // A comparison waits for the other recorder, so it may find a fault that's long over.
 fn Recorder.take_up(edit self, proven: Proven, now: Duration, edit told: List<Notice>) {
+  proved require 0s < proven.passed_at <= @track.settled
+  proved require if @outage is some(standing) { standing.has_reached(@track, proven.passed_at) }
+  claim @judged == old @judged + [proven] and @has_kept_clerk_told(old self, old told, told)
+
+  // It gets its own alarm, unless one stands for it already, or it's over and one stood while it
+  // lasted.
+  claim told == old told + [:trouble(@side, :input(proven.fault), proven.since)]
+    or (told == old told
+      and @past_outages == old @past_outages
+      and @is_dead() == (old self).is_dead()
+      and (old self).was_alarmed_at(proven.passed_at))
+
+  @judged = proof_only(@judged + [proven])
   var probe = Outage.new(proven)
   probe.follow(@track, @outage?.first.since else @track.settled)
+  proof outage.ends_when_mended(probe, @track, proven)
   if probe.has_ended() and @past_outages.any(past => probe.overlaps(past)) { return }
 
   if @outage is none {
     @outage = Outage.new(proven)
-    @raise(:input(proven.fault), proven.since, now, edit told)
+    @alarms.raise(:input(proven.fault), proven.since, now, edit told)
   } else if edit @outage is some(standing) and not probe.has_ended() {
     standing.include(proven.fault)
   } else {
@@ -113,13 +216,22 @@ fn Recorder.take_up(edit self, proven: Proven, now: Duration, edit told: List<No
 }
 
 fn Recorder.follow_outage(edit self, end: Duration, edit told: List<Notice>) {
+  claim if @outage is some(standing) { standing.has_reached(@track, end) }
+  claim @judged == old @judged and @has_kept_clerk_told(old self, old told, told)
+  claim if not (old self).is_dead() { not @is_dead() and @past_outages == old @past_outages }
+  claim every i in (old told).size..told.size { is_word_on(told[i], @side, []) }
+
   edit standing = @outage else return
   standing.follow(@track, end)
   if not standing.has_ended() { return }
+  prove every proven in @judged { outage.is_mended(@track, proven) } by {
+    outage.ends_when_mended(standing, @track, proven)
+  }
+
   fault = standing.first.fault
   @past_outages.push(standing)
   @outage = none
-  @clear(:input(fault), edit told)
+  @alarms.clear(:input(fault), edit told)
 }
 
 pub fn Recorder.restart_stall_timer(edit self) { @idle = 0s }
@@ -130,42 +242,17 @@ pub fn Recorder.is_stalled(self) -> Bool { @idle > @track.rhythm.patience(@limit
 pub fn Recorder.tick(edit self, watched: Duration, now: Duration, edit told: List<Notice>) {
   // Past the limit, the clerk is told of a stall or already has been, whatever has been learned.
   claim if min(old @idle + watched, now - (@track.last_write_at else 0s)) > @limits.stall {
-    (any alarm in old @alarms { alarm.trouble is :stall })
-      or any notice in told { notice is :trouble(_, :stall, _) }
+    (old @alarms).has(:stall) or any notice in told { notice is :trouble(_, :stall, _) }
   }
+
+  claim adds_no_word(old told, told, if @is_dead() { @side } else { none })
 
   since = @track.last_write_at else 0s
   @idle = min(@idle + watched, now - since)
-  if @is_stalled() { @raise(:stall, since, now, edit told) }
-  for edit alarm in @alarms {
-    if now - alarm.told_at < reminder_interval { continue }
-    alarm.told_at = now
-
-    // The words for deafness are true of any dead input.
-    has_changed = alarm.trouble is :input(_) and @outage?.has_changed == true
-    trouble: Trouble = if has_changed { :input(:deafness) } else { alarm.trouble }
-    told.push(:trouble(@side, trouble, alarm.since))
-  }
+  if @is_stalled() { @alarms.raise(:stall, since, now, edit told) }
+  spec raised = told
+  @alarms.remind(now, @outage?.has_changed == true, edit told)
+  prove raised.is_prefix_of(told) and every i in 0..raised.size { told[i] == raised[i] }
 }
 
-pub fn Recorder.remind_at_next_tick(edit self) {
-  for edit alarm in @alarms { alarm.told_at -= reminder_interval }
-}
-
-fn Recorder.raise(
-  edit self,
-  trouble: Trouble,
-  since: Duration,
-  now: Duration,
-  edit told: List<Notice>,
-) {
-  if @alarms.any(alarm => alarm.trouble == trouble) { return }
-  @alarms.push(Alarm { trouble, since, told_at: now })
-  told.push(:trouble(@side, trouble, since))
-}
-
-fn Recorder.clear(edit self, trouble: Trouble, edit told: List<Notice>) {
-  index = @alarms.find_where(alarm => alarm.trouble == trouble) else return
-  _ = @alarms.remove(index)
-  told.push(:mended(@side, trouble))
-}
+pub fn Recorder.remind_at_next_tick(edit self) { @alarms.remind_at_next_tick() }

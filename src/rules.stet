@@ -3,6 +3,7 @@
 import ./inputs { Evidence, Fault, Proven, Signs }
 import ./sound { Sound }
 import ./spans { Side, Span, are_joined }
+import ./track { Piece }
 
 pub spec fn sounds_like(own: Sound?, fault: Fault) -> Bool {
   match fault {
@@ -363,4 +364,63 @@ proof fn repair_is_later(spans: [Span], index: Int, side: Side, limit: Duration,
   claim if next_repair(spans, index, side, limit) is some(repair) { repair >= time }
 
   if index < spans.size { repair_is_later(spans, index + 1, side, limit, time) }
+}
+
+// Whether this sound counts toward calling off an alarm for this fault.
+pub spec fn mends(own: Sound, fault: Fault) -> Bool {
+  match fault {
+    :flatness => own is not :flat | :looping
+    :repetition => own is not :flat | :silent | :looping
+    :silence => own is :voice | :murmur | :noise | :drone
+    :hum | :deafness => own is :voice | :murmur
+  }
+}
+
+// How much such sound there is in the pieces that end after a fault passed the limit, up to `end`.
+pub spec fn mending_micros(pieces: [Piece], proven: Proven, end: Duration) -> Int {
+  claim result >= 0
+
+  last = pieces.last() else return 0
+  before = mending_micros(pieces[..pieces.size - 1], proven, end)
+  if not (proven.passed_at < last.end <= end and mends(last.sound, proven.fault)) { return before }
+  before + max(last.end.micros() - last.start.micros(), 0)
+}
+
+pub proof fn mending_only_grows(
+  pieces: [Piece],
+  more: [Piece],
+  proven: Proven,
+  end: Duration,
+  later: Duration,
+) {
+  require pieces.is_prefix_of(more) and end <= later
+  decreases more.size
+
+  claim mending_micros(pieces, proven, end) <= mending_micros(more, proven, later)
+
+  if more.size > 0 {
+    mending_only_grows(
+      pieces[..min(pieces.size, more.size - 1)],
+      more[..more.size - 1],
+      proven,
+      end,
+      later,
+    )
+  }
+}
+
+pub proof fn mending_piece_counts(pieces: [Piece], piece: Piece, proven: Proven, end: Duration) {
+  require pieces.has(piece)
+    and max(end, proven.passed_at) < piece.end
+    and mends(piece.sound, proven.fault)
+
+  claim mending_micros(pieces, proven, piece.end)
+    >= mending_micros(pieces, proven, end) + piece.end.micros() - piece.start.micros()
+
+  spec earlier = pieces[..pieces.size - 1]
+  if earlier.has(piece) {
+    mending_piece_counts(earlier, piece, proven, end)
+  } else {
+    mending_only_grows(earlier, earlier, proven, end, piece.end)
+  }
 }
