@@ -15,7 +15,7 @@ pub spec fn Progress.signals(self) -> [Proven] {
   rules.signals_in(@check.seen, @check.side, @check.fault, @check.limit)
 }
 
-spec fn is_compared(fault: Fault) -> Bool { fault is :silence | :hum | :deafness }
+pub spec fn is_compared(fault: Fault) -> Bool { fault is :silence | :hum | :deafness }
 
 // How far the tracks that this check needs are settled.
 spec fn Progress.horizon(self, main: Track, backup: Track) -> Duration {
@@ -88,6 +88,9 @@ pub spec fn Comparison.is_up_to_date(self, main: Track, backup: Track) -> Bool {
 pub spec fn Comparison.has_signaled(self, proven: Proven) -> Bool {
   any progress in @checks { progress.signals().has(proven) }
 }
+
+// What the check for this fault has seen.
+pub spec fn Comparison.seen(self, fault: Fault) -> [Span] { @checks[Int(fault)].check.seen }
 
 // Returns the faults that have passed the limit since the last call.
 pub fn Comparison.catch_up(edit self, main: Track, backup: Track) -> List<Proven> {

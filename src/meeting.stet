@@ -4,11 +4,12 @@ import json { Json }
 import ./catalog { File }
 import ./comparison { Comparison }
 import ./limits { Limits }
-import ./inputs { Proven }
+import ./inputs { Fault, Proven }
 import ./notices { Notice, shows_dead }
 import ./outage
 import ./pcm { Format }
 import ./recorder { Recorder }
+import ./rules
 import ./spans { Side }
 import ./track { Write }
 
@@ -36,10 +37,69 @@ pub type Meeting {
   last_tick: Duration = 0s,
   last_sound_at: Duration = 0s,
   is_hush_told: Bool = false,
+  // All the notices that it has returned.
+  told: ProofOnly<List<Notice>> = proof_only([]),
 }
   claim are_for_each_side(@recorders, @comparisons, @setup.limits.silence)
   // Every check has been given all that the recorders have written and that's been placed.
   claim every each in @comparisons { each.is_up_to_date(@recorders[0].track, @recorders[1].track) }
+  // Each recorder has been judged on all that its checks have found, and on nothing else.
+  claim is_judged_on(@recorders[0], @comparisons[0])
+    and is_judged_on(@recorders[1], @comparisons[1])
+  // The latest word on each input is an alarm just while it has an outage.
+  claim shows_dead(@told, :main, false) == @recorders[0].is_dead()
+    and shows_dead(@told, :backup, false) == @recorders[1].is_dead()
+
+spec fn is_judged_on(judged: Recorder, checks: Comparison) -> Bool {
+  every proven: Proven { checks.has_signaled(proven) == judged.judged.has(proven) }
+}
+
+// Whether these notices take the clerk from one state of the inputs to the other.
+spec fn tell_of(told: [Notice], before: [Recorder; 2], after: [Recorder; 2]) -> Bool {
+  shows_dead(told, :main, before[0].is_dead()) == after[0].is_dead()
+    and shows_dead(told, :backup, before[1].is_dead()) == after[1].is_dead()
+}
+
+// Whether each newly found fault has an alarm among these notices, unless the clerk has had one.
+spec fn are_reported(before: Recorder, after: Recorder, told: [Notice]) -> Bool {
+  every proven in after.judged {
+    before.judged.has(proven)
+      or after.has_raised([], told)
+      or before.was_alarmed_at(proven.passed_at)
+  }
+}
+
+// Whether each alarm for an input among these notices is for a fault that a check has found.
+spec fn are_founded(told: [Notice], recorders: [Recorder; 2]) -> Bool {
+  every notice in told {
+    if notice is :trouble(side, :input(_), _) {
+      recorder.is_word_on(notice, side, recorders[Int(side)].judged)
+    }
+  }
+}
+
+// The checks have seen the meeting as it was placed. Wherever the rules say that a fault passed the
+// limit in that, the latest word on the input is an alarm, unless it has been mended since.
+pub proof fn dead_input_is_reported(meeting: Meeting, side: Side, fault: Fault) {
+  spec seen = meeting.comparisons[Int(side)].seen(fault)
+  spec own = meeting.recorder(side).track
+  spec other = meeting.recorder(side.other()).track
+  spec is_compared = fault is :silence | :hum | :deafness
+  claim spans.run_to(
+    seen,
+    max(if is_compared { min(own.settled, other.settled) } else { own.settled }, 0s),
+  )
+  claim every span in seen {
+    spans.is_true_of(span.heard(side), own, span.start, span.end)
+      and if is_compared {
+        spans.is_true_of(span.heard(side.other()), other, span.start, span.end)
+      }
+  }
+
+  claim every proven in rules.signals_in(seen, side, fault, meeting.setup.limits.silence) {
+    shows_dead(meeting.told, side, false) or outage.is_mended(own, proven)
+  }
+}
 
 spec fn are_for_each_side(
   recorders: [Recorder; 2],
@@ -64,9 +124,15 @@ pub fn Meeting.new(setup: Setup) -> Meeting {
 pub fn Meeting.recorder(self, side: Side) -> read Recorder { @recorders[Int(side)] }
 
 pub fn Meeting.apply(edit self, event: Event) -> List<Notice> {
+  claim @told == old @told + result and are_founded(result, @recorders)
+  claim every i in 0..2 { are_reported((old @recorders)[i], @recorders[i], result) }
+
   var told = List<Notice>()
   match event {
-    :file(side, file) => @recorders[Int(side)].update_file(file, edit told)
+    :file(side, file) => {
+      @recorders[Int(side)].update_file(file, edit told)
+      proof notices.latest_word_stands([], told, none)
+    }
     :wrote(side, write) => {
       @now = max(@now, write.at)
       if write.sounds.any(sound => sound.is_loud) {
@@ -80,24 +146,38 @@ pub fn Meeting.apply(edit self, event: Event) -> List<Notice> {
     }
   }
 
+  @told = proof_only(@told + told)
+  proof clerk_is_up_to_date(old @told, told, old @recorders, @recorders)
   told
 }
 
 // Lets time pass. Time when the watcher wasn't running doesn't count toward a stall, since the
 // recorders' writes in that time haven't been looked at yet.
 pub fn Meeting.tick(edit self, now: Duration) -> List<Notice> {
+  claim @told == old @told + result
+
+  // It only repeats an input's alarm while that stands.
+  claim every notice in result {
+    if notice is :trouble(side, :input(_), _) { @recorder(side).is_dead() }
+  }
+
   var told = List<Notice>()
   passed = max(now - @last_tick, 0s)
   if passed > longest_tick { told.push(:away(@last_tick)) }
   @last_tick += passed
   @now = max(@now, now)
-  for edit recorder in @recorders { recorder.tick(min(passed, longest_tick), @now, edit told) }
+  watched = min(passed, longest_tick)
+  @recorders[0].tick(watched, @now, edit told)
+  @recorders[1].tick(watched, @now, edit told)
 
   if not @is_hush_told and @written_until() - @last_sound_at > long_hush {
     @is_hush_told = true
     told.push(:hush(@last_sound_at))
   }
 
+  @told = proof_only(@told + told)
+  proof reminders_change_nothing(told, @recorders)
+  proof clerk_is_up_to_date(old @told, told, old @recorders, @recorders)
   told
 }
 
@@ -124,10 +204,16 @@ pub fn Meeting.is_complete_until(self, end: Duration) -> Bool {
 
 // Decides all that's still open, since no more writes will come.
 pub fn Meeting.finish(edit self) -> List<Notice> {
+  claim @told == old @told + result and are_founded(result, @recorders)
+  claim every i in 0..2 { are_reported((old @recorders)[i], @recorders[i], result) }
+
   var told = List<Notice>()
-  for edit recorder in @recorders { recorder.finish(@now, edit told) }
+  @recorders[0].finish(@now, edit told)
+  @recorders[1].finish(@now, edit told)
   proof all_stay_true(@comparisons, old @recorders, @recorders)
   check_inputs(edit @recorders, edit @comparisons, @setup.limits, @now, edit told)
+  @told = proof_only(@told + told)
+  proof clerk_is_up_to_date(old @told, told, old @recorders, @recorders)
   told
 }
 
@@ -157,6 +243,35 @@ proof fn all_stay_true(comparisons: [Comparison; 2], before: [Recorder; 2], afte
   )
 }
 
+proof fn reminders_change_nothing(told: [Notice], recorders: [Recorder; 2]) {
+  require every notice in told {
+    notice is not :mended(_, :input(_))
+      and if notice is :trouble(side, :input(_), _) { recorders[Int(side)].is_dead() }
+  }
+
+  claim tell_of(told, recorders, recorders)
+
+  if told.size > 0 { reminders_change_nothing(told[..told.size - 1], recorders) }
+}
+
+proof fn clerk_is_up_to_date(
+  earlier: [Notice],
+  told: [Notice],
+  before: [Recorder; 2],
+  after: [Recorder; 2],
+) {
+  require shows_dead(earlier, :main, false) == before[0].is_dead()
+    and shows_dead(earlier, :backup, false) == before[1].is_dead()
+  require tell_of(told, before, after)
+
+  claim shows_dead(earlier + told, :main, false) == after[0].is_dead()
+    and shows_dead(earlier + told, :backup, false) == after[1].is_dead()
+
+  notices.latest_word_of_both(earlier, told, :main)
+  notices.latest_word_of_both(earlier, told, :backup)
+}
+
+// Passes on to each recorder what its checks find in the sound that's newly placed.
 fn check_inputs(
   edit recorders: [Recorder; 2],
   edit comparisons: [Comparison; 2],
@@ -165,22 +280,24 @@ fn check_inputs(
   edit told: List<Notice>,
 ) {
   proved require are_for_each_side(recorders, comparisons, limits.silence)
-  proved require every each in comparisons {
-    each.is_true_to(recorders[0].track, recorders[1].track)
+    and notices.adds_no_word([], told, none)
+  proved require every i in 0..2 {
+    comparisons[i].is_true_to(recorders[0].track, recorders[1].track)
+      and is_judged_on(recorders[i], comparisons[i])
   }
 
   claim are_for_each_side(recorders, comparisons, limits.silence)
-  claim every each in comparisons { each.is_up_to_date(recorders[0].track, recorders[1].track) }
-
-  for index in 0..2 {
-    invariant are_for_each_side(recorders, comparisons, limits.silence)
-    invariant every each in comparisons { each.is_true_to(recorders[0].track, recorders[1].track) }
-    invariant every each in comparisons[..index] {
-      each.is_up_to_date(recorders[0].track, recorders[1].track)
-    }
-
-    found = comparisons[index].catch_up(recorders[0].track, recorders[1].track)
-    has_missed_voices = comparisons[index].missed_voices() > limits.slack
-    recorders[index].judge(found, has_missed_voices, now, edit told)
+  claim every i in 0..2 {
+    comparisons[i].is_up_to_date(recorders[0].track, recorders[1].track)
+      and is_judged_on(recorders[i], comparisons[i])
+      and are_reported((old recorders)[i], recorders[i], told)
   }
+
+  claim tell_of(told, old recorders, recorders) and are_founded(told, recorders)
+
+  proof notices.latest_word_stands([], told, none)
+  on_main = comparisons[0].catch_up(recorders[0].track, recorders[1].track)
+  on_backup = comparisons[1].catch_up(recorders[0].track, recorders[1].track)
+  recorders[0].judge(on_main, comparisons[0].missed_voices() > limits.slack, now, edit told)
+  recorders[1].judge(on_backup, comparisons[1].missed_voices() > limits.slack, now, edit told)
 }

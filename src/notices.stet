@@ -23,6 +23,8 @@ pub type Notice =
   | ending
 
 pub fn Notice.is_alarm(self) -> Bool {
+  claim if self is :trouble(_, _, _) { result }
+
   match self {
     :trouble(_, _, _) | :lost(_, _, _) | :surplus(_) | :overwritten(_, _) => true
     :mended(_, _) | :new_file(_, _) | :left(_, _) | :unreadable(_, _) | :hush(_) | :away(_) => false
@@ -62,6 +64,13 @@ pub proof fn latest_word_stands(before: [Notice], after: [Notice], dead: Side?) 
   }
 
   if after.size > before.size { latest_word_stands(before, after[..after.size - 1], dead) }
+}
+
+pub proof fn latest_word_of_both(earlier: [Notice], later: [Notice], side: Side) {
+  claim shows_dead(earlier + later, side, false)
+    == shows_dead(later, side, shows_dead(earlier, side, false))
+
+  if later.size > 0 { latest_word_of_both(earlier, later[..later.size - 1], side) }
 }
 
 // Turns times in the meeting into times of day.
