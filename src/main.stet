@@ -15,6 +15,17 @@ import ./options { Options, WatchOptions }
 import ./stopwatch { Stopwatch }
 import ./watch { Watch }
 
+// Only the meeting's folder, journal and list are ever written.
+claim never uses files except [
+  files.read,
+  Archive.lock,
+  Archive.begin_journal,
+  Archive.keep_journal,
+  Archive.save_list,
+]
+
+claim never uses programs
+
 fn watch_meeting(main_folder: Path, backup_folder: Path, options: WatchOptions) -> FinalList {
   local_zone = zone.local(system.time_zone())
   kept = Archive { folder: options.meeting.path() }

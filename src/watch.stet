@@ -97,13 +97,16 @@ fn Watch.follow_recorders(
 }
 
 fn Watch.run_until_stopped(edit self, planned_end: Duration?, signals: SignalQueue) -> Duration {
+  // What's found in the last writes is told too.
+  claim after Meeting.apply(_, _) returned notices { Watch.tell(_, notices) called }
+  claim any Meeting.finish(_) returned notices { Watch.tell(_, notices) called }
+
   var end = @meeting.now, saved_at = @stopwatch.now()
   @tell([:watching])
   while planned_end != end {
     is_stopped = signals.next(wait: tick_interval) is not none
     @take_news()
-    now = @stopwatch.now()
-    @tell(@meeting.tick(now))
+    now = @let_time_pass()
     end = min(now, planned_end else now)
     if is_stopped or @is_output_lost { break }
     if end - saved_at >= save_interval {
@@ -115,6 +118,15 @@ fn Watch.run_until_stopped(edit self, planned_end: Duration?, signals: SignalQue
   @wait_for_buffers(end, signals)
   @tell(@meeting.finish())
   end
+}
+
+// Returns the time.
+fn Watch.let_time_pass(edit self) -> Duration {
+  claim any Meeting.tick(_, _) returned notices { Watch.tell(_, notices) called }
+
+  now = @stopwatch.now()
+  @tell(@meeting.tick(now))
+  now
 }
 
 // The end of the meeting is still in the recorders' buffers. They may be switched off at any moment
@@ -130,6 +142,8 @@ fn Watch.wait_for_buffers(edit self, end: Duration, signals: SignalQueue) {
 }
 
 fn Watch.take_news(edit self) {
+  claim after Meeting.apply(_, _) returned notices { Watch.tell(_, notices) called }
+
   for news in queue.drain(inbox) {
     match news {
       :event(event) => {
@@ -142,12 +156,21 @@ fn Watch.take_news(edit self) {
   }
 }
 
-// A watcher that nobody can hear mustn't seem to be at work, so a failure here ends the watch.
 fn Watch.tell(edit self, notices: [Notice]) {
-  for notice in notices {
-    bell = if notice.is_alarm() and Terminal.is_terminal(:output) { "\u{7}" } else { "" }
-    io.write_stdout("{bell}{notice.line(@clock, @stopwatch.now())}\n") catch _ {
-      @is_output_lost = true
+  claim every notice in notices { Watch.print(_, notice) called }
+
+  for notice in notices { @print(notice) }
+}
+
+// A watcher that nobody can hear mustn't seem to be at work, so a failure here ends the watch.
+fn Watch.print(edit self, notice: Notice) {
+  claim @is_output_lost
+    or any Notice.line(given, _, _) returned line {
+      given == notice and any io.write_stdout(bytes) returned _ { bytes.ends_with("{line}\n") }
     }
+
+  bell = if notice.is_alarm() and Terminal.is_terminal(:output) { "\u{7}" } else { "" }
+  io.write_stdout("{bell}{notice.line(@clock, @stopwatch.now())}\n") catch _ {
+    @is_output_lost = true
   }
 }
