@@ -171,7 +171,9 @@ fn Track.place_next(edit self, edit findings: List<Finding>) {
     }
   }
 
-  if @count_surplus(squeeze - length / drift_ratio) { findings.push(:surplus) }
+  // A gap that was taken to be too long is given back as a squeeze, which is no surplus.
+  gap = max(start - @settled, 0s)
+  if @count_surplus(squeeze - gap - length / drift_ratio) { findings.push(:surplus) }
   is_unsure = has_gap and is_same_file and length > @limits.slack
   fresh = cut_up(write, @format, start, end, is_unsure)
   @file = write.file

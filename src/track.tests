@@ -149,3 +149,18 @@ test "writes that are late by turns and changes of file raise no alarm" (
 
   expect bench.findings == [] and bench.track.finish() == []
 }
+
+// A file that begins with late writes is placed late, and is squeezed once they're on time again.
+test "files that each begin a little late don't add up to a surplus" {
+  var bench = Bench {}
+  bench.write(4s, 4s, times: 5)
+  for _ in 0..20 {
+    bench.next_file()
+    bench.write(4s + 200ms + 300ms, 4s)
+    bench.write(4s, 4s)
+    bench.write(4s - 300ms, 4s)
+    bench.write(4s, 4s, times: 12)
+  }
+
+  expect bench.findings == []
+}
