@@ -41,6 +41,10 @@ pub type Meeting {
   told: ProofOnly<List<Notice>> = proof_only([]),
 }
   claim are_for_each_side(@recorders, @comparisons, @setup.limits.silence)
+  claim every side: Side {
+    @recorders[Int(side)].limits == @setup.limits
+      and @recorders[Int(side)].track.format == @setup.format(side)
+  }
   // Every check has been given all that the recorders have written and that's been placed.
   claim every each in @comparisons { each.is_up_to_date(@recorders[0].track, @recorders[1].track) }
   // Each recorder has been judged on all that its checks have found, and on nothing else.
@@ -75,6 +79,12 @@ spec fn are_founded(told: [Notice], recorders: [Recorder; 2]) -> Bool {
     if notice is :trouble(side, :input(_), _) {
       recorder.is_word_on(notice, side, recorders[Int(side)].judged)
     }
+  }
+}
+
+spec fn are_only_for_inputs(told: [Notice]) -> Bool {
+  every notice in told {
+    if notice.is_alarm() { notice is :trouble(_, :input(_), _) }
   }
 }
 
@@ -127,6 +137,18 @@ pub fn Meeting.apply(edit self, event: Event) -> List<Notice> {
   claim @told == old @told + result and are_founded(result, @recorders)
   claim every i in 0..2 { are_reported((old @recorders)[i], @recorders[i], result) }
 
+  // A new file raises no alarm, and nor does an ordinary write, unless a check finds its input
+  // dead.
+  claim if event is :file(_, file) and file.presence is not :overwritten {
+    notices.adds_no_alarm([], result)
+  }
+
+  claim if event is :wrote(side, _) {
+    every began: List<Duration> {
+      if @recorder(side).track.is_ordinary(began) { are_only_for_inputs(result) }
+    }
+  }
+
   var told = List<Notice>()
   match event {
     :file(side, file) => {
@@ -156,9 +178,20 @@ pub fn Meeting.apply(edit self, event: Event) -> List<Notice> {
 pub fn Meeting.tick(edit self, now: Duration) -> List<Notice> {
   claim @told == old @told + result
 
-  // It only repeats an input's alarm while that stands.
+  // It only repeats an input's alarm while that stands, and takes no change of file for a stall.
   claim every notice in result {
-    if notice is :trouble(side, :input(_), _) { @recorder(side).is_dead() }
+    match notice {
+      :trouble(side, :input(_), _) => @recorder(side).is_dead()
+      :trouble(side, :stall, _) => (old self).recorder(side).may_be_stalled(@now)
+      else => not notice.is_alarm()
+    }
+  }
+
+  // A recorder that has been watched for longer than the limit without writing is reported.
+  claim @now == max(old @now, now) and every before in old @recorders {
+    if before.is_overdue((now - old @last_tick).clamp(0s, 2s), @now) {
+      before.has_stall_told(result)
+    }
   }
 
   var told = List<Notice>()
@@ -206,6 +239,15 @@ pub fn Meeting.is_complete_until(self, end: Duration) -> Bool {
 pub fn Meeting.finish(edit self) -> List<Notice> {
   claim @told == old @told + result and are_founded(result, @recorders)
   claim every i in 0..2 { are_reported((old @recorders)[i], @recorders[i], result) }
+
+  claim every on_main: List<Duration> {
+    every on_backup: List<Duration> {
+      if @recorder(:main).track.is_ordinary(on_main)
+          and @recorder(:backup).track.is_ordinary(on_backup) {
+        are_only_for_inputs(result)
+      }
+    }
+  }
 
   var told = List<Notice>()
   @recorders[0].finish(@now, edit told)
@@ -294,6 +336,7 @@ fn check_inputs(
   }
 
   claim tell_of(told, old recorders, recorders) and are_founded(told, recorders)
+  claim if are_only_for_inputs(old told) { are_only_for_inputs(told) }
 
   proof notices.latest_word_stands([], told, none)
   on_main = comparisons[0].catch_up(recorders[0].track, recorders[1].track)

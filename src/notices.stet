@@ -52,6 +52,10 @@ pub spec fn adds_no_word(before: [Notice], after: [Notice], dead: Side?) -> Bool
   }
 }
 
+pub spec fn adds_no_alarm(before: [Notice], after: [Notice]) -> Bool {
+  every i in before.size..after.size { not after[i].is_alarm() }
+}
+
 pub proof fn latest_word_stands(before: [Notice], after: [Notice], dead: Side?) {
   require adds_no_word(before, after, dead)
 

@@ -3,7 +3,7 @@ import ./alarms { Alarms, reminder_interval }
 import ./catalog { Catalog, File }
 import ./inputs { Fault, Proven }
 import ./limits { Limits }
-import ./notices { Notice, adds_no_word, shows_dead }
+import ./notices { Notice, adds_no_alarm, adds_no_word, shows_dead }
 import ./outage { Outage }
 import ./pcm { Format }
 import ./spans { Side }
@@ -26,6 +26,7 @@ pub type Recorder {
   // Every fault that the checks have found.
   pub readonly judged: ProofOnly<List<Proven>> = proof_only([]),
 }
+  claim @track.limits == @limits
   // An alarm stands for the input just while there's an outage.
   claim @alarms.side == @side and every fault: Fault {
     @alarms.has(:input(fault)) == (@outage?.first.fault == fault)
@@ -95,6 +96,9 @@ pub fn Recorder.update_file(edit self, file: File, edit told: List<Notice>) {
 
 pub fn Recorder.add(edit self, write: Write, now: Duration, edit told: List<Notice>) {
   claim @track.continues(old @track) and adds_no_word(old told, told, none)
+  claim every began: List<Duration> {
+    if @track.is_ordinary(began) { adds_no_alarm(old told, told) }
+  }
 
   @catalog.follow_to(write.file, write.to)
   @idle = 0s
@@ -107,6 +111,9 @@ pub fn Recorder.add(edit self, write: Write, now: Duration, edit told: List<Noti
 
 pub fn Recorder.finish(edit self, now: Duration, edit told: List<Notice>) {
   claim @track.continues(old @track) and adds_no_word(old told, told, none)
+  claim every began: List<Duration> {
+    if @track.is_ordinary(began) { adds_no_alarm(old told, told) }
+  }
 
   findings = @track.finish()
   proof all_stay_followed_up(@judged, old @track, @track, @outage)
@@ -115,6 +122,7 @@ pub fn Recorder.finish(edit self, now: Duration, edit told: List<Notice>) {
 
 fn Recorder.report(edit self, findings: [Finding], now: Duration, edit told: List<Notice>) {
   claim adds_no_word(old told, told, none)
+  claim if findings.is_empty() { told == old told }
 
   for finding in findings {
     match finding {
@@ -238,11 +246,35 @@ pub fn Recorder.restart_stall_timer(edit self) { @idle = 0s }
 
 pub fn Recorder.is_stalled(self) -> Bool { @idle > @track.rhythm.patience(@limits) }
 
+// Whether it will have been watched for longer than the limit, without writing.
+pub spec fn Recorder.is_overdue(self, watched: Duration, now: Duration) -> Bool {
+  min(@idle + watched, now - (@track.last_write_at else 0s)) > @limits.stall
+}
+
+pub spec fn Recorder.has_stall_told(self, told: [Notice]) -> Bool {
+  @alarms.has(:stall)
+    or any notice in told { notice is :trouble(side, :stall, _) and side == @side }
+}
+
+// Whether it's known to have stalled, or hasn't written for longer than a change of file may take.
+// That's the last pause of one file, the slack, and the first pause of the next.
+pub spec fn Recorder.may_be_stalled(self, now: Duration) -> Bool {
+  wait = now - (@track.last_write_at else 0s)
+  @alarms.has(:stall)
+    or wait > @limits.stall
+    or (@track.rhythm.usual_pause() is some(usual) and wait > usual * 2 + @limits.slack)
+}
+
 // Lets time pass. `watched` is how much of it the watcher was running for.
 pub fn Recorder.tick(edit self, watched: Duration, now: Duration, edit told: List<Notice>) {
   // Past the limit, the clerk is told of a stall or already has been, whatever has been learned.
-  claim if min(old @idle + watched, now - (@track.last_write_at else 0s)) > @limits.stall {
-    (old @alarms).has(:stall) or any notice in told { notice is :trouble(_, :stall, _) }
+  claim if (old self).is_overdue(watched, now) { (old self).has_stall_told(told) }
+
+  // Within the time that a change of file may take, no stall is raised.
+  claim every i in (old told).size..told.size {
+    told[i] is :trouble(side, trouble, _)
+      and side == @side
+      and if trouble is :stall { (old self).may_be_stalled(now) }
   }
 
   claim adds_no_word(old told, told, if @is_dead() { @side } else { none })

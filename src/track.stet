@@ -5,6 +5,8 @@
 // written before it's made. A write that comes late may only have been held up, and then the
 // recorder soon catches up with the clock. If it stays behind, that much time was lost. So a late
 // write waits here until later ones show which it was.
+part track_rules
+
 import json { Json }
 import time
 import ./limits { Limits }
@@ -51,8 +53,8 @@ const drift_ratio = 2000
 data Waiting { write: Write, length: Duration, pause: Duration }
 
 pub type Track {
-  format: Format,
-  limits: Limits,
+  pub readonly format: Format,
+  pub readonly limits: Limits,
   pub readonly pieces: List<Piece> = [],
   // Everything before this time is decided.
   pub readonly settled: Duration = 0s,
@@ -65,6 +67,7 @@ pub type Track {
   // Small losses in that file, which are reported once they add up.
   unreported_loss: Duration = 0s,
   surplus: Duration = 0s,
+  pub readonly arrivals: ProofOnly<List<Arrival>> = proof_only([]),
 }
   // The pieces are in order, and don't overlap.
   claim every i in 0..@pieces.size {
@@ -72,7 +75,14 @@ pub type Track {
   }
   claim every piece in @pieces { piece.start < piece.end }
   claim every piece in @pieces { piece.end <= @settled }
-  claim if @file is none { @settled == 0s }
+  claim if @file is none {
+    @settled == 0s and @pieces.is_empty() and @surplus == 0s and @unreported_loss == 0s
+  }
+  claim @surplus >= 0s and @unreported_loss >= 0s
+  // Ordinary writes are placed within the slack of when they were really recorded.
+  claim every began: List<Duration> {
+    if @is_ordinary(began) { @is_in_order() and @is_in_step(began) }
+  }
 
 // Whether all that was settled in an earlier track still stands in this one. Until the meeting's
 // first moment is settled, sound from before it may still come.
@@ -88,13 +98,30 @@ pub fn Track.new(format: Format, limits: Limits) -> Track { Track { format, limi
 
 pub fn Track.add(edit self, take write: Write) -> List<Finding> {
   claim @continues(old self)
+  claim @arrivals
+    == old @arrivals + [
+      Arrival {
+        file: (old write).file,
+        at: (old write).at,
+        length: @format.duration((old write).to - (old write).from),
+      },
+    ]
+
+  // Ordinary changes of file are never taken for lost time or a surplus, however many there are.
+  claim every began: List<Duration> {
+    if @is_ordinary(began) { result.is_empty() }
+  }
 
   previous = @last_write_at else write.at
   now = max(previous, write.at)
-  @last_write_at = now
   length = @format.duration(write.to - write.from)
   position = @position_for(write.file)
+  @last_write_at = now
+  @arrivals = proof_only(@arrivals + [Arrival { file: write.file, at: write.at, length }])
   @waiting.insert(position, Waiting { write, length, pause: now - previous })
+  prove every began: List<Duration> {
+    if @is_ordinary(began) { (old self).is_ordinary(began) }
+  }
 
   var findings = List<Finding>()
   while not @waiting.is_empty() and @can_place_next(now) { @place_next(edit findings) }
@@ -103,7 +130,10 @@ pub fn Track.add(edit self, take write: Write) -> List<Finding> {
 
 // Places the writes that are still waiting, since no more will come.
 pub fn Track.finish(edit self) -> List<Finding> {
-  claim @continues(old self)
+  claim @continues(old self) and @arrivals == old @arrivals
+  claim every began: List<Duration> {
+    if @is_ordinary(began) { result.is_empty() }
+  }
 
   var findings = List<Finding>()
   while not @waiting.is_empty() { @place_next(edit findings) }
@@ -118,8 +148,24 @@ fn Track.position_for(self, file: FileId) -> Size {
 
 // The latest time at which the waiting sound can have begun, going by the writes up to `until`.
 fn Track.latest_start(self, until: Duration) -> Duration {
+  claim every began: List<Duration> {
+    if @is_ordinary(began) and @last_write_at == until and @waiting.first() is some(next) {
+      began[@placed()] <= result <= next.write.at - next.length
+    }
+  }
+
   var latest = until, total = 0s
-  for each in @waiting {
+  for done, each in @waiting {
+    invariant if done == 0 { total == 0s and latest == until }
+    invariant every began: List<Duration> {
+      if @is_ordinary(began) and @last_write_at == until and done > 0 {
+        began[@placed()] <= latest <= @waiting[0].write.at - @waiting[0].length
+          and total >= 0s
+          and began[@placed()].micros() + total.micros()
+            <= made_micros(@arrivals, began, @placed() + done)
+      }
+    }
+
     total += each.length
     if each.write.at <= until { latest = min(latest, each.write.at - total) }
   }
@@ -144,7 +190,10 @@ fn Track.can_place_next(self, now: Duration) -> Bool {
 }
 
 fn Track.place_next(edit self, edit findings: List<Finding>) {
-  claim @continues(old self)
+  claim @continues(old self) and @arrivals == old @arrivals
+  claim every began: List<Duration> {
+    if @is_ordinary(began) { findings == old findings }
+  }
 
   latest = @latest_start(@last_write_at else panic("a write is waiting"))
   Waiting { write, length, pause } = @waiting.remove(0)
@@ -166,14 +215,18 @@ fn Track.place_next(edit self, edit findings: List<Finding>) {
 
   if not is_first {
     if not has_gap and pause <= @limits.stall { @rhythm.learn(pause, write.at) }
-    if @count_loss(start - @settled - squeeze, is_same_file) is some(amount) {
+    loss = start - @settled - squeeze
+    if count_loss(edit @unreported_loss, loss, is_same_file, @limits.slack) is some(amount) {
       findings.push(:lost(amount, start))
     }
   }
 
   // A gap that was taken to be too long is given back as a squeeze, which is no surplus.
   gap = max(start - @settled, 0s)
-  if @count_surplus(squeeze - gap - length / drift_ratio) { findings.push(:surplus) }
+  if count_surplus(edit @surplus, squeeze - gap - length / drift_ratio, @limits.slack) {
+    findings.push(:surplus)
+  }
+
   is_unsure = has_gap and is_same_file and length > @limits.slack
   fresh = cut_up(write, @format, start, end, is_unsure)
   @file = write.file
@@ -183,22 +236,27 @@ fn Track.place_next(edit self, edit findings: List<Finding>) {
 
 // Returns the loss so far, if it's now enough to report. A change of file may lose the slack, and
 // may bring to light as much again from before it, so the bar is twice the slack.
-fn Track.count_loss(edit self, loss: Duration, is_same_file: Bool) -> Duration? {
+fn count_loss(
+  edit unreported: Duration,
+  loss: Duration,
+  is_same_file: Bool,
+  slack: Duration,
+) -> Duration? {
   // Changes of file never add up to an alarm, and no large loss goes unreported.
-  claim if not is_same_file and loss <= @limits.slack * 2 { result is none }
-  claim if loss > @limits.slack * 2 and old @unreported_loss >= 0s { result is not none }
+  claim if not is_same_file and loss <= slack * 2 { result is none }
+  claim if loss > slack * 2 and old unreported >= 0s { result is not none }
 
-  total = if is_same_file { max(@unreported_loss + loss, 0s) } else { loss }
-  is_reported = total > @limits.slack * 2
-  @unreported_loss = if is_same_file and not is_reported { total } else { 0s }
+  total = if is_same_file { max(unreported + loss, 0s) } else { loss }
+  is_reported = total > slack * 2
+  unreported = if is_same_file and not is_reported { total } else { 0s }
   if is_reported { total } else { none }
 }
 
 // Returns true if the surplus so far is now enough to report.
-fn Track.count_surplus(edit self, excess: Duration) -> Bool {
-  @surplus = max(@surplus + excess, 0s)
-  is_reported = @surplus > @limits.slack * 2
-  if is_reported { @surplus = 0s }
+fn count_surplus(edit surplus: Duration, excess: Duration, slack: Duration) -> Bool {
+  surplus = max(surplus + excess, 0s)
+  is_reported = surplus > slack * 2
+  if is_reported { surplus = 0s }
   is_reported
 }
 
