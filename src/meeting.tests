@@ -58,6 +58,55 @@ test "a recorder that slows to a pace that's been forgotten stalls until that ha
     == [(332s, :trouble(:main, :stall, 326.6s)), (337.6s, :trouble(:main, :stall, 332.2s))]
 }
 
+test "a burst isn't forgotten because slightly longer pauses came before it" {
+  var play = under_way(56, 1)
+  play.run(1m, voice, voice)
+  for _ in 0..20 {
+    play.change_file(:main)
+    play.run(100ms, :off, voice)
+    play.run(5.6s, voice, voice)
+  }
+
+  play.run(3m, voice, voice)
+  for _ in 0..90 {
+    play.change_file(:main)
+    play.run(1.4s, voice, voice)
+  }
+
+  play.run(1m, voice, voice)
+  expect play.alarms() == []
+}
+
+// For a while, files of one length follow each other, with one loss between them.
+data Spell { file: FileLength, loss: OrdinaryLoss, seconds: SpellLength }
+type SpellLength = Int where 1 <= it <= 330
+
+// This draws any run of short files. The one alarm that they can lead to is the one that NOTES.md
+// gives, for a burst that hasn't come twice in five minutes.
+test "whatever the files' lengths, a burst that's still usual raises no alarm" (
+  burst: Burst,
+  spells: [Spell; 4],
+) {
+  var play = under_way(burst, 10), full_bursts = List<Duration>()
+  for n in 2..=200 / burst { full_bursts.push(step * burst * n) }
+  for spell in spells {
+    end = play.now + 1s * spell.seconds
+    while play.now < end {
+      play.change_file(:main)
+      play.run(step * spell.loss, :off, voice)
+      for n in 2..=spell.file / burst { full_bursts.push(play.now + step * burst * n) }
+      play.run(step * spell.file, voice, voice)
+    }
+  }
+
+  play.run(20s, voice, voice)
+  play.finish()
+  for (_, alarm) in play.alarms() {
+    expect alarm is :trouble(:main, :stall, since)
+      and full_bursts.count(at => since - 5m < at <= since) < 2
+  }
+}
+
 test "silence against sound is reported within two bursts of the limit, in whatever files" (
   bursts: (Burst, Burst),
   side: Side,

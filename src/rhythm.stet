@@ -4,16 +4,14 @@ import ./limits { Limits }
 // A pause is forgotten after this long, so that the watcher keeps up with a change of habit.
 const memory = 5m
 
-// Only the longest pauses matter, since one burst may be several writes in quick succession.
-const kept_pauses = 8
-
 // At first every pause counts as normal, since there has been no time for one to come twice.
 const learning_time = 1m
 
 // This allows for the time between two looks at a folder, and for a busy machine.
 const margin = 2s
 
-data Pause { length: Duration, ended: Duration }
+// `matched` counts the later pauses that were at least as long.
+data Pause { length: Duration, ended: Duration, matched: Int = 0 }
 
 // `pauses` has the longest first.
 pub type Rhythm { pauses: List<Pause> = [], first_ended: Duration? = none }
@@ -24,11 +22,19 @@ pub fn Rhythm.new() -> Rhythm { Rhythm {} }
 pub fn Rhythm.learn(edit self, length: Duration, ended: Duration) {
   first = @first_ended else ended
   @first_ended = first
-  @pauses.retain(pause => ended - pause.ended < memory)
-  @pauses.push(Pause { length, ended })
-  if ended - first < learning_time { @pauses.push(Pause { length, ended }) }
-  @pauses.sort_by(pause => (-pause.length, -pause.ended))
-  @pauses.truncate(kept_pauses)
+  @remember(length, ended)
+  if ended - first < learning_time { @remember(length, ended) }
+}
+
+// A pause that's been matched twice can't be needed again, so few are kept. A shorter one may be,
+// once the longer ones before it are forgotten.
+fn Rhythm.remember(edit self, length: Duration, ended: Duration) {
+  for edit pause in @pauses {
+    if pause.length <= length { pause.matched += 1 }
+  }
+
+  @pauses.retain(pause => pause.matched < 2 and ended - pause.ended < memory)
+  @pauses.insert(@pauses.partition_point(pause => pause.length > length), Pause { length, ended })
 }
 
 // The longest pause that has come twice. One hiccup doesn't make a habit.

@@ -36,3 +36,20 @@ test "slow habits don't lift the limit" {
   rhythm.after(edit now, [15s], times: 5)
   expect rhythm.patience(Limits {}) == 20s
 }
+
+// A run of pauses of one length, which counts steps of 100 ms.
+data Habit { length: u8, times: u8 }
+
+test "the usual pause is the longest that has come twice in five minutes" (habits: List<Habit>) {
+  var rhythm = Rhythm {}, now = 0s, all = List<(Duration, Duration)>()
+  for habit in habits {
+    for _ in 0..Int(habit.times) % 64 {
+      pause = 100ms * Int(habit.length)
+      rhythm.after(edit now, [pause])
+      all.push((pause, now))
+      if now - all[0].1 < 1m { all.push((pause, now)) }
+      recent = all.filter(((_, ended)) => now - ended < 5m).map(((length, _)) => length)
+      expect rhythm.usual_pause() == recent.sorted().reversed().get(1)
+    }
+  }
+}
