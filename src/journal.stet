@@ -50,6 +50,10 @@ pub fn History.add_line(edit self, line: [u8]) {
 // Where the list should end. If the watcher was cut off, the last of the sound was still in the
 // buffers of the recorders that were working, and it's too soon to call that lost.
 pub fn History.end_of_list(self, replayed: Meeting) -> Duration {
+  // It can't hide a stall, or anything at all in a meeting that was stopped.
+  claim result <= @end
+    and @end - result <= if @was_stopped { 0s } else { replayed.setup.limits.stall }
+
   if @was_stopped { return @end }
   var end = @end
   for side in Side.all {

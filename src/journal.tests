@@ -42,6 +42,12 @@ test "the latest run says how the meeting ended" {
   expect history_of(stopped + lines([:started(run), :running(9s)])) == History { run, end: 9s }
 }
 
+test "the list of a watcher that was cut off leaves out a buffer, and not a stall" {
+  (last_run, end) = each((25s, 5s), (26s, 26s))
+  history = history_of(recording() + lines([:running(last_run)]))
+  expect history.end_of_list(history.replay(setup)) == end
+}
+
 test "a torn line is skipped, and lines that were saved twice count once" {
   torn = "{recording().first_bytes(each(10, 150, 400))}\n{recording()}"
   expect history_of(torn).damaged_lines == 1

@@ -360,3 +360,78 @@ test "a folder that can't be read is named once, and its sound is picked up late
     expect room.stop(watcher) == 0
   })
 }
+
+test "the levels are the ones that were given" with scenarios {
+  (options, alarms) = each(("", 1), ("--sound-level -5", 0), ("--silence-level -90", 0))
+  with_folders(() => {
+    var room = Room.new()
+    watcher = start_watch("--silence 3s {options}")
+    room.record(6s, :room, :hum)
+    expect room.report(watcher).alarms.size == alarms
+  })
+}
+
+test "the slack is the one that was given" with scenarios {
+  (options, exit_code) = each(("", 1), ("--slack 2s", 0))
+  with_folders(() => {
+    var room = Room.new()
+    watcher = start_watch("--for 12s {options}")
+    room.record(5s, :speech, :speech)
+    room.files = ["a/2.raw", "b/2.raw"]
+    room.record(1.5s, none, none)
+    room.record(10s, :speech, :speech)
+    expect watcher.wait_for_exit(1s) == exit_code
+    expect lines_with("ALARM", watcher).size == 2 * exit_code
+  })
+}
+
+// The backup writes as many bytes as main does, which at its own rate is twice too many.
+test "the backup is held to its own format" with scenarios {
+  with_folders(() => {
+    var room = Room.new()
+    watcher = start_watch("--backup-format s16le,1000,1")
+    room.record(8s, :speech, :speech)
+    expect room.stop(watcher) == 0
+    expect lines_with("ALARM", watcher) is [alarm]
+      and alarm.contains("backup has written more sound")
+  })
+}
+
+test "a file that can't be read is a stall, and its sound is picked up later" with scenarios {
+  with_folders(() => {
+    var room = Room.new()
+    watcher = start_watch()
+    room.record(5s, :speech, :speech)
+    wait(400ms)
+    scenes.append("a/1.raw", signals.samples(:speech, room.now, room.now + 400ms))
+    deny(["a/1.raw"])
+    room.record(5s, none, :speech)
+    expect lines_with("main's files can't be read", watcher).size == 1
+    expect lines_with("ALARM", watcher) is [alarm] and alarm.contains("main has written nothing")
+    deny([])
+    room.record(1s, none, :speech)
+    expect lines_with("main is writing again", watcher).size == 1
+    expect room.stop(watcher) == 0
+  })
+}
+
+test "a folder within a recorder's is left out, and the recordings stay as they were"
+    with scenarios {
+  with_folders(() => {
+    var room = Room.new()
+    watcher = start_watch()
+    write_file("a/copies/1.raw", "x".repeat(50_000))
+    room.record(5s, :speech, :speech)
+    recorded = scenarios.read_file_bytes("a/1.raw")
+
+    // A second Ctrl-C skips the wait for the last writes.
+    wait(300ms)
+    for _ in 0..2 {
+      watcher.signal(:int)
+      wait(200ms)
+    }
+
+    expect watcher.exit_code() == 1 and lines_with("ALARM", watcher) == []
+    expect scenarios.read_file_bytes("a/1.raw") == recorded and read_file("a/old.raw") == "earlier"
+  })
+}

@@ -269,6 +269,10 @@ fn cut_up(
   is_unsure: Bool,
 ) -> List<Piece> {
   claim every piece in result { start <= piece.start < piece.end <= end }
+  claim every piece in result {
+    piece.file == write.file and write.from <= piece.from <= piece.to <= write.to
+  }
+
   claim every i in 0..result.size {
     every j in 0..i { result[j].end <= result[i].start }
   }
