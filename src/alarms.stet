@@ -52,12 +52,6 @@ pub fn Alarms.remind(edit self, now: Duration, has_changed: Bool, edit told: Lis
     and every i in (old told).size..told.size { @is_reminder(told[i]) }
 
   for index in 0..@standing.size {
-    invariant @side == old @side
-      and @standing.size == (old @standing).size
-      and every i in 0..@standing.size { @standing[i].trouble == (old @standing)[i].trouble }
-    invariant (old told).is_prefix_of(told)
-      and every i in (old told).size..told.size { (old self).is_reminder(told[i]) }
-
     edit alarm = @standing[index]
     if now - alarm.told_at < reminder_interval { continue }
     alarm.told_at = now

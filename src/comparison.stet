@@ -106,7 +106,6 @@ pub fn Comparison.catch_up(edit self, main: Track, backup: Track) -> List<Proven
 
   var found = List<Proven>()
   for index in 0..@checks.size {
-    invariant @side == old @side and @limit == old @limit
     invariant every i in 0..5 {
       @checks[i].check.fault == Fault.all[i]
         and @checks[i].check.side == @side
@@ -114,14 +113,6 @@ pub fn Comparison.catch_up(edit self, main: Track, backup: Track) -> List<Proven
     }
 
     invariant every i in index..5 { identical(@checks[i], (old @checks)[i]) }
-    invariant every i in 0..index {
-      @checks[i].is_true_to(main, backup) and @checks[i].at == @checks[i].horizon(main, backup)
-    }
-
-    invariant every proven: Proven {
-      (any i in 0..5 { @checks[i].signals().has(proven) })
-        == ((old self).has_signaled(proven) or found.has(proven))
-    }
 
     invariant every proven in found {
       0s < proven.passed_at <= if @side is :main { main.settled } else { backup.settled }

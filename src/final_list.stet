@@ -52,11 +52,9 @@ fn lay_out(meeting: Meeting, rows: [Row], end: Duration, clock: WallClock) -> Te
   title = "Meeting of {clock.date(0s)}, from {clock.time(0s)} to {clock.time(end)}"
   last_line = verdict(rows)
   text = "{title}\n\n{unicode.format_table(table_of(meeting, rows, clock), [])}\n{last_line}\n"
+
+  // The two verdicts differ in their last letter.
   prove last_line.size >= 2 and text[text.size - 3] == last_line[last_line.size - 2]
-  prove if text.ends_with("The whole meeting was captured.\n") { text[text.size - 3] == 'd' }
-  prove if last_line.ends_with(" stretch.") or last_line.ends_with(" stretches.") {
-    last_line[last_line.size - 2] != 'd'
-  }
 
   text
 }

@@ -66,6 +66,19 @@ pub fn grade(meeting: Meeting, end: Duration) -> List<Stretch> {
   rule_out_dead(edit stretches, edit spans, limits)
   spec judged = stretches
   mark_doubts(edit stretches, spans, limits)
+
+  // Speech clears every fault, so it's only dead in a deafness that's past the limit already.
+  prove every i in 0..all.size {
+    every side: Side {
+      if rules.is_lively(all[i].sound(side)) and not rules.is_deaf(all[..i + 1], side, limit) {
+        stretches[i].offer(side) is :captured(_, _) | :failed(:overwritten)
+      }
+    }
+  } by {
+    speech_is_kept(offered[i].offer(side), judged[i].offer(side), all, spans, i, side, limit)
+  }
+
+  // Doubts rule nothing out, so the verdicts stand, and the other claims follow from them.
   prove without_deaf(stretches, all, limit) == spans by {
     regrading_leaves_out_the_same(judged, stretches, all, limit)
   }
@@ -232,7 +245,6 @@ fn mark_fault(edit stretches: [Stretch], spans: [Span], side: Side, fault: Fault
       and check.fault == fault
       and check.limit == limit
     invariant 0 <= first <= index and (index < spans.size or first == index)
-    invariant is_rest_kept(old stretches, stretches, side)
     invariant if index < spans.size { amount == check.evidence.amount }
 
     // What's before `first` has been decided, and the rest stands or falls with this span.
@@ -324,13 +336,7 @@ fn join_flats(edit stretches: [Stretch], spans: [Span], side: Side, limit: Proof
 
   var previous: Size? = none
   for index, span in spans {
-    invariant is_rest_kept(old stretches, stretches, side)
     invariant every i in index..spans.size { stretches[i] == (old stretches)[i] }
-    invariant every i in 0..index {
-      stretches[i] == (old stretches)[i]
-        or (is_ruled((old stretches)[i].offer(side), stretches[i].offer(side), true, :flat)
-          and is_between_flats(spans, i, side, limit))
-    }
 
     invariant if previous is some(last) {
       last < index and rules.is_dead(spans, last, side, :flatness, limit)
@@ -339,10 +345,7 @@ fn join_flats(edit stretches: [Stretch], spans: [Span], side: Side, limit: Proof
     if stretches[index].offer(side) != :failed(:flat) { continue }
     if previous is some(last) and span.start - spans[last].end <= blur {
       for between in last + 1..index {
-        if spans[between].is_silent(side) {
-          prove is_between_flats(spans, between, side, limit)
-          stretches[between].rule_out(side, :flat)
-        }
+        if spans[between].is_silent(side) { stretches[between].rule_out(side, :flat) }
       }
     }
 

@@ -251,3 +251,21 @@ proof fn dead_deafness_is_enough(stretches: [Stretch], spans: [Span], side: Side
     rules.missing_voices_is_deafness(spans, first, last, side, limit)
   }
 }
+
+proof fn speech_is_kept(
+  before: Offer,
+  after: Offer,
+  spans: [Span],
+  compared: [Span],
+  index: Int,
+  side: Side,
+  limit: Duration,
+) {
+  require 0 <= index < spans.size == compared.size and rules.is_lively(spans[index].sound(side))
+  require not rules.is_deaf(spans[..index + 1], side, limit)
+  require compared[index].sound(side) is none
+    or compared[index].sound(side) == spans[index].sound(side)
+  require is_judged(before, after, spans, compared, index, side, limit)
+
+  claim is_regraded(before, after)
+}

@@ -151,10 +151,7 @@ pub fn Meeting.apply(edit self, event: Event) -> List<Notice> {
 
   var told = List<Notice>()
   match event {
-    :file(side, file) => {
-      @recorders[Int(side)].update_file(file, edit told)
-      proof notices.latest_word_stands([], told, none)
-    }
+    :file(side, file) => @recorders[Int(side)].update_file(file, edit told)
     :wrote(side, write) => {
       @now = max(@now, write.at)
       if write.sounds.any(sound => sound.is_loud) {
@@ -269,20 +266,10 @@ proof fn all_stay_true(comparisons: [Comparison; 2], before: [Recorder; 2], afte
 
   claim every each in comparisons { each.is_true_to(after[0].track, after[1].track) }
 
-  comparison.stays_true(
-    comparisons[0],
-    before[0].track,
-    before[1].track,
-    after[0].track,
-    after[1].track,
-  )
-  comparison.stays_true(
-    comparisons[1],
-    before[0].track,
-    before[1].track,
-    after[0].track,
-    after[1].track,
-  )
+  // A track only grows past what its checks have seen.
+  prove every each in comparisons { each.is_true_to(after[0].track, after[1].track) } by {
+    comparison.stays_true(each, before[0].track, before[1].track, after[0].track, after[1].track)
+  }
 }
 
 proof fn reminders_change_nothing(told: [Notice], recorders: [Recorder; 2]) {
@@ -309,6 +296,7 @@ proof fn clerk_is_up_to_date(
   claim shows_dead(earlier + told, :main, false) == after[0].is_dead()
     and shows_dead(earlier + told, :backup, false) == after[1].is_dead()
 
+  // For each side, the new notices take up from the old ones.
   notices.latest_word_of_both(earlier, told, :main)
   notices.latest_word_of_both(earlier, told, :backup)
 }

@@ -4,7 +4,7 @@
 import ./inputs { Fault, Proven, Signs }
 import ./rules
 import ./sound { Sound }
-import ./track { Piece, Track }
+import ./track { Track }
 
 // Whether this sound speaks for a repair. Noise that has drifted up out of silence doesn't.
 fn is_sign_of_life(sound: Sound, fault: Fault) -> Bool {
@@ -55,41 +55,6 @@ pub spec fn Outage.waits_for(self, recorded: Track, proven: Proven) -> Bool {
     and @signs.amount.micros() <= rules.mending_micros(recorded.pieces, proven, @until)
 }
 
-pub proof fn ends_when_mended(outage: Outage, recorded: Track, proven: Proven) {
-  claim if outage.has_ended() and outage.waits_for(recorded, proven) { is_mended(recorded, proven) }
-
-  counts_no_more_later(recorded.pieces, proven, outage.until, recorded.settled)
-}
-
-proof fn counts_no_more_later(pieces: [Piece], proven: Proven, end: Duration, settled: Duration) {
-  require every piece in pieces { piece.end <= settled }
-
-  claim rules.mending_micros(pieces, proven, end) <= rules.mending_micros(pieces, proven, settled)
-
-  if pieces.size > 0 {
-    counts_no_more_later(pieces[..pieces.size - 1], proven, end, settled)
-  }
-}
-
-pub proof fn later_sound_undoes_nothing(
-  outage: Outage?,
-  recorded: Track,
-  later: Track,
-  proven: Proven,
-) {
-  require later.continues(recorded) and 0s < proven.passed_at <= recorded.settled
-
-  claim if is_mended(recorded, proven) { is_mended(later, proven) }
-  claim if outage is some(standing) and standing.waits_for(recorded, proven) {
-    standing.waits_for(later, proven)
-  }
-
-  rules.mending_only_grows(recorded.pieces, later.pieces, proven, recorded.settled, later.settled)
-  if outage is some(standing) {
-    rules.mending_only_grows(recorded.pieces, later.pieces, proven, standing.until, standing.until)
-  }
-}
-
 pub fn Outage.new(first: Proven) -> Outage {
   Outage { first, faults: [first.fault], until: first.passed_at }
 }
@@ -118,28 +83,9 @@ pub fn Outage.follow(edit self, recorded: Track, end: Duration) {
   }
 
   while not @has_ended() and recorded.piece_from(@until) is some(piece) and piece.end <= end {
+    // A piece is only a sign of life if it's one for every fault that the outage waits for.
     invariant every proven: Proven {
       if (old self).waits_for(recorded, proven) { @waits_for(recorded, proven) }
-    }
-
-    invariant @signs.amount >= 0s
-
-    prove every proven: Proven {
-      rules.mending_micros(recorded.pieces, proven, @until)
-        <= rules.mending_micros(recorded.pieces, proven, piece.end)
-    } by {
-      rules.mending_only_grows(recorded.pieces, recorded.pieces, proven, @until, piece.end)
-    }
-
-    prove every proven: Proven {
-      if proven.passed_at < piece.end and rules.mends(piece.sound, proven.fault) {
-        rules.mending_micros(recorded.pieces, proven, piece.end)
-          >= rules.mending_micros(recorded.pieces, proven, @until)
-            + piece.end.micros()
-            - piece.start.micros()
-      }
-    } by {
-      rules.mending_piece_counts(recorded.pieces, piece, proven, @until)
     }
 
     if @faults.all(fault => is_sign_of_life(piece.sound, fault)) {

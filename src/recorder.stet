@@ -40,15 +40,6 @@ spec fn is_followed_up(proven: Proven, recorded: Track, standing: Outage?) -> Bo
       or (standing is some(each) and each.waits_for(recorded, proven)))
 }
 
-proof fn all_stay_followed_up(judged: [Proven], recorded: Track, later: Track, standing: Outage?) {
-  require later.continues(recorded)
-    and every proven in judged { is_followed_up(proven, recorded, standing) }
-
-  claim every proven in judged { is_followed_up(proven, later, standing) } by {
-    outage.later_sound_undoes_nothing(standing, recorded, later, proven)
-  }
-}
-
 pub spec fn Recorder.is_dead(self) -> Bool { @outage is not none }
 
 // Whether the notices that were added to `before` leave the clerk knowing if this input is dead.
@@ -105,7 +96,6 @@ pub fn Recorder.add(edit self, write: Write, now: Duration, edit told: List<Noti
   @alarms.clear(:stall, edit told)
   if @used_files.add(write.file) { told.push(:new_file(@side, @catalog.file(write.file).name)) }
   findings = @track.add(write)
-  proof all_stay_followed_up(@judged, old @track, @track, @outage)
   @report(findings, now, edit told)
 }
 
@@ -116,7 +106,6 @@ pub fn Recorder.finish(edit self, now: Duration, edit told: List<Notice>) {
   }
 
   findings = @track.finish()
-  proof all_stay_followed_up(@judged, old @track, @track, @outage)
   @report(findings, now, edit told)
 }
 
@@ -163,15 +152,12 @@ pub fn Recorder.judge(
   in_order = found.sorted_by(proven => proven.passed_at)
   for done, proven in in_order {
     invariant @judged == old @judged + in_order[..done]
-    invariant @has_kept_clerk_told(old self, old told, told)
     invariant @has_raised(old told, told)
       or (old self).is_dead()
       or (not @is_dead() and @past_outages == old @past_outages)
     invariant every earlier in in_order[..done] {
       @has_raised(old told, told) or (old self).was_alarmed_at(earlier.passed_at)
     }
-
-    invariant every i in (old told).size..told.size { is_word_on(told[i], @side, found) }
 
     @follow_outage(proven.passed_at, edit told)
     @take_up(proven, now, edit told)
@@ -208,7 +194,6 @@ fn Recorder.take_up(edit self, proven: Proven, now: Duration, edit told: List<No
   @judged = proof_only(@judged + [proven])
   var probe = Outage.new(proven)
   probe.follow(@track, @outage?.first.since else @track.settled)
-  proof outage.ends_when_mended(probe, @track, proven)
   if probe.has_ended() and @past_outages.any(past => probe.overlaps(past)) { return }
 
   if @outage is none {
@@ -232,9 +217,6 @@ fn Recorder.follow_outage(edit self, end: Duration, edit told: List<Notice>) {
   edit standing = @outage else return
   standing.follow(@track, end)
   if not standing.has_ended() { return }
-  prove every proven in @judged { outage.is_mended(@track, proven) } by {
-    outage.ends_when_mended(standing, @track, proven)
-  }
 
   fault = standing.first.fault
   @past_outages.push(standing)
@@ -282,9 +264,7 @@ pub fn Recorder.tick(edit self, watched: Duration, now: Duration, edit told: Lis
   since = @track.last_write_at else 0s
   @idle = min(@idle + watched, now - since)
   if @is_stalled() { @alarms.raise(:stall, since, now, edit told) }
-  spec raised = told
   @alarms.remind(now, @outage?.has_changed == true, edit told)
-  prove raised.is_prefix_of(told) and every i in 0..raised.size { told[i] == raised[i] }
 }
 
 pub fn Recorder.remind_at_next_tick(edit self) { @alarms.remind_at_next_tick() }

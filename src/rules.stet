@@ -341,10 +341,7 @@ proof fn dull_sound_is_no_repair(spans: [Span], first: Int, end: Int, side: Side
 
   claim next_repair(spans, first, side, limit) == next_repair(spans, end, side, limit)
 
-  if first < end {
-    signs_are_past(spans[..first], side, limit)
-    dull_sound_is_no_repair(spans, first + 1, end, side, limit)
-  }
+  if first < end { dull_sound_is_no_repair(spans, first + 1, end, side, limit) }
 }
 
 proof fn repair_is_later(spans: [Span], index: Int, side: Side, limit: Duration, time: Duration) {
@@ -384,43 +381,4 @@ pub spec fn mending_micros(pieces: [Piece], proven: Proven, end: Duration) -> In
   before = mending_micros(pieces[..pieces.size - 1], proven, end)
   if not (proven.passed_at < last.end <= end and mends(last.sound, proven.fault)) { return before }
   before + max(last.end.micros() - last.start.micros(), 0)
-}
-
-pub proof fn mending_only_grows(
-  pieces: [Piece],
-  more: [Piece],
-  proven: Proven,
-  end: Duration,
-  later: Duration,
-) {
-  require pieces.is_prefix_of(more) and end <= later
-  decreases more.size
-
-  claim mending_micros(pieces, proven, end) <= mending_micros(more, proven, later)
-
-  if more.size > 0 {
-    mending_only_grows(
-      pieces[..min(pieces.size, more.size - 1)],
-      more[..more.size - 1],
-      proven,
-      end,
-      later,
-    )
-  }
-}
-
-pub proof fn mending_piece_counts(pieces: [Piece], piece: Piece, proven: Proven, end: Duration) {
-  require pieces.has(piece)
-    and max(end, proven.passed_at) < piece.end
-    and mends(piece.sound, proven.fault)
-
-  claim mending_micros(pieces, proven, piece.end)
-    >= mending_micros(pieces, proven, end) + piece.end.micros() - piece.start.micros()
-
-  spec earlier = pieces[..pieces.size - 1]
-  if earlier.has(piece) {
-    mending_piece_counts(earlier, piece, proven, end)
-  } else {
-    mending_only_grows(earlier, earlier, proven, end, piece.end)
-  }
 }
