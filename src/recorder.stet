@@ -27,6 +27,8 @@ pub type Recorder {
   pub readonly judged: ProofOnly<List<Proven>> = proof_only([]),
 }
   claim @track.limits == @limits
+  // Only a write, or a backlog that's being read, starts the wait for a stall again.
+  claim every method except [tick, add, restart_stall_timer] { @idle == old @idle }
   // An alarm stands for the input just while there's an outage.
   claim @alarms.side == @side and every fault: Fault {
     @alarms.has(:input(fault)) == (@outage?.first.fault == fault)
@@ -251,6 +253,7 @@ pub spec fn Recorder.may_be_stalled(self, now: Duration) -> Bool {
 pub fn Recorder.tick(edit self, watched: Duration, now: Duration, edit told: List<Notice>) {
   // Past the limit, the clerk is told of a stall or already has been, whatever has been learned.
   claim if (old self).is_overdue(watched, now) { (old self).has_stall_told(told) }
+  claim @idle == min(old @idle + watched, now - (@track.last_write_at else 0s))
 
   // Within the time that a change of file may take, no stall is raised.
   claim every i in (old told).size..told.size {
