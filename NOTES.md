@@ -6,6 +6,12 @@
 - Is flatness measured finely enough? It goes by parts of up to a quarter of a second, and a part
   with any change in it isn't flat. So up to that much at each end still counts as captured, and an
   input that's flat for less than half a second past the limit may be taken to be within it.
+- Should a recorder's burst be remembered through five minutes of files that are shorter than it? It
+  isn't, so a full burst may then count as a stall until it has come twice. By the settled
+  definition that's no ordinary change of file. Remembering it would make real stalls slower to
+  report.
+- With `--silence` under 2 s, should a deafness that's longer than that split a repair in two? It
+  doesn't, so between two short sounds that together mend an input, it counts as captured.
 
 ## Rules that must always hold
 1. An ordinary change of file never raises an alarm.
@@ -52,7 +58,8 @@
 - Lost time is an alarm once it adds up to twice the slack within one file, or at one change of
   file. It's reported some 3 s after writing resumes, if the recorder isn't catching up by then.
 - A recorder that writes more sound than there has been time for raises an alarm, at most once a
-  minute. A clock that's off by up to 0.05% is no fault.
+  minute. Time that it then loses counts against that. A clock that's off by up to 0.05% is no
+  fault.
 - Between two runs of the watcher, time is measured by the date, and files are placed by their
   modification times.
 
