@@ -1,5 +1,4 @@
 // Feeds one recorder's checks with all that's been placed in time.
-import arrays
 import ./inputs { Check, Fault, Proven }
 import ./rules
 import ./spans { Side, Span, is_true_of }
@@ -57,10 +56,10 @@ fn Progress.catch_up(edit self, main: Track, backup: Track) -> List<Proven> {
 pub type Comparison {
   pub readonly side: Side,
   pub readonly limit: Duration,
-  pub readonly checks: [Progress; 5],
+  pub readonly checks: List<Progress>,
 }
   // There's a check for each fault.
-  claim every i in 0..5 {
+  claim @checks.size == Fault.all.size and every i in 0..@checks.size {
     @checks[i].check.fault == Fault.all[i]
       and @checks[i].check.side == @side
       and @checks[i].check.limit == @limit
@@ -71,7 +70,7 @@ pub fn Comparison.new(side: Side, limit: Duration) -> Comparison {
   claim result.side == side and result.limit == limit
   claim every progress in result.checks { progress.at == 0s and progress.check.seen.size == 0 }
 
-  checks = arrays.map(Fault.all, fault => Progress { check: Check.new(side, fault, limit) })
+  checks = Fault.all.map(fault => Progress { check: Check.new(side, fault, limit) })
   Comparison { side, limit, checks }
 }
 
@@ -106,13 +105,13 @@ pub fn Comparison.catch_up(edit self, main: Track, backup: Track) -> List<Proven
 
   var found = List<Proven>()
   for index in 0..@checks.size {
-    invariant every i in 0..5 {
+    invariant @checks.size == Fault.all.size and every i in 0..@checks.size {
       @checks[i].check.fault == Fault.all[i]
         and @checks[i].check.side == @side
         and @checks[i].check.limit == @limit
     }
 
-    invariant every i in index..5 { identical(@checks[i], (old @checks)[i]) }
+    invariant every i in index..@checks.size { identical(@checks[i], (old @checks)[i]) }
 
     invariant every proven in found {
       0s < proven.passed_at <= if @side is :main { main.settled } else { backup.settled }
