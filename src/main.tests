@@ -3,7 +3,7 @@ import server/scenarios {
   CommandResult, main_host, move_clock, power_loss, read_file, run_command, set_disk_fault, wait,
   write_file,
 }
-import ./scenes { Report, Room, deny, lines_with, start_watch }
+import ./scenes { Report, Room, deny, lines_with, report_of, start_watch }
 import ./signals { Signal, speaker }
 
 fn with_folders(scene: fn()) {
@@ -433,5 +433,18 @@ test "a folder within a recorder's is left out, and the recordings stay as they 
 
     expect watcher.exit_code() == 1 and lines_with("ALARM", watcher) == []
     expect scenarios.read_file_bytes("a/1.raw") == recorded and read_file("a/old.raw") == "earlier"
+  })
+}
+
+test "a watcher that sleeps through the end of the meeting still lists all of it" with scenarios {
+  with_folders(() => {
+    var room = Room.new()
+    watcher = start_watch("--for 12s")
+    room.record(5s, :speech, :speech)
+    watcher.signal(:stop)
+    room.record(30s, :speech, :speech)
+    watcher.signal(:cont)
+    expect watcher.wait_for_exit(30s) == 0
+    expect report_of(watcher) == Report { rows: [("main", 12)] }
   })
 }

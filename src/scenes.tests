@@ -75,7 +75,12 @@ pub data Report {
 
 // Ends the meeting, and reads what the watcher printed.
 pub fn Room.report(edit self, watcher: HostProcess) -> Report {
-  var report = Report { rows: [], exit_code: @stop(watcher) }
+  _ = @stop(watcher)
+  report_of(watcher)
+}
+
+pub fn report_of(watcher: HostProcess) -> Report {
+  var report = Report { rows: [], exit_code: watcher.exit_code() }
   for line in watcher.stdout().lines() {
     match line.words().list() {
       [time, "ALARM", side, ..] => report.alarms.push((side, second_of(time)))

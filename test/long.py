@@ -1,7 +1,7 @@
 #!/usr/bin/env python3
 # Runs a long meeting through the built program: a journal of twelve hours, and then a watcher that
 # comes back to hours of sound that it missed. HOURS sets how many.
-import datetime, json, os, random, resource, subprocess, time
+import datetime, json, os, random, resource, shutil, subprocess, time
 
 PER_SECOND = 96_000
 program = os.environ["PROGRAM"]
@@ -68,3 +68,14 @@ assert "ALARM  main has been flat" in missed.stdout, missed
 rows = [line.split() for line in missed.stdout.splitlines() if "  backup    " in line]
 size = seconds // 10 * PER_SECOND
 assert [(row[4], row[6]) for row in rows] == [(f"{part}.raw", f"0-{size}") for part in range(10)]
+
+# Reading this backlog takes longer than --stall, and the watch has to wait for it all the same.
+begin_journal("late", int(time.time()) - 2 * 3600).close()
+for folder in ["a", "b"]:
+    shutil.rmtree(folder)
+    os.mkdir(folder)
+with open("a/zeros.raw", "wb") as file:
+    file.truncate(2 * 3600 * PER_SECOND)
+
+late = run("watch", "a", "b", "--meeting", "late", "--for", "1ms", "--stall", "3s")
+assert "main: input flat" in late.stdout, late
