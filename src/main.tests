@@ -448,3 +448,33 @@ test "a watcher that sleeps through the end of the meeting still lists all of it
     expect report_of(watcher) == Report { rows: [("main", 12)] }
   })
 }
+
+type Holdup = asleep | asleep_past_the_end | cut_off | slow_to_wake
+type Seconds = Int where 0 <= it <= 45
+
+// Main records for a while that the watcher can't see, and is then switched off. The meeting ends
+// as soon as the watcher is back.
+test "however the watcher is held up, the list has all that was recorded, in its place" (
+  holdup: Holdup,
+  unseen: Seconds,
+  off: Seconds,
+) with scenarios {
+  with_folders(() => {
+    var room = Room.new()
+    var watcher =
+      start_watch(if holdup is :asleep_past_the_end { "--for {7 + unseen}s" } else { "" })
+    room.record(5s, :speech, :speech)
+    watcher.signal(if holdup is :cut_off { :kill } else { :stop })
+    room.record(1s * unseen, :speech, none)
+    room.record(3s + 1s * off, none, none)
+    if holdup is :slow_to_wake { set_disk_fault(:stalled("a")) }
+    if holdup is :cut_off { watcher = start_watch() } else { watcher.signal(:cont) }
+    wait(50ms)
+    if holdup is not :asleep_past_the_end { watcher.signal(:int) }
+    wait(10s)
+    set_disk_fault(:ok)
+    expect watcher.wait_for_exit(1m) == 1
+    expect report_of(watcher).rows is [.., (_, end), ("neither", _)] and end == 5 + unseen
+    expect lines_with("neither", watcher).size == 1
+  })
+}
