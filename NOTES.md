@@ -54,7 +54,10 @@
 - Losses within the slack are listed once several add up to more than that.
 - A recorder has stalled after twice its usual pause, plus the slack and 2 s. Its usual pause is the
   longest that has come twice in five minutes without losing sound, or once in the first minute.
-- Time when the watcher isn't running doesn't count toward a stall.
+- Time when the watcher isn't running doesn't count toward a stall, apart from 2 s of it.
+- At the end, the watcher waits until each recorder has written the whole meeting or has stalled,
+  however long a backlog takes to read. Just after it has been away, it waits for `--stall` at least.
+  A second Ctrl-C skips that, and what's unread is then listed as not captured.
 - Lost time is an alarm once it adds up to twice the slack within one file, or at one change of
   file. It's reported some 3 s after writing resumes, if the recorder isn't catching up by then.
 - A recorder that writes more sound than there has been time for raises an alarm, at most once a

@@ -22,8 +22,6 @@ const listing_interval = 1s
 // Failures that are no further apart than this are one piece of news.
 const failure_spell = 10s
 
-const windows_per_report = 100
-
 // `names` is a pattern for the names of recordings.
 pub data Source { side: Side, folder: Path, names: Text, format: Format, levels: Levels }
 
@@ -126,6 +124,7 @@ fn Follower.read_growth(edit self, id: FileId, listed: Listed, at: Duration, sen
   (from, end) = (@catalog.file(id).followed, format.whole_frames(listed.size))
   count = (end - from).ceil_div(format.bytes_in(sound.window))
   var sounds = List<Sound>(), to = from, failure: io.Error? = none
+  var reported_at = @stopwatch.now()
   for part in 1..=count {
     next = format.part_way(from, end, part, count)
     read = folder.read_part(@source.folder, listed, to, next) catch io.Error(e) {
@@ -135,7 +134,10 @@ fn Follower.read_growth(edit self, id: FileId, listed: Listed, at: Duration, sen
 
     sounds.push(@ear.hear(read else break))
     to = next
-    if part % windows_per_report == 0 { send(:reading(@source.side)) }
+    if @stopwatch.now() - reported_at >= look_interval {
+      send(:reading(@source.side))
+      reported_at = @stopwatch.now()
+    }
   }
 
   // What has been heard is kept even after a failure, since hearing it again would be a loop.

@@ -35,6 +35,8 @@ pub type Meeting {
   comparisons: [Comparison; 2],
   pub readonly now: Duration = 0s,
   last_tick: Duration = 0s,
+  // When the watcher last came back from being away.
+  woke_at: Duration? = none,
   last_sound_at: Duration = 0s,
   is_hush_told: Bool = false,
   // All the notices that it has returned.
@@ -193,7 +195,11 @@ pub fn Meeting.tick(edit self, now: Duration) -> List<Notice> {
 
   var told = List<Notice>()
   passed = max(now - @last_tick, 0s)
-  if passed > longest_tick { told.push(:away(@last_tick)) }
+  if passed > longest_tick {
+    told.push(:away(@last_tick))
+    @woke_at = now
+  }
+
   @last_tick += passed
   @now = max(@now, now)
   watched = min(passed, longest_tick)
@@ -227,9 +233,13 @@ fn Meeting.written_until(self) -> Duration {
   max(@recorder(:main).track.settled, @recorder(:backup).track.settled)
 }
 
-// Whether each recorder has either written all of its sound up to this time, or stalled.
+// Whether each recorder has either written all of its sound up to this time, or stalled. A disk
+// that has slept may be slow to answer, so it gets the longest wait before its backlog is given up.
 pub fn Meeting.is_complete_until(self, end: Duration) -> Bool {
-  @recorders.all(recorder => recorder.track.settled >= end or recorder.is_stalled())
+  is_waking = @woke_at is some(at) and @now - at <= @setup.limits.stall
+  @recorders.all(
+    recorder => recorder.track.settled >= end or (recorder.is_stalled() and not is_waking)
+  )
 }
 
 // Decides all that's still open, since no more writes will come.

@@ -129,12 +129,11 @@ fn Watch.let_time_pass(edit self) -> Duration {
   now
 }
 
-// The end of the meeting is still in the recorders' buffers. They may be switched off at any moment
-// now, so a stall is no longer news.
+// The end of the meeting is still in the recorders' buffers, or in a backlog that takes any time to
+// read. They may be switched off at any moment now, so a stall is no longer news.
 fn Watch.wait_for_buffers(edit self, end: Duration, signals: SignalQueue) {
   @tell([:ending])
-  deadline = end + @meeting.setup.limits.stall
-  while not @meeting.is_complete_until(end) and @meeting.now < deadline {
+  while not @meeting.is_complete_until(end) {
     if signals.next(wait: tick_interval) is not none { return }
     @take_news()
     _ = @meeting.tick(@stopwatch.now())
