@@ -449,6 +449,20 @@ test "a watcher that sleeps through the end of the meeting still lists all of it
   })
 }
 
+test "sound that couldn't be read for a while is listed when it was recorded" with scenarios {
+  with_folders(() => {
+    var room = Room.new()
+    watcher = start_watch("--for 25s")
+    room.record(5s, :speech, none)
+    scenes.set_readable("a/1.raw", false)
+    room.record(5s, :speech, none)
+    room.record(10s, none, none)
+    scenes.set_readable("a/1.raw", true)
+    expect watcher.wait_for_exit(30s) == 1
+    expect report_of(watcher).rows == [("main", 10), ("neither", 25)]
+  })
+}
+
 type Holdup = asleep | asleep_past_the_end | cut_off | slow_to_wake
 type Seconds = Int where 0 <= it <= 45
 

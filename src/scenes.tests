@@ -1,4 +1,5 @@
 // Plays two recorders on the simulated machine that the real program runs on.
+import file_details
 import io
 import system
 import server/scenarios { HostProcess, main_host, start_command, wait }
@@ -58,6 +59,12 @@ pub fn lines_with(word: Str, watcher: HostProcess) -> List<Text> {
 // Makes every call on these paths fail, and no others.
 pub fn deny(paths: [Text]) {
   main_host().edit_disk(disk => { disk.denied = paths })
+}
+
+// Whether the watcher may open this file. The recorder can write to it either way.
+pub fn set_readable(path: Path, is_readable: Bool) {
+  mode = if is_readable { 0o644 } else { 0o200 }
+  main_host().run_function(() => file_details.chmod(path, mode) catch e { panic("{e}") })
 }
 
 pub fn rename(from: Path, to: Path) {
