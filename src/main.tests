@@ -463,7 +463,7 @@ test "sound that couldn't be read for a while is listed when it was recorded" wi
   })
 }
 
-type Holdup = asleep | asleep_past_the_end | cut_off | slow_to_wake
+type Holdup = asleep | asleep_past_the_end | cut_off | slow_to_wake | locked_out
 type Seconds = Int where 0 <= it <= 45
 
 // Main records for a while that the watcher can't see, and is then switched off. The meeting ends
@@ -480,10 +480,16 @@ test "however the watcher is held up, the list has all that was recorded, in its
     room.record(5s, :speech, :speech)
     watcher.signal(if holdup is :cut_off { :kill } else { :stop })
     room.record(1s * unseen, :speech, none)
+    if holdup is :locked_out {
+      scenes.set_readable("a/1.raw", false)
+      watcher.signal(:cont)
+    }
+
     room.record(3s + 1s * off, none, none)
+    scenes.set_readable("a/1.raw", true)
     if holdup is :slow_to_wake { set_disk_fault(:stalled("a")) }
     if holdup is :cut_off { watcher = start_watch() } else { watcher.signal(:cont) }
-    wait(50ms)
+    wait(if holdup is :locked_out { 500ms } else { 50ms })
     if holdup is not :asleep_past_the_end { watcher.signal(:int) }
     wait(10s)
     set_disk_fault(:ok)
