@@ -51,6 +51,8 @@ type Follower {
   next_listing: Duration = 0s,
   // When the latest look that worked began.
   looked_at: Duration,
+  // For each file that has more than could be read, when a look last found nothing unread in it.
+  behind_since: Map<FileId, Duration> = Map(),
 }
 
 // Runs until its task is canceled. A failure is passed on once, and doesn't stop it from trying.
@@ -87,8 +89,12 @@ fn Follower.look(edit self, send: fn(take News)) -> Text? {
 
   var problem: Text? = none
   for (id, listed) in survey.grown {
-    at = time_written(date - listed.modified, @looked_at, now)
+    since = @behind_since.swap_remove(id) else @looked_at
+    at = time_written(date - listed.modified, since, now)
     @read_growth(id, listed, at, send) catch io.Error(e) { problem = e.unquoted() }
+    if @catalog.file(id).followed < @source.format.whole_frames(listed.size) {
+      @behind_since[id] = since
+    }
   }
 
   @looked_at = began
