@@ -498,3 +498,22 @@ test "however the watcher is held up, the list has all that was recorded, in its
     expect lines_with("neither", watcher).size == 1
   })
 }
+
+// Main writes each of its files all at once, with nothing lost between them.
+fn expect_whole_files_captured(length: Duration, has_inotify: Bool) {
+  with_folders(() => {
+    if not has_inotify {
+      main_host().edit_disk(disk => { disk.max_watches = 0 })
+    }
+
+    var room = Room.new()
+    watcher = start_watch("--for 80s")
+    for number in 0..100s / length { room.record_whole_file("a/{number}.raw", length) }
+    expect lines_with("ALARM  main", watcher) + lines_with("NOT CAPTURED", watcher) == []
+    expect watcher.exit_code() == 0
+  })
+}
+
+test "without inotify, a new file that's found late isn't taken for lost time" with scenarios {
+  expect_whole_files_captured(7.1s, has_inotify: false)
+}

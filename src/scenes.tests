@@ -33,6 +33,12 @@ pub fn Room.record(edit self, length: Duration, main: Signal?, backup: Signal?) 
   }
 }
 
+pub fn Room.record_whole_file(edit self, path: Str, length: Duration) {
+  wait(max(@now + length - scene_time(), 0s))
+  append(path, samples(:speech, @now, @now + length))
+  @now += length
+}
+
 pub fn append(path: Str, bytes: [u8]) {
   main_host().run_function(() => {
     file = io.open_to_write(system.any_path(path)) catch e { panic("{e}") }
