@@ -517,3 +517,12 @@ fn expect_whole_files_captured(length: Duration, has_inotify: Bool) {
 test "without inotify, a new file that's found late isn't taken for lost time" with scenarios {
   expect_whole_files_captured(7.1s, has_inotify: false)
 }
+
+type Tenths = Int where 10 <= it <= 90
+
+test "files that are each written at once cover the meeting, however they're found" (
+  length: Tenths,
+  has_inotify: Bool,
+) with scenarios {
+  expect_whole_files_captured(100ms * length, has_inotify)
+}
