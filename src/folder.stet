@@ -13,6 +13,9 @@ pub fn list(folder: Path) -> List<Listed> {
   cores.without_blocking(() => io.list(folder)).filter_map(entry => listed(entry.name, entry.stat))
 }
 
+// This changes when a file is added to the folder, renamed or removed.
+pub fn stamp(folder: Path) -> io.Stat? { cores.without_blocking(() => io.stat(folder)) }
+
 pub fn look_up(folder: Path, name: Str) -> Listed? {
   listed(name, try cores.without_blocking(() => io.stat_no_follow("{folder}/{name}")))
 }

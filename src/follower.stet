@@ -16,7 +16,7 @@ import ./track { FileId, Write }
 
 const look_interval = 200ms
 
-// The whole folder is listed this often, even if the kernel has reported no change.
+// The whole folder is listed this often, even if it shows no sign of a change.
 const listing_interval = 1s
 
 // Failures that are no further apart than this are one piece of news.
@@ -49,6 +49,8 @@ type Follower {
   // The file that grew last.
   current: FileId? = none,
   next_listing: Duration = 0s,
+  // The folder's stamp at the latest listing.
+  listed_stamp: io.Stat? = none,
   // When the latest look that worked began.
   looked_at: Duration,
   // For each file that has more than could be read, when a look last found nothing unread in it.
@@ -103,7 +105,8 @@ fn Follower.look(edit self, send: fn(take News)) -> Text? {
 
 // Most looks are only at the current file, since a folder may hold years of recordings.
 fn Follower.survey(edit self, now: Duration) -> Survey {
-  if now < @next_listing {
+  stamp = folder.stamp(@source.folder)
+  if now < @next_listing and stamp == @listed_stamp {
     file = @catalog.file(@current else return Survey { changed: [], grown: [] })
     if folder.look_up(@source.folder, file.name) is some(listed) and file.has_only_grown(listed) {
       return Survey { changed: [], grown: [(file.id, listed)] }
@@ -111,6 +114,7 @@ fn Follower.survey(edit self, now: Duration) -> Survey {
   }
 
   @next_listing = now + listing_interval
+  @listed_stamp = stamp
   listing = folder.list(@source.folder)
   @catalog.survey(listing, name => @source.is_recording(name))
 }

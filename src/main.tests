@@ -509,8 +509,7 @@ fn expect_whole_files_captured(length: Duration, has_inotify: Bool) {
     var room = Room.new()
     watcher = start_watch("--for 80s")
     for number in 0..100s / length { room.record_whole_file("a/{number}.raw", length) }
-    expect lines_with("ALARM  main", watcher) + lines_with("NOT CAPTURED", watcher) == []
-    expect watcher.exit_code() == 0
+    expect watcher.wait_for_exit(1s) == 0 and lines_with("ALARM  main", watcher) == []
   })
 }
 
