@@ -525,3 +525,15 @@ test "files that are each written at once cover the meeting, however they're fou
 ) with scenarios {
   expect_whole_files_captured(100ms * length, has_inotify)
 }
+
+test "a folder that's slow to list at the start loses nothing of the meeting" with scenarios {
+  with_folders(() => {
+    var room = Room.new()
+    set_disk_fault(:stalled("a"))
+    watcher = start_watch()
+    room.record(3s, none, :speech)
+    set_disk_fault(:ok)
+    room.record(5s, none, :speech)
+    expect room.stop(watcher) == 0
+  })
+}
