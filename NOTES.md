@@ -47,8 +47,8 @@
 - A minute with no sound on either recorder gets a note, and no alarm.
 
 ### Time
-- The meeting lasts from when the watcher is started until it's stopped, so recorders that are
-  stopped first leave a stretch not captured.
+- The meeting lasts from when the watcher has listed both folders until it's stopped, so recorders
+  that are stopped first leave a stretch not captured.
 - An ordinary change of file loses the slack at most, and the new file is written to at about the
   recorder's usual pace.
 - Losses within the slack are listed once several add up to more than that.

@@ -38,6 +38,9 @@ fn watch_meeting(main_folder: Path, backup_folder: Path, options: WatchOptions) 
   )
 
   sources = [options.source(:main, main_folder), options.source(:backup, backup_folder)]
+
+  // This comes before the clock starts, or what's recorded during a slow listing would be left out.
+  earlier_files = if kept.has_journal() { none } else { some(earlier_entries(sources)) }
   var run = Run {
     began: Clock.now().round_down(1ms),
     main_folder: main_folder.display(),
@@ -46,7 +49,7 @@ fn watch_meeting(main_folder: Path, backup_folder: Path, options: WatchOptions) 
   }
 
   // A new meeting is taken up from its journal just as an interrupted one is.
-  if not kept.has_journal() { kept.begin_journal(first_entries(run, sources)) }
+  if earlier_files is some(entries) { kept.begin_journal([Entry.started(run)] + entries) }
   (history, earlier) = read_history(kept)
   error.check(
     run.continues(earlier),
@@ -81,8 +84,8 @@ fn deliver(list: FinalList, kept: Archive, is_journal_saved: Bool) {
   kept.save_list(list.text)
 }
 
-fn first_entries(run: Run, sources: [Source]) -> List<Entry> {
-  var entries: List<Entry> = [:started(run)]
+fn earlier_entries(sources: [Source]) -> List<Entry> {
+  var entries = List<Entry>()
   for source in sources {
     for file in source.earlier_files() { entries.push(:saw(:file(source.side, file))) }
   }

@@ -41,7 +41,7 @@ test "a meeting with changes of file and a quiet spell raises no alarm" with sce
       Meeting of 2027-03-01, from 09:00:00 to 09:00:30
 
       From         To           Length      Recorder  File   Starting at  Bytes     Remarks
-      09:00:00.10  09:00:10.09  0:00:09.99  main      1.raw  0:00:00.02   44-40000
+      09:00:00.11  09:00:10.09  0:00:09.99  main      1.raw  0:00:00.02   60-40000
       09:00:10.09  09:00:30.11  0:00:20.02  main      2.raw  0:00:00.00   0-80076
 
       The whole meeting was captured.
