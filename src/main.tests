@@ -537,3 +537,19 @@ test "a folder that's slow to list at the start loses nothing of the meeting" wi
     expect room.stop(watcher) == 0
   })
 }
+
+test "a meeting is taken up again beside a disk that has hung" with scenarios {
+  with_folders(() => {
+    var room = Room.new()
+    first = start_watch()
+    room.record(5s, :speech, :speech)
+    first.signal(:kill)
+    set_disk_fault(:stalled("b"))
+    second = start_watch()
+    room.record(13s, :stuck_loop, none)
+    expect lines_with("ALARM", second) is [stall, stuck]
+      and stall.contains("backup has written nothing")
+      and stuck.contains("main has been repeating")
+    set_disk_fault(:ok)
+  })
+}
