@@ -41,14 +41,15 @@ pub fn read_part(folder: Path, file: Listed, from: Size, to: Size) -> List<u8>? 
 
 // What the kernel says has changed in a folder. That's only a hint to list it sooner: it says
 // nothing of what another machine writes to a share, and may have no watches left to give.
-pub type Hints { watch: TreeWatch? }
+pub type Hints { watch: TreeWatch? = none, was_opened: Bool = false }
 
-pub fn Hints.open(folder: Path) -> Hints {
-  watch = file_watch.watch_tree_filtered(folder, [], is_subfolder) catch _ {
-    return Hints { watch: none }
-  }
+pub fn Hints.new() -> Hints { Hints {} }
 
-  Hints { watch }
+// No other thread can add a watch, so this is only for a folder that has just answered.
+pub fn Hints.open_once(edit self, folder: Path) {
+  if @was_opened { return }
+  @was_opened = true
+  @watch = file_watch.watch_tree_filtered(folder, [], is_subfolder) catch _ { return }
 }
 
 fn is_subfolder(_name: [u8], is_folder: Bool) -> Bool { is_folder }

@@ -45,7 +45,7 @@ type Follower {
   stopwatch: Stopwatch,
   catalog: Catalog,
   ear: Ear,
-  hints: Hints,
+  hints: Hints = Hints.new(),
   // The file that grew last.
   current: FileId? = none,
   next_listing: Duration = 0s,
@@ -61,8 +61,7 @@ type Follower {
 pub fn follow(source: Source, known: Recorder, stopwatch: Stopwatch, send: fn(take News)) {
   ear = Ear.new(source.format, source.levels)
   looked_at = known.track.last_write_at else 0s
-  hints = Hints.open(source.folder)
-  var follower = Follower { source, stopwatch, catalog: known.catalog, ear, hints, looked_at }
+  var follower = Follower { source, stopwatch, catalog: known.catalog, ear, looked_at }
   var failed_at: Duration? = none
   while not tasks.is_canceled() {
     problem = follower.look(send) catch cores.Interrupted(_) { return }
@@ -71,6 +70,8 @@ pub fn follow(source: Source, known: Recorder, stopwatch: Stopwatch, send: fn(ta
       is_news = failed_at.map(last => now - last > failure_spell) else true
       if is_news { send(:notice(:unreadable(source.side, reason))) }
       failed_at = now
+    } else {
+      follower.hints.open_once(source.folder)
     }
 
     follower.wait_for_next_look()

@@ -30,17 +30,11 @@ fn watch_meeting(main_folder: Path, backup_folder: Path, options: WatchOptions) 
   local_zone = zone.local(system.time_zone())
   kept = Archive { folder: options.meeting.path() }
   _lock = kept.lock()
-  error.check(
-    not io.is_same_file(main_folder, backup_folder)
-      and not io.is_same_file(kept.folder, main_folder)
-      and not io.is_same_file(kept.folder, backup_folder),
-    "the two recorders and the meeting need three different folders",
-  )
-
   sources = [options.source(:main, main_folder), options.source(:backup, backup_folder)]
 
   // This comes before the clock starts, or what's recorded during a slow listing would be left out.
-  earlier_files = if kept.has_journal() { none } else { some(earlier_entries(sources)) }
+  // A meeting that's taken up again does without it, since a recorder's disk may have hung by then.
+  earlier_files = if kept.has_journal() { none } else { some(survey_folders(kept, sources)) }
   var run = Run {
     began: Clock.now().round_down(1ms),
     main_folder: main_folder.display(),
@@ -84,7 +78,15 @@ fn deliver(list: FinalList, kept: Archive, is_journal_saved: Bool) {
   kept.save_list(list.text)
 }
 
-fn earlier_entries(sources: [Source]) -> List<Entry> {
+// Checks a new meeting's folders, and returns an entry for each file that's in them already.
+fn survey_folders(kept: Archive, sources: [Source; 2]) -> List<Entry> {
+  error.check(
+    not io.is_same_file(sources[0].folder, sources[1].folder)
+      and not io.is_same_file(kept.folder, sources[0].folder)
+      and not io.is_same_file(kept.folder, sources[1].folder),
+    "the two recorders and the meeting need three different folders",
+  )
+
   var entries = List<Entry>()
   for source in sources {
     for file in source.earlier_files() { entries.push(:saw(:file(source.side, file))) }
