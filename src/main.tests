@@ -553,3 +553,39 @@ test "a meeting is taken up again beside a disk that has hung" with scenarios {
     set_disk_fault(:ok)
   })
 }
+
+// A second of sound is 4,000 bytes.
+test "a file that loses its end in a power cut keeps the rest, and doesn't fill the outage"
+    with scenarios {
+  with_folders(() => {
+    var room = Room.new()
+    _ = start_watch()
+    room.record(12s, :speech, none)
+    power_loss()
+    scenes.cut_to("a/1.raw", 36_001)
+    room.record(15s, none, none)
+    room.files[0] = "a/2.raw"
+    second = start_watch("--for 5s")
+    room.record(10s, :speech, none)
+    expect second.wait_for_exit(30s) == 1
+    expect report_of(second).rows is [("main", 9), ("neither", _), ("neither", 27), ("main", 32)]
+  })
+}
+
+test "a file that's begun again while the watcher is away has lost its earlier sound"
+    with scenarios {
+  with_folders(() => {
+    var room = Room.new()
+    first = start_watch()
+    room.record(6s, :speech, none)
+    first.signal(:kill)
+    scenes.cut_to("a/1.raw", 0)
+    room.record(12s, :speech, none)
+    second = start_watch("--for 5s")
+    room.record(10s, :speech, none)
+    expect second.wait_for_exit(30s) == 1
+    expect lines_with("main has overwritten 1.raw", second).size == 1
+    expect report_of(second).rows is [("neither", _), .., ("main", 23)]
+    expect lines_with("  main      1.raw", second) is [row] and row.contains("  0-")
+  })
+}

@@ -73,6 +73,13 @@ pub fn set_readable(path: Path, is_readable: Bool) {
   main_host().run_function(() => file_details.chmod(path, mode) catch e { panic("{e}") })
 }
 
+pub fn cut_to(path: Path, size: Size) {
+  main_host().run_function(() => {
+    file = io.open_to_write(path) catch e { panic("{e}") }
+    file.resize(size) catch e { panic("{e}") }
+  })
+}
+
 pub fn rename(from: Path, to: Path) {
   main_host().run_function(() => io.rename(from, to) catch e { panic("{e}") })
 }
