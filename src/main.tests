@@ -589,3 +589,66 @@ test "a file that's begun again while the watcher is away has lost its earlier s
     expect lines_with("  main      1.raw", second) is [row] and row.contains("  0-")
   })
 }
+
+type Bursts = Int where 1 <= it <= 24
+type Mishap = loses(Bursts) | emptied | removed | copied_over | trades_names
+
+fn befall(mishap: Mishap) {
+  bytes = scenarios.read_file_bytes("a/2.raw") else panic("it has been recorded")
+  match mishap {
+    :loses(count) => scenes.cut_to("a/2.raw", max(bytes.size - count * scenes.burst_bytes, 0))
+    :emptied => scenes.cut_to("a/2.raw", 0)
+    :removed => scenarios.remove_file("a/2.raw")
+    :copied_over => {
+      scenes.append("a/.copy", bytes)
+      scenes.rename("a/.copy", "a/2.raw")
+    }
+    :trades_names => {
+      scenes.rename("a/1.raw", "a/.other")
+      scenes.rename("a/2.raw", "a/1.raw")
+      scenes.rename("a/.other", "a/2.raw")
+    }
+  }
+}
+
+// This cuts up the files as they are at the end. Every burst has samples of its own.
+test "whatever befalls a file, each burst that's left is listed at its time, and nothing else is" (
+  mishap: Mishap,
+  is_watched: Bool,
+  lengths: (Bursts, Bursts),
+  is_file_used_again: Bool,
+) with scenarios {
+  with_folders(() => {
+    var room = Room.new(), watcher = start_watch()
+    began = room.now
+    room.record(4s, :speech, none)
+    room.files[0] = "a/2.raw"
+    room.record(scenes.burst * lengths.0, :speech, none)
+    room.record(2s, none, none)
+    if not is_watched { watcher.signal(:kill) }
+    befall(mishap)
+    room.record(4s, none, none)
+
+    // Sound that's added to a whole file after a pause can't be placed without watching.
+    is_whole = mishap is :copied_over | :trades_names
+    if not is_file_used_again or is_whole { room.files[0] = "a/3.raw" }
+    room.record(scenes.burst * lengths.1, :speech, none)
+    if not is_watched { watcher = start_watch() }
+    room.record(4s, :speech, none)
+    watcher.signal(:int)
+    expect watcher.wait_for_exit(30s) == 1
+
+    var left = List<u8>()
+    for name in ["1", "2", "3"] {
+      left.append(scenarios.read_file_bytes("a/{name}.raw") else [])
+    }
+
+    for number in 1..(room.now - began) / scenes.burst - 1 {
+      start = began + scenes.burst * number
+      recorded = signals.samples(:speech, start, start + scenes.burst)
+      listed = scenes.listed_around(start + scenes.burst / 2, watcher)
+      expect (listed is not none) == left.contains(recorded)
+      if listed is some(bytes) { expect recorded.contains(bytes) }
+    }
+  })
+}

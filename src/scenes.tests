@@ -3,9 +3,10 @@ import file_details
 import io
 import system
 import server/scenarios { HostProcess, main_host, start_command, wait }
-import ./signals { Signal, samples }
+import ./signals { Signal, mono, samples }
 
 pub const burst = 500ms
+pub const burst_bytes = mono.bytes_in(burst)
 
 // The files of an earlier meeting.
 pub const earlier_files: [(Str, [u8])] = [("a/old.raw", "earlier".bytes), ("b/old.raw", "".bytes)]
@@ -115,7 +116,24 @@ pub fn report_of(watcher: HostProcess) -> Report {
   report
 }
 
-fn second_of(time: Str) -> Int {
+fn second_of(time: Str) -> Int { (time_of(time) + 500ms).seconds() }
+
+fn time_of(time: Str) -> Duration {
   [_, minutes, seconds] = time.split(':').filter_map(part => part.to_float()) else panic("{time}")
-  (minutes * 60.0 + seconds).round().to_int() else panic("{time}")
+  1ms * (((minutes * 60.0 + seconds) * 1000.0).round().to_int() else panic("{time}"))
+}
+
+// Returns a few of the bytes that the list gives for this time, if it names a file that's in main's
+// folder.
+pub fn listed_around(time: Duration, watcher: HostProcess) -> List<u8>? {
+  for line in lines_with("  main      ", watcher) {
+    [start, end, _, _, name, _, bytes, ..] = line.words().list() else panic("{line}")
+    if line.contains("has left") or not time_of(start) <= time < time_of(end) { continue }
+    from = bytes.cut('-').0.to_int() else panic("{line}")
+    at = from + mono.bytes_in(time - time_of(start))
+    file = scenarios.read_file_bytes("a/{name}") else panic("{line}")
+    return copy file[at..at + 32]
+  }
+
+  none
 }
