@@ -72,8 +72,12 @@
 - Files have to grow as they're recorded, and not be given their full size first.
 - Files are taken in the order that they're written, whatever their names, and may be renamed within
   the folder. One that's moved out before its last write has been seen loses that write.
-- A file of the meeting that's cut short raises an alarm, and its sound counts as not captured. One
-  that leaves the folder gets a note, and is listed only where the other recorder is worse.
+- A file is known by checksums of the sound that was heard in it, so it may be replaced by a copy.
+  One that has none, being flat throughout or from before the meeting, is taken to be the same while
+  it has its name or its inode and is no shorter.
+- A file of the meeting that's overwritten or cut short raises an alarm. What it has lost counts as
+  not captured, and what's left keeps its time.
+- One that leaves the folder gets a note, and is listed only where the other recorder is worse.
 - Both folders have to exist when a meeting begins. A folder or a journal that fails later gets a
   note, and the watch goes on.
 

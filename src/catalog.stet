@@ -1,25 +1,41 @@
-// Keeps track of one recorder's files as they're created, renamed, overwritten and removed.
+// Keeps track of one recorder's files as they're created, renamed, cut short, overwritten and
+// removed.
 import json { Json }
-import ./track { FileId }
+import ./marks { Mark }
+import ./track { FileId, Write }
 
 // A file that has `left` may have been moved elsewhere, and may come back, as when a disk is
 // mounted again. One that's `overwritten` is gone for good.
 pub type Presence = present | left | overwritten
 
-// `followed` is how many of its bytes are accounted for.
-pub data File { id: FileId, name: Text, inode: Int, followed: Size, presence: Presence = :present }
+pub data File {
+  id: FileId,
+  name: Text,
+  inode: Int,
+  // How many of its bytes are accounted for.
+  followed: Size,
+  presence: Presence = :present,
+  // How many of those are left, if it has been cut short. What's added after that is a new File.
+  cut_to: Size? = none,
+}
+
+// Whether the sound that was read from this file, up to this byte, is known to be gone.
+pub fn File.has_lost(self, to: Size) -> Bool {
+  @presence is :overwritten or (@cut_to is some(size) and size < to)
+}
 
 pub File is Json
 
 // A file in a listing of the folder.
 pub data Listed { name: Text, inode: Int, size: Size, modified: Moment }
 
-pub fn File.has_only_grown(self, listed: Listed) -> Bool {
-  @presence is :present and listed.inode == @inode and listed.size >= @followed
+pub type Catalog {
+  // These are in the order that they were found.
+  pub readonly files: Map<FileId, File> = Map(),
+  marks: Map<FileId, List<Mark>> = Map(),
+  // How each file was listed when its marks were last found, so that they aren't read again.
+  recognized: Map<FileId, Listed> = Map(),
 }
-
-// `files` is in the order that they were found.
-pub type Catalog { pub readonly files: Map<FileId, File> = Map() }
 
 pub fn Catalog.new() -> Catalog { Catalog {} }
 
@@ -40,18 +56,30 @@ pub fn Catalog.follow_to(edit self, id: FileId, followed: Size) {
   @put(File { ..@file(id), followed })
 }
 
+pub fn Catalog.add_write(edit self, write: Write) {
+  @follow_to(write.file, write.to)
+  if not write.marks.is_empty() { @marks.get_or_insert(write.file, []).extend(write.marks) }
+}
+
 // What a listing shows. `changed` has the files whose records are new or different, and `grown`
 // those that have bytes past `followed`, with the earliest written first.
 pub data Survey { changed: List<File>, grown: List<(FileId, Listed)> }
 
 // Brings the catalog up to date with a listing of the whole folder. `is_recording` is only asked
-// about new files, so a recording is still followed after it gets some other kind of name.
-pub fn Catalog.survey(edit self, listing: [Listed], is_recording: fn(Str) -> Bool) -> Survey {
-  found = @identify(listing)
+// about new files, so a recording is still followed after it gets some other kind of name. `holds`
+// says whether a file has a mark, or none if it can't be read.
+pub fn Catalog.survey<E>(
+  edit self,
+  listing: [Listed],
+  is_recording: fn(Str) -> Bool,
+  holds: fn(Listed, Mark) -> Bool? fails E,
+) -> Survey {
+  found = @identify(listing, holds)
   var changed = List<File>()
   for id, file in @files {
-    updated = if found.get(id) is some(listed) {
-      File { ..file, name: listed.name, inode: listed.inode, presence: :present }
+    updated = if found.get(id) is some((listed, surviving)) {
+      cut_to = if surviving < file.followed { some(surviving) } else { none }
+      File { ..file, name: listed.name, inode: listed.inode, presence: :present, cut_to }
     } else if file.presence is :present {
       is_there = listing.any(listed => listed.inode == file.inode and listed.name == file.name)
       File { ..file, presence: if is_there { :overwritten } else { :left } }
@@ -64,12 +92,24 @@ pub fn Catalog.survey(edit self, listing: [Listed], is_recording: fn(Str) -> Boo
 
   for file in changed { @put(file) }
 
-  var all = found.map((id, listed) => (id, listed))
+  // By inode, how much is left of the files that were cut short. None of that is new sound.
+  var all = List<(FileId, Listed)>(), remains = Map<Int, Size>()
+  for id, (listed, _) in found {
+    if @file(id).cut_to is some(size) {
+      remains[listed.inode] = max(size, remains.get(listed.inode) else 0)
+    } else {
+      all.push((id, listed))
+    }
+  }
+
   var inodes = Set.of(all.map(((_, listed)) => listed.inode))
   for listed in listing {
+    followed = remains.get(listed.inode) else 0
+    is_new = if followed > 0 { listed.size > followed } else { is_recording(listed.name) }
+
     // A second name for a file, as in the middle of a rename by linking, isn't a new file.
-    if not is_recording(listed.name) or not inodes.add(listed.inode) { continue }
-    file = File { id: @free_id(), name: listed.name, inode: listed.inode, followed: 0 }
+    if not is_new or not inodes.add(listed.inode) { continue }
+    file = File { id: @free_id(), name: listed.name, inode: listed.inode, followed }
     all.push((file.id, listed))
     @put(file)
     changed.push(file)
@@ -80,26 +120,78 @@ pub fn Catalog.survey(edit self, listing: [Listed], is_recording: fn(Str) -> Boo
   Survey { changed, grown: all }
 }
 
-// Finds the cataloged files in a listing. A file keeps its inode when it's renamed, and keeps its
-// name when it's replaced by a longer copy or its disk is mounted again. Recordings only grow, so a
-// file that's shorter than it was is another one.
-fn Catalog.identify(self, listing: [Listed]) -> Map<FileId, Listed> {
-  var by_inode = Map<Int, FileId>(), by_name = Map<Text, FileId>()
+// Finds the cataloged files in a listing, and how much of each survives. A file keeps its inode
+// when it's renamed, and keeps its name when it's replaced by a copy or its disk is mounted again.
+fn Catalog.identify<E>(
+  edit self,
+  listing: [Listed],
+  holds: fn(Listed, Mark) -> Bool? fails E,
+) -> Map<FileId, (Listed, Size)> {
+  var by_inode = Map<Int, FileId>(), by_name = Map<Text, FileId>(), cut_short = List<File>()
   for id, file in @files {
     if file.presence is :overwritten { continue }
-    by_inode[file.inode] = id
-    by_name[file.name] = id
+    if file.cut_to is not none {
+      cut_short.push(file)
+    } else {
+      by_inode[file.inode] = id
+      by_name[file.name] = id
+    }
   }
 
-  var found = Map<FileId, Listed>(), inodes = Set<Int>()
+  var found = Map<FileId, (Listed, Size)>(), inodes = Set<Int>()
   for is_by_inode in [true, false] {
     for listed in listing {
       known = if is_by_inode { by_inode.get(listed.inode) } else { by_name.get(listed.name) }
       id = known else continue
-      if found.has(id) or listed.size < @file(id).followed { continue }
-      if inodes.add(listed.inode) { found[id] = listed }
+      if found.has(id) or inodes.has(listed.inode) { continue }
+      found[id] = (listed, @recognize(id, listed, holds) else continue)
+      _ = inodes.add(listed.inode)
+    }
+
+    // These share their place in the folder with whatever was added after the cut.
+    for file in cut_short {
+      if found.has(file.id) { continue }
+      listed = listing.first_where(each => {
+        if is_by_inode { each.inode == file.inode } else { each.name == file.name }
+      }) else continue
+
+      found[file.id] = (listed, @recognize(file.id, listed, holds) else continue)
     }
   }
 
   found
+}
+
+type Unreadable {}
+
+// Returns how many of a cataloged file's bytes this one still has, or none if it's another file.
+fn Catalog.recognize<E>(
+  edit self,
+  id: FileId,
+  listed: Listed,
+  holds: fn(Listed, Mark) -> Bool? fails E,
+) -> Size? {
+  known = @file(id).cut_to else @file(id).followed
+  if @recognized.get(id) == listed and listed.size >= known { return known }
+  surviving = marks.surviving(@marks.get(id) else [], known, listed.size, mark => {
+    holds(listed, mark) else fail Unreadable {}
+  }) catch Unreadable(_) {
+    return if listed.size < known { none } else { known }
+  }
+
+  if surviving == known and @marks.has(id) { @recognized[id] = listed }
+  if surviving == 0 and known > 0 { none } else { surviving }
+}
+
+pub fn Catalog.has_only_grown<E>(
+  edit self,
+  id: FileId,
+  listed: Listed,
+  holds: fn(Listed, Mark) -> Bool? fails E,
+) -> Bool {
+  file = copy @file(id)
+  file.presence is :present
+    and file.cut_to is none
+    and listed.inode == file.inode
+    and @recognize(id, listed, holds) == file.followed
 }

@@ -7,7 +7,7 @@ fn Catalog.see(edit self, files: [(Str, Int, Size)]) -> Text {
   }
 
   listing.sort_by(listed => listed.name[..])
-  survey = @survey(listing, name => name.ends_with(".raw"))
+  survey = @survey(listing, name => name.ends_with(".raw"), (_, _) => true)
   var events = survey.changed.map(file => "{file.id} {file.name} {file.presence.name}")
   for (id, listed) in survey.grown {
     events.push("{id} +{listed.size - @file(id).followed}")

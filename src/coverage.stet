@@ -5,7 +5,7 @@ import ./track { FileId }
 // Why a recorder didn't capture a stretch.
 pub table Failure | reason: Str {
   nothing         | "nothing recorded"
-  overwritten     | "file overwritten"
+  overwritten     | "file overwritten or cut short"
   stuck           | "input stuck"
   flat            | "input flat"
   silent          | "input silent"

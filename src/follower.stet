@@ -5,6 +5,7 @@ import io
 import tasks
 import ./catalog { Catalog, File, Listed, Survey }
 import ./folder { Hints }
+import ./marks { Mark }
 import ./meeting { Event }
 import ./notices { Notice }
 import ./pcm { Format }
@@ -29,11 +30,26 @@ fn Source.is_recording(self, name: Str) -> Bool {
   not name.starts_with(".") and glob.matches_wildcard(@names, name)
 }
 
+// A write may end in the middle of a frame, which is left until it's whole.
+fn Source.in_whole_frames(self, listed: Listed) -> Listed {
+  Listed { ..listed, size: @format.whole_frames(listed.size) }
+}
+
+fn Source.list(self) -> List<Listed> {
+  folder.list(@folder).map(listed => @in_whole_frames(listed))
+}
+
+fn Source.holds(self, listed: Listed, mark: Mark) -> Bool? {
+  bytes = folder.read_part(@folder, listed, mark.from, mark.to) catch io.Error(_) { return none }
+  Mark.of(mark.from, try bytes) == mark
+}
+
 // Returns the files that are there already. What they hold so far is no part of the meeting.
 pub fn Source.earlier_files(self) -> List<File> {
   var catalog = Catalog.new()
-  survey = catalog.survey(folder.list(@folder), name => @is_recording(name))
-  for (id, listed) in survey.grown { catalog.follow_to(id, @format.whole_frames(listed.size)) }
+  survey =
+    catalog.survey(@list(), name => @is_recording(name), (listed, mark) => @holds(listed, mark))
+  for (id, listed) in survey.grown { catalog.follow_to(id, listed.size) }
   catalog.files.values()
 }
 
@@ -95,9 +111,7 @@ fn Follower.look(edit self, send: fn(take News)) -> Text? {
     since = @behind_since.swap_remove(id) else @looked_at
     at = time_written(date - listed.modified, since, now)
     @read_growth(id, listed, at, send) catch io.Error(e) { problem = e.unquoted() }
-    if @catalog.file(id).followed < @source.format.whole_frames(listed.size) {
-      @behind_since[id] = since
-    }
+    if @catalog.file(id).followed < listed.size { @behind_since[id] = since }
   }
 
   @looked_at = began
@@ -108,16 +122,21 @@ fn Follower.look(edit self, send: fn(take News)) -> Text? {
 fn Follower.survey(edit self, now: Duration) -> Survey {
   stamp = folder.stamp(@source.folder)
   if now < @next_listing and stamp == @listed_stamp {
-    file = @catalog.file(@current else return Survey { changed: [], grown: [] })
-    if folder.look_up(@source.folder, file.name) is some(listed) and file.has_only_grown(listed) {
-      return Survey { changed: [], grown: [(file.id, listed)] }
+    id = @current else return Survey { changed: [], grown: [] }
+    found = folder.look_up(@source.folder, @catalog.file(id).name)
+    if found.map(listed => @source.in_whole_frames(listed)) is some(listed)
+        and @catalog.has_only_grown(id, listed, (file, mark) => @source.holds(file, mark)) {
+      return Survey { changed: [], grown: [(id, listed)] }
     }
   }
 
   @next_listing = now + listing_interval
   @listed_stamp = stamp
-  listing = folder.list(@source.folder)
-  @catalog.survey(listing, name => @source.is_recording(name))
+  @catalog.survey(
+    @source.list(),
+    name => @source.is_recording(name),
+    (file, mark) => @source.holds(file, mark),
+  )
 }
 
 // A file's own time says best when it grew, above all after the watcher has been away. But it comes
@@ -132,9 +151,9 @@ fn time_written(age: Duration, looked_at: Duration, now: Duration) -> Duration {
 // Reads a window at a time, so that hours of sound take no more memory than a moment of it.
 fn Follower.read_growth(edit self, id: FileId, listed: Listed, at: Duration, send: fn(take News)) {
   format = @source.format
-  (from, end) = (@catalog.file(id).followed, format.whole_frames(listed.size))
+  (from, end) = (@catalog.file(id).followed, listed.size)
   count = (end - from).ceil_div(format.bytes_in(sound.window))
-  var sounds = List<Sound>(), to = from, failure: io.Error? = none
+  var sounds = List<Sound>(), marks = List<Mark>(), to = from, failure: io.Error? = none
   var reported_at = @stopwatch.now()
   for part in 1..=count {
     next = format.part_way(from, end, part, count)
@@ -143,7 +162,12 @@ fn Follower.read_growth(edit self, id: FileId, listed: Listed, at: Duration, sen
       break
     }
 
-    sounds.push(@ear.hear(read else break))
+    frames = read else break
+    heard = @ear.hear(frames)
+    sounds.push(heard)
+
+    // Any file may be flat, and some recorders go back to fill in a header.
+    if heard is not :flat and to > 0 { marks.push(Mark.of(to, frames)) }
     to = next
     if @stopwatch.now() - reported_at >= look_interval {
       send(:reading(@source.side))
@@ -153,9 +177,10 @@ fn Follower.read_growth(edit self, id: FileId, listed: Listed, at: Duration, sen
 
   // What has been heard is kept even after a failure, since hearing it again would be a loop.
   if to > from {
-    @catalog.follow_to(id, to)
+    write = Write { file: id, from, to, at, sounds, marks }
+    @catalog.add_write(write)
     @current = id
-    send(:event(:wrote(@source.side, Write { file: id, from, to, at, sounds })))
+    send(:event(:wrote(@source.side, write)))
   }
 
   if failure is some(e) { fail e }

@@ -2,7 +2,7 @@
 // counts from where it began, and not from where it passed the limit.
 part grading_rules
 
-import ./catalog { Presence }
+import ./catalog { File }
 import ./coverage { Failure, Offer, Quality, Stretch }
 import ./inputs { Check, Fault }
 import ./limits { Limits }
@@ -204,15 +204,15 @@ fn mark_doubts(edit stretches: [Stretch], spans: [Span], limits: Limits) {
 
 fn first_offer(meeting: Meeting, side: Side, heard: Heard?) -> Offer {
   found = heard else return :failed(:nothing)
-  offer_for(found, meeting.recorder(side).catalog.file(found.file).presence)
+  offer_for(found, meeting.recorder(side).catalog.file(found.file))
 }
 
-fn offer_for(heard: Heard, presence: Presence) -> Offer {
-  if presence is :overwritten { return :failed(:overwritten) }
+fn offer_for(heard: Heard, file: File) -> Offer {
+  if file.has_lost(heard.to) { return :failed(:overwritten) }
   if heard.sound is :looping { return :failed(:stuck) }
   :captured(
     heard.file,
-    if heard.is_unsure { :unsure } else if presence is :left { :moved } else { :good },
+    if heard.is_unsure { :unsure } else if file.presence is :left { :moved } else { :good },
   )
 }
 

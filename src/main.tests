@@ -568,6 +568,8 @@ test "a file that loses its end in a power cut keeps the rest, and doesn't fill 
     second = start_watch("--for 5s")
     room.record(10s, :speech, none)
     expect second.wait_for_exit(30s) == 1
+    expect lines_with("ALARM  main's 1.raw has been cut short", second).size == 1
+    expect run_command("list m").stdout == read_file("m/list.txt")
     expect report_of(second).rows is [("main", 9), ("neither", _), ("neither", 27), ("main", 32)]
   })
 }
@@ -650,5 +652,17 @@ test "whatever befalls a file, each burst that's left is listed at its time, and
       expect (listed is not none) == left.contains(recorded)
       if listed is some(bytes) { expect recorded.contains(bytes) }
     }
+  })
+}
+
+test "a header that's filled in when a file is closed is no overwriting" with scenarios {
+  with_folders(() => {
+    var room = Room.new()
+    watcher = start_watch()
+    room.record(5s, :speech, :speech)
+    scenes.write_at("a/1.raw", 4, "size")
+    room.files[0] = "a/2.raw"
+    room.record(5s, :speech, :speech)
+    expect room.stop(watcher) == 0 and lines_with("ALARM", watcher) == []
   })
 }

@@ -13,6 +13,7 @@ pub type Notice =
   | lost(Side, amount: Duration, until: Duration)
   | surplus(Side)
   | overwritten(Side, name: Text)
+  | cut_short(Side, name: Text)
   | new_file(Side, name: Text)
   | left(Side, name: Text)
   | unreadable(Side, reason: Text)
@@ -26,7 +27,8 @@ pub fn Notice.is_alarm(self) -> Bool {
   claim if self is :trouble(_, _, _) { result }
 
   match self {
-    :trouble(_, _, _) | :lost(_, _, _) | :surplus(_) | :overwritten(_, _) => true
+    :trouble(_, _, _) | :lost(_, _, _) | :surplus(_) => true
+    :overwritten(_, _) | :cut_short(_, _) => true
     :mended(_, _) | :new_file(_, _) | :left(_, _) | :unreadable(_, _) | :hush(_) | :away(_) => false
     :unsaved(_) | :watching | :ending => false
   }
@@ -99,6 +101,8 @@ fn Notice.message(self, clock: WallClock) -> Text {
     :surplus(side) =>
       "{side.name} has written more sound than there was time for. Check its format and its folder."
     :overwritten(side, name) => "{side.name} has overwritten {name}, which had part of the meeting."
+    :cut_short(side, name) =>
+      "{side.name}'s {name} has been cut short, and has lost part of the meeting."
     :new_file(side, name) => "{side.name} is writing {name}."
     :left(side, name) => "{name}, which has part of the meeting, has left {side.name}'s folder."
     :unreadable(side, reason) => "{side.name}'s files can't be read: {reason}."

@@ -77,9 +77,14 @@ pub fn Recorder.new(side: Side, format: Format, limits: Limits) -> Recorder {
 pub fn Recorder.update_file(edit self, file: File, edit told: List<Notice>) {
   claim adds_no_word(old told, told, none)
 
-  presence_before = @catalog.files.get(file.id)?.presence
+  before = copy (@catalog.files.get(file.id) else file)
   @catalog.put(file)
-  if not @used_files.has(file.id) or presence_before == file.presence { return }
+  if not @used_files.has(file.id) { return }
+  if file.cut_to is not none and file.cut_to != before.cut_to {
+    told.push(:cut_short(@side, file.name))
+  }
+
+  if file.presence == before.presence { return }
   match file.presence {
     :present => {}
     :left => told.push(:left(@side, file.name))
@@ -93,7 +98,7 @@ pub fn Recorder.add(edit self, write: Write, now: Duration, edit told: List<Noti
     if @track.is_ordinary(began) { adds_no_alarm(old told, told) }
   }
 
-  @catalog.follow_to(write.file, write.to)
+  @catalog.add_write(write)
   @idle = 0s
   @alarms.clear(:stall, edit told)
   if @used_files.add(write.file) { told.push(:new_file(@side, @catalog.file(write.file).name)) }

@@ -74,6 +74,13 @@ pub fn set_readable(path: Path, is_readable: Bool) {
   main_host().run_function(() => file_details.chmod(path, mode) catch e { panic("{e}") })
 }
 
+pub fn write_at(path: Path, at: Size, bytes: [u8]) {
+  main_host().run_function(() => {
+    file = io.open_to_write(path) catch e { panic("{e}") }
+    file.write_at(at, bytes) catch e { panic("{e}") }
+  })
+}
+
 pub fn cut_to(path: Path, size: Size) {
   main_host().run_function(() => {
     file = io.open_to_write(path) catch e { panic("{e}") }

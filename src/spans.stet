@@ -10,7 +10,8 @@ pub fn Side.other(self) -> Side {
   if self is :main { :backup } else { :main }
 }
 
-pub data Heard { file: FileId, sound: Sound, is_unsure: Bool = false }
+// `to` is where the piece that has the sound ends in its file.
+pub data Heard { file: FileId, sound: Sound, is_unsure: Bool = false, to: Size = 0 }
 
 // A time in which nothing changes on either recorder. A side is none if it recorded nothing then.
 pub data Span { start: Duration, end: Duration, main: Heard?, backup: Heard? } where start < end
@@ -38,6 +39,7 @@ pub spec fn is_true_of(heard: Heard?, recorded: Track, start: Duration, end: Dur
         and end <= piece.end
         and piece.file == found.file
         and piece.sound == found.sound
+        and piece.to == found.to
     }
   } else {
     every piece in recorded.pieces { piece.end <= start or end <= piece.start }
@@ -90,5 +92,6 @@ pub fn cut(main: Track, backup: Track, start: Duration, end: Duration) -> List<S
 fn heard_at(recorded: Track, at: Duration, end: Duration) -> (Heard?, Duration) {
   piece = recorded.piece_from(at) else return (none, end)
   if piece.start > at { return (none, min(piece.start, end)) }
-  (Heard { file: piece.file, sound: piece.sound, is_unsure: piece.is_unsure }, min(piece.end, end))
+  heard = Heard { file: piece.file, sound: piece.sound, is_unsure: piece.is_unsure, to: piece.to }
+  (heard, min(piece.end, end))
 }

@@ -10,6 +10,7 @@ part track_rules
 import json { Json }
 import time
 import ./limits { Limits }
+import ./marks { Mark }
 import ./pcm { Format }
 import ./rhythm { Rhythm }
 import ./sound { Sound }
@@ -18,8 +19,14 @@ import ./sound { Sound }
 pub type FileId = Size
 
 // The bytes that a file had gained at the time `at`. Each of `sounds` is for an equal part of them.
-pub data Write { file: FileId, from: Size, to: Size, at: time.Milliseconds, sounds: List<Sound> }
-  where from < to and not sounds.is_empty()
+pub data Write {
+  file: FileId,
+  from: Size,
+  to: Size,
+  at: time.Milliseconds,
+  sounds: List<Sound>,
+  marks: List<Mark> = [],
+} where from < to and not sounds.is_empty()
 
 pub Write is Json
 

@@ -1,0 +1,32 @@
+// Recognizes a recording by the sound that was heard in it. Its name, inode and size don't settle
+// that, since any of them may be used again, and a power cut may take its end.
+import crc
+import json { Json }
+
+// The checksum of some of a file's bytes.
+pub data Mark { from: Size, to: Size, checksum: u32 } where from < to
+
+pub Mark is Json
+
+pub fn Mark.of(from: Size, bytes: [u8]) -> Mark {
+  Mark { from, to: from + bytes.size, checksum: crc.crc32(0, bytes) }
+}
+
+// A file that had `known` bytes, with these marks in order, may be one that has `size` now. Returns
+// how many bytes at the start of that one are still the same. With no mark to go by, it's all of
+// them unless the file is shorter, since recordings only grow.
+pub fn surviving<E>(
+  marks: [Mark],
+  known: Size,
+  size: Size,
+  holds: fn(Mark) -> Bool fails E,
+) -> Size {
+  claim if succeeds { result <= min(known, size) }
+
+  common = min(known, size)
+  within = marks[..marks.partition_point(mark => mark.to <= common)]
+  last = within.last() else return if size < known { 0 } else { known }
+  if not holds(within[0]) { return 0 }
+  if holds(last) { return common }
+  min(within[..within.partition_point(holds)].last()?.to else 0, common)
+}
