@@ -4,7 +4,7 @@ import server/scenarios {
   write_file,
 }
 import ./scenes { Report, Room, deny, lines_with, report_of, start_watch }
-import ./signals { Signal, speaker }
+import ./signals { Loop, Signal, speaker }
 
 fn with_folders(scene: fn()) {
   scenarios.run(main, autostart: false, files: scenes.earlier_files, scene)
@@ -664,5 +664,27 @@ test "a header that's filled in when a file is closed is no overwriting" with sc
     room.files[0] = "a/2.raw"
     room.record(5s, :speech, :speech)
     expect room.stop(watcher) == 0 and lines_with("ALARM", watcher) == []
+  })
+}
+
+test "two inputs that get stuck while the room is quiet are reported" with scenarios {
+  stuck = Signal.repeat(Loop { frames: 1000, loud: 0, room_level: -66 })
+  expect_report([(10s, speaker, speaker), (30s, stuck, stuck), (5s, speaker, speaker)], Report {
+    alarms: [("backup", 21), ("main", 21)],
+    oks: [("backup", 40), ("main", 40)],
+    rows: [("main", 10), ("neither", 40), ("main", 45)],
+    exit_code: 1,
+  })
+}
+
+test "the pauses in a loop aren't listed as captured" with scenarios {
+  stuck = Signal.repeat(Loop { frames: 4000, loud: 2000, room_level: each(-66, none) })
+  with_folders(() => {
+    var room = Room.new()
+    watcher = start_watch()
+    room.record(10s, speaker, none)
+    room.record(16s, stuck, none)
+    room.record(4s, speaker, none)
+    expect room.report(watcher).rows == [("main", 12), ("neither", 26), ("main", 30)]
   })
 }

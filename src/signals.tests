@@ -21,6 +21,11 @@ pub type Signal =
   | pink(level: Int)
   | wandering(level: Int)
   | talk(level: Int, room_level: Int)
+  | repeat(Loop)
+
+// The same frames again and again. The first `loud` are at -20 dB, and the rest are zeros or the
+// noise of a quiet room.
+pub data Loop { frames: Int, loud: Int, room_level: Int? }
 
 // What a working recorder hears while someone has the floor.
 pub const speaker = Signal.talk(-26, -66)
@@ -52,6 +57,11 @@ pub fn samples(signal: Signal, start: Duration, end: Duration, seed: Int = 0) ->
       :wandering(level) => {
         if frame % 100 == 0 { gain = 10.0.pow((rng.float() - 0.5) * 5.0 / 20.0) }
         scaled(if rng.chance(0.5) { gain } else { -gain }, level)
+      }
+      :repeat(Loop { frames, loud, room_level }) => {
+        level = if frame % frames < loud { some(-20) } else { room_level }
+        var same = random.new(u64.wrap(frame % frames))
+        level.map(db => scaled(same.normal(), db)) else 0
       }
       :talk(level, room_level) => {
         syllable = if frame % (3 * mono.rate) < 5000 { (tau * 2.0 * seconds).sin() } else { 0.0 }
