@@ -1,7 +1,7 @@
 import ./coverage
 import ./grading
 import ./plays { Doing, Play, step }
-import ./signals { Signal, speaker }
+import ./signals { Loop, Signal, speaker }
 import ./sound { Sound }
 
 const voice = Doing.hears(:voice)
@@ -206,6 +206,37 @@ test "a flat input is reported and never listed, whatever came before and whatev
       expect row.end <= 12s or row.start >= 22.5s
     }
   }
+}
+
+type LoopFrames = Int where 50 <= it <= 4000
+type Tenths = Int where 0 <= it <= 10
+type RoomLevel = Int where -85 <= it <= -50
+
+// It takes one turn of the loop to repeat, and perhaps one more to get to its sound.
+test "any loop of up to 2 s is reported and never listed, whatever the other recorder does" (
+  side: Side,
+  frames: LoopFrames,
+  loud_share: Tenths,
+  room_level: RoomLevel?,
+  other: Feed,
+) {
+  loud = frames * loud_share / 10
+  if loud < 50 and room_level is none { return }  // That's a click, or just flat.
+  var play = under_way()
+  play.record_on(side, 15s, :repeat(Loop { frames, loud, room_level }), signal_in(other))
+  expect play.has_input_alarm(side)
+  play.finish()
+  for stretch in grading.grade(play.meeting, play.now) {
+    if stretch.end > 24.5s { expect stretch.offer(side) is :failed(_) }
+  }
+}
+
+test "silence that's partly a loop is reported by the limit" {
+  var play = under_way()
+  play.record(6s, :room, speaker)
+  play.record(2s, :repeat(Loop { frames: 500, loud: 0, room_level: -66 }), speaker)
+  play.record(4s, :room, speaker)
+  expect play.told is [(_, :trouble(:main, :input(:silence), _))]
 }
 
 type QuietLevel = Int where -90 <= it <= -48

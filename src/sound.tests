@@ -1,3 +1,4 @@
+import random
 import ./signals { Signal, mono, samples }
 
 const usual = Levels { silence: -60, sound: -45 }
@@ -56,6 +57,15 @@ test "a loop of two seconds is found for as long as it lasts" {
   for step in 0..80 {
     start = 250ms * (step % 8)
     expect (ear.hear(samples(:speech, start, start + 250ms)) is :looping) == (step >= 8)
+  }
+}
+
+test "a working input whose samples seldom move isn't taken for a loop" (seed: u64) {
+  var ear = Ear.new(mono, usual), rng = random.new(seed)
+  for _ in 0..40 {
+    var frames = samples(:zeros, 0s, window)
+    for _ in 0..rng.below(4) { frames[2 * rng.below(frames.size / 2)] = 1 }
+    expect ear.hear(frames) is :flat | :silent
   }
 }
 
