@@ -41,8 +41,9 @@
   movement a flatness. So one that goes from flat to hiss in a quiet room gets an "ok", and a new
   alarm if it then misses voices.
 - An outage that's only found during a later one is reported too, with no "ok" of its own.
-- A loop is found if it's up to 2 s long, even on both recorders. So a digital test tone counts as a
-  stuck input, and not as sound.
+- A loop is found if it's up to 2 s long, however quiet, even on both recorders. Its pauses are part
+  of it. So a digital test tone counts as a stuck input, and not as sound. A loop of no more than a
+  click counts as silence.
 - With several channels, the loudest one counts.
 - A minute with no sound on either recorder gets a note, and no alarm.
 

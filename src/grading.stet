@@ -209,7 +209,7 @@ fn first_offer(meeting: Meeting, side: Side, heard: Heard?) -> Offer {
 
 fn offer_for(heard: Heard, file: File) -> Offer {
   if file.has_lost(heard.to) { return :failed(:overwritten) }
-  if heard.sound is :looping { return :failed(:stuck) }
+  if heard.sound.is_looping() { return :failed(:stuck) }
   :captured(
     heard.file,
     if heard.is_unsure { :unsure } else if file.presence is :left { :moved } else { :good },

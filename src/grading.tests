@@ -150,10 +150,12 @@ test "through a long silence, all that the other heard is listed from it, with n
 
   if is_moved { play.lose_file(side.other(), 0, :left) }
   picks = play.picks()
-  first = others.find_where(sound => sound is not :flat | :silent | :looping) else return
-  last = others.find_last_where(sound => sound is not :flat | :silent | :looping) else return
+  first =
+    others.find_where(sound => sound is not :flat | :silent | :looping | :silent_loop) else return
+  last = others.find_last_where(sound => sound is not :flat | :silent | :looping | :silent_loop)
+    else return
   for index in first..=last {
-    if others[index] is :looping { continue }
+    if others[index] is :looping | :silent_loop { continue }
     pick = picks.first_where(((end, _)) => end > 6.5s + 1s * index)?.1
     expect pick is some(:file(named, _, _)) and named == side.other()
   }

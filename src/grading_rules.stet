@@ -6,7 +6,10 @@ part of grading
 spec fn is_honest(offer: Offer, recorded: Track, start: Duration, end: Duration) -> Bool {
   match offer {
     :captured(file, _) => any piece in recorded.pieces {
-      piece.start <= start and end <= piece.end and piece.file == file and piece.sound != :looping
+      piece.start <= start
+        and end <= piece.end
+        and piece.file == file
+        and piece.sound is not :looping | :silent_loop
     }
     :failed(:nothing) => every piece in recorded.pieces { piece.end <= start or end <= piece.start }
     :failed(_) => true
@@ -58,7 +61,7 @@ spec fn is_ruled(before: Offer, after: Offer, is_dead: Bool, failure: Failure) -
 // both sides of it.
 spec fn is_between_flats(spans: [Span], index: Int, side: Side, limit: Duration) -> Bool {
   0 <= index < spans.size
-    and spans[index].sound(side) is some(:flat | :silent)
+    and spans[index].sound(side) is some(:flat | :silent | :silent_loop)
     and any first in 0..index {
       any last in index + 1..spans.size {
         rules.is_dead(spans, first, side, :flatness, limit)
@@ -144,7 +147,11 @@ spec fn untested_offer(meeting: Meeting, side: Side, span: Span) -> Offer {
     return :failed(:overwritten)
   }
 
-  if heard.sound is :looping { :failed(:stuck) } else { :captured(heard.file, :good) }
+  if heard.sound is :looping | :silent_loop {
+    :failed(:stuck)
+  } else {
+    :captured(heard.file, :good)
+  }
 }
 
 spec fn is_left_out(

@@ -21,7 +21,7 @@ pub fn Fault.sounds_like(self, sound: Sound) -> Bool {
     :flatness => sound is :flat
     :silence => sound.is_silent()
     :hum => sound.is_steady
-    :repetition => sound is :looping
+    :repetition => sound.is_looping()
     :deafness => not sound.is_lively and sound is not :looping
   }
 }
@@ -127,13 +127,17 @@ pub spec fn missed_micros(spans: [Span], side: Side, limit: Duration) -> Int {
   (own, other) = if side is :main { (last.main, last.backup) } else { (last.backup, last.main) }
   longer = before + last.end.micros() - last.start.micros()
   match (own?.sound, other?.sound) {
-    (some(:flat | :silent), some(:voice)) => longer
-    (some(:flat | :silent), some(:noise | :drone)) => if rules.is_deaf(spans, side.other(), limit) {
+    (some(:flat | :silent | :silent_loop), some(:voice)) => longer
+    (some(:flat | :silent | :silent_loop), some(:noise | :drone)) => if rules.is_deaf(
+      spans,
+      side.other(),
+      limit,
+    ) {
       before
     } else {
       longer
     }
-    (some(:flat | :silent) | none, _) => before
+    (some(:flat | :silent | :silent_loop) | none, _) => before
     (some(_), _) => 0
   }
 }
@@ -158,7 +162,7 @@ pub fn Check.add(edit self, span: Span) -> Proven? {
 
   // Any loud sound counts against silence, unless it's from a recorder that's been found deaf.
   claim if @fault is :silence
-      and span.sound(@side) is some(:flat | :silent)
+      and span.sound(@side) is some(:flat | :silent | :silent_loop)
       and span.sound(@side.other()) is some(:voice | :noise | :drone)
       and @other_deafness.amount <= @limit {
     @evidence.amount >= old @evidence.amount + span.length()
@@ -166,12 +170,12 @@ pub fn Check.add(edit self, span: Span) -> Proven? {
 
   // Only something that this recorder hears can start the count of silence again.
   claim if @fault is :silence and @evidence.amount < old @evidence.amount {
-    span.sound(@side) is some(own) and own is not :flat | :silent
+    span.sound(@side) is some(own) and own is not :flat | :silent | :silent_loop
   }
 
   // Any fault but flatness or a loop needs the other recorder to hear sound at that very time.
   claim if result is not none {
-    span.sound(@side) is some(:flat | :looping)
+    span.sound(@side) is some(:flat | :looping | :silent_loop)
       or span.sound(@side.other()) is some(:voice | :noise | :drone)
   }
 

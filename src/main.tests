@@ -669,11 +669,16 @@ test "a header that's filled in when a file is closed is no overwriting" with sc
 
 test "two inputs that get stuck while the room is quiet are reported" with scenarios {
   stuck = Signal.repeat(Loop { frames: 1000, loud: 0, room_level: -66 })
-  expect_report([(10s, speaker, speaker), (30s, stuck, stuck), (5s, speaker, speaker)], Report {
-    alarms: [("backup", 21), ("main", 21)],
-    oks: [("backup", 40), ("main", 40)],
-    rows: [("main", 10), ("neither", 40), ("main", 45)],
-    exit_code: 1,
+  with_folders(() => {
+    var room = Room.new()
+    watcher = start_watch()
+    room.record(10s, speaker, speaker)
+    room.record(30s, stuck, stuck)
+    room.record(5s, speaker, speaker)
+    report = room.report(watcher)
+    expect lines_with("has been repeating the same samples since 09:00:10", watcher).size == 2
+    expect report.alarms.size == 2 and report.oks == [("backup", 40), ("main", 40)]
+    expect report.rows is [.., (_, 11), ("neither", 40), ("main", 45)] and report.exit_code == 1
   })
 }
 

@@ -11,12 +11,12 @@ fn is_sign_of_life(sound: Sound, fault: Fault) -> Bool {
   // Voices count whatever the fault was, and for a deaf input nothing else does.
   claim if sound is :voice | :murmur { result }
   claim if fault is :deafness and result { sound is :voice | :murmur }
-  claim if sound is :flat | :looping { not result }
+  claim if sound is :flat | :looping | :silent_loop { not result }
   claim if sound is :silent { result == (fault is :flatness) }
   claim result == rules.mends(sound, fault)
 
   match fault {
-    :flatness => sound is not :flat | :looping
+    :flatness => sound is not :flat and not sound.is_looping()
     :repetition => fault.is_ruled_out_by(sound)
     :silence => sound.is_lively or sound.is_loud
     :hum | :deafness => sound.is_lively

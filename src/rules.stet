@@ -8,10 +8,10 @@ import ./track { Piece }
 pub spec fn sounds_like(own: Sound?, fault: Fault) -> Bool {
   match fault {
     :flatness => own is some(:flat)
-    :silence => own is some(:flat | :silent)
+    :silence => own is some(:flat | :silent | :silent_loop)
     :hum => own is some(:hiss | :drone)
-    :repetition => own is some(:looping)
-    :deafness => own is some(:flat | :silent | :hiss | :rustle | :drone | :noise)
+    :repetition => own is some(:looping | :silent_loop)
+    :deafness => own is some(:flat | :silent | :silent_loop | :hiss | :rustle | :drone | :noise)
   }
 }
 
@@ -366,8 +366,8 @@ proof fn repair_is_later(spans: [Span], index: Int, side: Side, limit: Duration,
 // Whether this sound counts toward calling off an alarm for this fault.
 pub spec fn mends(own: Sound, fault: Fault) -> Bool {
   match fault {
-    :flatness => own is not :flat | :looping
-    :repetition => own is not :flat | :silent | :looping
+    :flatness => own is not :flat | :looping | :silent_loop
+    :repetition => own is not :flat | :silent | :looping | :silent_loop
     :silence => own is :voice | :murmur | :noise | :drone
     :hum | :deafness => own is :voice | :murmur
   }

@@ -6,7 +6,8 @@ import ./pcm { Format }
 // A sound is steady if its level hardly moves, as with mains hum, and is lively if its level swings
 // as speech does. `rustle` and `noise` are between the two, as an amplifier's hiss often is.
 // `looping` repeats earlier samples exactly, which no room does, so it doesn't count as loud
-// whatever its level. In a `flat` sound each channel holds one value, which no room does either.
+// whatever its level. A `silent_loop` is both that and silence. In a `flat` sound each channel
+// holds one value, which no room does either.
 pub table Sound | is_loud: Bool | is_steady: Bool | is_lively: Bool {
   flat          | false         | false           | false
   silent        | false         | false           | false
@@ -17,11 +18,14 @@ pub table Sound | is_loud: Bool | is_steady: Bool | is_lively: Bool {
   noise         | true          | false           | false
   voice         | true          | false           | true
   looping       | false         | false           | false
+  silent_loop   | false         | false           | false
 }
 
 pub Sound is Json
 
-pub fn Sound.is_silent(self) -> Bool { self is :flat | :silent }
+pub fn Sound.is_silent(self) -> Bool { self is :flat | :silent | :silent_loop }
+
+pub fn Sound.is_looping(self) -> Bool { self is :looping | :silent_loop }
 
 // In decibels from full scale. Between the two, a sound is neither silent nor loud, so that two
 // microphones with slightly different gain can't land on opposite sides.
@@ -34,12 +38,22 @@ const block_count = 5
 // The longest loop that's found. A driver's ring buffer is usually far shorter.
 const longest_loop = 2s
 
+// A silent window that has fewer changes of value than this might repeat by chance.
+const min_changes_in_loop = 20
+
 // How far the level moves within a window, in decibels.
 const max_steady_swing = 2.0
 const min_voice_swing = 6.0
 
 // Follows one recorder's samples from file to file, so that a change of file doesn't hide a loop.
-pub type Ear { format: Format, levels: Levels, recent: List<u8>, was_flat: Bool = false }
+pub type Ear {
+  format: Format,
+  levels: Levels,
+  recent: List<u8>,
+  was_flat: Bool = false,
+  // While there's a loop, the number of bytes after which it repeats.
+  period: Size? = none,
+}
 
 pub fn Ear.new(format: Format, levels: Levels) -> Ear { Ear { format, levels, recent: [] } }
 
@@ -49,10 +63,17 @@ pub fn Ear.hear(edit self, frames: [u8]) -> Sound {
   if @recent.size > 2 * memory { @recent.remove_range(0, @recent.size - memory) }
   @recent.extend(frames)
 
+  // A loop that's been found goes on through its pauses, even if they're flat.
+  if @period is some(period) and not @recent[..@recent.size - period].ends_with(frames) {
+    @period = none
+  }
+
   // Going from one held value to another is a change too.
   overlap = if @was_flat { @format.frame_bytes() } else { 0 }
-  @was_flat = is_flat(@format, @recent.last_items(frames.size + overlap))
-  if @was_flat { return :flat }
+  @was_flat = not has_changes(@format, @recent.last_items(frames.size + overlap), 1)
+  if @was_flat {
+    return if @period is none { :flat } else { :silent_loop }
+  }
 
   remembered = @recent.last_items(memory)
   latest = remembered.last_items(@format.bytes_in(window))
@@ -60,8 +81,17 @@ pub fn Ear.hear(edit self, frames: [u8]) -> Sound {
 
   // The loudest block is left out, so that a loose plug's click doesn't pass for a live input.
   level = blocks[block_count - 2]
-  if level < F64(@levels.silence) { return :silent }
-  if remembered[..remembered.size - 1].contains(latest) { return :looping }
+  is_silent = level < F64(@levels.silence)
+  if @period is none and (not is_silent or has_changes(@format, latest, min_changes_in_loop)) {
+    earlier = remembered[..remembered.size - 1].find_bytes(latest)
+    @period = earlier.map(at => remembered.size - latest.size - at)
+  }
+
+  if @period is not none {
+    return if is_silent { :silent_loop } else { :looping }
+  }
+
+  if is_silent { return :silent }
 
   swing = level - blocks[0]
   is_loud = level >= F64(@levels.sound)
@@ -76,14 +106,16 @@ pub fn Ear.hear(edit self, frames: [u8]) -> Sound {
   if is_loud { :voice } else { :murmur }
 }
 
-// Whether each sample is the same as its channel's in the frame before.
-fn is_flat(format: Format, frames: [u8]) -> Bool {
+// Whether at least this many samples differ from their channel's in the frame before.
+fn has_changes(format: Format, frames: [u8], count: Int) -> Bool {
   (encoding, step) = (format.encoding, format.frame_bytes())
+  var found = 0
   for at in step..frames.size by encoding.width {
-    if encoding.sample(frames, at) != encoding.sample(frames, at - step) { return false }
+    if encoding.sample(frames, at) != encoding.sample(frames, at - step) { found += 1 }
+    if found == count { return true }
   }
 
-  true
+  false
 }
 
 // Returns the level of each block's loudest channel, in decibels.
