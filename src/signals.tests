@@ -75,6 +75,11 @@ pub fn samples(signal: Signal, start: Duration, end: Duration, seed: Int = 0) ->
   bytes
 }
 
+// Puts a loud click of this many frames at this frame.
+pub fn add_click(edit bytes: [u8], at: Size, length: Size) {
+  for frame in at..at + length { bytes[2 * frame + 1] = if frame % 2 == 0 { 0x30 } else { 0xd0 } }
+}
+
 fn scaled(value: F64, level: Int) -> Int {
   (value * 32_768.0 * 10.0.pow(F64(level) / 20.0)).round().to_int_clamped(-16_000, 16_000)
 }

@@ -36,6 +36,12 @@ test "a click on a dead input is still silence" {
   expect ear.hear(frames) is :silent
 }
 
+test "a click that falls across two blocks is still silence" {
+  var ear = Ear.new(mono, usual), frames = samples(:room, 0s, window)
+  signals.add_click(edit frames, 199, 2)
+  expect ear.hear(frames) is :silent
+}
+
 test "each channel may hold its own value, and the least change in any of them isn't flat" {
   format = Format { encoding: each(pcm.Encoding.all), rate: 1000, channels: 2 }
   width = format.encoding.width
