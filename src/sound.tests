@@ -42,6 +42,20 @@ test "a click that falls across two blocks is still silence" {
   expect ear.hear(frames) is :silent
 }
 
+type ClickFrames = Int where 1 <= it <= 20
+
+test "a click of up to 10 ms never passes for life, wherever it falls" (length: ClickFrames) {
+  signal = each(Signal.zeros, Signal.room, Signal.white(-54), Signal.hum)
+  for at in 500..600 {
+    var ear = Ear.new(mono, usual), bytes = samples(signal, 0s, 750ms)
+    signals.add_click(edit bytes, at, length)
+    heard = bytes.chunks(mono.bytes_in(50ms)).map(frames => ear.hear(frames))
+    for sound in heard[5..] {
+      expect not sound.is_lively and sound.is_silent() == (signal is :zeros | :room)
+    }
+  }
+}
+
 test "each channel may hold its own value, and the least change in any of them isn't flat" {
   format = Format { encoding: each(pcm.Encoding.all), rate: 1000, channels: 2 }
   width = format.encoding.width
