@@ -29,8 +29,8 @@
   so an alarm may come a burst or two after the limit, or when a stall on the other recorder ends.
 - A pause of up to 2 s in the other recorder's sound counts toward the limit. A longer one doesn't,
   and doesn't start the count again.
-- A flat input is silent too, and within the limit it's nothing more. A lone click doesn't end a
-  silence, but any change of value ends a flatness.
+- A flat input is silent too, and within the limit it's nothing more. A lone click of up to 10 ms
+  doesn't end a silence, but any change of value ends a flatness.
 - Voices are sound at `--sound-level` or above whose level moves by 6 dB within a quarter of a
   second. An input whose level doesn't, while the other hears voices, is deaf. Once that has been
   reported, its noise doesn't count as sound that the other should hear, until it hears the room.

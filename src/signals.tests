@@ -77,7 +77,9 @@ pub fn samples(signal: Signal, start: Duration, end: Duration, seed: Int = 0) ->
 
 // Puts a loud click of this many frames at this frame.
 pub fn add_click(edit bytes: [u8], at: Size, length: Size) {
-  for frame in at..at + length { bytes[2 * frame + 1] = if frame % 2 == 0 { 0x30 } else { 0xd0 } }
+  for frame in at..at + length {
+    bytes[2 * frame + 1] = if frame % 2 == 0 { 0x30 } else { 0xd0 }
+  }
 }
 
 fn scaled(value: F64, level: Int) -> Int {

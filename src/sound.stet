@@ -35,6 +35,9 @@ pub data Levels { silence: Int, sound: Int }
 pub const window = 250ms
 const block_count = 5
 
+// A click this long is never taken for sound, wherever it falls.
+const longest_click = 10ms
+
 // The longest loop that's found. A driver's ring buffer is usually far shorter.
 const longest_loop = 2s
 
@@ -77,10 +80,7 @@ pub fn Ear.hear(edit self, frames: [u8]) -> Sound {
 
   remembered = @recent.last_items(memory)
   latest = remembered.last_items(@format.bytes_in(window))
-  blocks = block_levels(@format, latest).sorted()
-
-  // The loudest block is left out, so that a loose plug's click doesn't pass for a live input.
-  level = blocks[block_count - 2]
+  (lowest, level) = level_range(@format, latest)
   is_silent = level < F64(@levels.silence)
   if @period is none and (not is_silent or has_changes(@format, latest, min_changes_in_loop)) {
     earlier = remembered[..remembered.size - 1].find_bytes(latest)
@@ -93,7 +93,7 @@ pub fn Ear.hear(edit self, frames: [u8]) -> Sound {
 
   if is_silent { return :silent }
 
-  swing = level - blocks[0]
+  swing = level - lowest
   is_loud = level >= F64(@levels.sound)
   if swing <= max_steady_swing {
     return if is_loud { :drone } else { :hiss }
@@ -118,20 +118,38 @@ fn has_changes(format: Format, frames: [u8], count: Int) -> Bool {
   false
 }
 
-// Returns the level of each block's loudest channel, in decibels.
-fn block_levels(format: Format, frames: [u8]) -> List<F64> {
-  step = format.frame_bytes()
-  frame_count = frames.size / step
-  List.filled_by(block_count, index => {
-    start = frame_count * index / block_count * step
-    end = frame_count * (index + 1) / block_count * step
-    var loudest = 0.0
-    for channel in 0..format.channels {
-      loudest = max(loudest, power(format, frames[start..end], channel))
-    }
+// Returns the levels of the quietest block and of the loudest, in decibels. So that a loose plug's
+// click doesn't pass for a live input, the very loudest is left out, and so are the edges beside
+// it, which may have part of the same click.
+fn level_range(format: Format, frames: [u8]) -> (F64, F64) {
+  edges = List.filled_by(block_count + 1, n => format.part_way(0, frames.size, n, block_count))
+  blocks = List.filled_by(block_count, n => level_of(format, frames[edges[n]..edges[n + 1]]))
+  click = blocks.find_max_by(level => level) else panic("a window has blocks")
+  var highest = -F64.infinity()
+  for index, level in blocks {
+    if index == click { continue }
+    (start, end) = (edges[index], edges[index + 1])
+    margin = min(format.bytes_in(longest_click), end - start)
+    highest = max(
+      highest,
+      if index == click - 1 {
+        min(level, level_of(format, frames[start..end - margin]))
+      } else if index == click + 1 {
+        min(level, level_of(format, frames[start + margin..end]))
+      } else {
+        level
+      },
+    )
+  }
 
-    10.0 * loudest.log10()
-  })
+  (blocks.min() else panic("a window has blocks"), highest)
+}
+
+// The level of the loudest channel, in decibels.
+fn level_of(format: Format, frames: [u8]) -> F64 {
+  var loudest = 0.0
+  for channel in 0..format.channels { loudest = max(loudest, power(format, frames, channel)) }
+  10.0 * loudest.log10()
 }
 
 // This is the variance, and not the mean square, so a constant offset doesn't count as sound.
