@@ -463,6 +463,26 @@ test "sound that couldn't be read for a while is listed when it was recorded" wi
   })
 }
 
+// The folder is missing, or it's an empty place for a disk that hasn't been mounted yet.
+test "a disk that comes back after the watcher does is listed when it was recorded" with scenarios {
+  has_mount_point = each(false, true)
+  with_folders(() => {
+    var room = Room.new()
+    first = start_watch()
+    room.record(5s, :speech, none)
+    first.signal(:kill)
+    room.record(5s, :speech, none)
+    scenes.rename("a", "away")
+    if has_mount_point { scenes.make_folder("a") }
+    room.record(5s, none, none)
+    second = start_watch("--for 10s")
+    room.record(5s, none, none)
+    scenes.rename("away", "a")
+    expect second.wait_for_exit(1m) == 1
+    expect report_of(second).rows == [("main", 10), ("neither", 25)]
+  })
+}
+
 type Holdup = asleep | asleep_past_the_end | cut_off | slow_to_wake | locked_out
 type Seconds = Int where 0 <= it <= 45
 

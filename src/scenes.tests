@@ -88,6 +88,10 @@ pub fn cut_to(path: Path, size: Size) {
   })
 }
 
+pub fn make_folder(path: Path) {
+  main_host().run_function(() => io.make_folders(path) catch e { panic("{e}") })
+}
+
 pub fn rename(from: Path, to: Path) {
   main_host().run_function(() => io.rename(from, to) catch e { panic("{e}") })
 }
