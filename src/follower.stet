@@ -114,7 +114,9 @@ fn Follower.look(edit self, send: fn(take News)) -> Text? {
     if @catalog.file(id).followed < listed.size { @behind_since[id] = since }
   }
 
-  @looked_at = began
+  // With all of its files gone, the folder may be waiting for a disk that has more sound on it.
+  files = @catalog.files
+  if files.is_empty() or files.any((_, file) => file.presence is :present) { @looked_at = began }
   problem
 }
 
@@ -130,10 +132,11 @@ fn Follower.survey(edit self, now: Duration) -> Survey {
     }
   }
 
+  listing = @source.list()
   @next_listing = now + listing_interval
   @listed_stamp = stamp
   @catalog.survey(
-    @source.list(),
+    listing,
     name => @source.is_recording(name),
     (file, mark) => @source.holds(file, mark),
   )
