@@ -127,19 +127,14 @@ fn level_range(format: Format, frames: [u8]) -> (F64, F64) {
   click = blocks.find_max_by(level => level) else panic("a window has blocks")
   var highest = -F64.infinity()
   for index, level in blocks {
-    if index == click { continue }
-    (start, end) = (edges[index], edges[index + 1])
-    margin = min(format.bytes_in(longest_click), end - start)
-    highest = max(
-      highest,
-      if index == click - 1 {
-        min(level, level_of(format, frames[start..end - margin]))
-      } else if index == click + 1 {
-        min(level, level_of(format, frames[start + margin..end]))
-      } else {
-        level
-      },
-    )
+    if (index - click).abs() > 1 {
+      highest = max(highest, level)
+    } else if index != click {
+      block = frames[edges[index]..edges[index + 1]]
+      size = max(block.size - format.bytes_in(longest_click), 0)
+      far_side = if index < click { block.first_items(size) } else { block.last_items(size) }
+      highest = max(highest, min(level, level_of(format, far_side)))
+    }
   }
 
   (blocks.min() else panic("a window has blocks"), highest)
