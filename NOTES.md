@@ -12,6 +12,22 @@
   report.
 - With `--silence` under 2 s, should a deafness that's longer than that split a repair in two? It
   doesn't, so between two short sounds that together mend an input, it counts as captured.
+- Should a file that has left its folder count as captured? It does, with a remark, since it may
+  only have been moved. So if it was deleted, the list can still say that all was captured.
+- Does a recorder move each finished file to another disk, and use its name again at once? That can
+  look just like overwriting, so it may raise that alarm at each change of file, against rule 1.
+- Does a recorder change files in the middle of a frame, as `split` may with 24-bit sound? Each file
+  is taken to begin with a whole frame, so the next one would be reported as a hum and not listed.
+- Should other files in a recorder's folder be recognized without `--files`? They aren't. A copy of
+  a recording raises an alarm, but is listed as new sound, and could fill a real gap. A growing log
+  turns a stall into an alarm for lost time every second or two.
+- Should time that's lost within a file, while the watcher is away, get a remark? It only does if
+  the watcher had seen that file begin. Otherwise the gap is listed before the file, and the sound
+  from before the loss is listed late by that much.
+- Can a recorder's disk have a clock of its own? After the watcher has been away, its files' times
+  are believed, so a clock that's 20 s slow lists that sound 20 s early.
+- Should two inputs that both only hum, or are both flat but for a click every few seconds, get an
+  alarm? They count as captured, and a loud hum doesn't even get the note for a quiet minute.
 
 ## Rules that must always hold
 1. An ordinary change of file never raises an alarm.
@@ -57,8 +73,8 @@
   longest that has come twice in five minutes without losing sound, or once in the first minute.
 - Time when the watcher isn't running doesn't count toward a stall, apart from 2 s of it.
 - At the end, the watcher waits until each recorder has written the whole meeting or has stalled,
-  however long a backlog takes to read. Just after it has been away, it waits for `--stall` at least.
-  A second Ctrl-C skips that, and what's unread is then listed as not captured.
+  however long a backlog takes to read. Just after it has been away, it waits for `--stall` at
+  least. A second Ctrl-C skips that, and what's unread is then listed as not captured.
 - Lost time is an alarm once it adds up to twice the slack within one file, or at one change of
   file. It's reported some 3 s after writing resumes, if the recorder isn't catching up by then.
 - A recorder that writes more sound than there has been time for raises an alarm, at most once a
@@ -80,7 +96,7 @@
   not captured, and what's left keeps its time.
 - One that leaves the folder gets a note, and is listed only where the other recorder is worse.
 - Both folders have to exist when a meeting begins. A folder or a journal that fails later gets a
-  note, and the watch goes on.
+  note, and the watch goes on. Sound that can only be read later keeps its time.
 
 ### The list
 - It stays with one recorder until the other is better. If they're always equal, it uses main.
