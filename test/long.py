@@ -37,6 +37,7 @@ with begin_journal("day", 0) as journal:
                 print(json.dumps({"saw": {"file": [side, file]}}), file=journal)
             write = {"file": number, "from": part * size, "to": (part + 1) * size}
             write.update(at=(step + 1) * 200 + delay, sounds=["voice"])
+            write["marks"] = [{"from": write["from"], "to": write["to"], "checksum": 2**31 + step}]
             print(json.dumps({"saw": {"wrote": [side, write]}}), file=journal)
     print(json.dumps({"stopped": 12 * 3600 * 1000}), file=journal)
 
