@@ -3,7 +3,7 @@ import server/scenarios {
   CommandResult, main_host, move_clock, power_loss, read_file, run_command, set_disk_fault, wait,
   write_file,
 }
-import ./scenes { Report, Room, deny, lines_with, report_of, start_watch }
+import ./scenes { Report, Room, deny, lines_with, report_of, rows_of, start_watch }
 import ./signals { Loop, Signal, speaker }
 
 fn with_folders(scene: fn()) {
@@ -711,5 +711,45 @@ test "the pauses in a loop aren't listed as captured" with scenarios {
     room.record(16s, stuck, none)
     room.record(4s, speaker, none)
     expect room.report(watcher).rows == [("main", 12), ("neither", 26), ("main", 30)]
+  })
+}
+
+const talk = Signal.phrases(-26, 0)
+
+// The backup may also have begun late, by less than the slack, which puts its sound that much
+// early.
+test "a pause for breath is no dropout, however the recorders' writes fall" with scenarios {
+  (lag, first_sound) = each<(Duration, Signal?)>((130ms, talk), (370ms, talk), (450ms, none))
+  with_folders(() => {
+    var room = Room.new()
+    watcher = start_watch("--for 3m")
+    room.stagger(lag, first_sound)
+    room.record(181s, talk, talk)
+    expect report_of(watcher).alarms == [] and rows_of(watcher) == ["0-180 main 1.raw"]
+  })
+}
+
+test "a dropout of three seconds is taken from the other recorder, with no alarm" with scenarios {
+  expect_report([(20s, talk, talk), (3s, :white(-72), talk), (10s, talk, talk)], Report {
+    rows: [("backup", 33)],
+  })
+}
+
+test "a deleted file isn't listed beside a recorder that works" with scenarios {
+  with_folders(() => {
+    var room = Room.new()
+    watcher = start_watch("--for 50s")
+    room.stagger(130ms, talk)
+    for number, length in [14s, 16s, 10s] {
+      room.files[0] = "a/{number + 1}.raw"
+      room.record(length, talk, talk)
+    }
+
+    scenarios.remove_file("a/2.raw")
+    room.record(6s, talk, talk)
+    room.files[0] = "a/4.raw"
+    room.record(5s, talk, talk)
+    expect watcher.wait_for_exit(1s) == 0 and rows_of(watcher) == ["0-50 backup 1.raw"]
+    expect watcher.stdout().ends_with("\nThe whole meeting was captured.\n")
   })
 }

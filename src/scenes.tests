@@ -11,8 +11,8 @@ pub const burst_bytes = mono.bytes_in(burst)
 // The files of an earlier meeting.
 pub const earlier_files: [(Str, [u8])] = [("a/old.raw", "earlier".bytes), ("b/old.raw", "".bytes)]
 
-// `files` has the file that each recorder is writing.
-pub data Room { files: [Text; 2] = ["a/1.raw", "b/1.raw"], now: Duration }
+// `files` has the file that each recorder is writing. The backup's bursts are `lag` after main's.
+pub data Room { files: [Text; 2] = ["a/1.raw", "b/1.raw"], now: Duration, lag: Duration = 0s }
 
 // It begins a little after a whole second, so that the times that are printed aren't on an edge.
 pub fn Room.new() -> Room {
@@ -25,13 +25,22 @@ fn scene_time() -> Duration { 1ms * scenarios.now() }
 // A recorder whose signal is none writes nothing.
 pub fn Room.record(edit self, length: Duration, main: Signal?, backup: Signal?) {
   for _ in 0..length / burst {
-    wait(max(@now + burst - scene_time(), 0s))  // Writing takes time too.
     for index, signal in [main, backup] {
-      append(@files[index], samples(signal else continue, @now, @now + burst, seed: index))
+      start = @now + @lag * index
+      wait(max(start + burst - scene_time(), 0s))  // Writing takes time too.
+      append(@files[index], samples(signal else continue, start, start + burst, seed: index))
     }
 
     @now += burst
   }
+}
+
+// Puts the backup's bursts this far behind main's. It records the time between, if it has a signal.
+pub fn Room.stagger(edit self, lag: Duration, backup: Signal?) {
+  @lag = lag
+  signal = backup else return
+  wait(max(@now + lag - scene_time(), 0s))
+  append(@files[1], samples(signal, @now, @now + lag, seed: 1))
 }
 
 pub fn Room.record_whole_file(edit self, path: Str, length: Duration) {
@@ -125,6 +134,18 @@ pub fn report_of(watcher: HostProcess) -> Report {
   report.alarms.sort()
   report.oks.sort()
   report
+}
+
+// Returns the list's rows, each like "10-45 backup 1.raw: its remarks", to the nearest second.
+pub fn rows_of(watcher: HostProcess) -> List<Text> {
+  remarks_at = lines_with("Remarks", watcher).first()?.find_bytes("Remarks") else return []
+  watcher.stdout().lines().filter_map(line => {
+    [start, end, _, side, name, ..] = line.words().list() else return none
+    if not end.starts_with("09:") { return none }
+    source: Text = if side == "neither" { side } else { "{side} {name}" }
+    remarks = if line.size > remarks_at { ": {line[remarks_at..]}" } else { "" }
+    "{second_of(start)}-{second_of(end)} {source}{remarks}"
+  })
 }
 
 fn second_of(time: Str) -> Int { (time_of(time) + 500ms).seconds() }

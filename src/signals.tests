@@ -7,7 +7,8 @@ pub const mono = Format { encoding: :s16le, rate: 2000, channels: 1 }
 
 // Levels are in decibels from full scale. `talk` has syllables, and a pause every three seconds.
 // `wandering` is noise whose level moves by up to 5 dB. At this rate, `pink` can now and then move
-// by more than 6.
+// by more than 6. `phrases` has a pause of 0.15 to 0.6 s in every two seconds, at places that its
+// script decides, over room noise at -66 dB.
 pub type Signal =
   | zeros
   | room
@@ -21,6 +22,7 @@ pub type Signal =
   | pink(level: Int)
   | wandering(level: Int)
   | talk(level: Int, room_level: Int)
+  | phrases(level: Int, script: u8)
   | repeat(Loop)
 
 // The same frames again and again. The first `loud` are at -20 dB, and the rest are zeros or the
@@ -67,12 +69,26 @@ pub fn samples(signal: Signal, start: Duration, end: Duration, seed: Int = 0) ->
         syllable = if frame % (3 * mono.rate) < 5000 { (tau * 2.0 * seconds).sin() } else { 0.0 }
         scaled(rng.normal() * syllable.powi(2), level) + scaled(rng.normal(), room_level)
       }
+      :phrases(level, script) => {
+        syllable = 0.3 + 1.2 * (tau * 2.3 * seconds).sin().powi(2)
+        fade = min(F64(frames_from_pause(script, frame)) / 200.0, 1.0).powi(3)
+        scaled(rng.normal() * syllable * fade, level) + scaled(rng.normal(), -66)
+      }
     }
 
     bytes.put_le16(u16.wrap(value))
   }
 
   bytes
+}
+
+// This is 0 within a pause.
+pub fn frames_from_pause(script: u8, frame: Int) -> Int {
+  phrase = 2 * mono.rate
+  var rng = random.new(u64.wrap(frame / phrase * 256 + Int(script)))
+  start = mono.rate * rng.between(100, 1200) / 1000
+  end = start + mono.rate * rng.between(150, 600) / 1000
+  max(max(start - frame % phrase, frame % phrase - end), 0)
 }
 
 // Puts a loud click of this many frames at this frame.
