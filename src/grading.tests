@@ -1,5 +1,6 @@
 import ./coverage { Pick }
 import ./plays { Doing, Play, step }
+import ./signals { Signal, mono, samples }
 import ./sound { Sound }
 
 const voice = Doing.hears(:voice)
@@ -159,4 +160,62 @@ test "through a long silence, all that the other heard is listed from it, with n
     pick = picks.first_where(((end, _)) => end > 6.5s + 1s * index)?.1
     expect pick is some(:file(named, _, _)) and named == side.other()
   }
+}
+
+// A recorder writes twice a second, and `lag` milliseconds after the half second. If it `is_late`
+// it began that long after the meeting, and its sound is placed early by as much.
+data Timing { lag: Lag, is_late: Bool }
+type Lag = Int where 0 <= it < 500
+
+// Both recorders hear a minute of the same talk, except that main has `dead` from `start` to `end`.
+fn picks_of_talk(
+  script: u8,
+  timings: [Timing; 2],
+  dead: Signal = :zeros,
+  start: Duration = 0s,
+  end: Duration = 0s,
+) -> List<(Duration, Pick)> {
+  talk = Signal.phrases(-26, script)
+  var play = Play {}
+  for number in 0..=122 {
+    for index, timing in timings {
+      to = 500ms * number + 1ms * timing.lag
+      if to == 0s or (number == 0 and timing.is_late) { continue }
+      (from, cut, mended) = (max(to - 500ms, 0s), min(start, to), min(end, to))
+      frames = samples(talk, from, cut, seed: index)
+        + samples(if index == 0 { dead } else { talk }, max(from, cut), mended, seed: index)
+        + samples(talk, max(from, mended), to, seed: index)
+      play.write(Side.all[index], frames, to)
+    }
+  }
+
+  play.now = 1m
+  play.picks()
+}
+
+test "two recorders that hear the same talk make one row, however their writes fall" (
+  script: u8,
+  timings: [Timing; 2],
+) {
+  expect picks_of_talk(script, timings) == [(1m, from_main)]
+}
+
+type Start = Int where 2000 <= it <= 50_000
+type Missed = Int where 1000 <= it <= 3000
+
+test "a dropout that misses a second of speech is passed over, wherever it falls" (
+  script: u8,
+  timings: [Timing; 2],
+  start: Start,
+  missed: Missed,
+  is_flat: Bool,
+) {
+  var end = 1ms * start, spoken = 0
+  while spoken < missed {
+    if signals.frames_from_pause(script, end * mono.rate / 1s) > 0 { spoken += 1 }
+    end += 1ms
+  }
+
+  dead = if is_flat { Signal.zeros } else { Signal.white(-72) }
+  expect picks_of_talk(script, timings, dead, 1ms * start, end) == [(1m, from_backup)]
 }

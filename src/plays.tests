@@ -57,6 +57,17 @@ fn Play.listen(edit self, side: Side, signal: Signal?) -> Doing {
   :hears(@machines[Int(side)].ear.hear(frames))
 }
 
+// Writes this side's next frames at the time `at`, and hears them in windows as a follower does.
+pub fn Play.write(edit self, side: Side, frames: [u8], at: Duration) {
+  edit machine = @machines[Int(side)]
+  (file, from, to) = (machine.file, machine.size, machine.size + frames.size)
+  sounds = frames.chunks(mono.bytes_in(sound.window)).map(part => machine.ear.hear(part))
+  machine.size = to
+  @now = max(@now, at)
+  if from == 0 { @apply(:file(side, file_record(side, file))) }
+  @apply(:wrote(side, Write { file, from, to, at, sounds }))
+}
+
 pub fn Play.flush(edit self, side: Side) {
   machine = copy @machines[Int(side)]
   if machine.buffer.is_empty() { return }
