@@ -103,7 +103,9 @@
 - An input that passed the limit counts as dead from the start of its flatness, silence, hum or
   noise. A loop never counts as captured.
 - A click or a step between two flat stretches that are over the limit is listed as part of them.
-- A silence within the limit, or a hum that stays within 2 dB, makes the other recorder the better.
+- A silence within the limit, or a hum that stays within 2 dB, makes the other recorder the better
+  if it misses a second of speech at `--sound-level`, and may do so from half a second. A pause that
+  both hear makes neither the better, and gets no remark, even if they're placed the slack apart.
 - Through a silence that's over the limit, the other recorder is the better one from its start up to
   the last thing that it heard, even if its file has left the folder. That needs something heard
   more than half a second from either end, since two recorders seldom fall quiet at the same

@@ -4,6 +4,7 @@ part grading_rules
 
 import ./catalog { File }
 import ./coverage { Failure, Offer, Quality, Stretch }
+import ./dropouts
 import ./inputs { Check, Fault }
 import ./limits { Limits }
 import ./meeting { Meeting, long_hush }
@@ -197,6 +198,7 @@ fn compare(edit stretches: [Stretch], spans: [Span], side: Side, limits: Limits)
 fn mark_doubts(edit stretches: [Stretch], spans: [Span], limits: Limits) {
   claim are_regraded(old stretches, stretches)
 
+  for side in Side.all { mark_dropouts(edit stretches, spans, side, limits) }
   for side in Side.all { mark_unconfirmed(edit stretches, spans, side, limits) }
   for side in Side.all { mark_outheard(edit stretches, spans, side, limits) }
   mark_quiet(edit stretches, spans)
@@ -222,8 +224,7 @@ table failure_for(fault: Fault) -> Failure {
   else      => :silent
 }
 
-// A fault that passed the limit spoils all that sounded like it, until it was ruled out. A shorter
-// silence or hum only makes the other recorder the better choice.
+// A fault that passed the limit spoils all that sounded like it, until it was ruled out.
 fn mark_fault(edit stretches: [Stretch], spans: [Span], side: Side, fault: Fault, limits: Limits) {
   proved require stretches.size == spans.size and fault is not :deafness
   claim is_rest_kept(old stretches, stretches, side)
@@ -286,8 +287,6 @@ fn mark_fault(edit stretches: [Stretch], spans: [Span], side: Side, fault: Fault
 
     if amount > limits.silence {
       rule_out_each(edit stretches, suspects, side, failure_for(fault))
-    } else if amount > limits.slack and fault is not :flatness {
-      mark_each(edit stretches, suspects, side, :dropout)
     }
 
     spec first = index + 1
@@ -439,6 +438,20 @@ fn mark_deafness(edit stretches: [Stretch], spans: [Span], side: Side, limits: L
     if not is_proven and span.sound(side) is some(own) and Fault.deafness.is_ruled_out_by(own) {
       suspects.clear()
       spec first = index + 1
+    }
+  }
+}
+
+// A silence or a hum that's within the limit only makes the other recorder the better choice.
+fn mark_dropouts(edit stretches: [Stretch], spans: [Span], side: Side, limits: Limits) {
+  claim are_regraded(old stretches, stretches)
+
+  for fault in [Fault.hum, Fault.silence] {
+    is_dull = spans.map(span => span.sound(side).map(own => fault.sounds_like(own)) else true)
+    for run in long_runs(spans, is_dull, dropouts.shortest) {
+      if dropouts.misses_speech(spans, run, side, fault, limits.slack) {
+        mark_each(edit stretches, run, side, :dropout)
+      }
     }
   }
 }

@@ -219,3 +219,16 @@ test "a dropout that misses a second of speech is passed over, wherever it falls
   dead = if is_flat { Signal.zeros } else { Signal.white(-72) }
   expect picks_of_talk(script, timings, dead, 1ms * start, end) == [(1m, from_backup)]
 }
+
+test "a pause is no dropout beside a recorder that has a hum under all it hears" {
+  floor = Doing.hears(each(Sound.drone, Sound.noise))
+  var play = play_of([(5s, voice, voice), (2s, silent, floor), (5s, voice, voice)])
+  expect play.picks() == [(12s, from_main)]
+}
+
+test "a held note counts as speech that a dropout missed" {
+  held = Doing.hears(each(Sound.drone, Sound.noise))
+  talk = [(2s, voice, voice), (500ms, silent, silent), (2s, voice, voice)]
+  var play = play_of(talk + [(1s, silent, held)] + talk)
+  expect play.picks() == [(10s, from_backup)]
+}
