@@ -753,3 +753,27 @@ test "a deleted file isn't listed beside a recorder that works" with scenarios {
     expect watcher.stdout().ends_with("\nThe whole meeting was captured.\n")
   })
 }
+
+const soft_talk = Signal.phrases(-52, 0)
+
+test "soft speech is listed over an input that has only noise or a hum" with scenarios {
+  dull = each(Signal.pink(-56), Signal.white(-56), Signal.wandering(-56), Signal.mains(-40))
+  has_outage = each(false, true)
+  with_folders(() => {
+    var room = Room.new()
+    watcher = start_watch("--for 50s")
+    room.record(10s, soft_talk, soft_talk)
+    room.record(10s, dull, soft_talk)
+    room.record(10s, dull, if has_outage { none } else { soft_talk })
+    room.record(15s, dull, soft_talk)
+    room.record(6s, soft_talk, soft_talk)
+    expect watcher.wait_for_exit(1s) == 0
+    expect lines_with(if has_outage { "ALARM  main" } else { "ALARM" }, watcher) == []
+    expect rows_of(watcher)
+      == if has_outage {
+        ["0-20 backup 1.raw", "20-30 main 1.raw", "30-50 backup 1.raw"]
+      } else {
+        ["0-50 backup 1.raw"]
+      }
+  })
+}

@@ -18,6 +18,7 @@ pub type Signal =
   | stuck_loop
   | constant(value: i16)
   | faintest
+  | mains(level: Int)
   | white(level: Int)
   | pink(level: Int)
   | wandering(level: Int)
@@ -48,6 +49,8 @@ pub fn samples(signal: Signal, start: Duration, end: Duration, seed: Int = 0) ->
       :stuck_loop => (frame % 1024).pow(3) % 9973
       :constant(value) => Int(value)
       :faintest => rng.between(-1, 1)
+      :mains(level) =>
+        scaled(2.0.sqrt() * (tau * 50.0 * seconds).sin(), level) + scaled(rng.normal(), -66)
       :white(level) => scaled(rng.normal(), level)
       :pink(level) => {
         for index in 0..octaves.size {
