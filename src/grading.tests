@@ -232,3 +232,39 @@ test "a held note counts as speech that a dropout missed" {
   var play = play_of(talk + [(1s, silent, held)] + talk)
   expect play.picks() == [(10s, from_backup)]
 }
+
+type Dull = Sound where it is :silent | :hiss | :rustle | :drone | :noise
+type Pause = Int where 1 <= it <= 150
+
+// The other recorder has a soft phrase after each of its pauses, in which it may hear anything dull
+// or be off. Only its being found dead may take the list away from it.
+test "beside an input whose level doesn't move, all soft speech is listed, with no hop back" (
+  side: Side,
+  phrases: [(Dull, Dull?, Pause); 4],
+) {
+  var scenes: List<(Duration, Doing, Doing)> = [(5s, voice, voice)]
+  for (own, other, pause) in phrases {
+    scenes.push(
+      (
+        step * pause + if other is none { 1s } else { 0s },
+        :hears(own),
+        other.map(sound => Doing.hears(sound)) else :off,
+      )
+    )
+    scenes.push((3s, :hears(own), :hears(:murmur)))
+  }
+
+  var play = play_of(scenes.map(((length, own, other)) => {
+    if side is :main { (length, own, other) } else { (length, other, own) }
+  }))
+
+  picks = play.picks()
+  for stretch in grade(play.meeting, play.now).filter(stretch => stretch.start >= 5s) {
+    pick = picks.first_where(((end, _)) => end > stretch.start)?.1
+    if stretch.offer(side.other()) is :captured(_, _) {
+      expect pick == :file(side.other(), 0, :good)
+    } else {
+      expect pick is some(:file(_, _, _)) or stretch.offer(side) == :failed(:silent)
+    }
+  }
+}
