@@ -1,8 +1,6 @@
 # Notes
 
 ## Open questions
-- Should the list pass over a hiss above `--silence-level` when the other recorder has only soft
-  speech? It doesn't, since that's no silence, and speech under `--sound-level` isn't voices.
 - Is flatness measured finely enough? It goes by parts of up to a quarter of a second, and a part
   with any change in it isn't flat. So up to that much at each end still counts as captured, and an
   input that's flat for less than half a second past the limit may be taken to be within it.
@@ -110,6 +108,9 @@
   the last thing that it heard, even if its file has left the folder. That needs something heard
   more than half a second from either end, since two recorders seldom fall quiet at the same
   instant.
+- The same goes for an input whose level doesn't move by 6 dB, up to the last of the other's speech,
+  however soft. Its noise or hum then counts for nothing against the other's pauses in the list,
+  unless one is a silence that raises an alarm.
 - Quiet on both recorders counts as captured, with a remark if it lasts over a minute.
 - A range of bytes leaves out its last number.
 - A `--meeting` folder that has a journal always continues that meeting. The limits and levels may

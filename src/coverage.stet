@@ -14,7 +14,7 @@ pub table Failure | reason: Str {
 
 // How good a recording of a stretch is. A higher rank is better.
 pub table Quality | rank: Int | remark: Str {
-  outheard        | 1         | "silent, while the other heard something"
+  outheard        | 1         | "missed something that the other heard"
   dropout         | 2         | "the input may have dropped out"
   unconfirmed     | 2         | "silent, with nothing to compare it with"
   unsure          | 3         | "may be from before the lost time"

@@ -9,7 +9,7 @@ import ./inputs { Check, Fault }
 import ./limits { Limits }
 import ./meeting { Meeting, long_hush }
 import ./rules
-import ./sound
+import ./sound { Sound }
 import ./spans { Heard, Side, Span, are_joined }
 import ./track { Track }
 
@@ -198,9 +198,13 @@ fn compare(edit stretches: [Stretch], spans: [Span], side: Side, limits: Limits)
 fn mark_doubts(edit stretches: [Stretch], spans: [Span], limits: Limits) {
   claim are_regraded(old stretches, stretches)
 
+  // Speech comes first, since an input that misses it has nothing to hold against the other.
+  for cue in [Cue.speech, Cue.any_sound] {
+    for side in Side.all { mark_outheard(edit stretches, spans, side, cue, limits) }
+  }
+
   for side in Side.all { mark_dropouts(edit stretches, spans, side, limits) }
   for side in Side.all { mark_unconfirmed(edit stretches, spans, side, limits) }
-  for side in Side.all { mark_outheard(edit stretches, spans, side, limits) }
   mark_quiet(edit stretches, spans)
 }
 
@@ -450,7 +454,9 @@ fn mark_dropouts(edit stretches: [Stretch], spans: [Span], side: Side, limits: L
     is_dull = spans.map(span => span.sound(side).map(own => fault.sounds_like(own)) else true)
     for run in long_runs(spans, is_dull, dropouts.shortest) {
       if dropouts.misses_speech(spans, run, side, fault, limits.slack) {
-        mark_each(edit stretches, run, side, :dropout)
+        doubtful =
+          run.filter(index => stretches[index].offer(side.other()) is not :captured(_, :outheard))
+        mark_each(edit stretches, doubtful, side, :dropout)
       }
     }
   }
@@ -471,18 +477,32 @@ fn mark_unconfirmed(edit stretches: [Stretch], spans: [Span], side: Side, limits
   }
 }
 
-// Through a long silence the other recorder is the better one, up to the last thing that it heard,
-// however soft. Lost time doesn't end a silence.
-fn mark_outheard(edit stretches: [Stretch], spans: [Span], side: Side, limits: Limits) {
+// What one recorder may hear, however softly, while the other doesn't.
+type Cue = speech | any_sound
+
+fn Cue.is_in(self, sound: Sound) -> Bool {
+  match self {
+    :speech => sound.is_lively
+    :any_sound => not sound.is_silent()
+  }
+}
+
+// When a recorder goes without the cue for longer than the limit, the other is the better one, up
+// to the last of it that it heard. Lost time doesn't end that.
+fn mark_outheard(edit stretches: [Stretch], spans: [Span], side: Side, cue: Cue, limits: Limits) {
   claim are_regraded(old stretches, stretches)
 
-  is_blank = spans.map(span => span.is_blank(side))
-  for run in long_runs(spans, is_blank, limits.silence) {
-    silence = run.filter(index => spans[index].is_silent(side))
-    start = spans[silence.first() else continue].start
-    end = spans[silence.last() else continue].end
-    covered = silence.filter(index => stretches[index].offer(side.other()) is :captured(_, _))
-    heard = covered.filter(index => not spans[index].is_silent(side.other()))
+  is_without = spans.map(span => not (span.sound(side) is some(own) and cue.is_in(own)))
+  for run in long_runs(spans, is_without, limits.silence) {
+    recorded = run.filter(index => spans[index].sound(side) is not none)
+    start = spans[recorded.first() else continue].start
+    end = spans[recorded.last() else continue].end
+    covered = recorded.filter(
+      index => stretches[index].offer(side.other()) is :captured(_, other)
+        and other is not :outheard
+    )
+    heard =
+      covered.filter(index => spans[index].sound(side.other()) is some(other) and cue.is_in(other))
 
     // The recorders may disagree on where a quiet spell begins and ends, which shows nothing.
     is_clear =
