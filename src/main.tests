@@ -1,7 +1,7 @@
 // These tests run the real main on a simulated machine.
 import server/scenarios {
-  CommandResult, main_host, move_clock, power_loss, read_file, run_command, set_disk_fault, wait,
-  write_file,
+  CommandResult, HostProcess, main_host, move_clock, power_loss, read_file, run_command,
+  set_disk_fault, wait, write_file,
 }
 import ./scenes { Report, Room, deny, lines_with, report_of, rows_of, start_watch }
 import ./signals { Loop, Signal, speaker }
@@ -775,5 +775,47 @@ test "soft speech is listed over an input that has only noise or a hum" with sce
       } else {
         ["0-50 backup 1.raw"]
       }
+  })
+}
+
+// Only main's second file has the time from 14 to 30. `meddle` is called before each second.
+fn watch_with_one_copy(meddle: fn(Int)) -> HostProcess {
+  var room = Room.new()
+  watcher = start_watch("--for 50s")
+  for second in 0..51 {
+    meddle(second)
+    room.files[0] = "a/{1 + [14, 30, 46].count(change => change <= second)}.raw"
+    room.record(1s, talk, if 10 <= second < 35 { none } else { talk })
+  }
+
+  watcher
+}
+
+test "a meeting that needs a deleted file isn't called captured" with scenarios {
+  with_folders(() => {
+    watcher = watch_with_one_copy(second => {
+      if second == 40 { scenarios.remove_file("a/2.raw") }
+    })
+
+    expect watcher.wait_for_exit(1s) == 1
+    expect rows_of(watcher).has("14-30 main 2.raw: the file has left its folder")
+    saved = read_file("m/list.txt") else ""
+    expect saved.ends_with(
+      "\nMOVED OR DELETED: 0:00:16.00, in files that have left their folders.\n"
+    )
+    expect watcher.stdout().ends_with(saved)
+    expect run_command("list m") == CommandResult { exit_code: 1, stdout: saved }
+  })
+}
+
+test "a file that has come back counts as before" with scenarios {
+  with_folders(() => {
+    watcher = watch_with_one_copy(second => {
+      if second == 35 { scenes.rename("a/2.raw", "away.raw") }
+      if second == 42 { scenes.rename("away.raw", "a/2.raw") }
+    })
+
+    expect watcher.wait_for_exit(1s) == 0 and rows_of(watcher).has("14-30 main 2.raw")
+    expect watcher.stdout().ends_with("\nThe whole meeting was captured.\n")
   })
 }
