@@ -25,10 +25,19 @@ spec fn is_recorded(meeting: Meeting, row: Row) -> Bool {
   }
 }
 
+spec fn names_absent_file(meeting: Meeting, row: Row) -> Bool {
+  row.pick is :file(side, id, _) and meeting.recorder(side).catalog.files.get(id)?.presence == :left
+}
+
 pub fn make(meeting: Meeting, end: Duration, clock: WallClock) -> FinalList {
   spec stretches = grading.grade(meeting, end)
   claim result.has_gaps
     == any stretch in stretches { stretch.main is :failed(_) and stretch.backup is :failed(_) }
+
+  // It never says that all was captured while a row names a file that has left its folder.
+  claim if result.text.ends_with("The whole meeting was captured.\n") {
+    every row in coverage.cover(stretches) { not names_absent_file(meeting, row) }
+  }
 
   // The rows that are laid out are the ones that `cover` makes of the whole meeting.
   claim result.text == lay_out(meeting, coverage.cover(stretches), end, clock)

@@ -819,3 +819,48 @@ test "a file that has come back counts as before" with scenarios {
     expect watcher.stdout().ends_with("\nThe whole meeting was captured.\n")
   })
 }
+
+type Leaving = removed | moved_out | moved_below | renamed | folder_moved | folder_emptied
+type Lead = Int where 0 <= it <= 3000
+
+// Main has recorded the start, and has been switched off. The backup has the rest. Something is
+// done to main's file `lead` milliseconds before Ctrl-C.
+test "the whole meeting is captured just if each file that's named is still in its folder" (
+  leaving: Leaving,
+  lead: Lead,
+  is_watched: Bool,
+) with scenarios {
+  with_folders(() => {
+    var room = Room.new(), watcher = start_watch()
+    room.record(5s, talk, none)
+    room.record(2s, talk, talk)
+    room.record(6s, none, talk)
+    if not is_watched { watcher.signal(:kill) }
+    wait(400ms - 1ms * (lead % 400))
+    match leaving {
+      :removed => scenarios.remove_file("a/1.raw")
+      :moved_out => scenes.rename("a/1.raw", "1.raw")
+      :moved_below => {
+        scenes.make_folder("a/done")
+        scenes.rename("a/1.raw", "a/done/1.raw")
+      }
+      :renamed => scenes.rename("a/1.raw", "a/first.raw")
+      :folder_moved | :folder_emptied => scenes.rename("a", "away")
+    }
+
+    if leaving is :folder_emptied { scenes.make_folder("a") }
+    if not is_watched { watcher = start_watch() }
+    wait(1ms * (lead % 400) + if is_watched { 0s } else { 50ms })
+    room.record(scenes.burst * (lead / 400), none, talk)
+    watcher.signal(:int)
+    room.record(1s, none, talk)
+    is_there = leaving is :renamed
+    expect watcher.wait_for_exit(30s) == if is_there { 0 } else { 1 }
+    expect watcher.stdout().ends_with("The whole meeting was captured.\n") == is_there
+    expect lines_with("NOT CAPTURED", watcher) == []
+    expect run_command("list m") == CommandResult {
+      exit_code: if is_there { 0 } else { 1 },
+      stdout: read_file("m/list.txt") else "",
+    }
+  })
+}
