@@ -1,6 +1,9 @@
 # Notes
 
 ## Open questions
+- Should `list` look in the recorders' folders? It reads only the journal, so that it prints what
+  the watch did, on any machine. So rule 8 holds as of the end of the watch, and a file that's
+  deleted later isn't noticed. Nor is one in a folder that's there but can't be read.
 - Is flatness measured finely enough? It goes by parts of up to a quarter of a second, and a part
   with any change in it isn't flat. So up to that much at each end still counts as captured, and an
   input that's flat for less than half a second past the limit may be taken to be within it.
@@ -10,8 +13,6 @@
   report.
 - With `--silence` under 2 s, should a deafness that's longer than that split a repair in two? It
   doesn't, so between two short sounds that together mend an input, it counts as captured.
-- Should a file that has left its folder count as captured? It does, with a remark, since it may
-  only have been moved. So if it was deleted, the list can still say that all was captured.
 - Does a recorder move each finished file to another disk, and use its name again at once? That can
   look just like overwriting, so it may raise that alarm at each change of file, against rule 1.
 - Does a recorder change files in the middle of a frame, as `split` may with 24-bit sound? Each file
@@ -36,6 +37,8 @@
    recorder captured.
 6. The list never counts a stretch as captured by an input that was flat for longer than the limit.
 7. The watcher never changes a recording.
+8. The list says that the whole meeting was captured only if every row names a file that's still in
+   its folder.
 
 ## Other rules
 ### Inputs
@@ -93,6 +96,7 @@
 - A file of the meeting that's overwritten or cut short raises an alarm. What it has lost counts as
   not captured, and what's left keeps its time.
 - One that leaves the folder gets a note, and is listed only where the other recorder is worse.
+  All of them leave if the folder itself does. One that has come back counts as before.
 - Both folders have to exist when a meeting begins. A folder or a journal that fails later gets a
   note, and the watch goes on. Sound that can only be read later keeps its time.
 

@@ -7,9 +7,10 @@ import ./notices { WallClock }
 import ./pcm { Format }
 import ./track { FileId, Track }
 
-pub type FinalList { pub readonly text: Text, pub readonly has_gaps: Bool }
-  // The last line says that all was captured just when there's no gap.
-  claim @has_gaps != @text.ends_with("The whole meeting was captured.\n")
+// It `is_whole` if it has no gap, and names no file that has left its folder.
+pub type FinalList { pub readonly text: Text, pub readonly is_whole: Bool }
+  // The last line says that all was captured just when that's so.
+  claim @is_whole == @text.ends_with("The whole meeting was captured.\n")
 
 // Whether this track has sound from this file for the row's first and last moments.
 spec fn has_both_ends(recorded: Track, file: FileId, row: Row) -> Bool {
@@ -31,8 +32,10 @@ spec fn names_absent_file(meeting: Meeting, row: Row) -> Bool {
 
 pub fn make(meeting: Meeting, end: Duration, clock: WallClock) -> FinalList {
   spec stretches = grading.grade(meeting, end)
-  claim result.has_gaps
-    == any stretch in stretches { stretch.main is :failed(_) and stretch.backup is :failed(_) }
+  claim result.is_whole
+    == not ((any stretch in stretches {
+      stretch.main is :failed(_) and stretch.backup is :failed(_)
+    }) or any row in coverage.cover(stretches) { names_absent_file(meeting, row) })
 
   // It never says that all was captured while a row names a file that has left its folder.
   claim if result.text.ends_with("The whole meeting was captured.\n") {
@@ -49,69 +52,103 @@ pub fn make(meeting: Meeting, end: Duration, clock: WallClock) -> FinalList {
   }
 
   proof gaps_are_rows(graded, rows)
-  FinalList { text: lay_out(meeting, rows, end, clock), has_gaps: rows.any(row => row.is_gap()) }
+  is_whole = not rows.any(row => row.is_gap() or has_left(meeting, row))
+  FinalList { text: lay_out(meeting, rows, end, clock), is_whole }
 }
 
 fn lay_out(meeting: Meeting, rows: [Row], end: Duration, clock: WallClock) -> Text {
   proved require every row in rows { is_recorded(meeting, row) }
-  claim result.ends_with("\n{verdict(rows)}\n")
-  claim result.ends_with("The whole meeting was captured.\n")
-    == every row in rows { row.pick is :file(_, _, _) }
+  claim result.ends_with("\n{verdict(meeting, rows)}\n")
+  claim result.ends_with("The whole meeting was captured.\n") == every row in rows {
+    row.pick is :file(_, _, _) and not names_absent_file(meeting, row)
+  }
 
   title = "Meeting of {clock.date(0s)}, from {clock.time(0s)} to {clock.time(end)}"
-  last_line = verdict(rows)
+  last_line = verdict(meeting, rows)
   text = "{title}\n\n{unicode.format_table(table_of(meeting, rows, clock), [])}\n{last_line}\n"
 
-  // The two verdicts differ in their last letter.
+  // The other verdicts differ from that one in their last letter.
   prove last_line.size >= 2 and text[text.size - 3] == last_line[last_line.size - 2]
 
   text
 }
 
-fn verdict(rows: [Row]) -> Text {
-  spec gaps = rows.count(row => row.pick is :neither(_, _))
-  spec micros = rows.sum(row => if row.pick is :neither(_, _) {
-    row.end.micros() - row.start.micros()
-  } else {
-    0
-  })
+fn has_left(meeting: Meeting, row: Row) -> Bool {
+  row.pick is :file(side, id, _) and meeting.recorder(side).catalog.file(id).presence is :left
+}
 
-  claim if gaps == 0 {
+fn verdict(meeting: Meeting, rows: [Row]) -> Text {
+  spec gaps = rows.count(row => row.pick is :neither(_, _))
+  spec absent = rows.count(row => names_absent_file(meeting, row))
+  spec gap_micros = rows.sum(row => if row.pick is :neither(_, _) { micros_in(row) } else { 0 })
+  spec absent_micros =
+    rows.sum(row => if names_absent_file(meeting, row) { micros_in(row) } else { 0 })
+  spec are_forward = every row in rows { 0s <= row.start < row.end }
+
+  claim if gaps == 0 and absent == 0 {
     result == "The whole meeting was captured."
   } else {
-    result.starts_with("NOT CAPTURED: ")
-      and (result.ends_with(" stretch.") or result.ends_with(" stretches."))
+    result.ends_with(" stretch.")
+      or result.ends_with(" stretches.")
+      or result.ends_with(" folders.")
   }
 
+  claim if gaps > 0 { result.starts_with("NOT CAPTURED: ") }
+
+  // Each kind of time is added up apart from the other.
   claim every total: Duration {
-    if gaps > 0 and total.micros() == micros and (every row in rows { 0s <= row.start < row.end }) {
-      result == "NOT CAPTURED: {length(total)}, in {gaps.with_noun("stretch", "stretches")}."
+    spec words = "NOT CAPTURED: {length(total)}, in {gaps.with_noun("stretch", "stretches")}."
+    if gaps > 0 and total.micros() == gap_micros and are_forward {
+      if absent == 0 { result == words } else { result.starts_with(words) }
     }
   }
 
-  var count = 0, missing = 0s
+  claim every total: Duration {
+    if absent > 0 and total.micros() == absent_micros and are_forward {
+      result.ends_with("MOVED OR DELETED: {length(total)}, in files that have left their folders.")
+    }
+  }
+
+  (gap_count, missing) = add_up(rows, row => row.is_gap())
+  (left_count, doubtful) = add_up(rows, row => has_left(meeting, row))
+  on_gaps = "NOT CAPTURED: {length(missing)}, in {gap_count.with_noun("stretch", "stretches")}."
+  on_left = "MOVED OR DELETED: {length(doubtful)}, in files that have left their folders."
+  match (gap_count > 0, left_count > 0) {
+    (false, false) => "The whole meeting was captured."
+    (true, false) => on_gaps
+    (false, true) => on_left
+    (true, true) => "{on_gaps} {on_left}"
+  }
+}
+
+spec fn micros_in(row: Row) -> Int { row.end.micros() - row.start.micros() }
+
+// Returns how many such rows there are, and their total time.
+fn add_up(rows: [Row], is_counted: fn(Row) -> Bool) -> (Int, Duration) {
+  claim result.0 == rows.count(is_counted)
+  claim if every row in rows { 0s <= row.start < row.end } {
+    result.1.micros()
+      == min(rows.sum(row => if is_counted(row) { micros_in(row) } else { 0 }), 1 << 60)
+  }
+
+  var count = 0, total = 0s
   for done, row in rows {
-    invariant count == rows[..done].count(each => each.pick is :neither(_, _))
+    invariant count == rows[..done].count(is_counted)
     invariant if every each in rows { 0s <= each.start < each.end } {
-      missing >= 0s
-        and missing.micros() == min(
-          rows[..done].sum(each => if each.pick is :neither(_, _) {
-            each.end.micros() - each.start.micros()
-          } else {
-            0
-          }),
+      total >= 0s
+        and total.micros() == min(
+          rows[..done].sum(each => if is_counted(each) { micros_in(each) } else { 0 }),
           1 << 60,
         )
     }
 
-    if row.is_gap() {
+    if is_counted(row) {
       count += 1
-      missing += row.end - row.start
+      total += row.end - row.start
     }
   }
 
-  if count == 0 { return "The whole meeting was captured." }
-  "NOT CAPTURED: {length(missing)}, in {count.with_noun("stretch", "stretches")}."
+  (count, total)
 }
 
 spec fn are_bytes_of(
@@ -187,7 +224,7 @@ fn source_cells(meeting: Meeting, row: Row) -> List<Text> {
       (from, to) = bytes_of(meeting.recorder(side).track, meeting.setup.format(side), row)
       var remarks = List<Text>()
       if not quality.remark.is_empty() { remarks.push(quality.remark) }
-      if file.presence is :left { remarks.push("the file has left its folder") }
+      if has_left(meeting, row) { remarks.push("the file has left its folder") }
       offset = length(meeting.setup.format(side).duration(from))
       [side.name, file.name, offset, "{from}-{to}", remarks.join("; ")]
     }

@@ -20,7 +20,7 @@ test "the list gives the place in each file, and the reason for each gap" {
   play.run(5s, voice, :off)
   play.lose_file(:backup, 0, :left)
   list = play.final_list()
-  expect list.has_gaps
+  expect not list.is_whole
   expect list.text == """
     Meeting of 1970-01-01, from 19:00:00 to 19:00:50
 
@@ -31,7 +31,7 @@ test "the list gives the place in each file, and the reason for each gap" {
     19:00:40.00  19:00:45.00  0:00:05.00  neither   NOT CAPTURED                              main: input silent; backup: nothing recorded
     19:00:45.00  19:00:50.00  0:00:05.00  main      m1.raw        0:00:35.00   140000-160000
 
-    NOT CAPTURED: 0:00:05.00, in 1 stretch.
+    NOT CAPTURED: 0:00:05.00, in 1 stretch. MOVED OR DELETED: 0:00:20.00, in files that have left their folders.
 
     """
 }
@@ -40,7 +40,7 @@ test "one working recorder is enough" {
   var play = Play {}
   play.run(30s, :off, voice)
   list = play.final_list()
-  expect not list.has_gaps and list.text.ends_with("\nThe whole meeting was captured.\n")
+  expect list.is_whole and list.text.ends_with("\nThe whole meeting was captured.\n")
 }
 
 type Turn = carries_on | changes_file | is_off
@@ -87,7 +87,7 @@ test "cutting out each row's bytes gives each moment that was recorded, once and
   }
 
   missing = play.now - step * recorded.size
-  expect cut == recorded and list.has_gaps == (missing > 0s)
+  expect cut == recorded and list.is_whole == (missing == 0s)
   expect list.text.contains("NOT CAPTURED: {length(missing)}, in ") == (missing > 0s)
 }
 

@@ -15,7 +15,7 @@ import ./spans { Side }
 import ./stopwatch { Stopwatch }
 import ./track { FileId, Write }
 
-const look_interval = 200ms
+pub const look_interval = 200ms
 
 // The whole folder is listed this often, even if it shows no sign of a change.
 const listing_interval = 1s
@@ -102,7 +102,11 @@ fn Follower.wait_for_next_look(edit self) {
 // Returns what went wrong, if anything. A file that can't be read doesn't hold up the others.
 fn Follower.look(edit self, send: fn(take News)) -> Text? {
   began = @stopwatch.now()
-  survey = @survey(began) catch io.Error(e) { return e.unquoted() }
+  survey = @survey(began) catch io.Error(e) {
+    if e.reason is :missing | :not_folder { @lose_folder(send) }
+    return e.unquoted()
+  }
+
   (now, date) = (@stopwatch.now(), Clock.now())
   for file in survey.changed { send(:event(:file(@source.side, file))) }
 
@@ -118,6 +122,12 @@ fn Follower.look(edit self, send: fn(take News)) -> Text? {
   files = @catalog.files
   if files.is_empty() or files.any((_, file) => file.presence is :present) { @looked_at = began }
   problem
+}
+
+// A folder that has gone has taken its files with it.
+fn Follower.lose_folder(edit self, send: fn(take News)) {
+  survey = @catalog.survey([], _ => false, (_, _) => none)
+  for file in survey.changed { send(:event(:file(@source.side, file))) }
 }
 
 // Most looks are only at the current file, since a folder may hold years of recordings.

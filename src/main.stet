@@ -136,7 +136,7 @@ fn carry_out(command: options.Command) -> FinalList {
 fn main() -> u8 {
   // The code is 0 or 1 just as the list says, and 2 if the command failed.
   claim every carry_out(_) returned list {
-    result == if list.has_gaps { 1 } else { 0 }
+    result == if list.is_whole { 0 } else { 1 }
   }
 
   claim if carry_out failed _ { result == 2 }
@@ -146,5 +146,5 @@ fn main() -> u8 {
     return io.report(2, "still-recording: {system.unquoted_line("{e}")}")
   }
 
-  if list.has_gaps { 1 } else { 0 }
+  if list.is_whole { 0 } else { 1 }
 }

@@ -821,15 +821,12 @@ test "a file that has come back counts as before" with scenarios {
 }
 
 type Leaving = removed | moved_out | moved_below | renamed | folder_moved | folder_emptied
-type Lead = Int where 0 <= it <= 3000
 
 // Main has recorded the start, and has been switched off. The backup has the rest. Something is
 // done to main's file `lead` milliseconds before Ctrl-C.
-test "the whole meeting is captured just if each file that's named is still in its folder" (
-  leaving: Leaving,
-  lead: Lead,
-  is_watched: Bool,
-) with scenarios {
+test "the whole meeting is captured just if each file that's named is still in its folder"
+    with scenarios {
+  (leaving, lead, is_watched) = (each(Leaving.all), each(0, 50, 150, 1300), each(true, false))
   with_folders(() => {
     var room = Room.new(), watcher = start_watch()
     room.record(5s, talk, none)
@@ -862,5 +859,23 @@ test "the whole meeting is captured just if each file that's named is still in i
       exit_code: if is_there { 0 } else { 1 },
       stdout: read_file("m/list.txt") else "",
     }
+  })
+}
+
+// Main is no longer waited for, and the backup's last write comes at once.
+test "a file that's deleted just before Ctrl-C is known to have left" with scenarios {
+  lag = 50ms * each(0..8)
+  with_folders(() => {
+    var room = Room.new()
+    watcher = start_watch()
+    room.stagger(lag, none)
+    room.record(5s, talk, none)
+    room.record(2s, talk, talk)
+    room.record(30s, none, talk)
+    wait(480ms)
+    scenarios.remove_file("a/1.raw")
+    watcher.signal(:int)
+    room.record(1s, none, talk)
+    expect watcher.wait_for_exit(30s) == 1 and lines_with("MOVED OR DELETED", watcher).size == 1
   })
 }

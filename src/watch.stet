@@ -133,7 +133,10 @@ fn Watch.let_time_pass(edit self) -> Duration {
 // read. They may be switched off at any moment now, so a stall is no longer news.
 fn Watch.wait_for_buffers(edit self, end: Duration, signals: SignalQueue) {
   @tell([:ending])
-  while not @meeting.is_complete_until(end) {
+
+  // Even a recorder that has stopped gets another look, in case a file has just left its folder.
+  looked_by = @stopwatch.now() + follower.look_interval * 2
+  while @stopwatch.now() < looked_by or not @meeting.is_complete_until(end) {
     if signals.next(wait: tick_interval) is not none { return }
     @take_news()
     _ = @meeting.tick(@stopwatch.now())
