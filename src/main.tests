@@ -879,3 +879,22 @@ test "a file that's deleted just before Ctrl-C is known to have left" with scena
     expect watcher.wait_for_exit(30s) == 1 and lines_with("MOVED OR DELETED", watcher).size == 1
   })
 }
+
+test "a hum on both recorders gets one note and a remark, even if one has stalled" with scenarios {
+  hum = Signal.mains(-30)
+  backup: Signal? = each(hum, none)
+  with_folders(() => {
+    var room = Room.new()
+    watcher = start_watch("--for 100s")
+    room.record(10s, talk, talk)
+    room.record(80s, hum, backup)
+    room.record(11s, talk, talk)
+    expect watcher.wait_for_exit(1s) == 0
+    expect lines_with("No clear voices since 09:00:10", watcher) is [note]
+      and note.starts_with("09:01:10  note")
+    expect report_of(watcher).alarms
+      == if backup is none { [("backup", 13), ("backup", 73), ("backup", 93)] } else { [] }
+    expect rows_of(watcher)
+      == ["0-10 main 1.raw", "10-90 main 1.raw: no clear voices on either", "90-100 main 1.raw"]
+  })
+}
