@@ -1,6 +1,7 @@
 import zone { Zone }
 import ./plays { Doing, Play, step }
 import ./signals { mono }
+import ./sound { Sound }
 import ./spans { Side }
 
 const voice = Doing.hears(:voice)
@@ -92,3 +93,38 @@ test "cutting out each row's bytes gives each moment that was recorded, once and
 }
 
 expect length(3h + 25m + 7.001s) == "3:25:07.01"
+
+type Voiceless = Sound where it is :silent | :hiss | :rustle | :murmur | :drone | :noise
+
+// For 80 s neither hears voices. Backup may be off, and a change of sound may swing for a moment.
+test "whatever the sound, a minute without voices gets one note, and a remark throughout" (
+  bursts: [Burst; 2],
+  parts: [(Voiceless, Voiceless?, Bool); 10],
+  is_moved: Bool,
+) {
+  var play = Play {}
+  for index, burst in bursts { play.machines[index].burst = step * burst }
+  play.run(10s, voice, voice)
+  for (main, backup, swings) in parts {
+    (own, other) = (Doing.hears(main), backup.map(sound => Doing.hears(sound)) else Doing.off)
+    play.run(4s, own, other)
+    play.run(200ms, if swings { voice } else { own }, other)
+    play.run(3.8s, own, other)
+  }
+
+  play.run(10s, voice, voice)
+  if is_moved { play.lose_file(:main, 0, :left) }
+  list = play.final_list()
+  expect play.told.filter(((_, notice)) => notice is :hush(_)) is [(at, :hush(since))]
+    and since == 10s
+    and 70s < at <= 76s
+
+  for line in list.text.lines() {
+    [start, end, _, "main" | "backup", ..] = line.words().list() else continue
+    if line.contains("no clear voices") {
+      expect 10s <= time_in(start) and time_in(end) <= 90s
+    } else {
+      expect time_in(end) <= 10s or 90s <= time_in(start)
+    }
+  }
+}
