@@ -26,7 +26,7 @@
 - Can a recorder's disk have a clock of its own? After the watcher has been away, its files' times
   are believed, so a clock that's 20 s slow lists that sound 20 s early.
 - Should two inputs that both only hum, or are both flat but for a click every few seconds, get an
-  alarm? They count as captured, and a loud hum doesn't even get the note for a quiet minute.
+  alarm? They count as captured.
 
 ## Rules that must always hold
 1. An ordinary change of file never raises an alarm.
@@ -62,7 +62,9 @@
   of it. So a digital test tone counts as a stuck input, and not as sound. A loop of no more than a
   click counts as silence.
 - With several channels, the loudest one counts.
-- A minute with no sound on either recorder gets a note, and no alarm.
+- A minute in which neither recorder hears voices gets one note, and no alarm, however loud the hum
+  or noise, and even if one has stalled. Soft speech doesn't count as voices there, and nor does
+  less than 0.4 s of them, such as a thump. A hush that's over by the time it's read gets no note.
 
 ### Time
 - The meeting lasts from when the watcher has listed both folders until it's stopped, so recorders
@@ -115,7 +117,8 @@
 - The same goes for an input whose level doesn't move by 6 dB, up to the last of the other's speech,
   however soft. Its noise or hum then counts for nothing against the other's pauses in the list,
   unless one is a silence that raises an alarm.
-- Quiet on both recorders counts as captured, with a remark if it lasts over a minute.
+- A time without voices on either recorder counts as captured, with a remark on all of it if it
+  lasts over a minute. A gap doesn't end it, but more than `--silence` of it has to be captured.
 - A range of bytes leaves out its last number.
 - A `--meeting` folder that has a journal always continues that meeting. The limits and levels may
   change, but not the folders or formats.

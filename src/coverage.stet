@@ -19,7 +19,6 @@ pub table Quality | rank: Int | remark: Str {
   unconfirmed     | 2         | "silent, with nothing to compare it with"
   unsure          | 3         | "may be from before the lost time"
   moved           | 4         | ""
-  quiet           | 5         | "quiet on both"
   good            | 5         | ""
 }
 
@@ -29,8 +28,14 @@ pub fn Offer.rank(self) -> Int {
   if self is :captured(_, quality) { quality.rank } else { 0 }
 }
 
-// What each recorder has for a short time.
-pub data Stretch { start: Duration, end: Duration, main: Offer, backup: Offer }
+// What each recorder has for a short time. It `is_hushed` within a long time without voices.
+pub data Stretch {
+  start: Duration,
+  end: Duration,
+  main: Offer,
+  backup: Offer,
+  is_hushed: Bool = false,
+}
 
 pub fn Stretch.offer(self, side: Side) -> Offer {
   if side is :main { @main } else { @backup }
@@ -52,7 +57,7 @@ pub fn Stretch.rule_out(edit self, side: Side, failure: Failure) {
 pub type Pick = file(Side, FileId, Quality) | neither(main: Failure, backup: Failure)
 
 // One line of the final list.
-pub data Row { start: Duration, end: Duration, pick: Pick }
+pub data Row { start: Duration, end: Duration, pick: Pick, is_hushed: Bool = false }
 
 pub fn Row.is_gap(self) -> Bool { @pick is :neither(_, _) }
 
@@ -91,7 +96,9 @@ spec fn is_no_better(offer: Offer, chosen: Quality) -> Bool {
 pub spec fn is_cover_of(rows: [Row], stretches: [Stretch]) -> Bool {
   are_unbroken(stretches) and rows_cover(rows, end_of(stretches)) and every row in rows {
     every stretch in stretches {
-      if row.start < stretch.end and stretch.start < row.end { is_right(row.pick, stretch) }
+      if row.start < stretch.end and stretch.start < row.end {
+        is_right(row.pick, stretch) and row.is_hushed == stretch.is_hushed
+      }
     }
   }
 }
@@ -109,16 +116,18 @@ pub fn cover(stretches: [Stretch]) -> List<Row> {
     invariant every earlier in stretches[..done] { earlier.end <= end_of(stretches[..done]) }
     invariant every row in rows {
       every earlier in stretches[..done] {
-        if row.start < earlier.end and earlier.start < row.end { is_right(row.pick, earlier) }
+        if row.start < earlier.end and earlier.start < row.end {
+          is_right(row.pick, earlier) and row.is_hushed == earlier.is_hushed
+        }
       }
     }
 
     side = stretch.better_side() else side
     pick = stretch.pick(side)
-    if rows.last()?.pick == pick {
+    if rows.last() is some(last) and last.pick == pick and last.is_hushed == stretch.is_hushed {
       rows[rows.size - 1].end = stretch.end
     } else {
-      rows.push(Row { start: stretch.start, end: stretch.end, pick })
+      rows.push(Row { start: stretch.start, end: stretch.end, pick, is_hushed: stretch.is_hushed })
     }
   }
 

@@ -224,6 +224,7 @@ fn source_cells(meeting: Meeting, row: Row) -> List<Text> {
       (from, to) = bytes_of(meeting.recorder(side).track, meeting.setup.format(side), row)
       var remarks = List<Text>()
       if not quality.remark.is_empty() { remarks.push(quality.remark) }
+      if row.is_hushed { remarks.push("no clear voices on either") }
       if has_left(meeting, row) { remarks.push("the file has left its folder") }
       offset = length(meeting.setup.format(side).duration(from))
       [side.name, file.name, offset, "{from}-{to}", remarks.join("; ")]

@@ -5,9 +5,10 @@ part grading_rules
 import ./catalog { File }
 import ./coverage { Failure, Offer, Quality, Stretch }
 import ./dropouts
+import ./hush
 import ./inputs { Check, Fault }
 import ./limits { Limits }
-import ./meeting { Meeting, long_hush }
+import ./meeting { Meeting }
 import ./rules
 import ./sound { Sound }
 import ./spans { Heard, Side, Span, are_joined }
@@ -205,7 +206,7 @@ fn mark_doubts(edit stretches: [Stretch], spans: [Span], limits: Limits) {
 
   for side in Side.all { mark_dropouts(edit stretches, spans, side, limits) }
   for side in Side.all { mark_unconfirmed(edit stretches, spans, side, limits) }
-  mark_quiet(edit stretches, spans)
+  mark_hushes(edit stretches, spans, limits)
 }
 
 fn first_offer(meeting: Meeting, side: Side, heard: Heard?) -> Offer {
@@ -515,17 +516,21 @@ fn mark_outheard(edit stretches: [Stretch], spans: [Span], side: Side, cue: Cue,
   }
 }
 
-fn mark_quiet(edit stretches: [Stretch], spans: [Span]) {
+fn mark_hushes(edit stretches: [Stretch], spans: [Span], limits: Limits) {
   claim are_regraded(old stretches, stretches)
 
-  is_quiet = List.filled_by(spans.size, index => Side.all.all(side => {
-    spans[index].sound(side)?.is_loud == false and stretches[index].offer(side) != :failed(:flat)
-  }))
+  var is_voiceless = List.filled(spans.size, true)
+  for side in Side.all {
+    for index in hush.voices_in(spans, side) { is_voiceless[index] = false }
+  }
 
-  for run in long_runs(spans, is_quiet, long_hush) {
-    for index in run {
-      for side in Side.all { stretches[index].mark(side, :quiet) }
-    }
+  for run in long_runs(spans, is_voiceless, hush.long_hush) {
+    captured =
+      run.filter(index => Side.all.any(side => stretches[index].offer(side) is :captured(_, _)))
+
+    // A breath on either side of a long gap is no hush.
+    if captured.sum(index => spans[index].length()) <= limits.silence { continue }
+    for index in captured { stretches[index].is_hushed = true }
   }
 }
 

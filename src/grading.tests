@@ -14,6 +14,11 @@ fn Play.picks(edit self) -> List<(Duration, Pick)> {
   coverage.cover(grade(@meeting, @now)).map(row => (row.end, row.pick))
 }
 
+fn Play.hushes(self) -> List<(Duration, Duration)> {
+  rows = coverage.cover(grade(@meeting, @now))
+  rows.filter(row => row.is_hushed).map(row => (row.start, row.end))
+}
+
 // The recorders write at every step, so that the times come out round.
 fn play_of(scenes: [(Duration, Doing, Doing)]) -> Play {
   var play = Play {}
@@ -69,9 +74,18 @@ test "a step from one held value to another isn't listed as a moment of sound" {
   expect play.picks() == [(24s, :neither(:flat, :nothing))]
 }
 
-test "beside a flat input, a long hush isn't called quiet on both" {
+test "beside a flat input, a long hush is captured and pointed out" {
   var play = play_of([(2m, :hears(:flat), :hears(:hiss))])
-  expect play.picks() == [(2m, from_backup)]
+  expect play.picks() == [(2m, from_backup)] and play.hushes() == [(0s, 2m)]
+}
+
+test "a gap doesn't end a hush, and a breath beside a long gap isn't one" {
+  hum = (40s, Doing.hears(:drone), Doing.off)
+  breath = (500ms, silent, silent)
+  var long = play_of([hum, (5s, :off, :off), hum])
+  expect long.picks().size == 3 and long.hushes() == [(0s, 40s), (45s, 85s)]
+  var short = play_of([(5s, voice, voice), breath, (70s, :off, :off), breath, (5s, voice, voice)])
+  expect short.picks().size == 3 and short.hushes() == []
 }
 
 test "soft sound only decides a silence that's over the limit, even if time is lost in it" {
@@ -90,7 +104,8 @@ test "recorders that fall quiet a moment apart are as good as each other" {
 
 test "a quiet room is captured, and a long hush is pointed out" {
   var play = play_of([(30s, silent, silent), (5s, voice, voice), (2m, silent, silent)])
-  expect play.picks() == [(35s, from_main), (155s, :file(:main, 0, :quiet))]
+  expect play.picks() == [(35s, from_main), (155s, from_main)]
+  expect play.hushes() == [(35s, 155s)]
 }
 
 test "silence with nothing to compare it with is pointed out" {

@@ -3,6 +3,7 @@
 import json { Json }
 import ./catalog { File }
 import ./comparison { Comparison }
+import ./hush { Hush }
 import ./limits { Limits }
 import ./inputs { Fault, Proven }
 import ./notices { Notice, shows_dead }
@@ -23,9 +24,6 @@ pub fn Setup.format(self, side: Side) -> Format {
 // Something that was seen in a recorder's folder.
 pub type Event = file(Side, File) | wrote(Side, Write)
 
-// Comparing can't tell a quiet room from two dead inputs, so a hush this long gets a mention.
-pub const long_hush = 1m
-
 // If ticks are further apart than this, the watcher was stopped or the machine was asleep.
 const longest_tick = 2s
 
@@ -37,8 +35,7 @@ pub type Meeting {
   last_tick: Duration = 0s,
   // When the watcher last came back from being away.
   woke_at: Duration? = none,
-  last_sound_at: Duration = 0s,
-  is_hush_told: Bool = false,
+  hush: Hush = Hush.new(),
   // All the notices that it has returned.
   told: ProofOnly<List<Notice>> = proof_only([]),
 }
@@ -156,11 +153,7 @@ pub fn Meeting.apply(edit self, event: Event) -> List<Notice> {
     :file(side, file) => @recorders[Int(side)].update_file(file, edit told)
     :wrote(side, write) => {
       @now = max(@now, write.at)
-      if write.sounds.any(sound => sound.is_loud) {
-        @last_sound_at = max(@last_sound_at, write.at)
-        @is_hush_told = false
-      }
-
+      @hush.hear(side, write, @setup.format(side))
       @recorders[Int(side)].add(write, @now, edit told)
       proof all_stay_true(@comparisons, old @recorders, @recorders)
       check_inputs(edit @recorders, edit @comparisons, @setup.limits, @now, edit told)
@@ -206,10 +199,7 @@ pub fn Meeting.tick(edit self, now: Duration) -> List<Notice> {
   @recorders[0].tick(watched, @now, edit told)
   @recorders[1].tick(watched, @now, edit told)
 
-  if not @is_hush_told and @written_until() - @last_sound_at > long_hush {
-    @is_hush_told = true
-    told.push(:hush(@last_sound_at))
-  }
+  if @hush.check(@written_until()) is some(since) { told.push(:hush(since)) }
 
   @told = proof_only(@told + told)
   proof reminders_change_nothing(told, @recorders)

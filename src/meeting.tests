@@ -347,6 +347,18 @@ test "a quiet room raises no alarm, and a long hush gets one mention" (bursts: (
   expect play.told is [(_, :hush(_))]
 }
 
+test "each hush gets its own note, but not from voices that are only written late" {
+  hum = Doing.hears(:drone)
+  var play = under_way()
+  play.run(1s, hum, :held(:voice))
+  play.run(70s, hum, :held(:drone))
+  play.run(9s, hum, hum)
+  play.run(500ms, voice, hum)
+  play.run(61s, hum, hum)
+  expect play.told.filter(((_, notice)) => notice is :hush(_))
+    == [(80.5s, :hush(20s)), (160.6s, :hush(100.5s))]
+}
+
 test "a stall is reported by the recorder's own habits, and again each minute" {
   var play = under_way(5, 50)
   play.run(70s, :off, :off)

@@ -107,7 +107,7 @@ fn Notice.message(self, clock: WallClock) -> Text {
     :left(side, name) => "{name}, which has part of the meeting, has left {side.name}'s folder."
     :unreadable(side, reason) => "{side.name}'s files can't be read: {reason}."
     :hush(since) =>
-      "No sound since {clock.time(since)}. If the room isn't quiet, check both microphones."
+      "No clear voices since {clock.time(since)}. If anyone is speaking, check both inputs."
     // The date gives away a folder that's been used for an earlier meeting.
     :away(since) =>
       "The watcher wasn't running from {clock.time(since)} on {clock.date(since)} until now."
