@@ -898,3 +898,48 @@ test "a hum on both recorders gets one note and a remark, even if one has stalle
       == ["0-10 main 1.raw", "10-90 main 1.raw: no clear voices on either", "90-100 main 1.raw"]
   })
 }
+
+test "a copy of a recording gets a note, and fills no time" with scenarios {
+  has_gap = each(true, false)
+  with_folders(() => {
+    var room = Room.new()
+    watcher = start_watch("--for 55s")
+    for second in 0..56 {
+      if second == if has_gap { 38 } else { 20 } {
+        scenes.append("a/copy.raw", scenes.bytes_of("a/1.raw"))
+      }
+
+      room.files[0] = "a/{1 + [10, 22].count(change => change <= second)}.raw"
+      signal: Signal? = if has_gap and 25 <= second < 40 { none } else { talk }
+      room.record(1s, signal, signal)
+    }
+
+    expect watcher.wait_for_exit(1s) == if has_gap { 1 } else { 0 }
+    expect lines_with("copy.raw", watcher) is [note]
+      and note.ends_with("note   main's copy.raw is a copy of 1.raw, and is left out.")
+    report = report_of(watcher)
+    if has_gap {
+      expect report.oks == [("backup", 40), ("main", 40)]
+      expect rows_of(watcher).has("25-40 neither: main: nothing recorded; backup: nothing recorded")
+    } else {
+      expect report == Report { rows: [("main", 10), ("main", 22), ("main", 55)] }
+    }
+
+    expect run_command("list m").stdout == read_file("m/list.txt")
+  })
+}
+
+test "files that are all zeros aren't copies of each other" with scenarios {
+  with_folders(() => {
+    var room = Room.new()
+    watcher = start_watch("--for 50s")
+    for second in 0..51 {
+      room.files[0] = "a/{second / 5}.raw"
+      room.record(1s, if 8 <= second < 38 { :zeros } else { talk }, talk)
+    }
+
+    expect watcher.wait_for_exit(1s) == 0 and lines_with("copy", watcher) == []
+    expect report_of(watcher)
+      == Report { alarms: [("main", 18)], oks: [("main", 38)], rows: [("backup", 50)] }
+  })
+}

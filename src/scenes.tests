@@ -57,6 +57,10 @@ pub fn append(path: Str, bytes: [u8]) {
   })
 }
 
+pub fn bytes_of(path: Str) -> List<u8> {
+  scenarios.read_file_bytes(path) else panic("{path} has been recorded")
+}
+
 pub fn start_watch(options: Str = "") -> HostProcess {
   start_command("watch a b --meeting m --format s16le,2000,1 {options}")
 }
