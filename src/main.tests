@@ -943,3 +943,103 @@ test "files that are all zeros aren't copies of each other" with scenarios {
       == Report { alarms: [("main", 18)], oks: [("main", 38)], rows: [("backup", 50)] }
   })
 }
+
+// How the file that's copied begins.
+type Opening = speech | before_the_meeting | quiet_room | zeros | stuck
+type Watching = throughout | restarted_midway | away_from_the_start
+type FirstChunk = Int where 1 <= it <= 60_000
+type Chunks = Int where 1 <= it <= 12
+
+// Main's first file has 10 s of the meeting. From 18 s, it's copied a chunk at each half second.
+data Copying {
+  opening: Opening,
+  watching: Watching,
+  has_gap: Bool,
+  first: FirstChunk,
+  later: Chunks,
+}
+
+// Returns what the clerk is told of the recorders, and the list's rows.
+fn meeting_with(copying: Copying, is_copied: Bool) -> (Report, List<Text>) {
+  var outcome: (Report, List<Text>)? = none
+  with_folders(() => {
+    if copying.opening is :before_the_meeting {
+      scenes.append("a/1.raw", signals.samples(talk, 1m, 70s))
+    }
+
+    var room = Room.new(), watcher = start_watch()
+    room.record(1.5s, signal_at(copying.opening), none)
+    if copying.watching is :away_from_the_start { watcher.signal(:kill) }
+    room.record(8.5s, talk, none)
+    room.files[0] = "a/2.raw"
+    room.record(2s, talk, none)
+    meanwhile: Signal? = if copying.has_gap { none } else { talk }
+    room.record(6s, meanwhile, none)
+    original = scenes.bytes_of("a/1.raw")
+    var copied = 0
+    for chunk in 0..=12 {
+      first = min(copying.first, original.size)
+      to = first + (original.size - first) * min(chunk, copying.later) / copying.later
+      if is_copied and to > copied { scenes.append("a/0.raw", original[copied..to]) }
+      copied = to
+      room.record(scenes.burst, meanwhile, none)
+      if chunk == 4 and copying.watching is not :throughout {
+        if copying.watching is :restarted_midway { watcher.signal(:kill) }
+        watcher = start_watch()
+      }
+    }
+
+    room.files[0] = "a/3.raw"
+    room.record(6s, talk, none)
+    watcher.signal(:int)
+    room.record(1s, talk, none)
+    _ = watcher.wait_for_exit(1m)
+    expect run_command("list m").stdout == read_file("m/list.txt")
+    if copying.watching is not :restarted_midway {
+      expect lines_with("0.raw", watcher).size == if is_copied { 1 } else { 0 }
+    }
+
+    outcome = (report_of(watcher), rows_of(watcher))
+  })
+
+  outcome else panic("the scene has run")
+}
+
+table signal_at(opening: Opening) -> Signal {
+  :speech or :before_the_meeting => talk
+  :quiet_room                    => :room
+  :zeros                         => :zeros
+  :stuck                         => :stuck_loop
+}
+
+test "however a file is copied, the alarms and the list are as they'd be without the copy" (
+  copying: Copying,
+) with scenarios {
+  expect meeting_with(copying, is_copied: true) == meeting_with(copying, is_copied: false)
+}
+
+type FileBursts = Int where 1 <= it <= 12
+
+type LoopFrames = Int
+  where it == 1 or it == 40 or it == 500 or it == 2000 or it == 3000 or it == 4000
+
+// Each loop fits a whole number of times in some few files, so those are equal. A loop of one frame
+// is flat. The input gets stuck in the same way twice, each time as a file begins.
+test "no file of a stuck input is taken for a copy, and the recorder doesn't stall" (
+  bursts: FileBursts,
+  frames: LoopFrames,
+) with scenarios {
+  stuck = Signal.repeat(Loop { frames, loud: frames, room_level: none })
+  with_folders(() => {
+    var room = Room.new()
+    watcher = start_watch()
+    for number in 0..96 {
+      room.files[0] = "a/{number / 24}-{number % 24 / bursts}.raw"
+      room.record(scenes.burst, if number / 24 % 2 == 1 { stuck } else { talk }, talk)
+    }
+
+    expect room.stop(watcher) == 0 and lines_with("copy", watcher) == []
+    expect lines_with("ALARM", watcher)
+      .all(line => line.contains("flat") or line.contains("repeating"))
+  })
+}
