@@ -17,9 +17,8 @@
   look just like overwriting, so it may raise that alarm at each change of file, against rule 1.
 - Does a recorder change files in the middle of a frame, as `split` may with 24-bit sound? Each file
   is taken to begin with a whole frame, so the next one would be reported as a hum and not listed.
-- Should other files in a recorder's folder be recognized without `--files`? They aren't. A copy of
-  a recording raises an alarm, but is listed as new sound, and could fill a real gap. A growing log
-  turns a stall into an alarm for lost time every second or two.
+- Should other files in a recorder's folder be recognized without `--files`? They aren't. A growing
+  log turns a stall into an alarm for lost time every second or two.
 - Should time that's lost within a file, while the watcher is away, get a remark? It only does if
   the watcher had seen that file begin. Otherwise the gap is listed before the file, and the sound
   from before the loss is listed late by that much.
@@ -99,6 +98,16 @@
   not captured, and what's left keeps its time.
 - One that leaves the folder gets a note, and is listed only where the other recorder is worse.
   All of them leave if the folder itself does. One that has come back counts as before.
+- A new file that repeats, from its start, another file of this meeting in its folder is a copy,
+  even while it's being made. It gets a note, is no write and fills no time. That takes a quarter of
+  a second, after the first, that's neither flat nor part of a loop.
+- Until then, a file that begins as another does is left unread for up to 3 s, unless the input is
+  stuck. After that it counts as a write, and may raise an alarm, but if it proves to be a copy its
+  time is listed as not captured.
+- Of two files that are found together, the shorter is the copy, or else the later one.
+- A copy that comes to differ from its original is a recording after all. If it has the whole
+  original, only what follows that is new sound.
+- A copy only stands in for its original if it's given that one's name.
 - Both folders have to exist when a meeting begins. A folder or a journal that fails later gets a
   note, and the watch goes on. Sound that can only be read later keeps its time.
 

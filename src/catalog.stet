@@ -17,7 +17,11 @@ pub data File {
   presence: Presence = :present,
   // How many of those are left, if it has been cut short. What's added after that is a new File.
   cut_to: Size? = none,
+  copied: Copied? = none,
 }
+
+// Says that a file is only a copy of another, and has the mark that showed it.
+pub data Copied { of: FileId, mark: Mark }
 
 // Whether the sound that was read from this file, up to this byte, is known to be gone.
 pub fn File.has_lost(self, to: Size) -> Bool {
@@ -59,6 +63,13 @@ pub fn Catalog.follow_to(edit self, id: FileId, followed: Size) {
 pub fn Catalog.add_write(edit self, write: Write) {
   @follow_to(write.file, write.to)
   if not write.marks.is_empty() { @marks.get_or_insert(write.file, []).extend(write.marks) }
+}
+
+pub fn Catalog.marks_of(self, id: FileId) -> [Mark] { @marks.get(id) else [] }
+
+// The recordings that have had some sound in the meeting, in the order that it was heard.
+pub fn Catalog.with_sound(self) -> List<FileId> {
+  @marks.keys().filter(id => @file(id).copied is none)
 }
 
 // What a listing shows. `changed` has the files whose records are new or different, and `grown`
@@ -127,35 +138,40 @@ fn Catalog.identify<E>(
   listing: [Listed],
   holds: fn(Listed, Mark) -> Bool? fails E,
 ) -> Map<FileId, (Listed, Size)> {
-  var by_inode = Map<Int, FileId>(), by_name = Map<Text, FileId>(), cut_short = List<File>()
-  for id, file in @files {
-    if file.presence is :overwritten { continue }
-    if file.cut_to is not none {
-      cut_short.push(file)
-    } else {
-      by_inode[file.inode] = id
-      by_name[file.name] = id
-    }
-  }
-
   var found = Map<FileId, (Listed, Size)>(), inodes = Set<Int>()
-  for is_by_inode in [true, false] {
-    for listed in listing {
-      known = if is_by_inode { by_inode.get(listed.inode) } else { by_name.get(listed.name) }
-      id = known else continue
-      if found.has(id) or inodes.has(listed.inode) { continue }
-      found[id] = (listed, @recognize(id, listed, holds) else continue)
-      _ = inodes.add(listed.inode)
+
+  // A copy that's put in its original's place becomes the original.
+  for are_copies in [false, true] {
+    var by_inode = Map<Int, FileId>(), by_name = Map<Text, FileId>(), cut_short = List<File>()
+    for id, file in @files {
+      if file.presence is :overwritten or (file.copied is not none) != are_copies { continue }
+      if file.cut_to is not none {
+        cut_short.push(file)
+      } else {
+        by_inode[file.inode] = id
+        by_name[file.name] = id
+      }
     }
 
-    // These share their place in the folder with whatever was added after the cut.
-    for file in cut_short {
-      if found.has(file.id) { continue }
-      listed = listing.first_where(each => {
-        if is_by_inode { each.inode == file.inode } else { each.name == file.name }
-      }) else continue
+    if by_inode.is_empty() and cut_short.is_empty() { continue }
+    for is_by_inode in [true, false] {
+      for listed in listing {
+        known = if is_by_inode { by_inode.get(listed.inode) } else { by_name.get(listed.name) }
+        id = known else continue
+        if found.has(id) or inodes.has(listed.inode) { continue }
+        found[id] = (listed, @recognize(id, listed, holds) else continue)
+        _ = inodes.add(listed.inode)
+      }
 
-      found[file.id] = (listed, @recognize(file.id, listed, holds) else continue)
+      // These share their place in the folder with whatever was added after the cut.
+      for file in cut_short {
+        if found.has(file.id) { continue }
+        listed = listing.first_where(each => {
+          if is_by_inode { each.inode == file.inode } else { each.name == file.name }
+        }) else continue
+
+        found[file.id] = (listed, @recognize(file.id, listed, holds) else continue)
+      }
     }
   }
 
@@ -173,13 +189,18 @@ fn Catalog.recognize<E>(
 ) -> Size? {
   known = @file(id).cut_to else @file(id).followed
   if @recognized.get(id) == listed and listed.size >= known { return known }
-  surviving = marks.surviving(@marks.get(id) else [], known, listed.size, mark => {
+
+  // A copy that's made again has lost nothing, and is just a new file.
+  copied = @file(id).copied
+  if copied is not none and listed.size < known { return none }
+  own: [Mark] = if copied is some(Copied { mark, .. }) { [mark] } else { @marks_of(id) }
+  surviving = marks.surviving(own, known, listed.size, mark => {
     holds(listed, mark) else fail Unreadable {}
   }) catch Unreadable(_) {
     return if listed.size < known { none } else { known }
   }
 
-  if surviving == known and @marks.has(id) { @recognized[id] = listed }
+  if surviving == known and (@marks.has(id) or copied is not none) { @recognized[id] = listed }
   if surviving == 0 and known > 0 { none } else { surviving }
 }
 

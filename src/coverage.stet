@@ -6,6 +6,7 @@ import ./track { FileId }
 pub table Failure | reason: Str {
   nothing         | "nothing recorded"
   overwritten     | "file overwritten or cut short"
+  copied          | "only a copy of another file"
   stuck           | "input stuck"
   flat            | "input flat"
   silent          | "input silent"

@@ -4,6 +4,7 @@ import glob
 import io
 import tasks
 import ./catalog { Catalog, File, Listed, Survey }
+import ./copies { Changed, Copies }
 import ./folder { Hints }
 import ./marks { Mark }
 import ./meeting { Event }
@@ -22,6 +23,9 @@ const listing_interval = 1s
 
 // Failures that are no further apart than this are one piece of news.
 const failure_spell = 10s
+
+// How long a new file that may yet prove to be a copy is left unread.
+const longest_hold = 3s
 
 // `names` is a pattern for the names of recordings.
 pub data Source { side: Side, folder: Path, names: Text, format: Format, levels: Levels }
@@ -61,6 +65,7 @@ type Follower {
   stopwatch: Stopwatch,
   catalog: Catalog,
   ear: Ear,
+  copies: Copies,
   hints: Hints = Hints.new(),
   // The file that grew last.
   current: FileId? = none,
@@ -71,13 +76,16 @@ type Follower {
   looked_at: Duration,
   // For each file that has more than could be read, when a look last found nothing unread in it.
   behind_since: Map<FileId, Duration> = Map(),
+  // When each file that may yet prove to be a copy was first seen to grow.
+  undecided_since: Map<FileId, Duration> = Map(),
 }
 
 // Runs until its task is canceled. A failure is passed on once, and doesn't stop it from trying.
 pub fn follow(source: Source, known: Recorder, stopwatch: Stopwatch, send: fn(take News)) {
   ear = Ear.new(source.format, source.levels)
   looked_at = known.track.last_write_at else 0s
-  var follower = Follower { source, stopwatch, catalog: known.catalog, ear, looked_at }
+  copies = Copies.new(source.folder, source.format)
+  var follower = Follower { source, stopwatch, catalog: known.catalog, ear, copies, looked_at }
   var failed_at: Duration? = none
   while not tasks.is_canceled() {
     problem = follower.look(send) catch cores.Interrupted(_) { return }
@@ -111,10 +119,15 @@ fn Follower.look(edit self, send: fn(take News)) -> Text? {
   for file in survey.changed { send(:event(:file(@source.side, file))) }
 
   var problem: Text? = none
-  for (id, listed) in survey.grown {
+  for index, (id, listed) in survey.grown {
     since = @behind_since.swap_remove(id) else @looked_at
     at = time_written(date - listed.modified, since, now)
-    @read_growth(id, listed, at, send) catch io.Error(e) { problem = e.unquoted() }
+    {
+      if @has_new_sound(survey.grown, index, send) { @read_growth(id, listed, at, send) }
+    } catch io.Error(e) {
+      problem = e.unquoted()
+    }
+
     if @catalog.file(id).followed < listed.size { @behind_since[id] = since }
   }
 
@@ -152,6 +165,108 @@ fn Follower.survey(edit self, now: Duration) -> Survey {
   )
 }
 
+// Whether one of the files that have grown is to be read now, as a recording.
+fn Follower.has_new_sound(
+  edit self,
+  grown: [(FileId, Listed)],
+  index: Size,
+  send: fn(take News),
+) -> Bool {
+  (id, listed) = grown[index]
+  file = copy @catalog.file(id)
+  if listed.size <= file.followed { return false }
+  if file.copied is some(copied) {
+    // If it has turned into something else, the next listing finds that as a new file.
+    is_copy = @copies.still_repeats(@catalog, copied, listed) catch Changed(_) { return false }
+    @update(
+      if is_copy {
+        File { ..file, followed: listed.size }
+      } else {
+        File { ..file, presence: :overwritten }
+      },
+      send,
+    )
+    return false
+  }
+
+  @copies.remember(id, listed)
+  if file.followed == 0 { _ = @undecided_since.get_or_insert(id, @stopwatch.now()) }
+  if not @undecided_since.has(id) { return true }
+  match @judge(grown, index, send) catch Changed(_) { return false } {
+    :undecided => not @holds_back(grown, index, send)
+    :recording(from) => {
+      @undecided_since.swap_remove(id)
+      if from > file.followed { @update(File { ..file, followed: from }, send) }
+      true
+    }
+    :copied(copied) => {
+      @undecided_since.swap_remove(id)
+      @update(File { ..file, followed: listed.size, copied }, send)
+      false
+    }
+  }
+}
+
+// A file that hasn't been read yet may be the original too, if it's the longer.
+fn Follower.judge(
+  edit self,
+  grown: [(FileId, Listed)],
+  index: Size,
+  send: fn(take News),
+) -> copies.Verdict {
+  (id, listed) = grown[index]
+  var candidates = @catalog.with_sound(), reported_at = @stopwatch.now()
+  for (other, found) in grown {
+    is_unheard = @catalog.marks_of(other).is_empty() and @catalog.file(other).copied is none
+    if is_unheard and found.size > listed.size { candidates.push(other) }
+  }
+
+  (stopwatch, side) = (@stopwatch, @source.side)
+  @copies.judge(@catalog, id, listed, candidates, @ear, () => {
+    report_reading(edit reported_at, stopwatch, side, send)
+  })
+}
+
+// Whether an undecided file is left for the next look. That's the watcher's delay, and no stall. It
+// isn't if that would put the files out of order, or put off the alarm for an input that's stuck.
+fn Follower.holds_back(
+  edit self,
+  grown: [(FileId, Listed)],
+  index: Size,
+  send: fn(take News),
+) -> Bool {
+  id = grown[index].0
+  since = @undecided_since.get(id) else panic("the file is undecided")
+  is_held = @catalog.file(id).followed == 0
+    and @stopwatch.now() - since < longest_hold
+    and not @ear.is_stuck()
+    and not grown[index + 1..].any(((later, _)) => @catalog.file(later).followed == 0)
+
+  if is_held {
+    @next_listing = 0s
+    send(:reading(@source.side))
+  }
+
+  is_held
+}
+
+fn Follower.update(edit self, file: File, send: fn(take News)) {
+  @catalog.put(file)
+  @next_listing = 0s
+  send(:event(:file(@source.side, file)))
+}
+
+fn report_reading(
+  edit reported_at: Duration,
+  stopwatch: Stopwatch,
+  side: Side,
+  send: fn(take News),
+) {
+  if stopwatch.now() - reported_at < look_interval { return }
+  send(:reading(side))
+  reported_at = stopwatch.now()
+}
+
 // A file's own time says best when it grew, above all after the watcher has been away. But it comes
 // from a clock that may be wrong, so it's only believed if it falls between the two looks.
 fn time_written(age: Duration, looked_at: Duration, now: Duration) -> Duration {
@@ -182,10 +297,7 @@ fn Follower.read_growth(edit self, id: FileId, listed: Listed, at: Duration, sen
     // Any file may be flat, and some recorders go back to fill in a header.
     if heard is not :flat and to > 0 { marks.push(Mark.of(to, frames)) }
     to = next
-    if @stopwatch.now() - reported_at >= look_interval {
-      send(:reading(@source.side))
-      reported_at = @stopwatch.now()
-    }
+    report_reading(edit reported_at, @stopwatch, @source.side, send)
   }
 
   // What has been heard is kept even after a failure, since hearing it again would be a loop.

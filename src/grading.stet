@@ -50,7 +50,7 @@ pub fn grade(meeting: Meeting, end: Duration) -> List<Stretch> {
     every side: Side {
       if all[i].sound(side) is some(:voice | :murmur)
           and not rules.is_deaf(all[..i + 1], side, limit) {
-        result[i].offer(side) is :captured(_, _) | :failed(:overwritten)
+        result[i].offer(side) is :captured(_, _) | :failed(:overwritten | :copied)
       }
     }
   }
@@ -73,7 +73,7 @@ pub fn grade(meeting: Meeting, end: Duration) -> List<Stretch> {
   prove every i in 0..all.size {
     every side: Side {
       if rules.is_lively(all[i].sound(side)) and not rules.is_deaf(all[..i + 1], side, limit) {
-        stretches[i].offer(side) is :captured(_, _) | :failed(:overwritten)
+        stretches[i].offer(side) is :captured(_, _) | :failed(:overwritten | :copied)
       }
     }
   } by {
@@ -215,6 +215,7 @@ fn first_offer(meeting: Meeting, side: Side, heard: Heard?) -> Offer {
 }
 
 fn offer_for(heard: Heard, file: File) -> Offer {
+  if file.copied is not none { return :failed(:copied) }
   if file.has_lost(heard.to) { return :failed(:overwritten) }
   if heard.sound.is_looping() { return :failed(:stuck) }
   :captured(

@@ -142,6 +142,10 @@ spec fn are_missed_voices_ruled_out(
 // What's offered before any fault is looked for.
 spec fn untested_offer(meeting: Meeting, side: Side, span: Span) -> Offer {
   heard = span.heard(side) else return :failed(:nothing)
+  if meeting.recorder(side).catalog.files.get(heard.file)?.copied is not none {
+    return :failed(:copied)
+  }
+
   if meeting.recorder(side).catalog.files.get(heard.file) is some(file)
       and (file.presence is :overwritten or heard.to > (file.cut_to else heard.to)) {
     return :failed(:overwritten)

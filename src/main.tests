@@ -1043,3 +1043,75 @@ test "no file of a stuck input is taken for a copy, and the recorder doesn't sta
       .all(line => line.contains("flat") or line.contains("repeating"))
   })
 }
+
+// Main alone records 10 s in 1.raw, of which the start is zeros, and 2 s in 2.raw. Then `next`
+// plays.
+fn after_two_files(zeros: Duration, next: fn(edit Room, HostProcess)) {
+  with_folders(() => {
+    var room = Room.new()
+    watcher = start_watch("--for 30s")
+    room.record(zeros, :zeros, none)
+    room.record(10s - zeros, talk, none)
+    room.files[0] = "a/2.raw"
+    room.record(2s, talk, none)
+    next(edit room, watcher)
+  })
+}
+
+test "a copy that's too slow to show itself in time still fills none of a gap" with scenarios {
+  after_two_files(6s, (edit room, watcher) => {
+    room.record(5s, none, none)
+    for chunk in scenes.bytes_of("a/1.raw").chunks(scenes.burst_bytes) {
+      scenes.append("a/copy.raw", chunk)
+      room.record(scenes.burst, none, none)
+    }
+
+    expect watcher.wait_for_exit(1m) == 1 and lines_with("copy.raw", watcher).size == 2
+    expect rows_of(watcher).filter(row => not row.contains("neither"))
+      == ["0-10 main 1.raw", "10-12 main 2.raw"]
+    expect lines_with("main: only a copy of another file", watcher).size == 1
+  })
+}
+
+test "a file that only begins as another does is listed in full" with scenarios {
+  after_two_files(0s, (edit room, watcher) => {
+    for chunk in scenes.bytes_of("a/1.raw").chunks(scenes.burst_bytes).list().first_items(2) {
+      room.record(scenes.burst, none, none)
+      scenes.append("a/3.raw", chunk)
+    }
+
+    room.files[0] = "a/3.raw"
+    room.record(18s, talk, none)
+    expect watcher.wait_for_exit(1m) == 0 and lines_with("ALARM  main", watcher) == []
+    expect rows_of(watcher) == ["0-10 main 1.raw", "10-12 main 2.raw", "12-30 main 3.raw"]
+  })
+}
+
+type Sequel = added_to | begun_again | removed | made_again | put_in_place
+
+test "what the recorder or the clerk later does with a copy loses nothing" with scenarios {
+  sequel = each(Sequel.all)
+  after_two_files(0s, (edit room, watcher) => {
+    original = scenes.bytes_of("a/1.raw")
+    scenes.append("a/3.raw", original)
+    room.record(2s, talk, none)
+    match sequel {
+      :added_to => {}
+      :begun_again => scenes.cut_to("a/3.raw", 0)
+      :removed => scenarios.remove_file("a/3.raw")
+      :made_again => scenes.cut_to("a/3.raw", 10_000)
+      :put_in_place => scenes.rename("a/3.raw", "a/1.raw")
+    }
+
+    room.record(1s, talk, none)
+    if sequel is :made_again { scenes.append("a/3.raw", original[10_000..]) }
+    room.files[0] = if sequel is :made_again { "a/4.raw" } else { "a/3.raw" }
+    room.record(16s, talk, none)
+    expect watcher.wait_for_exit(1m) == 0 and lines_with("ALARM  main", watcher) == []
+    expect rows_of(watcher)
+      == ["0-10 main 1.raw", "10-15 main 2.raw", "15-30 main {room.files[0][2..]}"]
+    start = room.now - 10s
+    expect scenes.listed_around(start + scenes.burst / 2, watcher) is some(bytes)
+      and signals.samples(talk, start, start + scenes.burst).contains(bytes)
+  })
+}

@@ -16,6 +16,7 @@ pub type Notice =
   | cut_short(Side, name: Text)
   | new_file(Side, name: Text)
   | left(Side, name: Text)
+  | copied(Side, name: Text, original: Text)
   | unreadable(Side, reason: Text)
   | hush(since: Duration)
   | away(since: Duration)
@@ -30,7 +31,7 @@ pub fn Notice.is_alarm(self) -> Bool {
     :trouble(_, _, _) | :lost(_, _, _) | :surplus(_) => true
     :overwritten(_, _) | :cut_short(_, _) => true
     :mended(_, _) | :new_file(_, _) | :left(_, _) | :unreadable(_, _) | :hush(_) | :away(_) => false
-    :unsaved(_) | :watching | :ending => false
+    :copied(_, _, _) | :unsaved(_) | :watching | :ending => false
   }
 }
 
@@ -105,6 +106,8 @@ fn Notice.message(self, clock: WallClock) -> Text {
       "{side.name}'s {name} has been cut short, and has lost part of the meeting."
     :new_file(side, name) => "{side.name} is writing {name}."
     :left(side, name) => "{name}, which has part of the meeting, has left {side.name}'s folder."
+    :copied(side, name, original) =>
+      "{side.name}'s {name} is a copy of {original}, and is left out."
     :unreadable(side, reason) => "{side.name}'s files can't be read: {reason}."
     :hush(since) =>
       "No clear voices since {clock.time(since)}. If anyone is speaking, check both inputs."

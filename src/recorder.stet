@@ -79,7 +79,13 @@ pub fn Recorder.update_file(edit self, file: File, edit told: List<Notice>) {
 
   before = copy (@catalog.files.get(file.id) else file)
   @catalog.put(file)
-  if not @used_files.has(file.id) { return }
+  if file.copied is some(copied)
+      and before.copied is none
+      and @catalog.files.get(copied.of) is some(original) {
+    told.push(:copied(@side, file.name, original.name))
+  }
+
+  if file.copied is not none or not @used_files.has(file.id) { return }
   if file.cut_to is not none and file.cut_to != before.cut_to {
     told.push(:cut_short(@side, file.name))
   }

@@ -39,7 +39,7 @@ const block_count = 5
 const longest_click = 10ms
 
 // The longest loop that's found. A driver's ring buffer is usually far shorter.
-const longest_loop = 2s
+pub const longest_loop = 2s
 
 // A silent window that has fewer changes of value than this might repeat by chance.
 const min_changes_in_loop = 20
@@ -82,7 +82,7 @@ pub fn Ear.hear(edit self, frames: [u8]) -> Sound {
   latest = remembered.last_items(@format.bytes_in(window))
   (lowest, level) = level_range(@format, latest)
   is_silent = level < F64(@levels.silence)
-  if @period is none and (not is_silent or has_changes(@format, latest, min_changes_in_loop)) {
+  if @period is none and (not is_silent or is_distinctive(@format, latest)) {
     earlier = remembered[..remembered.size - 1].find_bytes(latest)
     @period = earlier.map(at => remembered.size - latest.size - at)
   }
@@ -104,6 +104,14 @@ pub fn Ear.hear(edit self, frames: [u8]) -> Sound {
   }
 
   if is_loud { :voice } else { :murmur }
+}
+
+// Whether the last that it heard was flat or a loop.
+pub fn Ear.is_stuck(self) -> Bool { @was_flat or @period is not none }
+
+// Whether a window changes too often to repeat by chance.
+pub fn is_distinctive(format: Format, frames: [u8]) -> Bool {
+  has_changes(format, frames, min_changes_in_loop)
 }
 
 // Whether at least this many samples differ from their channel's in the frame before.
