@@ -1115,3 +1115,41 @@ test "what the recorder or the clerk later does with a copy loses nothing" with 
       and signals.samples(talk, start, start + scenes.burst).contains(bytes)
   })
 }
+
+// It comes from another disk, so it has a new inode and arrives a chunk at a time.
+test "a file that's copied back is no new sound, and counts again once it has its name"
+    with scenarios {
+  (name, chunk_size) = (each("1.raw", "restored.raw"), each(100, 3000, 12_000, 40_000))
+  after_two_files(0s, (edit room, watcher) => {
+    original = scenes.bytes_of("a/1.raw")
+    scenes.rename("a/1.raw", "away.raw")
+    room.record(2s, talk, none)
+    for chunk in [original[..chunk_size]] + original[chunk_size..].chunks(8000).list() {
+      scenes.append("a/{name}", chunk)
+      room.record(scenes.burst, talk, none)
+    }
+
+    room.record(17s, talk, none)
+    is_back = name == "1.raw"
+    expect watcher.wait_for_exit(1m) == if is_back { 0 } else { 1 }
+    expect lines_with("ALARM  main", watcher) == []
+    expect rows_of(watcher) == [
+      if is_back { "0-10 main 1.raw" } else { "0-10 main 1.raw: the file has left its folder" },
+      "10-30 main 2.raw",
+    ]
+  })
+}
+
+test "a file that comes back short has been cut short, once it has stopped growing" with scenarios {
+  after_two_files(0s, (edit room, watcher) => {
+    original = scenes.bytes_of("a/1.raw")
+    scenes.rename("a/1.raw", "away.raw")
+    room.record(2s, talk, none)
+    scenes.append("a/1.raw", original[..24_000])
+    room.record(17s, talk, none)
+    expect watcher.wait_for_exit(1m) == 1
+    expect lines_with("ALARM  main", watcher) is [alarm]
+      and alarm.contains("1.raw has been cut short")
+    expect report_of(watcher).rows == [("main", 6), ("neither", 10), ("main", 30)]
+  })
+}
