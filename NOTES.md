@@ -107,7 +107,8 @@
 - Of two files that are found together, the shorter is the copy, or else the later one.
 - A copy that comes to differ from its original is a recording after all. If it has the whole
   original, only what follows that is new sound.
-- A copy only stands in for its original if it's given that one's name.
+- A copy only stands in for its original if it's given that one's name. So a file may be copied back
+  from another disk. It's taken to be cut short if that stops part way for 3 s.
 - Both folders have to exist when a meeting begins. A folder or a journal that fails later gets a
   note, and the watch goes on. Sound that can only be read later keeps its time.
 

@@ -30,8 +30,8 @@ pub fn File.has_lost(self, to: Size) -> Bool {
 
 pub File is Json
 
-// A file in a listing of the folder.
-pub data Listed { name: Text, inode: Int, size: Size, modified: Moment }
+// A file in a listing of the folder. It `is_fresh` if it was written in the last few seconds.
+pub data Listed { name: Text, inode: Int, size: Size, modified: Moment, is_fresh: Bool = false }
 
 pub type Catalog {
   // These are in the order that they were found.
@@ -198,6 +198,11 @@ fn Catalog.recognize<E>(
     holds(listed, mark) else fail Unreadable {}
   }) catch Unreadable(_) {
     return if listed.size < known { none } else { known }
+  }
+
+  // One that's still being copied back hasn't been cut short.
+  if @file(id).presence is :left and listed.is_fresh and surviving == listed.size < known {
+    return none
   }
 
   if surviving == known and (@marks.has(id) or copied is not none) { @recognized[id] = listed }

@@ -9,6 +9,8 @@ import tasks
 import unix
 import ./catalog { Listed }
 
+const fresh_time = 3s
+
 pub fn list(folder: Path) -> List<Listed> {
   cores.without_blocking(() => io.list(folder)).filter_map(entry => listed(entry.name, entry.stat))
 }
@@ -22,7 +24,9 @@ pub fn look_up(folder: Path, name: Str) -> Listed? {
 
 fn listed(name: Str, stat: io.Stat) -> Listed? {
   if stat.kind is not :file { return none }
-  Listed { name, inode: stat.inode, size: stat.size, modified: stat.modified.moment() }
+  modified = stat.modified.moment()
+  is_fresh = (Clock.now() - modified).abs() < fresh_time
+  Listed { name, inode: stat.inode, size: stat.size, modified, is_fresh }
 }
 
 // Returns none if the file has been renamed, replaced or cut short since it was listed.

@@ -916,7 +916,9 @@ test "a copy of a recording gets a note, and fills no time" with scenarios {
 
     expect watcher.wait_for_exit(1s) == if has_gap { 1 } else { 0 }
     expect lines_with("copy.raw", watcher) is [note]
-      and note.ends_with("note   main's copy.raw is a copy of 1.raw, and is left out.")
+      and note.ends_with(
+        "note   main's copy.raw is a copy of the earlier 1.raw, and isn't taken for new sound."
+      )
     report = report_of(watcher)
     if has_gap {
       expect report.oks == [("backup", 40), ("main", 40)]

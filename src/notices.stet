@@ -107,7 +107,7 @@ fn Notice.message(self, clock: WallClock) -> Text {
     :new_file(side, name) => "{side.name} is writing {name}."
     :left(side, name) => "{name}, which has part of the meeting, has left {side.name}'s folder."
     :copied(side, name, original) =>
-      "{side.name}'s {name} is a copy of {original}, and is left out."
+      "{side.name}'s {name} is a copy of the earlier {original}, and isn't taken for new sound."
     :unreadable(side, reason) => "{side.name}'s files can't be read: {reason}."
     :hush(since) =>
       "No clear voices since {clock.time(since)}. If anyone is speaking, check both inputs."
