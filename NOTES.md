@@ -4,28 +4,6 @@
 - Should `list` look in the recorders' folders? It reads only the journal, so that it prints what
   the watch did, on any machine. So rule 8 holds as of the end of the watch, and a file that's
   deleted later isn't noticed. Nor is one in a folder that's there but can't be read.
-- Is flatness measured finely enough? It goes by parts of up to a quarter of a second, and a part
-  with any change in it isn't flat. So up to that much at each end still counts as captured, and an
-  input that's flat for less than half a second past the limit may be taken to be within it.
-- Should a recorder's burst be remembered through five minutes of files that are shorter than it? It
-  isn't, so a full burst may then count as a stall until it has come twice. By the settled
-  definition that's no ordinary change of file. Remembering it would make real stalls slower to
-  report.
-- With `--silence` under 2 s, should a deafness that's longer than that split a repair in two? It
-  doesn't, so between two short sounds that together mend an input, it counts as captured.
-- Does a recorder move each finished file to another disk, and use its name again at once? That can
-  look just like overwriting, so it may raise that alarm at each change of file, against rule 1.
-- Does a recorder change files in the middle of a frame, as `split` may with 24-bit sound? Each file
-  is taken to begin with a whole frame, so the next one would be reported as a hum and not listed.
-- Should other files in a recorder's folder be recognized without `--files`? They aren't. A growing
-  log turns a stall into an alarm for lost time every second or two.
-- Should time that's lost within a file, while the watcher is away, get a remark? It only does if
-  the watcher had seen that file begin. Otherwise the gap is listed before the file, and the sound
-  from before the loss is listed late by that much.
-- Can a recorder's disk have a clock of its own? After the watcher has been away, its files' times
-  are believed, so a clock that's 20 s slow lists that sound 20 s early.
-- Should two inputs that both only hum, or are both flat but for a click every few seconds, get an
-  alarm? They count as captured.
 
 ## Rules that must always hold
 1. An ordinary change of file never raises an alarm.
@@ -69,7 +47,7 @@
 - The meeting lasts from when the watcher has listed both folders until it's stopped, so recorders
   that are stopped first leave a stretch not captured.
 - An ordinary change of file loses the slack at most, and the new file is written to at about the
-  recorder's usual pace.
+  recorder's usual pace. It doesn't use a finished file's name again at once.
 - Losses within the slack are listed once several add up to more than that.
 - A recorder has stalled after twice its usual pause, plus the slack and 2 s. Its usual pause is the
   longest that has come twice in five minutes without losing sound, or once in the first minute.
