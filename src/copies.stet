@@ -39,17 +39,12 @@ pub fn Copies.judge(
   on_progress: fn(),
 ) -> Verdict {
   head = @read(listed, 0, min(listed.size, head_size))
-  var originals = List<Original>()
-  for other in candidates {
-    if other != id and @begins_as(catalog, other, listed, head) {
-      originals.push(@original(catalog, other))
-    }
-  }
+  var alike = candidates.filter(other => other != id and @begins_as(catalog, other, listed, head))
+  if alike.is_empty() { return :recording(0) }
 
-  if originals.is_empty() { return :recording(0) }
   step = @format.bytes_in(sound.window)
   var listener = copy ear, end = catalog.file(id).followed
-  while end < listed.size and not originals.is_empty() {
+  while end < listed.size and not alike.is_empty() {
     on_progress()
     added = min(step, listed.size - end)
     end += added
@@ -58,7 +53,9 @@ pub fn Copies.judge(
     is_loop = listener.hear(frames.last_items(added)).is_looping()
     if is_loop or from < step or not sound.is_distinctive(@format, frames) { continue }
 
+    var originals = alike.map(other => @original(catalog, other))
     originals.retain(original => end <= original.size and @agrees(catalog, original, listed, end))
+    alike = originals.map(original => original.id)
     original = originals.first_where(each => {
       @mark_before(catalog, each, end) is some(mark)
         and mark.to > from
@@ -70,7 +67,7 @@ pub fn Copies.judge(
     return :copied(Copied { of: original.id, mark: Mark.of(from, frames) })
   }
 
-  if originals.is_empty() { :recording(0) } else { :undecided }
+  if alike.is_empty() { :recording(0) } else { :undecided }
 }
 
 // Whether what has been added to a copy is more of its original.

@@ -176,16 +176,14 @@ fn Follower.has_new_sound(
   file = copy @catalog.file(id)
   if listed.size <= file.followed { return false }
   if file.copied is some(copied) {
-    // If it has turned into something else, the next listing finds that as a new file.
     is_copy = @copies.still_repeats(@catalog, copied, listed) catch Changed(_) { return false }
-    @update(
-      if is_copy {
-        File { ..file, followed: listed.size }
-      } else {
-        File { ..file, presence: :overwritten }
-      },
-      send,
-    )
+    if is_copy {
+      @update(File { ..file, followed: listed.size }, send)
+    } else {
+      // It has turned into something else, which the next listing finds as a new file.
+      @update(File { ..file, presence: :overwritten }, send)
+    }
+
     return false
   }
 
