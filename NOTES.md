@@ -1,9 +1,10 @@
 # Notes
 
 ## Open questions
-- Should `list` look in the recorders' folders? It reads only the journal, so that it prints what
-  the watch did, on any machine. So rule 8 holds as of the end of the watch, and a file that's
-  deleted later isn't noticed. Nor is one in a folder that's there but can't be read.
+- May `join` use sound that it can't check? The journal has no checksum of a file's first quarter of
+  a second, and the earliest journals have none at all. Leaving that out would put a hole at each
+  change of file, so it's used on the evidence that's given under "Joining". Rule 10 holds only that
+  far, unless `watch` is changed to keep more.
 
 ## Rules that must always hold
 1. An ordinary change of file never raises an alarm.
@@ -15,7 +16,13 @@
 6. The list never counts a stretch as captured by an input that was flat for longer than the limit.
 7. The watcher never changes a recording.
 8. The list says that the whole meeting was captured only if every row names a file that's still in
-   its folder.
+   its folder when the watch ends. `list` reads only the journal.
+9. No sound from an omitted stretch is ever in the recording.
+10. The recording has only sound that the watcher heard, in the meeting's order, and the index names
+    every stretch that it lacks.
+11. Joining never changes a recorder's files.
+12. A join that fails or is interrupted leaves no half-made meeting.wav, and any earlier one as it
+    was.
 
 ## Other rules
 ### Inputs
@@ -113,3 +120,29 @@
 - A journal keeps what each sound was taken for. Those from before flatness was told from silence
   still open, and their zeros count as silence.
 - SIGTERM, SIGHUP and closed output end the watch as Ctrl-C does.
+
+### Joining
+- Any regular file directly in a recorder's folder may be one of its recordings, whatever `--files`
+  was. If several have a recording's sound, the one that has the most of it is used.
+- Sound is checked a quarter of a second at a time, so that much more may be lost at each end of a
+  change. Sound with no checksum counts if it was flat and still is, or else if the nearest
+  checksums on each side of it hold.
+- A file with no checksum at all is used whole or not at all. It needs its name or its inode, and
+  the time of its last write. One from the earliest journals does without that time, and gets a
+  note. One that was flat throughout may have any name.
+- Every file that has lost part of the meeting gets a note, even if the list didn't name it. A
+  folder that can't be read counts as empty.
+- A file that's back counts as before, so the rows are those that the list would have had with it.
+  So does one that the watcher saw overwritten or cut short, if all of it has been put back.
+- A file that changes while the recording is being written is an error.
+- A range's times have seconds, and may have a fraction. Whether it's outside the meeting is judged
+  before the slack is added.
+- Lost time is any time that the list has as "nothing recorded" on that recorder. It meets a range
+  if it touches the range or its slack.
+- The first write after it includes all that the recorder was still holding when it made that write.
+- If a range only begins and ends within that write, the write is used. But its sound may be as late
+  as the lost time is long, so that much more of it is left out after the range.
+- Time that neither recorder has is `NOT CAPTURED` even within such a write.
+- A join holds the meeting's folder as a watcher does, so neither can start while the other runs.
+- It prints the index before it replaces anything, and fails if it can't. It refuses to replace one
+  of the meeting's recordings that has been given the name of a file that it writes.
