@@ -50,6 +50,19 @@ pub fn Format.part_way(self, from: Size, to: Size, part: Int, whole: Int) -> Siz
   from + @whole_frames((to - from).mul_div(part, whole, :floor) else never)
 }
 
+// Returns the average of each frame's channels.
+pub fn Format.mix(self, frames: [u8]) -> List<F64> {
+  step = @frame_bytes()
+  List.filled_by(frames.size / step, index => {
+    var sum = 0.0
+    for channel in 0..@channels {
+      sum += @encoding.sample(frames, index * step + channel * @encoding.width)
+    }
+
+    sum / F64(@channels)
+  })
+}
+
 // Returns the sample that begins at this byte, where full scale is 1. A float that isn't a finite
 // number carries no sound, and is read as 0.
 pub fn Encoding.sample(self, bytes: [u8], at: Size) -> F64 {
