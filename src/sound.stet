@@ -73,7 +73,7 @@ pub fn Ear.hear(edit self, frames: [u8]) -> Sound {
 
   // Going from one held value to another is a change too.
   overlap = if @was_flat { @format.frame_bytes() } else { 0 }
-  @was_flat = not has_changes(@format, @recent.last_items(frames.size + overlap), 1)
+  @was_flat = is_flat(@format, @recent.last_items(frames.size + overlap))
   if @was_flat {
     return if @period is none { :flat } else { :silent_loop }
   }
@@ -108,6 +108,9 @@ pub fn Ear.hear(edit self, frames: [u8]) -> Sound {
 
 // Whether the last that it heard was flat or a loop.
 pub fn Ear.is_stuck(self) -> Bool { @was_flat or @period is not none }
+
+// Whether each channel holds one value.
+pub fn is_flat(format: Format, frames: [u8]) -> Bool { not has_changes(format, frames, 1) }
 
 // Whether a window changes too often to repeat by chance.
 pub fn is_distinctive(format: Format, frames: [u8]) -> Bool {
