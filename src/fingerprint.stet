@@ -12,7 +12,7 @@ type Evidence = checksum(u32) | flat | nothing
 data Window { from: Size, to: Size, evidence: Evidence } where from < to
 
 pub type Fingerprint {
-  format: Format,
+  pub readonly format: Format,
   // These are in order, and don't overlap.
   windows: List<Window> = [],
   pub readonly last_write_at: Duration = 0s,

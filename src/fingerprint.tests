@@ -1,25 +1,5 @@
-import ./signals { Signal, mono, samples }
-
-// A window has 1,000 bytes.
-fn file_of(windows: [Signal], seed: Int = 0) -> List<u8> {
-  var file = List<u8>()
-  for n, signal in windows {
-    file.append(samples(signal, 250ms * n, 250ms * (n + 1), seed))
-  }
-
-  file
-}
-
-// Hears a file in one write, as a follower does.
-fn write_of(file: [u8]) -> Write {
-  var sounds = List<sound.Sound>(), marks = List<Mark>()
-  for index, frames in file.chunks(1000) {
-    sounds.push(if sound.is_flat(mono, frames) { :flat } else { :voice })
-    if index > 0 and sounds[index] is not :flat { marks.push(Mark.of(1000 * index, frames)) }
-  }
-
-  Write { file: 0, from: 0, to: file.size, at: 1s, sounds, marks }
-}
+import ./signals { mono }
+import ./takes { file_of, write_of }
 
 fn remains_in(file: [u8], writes: [Write]) -> Remains {
   prints = of_files(writes.map(write => Event.wrote(:main, write)), :main, mono)
