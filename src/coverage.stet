@@ -2,10 +2,11 @@
 import ./spans { Side }
 import ./track { FileId }
 
-// Why a recorder didn't capture a stretch.
+// Why a recorder didn't capture a stretch. A file is only found to be `gone` after the watch.
 pub table Failure | reason: Str {
   nothing         | "nothing recorded"
   overwritten     | "file overwritten or cut short"
+  gone            | "file missing, unreadable or changed"
   copied          | "only a copy of another file"
   stuck           | "input stuck"
   flat            | "input flat"
@@ -141,7 +142,7 @@ fn Stretch.better_side(self) -> Side? {
 }
 
 // Takes the preferred side's file if both have one.
-fn Stretch.pick(self, preferred: Side) -> Pick {
+pub fn Stretch.pick(self, preferred: Side) -> Pick {
   match (@main, @backup) {
     (:failed(main), :failed(backup)) => :neither(main, backup)
     (:failed(_), :captured(file, quality)) => :file(:backup, file, quality)

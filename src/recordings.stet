@@ -17,7 +17,7 @@ pub data Wanted { file: File, print: Fingerprint, written_by: Moment }
 // `name` is the one that it has now. It `is_checked` unless that name is all that it's known by.
 pub data Recording { name: Text, remains: Remains, is_checked: Bool = true }
 
-pub type Recordings { folder: Path, pub readonly found: Map<FileId, Recording> = Map() }
+pub data Recordings { folder: Path, found: Map<FileId, Recording> = Map() }
 
 pub fn find(place: Path, listing: [Listed], wanted: [Wanted]) -> Recordings {
   var recordings = Recordings { folder: place }
@@ -109,6 +109,11 @@ fn Recordings.try_open(self, listed: Listed) -> io.File? {
 fn try_read(opened: io.File, listed: Listed, from: Size, to: Size) -> List<u8>? {
   if to > listed.size { return none }
   opened.read_exact(from, to - from) catch io.Error(_) { none }
+}
+
+// Whether a file still has all of these bytes.
+pub fn Recordings.has(self, id: FileId, from: Size, to: Size) -> Bool {
+  @found.has(id) and @count(id, from, to) == to - from
 }
 
 // How many of these bytes of a file are still there.

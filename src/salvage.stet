@@ -1,0 +1,72 @@
+// Brings the list's judgment of each stretch up to date with the files as they are now.
+import ./catalog { File }
+import ./coverage { Offer, Stretch }
+import ./grading
+import ./meeting { Event, Meeting }
+import ./recordings { Recordings }
+import ./spans { Side }
+
+// What each recorder still has for a stretch, and which of them the list names there.
+pub data Choice { stretch: Stretch, listed: Side }
+
+// The rows are settled before anything is found to be gone, so that only its own time changes.
+pub fn choices(meeting: Meeting, end: Duration, found: [Recordings; 2]) -> List<Choice> {
+  stretches = grade_with_returned(meeting, end, found)
+  rows = coverage.cover(stretches)
+  stretches.map(stretch => {
+    pick = rows[rows.partition_point(row => row.end <= stretch.start)].pick
+    Choice {
+      stretch: Stretch {
+        ..stretch,
+        main: if_still_there(stretch, :main, meeting, found[0]),
+        backup: if_still_there(stretch, :backup, meeting, found[1]),
+      },
+      listed: if pick is :file(side, _, _) { side } else { :main },
+    }
+  })
+}
+
+fn if_still_there(stretch: Stretch, side: Side, meeting: Meeting, found: Recordings) -> Offer {
+  :captured(file, _) = stretch.offer(side) else return stretch.offer(side)
+  piece = meeting.recorder(side).track.piece_from(stretch.start) else panic("it was recorded")
+  if found.has(file, piece.from, piece.to) { stretch.offer(side) } else { :failed(:gone) }
+}
+
+// A file that's back counts as before, but nothing that the list has as dead comes back to life.
+fn grade_with_returned(meeting: Meeting, end: Duration, found: [Recordings; 2]) -> List<Stretch> {
+  listed = grading.grade(meeting, end)
+  returns = Side.all.flat_map(side => returns_of(meeting, side, found[Int(side)]))
+  if returns.is_empty() { return listed }
+
+  var amended = copy meeting
+  for event in returns { _ = amended.apply(event) }
+  again = grading.grade(amended, end)
+  List.filled_by(listed.size, index => Stretch {
+    ..listed[index],
+    main: revised(listed[index].main, again[index].main),
+    backup: revised(listed[index].backup, again[index].backup),
+    is_hushed: again[index].is_hushed,
+  })
+}
+
+fn revised(listed: Offer, again: Offer) -> Offer {
+  if listed is :captured(_, _) | :failed(:overwritten) { again } else { listed }
+}
+
+// What a watcher would say of the files that are back.
+fn returns_of(meeting: Meeting, side: Side, found: Recordings) -> List<Event> {
+  var events = List<Event>()
+  for id, recording in found.found {
+    file = meeting.recorder(side).catalog.file(id)
+    is_whole = recording.remains.is_whole
+    now = File {
+      ..file,
+      presence: if is_whole or file.presence is :left { :present } else { file.presence },
+      cut_to: if is_whole { none } else { file.cut_to },
+    }
+
+    if now != file { events.push(:file(side, now)) }
+  }
+
+  events
+}
