@@ -1,6 +1,6 @@
 // Writes out the list that the clerk gets after the meeting.
 import unicode
-import ./coverage { Row, Stretch }
+import ./coverage { Failure, Quality, Row, Stretch }
 import ./grading
 import ./meeting { Meeting }
 import ./notices { WallClock }
@@ -63,14 +63,18 @@ fn lay_out(meeting: Meeting, rows: [Row], end: Duration, clock: WallClock) -> Te
     row.pick is :file(_, _, _) and not names_absent_file(meeting, row)
   }
 
-  title = "Meeting of {clock.date(0s)}, from {clock.time(0s)} to {clock.time(end)}"
   last_line = verdict(meeting, rows)
-  text = "{title}\n\n{unicode.format_table(table_of(meeting, rows, clock), [])}\n{last_line}\n"
+  table = unicode.format_table(table_of(meeting, rows, clock), [])
+  text = "{title(end, clock)}\n\n{table}\n{last_line}\n"
 
   // The other verdicts differ from that one in their last letter.
   prove last_line.size >= 2 and text[text.size - 3] == last_line[last_line.size - 2]
 
   text
+}
+
+pub fn title(end: Duration, clock: WallClock) -> Text {
+  "Meeting of {clock.date(0s)}, from {clock.time(0s)} to {clock.time(end)}"
 }
 
 fn has_left(meeting: Meeting, row: Row) -> Bool {
@@ -212,24 +216,27 @@ fn source_cells(meeting: Meeting, row: Row) -> List<Text> {
   claim is_source_of(result, meeting, row)
 
   match row.pick {
-    :neither(main, backup) => [
-      "neither",
-      "NOT CAPTURED",
-      "",
-      "",
-      "main: {main.reason}; backup: {backup.reason}",
-    ]
+    :neither(main, backup) => ["neither", "NOT CAPTURED", "", "", reasons(main, backup)]
     :file(side, id, quality) => {
       file = meeting.recorder(side).catalog.file(id)
       (from, to) = bytes_of(meeting.recorder(side).track, meeting.setup.format(side), row)
-      var remarks = List<Text>()
-      if not quality.remark.is_empty() { remarks.push(quality.remark) }
-      if row.is_hushed { remarks.push("no clear voices on either") }
+      var remarks = remarks_on(quality, row.is_hushed)
       if has_left(meeting, row) { remarks.push("the file has left its folder") }
       offset = length(meeting.setup.format(side).duration(from))
       [side.name, file.name, offset, "{from}-{to}", remarks.join("; ")]
     }
   }
+}
+
+pub fn reasons(main: Failure, backup: Failure) -> Text {
+  "main: {main.reason}; backup: {backup.reason}"
+}
+
+pub fn remarks_on(quality: Quality, is_hushed: Bool) -> List<Text> {
+  var remarks = List<Text>()
+  if not quality.remark.is_empty() { remarks.push(quality.remark) }
+  if is_hushed { remarks.push("no clear voices on either") }
+  remarks
 }
 
 // Returns the row's first byte, and the one after its last.
@@ -244,12 +251,12 @@ fn bytes_of(recorded: Track, format: Format, row: Row) -> (Size, Size) {
   (first.byte_at(row.start, format), last.byte_at(row.end, format))
 }
 
-fn time_of_day(clock: WallClock, at: Duration) -> Text {
+pub fn time_of_day(clock: WallClock, at: Duration) -> Text {
   "{clock.time(at)}.{((clock.began + at).ms().floor_mod(1000) / 10).zero_pad(2)}"
 }
 
 // It's rounded up, so that nothing that's missing looks like no time at all.
-fn length(time: Duration) -> Text {
+pub fn length(time: Duration) -> Text {
   rounded = time.round_up(10ms)
   seconds = rounded.seconds()
   hundredths = (rounded.ms() % 1000 / 10).zero_pad(2)

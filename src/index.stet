@@ -1,0 +1,49 @@
+// Writes out the index of the joined recording, which the minutes can point into.
+import unicode
+import ./final_list { length, time_of_day }
+import ./notices { WallClock }
+import ./parts { Part }
+import ./pcm { Rate }
+import ./wav
+
+// A part, the number of samples that it has in the recording, and its file's name if it has a file.
+pub data Line { part: Part, samples: Size, name: Text = "" }
+
+// It `is_whole` if no line says NOT CAPTURED.
+pub type Index { pub readonly text: Text, pub readonly is_whole: Bool }
+
+pub fn make(lines: [Line], rate: Rate, end: Duration, clock: WallClock) -> Index {
+  var table: List<List<Text>> = [["Position", "From", "To", "Recorder", "File", "Remarks"]]
+  var samples = 0, missing = 0s
+  for line in lines {
+    Part { start, end: until, content } = line.part
+    times: List<Text> = [
+      position(samples, rate),
+      time_of_day(clock, start),
+      time_of_day(clock, until),
+    ]
+    table.push(times + source_cells(line))
+    samples += line.samples
+    if content is :gap(_, _) { missing += until - start }
+  }
+
+  totals = "The recording lasts {position(samples, rate)}. Time not captured: {length(missing)}."
+  Index {
+    text: "{final_list.title(end, clock)}\n\n{unicode.format_table(table, [])}\n{totals}\n",
+    is_whole: not lines.any(line => line.part.content is :gap(_, _)),
+  }
+}
+
+// It goes by the samples, since a recorder's clock may be fast or slow.
+fn position(samples: Size, rate: Rate) -> Text { length(wav.format(rate).duration(2 * samples)) }
+
+fn source_cells(line: Line) -> List<Text> {
+  match line.part.content {
+    :sound(side, _, quality, is_hushed) => [
+      side.name,
+      line.name,
+      final_list.remarks_on(quality, is_hushed).join("; "),
+    ]
+    :gap(main, backup) => ["neither", "NOT CAPTURED", final_list.reasons(main, backup)]
+  }
+}

@@ -1,0 +1,31 @@
+import zone { Zone }
+
+test "the index gives each part's position by the samples before it" {
+  lines = [
+    Line {
+      part: Part { start: 0s, end: 1h, content: :sound(:main, 0, :good, false) },
+      samples: 3601 * 8000,
+      name: "m0.raw",
+    },
+    Line { part: Part { start: 1h, end: 1h + 7s, content: :gap(:gone, :flat) }, samples: 56_000 },
+    Line {
+      part: Part { start: 1h + 7s, end: 2h, content: :sound(:backup, 3, :dropout, true) },
+      samples: 3593 * 8000,
+      name: "b3.raw",
+    },
+  ]
+
+  index = make(lines, 8000, 2h, WallClock { began: Moment.epoch() + 19h, zone: Zone.new_utc() })
+  expect not index.is_whole
+  expect index.text == """
+    Meeting of 1970-01-01, from 19:00:00 to 21:00:00
+
+    Position    From         To           Recorder  File          Remarks
+    0:00:00.00  19:00:00.00  20:00:00.00  main      m0.raw
+    1:00:01.00  20:00:00.00  20:00:07.00  neither   NOT CAPTURED  main: file missing, unreadable or changed; backup: input flat
+    1:00:08.00  20:00:07.00  21:00:00.00  backup    b3.raw        the input may have dropped out; no clear voices on either
+
+    The recording lasts 2:00:01.00. Time not captured: 0:00:07.00.
+
+    """
+}
