@@ -1,5 +1,5 @@
-// The meeting's own folder, which has its journal and its final list. The program writes nowhere
-// else.
+// The meeting's own folder, which has its journal, its final list and its joined recording. The
+// program writes nowhere else.
 import cores
 import error
 import io
@@ -13,10 +13,10 @@ pub data Archive { folder: Path }
 fn Archive.journal(self) -> Path { "{@folder}/journal.jsonl" }
 
 // Makes the folder if it's missing. The system releases the lock however the program ends.
-pub fn Archive.lock(self) -> io.Lock {
+pub fn Archive.lock(self, rival: Literal = "another watcher") -> io.Lock {
   io.make_folders(@folder)
   io.lock("{@folder}/", 0s) catch io.Error { reason: :busy, .. } {
-    fail error.other("another watcher is using {@folder.display()}")
+    fail error.other("{rival} is using {@folder.display()}")
   }
 }
 
@@ -31,6 +31,16 @@ pub fn Archive.history(self) -> History {
 }
 
 pub fn Archive.save_list(self, text: Str) { io.save("{@folder}/list.txt", text) }
+
+// Saves the joined recording, which `fill` passes on, and its index.
+pub fn Archive.save_recording<E>(
+  self,
+  index: Str,
+  fill: fn(fn([u8]) fails io.Error) fails E | io.Error,
+) {
+  io.save_with("{@folder}/meeting.wav", fill)
+  io.save("{@folder}/meeting.txt", index)
+}
 
 // Adds batches of entries to the journal until `next` is done and all are saved, or the task is
 // canceled. A batch that fails is tried until it works, and `on_failure` hears of it once.

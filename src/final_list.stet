@@ -219,7 +219,7 @@ fn source_cells(meeting: Meeting, row: Row) -> List<Text> {
     :neither(main, backup) => ["neither", "NOT CAPTURED", "", "", reasons(main, backup)]
     :file(side, id, quality) => {
       file = meeting.recorder(side).catalog.file(id)
-      (from, to) = bytes_of(meeting.recorder(side).track, meeting.setup.format(side), row)
+      (from, to) = bytes_of(meeting.recorder(side).track, row)
       var remarks = remarks_on(quality, row.is_hushed)
       if has_left(meeting, row) { remarks.push("the file has left its folder") }
       offset = length(meeting.setup.format(side).duration(from))
@@ -240,15 +240,12 @@ pub fn remarks_on(quality: Quality, is_hushed: Bool) -> List<Text> {
 }
 
 // Returns the row's first byte, and the one after its last.
-fn bytes_of(recorded: Track, format: Format, row: Row) -> (Size, Size) {
+fn bytes_of(recorded: Track, row: Row) -> (Size, Size) {
   proved require row.pick is :file(_, file, _) and has_both_ends(recorded, file, row)
   claim row.pick is :file(_, file, _)
-    and are_bytes_of(result.0, result.1, row, file, recorded, format)
+    and are_bytes_of(result.0, result.1, row, file, recorded, recorded.format)
 
-  first = recorded.piece_from(row.start) else panic("a row's file was recorded throughout the row")
-  last =
-    recorded.piece_from(row.end - 1us) else panic("a row's file was recorded throughout the row")
-  (first.byte_at(row.start, format), last.byte_at(row.end, format))
+  recorded.bytes_between(row.start, row.end)
 }
 
 pub fn time_of_day(clock: WallClock, at: Duration) -> Text {

@@ -6,8 +6,9 @@ import ./parts { Part }
 import ./pcm { Rate }
 import ./wav
 
-// A part, the number of samples that it has in the recording, and its file's name if it has a file.
-pub data Line { part: Part, samples: Size, name: Text = "" }
+// A part, and how many samples it has in the recording. If it's sound, that's from these bytes of
+// the file that now has this name.
+pub data Line { part: Part, samples: Size, name: Text = "", from: Size = 0, to: Size = 0 }
 
 // It `is_whole` if no line says NOT CAPTURED.
 pub type Index { pub readonly text: Text, pub readonly is_whole: Bool }

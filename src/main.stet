@@ -1,5 +1,6 @@
 // still-recording watch MAIN BACKUP --meeting FOLDER [OPTIONS]
 // still-recording list MEETING
+// still-recording join MAIN BACKUP --meeting FOLDER
 import cli
 import error
 import io
@@ -9,19 +10,22 @@ import zone
 import ./archive { Archive }
 import ./final_list { FinalList }
 import ./follower { Source }
+import ./index { Index }
+import ./join
 import ./journal { Entry, History, Run }
 import ./notices { WallClock }
-import ./options { Options, WatchOptions }
+import ./options { JoinOptions, Options, WatchOptions }
 import ./stopwatch { Stopwatch }
 import ./watch { Watch }
 
-// Only the meeting's folder, journal and list are ever written.
+// Only the meeting's folder, journal, list and joined recording are ever written.
 claim never uses files except [
   files.read,
   Archive.lock,
   Archive.begin_journal,
   Archive.keep_journal,
   Archive.save_list,
+  Archive.save_recording,
 ]
 
 claim never uses programs
@@ -119,32 +123,68 @@ fn list_meeting(kept: Archive) -> FinalList {
   list
 }
 
-fn carry_out(command: options.Command) -> FinalList {
-  // A command that succeeds has made one list, and printed it.
-  claim if succeeds {
-    final_list.make.calls.size == 1
-      and final_list.make returned result
-      and any io.write_stdout(text) returned _ { text.ends_with(result.text) }
+fn join_meeting(main_folder: Path, backup_folder: Path, options: JoinOptions) -> Index {
+  kept = Archive { folder: options.meeting.path() }
+  if not kept.has_journal() {
+    fail error.other("{kept.folder.display()} has no meeting's journal")
+  }
+
+  _lock = kept.lock("a watcher or another join")
+  (history, run) = read_history(kept)
+  if not history.was_stopped {
+    Log.line("still-recording: the watcher was cut off, so the recording may end early")
+  }
+
+  var replayed = history.replay(run.setup)
+  _ = replayed.finish()
+  end = history.end_of_list(replayed)
+  clock = WallClock { began: run.began, zone: zone.local(system.time_zone()) }
+  found = [
+    join.find_files(main_folder, :main, replayed, history.events, run.began, end),
+    join.find_files(backup_folder, :backup, replayed, history.events, run.began, end),
+  ]
+
+  plan = join.plan(replayed, end, found)
+  made = index.make(plan.lines, plan.rate(), end, clock)
+  kept.save_recording(made.text, add => plan.write(add))
+  io.write_stdout(made.text)
+  made
+}
+
+// Returns whether the list or the index is whole.
+fn carry_out(command: options.Command) -> Bool {
+  // A command that succeeds has made one list or one index, and printed it.
+  claim if succeeds and command is not :join(_, _, _) {
+    final_list.make.calls.size == 1 and any final_list.make returned list {
+      result == list.is_whole and any io.write_stdout(text) returned _ { text.ends_with(list.text) }
+    }
+  }
+
+  claim if succeeds and command is :join(_, _, _) {
+    index.make.calls.size == 1 and any index.make returned made {
+      result == made.is_whole and any io.write_stdout(text) returned _ { text.ends_with(made.text) }
+    }
   }
 
   match command {
-    :watch(main, backup, chosen) => watch_meeting(main.path(), backup.path(), chosen)
-    :list(meeting) => list_meeting(Archive { folder: meeting.path() })
+    :watch(main, backup, chosen) => watch_meeting(main.path(), backup.path(), chosen).is_whole
+    :list(meeting) => list_meeting(Archive { folder: meeting.path() }).is_whole
+    :join(main, backup, chosen) => join_meeting(main.path(), backup.path(), chosen).is_whole
   }
 }
 
-fn main() -> u8 {
-  // The code is 0 or 1 just as the list says, and 2 if the command failed.
-  claim every carry_out(_) returned list {
-    result == if list.is_whole { 0 } else { 1 }
+pub fn main() -> u8 {
+  // The code is 0 or 1 just as the list or the index says, and 2 if the command failed.
+  claim every carry_out(_) returned is_whole {
+    result == if is_whole { 0 } else { 1 }
   }
 
   claim if carry_out failed _ { result == 2 }
 
   Options { command } = cli.read<Options>("still-recording") catch e { return cli.report(e) }
-  list = carry_out(command) catch e {
+  is_whole = carry_out(command) catch e {
     return io.report(2, "still-recording: {system.unquoted_line("{e}")}")
   }
 
-  if list.is_whole { 0 } else { 1 }
+  if is_whole { 0 } else { 1 }
 }

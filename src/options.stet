@@ -14,6 +14,8 @@ pub type Command =
   // watch two recorders' folders until Ctrl-C
   | watch(main: cli.File, backup: cli.File, WatchOptions)
   | list(meeting: cli.File)  // print a meeting's list again, from its journal
+  // join a meeting into meeting.wav, from the folders that the recorders' files are in now
+  | join(main: cli.File, backup: cli.File, JoinOptions)
 
 pub Options is cli.Cli { command as "COMMAND" }
 
@@ -45,6 +47,12 @@ pub WatchOptions is cli.Cli {
   sound_level as "--sound-level DB"
   length as "--for TIME"
 }
+
+pub data JoinOptions {
+  meeting: cli.File,  // the folder that has the meeting's journal, and gets the recording
+}
+
+pub JoinOptions is cli.Cli { meeting as "--meeting FOLDER" }
 
 pub fn WatchOptions.setup(self) -> Setup {
   Setup {

@@ -111,6 +111,24 @@ fn try_read(opened: io.File, listed: Listed, from: Size, to: Size) -> List<u8>? 
   opened.read_exact(from, to - from) catch io.Error(_) { none }
 }
 
+pub fn Recordings.recording(self, id: FileId) -> read Recording {
+  @found.get(id) else panic("only a file that was found is used")
+}
+
+// What the clerk should be told about a wanted file, after its name.
+pub fn Recordings.news_of(self, id: FileId) -> Str? {
+  found = @found.get(id) else return "is missing, unreadable or overwritten, and isn't used"
+  if not found.remains.is_whole {
+    return "is cut short or damaged, so only what's left is used"
+  }
+
+  if found.is_checked {
+    none
+  } else {
+    "is known only by its name, since the journal is an early one"
+  }
+}
+
 // Whether a file still has all of these bytes.
 pub fn Recordings.has(self, id: FileId, from: Size, to: Size) -> Bool {
   @found.has(id) and @count(id, from, to) == to - from
@@ -124,7 +142,7 @@ pub fn Recordings.count(self, id: FileId, from: Size, to: Size) -> Size {
 // Passes on the bytes that `count` counts, a window at a time. Each is checked again first, since a
 // file may change at any time.
 pub fn Recordings.read<E>(self, id: FileId, from: Size, to: Size, add: fn([u8]) fails E) {
-  recording = @found.get(id) else panic("only a file that was found is used")
+  recording = @recording(id)
   opened = file_details.open_regular_file("{@folder}/{recording.name}")
   for mark in recording.remains.marks_over(from, to) {
     frames = opened.read_exact(mark.from, mark.to - mark.from) else []

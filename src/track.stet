@@ -308,6 +308,13 @@ pub fn Track.piece_from(self, moment: Duration) -> Piece? {
   @pieces.get(@pieces.partition_point(piece => piece.end <= moment))
 }
 
+// Returns the first byte that was recorded in this time, and the one after the last.
+pub fn Track.bytes_between(self, start: Duration, end: Duration) -> (Size, Size) {
+  first = @piece_from(start) else panic("one file was recorded throughout")
+  last = @piece_from(end - 1us) else panic("one file was recorded throughout")
+  (first.byte_at(start, @format), last.byte_at(end, @format))
+}
+
 // Whether this byte begins the frame that was recorded at this time, if a piece's frames are spread
 // evenly over its time.
 pub spec fn is_byte_at(byte: Int, moment: Duration, piece: Piece, format: Format) -> Bool {

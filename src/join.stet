@@ -1,0 +1,112 @@
+// Joins a meeting's sound into one recording.
+import error
+import io
+import system
+import tasks
+import ./converter { Converter }
+import ./fingerprint
+import ./folder
+import ./index { Line }
+import ./meeting { Event, Meeting, Setup }
+import ./parts { Part }
+import ./pcm { Rate }
+import ./recordings { Recordings, Wanted }
+import ./salvage
+import ./spans { Side }
+import ./wav
+
+// Silence is written this many samples at a time.
+const silence_step = 65_536
+
+// Looks for the files that had part of the meeting, and notes each one that has lost any of it.
+pub fn find_files(
+  place: Path,
+  side: Side,
+  meeting: Meeting,
+  events: [Event],
+  began: Moment,
+  end: Duration,
+) -> Recordings {
+  recorder = meeting.recorder(side)
+  used = Set.of(recorder.track.pieces.filter_map(piece => {
+    if piece.end > 0s and piece.start < end { piece.file } else { none }
+  }))
+
+  var wanted = List<Wanted>()
+  for id, print in fingerprint.of_files(events, side, meeting.setup.format(side)) {
+    if not used.has(id) or recorder.catalog.file(id).copied is not none { continue }
+    written_by = began + print.last_write_at + meeting.setup.limits.slack
+    wanted.push(Wanted { file: recorder.catalog.file(id), print, written_by })
+  }
+
+  listing = folder.list(place) catch io.Error(e) {
+    Log.line("still-recording: {side.name}'s folder counts as empty: {e}")
+    []
+  }
+
+  found = recordings.find(place, listing, wanted)
+  for each in wanted {
+    news = found.news_of(each.file.id) else continue
+    Log.line("still-recording: {side.name}'s {each.file.name} {system.unquoted_line(news)}")
+  }
+
+  found
+}
+
+// All that's needed to write the recording.
+pub type Plan { setup: Setup, found: [Recordings; 2], pub readonly lines: List<Line> }
+
+pub fn Plan.rate(self) -> Rate { @setup.main_format.rate }
+
+pub fn plan(meeting: Meeting, end: Duration, take found: [Recordings; 2]) -> Plan {
+  divided = parts.divide(salvage.choices(meeting, end, found))
+  lines = divided.map(part => line_for(part, meeting, found))
+  made = Plan { setup: meeting.setup, found, lines }
+  error.check(
+    made.lines.any(line => line.part.content is :sound(_, _, _, _) and line.samples > 0),
+    "no recorded sound is left to join",
+  )
+
+  error.check(made.samples() <= wav.max_samples, "the recording would be over a WAV's 4 GiB")
+  made
+}
+
+fn Plan.samples(self) -> Int { @lines.sum(line => line.samples) }
+
+fn line_for(part: Part, meeting: Meeting, found: [Recordings; 2]) -> Line {
+  rate = meeting.setup.main_format.rate
+  match part.content {
+    :gap(_, _) => Line { part, samples: (part.end - part.start) * rate / 1s }
+    :sound(side, file, _, _) => {
+      (from, to) = meeting.recorder(side).track.bytes_between(part.start, part.end)
+      bytes = found[Int(side)].count(file, from, to)
+      samples = converter.samples_for(bytes, meeting.setup.format(side), rate)
+      Line { part, samples, name: found[Int(side)].recording(file).name, from, to }
+    }
+  }
+}
+
+// Passes on the whole WAV, a little at a time.
+pub fn Plan.write(self, add: fn([u8]) fails io.Error) {
+  add(wav.header(@rate(), @samples()))
+  var converters = Side.all.map(side => Converter.new(@setup.format(side), @rate()))
+  silence = List.filled(2 * silence_step, u8(0))
+  for line in @lines {
+    match line.part.content {
+      :gap(_, _) => for done in 0..line.samples by silence_step {
+        stop_if_interrupted()
+        add(silence.first_items(2 * (line.samples - done)))
+      }
+      :sound(side, file, _, _) => {
+        @found[Int(side)].read(file, line.from, line.to, frames => {
+          stop_if_interrupted()
+          add(converters[Int(side)].add(frames))
+        })
+
+        add(converters[Int(side)].finish())
+      }
+    }
+  }
+}
+
+fn stop_if_interrupted() { error.check(tasks.yield_now(), "the join was interrupted") }

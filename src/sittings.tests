@@ -1,0 +1,113 @@
+// Plays the meeting of 50 s that the tests of `join` begin with, and reads what's made of it.
+import server/scenarios { CommandResult, read_file, read_file_bytes, run_command }
+import ./scenes { Room, burst, start_watch }
+import ./signals { Signal, mono, samples }
+
+// What a recorder has from one second to another, in place of speech. None is nothing at all.
+pub data Spell { from: Int, to: Int, signal: Signal? = none }
+
+// `said` has what each recorder would have written if it had had speech throughout.
+pub data Sitting { said: [List<u8>; 2] }
+
+// Main changes file at 14, 30 and 46. `at_second` is called as each second begins.
+pub fn sit_with(main: [Spell], backup: [Spell], at_second: fn(Int)) -> Sitting {
+  var room = Room.new()
+  sitting = Sitting.from(room.now)
+  watcher = start_watch("--for 50s")
+  for second in 0..51 {
+    at_second(second)
+    room.files[0] = "a/{(second + 2) / 16 + 1}.raw"
+    room.record(1s, signal_at(second, main), signal_at(second, backup))
+  }
+
+  expect watcher.wait_for_exit(30s) is some(0 | 1)
+  sitting
+}
+
+pub fn sit(main: [Spell] = [], backup: [Spell] = []) -> Sitting {
+  sit_with(main, backup, _ => {})
+}
+
+fn signal_at(second: Int, spells: [Spell]) -> Signal? {
+  spell = spells.first_where(each => each.from <= second < each.to) else return :speech
+  spell.signal
+}
+
+pub fn Sitting.from(began: Duration) -> Sitting {
+  var said = [List<u8>(), List<u8>()]
+  for seed in 0..2 {
+    for n in 0..51s / burst {
+      said[seed].append(samples(:speech, began + burst * n, began + burst * (n + 1), seed))
+    }
+  }
+
+  Sitting { said }
+}
+
+pub fn run_join(options: Str = "") -> CommandResult {
+  run_command("join a b --meeting m {options}".trim())
+}
+
+pub fn joined() -> List<u8> {
+  file = read_file_bytes("m/meeting.wav") else panic("the meeting has been joined")
+  expect file.le32(40) == u32(file.size - 44)
+  copy file[44..]
+}
+
+// Some bytes of the recording, which are zeros or were said from this byte of the meeting on.
+pub data Run { source: Text, from: Size, size: Size }
+
+// Accounts for every sample of the recording, by finding it in what was said.
+pub fn Sitting.runs(self) -> List<Run> {
+  recording = joined()
+  var runs = List<Run>(), at = 0
+  while at < recording.size {
+    run = @run_at(recording[at..])
+    runs.push(run)
+    at += run.size
+  }
+
+  runs
+}
+
+fn Sitting.run_at(self, rest: [u8]) -> Run {
+  head = rest.first_items(8)
+  if head.all(byte => byte == 0) {
+    return Run {
+      source: "zeros",
+      from: 0,
+      size: (rest.find_where(b => b != 0) else rest.size) / 2 * 2,
+    }
+  }
+
+  for index, source in ["main", "backup"] {
+    from = @said[index].find_bytes(head) else continue
+    var size = 0
+    while size < rest.size and @said[index].get(from + size) == rest[size] { size += 1 }
+    return Run { source, from, size: size / 2 * 2 }
+  }
+
+  panic("the recording has sound that wasn't said")
+}
+
+// Returns something like "main 0-14, zeros 7, backup 21-50", to the nearest half second.
+pub fn Sitting.contents(self) -> Text {
+  @runs()
+    .map(run => {
+      if run.source == "zeros" { return "zeros {seconds_in(run.size)}" }
+      "{run.source} {seconds_in(run.from)}-{seconds_in(run.from + run.size)}"
+    })
+    .join(", ")
+}
+
+fn seconds_in(bytes: Size) -> F64 { (mono.duration(bytes).float_seconds() * 2.0).round() / 2.0 }
+
+// Returns the index's parts, each like "14 main 2.raw", with its position to the nearest half
+// second.
+pub fn index_parts() -> List<Text> {
+  (read_file("m/meeting.txt") else "").lines().filter_map(line => {
+    [position, _, _, side, name, ..] = line.words().list() else return none
+    seconds = try position.strip_prefix("0:00:")
+    "{((try seconds.to_float()) * 2.0).round() / 2.0} {side} {name}"
+  })
+}
