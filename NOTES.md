@@ -144,5 +144,8 @@
   as the lost time is long, so that much more of it is left out after the range.
 - Time that neither recorder has is `NOT CAPTURED` even within such a write.
 - A join holds the meeting's folder as a watcher does, so neither can start while the other runs.
-- It prints the index before it replaces anything, and fails if it can't. It refuses to replace one
-  of the meeting's recordings that has been given the name of a file that it writes.
+- A join that fails undoes what it has replaced, except on a disk that can't swap two files, such as
+  NFS. One that's killed may leave hidden drafts, which the next removes. If that's in the instant
+  between its two renames, the new index is beside the earlier recording.
+- It prints the index before it replaces anything, and fails if it can't. It refuses to replace a
+  link, or one of the meeting's recordings that has been given the name of a file that it writes.

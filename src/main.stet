@@ -30,6 +30,9 @@ claim never uses files except [
 
 claim never uses programs
 
+// How long a join that's interrupted has to clear up.
+const cleanup_time = 10s
+
 fn watch_meeting(main_folder: Path, backup_folder: Path, options: WatchOptions) -> FinalList {
   local_zone = zone.local(system.time_zone())
   kept = Archive { folder: options.meeting.path() }
@@ -144,10 +147,19 @@ fn join_meeting(main_folder: Path, backup_folder: Path, options: JoinOptions) ->
     join.find_files(backup_folder, :backup, replayed, history.events, run.began, end),
   ]
 
+  error.check(
+    not found.any(each => each.found.any((_, file) => kept.would_replace(each.folder, file.name))),
+    "one of the recorders' files has the name of a file that join writes, so rename it",
+  )
+
   plan = join.plan(replayed, end, found)
   made = index.make(plan.lines, plan.rate(), end, clock)
-  kept.save_recording(made.text, add => plan.write(add))
-  io.write_stdout(made.text)
+
+  // A signal only cancels the work, so that what's half made is removed.
+  _ = sockets.until_signal([:int, :term, :hup], cleanup_time, () => {
+    kept.save_recording(made.text, add => plan.write(add), () => io.write_stdout(made.text))
+  })
+
   made
 }
 

@@ -119,7 +119,7 @@ pub fn Recordings.recording(self, id: FileId) -> read Recording {
 pub fn Recordings.news_of(self, id: FileId) -> Str? {
   found = @found.get(id) else return "is missing, unreadable or overwritten, and isn't used"
   if not found.remains.is_whole {
-    return "is cut short or damaged, so only what's left is used"
+    return "is partly cut off, overwritten or unreadable, so only what's left is used"
   }
 
   if found.is_checked {
