@@ -42,6 +42,10 @@ pub data Piece {
   is_unsure: Bool,
 }
 
+// Time in which nothing was recorded. Its place is a guess: all that the recorder was holding when
+// it next wrote may be from before the loss, and that's placed from `end` to `doubtful_until`.
+pub data LostTime { start: Duration, end: Duration, doubtful_until: Duration }
+
 // `lost` has the amount that's missing, and when the recorder took up again. `surplus` means that
 // the files hold more sound than there has been time for.
 pub type Finding = lost(amount: Duration, until: Duration) | surplus
@@ -63,6 +67,7 @@ pub type Track {
   pub readonly format: Format,
   pub readonly limits: Limits,
   pub readonly pieces: List<Piece> = [],
+  pub readonly losses: List<LostTime> = [],
   // Everything before this time is decided.
   pub readonly settled: Duration = 0s,
   pub readonly last_write_at: Duration? = none,
@@ -232,6 +237,10 @@ fn Track.place_next(edit self, edit findings: List<Finding>) {
   gap = max(start - @settled, 0s)
   if count_surplus(edit @surplus, squeeze - gap - length / drift_ratio, @limits.slack) {
     findings.push(:surplus)
+  }
+
+  if has_gap {
+    @losses.push(LostTime { start: @settled, end: start, doubtful_until: max(end, write.at) })
   }
 
   is_unsure = has_gap and is_same_file and length > @limits.slack

@@ -1,0 +1,96 @@
+// Works out what has to be left out, so that nothing from a closed session is in the recording.
+import error
+import time { TimeOfDay }
+import zone { LocalTime }
+import ./notices { WallClock }
+import ./spans { Side }
+import ./track { LostTime }
+
+// What the clerk asks to leave out, in local time.
+pub data Range { from: TimeOfDay, to: TimeOfDay }
+
+pub Range is Shown, FromText {
+  misfit = "must be like 19:40:00-20:15:00"
+
+  fn text(self) -> Text { "{@from}-{@to}" }
+
+  fn read(text: Str) -> Range? {
+    [from, to] = text.split('-').list() else return none
+    Range { from: try read_time(from), to: try read_time(to) }
+  }
+}
+
+// Without its seconds, 20:15 could be either end of that minute, or a position in the recording.
+fn read_time(text: Str) -> TimeOfDay? {
+  if text.count(":") == 2 { TimeOfDay.parse(text) } else { none }
+}
+
+// Returns the range's two ends, counted from the start of a meeting of this length.
+pub fn Range.place(self, clock: WallClock, length: Duration) -> (Duration, Duration) {
+  (from, to) = (occurrence(@from, clock, length / 2), occurrence(@to, clock, length / 2))
+  if to <= from {
+    fail error.other("--omit {self} doesn't end after it begins")
+  }
+
+  if to <= 0s or from >= length { fail error.other("--omit {self} is outside the meeting") }
+
+  (from, to)
+}
+
+// Returns when the clocks show this time, nearest to `middle`. On the day that they change, they
+// may show it twice or not at all.
+fn occurrence(shown: TimeOfDay, clock: WallClock, middle: Duration) -> Duration {
+  today = clock.zone.to_local(clock.began + middle).date
+  var found = List<Moment>()
+  for days in -1..=1 {
+    match clock.zone.to_moment(LocalTime {
+      date: today.plus_days(days) else continue,
+      time: shown,
+    }) {
+      :unique(moment) => found.push(moment)
+      :ambiguous(first, second) => found.extend([first, second])
+      :skipped(_, _) => {}
+    }
+  }
+
+  times = found.map(moment => moment - clock.began)
+  times.min_by(at => (at - middle).abs()) else panic("clocks don't skip a time three days running")
+}
+
+// Nothing is used from `start` to `end`, and nothing of each recorder's from then until its time in
+// `withheld_until`.
+pub data Omission { start: Duration, end: Duration, withheld_until: [Duration; 2] }
+
+pub fn widen(
+  from: Duration,
+  to: Duration,
+  slack: Duration,
+  on_main: [LostTime],
+  on_backup: [LostTime],
+) -> Omission {
+  (start, end) = (from - slack, to + slack)
+  Omission {
+    start,
+    end,
+    withheld_until: [safe_from(on_main, start, end), safe_from(on_backup, start, end)],
+  }
+}
+
+// Returns when a recorder's sound can no longer be from the time between `start` and `end`. A write
+// after lost time is never placed early, so there's no such doubt about what's before `start`.
+fn safe_from(losses: [LostTime], start: Duration, end: Duration) -> Duration {
+  var safe = end
+  for loss in losses {
+    if loss.start > end { continue }
+    latest = if start <= loss.end { loss.doubtful_until } else { end + (loss.end - loss.start) }
+    safe = max(safe, min(latest, loss.doubtful_until))
+  }
+
+  safe
+}
+
+pub fn Omission.covers(self, moment: Duration) -> Bool { @start <= moment < @end }
+
+pub fn Omission.withholds(self, side: Side, moment: Duration) -> Bool {
+  @end <= moment < @withheld_until[Int(side)]
+}
