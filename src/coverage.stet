@@ -142,7 +142,7 @@ fn Stretch.better_side(self) -> Side? {
 }
 
 // Takes the preferred side's file if both have one.
-pub fn Stretch.pick(self, preferred: Side) -> Pick {
+fn Stretch.pick(self, preferred: Side) -> Pick {
   match (@main, @backup) {
     (:failed(main), :failed(backup)) => :neither(main, backup)
     (:failed(_), :captured(file, quality)) => :file(:backup, file, quality)

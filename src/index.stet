@@ -15,7 +15,7 @@ pub type Index { pub readonly text: Text, pub readonly is_whole: Bool }
 
 pub fn make(lines: [Line], rate: Rate, end: Duration, clock: WallClock) -> Index {
   var table: List<List<Text>> = [["Position", "From", "To", "Recorder", "File", "Remarks"]]
-  var samples = 0, missing = 0s
+  var samples = 0, missing = 0s, omitted = 0s
   for line in lines {
     Part { start, end: until, content } = line.part
     times: List<Text> = [
@@ -25,10 +25,15 @@ pub fn make(lines: [Line], rate: Rate, end: Duration, clock: WallClock) -> Index
     ]
     table.push(times + source_cells(line))
     samples += line.samples
-    if content is :gap(_, _) { missing += until - start }
+    match content {
+      :sound(_, _, _, _) => {}
+      :gap(_, _) => missing += until - start
+      :omitted | :withheld => omitted += until - start
+    }
   }
 
-  totals = "The recording lasts {position(samples, rate)}. Time not captured: {length(missing)}."
+  totals = "The recording lasts {position(samples, rate)}. "
+    + "Time not captured: {length(missing)}. Time omitted: {length(omitted)}."
   Index {
     text: "{final_list.title(end, clock)}\n\n{unicode.format_table(table, [])}\n{totals}\n",
     is_whole: not lines.any(line => line.part.content is :gap(_, _)),
@@ -46,5 +51,11 @@ fn source_cells(line: Line) -> List<Text> {
       final_list.remarks_on(quality, is_hushed).join("; "),
     ]
     :gap(main, backup) => ["neither", "NOT CAPTURED", final_list.reasons(main, backup)]
+    :omitted => ["neither", "OMITTED"]
+    :withheld => [
+      "neither",
+      "OMITTED",
+      "written after lost time, and may be from an omitted stretch",
+    ]
   }
 }

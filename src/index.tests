@@ -8,9 +8,11 @@ test "the index gives each part's position by the samples before it" {
       name: "m0.raw",
     },
     Line { part: Part { start: 1h, end: 1h + 7s, content: :gap(:gone, :flat) }, samples: 56_000 },
+    Line { part: Part { start: 1h + 7s, end: 1h + 9s, content: :omitted }, samples: 0 },
+    Line { part: Part { start: 1h + 9s, end: 1h + 10s, content: :withheld }, samples: 0 },
     Line {
-      part: Part { start: 1h + 7s, end: 2h, content: :sound(:backup, 3, :dropout, true) },
-      samples: 3593 * 8000,
+      part: Part { start: 1h + 10s, end: 2h, content: :sound(:backup, 3, :dropout, true) },
+      samples: 3590 * 8000,
       name: "b3.raw",
     },
   ]
@@ -23,9 +25,11 @@ test "the index gives each part's position by the samples before it" {
     Position    From         To           Recorder  File          Remarks
     0:00:00.00  19:00:00.00  20:00:00.00  main      m0.raw
     1:00:01.00  20:00:00.00  20:00:07.00  neither   NOT CAPTURED  main: file missing, unreadable or changed; backup: input flat
-    1:00:08.00  20:00:07.00  21:00:00.00  backup    b3.raw        the input may have dropped out; no clear voices on either
+    1:00:08.00  20:00:07.00  20:00:09.00  neither   OMITTED
+    1:00:08.00  20:00:09.00  20:00:10.00  neither   OMITTED       written after lost time, and may be from an omitted stretch
+    1:00:08.00  20:00:10.00  21:00:00.00  backup    b3.raw        the input may have dropped out; no clear voices on either
 
-    The recording lasts 2:00:01.00. Time not captured: 0:00:07.00.
+    The recording lasts 1:59:58.00. Time not captured: 0:00:07.00. Time omitted: 0:00:03.00.
 
     """
 }

@@ -8,6 +8,7 @@ import ./fingerprint
 import ./folder
 import ./index { Line }
 import ./meeting { Event, Meeting, Setup }
+import ./omissions
 import ./parts { Part }
 import ./pcm { Rate }
 import ./recordings { Recordings, Wanted }
@@ -58,8 +59,24 @@ pub type Plan { setup: Setup, found: [Recordings; 2], pub readonly lines: List<L
 
 pub fn Plan.rate(self) -> Rate { @setup.main_format.rate }
 
-pub fn plan(meeting: Meeting, end: Duration, take found: [Recordings; 2]) -> Plan {
-  divided = parts.divide(salvage.choices(meeting, end, found))
+// `closed` has the two ends of each stretch that the clerk wants left out.
+pub fn plan(
+  meeting: Meeting,
+  end: Duration,
+  take found: [Recordings; 2],
+  closed: [(Duration, Duration)],
+) -> Plan {
+  left_out = closed.map(
+    ((from, to)) => omissions.widen(
+      from,
+      to,
+      meeting.setup.limits.slack,
+      meeting.recorder(:main).track.losses,
+      meeting.recorder(:backup).track.losses,
+    )
+  )
+
+  divided = parts.divide(salvage.choices(meeting, end, found), left_out)
   lines = divided.map(part => line_for(part, meeting, found))
   made = Plan { setup: meeting.setup, found, lines }
   error.check(
@@ -76,6 +93,7 @@ fn Plan.samples(self) -> Int { @lines.sum(line => line.samples) }
 fn line_for(part: Part, meeting: Meeting, found: [Recordings; 2]) -> Line {
   rate = meeting.setup.main_format.rate
   match part.content {
+    :omitted | :withheld => Line { part, samples: 0 }
     :gap(_, _) => Line { part, samples: (part.end - part.start) * rate / 1s }
     :sound(side, file, _, _) => {
       (from, to) = meeting.recorder(side).track.bytes_between(part.start, part.end)
@@ -93,6 +111,7 @@ pub fn Plan.write(self, add: fn([u8]) fails io.Error) {
   silence = List.filled(2 * silence_step, u8(0))
   for line in @lines {
     match line.part.content {
+      :omitted | :withheld => {}
       :gap(_, _) => for done in 0..line.samples by silence_step {
         stop_if_interrupted()
         add(silence.first_items(2 * (line.samples - done)))

@@ -1,6 +1,6 @@
 // still-recording watch MAIN BACKUP --meeting FOLDER [OPTIONS]
 // still-recording list MEETING
-// still-recording join MAIN BACKUP --meeting FOLDER
+// still-recording join MAIN BACKUP --meeting FOLDER [--omit FROM-TO]...
 import cli
 import error
 import io
@@ -142,6 +142,7 @@ fn join_meeting(main_folder: Path, backup_folder: Path, options: JoinOptions) ->
   _ = replayed.finish()
   end = history.end_of_list(replayed)
   clock = WallClock { began: run.began, zone: zone.local(system.time_zone()) }
+  closed = options.omit.map(range => range.place(clock, end))
   found = [
     join.find_files(main_folder, :main, replayed, history.events, run.began, end),
     join.find_files(backup_folder, :backup, replayed, history.events, run.began, end),
@@ -152,7 +153,7 @@ fn join_meeting(main_folder: Path, backup_folder: Path, options: JoinOptions) ->
     "one of the recorders' files has the name of a file that join writes, so rename it",
   )
 
-  plan = join.plan(replayed, end, found)
+  plan = join.plan(replayed, end, found, closed)
   made = index.make(plan.lines, plan.rate(), end, clock)
 
   // A signal only cancels the work, so that what's half made is removed.

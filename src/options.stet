@@ -3,6 +3,7 @@ import cli
 import ./follower { Source }
 import ./limits { Limits }
 import ./meeting { Setup }
+import ./omissions { Range }
 import ./pcm { Format }
 import ./sound { Levels }
 import ./spans { Side }
@@ -50,9 +51,10 @@ pub WatchOptions is cli.Cli {
 
 pub data JoinOptions {
   meeting: cli.File,  // the folder that has the meeting's journal, and gets the recording
+  omit: List<Range>,  // leave out these times of day, such as 19:40:00-20:15:00
 }
 
-pub JoinOptions is cli.Cli { meeting as "--meeting FOLDER" }
+pub JoinOptions is cli.Cli { meeting as "--meeting FOLDER", omit as "--omit FROM-TO" }
 
 pub fn WatchOptions.setup(self) -> Setup {
   Setup {

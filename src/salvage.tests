@@ -1,5 +1,6 @@
 import ./fingerprint { Remains }
 import ./marks { Mark }
+import ./parts
 import ./plays { Doing, Play }
 import ./recordings { Recording }
 import ./signals { mono }
@@ -34,15 +35,11 @@ fn having(files: [(FileId, Duration)], whole: Duration) -> Recordings {
 fn Play.sources(self, second: Duration) -> List<(Text, Int)> {
   var on_main: List<(FileId, Duration)> = [(0, 15s), (2, 15s)], used = List<(Text, Int)>()
   if second > 0s { on_main.push((1, second)) }
-  for choice in choices(@meeting, @now, [having(on_main, 15s), having([(0, 45s)], 45s)]) {
-    name = if choice.stretch.pick(choice.listed) is :file(side, _, _) {
-      side.name
-    } else {
-      "neither"
-    }
-
+  left = choices(@meeting, @now, [having(on_main, 15s), having([(0, 45s)], 45s)])
+  for part in parts.divide(left, []) {
+    name = if part.content is :sound(side, _, _, _) { side.name } else { "neither" }
     if used.last()?.0 == name { _ = used.pop() }
-    used.push((name, choice.stretch.end.seconds()))
+    used.push((name, part.end.seconds()))
   }
 
   used

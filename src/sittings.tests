@@ -36,12 +36,16 @@ fn signal_at(second: Int, spells: [Spell]) -> Signal? {
 pub fn Sitting.from(began: Duration) -> Sitting {
   var said = [List<u8>(), List<u8>()]
   for seed in 0..2 {
-    for n in 0..51s / burst {
+    for n in 0..55s / burst {
       said[seed].append(samples(:speech, began + burst * n, began + burst * (n + 1), seed))
     }
   }
 
   Sitting { said }
+}
+
+pub fn Sitting.main_at(self, second: Int) -> List<u8> {
+  copy @said[0][mono.bytes_in(1s * second)..mono.bytes_in(1s * (second + 1))]
 }
 
 pub fn run_join(options: Str = "") -> CommandResult {
