@@ -125,11 +125,12 @@
 - Any regular file directly in a recorder's folder may be one of its recordings, whatever `--files`
   was. If several have a recording's sound, the one that has the most of it is used.
 - Sound is checked a quarter of a second at a time, so that much more may be lost at each end of a
-  change. Sound with no checksum counts if it was flat and still is, or else if the nearest
-  checksums on each side of it hold.
-- A file with no checksum at all is used whole or not at all. It needs its name or its inode, and
-  the time of its last write. One from the earliest journals does without that time, and gets a
-  note. One that was flat throughout may have any name.
+  change. Sound with no checksum counts if it was flat and still is, or else if all is as it was
+  up to the nearest checksum on each side of it.
+- A file with no checksum at all is used whole or not at all. It needs its name or its inode, its
+  size, and no later time than its last write. One from the earliest journals may have a later time,
+  and then gets a note. One that was flat throughout may have any name too. Those two kinds may have
+  grown, if they're the recorder's last.
 - Every file that has lost part of the meeting gets a note, even if the list didn't name it. A
   folder that can't be read counts as empty.
 - A file that's back counts as before, so the rows are those that the list would have had with it.

@@ -4,6 +4,8 @@ import server/scenarios {
   start_command, wait, write_file,
 }
 import file_details
+import math { tau }
+import random
 import unix
 import ./main
 import ./scenes { Room, bytes_of, start_watch }
@@ -135,6 +137,93 @@ test "a meeting whose watcher was cut off is joined, with a warning" with scenar
     result = run_join()
     expect result.exit_code == 0 and result.stderr.contains("the watcher was cut off")
     expect sitting.runs() is [run] and run.source == "main" and run.size > 7 * 4000
+  })
+}
+
+test "a journal from before there were checksums is joined, with a note" with scenarios {
+  with_folders(() => {
+    sitting = sit()
+    var earlier = ""
+    for line in (read_file("m/journal.jsonl") else "").lines() {
+      (before, marks) = line.cut_text(`,"marks":`)
+      earlier.add(if marks is none { "{line}\n" } else { before + "}]}}\n" })
+    }
+
+    write_file("m/journal.jsonl", earlier)
+    result = run_join()
+    expect result.exit_code == 0 and joined() == cut_by_list()
+    expect_refusal(run_command("join b a --meeting m"), "no recorded sound is left")
+
+    // Each recorder's last file has grown since the watch, and a copy has a new time.
+    expect result.stderr.count("is known only by its name") == 2
+    for path in recorded { write_file("copy_{path}", bytes_of(path)) }
+    remove_file("copy_a/2.raw")
+    copied = run_command("join copy_a copy_b --meeting m")
+    expect copied.exit_code == 0 and copied.stderr.count("is known only by its name") == 4
+    expect sitting.contents() == "main 0-14, backup 14-30, main 30-50"
+  })
+}
+
+// Half a second of speech, or of a note of 440 Hz from 18 s to 22 s.
+fn sung(half: Int, rate: Int) -> List<F64> {
+  var rng = random.new(u64(half * rate + 1))
+  List.filled_by(rate / 2, n => {
+    noise = rng.float() - 0.5
+    if 36 <= half < 44 {
+      return 0.25 * (tau * 440.0 * F64(n) / F64(rate)).sin() + noise / 1000.0
+    }
+
+    if n * 10 / rate % 2 == 0 { noise / 2.0 } else { noise / 12.0 }
+  })
+}
+
+test "other formats are converted, and a note keeps its time, pitch and level" with scenarios {
+  set_time_limit(120s)
+  with_folders(() => {
+    var room = Room.new()
+    watcher = start_command(
+      "watch a b --meeting m --format s24le,48000,2 --backup-format f32le,16000,1 --for 50s"
+    )
+
+    for half in 0..102 {
+      var on_main = List<u8>(), on_backup = List<u8>()
+      for n, value in sung(half, 48_000) {
+        sample = (value * 8_388_608.0).to_int_clamped(-8_388_608, 8_388_607)
+        frame = match n {
+          100 => [25_600, 76_800]
+          101 => [8_388_607; 2]
+          else => [sample; 2]
+        }
+
+        for channel in frame { on_main.extend(u32.wrap(channel).le_bytes()[..3]) }
+      }
+
+      for value in sung(half, 16_000) { on_backup.put_le32(F32(value).bits()) }
+      room.record(500ms, none, none)
+      wait(max(room.now - 1ms * scenarios.now(), 0s))
+      if not 30 <= half < 54 { scenes.append("a/1.raw", on_main) }
+      if not 70 <= half < 90 { scenes.append("b/1.raw", on_backup) }
+    }
+
+    expect watcher.wait_for_exit(30s) == 0 and run_join().exit_code == 0
+    recording = joined()
+    expect bytes_of("m/meeting.wav").le32(24) == 48_000
+    expect (recording.size - 50 * 96_000).abs() < 9600
+    expect recording[40 * 96_000..41 * 96_000].contains([200, 0, 0xff, 0x7f])
+
+    // It's the level of 440 Hz in each quarter of a second.
+    for quarter in 68..92 {
+      values = wav.format(48_000).mix(recording[quarter * 24_000..(quarter + 1) * 24_000])
+      var along = 0.0, across = 0.0
+      for n, value in values {
+        along += value * (tau * 440.0 * F64(n) / 48_000.0).cos()
+        across += value * (tau * 440.0 * F64(n) / 48_000.0).sin()
+      }
+
+      level = 2.0 * (along * along + across * across).sqrt() / F64(values.size)
+      if 72 < quarter < 87 { expect (level - 0.25).abs() < 0.0025 }
+      if not 71 <= quarter <= 88 { expect level < 0.05 }
+    }
   })
 }
 
@@ -364,4 +453,76 @@ test "a recorder's file isn't changed, even if meeting.wav is it or a link to it
     expect_refusal(run_command("join m b --meeting m"), "so rename it")
     expect bytes_of("m/meeting.wav") == own
   })
+}
+
+type Second = Int where 0 <= it < 50
+type Length = Int where 1 <= it <= 20
+type Which = Int where 0 <= it < 5
+type Mishap = removed(Which) | renamed(Which) | cut(Which, Second) | overwritten(Which, Second)
+
+// This goes by what's in the files in the end, and not by the journal or the list.
+test "whatever befalls the files, the recording has all that's left and isn't omitted, in order" (
+  off: [(Second, Length); 2],
+  mishaps: (Mishap?, Mishap?, Mishap?),
+  closed: [(Second, Length)?; 2],
+) with scenarios {
+  with_folders(() => {
+    spells = off.map(((from, length)) => Spell { from, to: from + length })
+    sitting = sit([spells[0]], [spells[1]])
+    for mishap in [mishaps.0, mishaps.1, mishaps.2] { befall(mishap else continue) }
+    ranges = closed.filter_map(range => range)
+    options =
+      ranges.map(((from, length)) => "--omit {clock_time(from)}-{clock_time(from + length)}")
+    result = run_join(options.join(" "))
+    files = all_files().filter_map((path, bytes) => if path[..1] == "m" { none } else { bytes })
+
+    // Each run of sound comes after the one before, and has nothing that was said in a range.
+    runs = if result.exit_code == 2 { [] } else { sitting.runs() }
+    sounds = runs.filter(run => run.source != "zeros")
+    for n, run in sounds {
+      expect n == 0 or run.from >= sounds[n - 1].from + sounds[n - 1].size - 200
+      for (from, length) in ranges {
+        expect run.from + run.size <= from * 4000 or run.from >= (from + length) * 4000
+      }
+    }
+
+    // Away from any edge, each second is there just if either recorder has it.
+    var lacking = 0
+    for second in 0..50 {
+      if ranges.any(((from, length)) => from - 1 <= second <= from + length) { continue }
+      if not ranges.is_empty() and spells.any(spell => spell.to == second) { continue }
+      middle = second * 4000 + 2500
+      is_left =
+        sitting.said.any(said => files.any(file => file.contains(said[middle..middle + 16])))
+      expect sounds.any(run => run.from <= middle < run.from + run.size) == is_left
+      if not is_left { lacking += 1 }
+    }
+
+    if sounds.is_empty() { return expect_refusal(result, "no recorded sound is left") }
+    expect result.exit_code == if result.stdout.contains("NOT CAPTURED") { 1 } else { 0 }
+    expect result.exit_code == 1 or runs == sounds
+    expect runs.sum(run => if run.source == "zeros" { run.size } else { 0 }) >= lacking * 3000
+  })
+}
+
+fn clock_time(second: Int) -> Text { "09:0{second / 60}:{(second % 60).zero_pad(2)}.10" }
+
+// A second that's cut or overwritten is counted from the start of the file.
+fn befall(mishap: Mishap) {
+  :removed(which) | :renamed(which) | :cut(which, _) | :overwritten(which, _) = mishap
+  path = recorded[which]
+  var bytes = read_file_bytes(path) else return
+  remove_file(path)
+  match mishap {
+    :removed(_) => {}
+    :renamed(_) => write_file("{path}.new", bytes)
+    :cut(_, second) => write_file(path, bytes.first_items(second * 4000))
+    :overwritten(_, second) => {
+      for at, byte in samples(:speech, 100s, 101s) {
+        if second * 4000 + at < bytes.size { bytes[second * 4000 + at] = byte }
+      }
+
+      write_file(path, bytes)
+    }
+  }
 }

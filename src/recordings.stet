@@ -39,8 +39,12 @@ fn Wanted.has_name_or_inode(self, listed: Listed) -> Bool {
   listed.inode == @file.inode or listed.name == @file.name
 }
 
+fn Wanted.has_size(self, listed: Listed) -> Bool {
+  @print.format.whole_frames(listed.size) == @file.followed
+}
+
 fn Wanted.is_untouched(self, listed: Listed) -> Bool {
-  @print.format.whole_frames(listed.size) == @file.followed and listed.modified <= @written_by
+  @has_size(listed) and listed.modified <= @written_by
 }
 
 fn Recordings.has_all_of(self, id: FileId) -> Bool { @found.get(id)?.remains.is_whole == true }
@@ -85,14 +89,18 @@ fn Recordings.match_leftovers(edit self, listing: [Listed], wanted: [Wanted]) {
   var taken = Set.of(@found.values().map(recording => recording.name))
 
   // If a name was used twice, it's the later file's.
-  for each in reverse wanted {
+  for index, each in reverse wanted {
     Wanted { file, print, .. } = each
     if @found.has(file.id) or print.has_checksums() or file.has_lost(file.followed) { continue }
     is_flat = print.is_flat()
     if not is_flat and not print.predates_checksums() { continue }
-    candidates = listing.filter(
-      listed => not taken.has(listed.name) and (is_flat or each.has_name_or_inode(listed))
-    )
+    may_have_grown = index == wanted.size - 1
+    candidates = listing.filter(listed => {
+      not taken.has(listed.name)
+        and (is_flat or each.has_name_or_inode(listed))
+        and (may_have_grown or each.has_size(listed))
+    })
+
     for listed in candidates.sorted_by(listed => (listed.name != file.name, listed.size)) {
       @consider(each, listed, is_checked: is_flat)
     }
