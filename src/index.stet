@@ -14,6 +14,8 @@ pub data Line { part: Part, samples: Size, name: Text = "", from: Size = 0, to: 
 pub type Index { pub readonly text: Text, pub readonly is_whole: Bool }
 
 pub fn make(lines: [Line], rate: Rate, end: Duration, clock: WallClock) -> Index {
+  claim result.is_whole == every line in lines { line.part.content is not :gap(_, _) }
+
   var table: List<List<Text>> = [["Position", "From", "To", "Recorder", "File", "Remarks"]]
   var samples = 0, missing = 0s, omitted = 0s
   for line in lines {

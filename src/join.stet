@@ -66,6 +66,28 @@ pub fn plan(
   take found: [Recordings; 2],
   closed: [(Duration, Duration)],
 ) -> Plan {
+  // The lines account for the whole meeting, in order, and fit in a WAV.
+  claim if succeeds {
+    parts.run_to(result.lines.map(line => line.part), max(end, 0s))
+      and result.lines.sum(line => line.samples) <= wav.max_samples
+  }
+
+  // Each moment of a closed session and its slack is omitted, and has no samples.
+  claim if succeeds {
+    every line in result.lines {
+      every range in closed {
+        every moment: Duration {
+          if line.part.start <= moment < line.part.end
+              and range.0 - meeting.setup.limits.slack
+                <= moment
+                < range.1 + meeting.setup.limits.slack {
+            line.part.content is :omitted and line.samples == 0
+          }
+        }
+      }
+    }
+  }
+
   left_out = closed.map(
     ((from, to)) => omissions.widen(
       from,

@@ -61,6 +61,36 @@ fn occurrence(shown: TimeOfDay, clock: WallClock, middle: Duration) -> Duration 
 // `withheld_until`.
 pub data Omission { start: Duration, end: Duration, withheld_until: [Duration; 2] }
 
+spec fn withholds_first_writes(omission: Omission, side: Side, losses: [LostTime]) -> Bool {
+  every loss in losses {
+    if loss.start <= omission.end and omission.start <= loss.end {
+      loss.doubtful_until <= omission.withheld_until[Int(side)]
+    }
+  }
+}
+
+// The write after lost time may have anything that was said since that began, and it's placed late
+// by up to the length of that time.
+spec fn leaks_nothing(omission: Omission, side: Side, losses: [LostTime]) -> Bool {
+  every loss in losses {
+    every said: Duration {
+      every placed: Duration {
+        if omission.start <= said < omission.end
+            and loss.start <= said <= placed <= said + (loss.end - loss.start)
+            and placed < loss.doubtful_until {
+          omission.start <= placed < omission.withheld_until[Int(side)]
+        }
+      }
+    }
+  }
+}
+
+spec fn is_no_wider(omission: Omission, side: Side, losses: [LostTime]) -> Bool {
+  until = omission.withheld_until[Int(side)]
+  until == omission.end
+    or any loss in losses { loss.start <= omission.end < until <= loss.doubtful_until }
+}
+
 pub fn widen(
   from: Duration,
   to: Duration,
@@ -68,6 +98,16 @@ pub fn widen(
   on_main: [LostTime],
   on_backup: [LostTime],
 ) -> Omission {
+  claim result.start == from - slack and result.end == to + slack
+  claim withholds_first_writes(result, :main, on_main)
+    and withholds_first_writes(result, :backup, on_backup)
+
+  // Wherever the time was really lost, what was said in the range can't be placed where it's used.
+  claim leaks_nothing(result, :main, on_main) and leaks_nothing(result, :backup, on_backup)
+
+  // Nothing else is withheld.
+  claim is_no_wider(result, :main, on_main) and is_no_wider(result, :backup, on_backup)
+
   (start, end) = (from - slack, to + slack)
   Omission {
     start,

@@ -9,8 +9,31 @@ import ./spans { Side }
 // What each recorder still has for a stretch, and which of them the list names there.
 pub data Choice { stretch: Stretch, listed: Side }
 
+// Whether the first stretch begins with the meeting, and each other where the one before it ends.
+pub spec fn are_unbroken(all: [Choice]) -> Bool {
+  every i in 0..all.size {
+    all[i].stretch.start == end_of(all[..i]) and all[i].stretch.start < all[i].stretch.end
+  }
+}
+
+pub spec fn end_of(all: [Choice]) -> Duration { all.last()?.stretch.end else 0s }
+
+// Whether nothing is offered that the list ruled out, unless that was for the loss of its file.
+spec fn revives_nothing(listed: Stretch, now: Stretch) -> Bool {
+  listed.start == now.start and listed.end == now.end and every side: Side {
+    if listed.offer(side) is :failed(reason) and reason is not :overwritten {
+      now.offer(side) == listed.offer(side)
+    }
+  }
+}
+
 // The rows are settled before anything is found to be gone, so that only its own time changes.
 pub fn choices(meeting: Meeting, end: Duration, found: [Recordings; 2]) -> List<Choice> {
+  spec listed = grading.grade(meeting, end)
+  claim are_unbroken(result) and end_of(result) == max(end, 0s)
+  claim result.size == listed.size
+    and every i in 0..listed.size { revives_nothing(listed[i], result[i].stretch) }
+
   stretches = grade_with_returned(meeting, end, found)
   rows = coverage.cover(stretches)
   stretches.map(stretch => {
@@ -34,6 +57,11 @@ fn if_still_there(stretch: Stretch, side: Side, meeting: Meeting, found: Recordi
 
 // A file that's back counts as before, but nothing that the list has as dead comes back to life.
 fn grade_with_returned(meeting: Meeting, end: Duration, found: [Recordings; 2]) -> List<Stretch> {
+  spec first = grading.grade(meeting, end)
+  claim coverage.are_unbroken(result) and coverage.end_of(result) == max(end, 0s)
+  claim result.size == first.size
+    and every i in 0..first.size { revives_nothing(first[i], result[i]) }
+
   listed = grading.grade(meeting, end)
   returns = Side.all.flat_map(side => returns_of(meeting, side, found[Int(side)]))
   if returns.is_empty() { return listed }
