@@ -4,8 +4,10 @@ import io
 import system
 import tasks
 import ./converter { Converter }
+import ./coverage { Stretch }
 import ./fingerprint
 import ./folder
+import ./grading
 import ./index { Line }
 import ./meeting { Event, Meeting, Setup }
 import ./omissions
@@ -59,6 +61,31 @@ pub type Plan { setup: Setup, found: [Recordings; 2], pub readonly lines: List<L
 
 pub fn Plan.rate(self) -> Rate { @setup.main_format.rate }
 
+// Whether all of a closed session and its slack is omitted and has no samples, and no sound is from
+// the write after lost time that meets it.
+spec fn keeps_out(line: Line, from: Duration, to: Duration, meeting: Meeting) -> Bool {
+  (start, end) = (from - meeting.setup.limits.slack, to + meeting.setup.limits.slack)
+  every moment: Duration {
+    if line.part.start <= moment < line.part.end {
+      (if start <= moment < end { line.part.content is :omitted and line.samples == 0 })
+        and if line.part.content is :sound(side, _, _, _) {
+          every loss in meeting.recorder(side).track.losses {
+            not (loss.start <= end and start <= loss.end <= moment < loss.doubtful_until)
+          }
+        }
+    }
+  }
+}
+
+spec fn is_allowed(part: Part, listed: Stretch) -> Bool {
+  :sound(side, _, _, _) = part.content else return true
+  every moment: Duration {
+    if part.start <= moment < part.end and listed.start <= moment < listed.end {
+      listed.offer(side) is :captured(_, _) | :failed(:overwritten)
+    }
+  }
+}
+
 // `closed` has the two ends of each stretch that the clerk wants left out.
 pub fn plan(
   meeting: Meeting,
@@ -72,19 +99,17 @@ pub fn plan(
       and result.lines.sum(line => line.samples) <= wav.max_samples
   }
 
-  // Each moment of a closed session and its slack is omitted, and has no samples.
   claim if succeeds {
     every line in result.lines {
-      every range in closed {
-        every moment: Duration {
-          if line.part.start <= moment < line.part.end
-              and range.0 - meeting.setup.limits.slack
-                <= moment
-                < range.1 + meeting.setup.limits.slack {
-            line.part.content is :omitted and line.samples == 0
-          }
-        }
-      }
+      every range in closed { keeps_out(line, range.0, range.1, meeting) }
+    }
+  }
+
+  // No sound is used that the list rules out, unless that was for the loss of its file.
+  spec listed = grading.grade(meeting, end)
+  claim if succeeds {
+    every line in result.lines {
+      every stretch in listed { is_allowed(line.part, stretch) }
     }
   }
 

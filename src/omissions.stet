@@ -27,6 +27,8 @@ fn read_time(text: Str) -> TimeOfDay? {
 
 // Returns the range's two ends, counted from the start of a meeting of this length.
 pub fn Range.place(self, clock: WallClock, length: Duration) -> (Duration, Duration) {
+  claim if succeeds { result.0 < result.1 and 0s < result.1 and result.0 < length }
+
   (from, to) = (occurrence(@from, clock, length / 2), occurrence(@to, clock, length / 2))
   if to <= from {
     fail error.other("--omit {self} doesn't end after it begins")
