@@ -141,8 +141,8 @@
 - Lost time is any time that the list has as "nothing recorded" on that recorder. It meets a range
   if it touches the range or its slack.
 - The first write after it includes all that the recorder was still holding when it made that write.
-- If a range only begins and ends within that write, the write is used. But its sound may be as late
-  as the lost time is long, so that much more of it is left out after the range.
+- If a range begins after the lost time, the write is used. But its sound may be as late as the lost
+  time is long, so up to that much more of it is left out after the range (rule 9).
 - Time that neither recorder has is `NOT CAPTURED` even within such a write.
 - A join holds the meeting's folder as a watcher does, so neither can start while the other runs.
 - A join that fails undoes what it has replaced, except on a disk that can't swap two files, such as
