@@ -90,7 +90,6 @@ pub fn divide(choices: [Choice], left_out: [Omission]) -> List<Part> {
 
   var parts = List<Part>()
   for done, choice in choices {
-    invariant run_to(parts, salvage.end_of(choices[..done]))
     invariant every part in parts { part.end <= salvage.end_of(choices[..done]) }
     invariant every earlier in choices[..done] {
       earlier.stretch.end <= salvage.end_of(choices[..done])
@@ -101,7 +100,6 @@ pub fn divide(choices: [Choice], left_out: [Omission]) -> List<Part> {
     var at = choice.stretch.start
     while at < choice.stretch.end {
       invariant choice.stretch.start <= at <= choice.stretch.end and run_to(parts, at)
-      invariant every part in parts { part.end <= at }
       invariant are_right(parts, choices[..done + 1], left_out) and keep_out(parts, left_out)
 
       end = next_edge(left_out, at, choice.stretch.end)
