@@ -1,10 +1,10 @@
 # Notes
 
 ## Open questions
-- May `join` use sound that it can't check? The journal has no checksum of a file's first quarter of
-  a second, and the earliest journals have none at all. Leaving that out would put a hole at each
-  change of file, so it's used on the evidence that's given under "Joining". Rule 10 holds only that
-  far, unless `watch` is changed to keep more.
+- May a fade use all of the first write after lost time? The time may really have been lost anywhere
+  in that write, so the fade could reach across it and bring back earlier speech (rule 10). A write
+  within `--slack` is used whole, as the ticket's case 3 has it. Of a longer one, which the list
+  says "may be from before the lost time", a fade uses only that much.
 
 ## Rules that must always hold
 1. An ordinary change of file never raises an alarm.
@@ -23,6 +23,8 @@
 11. Joining never changes a recorder's files.
 12. A join that fails or is interrupted leaves no half-made meeting.wav, and any earlier one as it
     was.
+13. A fade never changes the recording's length, a part's position, or any sample outside the fade.
+14. Without a fade, the recording and its index are just as if there were no `--fade`.
 
 ## Other rules
 ### Inputs
@@ -127,6 +129,8 @@
 - Sound is checked a quarter of a second at a time, so that much more may be lost at each end of a
   change. Sound with no checksum counts if it was flat and still is, or else if all is as it was
   up to the nearest checksum on each side of it.
+- The owner accepts that evidence for rule 10. It's all that there is for a file's first quarter of
+  a second, and for the earliest journals.
 - A file with no checksum at all is used whole or not at all. It needs its name or its inode, its
   size, and no later time than its last write. One from the earliest journals may have a later time,
   and then gets a note. One that was flat throughout may have any name too. Those two kinds may have
@@ -150,3 +154,13 @@
   between its two renames, the new index is beside the earlier recording.
 - It prints the index before it replaces anything, and fails if it can't. It refuses to replace a
   link, or one of the meeting's recordings that has been given the name of a file that it writes.
+
+### Fades
+- A fade has only sound that a part could have had. So it stops short of an omitted stretch and a
+  write that's left out with one (rule 9), of sound that has changed or is from before the meeting
+  (rule 10), and of an input that the list has as dead. A change of recorder at a cut gets none.
+- Sound that's merely worse than the other recorder's, or has a remark, doesn't shorten a fade.
+- The outgoing part is one line of the index, even if the line before it has the same file. A line
+  that's too short to have a sample is passed over.
+- A fade's length is rounded down to whole samples. Its remark comes after any others, and gives the
+  nearest hundredth of a second, but never 0.00.
