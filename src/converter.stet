@@ -3,6 +3,7 @@
 // To change the rate, each new sample is a weighted sum of the old ones around it. The weights are
 // a windowed sinc, which also takes out whatever is too high for the lower of the two rates. Each
 // part of the recording is converted by itself, so nothing from beyond its ends can get into it.
+// A part's lead is the sound just before it in its file, which a fade uses.
 import math { pi }
 import ./pcm { Format, Rate }
 import ./wav
@@ -58,6 +59,32 @@ pub fn samples_for(bytes: Size, format: Format, rate: Rate) -> Size {
   (bytes / format.frame_bytes() * rate + format.rate / 2) / format.rate
 }
 
+// The most samples that a lead of this many bytes can give.
+pub fn lead_samples(bytes: Size, format: Format, rate: Rate) -> Size {
+  bytes / format.frame_bytes() * rate / format.rate
+}
+
+// The fewest bytes that give a lead of this many samples.
+pub fn lead_bytes(samples: Size, format: Format, rate: Rate) -> Size {
+  (samples * format.rate).ceil_div(rate) * format.frame_bytes()
+}
+
+// How much of the start of a part counts toward the last samples of its lead.
+pub fn Converter.overlap_bytes(self) -> Size { @reach * @format.frame_bytes() }
+
+// Returns the `count` samples that come just before a part's first, and are in step with it.
+// `values` has the old samples of the lead, and from `start` on those of the overlap.
+pub fn Converter.lead(self, values: [F64], start: Size, count: Size) -> List<u8> {
+  require 0 < start <= values.size and count * @format.rate <= start * @rate
+
+  if @format.rate == @rate { return wav.encode(values[start - count..start]) }
+  var held = List.filled(@reach - 1, values[0])
+  held.extend(values)
+  held.grow_by(@reach, values[values.size - 1])
+  first = start * @rate - count * @format.rate
+  wav.encode(List.filled_by(count, index => @value_at(first + index * @format.rate, held, 0)))
+}
+
 // Takes a part's next whole frames, and returns the samples that are ready.
 pub fn Converter.add(edit self, frames: [u8]) -> List<u8> {
   if @format == wav.format(@rate) { return copy frames }
@@ -80,7 +107,10 @@ pub fn Converter.finish(edit self) -> List<u8> {
 }
 
 fn Converter.make_up_to(edit self, count: Size) -> List<u8> {
-  values = List.filled_by(count - @samples_made, index => @value_of(@samples_made + index))
+  values = List.filled_by(count - @samples_made, index => {
+    @value_at((@samples_made + index) * @format.rate, @pending, @dropped)
+  })
+
   @samples_made = count
   unneeded = count * @format.rate / @rate - @dropped
   @pending.remove_range(0, unneeded)
@@ -88,11 +118,11 @@ fn Converter.make_up_to(edit self, count: Size) -> List<u8> {
   wav.encode(values)
 }
 
-fn Converter.value_of(self, sample: Size) -> F64 {
-  place = sample * @format.rate
+// `place` goes up by the new rate from one old sample to the next. `held` is laid out as `pending`.
+fn Converter.value_at(self, place: Size, held: [F64], dropped: Size) -> F64 {
   weights = @weights[(place % @rate * @steps + @rate / 2) / @rate]
-  first = place / @rate - @dropped
-  around = @pending[first..first + weights.size]
+  first = place / @rate - dropped
+  around = held[first..first + weights.size]
 
   // Four sums run side by side, which is several times as fast as one.
   var sums = [0.0; 4]

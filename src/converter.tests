@@ -59,3 +59,31 @@ test "a part's samples are as many as was said, however it's split up" (
   expect made == converter.add(whole) + converter.finish()
   if format.rate == rate { expect made == whole }
 }
+
+test "a lead runs on into its part, in step with it" {
+  (from, to) =
+    each((8000, 8000), (16_000, 48_000), (48_000, 8000), (44_100, 48_000), (8001, 47_999))
+
+  (format, start, count) = (wav.format(from), from / 10 + 7, to / 20 + each(0, 1))
+  converter = Converter.new(format, to)
+  first = start - lead_bytes(count, format, to) / 2
+  values = note(440, from, from)[first..start + converter.overlap_bytes() / 2]
+  made = wav.format(to).mix(converter.lead(values, start - first, count))
+  expect made.size == count
+  for n in to / 100..count {
+    seconds = F64(start) / F64(from) - F64(count - n) / F64(to)
+    expect (made[n] - 0.5 * (tau * 440.0 * seconds).sin()).abs() < 0.001
+  }
+}
+
+test "a lead of any size gives all the samples that it's said to, even with no overlap" (
+  rates: (Kilohertz, Kilohertz),
+  frames: u8,
+) {
+  (format, rate) = (wav.format(rates.0 * 1000), rates.1 * 1000 + 25)
+  count = lead_samples(2 * Int(frames), format, rate)
+  expect lead_bytes(count, format, rate) <= 2 * Int(frames) < lead_bytes(count + 1, format, rate)
+  if count == 0 { return }
+  made = Converter.new(format, rate).lead(List.filled(frames, 0.25), frames, count)
+  expect made == wav.encode(List.filled(count, 0.25))
+}
