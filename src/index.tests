@@ -33,3 +33,16 @@ test "the index gives each part's position by the samples before it" {
 
     """
 }
+
+test "a fade's remark comes last, and has its length" {
+  (samples, seconds) = each((8000, "1.00"), (2000, "0.25"), (16_001, "2.00"), (1, "0.01"))
+  line = Line {
+    part: Part { start: 0s, end: 1h, content: :sound(:backup, 0, :good, true) },
+    samples: 3600 * 8000,
+    name: "b0.raw",
+    fade: Fade { samples, since: 0s },
+  }
+
+  index = make([line], 8000, 1h, WallClock { began: Moment.epoch(), zone: Zone.new_utc() })
+  expect index.text.contains("b0.raw  no clear voices on either; faded in over {seconds} s\n")
+}

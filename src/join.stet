@@ -5,6 +5,7 @@ import system
 import tasks
 import ./converter { Converter }
 import ./coverage { Stretch }
+import ./fades { Material }
 import ./fingerprint
 import ./folder
 import ./grading
@@ -92,6 +93,7 @@ pub fn plan(
   end: Duration,
   take found: [Recordings; 2],
   closed: [(Duration, Duration)],
+  fade: Duration,
 ) -> Plan {
   // The lines account for the whole meeting, in order, and fit in a WAV.
   claim if succeeds {
@@ -123,8 +125,9 @@ pub fn plan(
     )
   )
 
-  divided = parts.divide(salvage.choices(meeting, end, found), left_out)
-  lines = divided.map(part => line_for(part, meeting, found))
+  choices = salvage.choices(meeting, end, found)
+  var lines = parts.divide(choices, left_out).map(part => line_for(part, meeting, found))
+  fades.add(edit lines, fade, Material { meeting, found, choices, left_out })
   made = Plan { setup: meeting.setup, found, lines }
   error.check(
     made.lines.any(line => line.part.content is :sound(_, _, _, _) and line.samples > 0),
