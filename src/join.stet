@@ -3,6 +3,7 @@ import error
 import io
 import system
 import tasks
+import ./blend { Blend }
 import ./converter { Converter }
 import ./coverage { Stretch }
 import ./fades { Material }
@@ -159,7 +160,7 @@ pub fn Plan.write(self, add: fn([u8]) fails io.Error) {
   add(wav.header(@rate(), @samples()))
   var converters = Side.all.map(side => Converter.new(@setup.format(side), @rate()))
   silence = List.filled(2 * silence_step, u8(0))
-  for line in @lines {
+  for number, line in @lines {
     match line.part.content {
       :omitted | :withheld => {}
       :gap(_, _) => for done in 0..line.samples by silence_step {
@@ -167,15 +168,34 @@ pub fn Plan.write(self, add: fn([u8]) fails io.Error) {
         add(silence.first_items(2 * (line.samples - done)))
       }
       :sound(side, file, _, _) => {
+        var blend = Blend.new(line.samples, @lead_over(number, converters))
         @found[Int(side)].read(file, line.from, line.to, frames => {
           stop_if_interrupted()
-          add(converters[Int(side)].add(frames))
+          add(blend.pass(converters[Int(side)].add(frames)))
         })
 
-        add(converters[Int(side)].finish())
+        add(blend.pass(converters[Int(side)].finish()))
       }
     }
   }
+}
+
+// Returns the incoming samples of the fade at the end of this line, if it has one.
+fn Plan.lead_over(self, number: Size, converters: [Converter]) -> List<u8> {
+  if @lines[number].samples == 0 { return [] }
+  next = @lines[number + 1..].first_where(line => line.samples > 0) else return []
+  fade = next.fade else return []
+  :sound(side, file, _, _) = next.part.content else panic("only sound fades in")
+  format = @setup.format(side)
+  bytes = converter.lead_bytes(fade.samples, format, @rate())
+  to = min(next.from + converters[Int(side)].overlap_bytes(), next.to)
+  var values = List<F64>()
+  @found[Int(side)].read(file, next.from - bytes, to, frames => {
+    stop_if_interrupted()
+    values.append(format.mix(frames))
+  })
+
+  converters[Int(side)].lead(values, bytes / format.frame_bytes(), fade.samples)
 }
 
 fn stop_if_interrupted() { error.check(tasks.yield_now(), "the join was interrupted") }

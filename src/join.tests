@@ -9,8 +9,9 @@ import random
 import unix
 import ./main
 import ./scenes { Room, bytes_of, start_watch }
-import ./signals { samples }
+import ./signals { mono, samples }
 import ./sittings { Sitting, Spell, index_parts, joined, run_join, sit, sit_with }
+import ./spans { Side }
 
 fn with_folders(scene: fn()) {
   scenarios.run(main.main, autostart: false, files: scenes.earlier_files, scene)
@@ -452,6 +453,118 @@ test "a recorder's file isn't changed, even if meeting.wav is it or a link to it
     scenes.rename("m/2.raw", "m/meeting.wav")
     expect_refusal(run_command("join m b --meeting m"), "so rename it")
     expect bytes_of("m/meeting.wav") == own
+  })
+}
+
+// The meeting that the tests of fades begin with. Main records nothing from 30 to 40, and backup
+// nothing from 5 to `backup_from`. `renewed` changes file at 28.
+fn sit_for_fade(renewed: Side? = none, backup_from: Int = 15) -> Sitting {
+  var room = Room.new()
+  sitting = Sitting.from(room.now)
+  watcher = start_watch("--for 50s")
+  for second in 0..51 {
+    if second == 28 and renewed is some(side) { room.files[Int(side)] += ".next" }
+    room.record(
+      1s,
+      if 30 <= second < 40 { none } else { :speech },
+      if 5 <= second < backup_from { none } else { :speech },
+    )
+  }
+
+  expect watcher.wait_for_exit(30s) == 0
+  sitting
+}
+
+fn index_text() -> Text {
+  read_file("m/meeting.txt") else panic("the meeting has been joined")
+}
+
+fn values_of(samples: [u8]) -> List<F64> { mono.mix(samples).map(value => value * 32_768.0) }
+
+// Joins a meeting that ends with backup's sound, with no fade and then with this one. Checks that
+// they differ by just one fade into that sound and its remark, and returns its length.
+fn fade_made(sitting: Sitting, fade: Str, options: Str = "") -> Duration {
+  code = run_join(options).exit_code
+  (plain, plain_index) = (joined(), index_text())
+  last = sitting.runs().last() else panic("there's sound")
+  expect run_join("--fade {fade} {options}").exit_code == code and last.source == "backup"
+  (before, after) = index_text().cut_text("  faded in over ")
+  (seconds, rest) = (after else panic("{before}")).cut_text(" s\n")
+  expect "{before.trim_end()}\n{rest else ""}" == plain_index
+    and before.lines().last()?.contains("backup") == true
+
+  // The remark is only right to a hundredth of a second.
+  about = mono.rate * (seconds.replace(".", "").to_int() else panic("{seconds}")) / 100
+  (faded, change) = (joined(), plain.size - last.size)
+  expect faded[change..] == plain[change..]
+  for n in about - 10..=about + 10 {
+    if faded[..change - 2 * n] != plain[..change - 2 * n] { continue }
+    outgoing = values_of(plain[change - 2 * n..change])
+    incoming = values_of(sitting.said[1][last.from - 2 * n..last.from])
+    var worst = 0.0
+    for k, value in values_of(faded[change - 2 * n..change]) {
+      worst = max(worst, (value - (outgoing[k] * F64(n - k) + incoming[k] * F64(k)) / F64(n)).abs())
+    }
+
+    if worst <= 1.0 { return mono.duration(2 * n) }
+  }
+
+  panic("the samples aren't a fade of {seconds} s")
+}
+
+test "a fade blends the last of one recorder with what the other had then" with scenarios {
+  with_folders(() => {
+    sitting = sit_for_fade()
+    expect fade_made(sitting, "1s") == 1s and index_text().contains("faded in over 1.00 s")
+    expect index_parts() == ["0 main 1.raw", "30 backup 1.raw"]
+    expect fade_made(sitting, "250ms") == 250ms and fade_made(sitting, "5s") == 5s
+  })
+}
+
+test "with no fade, the recording is each recorder's sound as it was" with scenarios {
+  with_folders(() => {
+    sitting = sit_for_fade()
+    result = run_join()
+    before = all_files()
+    expect sitting.contents() == "main 0-30, backup 30-50" and not result.stdout.contains("faded")
+    expect run_join("--fade 0s") == result and all_files() == before
+  })
+}
+
+test "a fade reaches back only within the incoming file, and not across lost time" with scenarios {
+  with_folders(() => {
+    sitting = if each(true, false) { sit_for_fade(:backup) } else { sit_for_fade(backup_from: 28) }
+    expect (fade_made(sitting, "5s") - 2s).abs() < 50ms
+  })
+}
+
+test "a fade is no longer than the outgoing part, and a change of file has none" with scenarios {
+  with_folders(() => {
+    sitting = sit_for_fade(:main)
+    expect fade_made(sitting, "5s") == 2s
+    expect index_parts() == ["0 main 1.raw", "28 main 1.raw.next", "30 backup 1.raw"]
+  })
+}
+
+test "neither end of a silence has a fade" with scenarios {
+  with_folders(() => {
+    _ = sit([Spell { from: 15, to: 27 }], [Spell { from: 20, to: 32 }])
+    result = run_join()
+    before = all_files()
+    expect run_join("--fade 1s") == result and result.exit_code == 1 and all_files() == before
+  })
+}
+
+test "a fade that isn't from 0s to 5s is refused" with scenarios {
+  with_folders(() => {
+    _ = sit_for_fade()
+    expect run_join("--fade 1s").exit_code == 0
+    before = all_files()
+    for fade in ["6s", "5.001s", "-1s", "soon"] {
+      expect_refusal(run_join("--fade {fade}"), "--fade")
+    }
+
+    expect all_files() == before
   })
 }
 

@@ -1,6 +1,6 @@
 // still-recording watch MAIN BACKUP --meeting FOLDER [OPTIONS]
 // still-recording list MEETING
-// still-recording join MAIN BACKUP --meeting FOLDER [--omit FROM-TO]...
+// still-recording join MAIN BACKUP --meeting FOLDER [--omit FROM-TO]... [--fade TIME]
 import cli
 import error
 import io
@@ -153,7 +153,7 @@ fn join_meeting(main_folder: Path, backup_folder: Path, options: JoinOptions) ->
     "one of the recorders' files has the name of a file that join writes, so rename it",
   )
 
-  plan = join.plan(replayed, end, found, closed, fade: 0s)
+  plan = join.plan(replayed, end, found, closed, options.fade)
   made = index.make(plan.lines, plan.rate(), end, clock)
 
   // A signal only cancels the work, so that what's half made is removed.

@@ -21,6 +21,7 @@ pub type Command =
 pub Options is cli.Cli { command as "COMMAND" }
 
 type Positive = Duration where it > 0s, "must be more than 0s"
+type FadeLength = Duration where 0s <= it <= 5s, "must be from 0s to 5s"
 type Decibels = Int where it < 0, "must be below 0, which is full scale"
 
 const defaults = Limits {}
@@ -52,9 +53,13 @@ pub WatchOptions is cli.Cli {
 pub data JoinOptions {
   meeting: cli.File,  // the folder that has the meeting's journal, and gets the recording
   omit: List<Range>,  // leave out these times of day, such as 19:40:00-20:15:00
+  // blend the recorders over this long before a change from one to the other
+  fade: FadeLength = 0s,
 }
 
-pub JoinOptions is cli.Cli { meeting as "--meeting FOLDER", omit as "--omit FROM-TO" }
+pub JoinOptions is cli.Cli {
+  meeting as "--meeting FOLDER", omit as "--omit FROM-TO", fade as "--fade TIME"
+}
 
 pub fn WatchOptions.setup(self) -> Setup {
   Setup {
