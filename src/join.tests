@@ -8,6 +8,7 @@ import math { tau }
 import random
 import unix
 import ./main
+import ./pcm { Format }
 import ./scenes { Room, bytes_of, start_watch }
 import ./signals { mono, samples }
 import ./sittings { Sitting, Spell, index_parts, joined, run_join, sit, sit_with }
@@ -552,6 +553,118 @@ test "neither end of a silence has a fade" with scenarios {
     result = run_join()
     before = all_files()
     expect run_join("--fade 1s") == result and result.exit_code == 1 and all_files() == before
+  })
+}
+
+// Both recorders hear the same speech, and backup alone has a note of 440 Hz from 28 s to 32 s.
+test "a fade between other formats is converted, and a note runs on through it" with scenarios {
+  set_time_limit(120s)
+  with_folders(() => {
+    var room = Room.new()
+    watcher = start_command(
+      "watch a b --meeting m --format s24le,48000,2 --backup-format f32le,16000,1 --for 50s"
+    )
+
+    for half in 0..102 {
+      var on_main = List<u8>(), on_backup = List<u8>()
+      for n in 0..24_000 {
+        sample = (spoken(half, n, 48_000) * 8_388_608.0).to_int_clamped(-8_388_608, 8_388_607)
+        for _ in 0..2 { on_main.extend(u32.wrap(sample).le_bytes()[..3]) }
+      }
+
+      for n in 0..8000 {
+        note = if 56 <= half < 64 {
+          0.25 * (tau * 440.0 * F64(n) / 16_000.0 + 1.0).sin()
+        } else {
+          0.0
+        }
+
+        on_backup.put_le32(F32(spoken(half, n, 16_000) + note).bits())
+      }
+
+      room.record(500ms, none, none)
+      wait(max(room.now - 1ms * scenarios.now(), 0s))
+      if not 60 <= half < 80 { scenes.append("a/1.raw", on_main) }
+      if not 10 <= half < 30 { scenes.append("b/1.raw", on_backup) }
+    }
+
+    expect watcher.wait_for_exit(30s) == 0 and run_join().exit_code == 0
+    plain = joined()
+    expect run_join("--fade 1s").exit_code == 0 and index_text().contains("faded in over 1.00 s")
+    faded = joined()
+
+    // The change is where main's own samples stop.
+    main_sound =
+      wav.encode(Format { encoding: :s24le, rate: 48_000, channels: 2 }.mix(bytes_of("a/1.raw")))
+    from = main_sound.find_bytes(plain[..64]) else panic("it begins with main's sound")
+    change = 30 * 96_000 - from
+    expect plain[..change] == main_sound[from..30 * 96_000]
+    expect faded[..change - 96_000] == plain[..change - 96_000]
+      and faded[change..] == plain[change..]
+
+    // The note keeps its phase from before the fade to after it.
+    values = wav.format(48_000).mix(faded[change - 2 * 96_000..change + 96_000])
+    angle = phase_of(values[96_000..], 440)
+    for (middle, expected) in [
+      (43_200, 0.0),
+      (60_000, 0.0625),
+      (72_000, 0.125),
+      (93_600, 0.2375),
+      (98_400, 0.25),
+    ] {
+      var level = 0.0
+      for n in middle - 2400..middle + 2400 {
+        level += values[n] * (tau * 440.0 * F64(n) / 48_000.0 + angle).sin() / 2400.0
+      }
+
+      expect (level - expected).abs() < 0.0025
+    }
+
+    // No step is much larger than the note's own.
+    for n in 95_900..96_100 { expect (values[n] - values[n - 1]).abs() < 0.025 }
+  })
+}
+
+// Syllables that are low and smooth enough not to hide a click.
+fn spoken(half: Int, n: Int, rate: Int) -> F64 {
+  seconds = F64(half) / 2.0 + F64(n) / F64(rate)
+  loudness = 0.01 + 0.1 * (tau * 2.3 * seconds).sin().powi(2)
+  loudness * (tau * (120.0 + seconds / 7.0) * seconds).sin()
+}
+
+// The phase of this pitch at the first of these samples, at 48 kHz.
+fn phase_of(values: [F64], pitch: Int) -> F64 {
+  var along = 0.0, across = 0.0
+  for n, value in values {
+    along += value * (tau * F64(pitch * n) / 48_000.0).sin()
+    across += value * (tau * F64(pitch * n) / 48_000.0).cos()
+  }
+
+  across.atan2(along)
+}
+
+test "a fade has nothing that's omitted" with scenarios {
+  with_folders(() => {
+    sitting = sit_for_fade()
+    expect (fade_made(sitting, "5s", "--omit 09:00:20-09:00:27.61") - 2s).abs() < 50ms
+    at_cut = run_join("--omit 09:00:20-09:00:33")
+    before = all_files()
+    expect run_join("--omit 09:00:20-09:00:33 --fade 5s") == at_cut and all_files() == before
+  })
+}
+
+test "a fade has nothing that has been overwritten" with scenarios {
+  with_folders(() => {
+    sitting = sit_for_fade()
+    scenes.write_at("b/1.raw", 17 * 4000, samples(:speech, 100s, 101s))
+    expect (fade_made(sitting, "5s") - 2s).abs() < 50ms
+  })
+}
+
+test "a fade has nothing of a stuck input" with scenarios {
+  with_folders(() => {
+    sitting = sit([Spell { from: 29, to: 40 }], [Spell { ..stuck, to: 27 }])
+    expect (fade_made(sitting, "5s") - 2s).abs() < 50ms
   })
 }
 
