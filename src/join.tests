@@ -11,7 +11,7 @@ import ./main
 import ./pcm { Format }
 import ./scenes { Room, bytes_of, start_watch }
 import ./signals { mono, samples }
-import ./sittings { Sitting, Spell, index_parts, joined, run_join, sit, sit_with }
+import ./sittings { Run, Sitting, Spell, index_parts, joined, run_join, sit, sit_with }
 import ./spans { Side }
 
 fn with_folders(scene: fn()) {
@@ -494,20 +494,25 @@ fn fade_made(sitting: Sitting, fade: Str, options: Str = "") -> Duration {
   expect "{before.trim_end()}\n{rest else ""}" == plain_index
     and before.lines().last()?.contains("backup") == true
 
-  // The remark is only right to a hundredth of a second.
-  about = mono.rate * (seconds.replace(".", "").to_int() else panic("{seconds}")) / 100
   (faded, change) = (joined(), plain.size - last.size)
   expect faded[change..] == plain[change..]
-  for n in about - 10..=about + 10 {
-    if faded[..change - 2 * n] != plain[..change - 2 * n] { continue }
-    outgoing = values_of(plain[change - 2 * n..change])
-    incoming = values_of(sitting.said[1][last.from - 2 * n..last.from])
+  size = fade_size(faded[..change], plain[..change], sitting.said[1][..last.from], seconds)
+  mono.duration(size)
+}
+
+// Checks that `faded` is `plain` with a fade into the end of `lead`, and returns the fade's size in
+// bytes. `seconds` is from its remark, and so is only right to a hundredth.
+fn fade_size(faded: [u8], plain: [u8], lead: [u8], seconds: Str) -> Size {
+  about = mono.rate * (seconds.replace(".", "").to_int() else panic("{seconds}")) / 100
+  for n in max(about - 20, 1)..=min(about + 10, min(plain.size, lead.size) / 2) {
+    if not faded.starts_with(plain[..plain.size - 2 * n]) { continue }
+    (outgoing, incoming) = (values_of(plain.last_items(2 * n)), values_of(lead.last_items(2 * n)))
     var worst = 0.0
-    for k, value in values_of(faded[change - 2 * n..change]) {
+    for k, value in values_of(faded.last_items(2 * n)) {
       worst = max(worst, (value - (outgoing[k] * F64(n - k) + incoming[k] * F64(k)) / F64(n)).abs())
     }
 
-    if worst <= 1.0 { return mono.duration(2 * n) }
+    if worst <= 1.0 { return 2 * n }
   }
 
   panic("the samples aren't a fade of {seconds} s")
@@ -728,6 +733,75 @@ test "whatever befalls the files, the recording has all that's left and isn't om
     expect result.exit_code == if result.stdout.contains("NOT CAPTURED") { 1 } else { 0 }
     expect result.exit_code == 1 or runs == sounds
     expect runs.sum(run => if run.source == "zeros" { run.size } else { 0 }) >= lacking * 3000
+  })
+}
+
+type Tenths = Int where 1 <= it <= 50
+
+// This too goes by what's in the files.
+test "whatever befalls the files, each fade is of sound that may be used, and isn't cut far short" (
+  off: [(Second, Length); 2],
+  mishaps: (Mishap?, Mishap?),
+  closed: (Second, Length)?,
+  tenths: Tenths,
+) with scenarios {
+  with_folders(() => {
+    spells = off.map(((from, length)) => Spell { from, to: from + length })
+    sitting = sit([spells[0]], [spells[1]])
+    for mishap in [mishaps.0, mishaps.1] { befall(mishap else continue) }
+    omit = closed.map(((from, length)) => "--omit {clock_time(from)}-{clock_time(from + length)}")
+      else ""
+    code = run_join(omit).exit_code
+    if code == 2 {
+      return expect_refusal(run_join("--fade 1s {omit}"), "no recorded sound is left")
+    }
+
+    (plain, plain_index, runs) = (joined(), index_text(), sitting.runs())
+    expect run_join("--fade {100 * tenths}ms {omit}").exit_code == code
+    faded = joined()
+    files = all_files().filter_map((path, bytes) => if path[..1] == "m" { none } else { bytes })
+
+    // By the position that each part has, to a hundredth of a second.
+    var remarks = List<(Int, Text)>()
+    for n, line in index_text().lines() {
+      (before, after) = line.cut_text("  faded in over ")
+      expect before.trim_end() == plain_index.lines()[n]
+      seconds = (after else continue).trim_suffix(" s")
+      remarks.push((line[5..10].replace(".", "").to_int() else panic("{line}"), seconds))
+    }
+
+    var at = 0
+    for n, run in runs {
+      (own, made) = (plain[at..at + run.size], faded[at..at + run.size])
+      at += run.size
+      next = runs.get(n + 1) else Run { ..run, source: "zeros" }
+      if run.source == next.source or run.source == "zeros" or next.source == "zeros" {
+        expect made == own
+        continue
+      }
+
+      said = sitting.said[if next.source == "main" { 0 } else { 1 }]
+      size = if remarks.first()?.0 == at.ceil_div(40) {
+        fade_size(made, own, said[..next.from], remarks.remove(0).1)
+      } else {
+        expect made == own
+        0
+      }
+
+      // With a second more, it would break a rule or come within the slack of a range.
+      for more in [0, 4400] {
+        (longer, margin) = (size + more, if more == 0 { 0 } else { 2000 })
+        is_allowed = longer <= min(400 * tenths, min(run.size, next.from))
+          and files.any(file => file.contains(own.last_items(longer)))
+          and files.any(file => file.contains(said[next.from - longer..next.from + 8]))
+          and not (closed is some((from, length))
+            and next.from > from * 4000
+            and next.from - longer < (from + length) * 4000 + margin)
+        expect is_allowed == (more == 0)
+      }
+    }
+
+    expect remarks.is_empty() and faded.size == plain.size
   })
 }
 
