@@ -10,7 +10,7 @@ import ./fades { Material }
 import ./fingerprint
 import ./folder
 import ./grading
-import ./index { Line }
+import ./index { Fade, Line }
 import ./meeting { Event, Meeting, Setup }
 import ./omissions
 import ./parts { Part }
@@ -88,6 +88,14 @@ spec fn is_allowed(part: Part, listed: Stretch) -> Bool {
   }
 }
 
+// The time that a line's fade may draw on, as if it were a part with that many samples.
+spec fn lead_of(line: Line, fade: Fade) -> Line {
+  Line {
+    part: Part { ..line.part, start: fade.since, end: line.part.start },
+    samples: fade.samples,
+  }
+}
+
 // `closed` has the two ends of each stretch that the clerk wants left out.
 pub fn plan(
   meeting: Meeting,
@@ -113,6 +121,17 @@ pub fn plan(
   claim if succeeds {
     every line in result.lines {
       every stretch in listed { is_allowed(line.part, stretch) }
+    }
+  }
+
+  // The same two rules hold of the sound that fades in, which crosses no time that was lost.
+  claim if succeeds {
+    every line in result.lines {
+      if line.fade is some(used) {
+        line.part.content is :sound(_, _, _, _)
+          and (every range in closed { keeps_out(lead_of(line, used), range.0, range.1, meeting) })
+          and every stretch in listed { is_allowed(lead_of(line, used).part, stretch) }
+      }
     }
   }
 

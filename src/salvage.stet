@@ -18,6 +18,16 @@ pub spec fn are_unbroken(all: [Choice]) -> Bool {
 
 pub spec fn end_of(all: [Choice]) -> Duration { all.last()?.stretch.end else 0s }
 
+pub proof fn are_in_order(all: [Choice]) {
+  require are_unbroken(all)
+
+  claim every i in 0..all.size {
+    every j in 0..i { all[j].stretch.end <= all[i].stretch.start }
+  }
+
+  if all.size > 0 { are_in_order(all[..all.size - 1]) }
+}
+
 // Whether nothing is offered that the list ruled out, unless that was for the loss of its file.
 spec fn revives_nothing(listed: Stretch, now: Stretch) -> Bool {
   listed.start == now.start and listed.end == now.end and every side: Side {
