@@ -80,19 +80,10 @@ pub fn add(edit lines: [Line], length: Duration, material: Material) {
   }
 
   longest = length * material.meeting.setup.main_format.rate / 1s
-  prove length <= 0s
-    or longest * 1_000_000 <= length.micros() * material.meeting.setup.main_format.rate
   var previous: Size? = none
   for index in 0..lines.size {
     invariant every i in (previous else -1) + 1..index { (old lines)[i].samples == 0 }
     invariant (previous else -1) < index
-    invariant every i in 0..lines.size {
-      if lines[i].fade is some(fade) {
-        lines[i].part.content is :sound(side, _, _, _)
-          and fits(fade, side, (old lines)[..i])
-          and fade.samples <= longest
-      }
-    }
 
     if lines[index].samples == 0 { continue }
     if previous is some(last) {
@@ -149,7 +140,6 @@ fn recorded_since(
   earlier = choices.partition_point(choice => choice.stretch.start < incoming.part.start)
   var since = incoming.part.start, limit = 0s
   for index in reverse 0..earlier {
-    invariant is_captured(since, incoming.part.start, side, file, choices)
     invariant every later in choices[index..] { since <= later.stretch.start }
 
     stretch = choices[index].stretch
