@@ -1,6 +1,6 @@
 #!/usr/bin/env python3
 # Joins a long meeting with the built program, from real files. HOURS sets how long, up to 12.
-import json, os, random, signal, subprocess, time, wave, zlib
+import json, os, random, re, signal, subprocess, time, wave, zlib
 
 program = os.environ["PROGRAM"]
 minutes = int(float(os.environ.get("HOURS", "0.25")) * 20) * 3
@@ -59,6 +59,24 @@ with wave.open("m/meeting.wav") as recording:
     assert recording.tell() == recording.getnframes()
 assert memory < os.path.getsize("m/meeting.wav") / 2
 assert output.splitlines()[5].split()[:2] == ["0:02:00.03", "00:02:00.00"], output[:500]
+
+# With each of main's files cut in half, backup fades in once a minute. Main's files begin with its
+# parts, so they have nothing to fade in with.
+for minute in range(minutes):
+    os.truncate(f"a/renamed-{minutes - minute}", 120 * 24_006)
+code, plain_index, _ = run()
+os.rename("m/meeting.wav", "plain.wav")
+faded_code, output, memory = run("--fade", "5s")
+remark = r" +faded in over 5\.00 s"
+assert code == faded_code == 0 and re.subn(remark, "", output) == (plain_index, minutes), output
+assert memory < os.path.getsize("m/meeting.wav") / 2
+with wave.open("plain.wav") as plain, wave.open("m/meeting.wav") as faded:
+    for minute, (start, _) in enumerate(ranges):
+        on_main = 120 * 12_003 - int(start) // 2
+        for frames, is_same in [(on_main - 240_000, True), (240_000, False), (1_440_000, True)]:
+            assert (plain.readframes(frames) == faded.readframes(frames)) == is_same, minute
+    assert plain.tell() == plain.getnframes() == faded.getnframes()
+os.remove("plain.wav")
 
 # Without main's files all of it has to be converted, which takes long enough to be interrupted.
 os.rename("a", "gone")
