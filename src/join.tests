@@ -7,16 +7,14 @@ import file_details
 import math { tau }
 import random
 import unix
-import ./main
 import ./pcm { Format }
 import ./scenes { Room, bytes_of, start_watch }
 import ./signals { mono, samples }
-import ./sittings { Run, Sitting, Spell, index_parts, joined, run_join, sit, sit_with }
-import ./spans { Side }
-
-fn with_folders(scene: fn()) {
-  scenarios.run(main.main, autostart: false, files: scenes.earlier_files, scene)
+import ./sittings {
+  Run, Sitting, Spell, clock_time, index_parts, index_text, joined, run_join, sit, sit_with,
+  with_folders,
 }
+import ./spans { Side }
 
 fn all_files() -> Map<Text, List<u8>> { main_host().edit_disk(disk => copy disk.files) }
 
@@ -476,10 +474,6 @@ fn sit_for_fade(renewed: Side? = none, backup_from: Int = 15) -> Sitting {
   sitting
 }
 
-fn index_text() -> Text {
-  read_file("m/meeting.txt") else panic("the meeting has been joined")
-}
-
 fn values_of(samples: [u8]) -> List<F64> { mono.mix(samples).map(value => value * 32_768.0) }
 
 // Joins a meeting that ends with backup's sound, with no fade and then with this one. Checks that
@@ -804,8 +798,6 @@ test "whatever befalls the files, each fade is of sound that may be used, and is
     expect remarks.is_empty() and faded.size == plain.size
   })
 }
-
-fn clock_time(second: Int) -> Text { "09:0{second / 60}:{(second % 60).zero_pad(2)}.10" }
 
 // A second that's cut or overwritten is counted from the start of the file.
 fn befall(mishap: Mishap) {

@@ -1,7 +1,12 @@
 // Plays the meeting of 50 s that the tests of `join` begin with, and reads what's made of it.
 import server/scenarios { CommandResult, read_file, read_file_bytes, run_command }
+import ./main
 import ./scenes { Room, burst, start_watch }
 import ./signals { Signal, mono, samples }
+
+pub fn with_folders(scene: fn()) {
+  scenarios.run(main.main, autostart: false, files: scenes.earlier_files, scene)
+}
 
 // What a recorder has from one second to another, in place of speech. None is nothing at all.
 pub data Spell { from: Int, to: Int, signal: Signal? = none }
@@ -52,10 +57,38 @@ pub fn run_join(options: Str = "") -> CommandResult {
   run_command("join a b --meeting m {options}".trim())
 }
 
+pub fn clock_time(second: Int) -> Text { "09:0{second / 60}:{(second % 60).zero_pad(2)}.10" }
+
+pub fn omitting(from: Int, to: Int) -> Text { "--omit {clock_time(from)}-{clock_time(to)}" }
+
+pub fn index_text() -> Text {
+  read_file("m/meeting.txt") else panic("the meeting has been joined")
+}
+
 pub fn joined() -> List<u8> {
   file = read_file_bytes("m/meeting.wav") else panic("the meeting has been joined")
   expect file.le32(40) == u32(file.size - 44)
   copy file[44..]
+}
+
+// The recording's length, to the nearest half second.
+pub fn joined_seconds() -> F64 { seconds_in(joined().size) }
+
+// Whether the recording has any four frames in a row of this speech.
+pub fn has_any_of(speech: [u8]) -> Bool {
+  var wanted = Set<u64>()
+  for at in 0..speech.size by 2 { _ = wanted.add(speech.le64(at) else break) }
+  recording = joined()
+  for at in 0..recording.size by 2 {
+    if wanted.has(recording.le64(at) else break) { return true }
+  }
+
+  false
+}
+
+// Whether the recording has anything that was said in this time, from either recorder.
+pub fn Sitting.leaks(self, from: Duration, to: Duration) -> Bool {
+  @said.any(said => has_any_of(said[mono.bytes_in(from)..mono.bytes_in(to)]))
 }
 
 // Some bytes of the recording, which are zeros or were said from this byte of the meeting on.

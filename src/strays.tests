@@ -1,0 +1,107 @@
+// Puts other files in main's folder during a meeting, and joins it with the real main.
+import server/scenarios { CommandResult, wait }
+import ./scenes { Room, append, bytes_of, start_watch }
+import ./signals { Signal, mono, samples }
+import ./sittings {
+  Sitting, has_any_of, index_parts, index_text, joined_seconds, omitting, run_join, with_folders,
+}
+import ./spans
+
+// This recorder changes file at 15 s. At 25.3 s, its 1.raw is saved in main's folder.
+fn sit_with_stray(side: spans.Side, name: Str, header: [u8]) -> Sitting {
+  var room = Room.new()
+  sitting = Sitting.from(room.now)
+  watcher = start_watch("--for 40s")
+  finished = copy room.files[Int(side)]
+  room.record(15s, :speech, :speech)
+  room.files[Int(side)] = finished.replace("1", "2")
+  room.record(10s, :speech, :speech)
+  wait(300ms)
+  append("a/{name}", concat([header, bytes_of(finished)]))
+  room.record(16s, :speech, :speech)
+  expect watcher.wait_for_exit(30s) == 0
+  sitting
+}
+
+test "a stray gets a note, and is only left out with --omit" with scenarios {
+  (side, name, header) = each<(spans.Side, Str, Int)>((:backup, "b.raw", 0), (:main, "1.wav", 44))
+  with_folders(() => {
+    sitting = sit_with_stray(side, name, List.filled(header, u8(7)))
+    result = run_join("{omitting(5, 12)} --fade {each("0s", "5s")}")
+    expect not sitting.leaks(5s, 12s) and joined_seconds() == 32.0
+    expect result.exit_code == 0 and not result.stdout.contains(name)
+    expect result.stderr.lines() is [note] and note.contains("main's {name} is a stray")
+
+    expect run_join() is CommandResult { exit_code: 0, stderr, .. } and stderr == result.stderr
+    expect joined_seconds() == 55.0 and index_parts().has("25 main {name}")
+  })
+}
+
+// Main records nothing from 20 s until a stray of 15 s arrives, and backup nothing at all.
+fn sit_with_gap(length: Duration) -> Sitting {
+  var room = Room.new()
+  sitting = Sitting.from(room.now)
+  watcher = start_watch("--for 40s")
+  room.record(20s, :speech, none)
+  room.record(length, none, none)
+  append("a/b.raw", samples(:speech, 100s, 115s))
+  room.record(21s - length, :speech, none)
+  expect watcher.wait_for_exit(30s) == 0
+  sitting
+}
+
+test "a stray's time is omitted if the other recorder can't fill it" with scenarios {
+  with_folders(() => {
+    sitting = sit_with_gap(7s)
+    if each(false, true) { scenarios.remove_file("a/b.raw") }
+    expect run_join(omitting(5, 12)).exit_code == 0
+    expect sitting.contents() == "main 0-4.5, main 12.5-20, main 27-40"
+    expect index_parts()[3] == "12 neither OMITTED" and index_text().count("a stray file") == 1
+    expect index_text().ends_with("Time omitted: 0:00:15.00.\n")
+  })
+}
+
+test "a file that's under twice as long as its gap passes for sound" with scenarios {
+  with_folders(() => {
+    _ = sit_with_gap(8s)
+    expect run_join(omitting(5, 12)) is CommandResult { exit_code: 0, stderr: "", .. }
+    expect has_any_of(samples(:speech, 100s, 115s))
+  })
+}
+
+test "a file whose only write is mostly from before the meeting is no stray" with scenarios {
+  with_folders(() => {
+    var room = Room.new()
+    sitting = Sitting.from(room.now)
+    watcher = start_watch("--for 40s")
+    room.record(1s, none, :speech)
+    append("a/1.raw", concat([samples(:speech, 100s, 109s), sitting.main_at(0)]))
+    for first in 1..41 by 10 {
+      room.record(10s, none, :speech)
+      append(
+        "a/2.raw",
+        sitting.said[0][mono.bytes_in(1s * first)..mono.bytes_in(1s * (first + 10))],
+      )
+    }
+
+    expect watcher.wait_for_exit(30s) == 0
+    expect run_join(omitting(5, 12)) is CommandResult { exit_code: 0, stderr: "", .. }
+    expect sitting.contents() == "main 0-4.5, main 12.5-40"
+  })
+}
+
+test "a file that begins by catching up is no stray" with scenarios {
+  with_folders(() => {
+    var room = Room.new()
+    sitting = Sitting.from(room.now)
+    watcher = start_watch("--for 40s")
+    room.record(15s, :speech, :speech)
+    room.record(12s, none, :speech)
+    append("a/2.raw", sitting.said[0][mono.bytes_in(15s)..mono.bytes_in(27s)])
+    room.files[0] = each("a/2.raw", "a/3.raw")
+    room.record(14s, :speech, :speech)
+    expect watcher.wait_for_exit(30s) == 0
+    expect run_join(omitting(5, 12)) is CommandResult { exit_code: 0, stderr: "", .. }
+    expect sitting.contents() == "main 0-4.5, main 12.5-40"
+  })
+}
