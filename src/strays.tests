@@ -105,3 +105,51 @@ test "a file that begins by catching up is no stray" with scenarios {
     expect sitting.contents() == "main 0-4.5, main 12.5-40"
   })
 }
+
+type Halves = Int where 1 <= it <= 20
+type Late = Int where 42 <= it <= 80
+type Chunks = Int where 1 <= it <= 6
+type Second = Int where 15 <= it <= 40
+type Length = Int where 1 <= it <= 9
+
+// Times are in half seconds. Main writes in bursts, and may lose some time. The stray arrives a
+// chunk at each half second, and is too long for any gap that those can leave.
+data Intrusion { burst: Halves, off: (Late, Halves)?, arrival: Late, chunks: Chunks }
+
+// This goes by what was said, and not by where the watcher placed it.
+test "however a stray arrives, the recording has none of it, and nothing of the closed session" (
+  intrusion: Intrusion,
+  has_backup: Bool,
+  closed: (Second, Length),
+  is_faded: Bool,
+) with scenarios {
+  Intrusion { burst, off, arrival, chunks } = intrusion
+  (from, to) = (closed.0, closed.0 + closed.1)
+  stray = samples(:speech, 100s, 180s)
+  with_folders(() => {
+    var room = Room.new(), buffer = List<u8>()
+    sitting = Sitting.from(room.now)
+    watcher = start_watch("--for 50s")
+    for half in 0..110 {
+      if 0 <= half - arrival < chunks {
+        wait(250ms)
+        append("a/b.raw", stray.chunks(stray.size.ceil_div(chunks)).list()[half - arrival])
+      }
+
+      room.record(scenes.burst, none, if has_backup { :speech } else { none })
+      if off is some((start, length)) and start <= half < start + length { continue }
+      buffer.extend(sitting.said[0][half * scenes.burst_bytes..(half + 1) * scenes.burst_bytes])
+      if buffer.size == burst * scenes.burst_bytes { append("a/1.raw", replace(edit buffer, [])) }
+    }
+
+    expect watcher.wait_for_exit(1m) is some(0 | 1)
+    result = run_join("{omitting(from, to)} --fade {if is_faded { 5 } else { 0 }}s")
+    expect not has_any_of(stray) and not sitting.leaks(1s * from, 1s * to)
+    expect result.stderr.lines() is [note] and note.contains("main's b.raw is a stray")
+
+    // With backup to fill in, nothing is missing and nothing comes twice.
+    if has_backup {
+      expect result.exit_code == 0 and (joined_seconds() - F64(49 - closed.1)).abs() <= 1.0
+    }
+  })
+}
