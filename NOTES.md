@@ -148,6 +148,12 @@
 - If a range begins after the lost time, the write is used. But its sound may be as late as the lost
   time is long, so up to that much more of it is left out after the range (rule 9).
 - Time that neither recorder has is `NOT CAPTURED` even within such a write.
+- The time that there was for a file is all that the watcher gave to its writes, even from before
+  the meeting. So a short real file that a stray has crowded out may be called a stray too.
+- A stray's time takes in any writes that were moved earlier to make room for it. It's omitted even
+  if the stray has been deleted, but stays `NOT CAPTURED` wherever the list has its sound as dead.
+- With `--omit`, a stray's time counts as lost time too, until the recorder has caught up (rule 9).
+  The other recorder is used until then, unless it's worse.
 - A join holds the meeting's folder as a watcher does, so neither can start while the other runs.
 - A join that fails undoes what it has replaced, except on a disk that can't swap two files, such as
   NFS. One that's killed may leave hidden drafts, which the next removes. If that's in the instant

@@ -33,9 +33,16 @@ pub File is Json
 // A file in a listing of the folder. It `is_fresh` if it was written in the last few seconds.
 pub data Listed { name: Text, inode: Int, size: Size, modified: Moment, is_fresh: Bool = false }
 
+// Some bytes of a file.
+pub data Extent { file: FileId, from: Size, to: Size }
+
+pub fn Extent.size(self) -> Size { @to - @from }
+
 pub type Catalog {
   // These are in the order that they were found.
   pub readonly files: Map<FileId, File> = Map(),
+  // All that has been listened to, in that order.
+  pub readonly heard: List<Extent> = [],
   marks: Map<FileId, List<Mark>> = Map(),
   // How each file was listed when its marks were last found, so that they aren't read again.
   recognized: Map<FileId, Listed> = Map(),
@@ -62,6 +69,12 @@ pub fn Catalog.follow_to(edit self, id: FileId, followed: Size) {
 
 pub fn Catalog.add_write(edit self, write: Write) {
   @follow_to(write.file, write.to)
+  if @heard.last() is some(last) and last.file == write.file and last.to == write.from {
+    @heard[@heard.size - 1].to = write.to
+  } else {
+    @heard.push(Extent { file: write.file, from: write.from, to: write.to })
+  }
+
   if not write.marks.is_empty() { @marks.get_or_insert(write.file, []).extend(write.marks) }
 }
 

@@ -2,11 +2,12 @@
 import ./spans { Side }
 import ./track { FileId }
 
-// Why a recorder didn't capture a stretch. A file is only found to be `gone` after the watch.
+// Why a recorder didn't capture a stretch. Only `join` finds a file to be `gone` or a `stray`.
 pub table Failure | reason: Str {
   nothing         | "nothing recorded"
   overwritten     | "file overwritten or cut short"
   gone            | "file missing, unreadable or changed"
+  stray           | "a stray file"
   copied          | "only a copy of another file"
   stuck           | "input stuck"
   flat            | "input flat"

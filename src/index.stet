@@ -41,7 +41,7 @@ pub fn make(lines: [Line], rate: Rate, end: Duration, clock: WallClock) -> Index
     match content {
       :sound(_, _, _, _) => {}
       :gap(_, _) => missing += until - start
-      :omitted | :withheld => omitted += until - start
+      :omitted | :withheld | :stray => omitted += until - start
     }
   }
 
@@ -71,6 +71,7 @@ fn source_cells(line: Line, rate: Rate) -> List<Text> {
     }
     :gap(main, backup) => ["neither", "NOT CAPTURED", final_list.reasons(main, backup)]
     :omitted => ["neither", "OMITTED"]
+    :stray => ["neither", "OMITTED", "a stray file, which may be from an omitted stretch"]
     :withheld => [
       "neither",
       "OMITTED",

@@ -7,6 +7,7 @@ import ./blend { Blend }
 import ./converter { Converter }
 import ./coverage { Stretch }
 import ./fades { Material }
+import ./final_list
 import ./fingerprint
 import ./folder
 import ./grading
@@ -18,12 +19,14 @@ import ./pcm { Rate }
 import ./recordings { Recordings, Wanted }
 import ./salvage
 import ./spans { Side }
+import ./strays { Strays }
 import ./wav
 
 // Silence is written this many samples at a time.
 const silence_step = 65_536
 
-// Looks for the files that had part of the meeting, and notes each one that has lost any of it.
+// Looks for the files that had part of the meeting, and notes each one that has lost any of it or
+// is a stray.
 pub fn find_files(
   place: Path,
   side: Side,
@@ -53,6 +56,15 @@ pub fn find_files(
   for each in wanted {
     news = found.news_of(each.file.id) else continue
     Log.line("still-recording: {side.name}'s {each.file.name} {system.unquoted_line(news)}")
+  }
+
+  for id, fit in strays.find(recorder).files {
+    name = found.found.get(id)?.name else recorder.catalog.file(id).name
+    news =
+      "is a stray, with {final_list.length(fit.length)} of sound in {final_list.length(fit.time)}"
+    Log.line(
+      "still-recording: {side.name}'s {name} {system.unquoted_line(news)}, so --omit leaves it out"
+    )
   }
 
   found
@@ -116,6 +128,15 @@ pub fn plan(
     }
   }
 
+  // With any closed session, no stray is used. A fade's sound is from its own part's file.
+  claim if succeeds and not closed.is_empty() {
+    every line in result.lines {
+      if line.part.content is :sound(side, file, _, _) {
+        not strays.find(meeting.recorder(side)).files.has(file)
+      }
+    }
+  }
+
   // No sound is used that the list rules out, unless that was for the loss of its file.
   spec listed = grading.grade(meeting, end)
   claim if succeeds {
@@ -135,17 +156,23 @@ pub fn plan(
     }
   }
 
+  intruders = if closed.is_empty() {
+    [Strays {}, Strays {}]
+  } else {
+    [strays.find(meeting.recorder(:main)), strays.find(meeting.recorder(:backup))]
+  }
+
   left_out = closed.map(
     ((from, to)) => omissions.widen(
       from,
       to,
       meeting.setup.limits.slack,
-      meeting.recorder(:main).track.losses,
-      meeting.recorder(:backup).track.losses,
+      meeting.recorder(:main).track.losses + intruders[0].times,
+      meeting.recorder(:backup).track.losses + intruders[1].times,
     )
   )
 
-  choices = salvage.choices(meeting, end, found)
+  choices = salvage.choices(meeting, end, found).map(choice => strays.leave_out(choice, intruders))
   var lines = parts.divide(choices, left_out).map(part => line_for(part, meeting, found))
   fades.add(edit lines, fade, Material { meeting, found, choices, left_out })
   made = Plan { setup: meeting.setup, found, lines }
@@ -163,7 +190,7 @@ fn Plan.samples(self) -> Int { @lines.sum(line => line.samples) }
 fn line_for(part: Part, meeting: Meeting, found: [Recordings; 2]) -> Line {
   rate = meeting.setup.main_format.rate
   match part.content {
-    :omitted | :withheld => Line { part, samples: 0 }
+    :omitted | :withheld | :stray => Line { part, samples: 0 }
     :gap(_, _) => Line { part, samples: (part.end - part.start) * rate / 1s }
     :sound(side, file, _, _) => {
       (from, to) = meeting.recorder(side).track.bytes_between(part.start, part.end)
@@ -181,7 +208,7 @@ pub fn Plan.write(self, add: fn([u8]) fails io.Error) {
   silence = List.filled(2 * silence_step, u8(0))
   for number, line in @lines {
     match line.part.content {
-      :omitted | :withheld => {}
+      :omitted | :withheld | :stray => {}
       :gap(_, _) => for done in 0..line.samples by silence_step {
         stop_if_interrupted()
         add(silence.first_items(2 * (line.samples - done)))

@@ -5,12 +5,14 @@ import ./salvage { Choice }
 import ./spans { Side }
 import ./track { FileId }
 
-// A `gap` becomes silence. Time is `withheld` if all that captured it may be from an omitted time.
+// A `gap` becomes silence. Time is `withheld` if all that captured it may be from an omitted time,
+// and is `stray` if a stray file took it and the other recorder doesn't have it.
 pub type Content =
   | sound(Side, FileId, Quality, is_hushed: Bool)
   | gap(main: Failure, backup: Failure)
   | omitted
   | withheld
+  | stray
 
 // One line of the index.
 pub data Part { start: Duration, end: Duration, content: Content }
@@ -45,7 +47,12 @@ pub spec fn is_right(
     :sound(side, file, quality, _) => stretch.offer(side) == :captured(file, quality)
       and is_usable(side, moment, choice, left_out)
       and (side == choice.listed or not is_usable(choice.listed, moment, choice, left_out))
-    :gap(main, backup) => stretch.main == :failed(main) and stretch.backup == :failed(backup)
+    :gap(main, backup) => stretch.main == :failed(main)
+      and stretch.backup == :failed(backup)
+      and main is not :stray
+      and backup is not :stray
+    :stray => (stretch.main, stretch.backup) is (:failed(:stray), :failed(_))
+      | (:failed(_), :failed(:stray))
     :omitted => false
     :withheld => (stretch.main is :captured(_, _) or stretch.backup is :captured(_, _))
       and not is_usable(:main, moment, choice, left_out)
@@ -152,7 +159,7 @@ fn content_at(moment: Duration, choice: Choice, left_out: [Omission]) -> Content
   }
 
   if (stretch.main, stretch.backup) is (:failed(main), :failed(backup)) {
-    :gap(main, backup)
+    if main is :stray or backup is :stray { :stray } else { :gap(main, backup) }
   } else {
     :withheld
   }

@@ -40,6 +40,7 @@ pub data Piece {
   to: Size,
   sound: Sound,
   is_unsure: Bool,
+  written_at: Duration,
 }
 
 // Time in which nothing was recorded. Its place is a guess: all that the recorder was holding when
@@ -300,7 +301,17 @@ fn cut_up(
     if until <= at { continue }
     from = format.part_way(write.from, write.to, index, count)
     to = format.part_way(write.from, write.to, index + 1, count)
-    pieces.push(Piece { start: at, end: until, file: write.file, from, to, sound, is_unsure })
+    pieces.push(Piece {
+      start: at,
+      end: until,
+      file: write.file,
+      from,
+      to,
+      sound,
+      is_unsure,
+      written_at: write.at,
+    })
+
     at = until
   }
 

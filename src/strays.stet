@@ -1,0 +1,96 @@
+// Finds files that hold far more sound than there was time for, such as one that was copied into a
+// recorder's folder. Their sound may be from any time, so no cut can be sure to leave it out.
+import ./coverage { Offer, Stretch }
+import ./pcm { Format }
+import ./recorder { Recorder }
+import ./salvage { Choice }
+import ./track { FileId, LostTime, Piece, Track }
+
+// How long a file's sound is, and how much time the watcher could give it.
+pub data Fit { length: Duration = 0s, time: Duration = 0s }
+
+fn Fit.is_stray(self) -> Bool { @length > @time * 2 and @length > @time + 2s }
+
+// A stray takes time from the recorder's own writes, so those that follow it are placed late, just
+// as they may be after lost time. `times` has each such stretch, in order.
+pub data Strays { files: Map<FileId, Fit> = Map(), times: List<LostTime> = [] }
+
+pub fn find(recorder: Recorder) -> Strays {
+  recorded = recorder.track
+  var files = Map<FileId, Fit>()
+  for extent in recorder.catalog.heard {
+    files.get_or_insert(extent.file, Fit {}).length += recorded.format.duration(extent.size())
+  }
+
+  for piece in recorded.pieces {
+    files.get_or_insert(piece.file, Fit {}).time += piece.end - piece.start
+  }
+
+  files.retain((_, fit) => fit.is_stray())
+  var times = List<LostTime>(), first: Size? = none
+  for index in 0..=recorded.pieces.size {
+    if recorded.pieces.get(index) is some(piece) and files.has(piece.file) {
+      first = first else index
+    } else if first.take() is some(start) {
+      times.push(time_taken(recorded, start, index))
+    }
+  }
+
+  Strays { files, times }
+}
+
+// Returns the time that was taken by the strays' pieces from `first` up to `end`.
+fn time_taken(recorded: Track, first: Size, end: Size) -> LostTime {
+  pieces = recorded.pieces
+
+  // Writes that were still waiting to be placed were moved earlier, to make room.
+  var moved = first
+  while moved > 0 and pieces[moved - 1].written_at > pieces[moved].start + recorded.limits.slack {
+    moved -= 1
+  }
+
+  start = pieces[moved].start
+  next = pieces.get(end)
+    else return LostTime { start, end: pieces[end - 1].end, doubtful_until: pieces[end - 1].end }
+
+  // The recorder may take several writes to catch up.
+  var last = end
+  while pieces.get(last + 1) is some(piece) and is_squeezed(piece, recorded.format) { last += 1 }
+  LostTime { start, end: next.start, doubtful_until: pieces[last].written_at }
+}
+
+// Whether it's short of time by more than a fast clock would explain.
+fn is_squeezed(piece: Piece, format: Format) -> Bool {
+  format.duration(piece.to - piece.from) > (piece.end - piece.start) * 101 / 100
+}
+
+// Returns the last time that a stray took, of those that had begun by this moment.
+fn Strays.latest(self, moment: Duration) -> LostTime? {
+  @times[..@times.partition_point(time => time.start <= moment)].last()
+}
+
+// Rules out the strays' sound, and the rest of the time that they took.
+pub fn leave_out(choice: Choice, strays: [Strays; 2]) -> Choice {
+  stretch = Stretch {
+    ..choice.stretch,
+    main: strays[0].offer_for(choice.stretch.main, choice.stretch.start),
+    backup: strays[1].offer_for(choice.stretch.backup, choice.stretch.start),
+  }
+
+  // The writes that follow a stray would repeat what the other recorder has filled in.
+  (own, other) = (choice.listed, choice.listed.other())
+  is_late =
+    strays[Int(own)].latest(stretch.start) is some(time) and stretch.start < time.doubtful_until
+  is_replaced = is_late and stretch.offer(other).rank() >= stretch.offer(own).rank()
+  Choice { stretch, listed: if is_replaced { other } else { own } }
+}
+
+// It makes no difference if the clerk has since deleted the stray.
+fn Strays.offer_for(self, offer: Offer, moment: Duration) -> Offer {
+  is_taken = @latest(moment) is some(time) and moment < time.end
+  match offer {
+    :captured(file, _) if is_taken or @files.has(file) => :failed(:stray)
+    :failed(:gone) if is_taken => :failed(:stray)
+    else => offer
+  }
+}
