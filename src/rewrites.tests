@@ -83,3 +83,121 @@ test "a recorder that records over an old file is followed, even if its input is
     ]
   })
 }
+
+// A count of frames, in a file that has 12 s of the meeting.
+type Frames = Int where 1 <= it <= 24_000
+type Chunks = Int where 1 <= it <= 12
+type Opening = speech | before_the_meeting | zeros | stuck
+type Damage = unharmed | cut(Frames) | emptied | removed | start_overwritten
+type Way = over_it | renamed_over_it | from_the_cut
+type Watching = throughout | restarted_before | restarted_midway | away
+
+// Main's 1.raw is damaged at 14 s. From 17 s, all but `short_by` of it is put back: `first` at
+// once, and then a chunk in each half second. Main may go on in that file from 26 s.
+data Rewrite {
+  opening: Opening,
+  damage: Damage,
+  way: Way,
+  first: Frames,
+  later: Chunks,
+  short_by: Frames?,
+  watching: Watching,
+  has_gap: Bool,
+  is_used_again: Bool,
+}
+
+fn spoil(damage: Damage) {
+  match damage {
+    :unharmed => {}
+    :cut(frames) => cut_to("a/1.raw", bytes_of("a/1.raw").size - 2 * frames)
+    :emptied => cut_to("a/1.raw", 0)
+    :removed => scenarios.remove_file("a/1.raw")
+    :start_overwritten => scenes.write_at("a/1.raw", 0, samples(:speech, 200s, 201s))
+  }
+}
+
+fn sit_through(rewrite: Rewrite) -> Sitting {
+  if rewrite.opening is :before_the_meeting { append("a/1.raw", samples(:speech, 100s, 110s)) }
+  var room = Room.new(), watcher = start_watch()
+  sitting = Sitting.from(room.now)
+  opening: Signal = match rewrite.opening {
+    :speech | :before_the_meeting => :speech
+    :zeros => :zeros
+    :stuck => :stuck_loop
+  }
+
+  room.record(2s, opening, none)
+  room.record(10s, :speech, none)
+  room.files[0] = "a/2.raw"
+  meanwhile: Signal? = if rewrite.has_gap { none } else { :speech }
+  room.record(2s, meanwhile, none)
+  saved = bytes_of("a/1.raw")
+  if rewrite.watching is :away { watcher.signal(:kill) }
+  spoil(rewrite.damage)
+  room.record(2s, meanwhile, none)
+  if rewrite.watching is :restarted_before { watcher = restart(watcher) }
+  room.record(1s, meanwhile, none)
+
+  path = if rewrite.way is :renamed_over_it { "a/.part" } else { "a/1.raw" }
+  if rewrite.way is :over_it { cut_to("a/1.raw", 0) }
+  start = scenarios.read_file_bytes(path)?.size else 0
+  size = max(saved.size - 2 * (rewrite.short_by else 0), start)
+  var copied = start
+  for chunk in 0..=12 {
+    first = min(start + 2 * rewrite.first, size)
+    to = first + (size - first) * min(chunk, rewrite.later) / rewrite.later
+    append(path, saved[copied..to])
+    copied = to
+    room.record(scenes.burst, meanwhile, none)
+    if chunk == 3 and rewrite.watching is :restarted_midway { watcher = restart(watcher) }
+  }
+
+  if rewrite.way is :renamed_over_it { scenes.rename("a/.part", "a/1.raw") }
+  room.record(1.5s, meanwhile, none)
+  if rewrite.watching is :away { watcher = start_watch() }
+  room.record(1s, meanwhile, none)
+  room.files[0] = if rewrite.is_used_again { "a/1.raw" } else { "a/3.raw" }
+  room.record(9s, :speech, none)
+  watcher.signal(:int)
+  room.record(1s, :speech, none)
+  expect watcher.wait_for_exit(1m) is some(0 | 1)
+  sitting
+}
+
+fn restart(watcher: scenarios.HostProcess) -> scenarios.HostProcess {
+  watcher.signal(:kill)
+  start_watch()
+}
+
+// This goes by what's in the files in the end, and not by the journal or the list.
+fn expect_in_place(sitting: Sitting, has_gap: Bool) {
+  result = run_join()
+  recording = sittings.joined()
+  left = ["1", "2", "3"].filter_map(name => scenarios.read_file_bytes("a/{name}.raw"))
+  expect (joined_seconds() - 35.0).abs() <= 0.5
+  expect not sittings.has_any_of(samples(:speech, 100s, 110s))
+  for second in 0..35 {
+    said = sitting.main_at(second)
+    places = recording.find_all_bytes(said[2500..2516])
+    expect places.size <= 1 and places.all(at => (at - second * 4000 - 2500).abs() <= 2000)
+    if left.any(file => file.contains(said)) { expect places.size == 1 }
+  }
+
+  if has_gap {
+    expect result.exit_code == 1 and recording[13 * 4000..25 * 4000].all(byte => byte == 0)
+    listed = scenarios.read_file("m/list.txt") else ""
+    expect listed.lines().all(line => {
+      [start, end, _, "main", ..] = line.words().list() else return true
+      end < "09:00:13" or start > "09:00:25"
+    })
+  }
+
+  _ = run_join(omitting(1, 11))
+  expect not sitting.leaks(1s, 11s)
+}
+
+test "however a file is put back, what it has is joined once, at the time that it was said" (
+  rewrite: Rewrite,
+) with scenarios {
+  with_folders(() => expect_in_place(sit_through(rewrite), rewrite.has_gap))
+}
