@@ -96,6 +96,12 @@
   original, only what follows that is new sound.
 - A copy only stands in for its original if it's given that one's name. So a file may be copied back
   from another disk. It's taken to be cut short if that stops part way for 3 s.
+- Sound that has been heard in a file is never new sound when a file with that name or inode has it
+  again, at the same bytes. That gets a copy's note. Only what follows the last of it can be new.
+- A recorder that goes on in a file that was cut short, or partly put back, may lose its first
+  quarter of a second there, since that could have some of the earlier sound (rule 9).
+- A file that takes the place of another is left unread for up to half a second of its sound, until
+  it reaches that one's first checksum. If it begins with the same bytes, there's no such limit.
 - Both folders have to exist when a meeting begins. A folder or a journal that fails later gets a
   note, and the watch goes on. Sound that can only be read later keeps its time.
 
@@ -138,7 +144,7 @@
 - Every file that has lost part of the meeting gets a note, even if the list didn't name it. A
   folder that can't be read counts as empty.
 - A file that's back counts as before, so the rows are those that the list would have had with it.
-  So does one that the watcher saw overwritten or cut short, if all of it has been put back.
+  So does one that the watcher saw overwritten or cut short, as far as it has been put back.
 - A file that changes while the recording is being written is an error.
 - A range's times have seconds, and may have a fraction. Whether it's outside the meeting is judged
   before the slack is added.

@@ -80,6 +80,28 @@ pub fn Catalog.add_write(edit self, write: Write) {
 
 pub fn Catalog.marks_of(self, id: FileId) -> [Mark] { @marks.get(id) else [] }
 
+// Returns the first byte of a file that was listened to, if any was.
+pub fn Catalog.first_heard(self, id: FileId) -> Size? {
+  @heard.first_where(extent => extent.file == id)?.from
+}
+
+// The recordings whose place a file has taken, and whose sound it may be about to have again. It's
+// no longer taken for one once it has had a whole window of other sound.
+pub fn Catalog.displaced_by(self, file: File) -> List<FileId> {
+  @files.filter_map((id, other) => {
+    is_displaced = (other.presence is not :present or other.cut_to is not none)
+      and (other.inode == file.inode or other.name == file.name)
+    if not is_displaced or other.copied is not none or other.followed <= file.followed {
+      return none
+    }
+
+    start = @first_heard(file.id) else file.followed
+    known = @marks_of(id)
+    next = known.get(known.partition_point(mark => mark.from < start))
+    if known.is_empty() or (next is some(mark) and mark.to <= file.followed) { none } else { id }
+  })
+}
+
 // The recordings that have had some sound in the meeting, in the order that it was heard.
 pub fn Catalog.with_sound(self) -> List<FileId> {
   @marks.keys().filter(id => @file(id).copied is none)

@@ -1,7 +1,7 @@
 // Tells a copy of one of the meeting's files from a new recording. A stuck input writes equal files
 // too, so it takes a window of sound that's neither flat nor part of a loop to show a copy.
 import io
-import ./catalog { Catalog, Copied, Listed }
+import ./catalog { Catalog, Copied, File, Listed }
 import ./folder
 import ./marks { Mark }
 import ./pcm { Format }
@@ -14,8 +14,9 @@ const head_size = 512
 const compared_size = 64
 
 // A `recording` has new sound from this byte on, which is 0 unless it was added to a whole copy. A
-// file is `undecided` while it has begun as another does, and has nothing yet that would tell.
-pub type Verdict = recording(from: Size) | copied(Copied) | undecided
+// file is `undecided` while it has begun as another does, and has nothing yet that would tell. It's
+// a `stub` if that other is one that it has replaced, and then it isn't read until it does tell.
+pub type Verdict = recording(from: Size) | copied(Copied) | undecided | stub
 
 // The file was renamed, replaced or cut short while it was being read.
 pub type Changed {}
@@ -68,6 +69,91 @@ pub fn Copies.judge(
   }
 
   if alike.is_empty() { :recording(0) } else { :undecided }
+}
+
+// Judges what a file has gained, by the marks of the recordings whose place it has taken. Returns
+// none if there's no sign of their sound in that.
+pub fn Copies.judge_rewrite(
+  self,
+  catalog: Catalog,
+  file: File,
+  listed: Listed,
+  on_progress: fn(),
+) -> Verdict? {
+  displaced = catalog.displaced_by(file)
+  var latest: Copied? = none
+  for id in displaced {
+    for mark in reverse catalog.marks_of(id) {
+      if mark.to <= (latest?.mark.to else file.followed) { break }
+      if mark.to > listed.size { continue }
+      on_progress()
+      if @holds(listed, mark) { latest = Copied { of: id, mark } }
+    }
+  }
+
+  // What has been read already was no new sound either, and calling it a copy takes that back.
+  was_read = catalog.first_heard(file.id) is not none
+  if latest is some(copied) {
+    if was_read or @still_repeats(catalog, copied, listed) { return :copied(copied) }
+    return :recording(@end_of_old(catalog, copied.of, listed, copied.mark.to, on_progress))
+  }
+
+  if was_read { return none }
+  if file.followed == 0 and displaced.any(id => @is_stub_of(catalog, id, listed)) { return :stub }
+
+  cut = displaced.first_where(id => catalog.file(id).cut_to == file.followed) else return none
+  :recording(@end_of_old(catalog, cut, listed, file.followed, on_progress))
+}
+
+// Whether a file is too short for the first mark of one that it has replaced, and may well be its
+// start. An inode that's used again after a file has left shows nothing.
+fn Copies.is_stub_of(self, catalog: Catalog, id: FileId, listed: Listed) -> Bool {
+  (old_file, first) = (catalog.file(id), catalog.marks_of(id)[0])
+  if first.to <= listed.size or (old_file.presence is :left and old_file.name != listed.name) {
+    return false
+  }
+
+  // The first window has no mark, and nor has any that's flat.
+  step = @format.bytes_in(sound.window)
+  flat_to = @end_of_flat(listed, max(first.to - 3 * step, 0), () => {})
+  if first.to <= flat_to + 2 * step { return true }
+
+  // What it had before the meeting has no marks, and may be of any length.
+  head = @read(listed, 0, @format.whole_frames(min(listed.size, head_size)))
+  @heads.get(id)?.starts_with(head) == true and sound.is_distinctive(@format, head)
+}
+
+// Returns where new sound can begin in a file that has an earlier one's up to `from`. The window
+// that follows may have some of each.
+fn Copies.end_of_old(
+  self,
+  catalog: Catalog,
+  id: FileId,
+  listed: Listed,
+  from: Size,
+  on_progress: fn(),
+) -> Size {
+  next = catalog.marks_of(id).first_where(mark => mark.to > from)
+  was_flat_to = max(next?.from else catalog.file(id).followed, from)
+  end = min(@end_of_flat(listed, from, on_progress), was_flat_to)
+  if next is some(mark) and end >= mark.from { min(mark.to, listed.size) } else { end }
+}
+
+// Returns the end of the run of equal frames that begins at this byte, or that byte if there's
+// none.
+fn Copies.end_of_flat(self, listed: Listed, from: Size, on_progress: fn()) -> Size {
+  (frame, step) = (@format.frame_bytes(), @format.bytes_in(sound.window))
+  var end = from + frame
+  while end < listed.size {
+    on_progress()
+    frames = @read(listed, end - frame, min(end + step, listed.size))
+    var same = frame
+    while same < frames.size and frames[same] == frames[same - frame] { same += 1 }
+    end += @format.whole_frames(same) - frame
+    if same < frames.size { break }
+  }
+
+  if end > from + frame { end } else { from }
 }
 
 // Whether what has been added to a copy is more of its original.

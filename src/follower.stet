@@ -189,8 +189,8 @@ fn Follower.has_new_sound(
 
   @copies.remember(id, listed)
   if file.followed == 0 { _ = @undecided_since.get_or_insert(id, @stopwatch.now()) }
-  if not @undecided_since.has(id) { return true }
   match @judge(grown, index, send) catch Changed(_) { return false } {
+    :stub => false
     :undecided => not @holds_back(grown, index, send)
     :recording(from) => {
       @undecided_since.swap_remove(id)
@@ -198,8 +198,9 @@ fn Follower.has_new_sound(
       true
     }
     :copied(copied) => {
+      // Anything after the mark is left for the next look, since it may be new.
       @undecided_since.swap_remove(id)
-      @update(File { ..file, followed: listed.size, copied }, send)
+      @update(File { ..file, followed: copied.mark.to, copied }, send)
       false
     }
   }
@@ -213,13 +214,21 @@ fn Follower.judge(
   send: fn(take News),
 ) -> copies.Verdict {
   (id, listed) = grown[index]
-  var candidates = @catalog.with_sound(), reported_at = @stopwatch.now()
+  (stopwatch, side, file) = (@stopwatch, @source.side, @catalog.file(id))
+  var reported_at = stopwatch.now()
+  rewritten = @copies.judge_rewrite(@catalog, file, listed, () => {
+    report_reading(edit reported_at, stopwatch, side, send)
+  })
+
+  if rewritten is some(verdict) { return verdict }
+  if not @undecided_since.has(id) { return :recording(file.followed) }
+
+  var candidates = @catalog.with_sound()
   for (other, found) in grown {
     is_unheard = @catalog.marks_of(other).is_empty() and @catalog.file(other).copied is none
     if is_unheard and found.size > listed.size { candidates.push(other) }
   }
 
-  (stopwatch, side) = (@stopwatch, @source.side)
   @copies.judge(@catalog, id, listed, candidates, @ear, () => {
     report_reading(edit reported_at, stopwatch, side, send)
   })

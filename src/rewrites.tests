@@ -201,3 +201,33 @@ test "however a file is put back, what it has is joined once, at the time that i
 ) with scenarios {
   with_folders(() => expect_in_place(sit_through(rewrite), rewrite.has_gap))
 }
+
+const at_once = Rewrite {
+  opening: :speech,
+  damage: :unharmed,
+  way: :over_it,
+  first: 24_000,
+  later: 1,
+  short_by: none,
+  watching: :throughout,
+  has_gap: true,
+  is_used_again: false,
+}
+
+test "a copy that stops before the file's first checksum is no new sound" with scenarios {
+  (opening, way) =
+    (each<Opening>(:speech, :before_the_meeting), each(Way.over_it, Way.renamed_over_it))
+  rewrite = Rewrite { ..at_once, opening, way, short_by: 23_600 }
+  with_folders(() => expect_in_place(sit_through(rewrite), has_gap: true))
+}
+
+test "what's left of a file whose start is overwritten keeps its time" with scenarios {
+  rewrite = Rewrite {
+    ..at_once,
+    damage: :start_overwritten,
+    way: :from_the_cut,
+    is_used_again: each(false, true),
+  }
+
+  with_folders(() => expect_in_place(sit_through(rewrite), has_gap: true))
+}

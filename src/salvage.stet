@@ -91,18 +91,21 @@ fn revised(listed: Offer, again: Offer) -> Offer {
   if listed is :captured(_, _) | :failed(:overwritten) { again } else { listed }
 }
 
-// What a watcher would say of the files that are back.
+// What a watcher would say of the files that are back, in whole or in part.
 fn returns_of(meeting: Meeting, side: Side, found: Recordings) -> List<Event> {
   var events = List<Event>()
   for id, recording in found.found {
     file = meeting.recorder(side).catalog.file(id)
-    is_whole = recording.remains.is_whole
-    now = File {
-      ..file,
-      presence: if is_whole or file.presence is :left { :present } else { file.presence },
-      cut_to: if is_whole { none } else { file.cut_to },
+    end = recording.remains.marks.last()?.to else 0
+    cut_to = if recording.remains.is_whole {
+      none
+    } else if file.has_lost(end) {
+      some(end)
+    } else {
+      file.cut_to
     }
 
+    now = File { ..file, presence: :present, cut_to }
     if now != file { events.push(:file(side, now)) }
   }
 

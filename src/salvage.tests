@@ -63,10 +63,8 @@ test "a file that's back counts as before" {
   expect play.sources(15s) == [("main", 45)]
 }
 
-test "a file that's back in part is used for that part, unless it was overwritten" {
+test "a file that's back in part is used for that part" {
   var play = meeting_with(:off)
-  play.lose_file(:main, 1, :left)
+  play.lose_file(:main, 1, each(:left, :overwritten))
   expect play.sources(8s) == [("main", 23), ("neither", 30), ("main", 45)]
-  play.lose_file(:main, 1, :overwritten)
-  expect play.sources(8s) == [("main", 15), ("neither", 30), ("main", 45)]
 }
