@@ -4,6 +4,7 @@ import io
 import system { FileTime }
 import server/scenarios { main_host }
 import ./scenes { Room, bytes_of, cut_to, lines_with, rows_of, start_watch, write_at }
+import ./signals { mono }
 import ./sittings { Sitting, index_text, run_join, with_folders }
 
 fn zero(path: Path, from: Size, to: Size) { write_at(path, from, List.filled(to - from, u8(0))) }
@@ -44,4 +45,51 @@ test "zeros that a power cut leaves are a loss, and don't fill the outage" with 
     expect run_join().exit_code == 1 and index_text().contains("Time not captured: 0:00:17.0")
     expect sitting.contents() == "main 0-15, zeros 17, main 32-45"
   })
+}
+
+// A count of frames, in a file of 20 s. The last 2 s may not have reached the journal.
+type Place = Int where 0 <= it <= 36_000
+type Length = Int where 1000 <= it <= 40_000
+type Lost = Int where 1 <= it <= 2000
+
+// The zeros run to the end of the file if they have no length. The file may lose its end as well.
+data Harm { from: Place, length: Length?, short_by: Lost?, is_watched: Bool, is_used_again: Bool }
+
+// Main stops at 20 s, when its file is harmed, and goes on from 32 s. This cuts up the files as
+// they are at the end.
+fn expect_zeros_lost(harm: Harm) {
+  with_folders(() => {
+    var room = Room.new(), watcher = start_watch()
+    (began, sitting) = (room.now, Sitting.from(room.now))
+    room.record(20s, :speech, none)
+    if harm.is_watched { room.record(1s, none, none) } else { watcher.signal(:kill) }
+    zero("a/1.raw", 2 * harm.from, min(2 * (harm.from + (harm.length else 40_000)), 80_000))
+    cut_to("a/1.raw", 80_000 - 2 * (harm.short_by else 0))
+    room.record(began + 30s - room.now, none, none)
+    if not harm.is_watched { watcher = start_watch() }
+    room.record(2s, none, none)
+    if not harm.is_used_again { room.files[0] = "a/2.raw" }
+    room.record(8s, :speech, none)
+    watcher.signal(:int)
+    room.record(1s, :speech, none)
+    expect watcher.wait_for_exit(1m) == 1
+    expect lines_with("ALARM", watcher).any(line => line.contains("1.raw"))
+
+    // Each moment is listed just if its sound is still there, give or take a window.
+    files = ["1", "2"].filter_map(name => scenarios.read_file_bytes("a/{name}.raw"))
+    for half in 1..79 {
+      time = scenes.burst * half
+      near = sitting.said[0][mono.bytes_in(time - 500ms)..mono.bytes_in(time + 500ms)]
+      if scenes.listed_around(began + time, watcher) is some(bytes) {
+        expect near.contains(bytes)
+      } else {
+        expect not files.any(file => file.contains(near))
+      }
+    }
+  })
+}
+
+test "wherever zeros take the place of sound, just that sound is listed as lost" (harm: Harm)
+    with scenarios {
+  expect_zeros_lost(harm)
 }
