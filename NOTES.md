@@ -100,6 +100,8 @@
   again, at the same bytes. That gets a copy's note. Only what follows the last of it can be new.
 - A recorder that goes on in a file that was cut short, or partly put back, may lose its first
   quarter of a second there, since that could have some of the earlier sound (rule 9).
+- Any one value counts as zeros in place of sound. They're a loss as far as they run, even past what
+  was heard. A file that has been begun again, is growing and has nothing else is a dead input's.
 - A file that takes the place of another is left unread for up to half a second of its sound, until
   it reaches that one's first checksum. If it begins with the same bytes, there's no such limit.
 - Both folders have to exist when a meeting begins. A folder or a journal that fails later gets a

@@ -89,8 +89,13 @@ pub fn Catalog.first_heard(self, id: FileId) -> Size? {
 // no longer taken for one once it has had a whole window of other sound.
 pub fn Catalog.displaced_by(self, file: File) -> List<FileId> {
   @files.filter_map((id, other) => {
-    is_displaced = (other.presence is not :present or other.cut_to is not none)
-      and (other.inode == file.inode or other.name == file.name)
+    // An inode that's used again after a file has left shows nothing.
+    is_displaced = if other.presence is :left {
+      other.name == file.name
+    } else {
+      other.has_lost(other.followed) and (other.inode == file.inode or other.name == file.name)
+    }
+
     if not is_displaced or other.copied is not none or other.followed <= file.followed {
       return none
     }

@@ -13,6 +13,8 @@ import ./track { FileId }
 const head_size = 512
 const compared_size = 64
 
+const shortest_flat = 10ms
+
 // A `recording` has new sound from this byte on, which is 0 unless it was added to a whole copy. A
 // file is `undecided` while it has begun as another does, and has nothing yet that would tell. It's
 // a `stub` if that other is one that it has replaced, and then it isn't read until it does tell.
@@ -98,20 +100,44 @@ pub fn Copies.judge_rewrite(
     return :recording(@end_of_old(catalog, copied.of, listed, copied.mark.to, on_progress))
   }
 
-  if was_read { return none }
-  if file.followed == 0 and displaced.any(id => @is_stub_of(catalog, id, listed)) { return :stub }
+  if was_read or displaced.is_empty() { return none }
+  if displaced.first_where(id => catalog.file(id).cut_to == file.followed) is some(cut) {
+    return :recording(@end_of_old(catalog, cut, listed, file.followed, on_progress))
+  }
 
-  cut = displaced.first_where(id => catalog.file(id).cut_to == file.followed) else return none
-  :recording(@end_of_old(catalog, cut, listed, file.followed, on_progress))
+  if file.followed > 0 {
+    return :recording(@end_of_flat(listed, file.followed, on_progress))
+  }
+
+  for id in displaced {
+    if @end_of_blank(catalog, id, listed, on_progress) is some(end) { return :recording(end) }
+  }
+
+  if displaced.any(id => @is_stub_of(catalog, id, listed)) { :stub } else { none }
+}
+
+// If a file has only zeros where an earlier one had its marks, returns where they end. A recorder
+// with a dead input may be writing them, but then the file is fresh, and they're all that it has.
+fn Copies.end_of_blank(
+  self,
+  catalog: Catalog,
+  id: FileId,
+  listed: Listed,
+  on_progress: fn(),
+) -> Size? {
+  (known, first) = (catalog.file(id).followed, catalog.marks_of(id)[0])
+  common = min(known, listed.size)
+  start = [first.to, first.from].first_where(edge => edge < common) else 0
+  end = @end_of_flat(listed, start, on_progress)
+  is_being_recorded = listed.is_fresh and end == listed.size and end != known
+  if end < common or is_being_recorded { none } else { end }
 }
 
 // Whether a file is too short for the first mark of one that it has replaced, and may well be its
-// start. An inode that's used again after a file has left shows nothing.
+// start.
 fn Copies.is_stub_of(self, catalog: Catalog, id: FileId, listed: Listed) -> Bool {
-  (old_file, first) = (catalog.file(id), catalog.marks_of(id)[0])
-  if first.to <= listed.size or (old_file.presence is :left and old_file.name != listed.name) {
-    return false
-  }
+  first = catalog.marks_of(id)[0]
+  if first.to <= listed.size { return false }
 
   // The first window has no mark, and nor has any that's flat.
   step = @format.bytes_in(sound.window)
@@ -123,8 +149,9 @@ fn Copies.is_stub_of(self, catalog: Catalog, id: FileId, listed: Listed) -> Bool
   @heads.get(id)?.starts_with(head) == true and sound.is_distinctive(@format, head)
 }
 
-// Returns where new sound can begin in a file that has an earlier one's up to `from`. The window
-// that follows may have some of each.
+// Returns where new sound can begin in a file that has an earlier one's up to `from`. Zeros in
+// place of the rest are a loss, however far they run, and the window at each end of them may be
+// mixed.
 fn Copies.end_of_old(
   self,
   catalog: Catalog,
@@ -133,14 +160,19 @@ fn Copies.end_of_old(
   from: Size,
   on_progress: fn(),
 ) -> Size {
-  next = catalog.marks_of(id).first_where(mark => mark.to > from)
-  was_flat_to = max(next?.from else catalog.file(id).followed, from)
-  end = min(@end_of_flat(listed, from, on_progress), was_flat_to)
-  if next is some(mark) and end >= mark.from { min(mark.to, listed.size) } else { end }
+  known = catalog.marks_of(id)
+  changed = min(past_mark(known, @end_of_flat(listed, from, on_progress)), listed.size)
+  end = @end_of_flat(listed, changed, on_progress)
+  if end > changed { min(past_mark(known, end), listed.size) } else { end }
 }
 
-// Returns the end of the run of equal frames that begins at this byte, or that byte if there's
-// none.
+// Returns the end of the mark that has this byte, or else the byte itself.
+fn past_mark(known: [Mark], byte: Size) -> Size {
+  known.first_where(mark => mark.from <= byte < mark.to)?.to else byte
+}
+
+// Returns the end of the run of equal frames that begins at this byte, or that byte if the run is
+// short enough to be part of a sound.
 fn Copies.end_of_flat(self, listed: Listed, from: Size, on_progress: fn()) -> Size {
   (frame, step) = (@format.frame_bytes(), @format.bytes_in(sound.window))
   var end = from + frame
@@ -153,7 +185,7 @@ fn Copies.end_of_flat(self, listed: Listed, from: Size, on_progress: fn()) -> Si
     if same < frames.size { break }
   }
 
-  if end > from + frame { end } else { from }
+  if end - from >= @format.bytes_in(shortest_flat) { end } else { from }
 }
 
 // Whether what has been added to a copy is more of its original.

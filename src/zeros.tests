@@ -39,11 +39,13 @@ test "zeros that a power cut leaves are a loss, and don't fill the outage" with 
     room.files = ["a/2.raw", "b/2.raw"]
     room.record(14s, :speech, :speech)
     expect second.wait_for_exit(30s) == 1
+
+    // Backup writes a moment after main, so its sound is placed that much later and lasts longer.
     expect rows_of(second).filter(row => not row.contains("neither"))
-      == ["0-15 main 1.raw", "32-45 main 2.raw"]
-    expect lines_with("NOT CAPTURED: 0:00:17.0", second).size == 1
-    expect run_join().exit_code == 1 and index_text().contains("Time not captured: 0:00:17.0")
-    expect sitting.contents() == "main 0-15, zeros 17, main 32-45"
+      == ["0-15 backup 1.raw", "32-45 main 2.raw"]
+    expect lines_with("NOT CAPTURED: 0:00:16.99", second).size == 1
+    expect run_join().exit_code == 1 and index_text().contains("Time not captured: 0:00:16.99")
+    expect sitting.contents() == "backup 0-15, zeros 17, main 32-45"
   })
 }
 
