@@ -82,7 +82,8 @@
   One that has none, being flat throughout or from before the meeting, is taken to be the same while
   it has its name or its inode and is no shorter.
 - A file of the meeting that's overwritten or cut short raises an alarm. What it has lost counts as
-  not captured, and what's left keeps its time.
+  not captured, and what's left keeps its time. One that's damaged before its end, and still has that
+  end, is the same file. It gets an alarm when it has a new hole.
 - One that leaves the folder gets a note, and is listed only where the other recorder is worse.
   All of them leave if the folder itself does. One that has come back counts as before.
 - A new file that repeats, from its start, another file of this meeting in its folder is a copy,

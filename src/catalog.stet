@@ -1,8 +1,14 @@
 // Keeps track of one recorder's files as they're created, renamed, cut short, overwritten and
 // removed.
 import json { Json }
-import ./marks { Mark }
+import ./marks { Hole, Mark }
 import ./track { FileId, Write }
+
+// A power cut takes what the system hadn't yet written out, which is within about the last minute.
+const recent_marks = 240
+
+// A file that changes without growing is checked at about this many places.
+const probe_count = 64
 
 // A file that has `left` may have been moved elsewhere, and may come back, as when a disk is
 // mounted again. One that's `overwritten` is gone for good.
@@ -18,6 +24,7 @@ pub data File {
   // How many of those are left, if it has been cut short. What's added after that is a new File.
   cut_to: Size? = none,
   copied: Copied? = none,
+  holes: List<Hole> = [],
 }
 
 // Says that a file is only a copy of another, and has the mark that showed it.
@@ -25,8 +32,10 @@ pub data Copied { of: FileId, mark: Mark }
 
 // Whether the sound that was read from this file, up to this byte, is known to be gone.
 pub fn File.has_lost(self, to: Size) -> Bool {
-  @presence is :overwritten or (@cut_to is some(size) and size < to)
+  @presence is :overwritten or (@cut_to is some(size) and size < to) or @is_in_hole(to)
 }
+
+fn File.is_in_hole(self, to: Size) -> Bool { @holes.any(hole => hole.from < to <= hole.to) }
 
 pub File is Json
 
@@ -46,6 +55,8 @@ pub type Catalog {
   marks: Map<FileId, List<Mark>> = Map(),
   // How each file was listed when its marks were last found, so that they aren't read again.
   recognized: Map<FileId, Listed> = Map(),
+  // How each was listed when it was last looked at for holes.
+  inspected: Map<FileId, Listed> = Map(),
 }
 
 pub fn Catalog.new() -> Catalog { Catalog {} }
@@ -130,7 +141,8 @@ pub fn Catalog.survey<E>(
   for id, file in @files {
     updated = if found.get(id) is some((listed, surviving)) {
       cut_to = if surviving < file.followed { some(surviving) } else { none }
-      File { ..file, name: listed.name, inode: listed.inode, presence: :present, cut_to }
+      holes = @holes_in(file, listed, surviving, holds)
+      File { ..file, name: listed.name, inode: listed.inode, presence: :present, cut_to, holes }
     } else if file.presence is :present {
       is_there = listing.any(listed => listed.inode == file.inode and listed.name == file.name)
       File { ..file, presence: if is_there { :overwritten } else { :left } }
@@ -142,6 +154,7 @@ pub fn Catalog.survey<E>(
   }
 
   for file in changed { @put(file) }
+  for id, (listed, _) in found { @inspected[id] = listed }
 
   // By inode, how much is left of the files that were cut short. None of that is new sound.
   var all = List<(FileId, Listed)>(), remains = Map<Int, Size>()
@@ -216,6 +229,32 @@ fn Catalog.identify<E>(
   }
 
   found
+}
+
+// Reading a whole file would hold up the warnings, so that's only done once a few marks show
+// damage.
+fn Catalog.holes_in<E>(
+  self,
+  file: File,
+  listed: Listed,
+  surviving: Size,
+  holds: fn(Listed, Mark) -> Bool? fails E,
+) -> List<Hole> {
+  before = @inspected.get(file.id)
+  if before == listed or file.copied is not none { return file.holes }
+  all = @marks_of(file.id)
+  own = all[..all.partition_point(mark => mark.to <= surviving)]
+  first = own.first_where(mark => not file.is_in_hole(mark.to)) else return file.holes
+  var probes: List<Mark> = [first]
+  if before is none {
+    later = @marks.map((id, each) => if id > file.id { each.size } else { 0 }).sum()
+    probes.extend(own.last_items(max(recent_marks - later, 0)))
+  } else if before?.size == listed.size {
+    for index in 0..own.size by own.size.ceil_div(probe_count) { probes.push(own[index]) }
+  }
+
+  is_as_before = probes.all(mark => holds(listed, mark) != file.is_in_hole(mark.to))
+  if is_as_before { file.holes } else { marks.holes(own, mark => holds(listed, mark) == false) }
 }
 
 type Unreadable {}

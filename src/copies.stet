@@ -15,6 +15,9 @@ const compared_size = 64
 
 const shortest_flat = 10ms
 
+// A new file's first write may have sound from this long before the last write of the one before.
+const longest_delay = 2s
+
 // A `recording` has new sound from this byte on, which is 0 unless it was added to a whole copy. A
 // file is `undecided` while it has begun as another does, and has nothing yet that would tell. It's
 // a `stub` if that other is one that it has replaced, and then it isn't read until it does tell.
@@ -74,12 +77,13 @@ pub fn Copies.judge(
 }
 
 // Judges what a file has gained, by the marks of the recordings whose place it has taken. Returns
-// none if there's no sign of their sound in that.
+// none if there's no sign of their sound in that. `idle` is the time since the recorder last wrote.
 pub fn Copies.judge_rewrite(
   self,
   catalog: Catalog,
   file: File,
   listed: Listed,
+  idle: Duration,
   on_progress: fn(),
 ) -> Verdict? {
   displaced = catalog.displaced_by(file)
@@ -110,27 +114,33 @@ pub fn Copies.judge_rewrite(
   }
 
   for id in displaced {
-    if @end_of_blank(catalog, id, listed, on_progress) is some(end) { return :recording(end) }
+    if @end_of_blank(catalog, id, listed, idle, on_progress) is some(end) { return :recording(end) }
   }
 
   if displaced.any(id => @is_stub_of(catalog, id, listed)) { :stub } else { none }
 }
 
 // If a file has only zeros where an earlier one had its marks, returns where they end. A recorder
-// with a dead input may be writing them, but then the file is fresh, and they're all that it has.
+// with a dead input may be writing them, but then they're fresh, there was time for them, and
+// they're all that the file has.
 fn Copies.end_of_blank(
   self,
   catalog: Catalog,
   id: FileId,
   listed: Listed,
+  idle: Duration,
   on_progress: fn(),
 ) -> Size? {
-  (known, first) = (catalog.file(id).followed, catalog.marks_of(id)[0])
-  common = min(known, listed.size)
-  start = [first.to, first.from].first_where(edge => edge < common) else 0
+  (known, marks) = (catalog.file(id).followed, catalog.marks_of(id))
+  start = [marks[0].to, marks[0].from].first_where(edge => edge < min(known, listed.size)) else 0
   end = @end_of_flat(listed, start, on_progress)
-  is_being_recorded = listed.is_fresh and end == listed.size and end != known
-  if end < common or is_being_recorded { none } else { end }
+  is_being_recorded = listed.is_fresh
+    and end == listed.size
+    and end != known
+    and @format.duration(end) <= idle + longest_delay
+  last = marks.last_where(mark => mark.to <= listed.size)?.from else listed.size
+  if end == start or end < last or is_being_recorded { return none }
+  min(past_mark(marks, end), listed.size)
 }
 
 // Whether a file is too short for the first mark of one that it has replaced, and may well be its

@@ -74,6 +74,8 @@ type Follower {
   listed_stamp: io.Stat? = none,
   // When the latest look that worked began.
   looked_at: Duration,
+  // The time of the latest write.
+  wrote_at: Duration,
   // For each file that has more than could be read, when a look last found nothing unread in it.
   behind_since: Map<FileId, Duration> = Map(),
   // When each file that may yet prove to be a copy was first seen to grow.
@@ -85,7 +87,16 @@ pub fn follow(source: Source, known: Recorder, stopwatch: Stopwatch, send: fn(ta
   ear = Ear.new(source.format, source.levels)
   looked_at = known.track.last_write_at else 0s
   copies = Copies.new(source.folder, source.format)
-  var follower = Follower { source, stopwatch, catalog: known.catalog, ear, copies, looked_at }
+  var follower = Follower {
+    source,
+    stopwatch,
+    catalog: known.catalog,
+    ear,
+    copies,
+    looked_at,
+    wrote_at: looked_at,
+  }
+
   var failed_at: Duration? = none
   while not tasks.is_canceled() {
     problem = follower.look(send) catch cores.Interrupted(_) { return }
@@ -216,7 +227,7 @@ fn Follower.judge(
   (id, listed) = grown[index]
   (stopwatch, side, file) = (@stopwatch, @source.side, @catalog.file(id))
   var reported_at = stopwatch.now()
-  rewritten = @copies.judge_rewrite(@catalog, file, listed, () => {
+  rewritten = @copies.judge_rewrite(@catalog, file, listed, reported_at - @wrote_at, () => {
     report_reading(edit reported_at, stopwatch, side, send)
   })
 
@@ -312,6 +323,7 @@ fn Follower.read_growth(edit self, id: FileId, listed: Listed, at: Duration, sen
     write = Write { file: id, from, to, at, sounds, marks }
     @catalog.add_write(write)
     @current = id
+    @wrote_at = at
     send(:event(:wrote(@source.side, write)))
   }
 

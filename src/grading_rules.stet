@@ -147,7 +147,9 @@ spec fn untested_offer(meeting: Meeting, side: Side, span: Span) -> Offer {
   }
 
   if meeting.recorder(side).catalog.files.get(heard.file) is some(file)
-      and (file.presence is :overwritten or heard.to > (file.cut_to else heard.to)) {
+      and (file.presence is :overwritten
+        or heard.to > (file.cut_to else heard.to)
+        or any hole in file.holes { hole.from < heard.to <= hole.to }) {
     return :failed(:overwritten)
   }
 

@@ -76,7 +76,7 @@ pub fn History.replay(self, setup: Setup) -> Meeting {
     match event {
       :file(side, file) => {
         before = replayed.recorder(side).catalog.files.get(file.id)?.followed else 0
-        _ = replayed.apply(:file(side, File { ..file, followed: max(file.followed, before) }))
+        _ = replayed.apply(:file(side, File { ..copy file, followed: max(file.followed, before) }))
       }
       :wrote(side, write) => {
         followed = replayed.recorder(side).catalog.files.get(write.file)?.followed else continue

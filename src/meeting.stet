@@ -138,7 +138,10 @@ pub fn Meeting.apply(edit self, event: Event) -> List<Notice> {
 
   // A new file raises no alarm, and nor does an ordinary write, unless a check finds its input
   // dead.
-  claim if event is :file(_, file) and file.presence is not :overwritten and file.cut_to is none {
+  claim if event is :file(_, file)
+      and file.presence is not :overwritten
+      and file.cut_to is none
+      and file.holes.is_empty() {
     notices.adds_no_alarm([], result)
   }
 

@@ -90,6 +90,7 @@ pub fn Recorder.update_file(edit self, file: File, edit told: List<Notice>) {
     told.push(:cut_short(@side, file.name))
   }
 
+  if file.holes.size > before.holes.size { told.push(:overwritten(@side, file.name)) }
   if file.presence == before.presence { return }
   match file.presence {
     :present => {}

@@ -105,7 +105,8 @@ fn returns_of(meeting: Meeting, side: Side, found: Recordings) -> List<Event> {
       file.cut_to
     }
 
-    now = File { ..file, presence: :present, cut_to }
+    holes = file.holes.filter(hole => recording.remains.count(hole.from, hole.to) == 0)
+    now = File { ..file, presence: :present, cut_to, holes }
     if now != file { events.push(:file(side, now)) }
   }
 

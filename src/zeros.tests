@@ -95,3 +95,14 @@ test "wherever zeros take the place of sound, just that sound is listed as lost"
     with scenarios {
   expect_zeros_lost(harm)
 }
+
+test "a file that's all but wiped with zeros is a loss, and no dead input" with scenarios {
+  (length, short_by) = each<(Length?, Lost?)>((none, none), (none, 1), (39_501, none))
+  expect_zeros_lost(Harm {
+    from: 0,
+    length,
+    short_by,
+    is_watched: each(true, false),
+    is_used_again: false,
+  })
+}
