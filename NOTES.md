@@ -103,8 +103,9 @@
   quarter of a second there, since that could have some of the earlier sound (rule 9).
 - Any one value counts as zeros in place of sound. They're a loss as far as they run, even past what
   was heard. A file that has been begun again, is growing and has nothing else is a dead input's.
-- A file that takes the place of another is left unread for up to half a second of its sound, until
-  it reaches that one's first checksum. If it begins with the same bytes, there's no such limit.
+- A file that takes the place of another is left unread until it reaches that one's first checksum,
+  or is seen to differ. That's half a second of sound, unless both begin with the same flatness or
+  with the same sound from before the meeting.
 - Both folders have to exist when a meeting begins. A folder or a journal that fails later gets a
   note, and the watch goes on. Sound that can only be read later keeps its time.
 

@@ -25,6 +25,8 @@ pub data File {
   cut_to: Size? = none,
   copied: Copied? = none,
   holes: List<Hole> = [],
+  // Its first bytes, if it had them before the meeting, since those have no other mark.
+  head: Mark? = none,
 }
 
 // Says that a file is only a copy of another, and has the mark that showed it.

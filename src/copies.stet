@@ -105,8 +105,11 @@ pub fn Copies.judge_rewrite(
   }
 
   if was_read or displaced.is_empty() { return none }
-  if displaced.first_where(id => catalog.file(id).cut_to == file.followed) is some(cut) {
-    return :recording(@end_of_old(catalog, cut, listed, file.followed, on_progress))
+  for id in displaced {
+    is_mid_window = catalog.marks_of(id).any(mark => mark.from < file.followed < mark.to)
+    if is_mid_window or catalog.file(id).cut_to == file.followed {
+      return :recording(@end_of_old(catalog, id, listed, file.followed, on_progress))
+    }
   }
 
   if file.followed > 0 {
@@ -117,7 +120,17 @@ pub fn Copies.judge_rewrite(
     if @end_of_blank(catalog, id, listed, idle, on_progress) is some(end) { return :recording(end) }
   }
 
-  if displaced.any(id => @is_stub_of(catalog, id, listed)) { :stub } else { none }
+  if displaced.any(id => @is_stub_of(catalog, id, listed)) { return :stub }
+
+  // It may have only what the other had before the meeting.
+  for id in displaced {
+    if catalog.file(id).head is some(head) and @holds(listed, head) {
+      from = min(catalog.marks_of(id)[0].from, listed.size)
+      return :recording(@end_of_old(catalog, id, listed, from, on_progress))
+    }
+  }
+
+  none
 }
 
 // If a file has only zeros where an earlier one had its marks, returns where they end. A recorder
@@ -149,14 +162,21 @@ fn Copies.is_stub_of(self, catalog: Catalog, id: FileId, listed: Listed) -> Bool
   first = catalog.marks_of(id)[0]
   if first.to <= listed.size { return false }
 
-  // The first window has no mark, and nor has any that's flat.
-  step = @format.bytes_in(sound.window)
-  flat_to = @end_of_flat(listed, max(first.to - 3 * step, 0), () => {})
-  if first.to <= flat_to + 2 * step { return true }
+  if catalog.file(id).head is some(head) {
+    return listed.size < head.to or (listed.is_fresh and @holds(listed, head))
+  }
 
-  // What it had before the meeting has no marks, and may be of any length.
-  head = @read(listed, 0, @format.whole_frames(min(listed.size, head_size)))
-  @heads.get(id)?.starts_with(head) == true and sound.is_distinctive(@format, head)
+  // The first window has no mark, and nor has any that's flat.
+  (step, end) = (@format.bytes_in(sound.window), min(listed.size, first.from))
+  if end <= step { return true }
+  catalog.first_heard(id) == 0 and sound.is_flat(@format, @read(listed, max(end - step, step), end))
+}
+
+// Returns the mark of a file's first bytes, if they've been remembered and would show a copy.
+pub fn Copies.head_of(self, id: FileId) -> Mark? {
+  known = try @heads.get(id)
+  frames = known[..@format.whole_frames(known.size)]
+  if sound.is_distinctive(@format, frames) { Mark.of(0, frames) } else { none }
 }
 
 // Returns where new sound can begin in a file that has an earlier one's up to `from`. Zeros in

@@ -205,7 +205,10 @@ fn Follower.has_new_sound(
     :undecided => not @holds_back(grown, index, send)
     :recording(from) => {
       @undecided_since.swap_remove(id)
-      if from > file.followed { @update(File { ..file, followed: from }, send) }
+      is_taken_up = from > 0 and file.head is none and @catalog.first_heard(id) is none
+      head = if is_taken_up { @copies.head_of(id) } else { file.head }
+      now = File { ..file, followed: max(from, file.followed), head }
+      if now != file { @update(now, send) }
       true
     }
     :copied(copied) => {

@@ -231,3 +231,23 @@ test "what's left of a file whose start is overwritten keeps its time" with scen
 
   with_folders(() => expect_in_place(sit_through(rewrite), has_gap: true))
 }
+
+test "less than a window that's put back a frame at a time is no new sound" with scenarios {
+  rewrite = Rewrite { ..at_once, damage: :cut(6003), way: :from_the_cut, first: 1, short_by: 6001 }
+  with_folders(() => expect_in_place(sit_through(rewrite), has_gap: true))
+}
+
+test "what comes before a file's first checksum is no new sound, even after a restart"
+    with scenarios {
+  rewrite = Rewrite {
+    ..at_once,
+    opening: each<Opening>(:before_the_meeting, :zeros),
+    damage: :removed,
+    first: 1,
+    short_by: each<Frames?>(none, 23_600),
+    watching: :restarted_before,
+    is_used_again: true,
+  }
+
+  with_folders(() => expect_in_place(sit_through(rewrite), has_gap: true))
+}
