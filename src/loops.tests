@@ -1,0 +1,94 @@
+// Has main's input get stuck on a loop of its own speech, and runs the real main.
+import server/scenarios { HostProcess, wait }
+import ./scenes { Room, append, lines_with, report_of, rows_of, start_watch }
+import ./signals { mono }
+import ./sittings { Sitting, has_any_of, joined, joined_seconds, omitting, run_join, with_folders }
+
+// In a meeting of 50 s, main repeats its last `turn` from one time to another. It writes every
+// `burst`, and loses `loss` at each change of file. The watcher is killed at `killed_at` for 2 s.
+data Stuck {
+  turn: Duration,
+  from: Duration,
+  to: Duration = 1m,
+  burst: Duration = 500ms,
+  file_length: Duration = 1m,
+  loss: Duration = 0s,
+  killed_at: Duration? = none,
+  backup_until: Duration = 0s,
+}
+
+fn Sitting.between(self, from: Duration, to: Duration) -> [u8] {
+  @said[0][mono.bytes_in(from)..mono.bytes_in(to)]
+}
+
+const tick = 100ms
+
+// Returns each run of the watcher.
+fn sit_stuck(stuck: Stuck, sitting: Sitting, began: Duration) -> List<HostProcess> {
+  var input = copy sitting.said[0]
+  for at in mono.bytes_in(stuck.from)..min(mono.bytes_in(stuck.to), input.size) {
+    input[at] = input[at - mono.bytes_in(stuck.turn)]
+  }
+
+  var watchers: List<HostProcess> = [start_watch("--for 50s")], written = 0s, number = 0
+  for ticks in 1..=510 {
+    now = tick * ticks
+    wait(max(began + now - 1ms * scenarios.now(), 0s))
+    is_last = now == stuck.file_length * (number + 1)
+    if now - written >= stuck.burst or is_last {
+      append("a/{number}.raw", input[mono.bytes_in(written)..mono.bytes_in(now)])
+      written = now
+    }
+
+    if is_last { (number, written) = (number + 1, now + stuck.loss) }
+    if ticks % 5 == 0 and now <= stuck.backup_until {
+      append("b/1.raw", sitting.said[1][mono.bytes_in(now - 500ms)..mono.bytes_in(now)])
+    }
+
+    if stuck.killed_at == now { watchers[0].signal(:kill) }
+    if stuck.killed_at == now - 2s { watchers.push(start_watch("--for {(50s - now).ms()}ms")) }
+  }
+
+  expect watchers[watchers.size - 1].wait_for_exit(1m) == 1
+  watchers
+}
+
+// The seconds at which main was said to be stuck, and to be mended.
+fn words_on_main(watchers: [HostProcess]) -> (List<Int>, List<Int>) {
+  (
+    watchers.flat_map(watcher => seconds_of("main has been repeating", watcher)),
+    watchers.flat_map(watcher => seconds_of("ok     main", watcher)),
+  )
+}
+
+fn seconds_of(words: Str, watcher: HostProcess) -> List<Int> {
+  lines_with(words, watcher).filter_map(line => line[6..8].to_int())
+}
+
+test "a loop stays one loop through a restart, or changes of file that lose a little"
+    with scenarios {
+  plain = Stuck { turn: 1.5s, from: 15s, backup_until: 20s }
+  stuck = each(Stuck { ..plain, killed_at: 32s }, Stuck { ..plain, file_length: 5s, loss: 200ms })
+  with_folders(() => {
+    began = Room.new().now
+    watchers = sit_stuck(stuck, Sitting.from(began), began)
+    (alarms, oks) = words_on_main(watchers)
+    expect alarms.first() is some(first) and first <= 28 and oks == []
+    expect rows_of(watchers[watchers.size - 1]).filter(row => not row.contains("neither"))
+      == ["0-20 backup 1.raw"]
+    expect run_join(omitting(10, 20)).exit_code == 1 and joined_seconds() == 39.0
+    expect joined()[mono.bytes_in(9.5s)..].all(byte => byte == 0)
+  })
+}
+
+test "the last of a loop isn't joined with the speech that follows it" with scenarios {
+  with_folders(() => {
+    began = Room.new().now
+    sitting = Sitting.from(began)
+    (_, oks) = words_on_main(sit_stuck(Stuck { turn: 500ms, from: 26s, to: 40.1s }, sitting, began))
+    expect oks is [second] and 40 <= second < 42
+    expect run_join(omitting(20, 30)).exit_code == 1
+    expect not has_any_of(sitting.between(25.5s, 26s))
+    expect joined().contains(sitting.between(40.5s, 49.9s))
+  })
+}
