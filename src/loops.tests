@@ -8,6 +8,8 @@ import ./sittings { Sitting, has_any_of, joined, joined_seconds, omitting, run_j
 // `burst`, and loses `loss` at each change of file. The watcher is killed at `killed_at` for 2 s.
 data Stuck {
   turn: Duration,
+  // How much of the turn's end is zeros.
+  pause: Duration = 0s,
   from: Duration,
   to: Duration = 1m,
   burst: Duration = 500ms,
@@ -26,6 +28,7 @@ const tick = 100ms
 // Returns each run of the watcher.
 fn sit_stuck(stuck: Stuck, sitting: Sitting, began: Duration) -> List<HostProcess> {
   var input = copy sitting.said[0]
+  for at in mono.bytes_in(stuck.from - stuck.pause)..mono.bytes_in(stuck.from) { input[at] = 0 }
   for at in mono.bytes_in(stuck.from)..min(mono.bytes_in(stuck.to), input.size) {
     input[at] = input[at - mono.bytes_in(stuck.turn)]
   }
@@ -90,5 +93,61 @@ test "the last of a loop isn't joined with the speech that follows it" with scen
     expect run_join(omitting(20, 30)).exit_code == 1
     expect not has_any_of(sitting.between(25.5s, 26s))
     expect joined().contains(sitting.between(40.5s, 49.9s))
+  })
+}
+
+type Frames = Int where 20 <= it <= 4000
+type Onset = Int where 10_000 <= it <= 30_000
+type Ticks = Int where 1 <= it <= 20
+type FileTicks = Int where 20 <= it <= 100
+type LostTicks = Int where 0 <= it <= 4
+type Kill = Int where 30 <= it <= 450
+
+// This goes by the samples in the recording, since speech never repeats any.
+fn expect_one_loop(stuck: Stuck) {
+  with_folders(() => {
+    began = Room.new().now
+    sitting = Sitting.from(began)
+    watchers = sit_stuck(stuck, sitting, began)
+    (alarms, oks) = words_on_main(watchers)
+    expect alarms.first() is some(first) and 1s * first <= stuck.from + 19s
+    expect oks.size <= 1 and oks.all(second => 1s * second >= stuck.to - 1s)
+    expect rows_of(watchers[watchers.size - 1]).all(row => {
+      [start, end] = row.words().list()[0].split('-').filter_map(time => time.to_int()) else never
+      row.contains("neither") or 1s * end <= stuck.from + 3s or 1s * start >= stuck.to - 1s
+    })
+
+    expect run_join().exit_code == 1
+    recording = joined()
+    var seen = Set<[u8]>()
+    for at in 0..recording.size - 16 by 2 {
+      frames = recording[at..at + 16]
+      if frames.count(byte => byte == 0) < 4 { expect seen.add(frames) }
+    }
+
+    // No more than a quarter of a second of good sound goes with it.
+    after = sitting.between(stuck.to + 250ms, stuck.to + 300ms)
+    if stuck.loss == 0s { expect recording.contains(after) }
+  })
+}
+
+test "however a loop is cut up, it gets no ok while it lasts, and none of it is joined" (
+  turn: Frames,
+  has_pause: Bool,
+  ends: (Onset, Frames),
+  burst: Ticks,
+  files: (FileTicks, LostTicks)?,
+  killed_at: Kill?,
+) with scenarios {
+  frame = mono.duration(2)
+  expect_one_loop(Stuck {
+    turn: frame * turn,
+    pause: if has_pause { frame * (turn / 2) } else { 0s },
+    from: frame * ends.0,
+    to: 40s + frame * ends.1,
+    burst: tick * burst,
+    file_length: tick * (files?.0 else 600),
+    loss: tick * (files?.1 else 0),
+    killed_at: killed_at.map(ticks => tick * ticks),
   })
 }
