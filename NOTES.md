@@ -47,6 +47,11 @@
 - A loop is found if it's up to 2 s long, however quiet, even on both recorders. Its pauses are part
   of it. So a digital test tone counts as a stuck input, and not as sound. A loop of no more than a
   click counts as silence.
+- A loop's first turn is real sound. After a skip, it takes 20 changes of value to know the loop
+  again. Up to 2 s between two parts of the same loop is listed as part of it, but a part that has
+  never been heard before may start the count again.
+- If a stuck input's last sound can't be read again after a restart, its next 2.25 s are taken for
+  the loop (rule 9).
 - With several channels, the loudest one counts.
 - A minute in which neither recorder hears voices gets one note, and no alarm, however loud the hum
   or noise, and even if one has stalled. Soft speech doesn't count as voices there, and nor does

@@ -14,7 +14,7 @@ import ./recorder { Recorder }
 import ./sound { Ear, Levels, Sound }
 import ./spans { Side }
 import ./stopwatch { Stopwatch }
-import ./track { FileId, Write }
+import ./track { FileId, LoopStart, Write }
 
 pub const look_interval = 200ms
 
@@ -48,6 +48,14 @@ fn Source.holds(self, listed: Listed, mark: Mark) -> Bool? {
   Mark.of(mark.from, try bytes) == mark
 }
 
+fn Source.read_again(self, file: File, from: Size, to: Size) -> List<u8>? {
+  {
+    folder.read_part(@folder, try folder.look_up(@folder, file.name), from, to)
+  } catch io.Error(_) {
+    none
+  }
+}
+
 // Returns the files that are there already. What they hold so far is no part of the meeting.
 pub fn Source.earlier_files(self) -> List<File> {
   var catalog = Catalog.new()
@@ -67,6 +75,9 @@ type Follower {
   ear: Ear,
   copies: Copies,
   hints: Hints = Hints.new(),
+  // Whether an earlier run last heard a loop, and whether the ear has been reminded of that run.
+  was_looping: Bool,
+  has_recalled: Bool = false,
   // The file that grew last.
   current: FileId? = none,
   next_listing: Duration = 0s,
@@ -92,6 +103,7 @@ pub fn follow(source: Source, known: Recorder, stopwatch: Stopwatch, send: fn(ta
     stopwatch,
     catalog: known.catalog,
     ear,
+    was_looping: known.track.pieces.last()?.sound.is_looping() == true,
     copies,
     looked_at,
     wrote_at: looked_at,
@@ -129,6 +141,7 @@ fn Follower.look(edit self, send: fn(take News)) -> Text? {
   (now, date) = (@stopwatch.now(), Clock.now())
   for file in survey.changed { send(:event(:file(@source.side, file))) }
 
+  if not @has_recalled and not survey.grown.is_empty() { @recall() }
   var problem: Text? = none
   for index, (id, listed) in survey.grown {
     since = @behind_since.swap_remove(id) else @looked_at
@@ -146,6 +159,28 @@ fn Follower.look(edit self, send: fn(take News)) -> Text? {
   files = @catalog.files
   if files.is_empty() or files.any((_, file) => file.presence is :present) { @looked_at = began }
   problem
+}
+
+// Listens again to the last that an earlier run heard, so that a restart doesn't hide a loop.
+fn Follower.recall(edit self) {
+  @has_recalled = true
+  var earlier = List<List<u8>>(), wanted = @source.format.bytes_in(sound.loop_memory)
+  for extent in reverse @catalog.heard {
+    file = @catalog.file(extent.file)
+    if wanted == 0 or file.presence is not :present { break }
+    to = min(extent.to, file.cut_to else extent.to)
+    from = max(extent.from, to - wanted)
+    if to <= from { continue }
+    earlier.push(@source.read_again(file, from, to) else break)
+    wanted -= to - from
+  }
+
+  for bytes in reverse earlier {
+    @ear.change_file()
+    for frames in bytes.chunks(@source.format.bytes_in(sound.window)) { _ = @ear.hear(frames) }
+  }
+
+  if @was_looping { @ear.presume_loop() }
 }
 
 // A folder that has gone has taken its files with it.
@@ -303,7 +338,8 @@ fn Follower.read_growth(edit self, id: FileId, listed: Listed, at: Duration, sen
   (from, end) = (@catalog.file(id).followed, listed.size)
   count = (end - from).ceil_div(format.bytes_in(sound.window))
   var sounds = List<Sound>(), marks = List<Mark>(), to = from, failure: io.Error? = none
-  var reported_at = @stopwatch.now()
+  var loop_starts = List<LoopStart>(), reported_at = @stopwatch.now()
+  if @current != id { @ear.change_file() }
   for part in 1..=count {
     next = format.part_way(from, end, part, count)
     read = folder.read_part(@source.folder, listed, to, next) catch io.Error(e) {
@@ -313,6 +349,10 @@ fn Follower.read_growth(edit self, id: FileId, listed: Listed, at: Duration, sen
 
     frames = read else break
     heard = @ear.hear(frames)
+    if @ear.loop_lead > 0 {
+      loop_starts.push(LoopStart { index: sounds.size, lead: @ear.loop_lead })
+    }
+
     sounds.push(heard)
 
     // Any file may be flat, and some recorders go back to fill in a header.
@@ -323,7 +363,7 @@ fn Follower.read_growth(edit self, id: FileId, listed: Listed, at: Duration, sen
 
   // What has been heard is kept even after a failure, since hearing it again would be a loop.
   if to > from {
-    write = Write { file: id, from, to, at, sounds, marks }
+    write = Write { file: id, from, to, at, sounds, marks, loop_starts }
     @catalog.add_write(write)
     @current = id
     @wrote_at = at

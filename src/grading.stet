@@ -45,10 +45,11 @@ pub fn grade(meeting: Meeting, end: Duration) -> List<Stretch> {
   }
 
   // Speech is never called dead, unless it's too little to end a deafness that had passed the
-  // limit.
+  // limit, or has the start of a loop in it.
   claim every i in 0..all.size {
     every side: Side {
       if all[i].sound(side) is some(:voice | :murmur)
+          and not meeting.recorder(side).track.leads_into_loop(all[i].start)
           and not rules.is_deaf(all[..i + 1], side, limit) {
         result[i].offer(side) is :captured(_, _) | :failed(:overwritten | :copied)
       }
@@ -59,8 +60,8 @@ pub fn grade(meeting: Meeting, end: Duration) -> List<Stretch> {
   var stretches = spans.map(span => Stretch {
     start: span.start,
     end: span.end,
-    main: first_offer(meeting, :main, span.main),
-    backup: first_offer(meeting, :backup, span.backup),
+    main: first_offer(meeting, :main, span),
+    backup: first_offer(meeting, :backup, span),
   })
 
   limits = meeting.setup.limits
@@ -72,7 +73,9 @@ pub fn grade(meeting: Meeting, end: Duration) -> List<Stretch> {
   // Speech clears every fault, so it's only dead in a deafness that's past the limit already.
   prove every i in 0..all.size {
     every side: Side {
-      if rules.is_lively(all[i].sound(side)) and not rules.is_deaf(all[..i + 1], side, limit) {
+      if rules.is_lively(all[i].sound(side))
+          and not meeting.recorder(side).track.leads_into_loop(all[i].start)
+          and not rules.is_deaf(all[..i + 1], side, limit) {
         stretches[i].offer(side) is :captured(_, _) | :failed(:overwritten | :copied)
       }
     }
@@ -209,15 +212,16 @@ fn mark_doubts(edit stretches: [Stretch], spans: [Span], limits: Limits) {
   mark_hushes(edit stretches, spans, limits)
 }
 
-fn first_offer(meeting: Meeting, side: Side, heard: Heard?) -> Offer {
-  found = heard else return :failed(:nothing)
-  offer_for(found, meeting.recorder(side).catalog.file(found.file))
+fn first_offer(meeting: Meeting, side: Side, span: Span) -> Offer {
+  found = span.heard(side) else return :failed(:nothing)
+  recorder = meeting.recorder(side)
+  offer_for(found, recorder.catalog.file(found.file), recorder.track.leads_into_loop(span.start))
 }
 
-fn offer_for(heard: Heard, file: File) -> Offer {
+fn offer_for(heard: Heard, file: File, leads_into_loop: Bool) -> Offer {
   if file.copied is not none { return :failed(:copied) }
   if file.has_lost(heard.to) { return :failed(:overwritten) }
-  if heard.sound.is_looping() { return :failed(:stuck) }
+  if heard.sound.is_looping() or leads_into_loop { return :failed(:stuck) }
   :captured(
     heard.file,
     if heard.is_unsure { :unsure } else if file.presence is :left { :moved } else { :good },

@@ -153,7 +153,8 @@ spec fn untested_offer(meeting: Meeting, side: Side, span: Span) -> Offer {
     return :failed(:overwritten)
   }
 
-  if heard.sound is :looping | :silent_loop {
+  if heard.sound is :looping | :silent_loop
+      or meeting.recorder(side).track.leads_into_loop(span.start) {
     :failed(:stuck)
   } else {
     :captured(heard.file, :good)

@@ -60,7 +60,7 @@ fn sit_stuck(stuck: Stuck, sitting: Sitting, began: Duration) -> List<HostProces
 fn words_on_main(watchers: [HostProcess]) -> (List<Int>, List<Int>) {
   (
     watchers.flat_map(watcher => seconds_of("main has been repeating", watcher)),
-    watchers.flat_map(watcher => seconds_of("ok     main", watcher)),
+    watchers.flat_map(watcher => seconds_of("main is no longer stuck", watcher)),
   )
 }
 
@@ -110,8 +110,11 @@ fn expect_one_loop(stuck: Stuck) {
     sitting = Sitting.from(began)
     watchers = sit_stuck(stuck, sitting, began)
     (alarms, oks) = words_on_main(watchers)
-    expect alarms.first() is some(first) and 1s * first <= stuck.from + 19s
-    expect oks.size <= 1 and oks.all(second => 1s * second >= stuck.to - 1s)
+
+    // In files of about one turn, the same part may be lost for five turns, and is then new.
+    unheard_for = if stuck.file_length < stuck.turn * 2 { stuck.turn * 5 } else { 0s }
+    expect alarms.first() is some(first) and 1s * first <= stuck.from + unheard_for + 19s
+    expect oks.size <= watchers.size and oks.all(second => 1s * second >= stuck.to - 1s)
     expect rows_of(watchers[watchers.size - 1]).all(row => {
       [start, end] = row.words().list()[0].split('-').filter_map(time => time.to_int()) else never
       row.contains("neither") or 1s * end <= stuck.from + 3s or 1s * start >= stuck.to - 1s
@@ -119,9 +122,12 @@ fn expect_one_loop(stuck: Stuck) {
 
     expect run_join().exit_code == 1
     recording = joined()
+
+    // A skip may leave a scrap of the loop that's too short to be told from chance.
+    size = if stuck.loss == 0s { 16 } else { 64 }
     var seen = Set<[u8]>()
-    for at in 0..recording.size - 16 by 2 {
-      frames = recording[at..at + 16]
+    for at in 0..recording.size - size by 2 {
+      frames = recording[at..at + size]
       if frames.count(byte => byte == 0) < 4 { expect seen.add(frames) }
     }
 
@@ -149,5 +155,62 @@ test "however a loop is cut up, it gets no ok while it lasts, and none of it is 
     file_length: tick * (files?.0 else 600),
     loss: tick * (files?.1 else 0),
     killed_at: killed_at.map(ticks => tick * ticks),
+  })
+}
+
+// One skips before it's found, one ends just after a skip, one loses the same part for several
+// turns, and one has lost part of its first turn.
+test "a loop in short files that each lose a little is left out from end to end" with scenarios {
+  (turn, from, burst, file_length, loss) = each(
+    (52ms, 9378.5ms, 300ms, 2.4s, 300ms),
+    (14.5ms, 5.6s, 100ms, 2.1s, 100ms),
+    (1997ms, 5s, 100ms, 2.1s, 300ms),
+    (700ms, 5s, 100ms, 2.2s, 100ms),
+  )
+
+  expect_one_loop(Stuck { turn, from, to: 40.01s, burst, file_length, loss })
+}
+
+test "a short loop with a pause is left out from its first repeat" with scenarios {
+  expect_one_loop(Stuck { turn: 149ms, pause: 74.5ms, from: 5550.5ms, to: 40.01s, burst: 600ms })
+}
+
+test "a loop with a pause is left out to its end, though it skipped just before" with scenarios {
+  expect_one_loop(Stuck {
+    turn: 223.5ms,
+    pause: 111.5ms,
+    from: 5s,
+    to: 40_093.5ms,
+    burst: 600ms,
+    file_length: 3.3s,
+    loss: 200ms,
+  })
+}
+
+type Break = file_moved_out | stray
+
+test "a loop goes on though its file has gone at a restart, or a stray comes between"
+    with scenarios {
+  stuck = signals.Signal.repeat(signals.Loop { frames: 3000, loud: 3000, room_level: none })
+  with_folders(() => {
+    var room = Room.new(), watcher = start_watch()
+    room.record(5s, :speech, none)
+    room.record(15s, stuck, none)
+    match each(Break.all) {
+      :file_moved_out => {
+        room.record(2s, none, none)
+        watcher.signal(:kill)
+        scenes.rename("a/1.raw", "away.raw")
+        room.files[0] = "a/2.raw"
+        watcher = start_watch()
+      }
+      :stray => append("a/b.raw", signals.samples(:speech, 100s, 115s))
+    }
+
+    room.record(10s, stuck, none)
+    expect lines_with("no longer stuck", watcher) == []
+    room.record(5s, :speech, none)
+    expect room.stop(watcher) == 1 and lines_with("no longer stuck", watcher).size == 1
+    expect rows_of(watcher).count(row => row.contains(".raw") and not row.contains("b.raw")) == 2
   })
 }

@@ -100,3 +100,13 @@ test "any whole frames can be heard" (encoding: pcm.Encoding, writes: List<List<
   var ear = Ear.new(format, usual)
   for bytes in writes { _ = ear.hear(bytes[..format.whole_frames(bytes.size)]) }
 }
+
+test "a loop with pauses that turns into zeros is flat, once they're too long for a pause" {
+  var ear = Ear.new(mono, usual)
+  stuck = Signal.repeat(signals.Loop { frames: 2000, loud: 1000, room_level: none })
+  heard = List.filled_by(
+    40,
+    n => ear.hear(samples(if n < 20 { stuck } else { :zeros }, window * n, window * (n + 1))),
+  )
+  expect heard[19] is :silent_loop and heard[30..].all(sound => sound is :flat)
+}

@@ -26,7 +26,11 @@ pub data Write {
   at: time.Milliseconds,
   sounds: List<Sound>,
   marks: List<Mark> = [],
+  loop_starts: List<LoopStart> = [],
 } where from < to and not sounds.is_empty()
+
+// The sound at `index` was the first to show a loop, which had begun `lead` bytes before it.
+pub data LoopStart { index: Size, lead: Size }
 
 pub Write is Json
 
@@ -41,6 +45,7 @@ pub data Piece {
   sound: Sound,
   is_unsure: Bool,
   written_at: Duration,
+  loop_lead: Size,
 }
 
 // Time in which nothing was recorded. Its place is a guess: all that the recorder was holding when
@@ -310,6 +315,7 @@ fn cut_up(
       sound,
       is_unsure,
       written_at: write.at,
+      loop_lead: write.loop_starts.first_where(each => each.index == index)?.lead else 0,
     })
 
     at = until
@@ -326,6 +332,19 @@ pub fn Track.piece_from(self, moment: Duration) -> Piece? {
   }
 
   @pieces.get(@pieces.partition_point(piece => piece.end <= moment))
+}
+
+// Whether the piece that was recorded at this time has the start of a loop that was found later.
+pub fn Track.leads_into_loop(self, moment: Duration) -> Bool {
+  next = @pieces.partition_point(piece => piece.start <= moment)
+  var between = 0
+  for later in @pieces[next..] {
+    if later.loop_lead > between { return true }
+    between += later.to - later.from
+    if between >= @format.bytes_in(sound.longest_loop) { break }
+  }
+
+  false
 }
 
 // Returns the first byte that was recorded in this time, and the one after the last.
