@@ -1,5 +1,7 @@
 // Has the watcher come back to a long backlog from recorders whose clocks are a little slow.
 import server/scenarios { HostProcess, wait }
+import ./join
+import ./plays { Play }
 import ./scenes { Room, append, lines_with, rows_of, start_watch }
 import ./signals { mono, samples }
 import ./sittings { has_any_of, joined_seconds, run_join, with_folders }
@@ -50,4 +52,84 @@ test "a real loss is still reported beside a slow clock" with scenarios {
     expect watcher.exit_code() == 1 and lines_with("lost 10.7 s of sound", watcher).size == 2
     expect lines_with("NOT CAPTURED: 0:00:10.7", watcher).size == 1
   })
+}
+
+type Minutes = Int where 1 <= it <= 720
+type Files = Int where 1 <= it <= 6
+type Drift = Int where -500 <= it <= 500
+type Thousandths = Int where 0 <= it <= 1000
+
+// Main alone records, and the watcher is away from 20 s for this long. What it then finds is in
+// equal files, whose times may be of no use.
+data Backlog { away: Duration, files: Files, has_times: Bool }
+
+// How fast a recorder's clock is, and what it loses. Times are from the start of the backlog.
+data Pace { millionths: Int = 0, loss: Duration = 0s, lost_at: Duration = 0s }
+
+fn Pace.sound_by(self, time: Duration) -> Duration {
+  time + time * @millionths / 1_000_000 - (time - @lost_at).clamp(0s, @loss)
+}
+
+// The backlog's files are numbered from 1.
+fn play_backlog(backlog: Backlog, pace: Pace) -> Play {
+  var play = Play {}
+  play.run(20s, :hears(:voice), :off)
+  var from = 0
+  for file in 1..=backlog.files {
+    time = backlog.away * file / backlog.files
+    to = mono.bytes_in(pace.sound_by(time))
+    play.change_file(:main)
+    play.write_heard(
+      :main,
+      to - from,
+      [:voice],
+      20s + if backlog.has_times { time } else { backlog.away },
+    )
+    from = to
+  }
+
+  play.change_file(:main)
+  play.run(10s, :hears(:voice), :off)
+  play.finish()
+  play
+}
+
+test "a clock that's off by up to 0.05% is no fault, however long the backlog" (
+  minutes: Minutes,
+  files: Files,
+  has_times: Bool,
+  millionths: Drift,
+) {
+  play = play_backlog(Backlog { away: 1m * minutes, files, has_times }, Pace { millionths })
+  expect play.alarms().all(((_, notice)) => notice is :trouble(:backup, :stall, _))
+  expect play.meeting.recorder(:main).track.losses == []
+}
+
+test "a loss that passes for a slow clock widens a cut by enough, and no more" (
+  minutes: Minutes,
+  files: Files,
+  has_times: Bool,
+  lost: (Thousandths, Thousandths),
+  closed: (Thousandths, Thousandths),
+) {
+  away = 1m * minutes
+  file_length = away / files
+  loss = (if has_times { file_length } else { away }) / 2002 * lost.0 / 1000
+  pace = Pace { loss, lost_at: (away - loss) * lost.1 / 1000 }
+  play = play_backlog(Backlog { away, files, has_times }, pace)
+  (from, to) = (away * min(closed.0, closed.1) / 1000, away * max(closed.0, closed.1) / 1000 + 1s)
+  found = [play.files(:main, none), play.files(:backup, none)]
+  plan = join.plan(play.meeting, play.now, found, [(20s + from, 20s + to)], 0s) catch e {
+    panic("{e}")
+  }
+
+  for line in plan.lines {
+    if line.part.content is not :sound(_, file, _, _) or not 1 <= file <= files { continue }
+    before = pace.sound_by(file_length * (file - 1))
+    expect before + mono.duration(line.to) <= pace.sound_by(from)
+      or before + mono.duration(line.from) >= pace.sound_by(to)
+  }
+
+  joined = mono.duration(2 * plan.lines.sum(line => line.samples))
+  expect joined >= play.now - loss - (to - from + 1s) - loss - 100ms
 }

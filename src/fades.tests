@@ -1,24 +1,8 @@
-import ./fingerprint { Remains }
 import ./join
-import ./marks { Mark }
 import ./plays { Doing, Play }
-import ./recordings { Recording }
 import ./signals { mono }
 
 const voice = Doing.hears(:voice)
-
-// Finds all of a recorder's files, apart from the tenth of a second at `changed` in each.
-fn Play.files(self, side: Side, changed: Duration?) -> Recordings {
-  var files = Recordings { folder: "a" }
-  for piece in @meeting.recorder(side).track.pieces {
-    edit recording =
-      files.found.get_or_insert(piece.file, Recording { name: "x", remains: Remains {} })
-    if changed == mono.duration(piece.from) { continue }
-    recording.remains.marks.push(Mark { from: piece.from, to: piece.to, checksum: 0 })
-  }
-
-  files
-}
 
 // Returns when each part that fades in begins, and how long its fade is.
 fn Play.fades(

@@ -1,8 +1,11 @@
 // Plays two imaginary recorders to a Meeting.
 import ./catalog { File }
+import ./fingerprint { Remains }
 import ./limits { Limits }
+import ./marks { Mark }
 import ./meeting { Event, Meeting, Setup }
 import ./notices { Notice }
+import ./recordings { Recording, Recordings }
 import ./signals { Signal, mono, samples }
 import ./sound { Ear, Levels, Sound }
 import ./spans { Side }
@@ -60,8 +63,13 @@ fn Play.listen(edit self, side: Side, signal: Signal?) -> Doing {
 // Writes this side's next frames at the time `at`, and hears them in windows as a follower does.
 pub fn Play.write(edit self, side: Side, frames: [u8], at: Duration) {
   edit machine = @machines[Int(side)]
-  (file, from, to) = (machine.file, machine.size, machine.size + frames.size)
   sounds = frames.chunks(mono.bytes_in(sound.window)).map(part => machine.ear.hear(part))
+  @write_heard(side, frames.size, sounds, at)
+}
+
+pub fn Play.write_heard(edit self, side: Side, size: Size, sounds: [Sound], at: Duration) {
+  edit machine = @machines[Int(side)]
+  (file, from, to) = (machine.file, machine.size, machine.size + size)
   machine.size = to
   @now = max(@now, at)
   if from == 0 { @apply(:file(side, file_record(side, file))) }
@@ -87,6 +95,19 @@ pub fn Play.change_file(edit self, side: Side) {
 // Says that one of a recorder's files has left its folder, or has been overwritten.
 pub fn Play.lose_file(edit self, side: Side, id: FileId, presence: catalog.Presence) {
   @apply(:file(side, File { ..@meeting.recorder(side).catalog.file(id), presence }))
+}
+
+// Finds all of a recorder's files, apart from the tenth of a second at `changed` in each.
+pub fn Play.files(self, side: Side, changed: Duration?) -> Recordings {
+  var files = Recordings { folder: "a" }
+  for piece in @meeting.recorder(side).track.pieces {
+    edit recording =
+      files.found.get_or_insert(piece.file, Recording { name: "x", remains: Remains {} })
+    if changed == mono.duration(piece.from) { continue }
+    recording.remains.marks.push(Mark { from: piece.from, to: piece.to, checksum: 0 })
+  }
+
+  files
 }
 
 pub fn Play.finish(edit self) {
