@@ -74,6 +74,8 @@
 - A recorder that writes more sound than there has been time for raises an alarm, at most once a
   minute. Time that it then loses counts against that. A clock that's off by up to 0.05% is no
   fault.
+- Sound has lost no time unless it's short by more than that and the slack together. If it is, all
+  of the shortfall is lost time. Each file is judged apart, unless their times aren't believed.
 - Between two runs of the watcher, time is measured by the date, and files are placed by their
   modification times.
 
@@ -169,6 +171,7 @@
   if the stray has been deleted, but stays `NOT CAPTURED` wherever the list has its sound as dead.
 - With `--omit`, a stray's time counts as lost time too, until the recorder has caught up (rule 9).
   The other recorder is used until then, unless it's worse.
+- A cut is only widened for a shortfall of more than the slack, and then on both recorders.
 - A join holds the meeting's folder as a watcher does, so neither can start while the other runs.
 - A join that fails undoes what it has replaced, except on a disk that can't swap two files, such as
   NFS. One that's killed may leave hidden drafts, which the next removes. If that's in the instant

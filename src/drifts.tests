@@ -133,3 +133,8 @@ test "a loss that passes for a slow clock widens a cut by enough, and no more" (
   joined = mono.duration(2 * plan.lines.sum(line => line.samples))
   expect joined >= play.now - loss - (to - from + 1s) - loss - 100ms
 }
+
+test "a fast clock is no surplus in files that all seem to have been written at once" {
+  play = play_backlog(Backlog { away: 51m, files: 3, has_times: false }, Pace { millionths: 494 })
+  expect play.alarms().all(((_, notice)) => notice is :trouble(:backup, :stall, _))
+}

@@ -162,15 +162,17 @@ pub fn plan(
     [strays.find(meeting.recorder(:main)), strays.find(meeting.recorder(:backup))]
   }
 
-  left_out = closed.map(
-    ((from, to)) => omissions.widen(
+  (main, backup) = (meeting.recorder(:main).track, meeting.recorder(:backup).track)
+  left_out = closed.map(range => {
+    (from, to) = omissions.allow_for(range.0, range.1, main.shortfalls + backup.shortfalls)
+    omissions.widen(
       from,
       to,
       meeting.setup.limits.slack,
-      meeting.recorder(:main).track.losses + intruders[0].times,
-      meeting.recorder(:backup).track.losses + intruders[1].times,
+      main.losses + intruders[0].times,
+      backup.losses + intruders[1].times,
     )
-  )
+  })
 
   choices = salvage.choices(meeting, end, found).map(choice => strays.leave_out(choice, intruders))
   var lines = parts.divide(choices, left_out).map(part => line_for(part, meeting, found))

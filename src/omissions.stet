@@ -4,7 +4,7 @@ import time { TimeOfDay }
 import zone { LocalTime }
 import ./notices { WallClock }
 import ./spans { Side }
-import ./track { LostTime }
+import ./track { LostTime, Shortfall, share }
 
 // What the clerk asks to leave out, in local time.
 pub data Range { from: TimeOfDay, to: TimeOfDay }
@@ -57,6 +57,30 @@ fn occurrence(shown: TimeOfDay, clock: WallClock, middle: Duration) -> Duration 
 
   times = found.map(moment => moment - clock.began)
   times.min_by(at => (at - middle).abs()) else panic("clocks don't skip a time three days running")
+}
+
+// Returns a range that has all that was said in this one, even if each shortfall was a real loss.
+// Sound is then placed early if it came after that, and late if it came before.
+pub fn allow_for(from: Duration, to: Duration, shortfalls: [Shortfall]) -> (Duration, Duration) {
+  claim result.0 <= from and to <= result.1
+
+  // Neither end moves by more than the sound fell short.
+  claim result.0 == from or any each in shortfalls { from - each.amount <= result.0 }
+  claim result.1 == to or any each in shortfalls { result.1 <= to + each.amount }
+
+  var earliest = from, latest = to
+  for each in shortfalls {
+    (start, end) = (each.start, each.start + each.length + each.amount)
+    if start < from {
+      earliest = min(earliest, max(from - share(each.amount, end - from, each.length), start))
+    }
+
+    if to < end {
+      latest = max(latest, min(to + share(each.amount, to - start, each.length), end))
+    }
+  }
+
+  (earliest, latest)
 }
 
 // Nothing is used from `start` to `end`, and nothing of each recorder's from then until its time in

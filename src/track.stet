@@ -52,6 +52,19 @@ pub data Piece {
 // it next wrote may be from before the loss, and that's placed from `end` to `doubtful_until`.
 pub data LostTime { start: Duration, end: Duration, doubtful_until: Duration }
 
+// Sound of this `length` was `amount` short of its time, by more than the slack. That was put down
+// to a slow clock and made up evenly, but it may really have been lost at any one moment.
+pub data Shortfall { start: Duration, length: Duration, amount: Duration }
+
+// Returns what goes with `part`, of an amount that's spread evenly over `whole`.
+pub fn share(amount: Duration, part: Duration, whole: Duration) -> Duration {
+  claim 0s <= result <= max(amount, 0s)
+
+  if part >= whole { return max(amount, 0s) }
+  if part <= 0s or amount <= 0s { return 0s }
+  1us * (amount.micros().mul_div(part.micros(), whole.micros(), :floor) else never)
+}
+
 // `lost` has the amount that's missing, and when the recorder took up again. `surplus` means that
 // the files hold more sound than there has been time for.
 pub type Finding = lost(amount: Duration, until: Duration) | surplus
@@ -74,6 +87,7 @@ pub type Track {
   pub readonly limits: Limits,
   pub readonly pieces: List<Piece> = [],
   pub readonly losses: List<LostTime> = [],
+  pub readonly shortfalls: List<Shortfall> = [],
   // Everything before this time is decided.
   pub readonly settled: Duration = 0s,
   pub readonly last_write_at: Duration? = none,
@@ -217,7 +231,10 @@ fn Track.place_next(edit self, edit findings: List<Finding>) {
   Waiting { write, length, pause } = @waiting.remove(0)
   is_first = @file is none
   is_same_file = @file == write.file
-  has_gap = latest - @settled > @limits.slack
+
+  // Files whose own times are no use all seem to have been written at once, and drift together.
+  backlog = if write.at - latest - length > @limits.slack { write.at - latest } else { length }
+  has_gap = latest - @settled - backlog / drift_ratio > @limits.slack
 
   // The first write may begin with sound from before the meeting.
   start = if has_gap or (@pieces.is_empty() and is_first and latest < 0s) {
@@ -227,7 +244,22 @@ fn Track.place_next(edit self, edit findings: List<Finding>) {
   }
 
   // A slow clock is made up for a little at a time, and a fast one is held to the time of writing.
-  stretch = (latest - start).clamp(0s, length / drift_ratio)
+  lag = latest - start
+  drift = min(lag.abs(), backlog / drift_ratio)
+  if lag > @limits.slack {
+    @shortfalls.push(Shortfall { start, length: backlog, amount: drift })
+  }
+
+  // More drift than the slack is spread evenly over the backlog.
+  is_short = @shortfalls.last() is some(last) and start < last.start + last.length
+  stretch = if backlog > length and is_short and lag > 0s {
+    share(drift, length, backlog)
+  } else if backlog > length and -lag - drift <= @limits.slack < -lag {
+    -share(drift, length, backlog)
+  } else {
+    lag.clamp(0s, length / drift_ratio)
+  }
+
   end = max(start, min(start + length + stretch, write.at))
   squeeze = max(length - (end - start), 0s)
 
