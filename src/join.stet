@@ -174,7 +174,25 @@ pub fn plan(
     )
   })
 
-  choices = salvage.choices(meeting, end, found).map(choice => strays.leave_out(choice, intruders))
+  choices = strays.leave_out(salvage.choices(meeting, end, found), intruders)
+  prove every i in 0..listed.size {
+    choices[i].stretch.start == listed[i].start
+      and choices[i].stretch.end == listed[i].end
+      and every side: Side {
+        if choices[i].stretch.offer(side) is :captured(_, _) {
+          listed[i].offer(side) is :captured(_, _) | :failed(:overwritten)
+        }
+      }
+  }
+
+  prove every i in 0..closed.size {
+    every side: Side {
+      left_out[i].start <= closed[i].0 - meeting.setup.limits.slack
+        and closed[i].1 + meeting.setup.limits.slack <= left_out[i].end
+        and omissions.withholds_first_writes(left_out[i], side, meeting.recorder(side).track.losses)
+    }
+  }
+
   var lines = parts.divide(choices, left_out).map(part => line_for(part, meeting, found))
   fades.add(edit lines, fade, Material { meeting, found, choices, left_out })
   made = Plan { setup: meeting.setup, found, lines }

@@ -87,7 +87,7 @@ pub fn allow_for(from: Duration, to: Duration, shortfalls: [Shortfall]) -> (Dura
 // `withheld_until`.
 pub data Omission { start: Duration, end: Duration, withheld_until: [Duration; 2] }
 
-spec fn withholds_first_writes(omission: Omission, side: Side, losses: [LostTime]) -> Bool {
+pub spec fn withholds_first_writes(omission: Omission, side: Side, losses: [LostTime]) -> Bool {
   every loss in losses {
     if loss.start <= omission.end and omission.start <= loss.end {
       loss.doubtful_until <= omission.withheld_until[Int(side)]

@@ -89,11 +89,17 @@ pub spec fn keep_out(parts: [Part], left_out: [Omission]) -> Bool {
   }
 }
 
+pub spec fn is_offered(content: Content, choices: [Choice]) -> Bool {
+  :sound(side, file, quality, _) = content else return true
+  any choice in choices { choice.stretch.offer(side) == :captured(file, quality) }
+}
+
 pub fn divide(choices: [Choice], left_out: [Omission]) -> List<Part> {
   proved require salvage.are_unbroken(choices)
   claim run_to(result, salvage.end_of(choices))
   claim are_right(result, choices, left_out)
   claim keep_out(result, left_out)
+  claim every part in result { is_offered(part.content, choices) }
 
   var parts = List<Part>()
   for done, choice in choices {
@@ -103,11 +109,13 @@ pub fn divide(choices: [Choice], left_out: [Omission]) -> List<Part> {
     }
 
     invariant are_right(parts, choices[..done], left_out) and keep_out(parts, left_out)
+    invariant every part in parts { is_offered(part.content, choices) }
 
     var at = choice.stretch.start
     while at < choice.stretch.end {
       invariant choice.stretch.start <= at <= choice.stretch.end and run_to(parts, at)
       invariant are_right(parts, choices[..done + 1], left_out) and keep_out(parts, left_out)
+      invariant every part in parts { is_offered(part.content, choices) }
 
       end = next_edge(left_out, at, choice.stretch.end)
       add(edit parts, Part { start: at, end, content: content_at(at, choice, left_out) })

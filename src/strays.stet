@@ -4,6 +4,7 @@ import ./coverage { Offer, Stretch }
 import ./pcm { Format }
 import ./recorder { Recorder }
 import ./salvage { Choice }
+import ./spans { Side }
 import ./track { FileId, LostTime, Piece, Track }
 
 // How long a file's sound is, and how much time the watcher could give it.
@@ -70,7 +71,27 @@ fn Strays.latest(self, moment: Duration) -> LostTime? {
 }
 
 // Rules out the strays' sound, and the rest of the time that they took.
-pub fn leave_out(choice: Choice, strays: [Strays; 2]) -> Choice {
+pub fn leave_out(choices: [Choice], strays: [Strays; 2]) -> List<Choice> {
+  proved require salvage.are_unbroken(choices)
+  claim salvage.are_unbroken(result) and salvage.end_of(result) == salvage.end_of(choices)
+  claim result.size == choices.size
+    and every i in 0..choices.size { is_cleared(choices[i].stretch, result[i].stretch, strays) }
+
+  choices.map(choice => without_strays(choice, strays))
+}
+
+// Whether all that's still offered was offered before, and is no stray's.
+pub spec fn is_cleared(before: Stretch, after: Stretch, strays: [Strays; 2]) -> Bool {
+  before.start == after.start and before.end == after.end and every side: Side {
+    if after.offer(side) is :captured(file, _) {
+      after.offer(side) == before.offer(side) and not strays[Int(side)].files.has(file)
+    }
+  }
+}
+
+fn without_strays(choice: Choice, strays: [Strays; 2]) -> Choice {
+  claim is_cleared(choice.stretch, result.stretch, strays)
+
   stretch = Stretch {
     ..choice.stretch,
     main: strays[0].offer_for(choice.stretch.main, choice.stretch.start),

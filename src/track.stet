@@ -32,6 +32,10 @@ pub data Write {
 // The sound at `index` was the first to show a loop, which had begun `lead` bytes before it.
 pub data LoopStart { index: Size, lead: Size }
 
+fn Write.loop_lead(self, index: Size) -> Size {
+  @loop_starts.first_where(each => each.index == index)?.lead else 0
+}
+
 pub Write is Json
 
 // Some bytes of a file, and when they were recorded. `is_unsure` marks the first write after lost
@@ -334,6 +338,9 @@ fn cut_up(
   count = write.sounds.size
   var pieces = List<Piece>(), at = start
   for index, sound in write.sounds {
+    invariant start <= at
+      and every piece in pieces { start <= piece.start < piece.end <= end and piece.end <= at }
+
     until = end - (end - start) * (count - index - 1) / count
     if until <= at { continue }
     from = format.part_way(write.from, write.to, index, count)
@@ -347,7 +354,7 @@ fn cut_up(
       sound,
       is_unsure,
       written_at: write.at,
-      loop_lead: write.loop_starts.first_where(each => each.index == index)?.lead else 0,
+      loop_lead: write.loop_lead(index),
     })
 
     at = until
