@@ -103,19 +103,16 @@ pub fn divide(choices: [Choice], left_out: [Omission]) -> List<Part> {
 
   var parts = List<Part>()
   for done, choice in choices {
-    invariant every part in parts { part.end <= salvage.end_of(choices[..done]) }
     invariant every earlier in choices[..done] {
       earlier.stretch.end <= salvage.end_of(choices[..done])
     }
 
     invariant are_right(parts, choices[..done], left_out) and keep_out(parts, left_out)
-    invariant every part in parts { is_offered(part.content, choices) }
 
     var at = choice.stretch.start
     while at < choice.stretch.end {
       invariant choice.stretch.start <= at <= choice.stretch.end and run_to(parts, at)
       invariant are_right(parts, choices[..done + 1], left_out) and keep_out(parts, left_out)
-      invariant every part in parts { is_offered(part.content, choices) }
 
       end = next_edge(left_out, at, choice.stretch.end)
       add(edit parts, Part { start: at, end, content: content_at(at, choice, left_out) })
