@@ -156,7 +156,9 @@ pub fn Catalog.survey<E>(
   }
 
   for file in changed { @put(file) }
-  for id, (listed, _) in found { @inspected[id] = listed }
+  for id, (listed, _) in found {
+    if @marks.has(id) { @inspected[id] = listed }
+  }
 
   // By inode, how much is left of the files that were cut short. None of that is new sound.
   var all = List<(FileId, Listed)>(), remains = Map<Int, Size>()
@@ -243,7 +245,8 @@ fn Catalog.holes_in<E>(
   holds: fn(Listed, Mark) -> Bool? fails E,
 ) -> List<Hole> {
   before = @inspected.get(file.id)
-  if before == listed or file.copied is not none { return file.holes }
+  is_untouched = before?.modified == listed.modified and before?.inode == listed.inode
+  if is_untouched or file.copied is not none { return file.holes }
   all = @marks_of(file.id)
   own = all[..all.partition_point(mark => mark.to <= surviving)]
   first = own.first_where(mark => not file.is_in_hole(mark.to)) else return file.holes
