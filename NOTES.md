@@ -1,10 +1,8 @@
 # Notes
 
 ## Open questions
-- May a fade use all of the first write after lost time? The time may really have been lost anywhere
-  in that write, so the fade could reach across it and bring back earlier speech (rule 10). A write
-  within `--slack` is used whole, as the ticket's case 3 has it. Of a longer one, which the list
-  says "may be from before the lost time", a fade uses only that much.
+- Should the list name a stray's time? A stray that lands in a real gap is still listed as captured
+  there, against rule 5. The ticket has only `join` look for strays, so the list is left as it is.
 
 ## Rules that must always hold
 1. An ordinary change of file never raises an alarm.
@@ -89,8 +87,8 @@
   One that has none, being flat throughout or from before the meeting, is taken to be the same while
   it has its name or its inode and is no shorter.
 - A file of the meeting that's overwritten or cut short raises an alarm. What it has lost counts as
-  not captured, and what's left keeps its time. One that's damaged before its end, and still has that
-  end, is the same file. It gets an alarm when it has a new hole.
+  not captured, and what's left keeps its time. One that's damaged before its end, and still has
+  that end, is the same file. It gets an alarm when it has a new hole.
 - One that leaves the folder gets a note, and is listed only where the other recorder is worse.
   All of them leave if the folder itself does. One that has come back counts as before.
 - A new file that repeats, from its start, another file of this meeting in its folder is a copy,

@@ -1,4 +1,6 @@
 # Reviews
+Each review is of the commit that it names. Bugs 1, 2, 3, 6 and 8 have been fixed since. Bug 9 is
+now found in most cases, and the strays of bug 5 are left out with `--omit`, as README.md says.
 
 ## 2027-01-09, at 9442304
 I ran the built program beside some fifty pairs of scripted recorders, in real time, and traced

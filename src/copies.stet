@@ -1,5 +1,6 @@
 // Tells a copy of one of the meeting's files from a new recording. A stuck input writes equal files
-// too, so it takes a window of sound that's neither flat nor part of a loop to show a copy.
+// too, so it takes a window of sound that's neither flat nor part of a loop to show a copy. A file
+// that takes an earlier one's place is also checked for that one's sound, and for zeros instead.
 import io
 import ./catalog { Catalog, Copied, File, Listed }
 import ./folder
@@ -13,14 +14,15 @@ import ./track { FileId }
 const head_size = 512
 const compared_size = 64
 
+// A shorter run of equal frames may be part of a sound.
 const shortest_flat = 10ms
 
 // A new file's first write may have sound from this long before the last write of the one before.
 const longest_delay = 2s
 
-// A `recording` has new sound from this byte on, which is 0 unless it was added to a whole copy. A
-// file is `undecided` while it has begun as another does, and has nothing yet that would tell. It's
-// a `stub` if that other is one that it has replaced, and then it isn't read until it does tell.
+// A `recording` has new sound from this byte on. A file is `undecided` while it has begun as
+// another does, and has nothing yet that would tell. It's a `stub` if that other is one that it has
+// replaced, and then it isn't read until it does tell.
 pub type Verdict = recording(from: Size) | copied(Copied) | undecided | stub
 
 // The file was renamed, replaced or cut short while it was being read.
@@ -201,8 +203,8 @@ fn past_mark(known: [Mark], byte: Size) -> Size {
   known.first_where(mark => mark.from <= byte < mark.to)?.to else byte
 }
 
-// Returns the end of the run of equal frames that begins at this byte, or that byte if the run is
-// short enough to be part of a sound.
+// Returns the end of the run of equal frames that begins at this byte, or that byte if there's no
+// such run.
 fn Copies.end_of_flat(self, listed: Listed, from: Size, on_progress: fn()) -> Size {
   (frame, step) = (@format.frame_bytes(), @format.bytes_in(sound.window))
   var end = from + frame
