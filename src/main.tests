@@ -1020,6 +1020,18 @@ test "however a file is copied, the alarms and the list are as they'd be without
   expect meeting_with(copying, is_copied: true) == meeting_with(copying, is_copied: false)
 }
 
+test "a copy that begins with a loop isn't taken for more of that loop" with scenarios {
+  copying = Copying {
+    opening: :stuck,
+    watching: :away_from_the_start,
+    has_gap: false,
+    first: 1,
+    later: 1,
+  }
+
+  expect meeting_with(copying, is_copied: true) == meeting_with(copying, is_copied: false)
+}
+
 type FileBursts = Int where 1 <= it <= 12
 
 type LoopFrames = Int

@@ -93,14 +93,14 @@ pub fn Ear.hear(edit self, frames: [u8]) -> Sound {
   }
 
   // What seemed new between two parts of the same loop had only been lost from its earlier turns.
-  @loop_lead = if has_loop
-      and @since_loop is some(size)
-      and size <= @format.bytes_in(longest_loop) {
-    size
-  } else if @period is some(period) and not has_loop {
-    @repeats_before(frames.size, period)
-  } else {
-    0
+  is_soon_after = @since_loop is some(size) and size <= @format.bytes_in(longest_loop)
+  @loop_lead = if has_loop and is_soon_after { @since_loop else 0 } else { 0 }
+  if @period is some(period) and not has_loop {
+    @loop_lead = @repeats_before(frames.size, period)
+
+    // Sound from before its first turn mustn't be taken for part of it later.
+    kept = frames.size + @loop_lead + @format.bytes_in(longest_loop + window)
+    if not is_soon_after { @recent.remove_range(0, max(@recent.size - kept, 0)) }
   }
 
   @since_loop = if heard.is_looping() {
