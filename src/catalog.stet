@@ -254,7 +254,7 @@ fn Catalog.holes_in<E>(
   if before is none {
     later = @marks.map((id, each) => if id > file.id { each.size } else { 0 }).sum()
     probes.extend(own.last_items(max(recent_marks - later, 0)))
-  } else if before?.size == listed.size {
+  } else if before is some(earlier) and earlier.size >= listed.size {
     for index in 0..own.size by own.size.ceil_div(probe_count) { probes.push(own[index]) }
   }
 

@@ -81,6 +81,9 @@ fn expect_zeros_lost(harm: Harm) {
     files = ["1", "2"].filter_map(name => scenarios.read_file_bytes("a/{name}.raw"))
     for half in 1..79 {
       time = scenes.burst * half
+
+      // What hadn't reached the journal is placed by the file's time, which is later than its end.
+      if not harm.is_watched and harm.short_by is not none and 19s <= time < 20s { continue }
       near = sitting.said[0][mono.bytes_in(time - 500ms)..mono.bytes_in(time + 500ms)]
       if scenes.listed_around(began + time, watcher) is some(bytes) {
         expect near.contains(bytes)
@@ -103,6 +106,16 @@ test "a file that's all but wiped with zeros is a loss, and no dead input" with 
     length,
     short_by,
     is_watched: each(true, false),
+    is_used_again: false,
+  })
+}
+
+test "a hole is found in a file that's cut short at the same time" with scenarios {
+  expect_zeros_lost(Harm {
+    from: 1000,
+    length: 1000,
+    short_by: 1,
+    is_watched: true,
     is_used_again: false,
   })
 }
