@@ -1,16 +1,12 @@
 # Notes
 
-## Open questions
-- Should the list name a stray's time? A stray that lands in a real gap is still listed as captured
-  there, against rule 5. The ticket has only `join` look for strays, so the list is left as it is.
-
 ## Rules that must always hold
 1. An ordinary change of file never raises an alarm.
 2. Silence on one recorder while the other hears sound is always reported once it passes the limit.
 3. A quiet room on working inputs never raises an alarm.
 4. A recorder that stops writing is always reported, whatever the watcher has learned about it.
 5. The final list covers the meeting without overlaps, and names every stretch that neither
-   recorder captured.
+   recorder captured. The owner accepts that it names a stray file for the time that the stray took.
 6. The list never counts a stretch as captured by an input that was flat for longer than the limit.
 7. The watcher never changes a recording.
 8. The list says that the whole meeting was captured only if every row names a file that's still in
