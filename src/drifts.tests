@@ -1,10 +1,11 @@
 // Has the watcher come back to a long backlog from recorders whose clocks are a little slow.
 import server/scenarios { HostProcess, wait }
+import ./disk_helpers { append }
 import ./join
-import ./plays { Play }
-import ./scenes { Room, append, lines_with, rows_of, start_watch }
+import ./join_helpers { has_any_of, joined_seconds, run_join }
+import ./meeting_helpers { Play }
 import ./signals { mono, samples }
-import ./sittings { has_any_of, joined_seconds, run_join, with_folders }
+import ./watch_helpers { Room, lines_with, start_watch, with_folders }
 
 // The meeting lasts 1,850 s, and the watcher is away from 20 s to 1,820 s. The clocks are 0.04%
 // slow, so each second has 1,999.2 frames. Both recorders lose this many seconds from 600 s.

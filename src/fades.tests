@@ -1,5 +1,5 @@
 import ./join
-import ./plays { Doing, Play }
+import ./meeting_helpers { Doing, Play }
 import ./signals { mono }
 
 const voice = Doing.hears(:voice)

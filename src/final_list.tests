@@ -1,5 +1,5 @@
 import zone { Zone }
-import ./plays { Doing, Play, step }
+import ./meeting_helpers { Doing, Play, step }
 import ./signals { mono }
 import ./sound { Sound }
 import ./spans { Side }

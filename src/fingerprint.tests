@@ -1,5 +1,5 @@
 import ./signals { mono }
-import ./takes { file_of, write_of }
+import ./fingerprint_helpers { file_of, write_of }
 
 fn remains_in(file: [u8], writes: [Write]) -> Remains {
   prints = of_files(writes.map(write => Event.wrote(:main, write)), :main, mono)

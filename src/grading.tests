@@ -1,5 +1,5 @@
 import ./coverage { Pick }
-import ./plays { Doing, Play, step }
+import ./meeting_helpers { Doing, Play, step }
 import ./signals { Signal, mono, samples }
 import ./sound { Sound }
 

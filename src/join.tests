@@ -1,20 +1,22 @@
 // These tests watch a meeting and then join it, by running the real main on a simulated machine.
-import server/scenarios {
-  CommandResult, main_host, read_file, read_file_bytes, remove_file, run_command, set_disk_fault,
-  start_command, wait, write_file,
-}
 import file_details
 import math { tau }
 import random
 import unix
-import ./pcm { Format }
-import ./scenes { Room, bytes_of, start_watch }
-import ./signals { mono, samples }
-import ./sittings {
-  Run, Sitting, Spell, clock_time, index_parts, index_text, joined, run_join, sit, sit_with,
-  with_folders,
+import server/scenarios {
+  CommandResult, main_host, move_clock, read_file, read_file_bytes, remove_file, run_command,
+  set_disk_fault, start_command, wait, write_file,
 }
+import ./disk_helpers { append, bytes_of, cut_to, rename, set_readable, write_at }
+import ./join_helpers {
+  Run, Sitting, Spell, clock_time, index_parts, index_text, joined, omitting, run_join, sit,
+  sit_with,
+}
+import ./pcm { Format }
+import ./signals { Signal, mono, samples }
 import ./spans { Side }
+import ./watch_helpers { Room, start_watch, with_folders }
+import ./wav
 
 fn all_files() -> Map<Text, List<u8>> { main_host().edit_disk(disk => copy disk.files) }
 
@@ -73,7 +75,7 @@ test "backup fills the time of a file that's deleted, replaced or unreadable" wi
     match each(0..3) {
       0 => remove_file("a/2.raw")
       1 => write_file("a/2.raw", samples(:speech, 100s, 116s))
-      else => scenes.set_readable("a/2.raw", false)
+      else => set_readable("a/2.raw", false)
     }
 
     result = run_join()
@@ -88,7 +90,7 @@ test "backup fills the time of a file that's deleted, replaced or unreadable" wi
 test "sound that's overwritten in the middle of a file isn't used" with scenarios {
   with_folders(() => {
     sitting = sit()
-    scenes.write_at("a/2.raw", 20_000, samples(:speech, 100s, 102s))
+    write_at("a/2.raw", 20_000, samples(:speech, 100s, 102s))
     expect run_join().stderr.contains("main's 2.raw is partly cut off, overwritten")
     expect sitting.contents() == "main 0-19, backup 19-21, main 21-50"
   })
@@ -97,7 +99,7 @@ test "sound that's overwritten in the middle of a file isn't used" with scenario
 test "a folder that's gone counts as empty" with scenarios {
   with_folders(() => {
     sitting = sit()
-    scenes.rename("a", "elsewhere")
+    rename("a", "elsewhere")
     result = run_join()
     expect result.exit_code == 0 and result.stderr.contains("main's folder counts as empty")
     expect sitting.contents() == "backup 0-50"
@@ -109,7 +111,7 @@ const stuck = Spell { from: 10, to: 35, signal: :constant(13_107) }
 test "a stuck input doesn't fill the end of a file that's cut short" with scenarios {
   with_folders(() => {
     sitting = sit(backup: [stuck])
-    scenes.cut_to("a/2.raw", 8 * 4000)
+    cut_to("a/2.raw", 8 * 4000)
     expect run_join().exit_code == 1
     expect sitting.contents() == "main 0-22, zeros 8, main 30-50"
     expect index_parts().has("22 neither NOT")
@@ -118,10 +120,10 @@ test "a stuck input doesn't fill the end of a file that's cut short" with scenar
 
 test "a file that had left and is back is used" with scenarios {
   with_folders(() => {
-    sitting = sit_with([], [stuck], second => if second == 40 { scenes.rename("a/2.raw", "away") })
+    sitting = sit_with([], [stuck], second => if second == 40 { rename("a/2.raw", "away") })
     expect run_command("list m").stdout.contains("MOVED OR DELETED")
     expect run_join().exit_code == 1
-    scenes.rename("away", "a/2.raw")
+    rename("away", "a/2.raw")
     expect run_join() is CommandResult { exit_code: 0, stderr: "", .. }
     expect sitting.contents() == "main 0-50"
   })
@@ -201,8 +203,8 @@ test "other formats are converted, and a note keeps its time, pitch and level" w
       for value in sung(half, 16_000) { on_backup.put_le32(F32(value).bits()) }
       room.record(500ms, none, none)
       wait(max(room.now - 1ms * scenarios.now(), 0s))
-      if not 30 <= half < 54 { scenes.append("a/1.raw", on_main) }
-      if not 70 <= half < 90 { scenes.append("b/1.raw", on_backup) }
+      if not 30 <= half < 54 { append("a/1.raw", on_main) }
+      if not 70 <= half < 90 { append("b/1.raw", on_backup) }
     }
 
     expect watcher.wait_for_exit(30s) == 0 and run_join().exit_code == 0
@@ -245,7 +247,7 @@ test "a range is left out with its slack, however it's given" with scenarios {
 
 test "a range may run past midnight" with scenarios {
   with_folders(() => {
-    scenarios.move_clock(15h - 25s)
+    move_clock(15h - 25s)
     sitting = sit()
     expect run_join("--omit 23:59:55-00:00:05").exit_code == 0
     expect sitting.contents() == "main 0-19.5, main 30.5-50"
@@ -272,12 +274,12 @@ test "the write after lost time isn't used if that time meets a range" with scen
     var room = Room.new()
     sitting = Sitting.from(room.now)
     watcher = start_watch("--for 50s")
-    backup = each<signals.Signal?>(none, :speech)
+    backup = each<Signal?>(none, :speech)
     var buffer = List<u8>()
     for second in 0..54 {
       room.record(1s, none, backup)
       if not 22 <= second < 40 { buffer.append(sitting.main_at(second)) }
-      if buffer.size == 4 * 4000 { scenes.append("a/1.raw", replace(edit buffer, [])) }
+      if buffer.size == 4 * 4000 { append("a/1.raw", replace(edit buffer, [])) }
     }
 
     expect watcher.wait_for_exit(30s) is some(0 | 1)
@@ -441,15 +443,15 @@ test "a recorder's file isn't changed, even if meeting.wav is it or a link to it
   with_folders(() => {
     _ = sit()
     own = bytes_of("a/2.raw")
-    for n in 1..=4 { scenes.rename("a/{n}.raw", "m/{n}.raw") }
+    for n in 1..=4 { rename("a/{n}.raw", "m/{n}.raw") }
     main_host().run_function(() => {
       file_details.make_symlink("2.raw", "m/meeting.wav") catch e { panic("{e}") }
     })
 
     expect_refusal(run_command("join m b --meeting m"), "access is denied")
-    scenes.rename("m/meeting.wav", "link")
+    rename("m/meeting.wav", "link")
     expect run_command("join m b --meeting m").exit_code == 0 and bytes_of("m/2.raw") == own
-    scenes.rename("m/2.raw", "m/meeting.wav")
+    rename("m/2.raw", "m/meeting.wav")
     expect_refusal(run_command("join m b --meeting m"), "so rename it")
     expect bytes_of("m/meeting.wav") == own
   })
@@ -583,8 +585,8 @@ test "a fade between other formats is converted, and a note runs on through it" 
 
       room.record(500ms, none, none)
       wait(max(room.now - 1ms * scenarios.now(), 0s))
-      if not 60 <= half < 80 { scenes.append("a/1.raw", on_main) }
-      if not 10 <= half < 30 { scenes.append("b/1.raw", on_backup) }
+      if not 60 <= half < 80 { append("a/1.raw", on_main) }
+      if not 10 <= half < 30 { append("b/1.raw", on_backup) }
     }
 
     expect watcher.wait_for_exit(30s) == 0 and run_join().exit_code == 0
@@ -655,7 +657,7 @@ test "a fade has nothing that's omitted" with scenarios {
 test "a fade has nothing that has been overwritten" with scenarios {
   with_folders(() => {
     sitting = sit_for_fade()
-    scenes.write_at("b/1.raw", 17 * 4000, samples(:speech, 100s, 101s))
+    write_at("b/1.raw", 17 * 4000, samples(:speech, 100s, 101s))
     expect (fade_made(sitting, "5s") - 2s).abs() < 50ms
   })
 }

@@ -1,8 +1,9 @@
 // Has main's input get stuck on a loop of its own speech, and runs the real main.
 import server/scenarios { HostProcess, wait }
-import ./scenes { Room, append, lines_with, report_of, rows_of, start_watch }
-import ./signals { mono }
-import ./sittings { Sitting, has_any_of, joined, joined_seconds, omitting, run_join, with_folders }
+import ./disk_helpers { append, rename }
+import ./join_helpers { Sitting, has_any_of, joined, joined_seconds, omitting, run_join }
+import ./signals { Loop, Signal, mono, samples }
+import ./watch_helpers { Room, lines_with, rows_of, start_watch, with_folders }
 
 // In a meeting of 50 s, main repeats its last `turn` from one time to another. It writes every
 // `burst`, and loses `loss` at each change of file. The watcher is killed at `killed_at` for 2 s.
@@ -191,7 +192,7 @@ type Break = file_moved_out | stray
 
 test "a loop goes on though its file has gone at a restart, or a stray comes between"
     with scenarios {
-  stuck = signals.Signal.repeat(signals.Loop { frames: 3000, loud: 3000, room_level: none })
+  stuck = Signal.repeat(Loop { frames: 3000, loud: 3000, room_level: none })
   with_folders(() => {
     var room = Room.new(), watcher = start_watch()
     room.record(5s, :speech, none)
@@ -200,11 +201,11 @@ test "a loop goes on though its file has gone at a restart, or a stray comes bet
       :file_moved_out => {
         room.record(2s, none, none)
         watcher.signal(:kill)
-        scenes.rename("a/1.raw", "away.raw")
+        rename("a/1.raw", "away.raw")
         room.files[0] = "a/2.raw"
         watcher = start_watch()
       }
-      :stray => append("a/b.raw", signals.samples(:speech, 100s, 115s))
+      :stray => append("a/b.raw", samples(:speech, 100s, 115s))
     }
 
     room.record(10s, stuck, none)

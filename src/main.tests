@@ -1,13 +1,15 @@
 // These tests run the real main on a simulated machine.
 import server/scenarios {
-  CommandResult, HostProcess, main_host, move_clock, power_loss, read_file, run_command,
-  set_disk_fault, wait, write_file,
+  CommandResult, HostProcess, main_host, move_clock, power_loss, read_file, read_file_bytes,
+  remove_file, run_command, set_disk_fault, wait, write_file,
 }
-import ./scenes { Report, Room, deny, lines_with, report_of, rows_of, start_watch }
-import ./signals { Loop, Signal, speaker }
-
-fn with_folders(scene: fn()) {
-  scenarios.run(main, autostart: false, files: scenes.earlier_files, scene)
+import ./disk_helpers {
+  append, bytes_of, cut_to, deny, make_folder, rename, set_readable, write_at,
+}
+import ./signals { Loop, Signal, samples, speaker }
+import ./watch_helpers {
+  Report, Room, burst_bytes, burst_time, lines_with, listed_around, report_of, rows_of, start_watch,
+  with_folders,
 }
 
 // Watches a meeting in which, for each length of time, main and backup record these signals.
@@ -321,7 +323,7 @@ test "a recorder that renames each finished file is followed, with or without in
     watcher = start_watch()
     for part in 2..=4 {
       room.record(5s, :speech, :speech)
-      scenes.rename("a/1.raw", "a/part{part}.raw")
+      rename("a/1.raw", "a/part{part}.raw")
       room.files[1] = "b/{part}.raw"
     }
 
@@ -403,7 +405,7 @@ test "a file that can't be read is a stall, and its sound is picked up later" wi
     watcher = start_watch()
     room.record(5s, :speech, :speech)
     wait(400ms)
-    scenes.append("a/1.raw", signals.samples(:speech, room.now, room.now + 400ms))
+    append("a/1.raw", samples(:speech, room.now, room.now + 400ms))
     deny(["a/1.raw"])
     room.record(5s, none, :speech)
     expect lines_with("main's files can't be read", watcher).size == 1
@@ -422,7 +424,7 @@ test "a folder within a recorder's is left out, and the recordings stay as they 
     watcher = start_watch()
     write_file("a/copies/1.raw", "x".repeat(50_000))
     room.record(5s, :speech, :speech)
-    recorded = scenarios.read_file_bytes("a/1.raw")
+    recorded = read_file_bytes("a/1.raw")
 
     // A second Ctrl-C skips the wait for the last writes.
     wait(300ms)
@@ -432,7 +434,7 @@ test "a folder within a recorder's is left out, and the recordings stay as they 
     }
 
     expect watcher.exit_code() == 1 and lines_with("ALARM", watcher) == []
-    expect scenarios.read_file_bytes("a/1.raw") == recorded and read_file("a/old.raw") == "earlier"
+    expect read_file_bytes("a/1.raw") == recorded and read_file("a/old.raw") == "earlier"
   })
 }
 
@@ -454,10 +456,10 @@ test "sound that couldn't be read for a while is listed when it was recorded" wi
     var room = Room.new()
     watcher = start_watch("--for 25s")
     room.record(5s, :speech, none)
-    scenes.set_readable("a/1.raw", false)
+    set_readable("a/1.raw", false)
     room.record(5s, :speech, none)
     room.record(10s, none, none)
-    scenes.set_readable("a/1.raw", true)
+    set_readable("a/1.raw", true)
     expect watcher.wait_for_exit(30s) == 1
     expect report_of(watcher).rows == [("main", 10), ("neither", 25)]
   })
@@ -472,12 +474,12 @@ test "a disk that comes back after the watcher does is listed when it was record
     room.record(5s, :speech, none)
     first.signal(:kill)
     room.record(5s, :speech, none)
-    scenes.rename("a", "away")
-    if has_mount_point { scenes.make_folder("a") }
+    rename("a", "away")
+    if has_mount_point { make_folder("a") }
     room.record(5s, none, none)
     second = start_watch("--for 10s")
     room.record(5s, none, none)
-    scenes.rename("away", "a")
+    rename("away", "a")
     expect second.wait_for_exit(1m) == 1
     expect report_of(second).rows == [("main", 10), ("neither", 25)]
   })
@@ -501,12 +503,12 @@ test "however the watcher is held up, the list has all that was recorded, in its
     watcher.signal(if holdup is :cut_off { :kill } else { :stop })
     room.record(1s * unseen, :speech, none)
     if holdup is :locked_out {
-      scenes.set_readable("a/1.raw", false)
+      set_readable("a/1.raw", false)
       watcher.signal(:cont)
     }
 
     room.record(3s + 1s * off, none, none)
-    scenes.set_readable("a/1.raw", true)
+    set_readable("a/1.raw", true)
     if holdup is :slow_to_wake { set_disk_fault(:stalled("a")) }
     if holdup is :cut_off { watcher = start_watch() } else { watcher.signal(:cont) }
     wait(if holdup is :locked_out { 500ms } else { 50ms })
@@ -582,7 +584,7 @@ test "a file that loses its end in a power cut keeps the rest, and doesn't fill 
     _ = start_watch()
     room.record(12s, :speech, none)
     power_loss()
-    scenes.cut_to("a/1.raw", 36_001)
+    cut_to("a/1.raw", 36_001)
     room.record(15s, none, none)
     room.files[0] = "a/2.raw"
     second = start_watch("--for 5s")
@@ -601,7 +603,7 @@ test "a file that's begun again while the watcher is away has lost its earlier s
     first = start_watch()
     room.record(6s, :speech, none)
     first.signal(:kill)
-    scenes.cut_to("a/1.raw", 0)
+    cut_to("a/1.raw", 0)
     room.record(12s, :speech, none)
     second = start_watch("--for 5s")
     room.record(10s, :speech, none)
@@ -616,19 +618,19 @@ type Bursts = Int where 1 <= it <= 24
 type Mishap = loses(Bursts) | emptied | removed | copied_over | trades_names
 
 fn befall(mishap: Mishap) {
-  bytes = scenarios.read_file_bytes("a/2.raw") else panic("it has been recorded")
+  bytes = read_file_bytes("a/2.raw") else panic("it has been recorded")
   match mishap {
-    :loses(count) => scenes.cut_to("a/2.raw", max(bytes.size - count * scenes.burst_bytes, 0))
-    :emptied => scenes.cut_to("a/2.raw", 0)
-    :removed => scenarios.remove_file("a/2.raw")
+    :loses(count) => cut_to("a/2.raw", max(bytes.size - count * burst_bytes, 0))
+    :emptied => cut_to("a/2.raw", 0)
+    :removed => remove_file("a/2.raw")
     :copied_over => {
-      scenes.append("a/.copy", bytes)
-      scenes.rename("a/.copy", "a/2.raw")
+      append("a/.copy", bytes)
+      rename("a/.copy", "a/2.raw")
     }
     :trades_names => {
-      scenes.rename("a/1.raw", "a/.other")
-      scenes.rename("a/2.raw", "a/1.raw")
-      scenes.rename("a/.other", "a/2.raw")
+      rename("a/1.raw", "a/.other")
+      rename("a/2.raw", "a/1.raw")
+      rename("a/.other", "a/2.raw")
     }
   }
 }
@@ -645,7 +647,7 @@ test "whatever befalls a file, each burst that's left is listed at its time, and
     began = room.now
     room.record(4s, :speech, none)
     room.files[0] = "a/2.raw"
-    room.record(scenes.burst * lengths.0, :speech, none)
+    room.record(burst_time * lengths.0, :speech, none)
     room.record(2s, none, none)
     if not is_watched { watcher.signal(:kill) }
     befall(mishap)
@@ -654,21 +656,19 @@ test "whatever befalls a file, each burst that's left is listed at its time, and
     // Sound that's added to a whole file after a pause can't be placed without watching.
     is_whole = mishap is :copied_over | :trades_names
     if not is_file_used_again or is_whole { room.files[0] = "a/3.raw" }
-    room.record(scenes.burst * lengths.1, :speech, none)
+    room.record(burst_time * lengths.1, :speech, none)
     if not is_watched { watcher = start_watch() }
     room.record(4s, :speech, none)
     watcher.signal(:int)
     expect watcher.wait_for_exit(30s) == 1
 
     var left = List<u8>()
-    for name in ["1", "2", "3"] {
-      left.append(scenarios.read_file_bytes("a/{name}.raw") else [])
-    }
+    for name in ["1", "2", "3"] { left.append(read_file_bytes("a/{name}.raw") else []) }
 
-    for number in 1..(room.now - began) / scenes.burst - 1 {
-      start = began + scenes.burst * number
-      recorded = signals.samples(:speech, start, start + scenes.burst)
-      listed = scenes.listed_around(start + scenes.burst / 2, watcher)
+    for number in 1..(room.now - began) / burst_time - 1 {
+      start = began + burst_time * number
+      recorded = samples(:speech, start, start + burst_time)
+      listed = listed_around(start + burst_time / 2, watcher)
       expect (listed is not none) == left.contains(recorded)
       if listed is some(bytes) { expect recorded.contains(bytes) }
     }
@@ -680,7 +680,7 @@ test "a header that's filled in when a file is closed is no overwriting" with sc
     var room = Room.new()
     watcher = start_watch()
     room.record(5s, :speech, :speech)
-    scenes.write_at("a/1.raw", 4, "size")
+    write_at("a/1.raw", 4, "size")
     room.files[0] = "a/2.raw"
     room.record(5s, :speech, :speech)
     expect room.stop(watcher) == 0 and lines_with("ALARM", watcher) == []
@@ -745,7 +745,7 @@ test "a deleted file isn't listed beside a recorder that works" with scenarios {
       room.record(length, talk, talk)
     }
 
-    scenarios.remove_file("a/2.raw")
+    remove_file("a/2.raw")
     room.record(6s, talk, talk)
     room.files[0] = "a/4.raw"
     room.record(5s, talk, talk)
@@ -794,7 +794,7 @@ fn watch_with_one_copy(meddle: fn(Int)) -> HostProcess {
 test "a meeting that needs a deleted file isn't called captured" with scenarios {
   with_folders(() => {
     watcher = watch_with_one_copy(second => {
-      if second == 40 { scenarios.remove_file("a/2.raw") }
+      if second == 40 { remove_file("a/2.raw") }
     })
 
     expect watcher.wait_for_exit(1s) == 1
@@ -811,8 +811,8 @@ test "a meeting that needs a deleted file isn't called captured" with scenarios 
 test "a file that has come back counts as before" with scenarios {
   with_folders(() => {
     watcher = watch_with_one_copy(second => {
-      if second == 35 { scenes.rename("a/2.raw", "away.raw") }
-      if second == 42 { scenes.rename("away.raw", "a/2.raw") }
+      if second == 35 { rename("a/2.raw", "away.raw") }
+      if second == 42 { rename("away.raw", "a/2.raw") }
     })
 
     expect watcher.wait_for_exit(1s) == 0 and rows_of(watcher).has("14-30 main 2.raw")
@@ -835,20 +835,20 @@ test "the whole meeting is captured just if each file that's named is still in i
     if not is_watched { watcher.signal(:kill) }
     wait(400ms - 1ms * (lead % 400))
     match leaving {
-      :removed => scenarios.remove_file("a/1.raw")
-      :moved_out => scenes.rename("a/1.raw", "1.raw")
+      :removed => remove_file("a/1.raw")
+      :moved_out => rename("a/1.raw", "1.raw")
       :moved_below => {
-        scenes.make_folder("a/done")
-        scenes.rename("a/1.raw", "a/done/1.raw")
+        make_folder("a/done")
+        rename("a/1.raw", "a/done/1.raw")
       }
-      :renamed => scenes.rename("a/1.raw", "a/first.raw")
-      :folder_moved | :folder_emptied => scenes.rename("a", "away")
+      :renamed => rename("a/1.raw", "a/first.raw")
+      :folder_moved | :folder_emptied => rename("a", "away")
     }
 
-    if leaving is :folder_emptied { scenes.make_folder("a") }
+    if leaving is :folder_emptied { make_folder("a") }
     if not is_watched { watcher = start_watch() }
     wait(1ms * (lead % 400) + if is_watched { 0s } else { 50ms })
-    room.record(scenes.burst * (lead / 400), none, talk)
+    room.record(burst_time * (lead / 400), none, talk)
     watcher.signal(:int)
     room.record(1s, none, talk)
     is_there = leaving is :renamed
@@ -873,7 +873,7 @@ test "a file that's deleted just before Ctrl-C is known to have left" with scena
     room.record(2s, talk, talk)
     room.record(30s, none, talk)
     wait(480ms)
-    scenarios.remove_file("a/1.raw")
+    remove_file("a/1.raw")
     watcher.signal(:int)
     room.record(1s, none, talk)
     expect watcher.wait_for_exit(30s) == 1 and lines_with("MOVED OR DELETED", watcher).size == 1
@@ -905,9 +905,7 @@ test "a copy of a recording gets a note, and fills no time" with scenarios {
     var room = Room.new()
     watcher = start_watch("--for 55s")
     for second in 0..56 {
-      if second == if has_gap { 38 } else { 20 } {
-        scenes.append("a/copy.raw", scenes.bytes_of("a/1.raw"))
-      }
+      if second == if has_gap { 38 } else { 20 } { append("a/copy.raw", bytes_of("a/1.raw")) }
 
       room.files[0] = "a/{1 + [10, 22].count(change => change <= second)}.raw"
       signal: Signal? = if has_gap and 25 <= second < 40 { none } else { talk }
@@ -965,9 +963,7 @@ data Copying {
 fn meeting_with(copying: Copying, is_copied: Bool) -> (Report, List<Text>) {
   var outcome: (Report, List<Text>)? = none
   with_folders(() => {
-    if copying.opening is :before_the_meeting {
-      scenes.append("a/1.raw", signals.samples(talk, 1m, 70s))
-    }
+    if copying.opening is :before_the_meeting { append("a/1.raw", samples(talk, 1m, 70s)) }
 
     var room = Room.new(), watcher = start_watch()
     room.record(1.5s, signal_at(copying.opening), none)
@@ -977,14 +973,14 @@ fn meeting_with(copying: Copying, is_copied: Bool) -> (Report, List<Text>) {
     room.record(2s, talk, none)
     meanwhile: Signal? = if copying.has_gap { none } else { talk }
     room.record(6s, meanwhile, none)
-    original = scenes.bytes_of("a/1.raw")
+    original = bytes_of("a/1.raw")
     var copied = 0
     for chunk in 0..=12 {
       first = min(copying.first, original.size)
       to = first + (original.size - first) * min(chunk, copying.later) / copying.later
-      if is_copied and to > copied { scenes.append("a/0.raw", original[copied..to]) }
+      if is_copied and to > copied { append("a/0.raw", original[copied..to]) }
       copied = to
-      room.record(scenes.burst, meanwhile, none)
+      room.record(burst_time, meanwhile, none)
       if chunk == 4 and copying.watching is not :throughout {
         if copying.watching is :restarted_midway { watcher.signal(:kill) }
         watcher = start_watch()
@@ -1049,7 +1045,7 @@ test "no file of a stuck input is taken for a copy, and the recorder doesn't sta
     watcher = start_watch()
     for number in 0..96 {
       room.files[0] = "a/{number / 24}-{number % 24 / bursts}.raw"
-      room.record(scenes.burst, if number / 24 % 2 == 1 { stuck } else { talk }, talk)
+      room.record(burst_time, if number / 24 % 2 == 1 { stuck } else { talk }, talk)
     }
 
     expect room.stop(watcher) == 0 and lines_with("copy", watcher) == []
@@ -1075,9 +1071,9 @@ fn after_two_files(zeros: Duration, next: fn(edit Room, HostProcess)) {
 test "a copy that's too slow to show itself in time still fills none of a gap" with scenarios {
   after_two_files(6s, (edit room, watcher) => {
     room.record(5s, none, none)
-    for chunk in scenes.bytes_of("a/1.raw").chunks(scenes.burst_bytes) {
-      scenes.append("a/copy.raw", chunk)
-      room.record(scenes.burst, none, none)
+    for chunk in bytes_of("a/1.raw").chunks(burst_bytes) {
+      append("a/copy.raw", chunk)
+      room.record(burst_time, none, none)
     }
 
     expect watcher.wait_for_exit(1m) == 1 and lines_with("copy.raw", watcher).size == 2
@@ -1089,9 +1085,9 @@ test "a copy that's too slow to show itself in time still fills none of a gap" w
 
 test "a file that only begins as another does is listed in full" with scenarios {
   after_two_files(0s, (edit room, watcher) => {
-    for chunk in scenes.bytes_of("a/1.raw").chunks(scenes.burst_bytes).list().first_items(2) {
-      room.record(scenes.burst, none, none)
-      scenes.append("a/3.raw", chunk)
+    for chunk in bytes_of("a/1.raw").chunks(burst_bytes).list().first_items(2) {
+      room.record(burst_time, none, none)
+      append("a/3.raw", chunk)
     }
 
     room.files[0] = "a/3.raw"
@@ -1106,27 +1102,27 @@ type Sequel = added_to | begun_again | removed | made_again | put_in_place
 test "what the recorder or the clerk later does with a copy loses nothing" with scenarios {
   sequel = each(Sequel.all)
   after_two_files(0s, (edit room, watcher) => {
-    original = scenes.bytes_of("a/1.raw")
-    scenes.append("a/3.raw", original)
+    original = bytes_of("a/1.raw")
+    append("a/3.raw", original)
     room.record(2s, talk, none)
     match sequel {
       :added_to => {}
-      :begun_again => scenes.cut_to("a/3.raw", 0)
-      :removed => scenarios.remove_file("a/3.raw")
-      :made_again => scenes.cut_to("a/3.raw", 10_000)
-      :put_in_place => scenes.rename("a/3.raw", "a/1.raw")
+      :begun_again => cut_to("a/3.raw", 0)
+      :removed => remove_file("a/3.raw")
+      :made_again => cut_to("a/3.raw", 10_000)
+      :put_in_place => rename("a/3.raw", "a/1.raw")
     }
 
     room.record(1s, talk, none)
-    if sequel is :made_again { scenes.append("a/3.raw", original[10_000..]) }
+    if sequel is :made_again { append("a/3.raw", original[10_000..]) }
     room.files[0] = if sequel is :made_again { "a/4.raw" } else { "a/3.raw" }
     room.record(16s, talk, none)
     expect watcher.wait_for_exit(1m) == 0 and lines_with("ALARM  main", watcher) == []
     expect rows_of(watcher)
       == ["0-10 main 1.raw", "10-15 main 2.raw", "15-30 main {room.files[0][2..]}"]
     start = room.now - 10s
-    expect scenes.listed_around(start + scenes.burst / 2, watcher) is some(bytes)
-      and signals.samples(talk, start, start + scenes.burst).contains(bytes)
+    expect listed_around(start + burst_time / 2, watcher) is some(bytes)
+      and samples(talk, start, start + burst_time).contains(bytes)
   })
 }
 
@@ -1135,12 +1131,12 @@ test "a file that's copied back is no new sound, and counts again once it has it
     with scenarios {
   (name, chunk_size) = (each("1.raw", "restored.raw"), each(100, 3000, 12_000, 40_000))
   after_two_files(0s, (edit room, watcher) => {
-    original = scenes.bytes_of("a/1.raw")
-    scenes.rename("a/1.raw", "away.raw")
+    original = bytes_of("a/1.raw")
+    rename("a/1.raw", "away.raw")
     room.record(2s, talk, none)
     for chunk in [original[..chunk_size]] + original[chunk_size..].chunks(8000).list() {
-      scenes.append("a/{name}", chunk)
-      room.record(scenes.burst, talk, none)
+      append("a/{name}", chunk)
+      room.record(burst_time, talk, none)
     }
 
     room.record(17s, talk, none)
@@ -1156,10 +1152,10 @@ test "a file that's copied back is no new sound, and counts again once it has it
 
 test "a file that comes back short has been cut short, once it has stopped growing" with scenarios {
   after_two_files(0s, (edit room, watcher) => {
-    original = scenes.bytes_of("a/1.raw")
-    scenes.rename("a/1.raw", "away.raw")
+    original = bytes_of("a/1.raw")
+    rename("a/1.raw", "away.raw")
     room.record(2s, talk, none)
-    scenes.append("a/1.raw", original[..24_000])
+    append("a/1.raw", original[..24_000])
     room.record(17s, talk, none)
     expect watcher.wait_for_exit(1m) == 1
     expect lines_with("ALARM  main", watcher) is [alarm]

@@ -1,6 +1,6 @@
 import ./coverage
 import ./grading
-import ./plays { Doing, Play, step }
+import ./meeting_helpers { Doing, Play, step }
 import ./signals { Loop, Signal, speaker }
 import ./sound { Sound }
 

@@ -1,6 +1,6 @@
 import system { FakeDisk }
 import ./signals { Signal, mono }
-import ./takes { file_of, write_of }
+import ./fingerprint_helpers { file_of, write_of }
 
 with Fs, Disk, FileInfo, FileControl = FakeDisk.new()
 

@@ -1,15 +1,18 @@
 // Writes main's files again during a meeting, and joins it with the real main.
-import server/scenarios { wait }
-import ./scenes { Room, append, bytes_of, cut_to, lines_with, rows_of, start_watch }
-import ./signals { Signal, mono, samples }
-import ./sittings { Sitting, index_text, joined_seconds, omitting, run_join, with_folders }
+import server/scenarios { HostProcess, read_file, read_file_bytes, remove_file }
+import ./disk_helpers { append, bytes_of, cut_to, rename, write_at }
+import ./join_helpers {
+  Sitting, has_any_of, index_text, joined, joined_seconds, omitting, run_join,
+}
+import ./signals { Signal, samples }
+import ./watch_helpers { Room, burst_time, lines_with, rows_of, start_watch, with_folders }
 
 // Writes over main's 1.raw as `cp` does, with a chunk in each half second.
 fn Room.copy_back(edit self, saved: [u8], chunks: Int, main: Signal?, backup: Signal?) {
   cut_to("a/1.raw", 0)
   for chunk in saved.chunks(saved.size.ceil_div(chunks)) {
     append("a/1.raw", chunk)
-    @record(scenes.burst, main, backup)
+    @record(burst_time, main, backup)
   }
 }
 
@@ -111,8 +114,8 @@ fn spoil(damage: Damage) {
     :unharmed => {}
     :cut(frames) => cut_to("a/1.raw", bytes_of("a/1.raw").size - 2 * frames)
     :emptied => cut_to("a/1.raw", 0)
-    :removed => scenarios.remove_file("a/1.raw")
-    :start_overwritten => scenes.write_at("a/1.raw", 0, samples(:speech, 200s, 201s))
+    :removed => remove_file("a/1.raw")
+    :start_overwritten => write_at("a/1.raw", 0, samples(:speech, 200s, 201s))
   }
 }
 
@@ -140,7 +143,7 @@ fn sit_through(rewrite: Rewrite) -> Sitting {
 
   path = if rewrite.way is :renamed_over_it { "a/.part" } else { "a/1.raw" }
   if rewrite.way is :over_it { cut_to("a/1.raw", 0) }
-  start = scenarios.read_file_bytes(path)?.size else 0
+  start = read_file_bytes(path)?.size else 0
   size = max(saved.size - 2 * (rewrite.short_by else 0), start)
   var copied = start
   for chunk in 0..=12 {
@@ -148,11 +151,11 @@ fn sit_through(rewrite: Rewrite) -> Sitting {
     to = first + (size - first) * min(chunk, rewrite.later) / rewrite.later
     append(path, saved[copied..to])
     copied = to
-    room.record(scenes.burst, meanwhile, none)
+    room.record(burst_time, meanwhile, none)
     if chunk == 3 and rewrite.watching is :restarted_midway { watcher = restart(watcher) }
   }
 
-  if rewrite.way is :renamed_over_it { scenes.rename("a/.part", "a/1.raw") }
+  if rewrite.way is :renamed_over_it { rename("a/.part", "a/1.raw") }
   room.record(1.5s, meanwhile, none)
   if rewrite.watching is :away { watcher = start_watch() }
   room.record(1s, meanwhile, none)
@@ -164,7 +167,7 @@ fn sit_through(rewrite: Rewrite) -> Sitting {
   sitting
 }
 
-fn restart(watcher: scenarios.HostProcess) -> scenarios.HostProcess {
+fn restart(watcher: HostProcess) -> HostProcess {
   watcher.signal(:kill)
   start_watch()
 }
@@ -172,10 +175,10 @@ fn restart(watcher: scenarios.HostProcess) -> scenarios.HostProcess {
 // This goes by what's in the files in the end, and not by the journal or the list.
 fn expect_in_place(sitting: Sitting, has_gap: Bool) {
   result = run_join()
-  recording = sittings.joined()
-  left = ["1", "2", "3"].filter_map(name => scenarios.read_file_bytes("a/{name}.raw"))
+  recording = joined()
+  left = ["1", "2", "3"].filter_map(name => read_file_bytes("a/{name}.raw"))
   expect (joined_seconds() - 35.0).abs() <= 0.5
-  expect not sittings.has_any_of(samples(:speech, 100s, 110s))
+  expect not has_any_of(samples(:speech, 100s, 110s))
   for second in 0..35 {
     said = sitting.main_at(second)
     places = recording.find_all_bytes(said[2500..2516])
@@ -185,7 +188,7 @@ fn expect_in_place(sitting: Sitting, has_gap: Bool) {
 
   if has_gap {
     expect result.exit_code == 1 and recording[13 * 4000..25 * 4000].all(byte => byte == 0)
-    listed = scenarios.read_file("m/list.txt") else ""
+    listed = read_file("m/list.txt") else ""
     expect listed.lines().all(line => {
       [start, end, _, "main", ..] = line.words().list() else return true
       end < "09:00:13" or start > "09:00:25"

@@ -1,11 +1,12 @@
 // Puts other files in main's folder during a meeting, and joins it with the real main.
-import server/scenarios { CommandResult, wait }
-import ./scenes { Room, append, bytes_of, start_watch }
-import ./signals { Signal, mono, samples }
-import ./sittings {
-  Sitting, has_any_of, index_parts, index_text, joined_seconds, omitting, run_join, with_folders,
+import server/scenarios { CommandResult, remove_file, wait }
+import ./disk_helpers { append, bytes_of }
+import ./join_helpers {
+  Sitting, has_any_of, index_parts, index_text, joined_seconds, omitting, run_join,
 }
+import ./signals { mono, samples }
 import ./spans
+import ./watch_helpers { Room, burst_bytes, burst_time, start_watch, with_folders }
 
 // This recorder changes file at 15 s. At 25.3 s, its 1.raw is saved in main's folder.
 fn sit_with_stray(side: spans.Side, name: Str, header: [u8]) -> Sitting {
@@ -53,7 +54,7 @@ fn sit_with_gap(length: Duration) -> Sitting {
 test "a stray's time is omitted if the other recorder can't fill it" with scenarios {
   with_folders(() => {
     sitting = sit_with_gap(7s)
-    if each(false, true) { scenarios.remove_file("a/b.raw") }
+    if each(false, true) { remove_file("a/b.raw") }
     expect run_join(omitting(5, 12)).exit_code == 0
     expect sitting.contents() == "main 0-4.5, main 12.5-20, main 27-40"
     expect index_parts()[3] == "12 neither OMITTED" and index_text().count("a stray file") == 1
@@ -136,10 +137,10 @@ test "however a stray arrives, the recording has none of it, and nothing of the 
         append("a/b.raw", stray.chunks(stray.size.ceil_div(chunks)).list()[half - arrival])
       }
 
-      room.record(scenes.burst, none, if has_backup { :speech } else { none })
+      room.record(burst_time, none, if has_backup { :speech } else { none })
       if off is some((start, length)) and start <= half < start + length { continue }
-      buffer.extend(sitting.said[0][half * scenes.burst_bytes..(half + 1) * scenes.burst_bytes])
-      if buffer.size == burst * scenes.burst_bytes { append("a/1.raw", replace(edit buffer, [])) }
+      buffer.extend(sitting.said[0][half * burst_bytes..(half + 1) * burst_bytes])
+      if buffer.size == burst * burst_bytes { append("a/1.raw", replace(edit buffer, [])) }
     }
 
     expect watcher.wait_for_exit(1m) is some(0 | 1)

@@ -2,10 +2,13 @@
 import file_details
 import io
 import system { FileTime }
-import server/scenarios { main_host }
-import ./scenes { Room, bytes_of, cut_to, lines_with, rows_of, start_watch, write_at }
+import server/scenarios { main_host, read_file_bytes }
+import ./disk_helpers { cut_to, write_at }
+import ./join_helpers { Sitting, index_text, run_join }
 import ./signals { mono }
-import ./sittings { Sitting, index_text, run_join, with_folders }
+import ./watch_helpers {
+  Room, burst_time, lines_with, listed_around, rows_of, start_watch, with_folders,
+}
 
 fn zero(path: Path, from: Size, to: Size) { write_at(path, from, List.filled(to - from, u8(0))) }
 
@@ -78,14 +81,14 @@ fn expect_zeros_lost(harm: Harm) {
     expect lines_with("ALARM", watcher).any(line => line.contains("1.raw"))
 
     // Each moment is listed just if its sound is still there, give or take a window.
-    files = ["1", "2"].filter_map(name => scenarios.read_file_bytes("a/{name}.raw"))
+    files = ["1", "2"].filter_map(name => read_file_bytes("a/{name}.raw"))
     for half in 1..79 {
-      time = scenes.burst * half
+      time = burst_time * half
 
       // What hadn't reached the journal is placed by the file's time, which is later than its end.
       if not harm.is_watched and harm.short_by is not none and 19s <= time < 20s { continue }
       near = sitting.said[0][mono.bytes_in(time - 500ms)..mono.bytes_in(time + 500ms)]
-      if scenes.listed_around(began + time, watcher) is some(bytes) {
+      if listed_around(began + time, watcher) is some(bytes) {
         expect near.contains(bytes)
       } else {
         expect not files.any(file => file.contains(near))

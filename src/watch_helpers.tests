@@ -1,15 +1,20 @@
-// Plays two recorders on the simulated machine that the real program runs on.
-import file_details
-import io
-import system
-import server/scenarios { HostProcess, main_host, start_command, wait }
+// For tests of `watch`. Plays two recorders on the simulated machine that the real program runs on,
+// and reads what it prints.
+import server/scenarios { HostProcess, read_file_bytes, start_command, wait }
+import ./disk_helpers { append }
+import ./main
 import ./signals { Signal, mono, samples }
 
-pub const burst = 500ms
-pub const burst_bytes = mono.bytes_in(burst)
+pub const burst_time = 500ms
+pub const burst_bytes = mono.bytes_in(burst_time)
 
 // The files of an earlier meeting.
-pub const earlier_files: [(Str, [u8])] = [("a/old.raw", "earlier".bytes), ("b/old.raw", "".bytes)]
+const earlier_files: [(Str, [u8])] = [("a/old.raw", "earlier".bytes), ("b/old.raw", "".bytes)]
+
+// Runs a scene on a machine that has the program, main's folder a, and backup's folder b.
+pub fn with_folders(scene: fn()) {
+  scenarios.run(main.main, autostart: false, files: earlier_files, scene)
+}
 
 // `files` has the file that each recorder is writing. The backup's bursts are `lag` after main's.
 pub data Room { files: [Text; 2] = ["a/1.raw", "b/1.raw"], now: Duration, lag: Duration = 0s }
@@ -24,14 +29,14 @@ fn scene_time() -> Duration { 1ms * scenarios.now() }
 
 // A recorder whose signal is none writes nothing.
 pub fn Room.record(edit self, length: Duration, main: Signal?, backup: Signal?) {
-  for _ in 0..length / burst {
+  for _ in 0..length / burst_time {
     for index, signal in [main, backup] {
       start = @now + @lag * index
-      wait(max(start + burst - scene_time(), 0s))  // Writing takes time too.
-      append(@files[index], samples(signal else continue, start, start + burst, seed: index))
+      wait(max(start + burst_time - scene_time(), 0s))  // Writing takes time too.
+      append(@files[index], samples(signal else continue, start, start + burst_time, seed: index))
     }
 
-    @now += burst
+    @now += burst_time
   }
 }
 
@@ -49,18 +54,6 @@ pub fn Room.record_whole_file(edit self, path: Str, length: Duration) {
   @now += length
 }
 
-pub fn append(path: Str, bytes: [u8]) {
-  main_host().run_function(() => {
-    file = io.open_to_write(system.any_path(path)) catch e { panic("{e}") }
-    file.add(bytes) catch e { panic("{e}") }
-    file.sync() catch e { panic("{e}") }
-  })
-}
-
-pub fn bytes_of(path: Str) -> List<u8> {
-  scenarios.read_file_bytes(path) else panic("{path} has been recorded")
-}
-
 pub fn start_watch(options: Str = "") -> HostProcess {
   start_command("watch a b --meeting m --format s16le,2000,1 {options}")
 }
@@ -74,39 +67,6 @@ pub fn Room.stop(edit self, watcher: HostProcess) -> Int? {
 
 pub fn lines_with(word: Str, watcher: HostProcess) -> List<Text> {
   watcher.stdout().lines().filter(line => line.contains(word)).map(line => copy line)
-}
-
-// Makes every call on these paths fail, and no others.
-pub fn deny(paths: [Text]) {
-  main_host().edit_disk(disk => { disk.denied = paths })
-}
-
-// Whether the watcher may open this file. The recorder can write to it either way.
-pub fn set_readable(path: Path, is_readable: Bool) {
-  mode = if is_readable { 0o644 } else { 0o200 }
-  main_host().run_function(() => file_details.chmod(path, mode) catch e { panic("{e}") })
-}
-
-pub fn write_at(path: Path, at: Size, bytes: [u8]) {
-  main_host().run_function(() => {
-    file = io.open_to_write(path) catch e { panic("{e}") }
-    file.write_at(at, bytes) catch e { panic("{e}") }
-  })
-}
-
-pub fn cut_to(path: Path, size: Size) {
-  main_host().run_function(() => {
-    file = io.open_to_write(path) catch e { panic("{e}") }
-    file.resize(size) catch e { panic("{e}") }
-  })
-}
-
-pub fn make_folder(path: Path) {
-  main_host().run_function(() => io.make_folders(path) catch e { panic("{e}") })
-}
-
-pub fn rename(from: Path, to: Path) {
-  main_host().run_function(() => io.rename(from, to) catch e { panic("{e}") })
 }
 
 // What the clerk got. Each line has a recorder's name and a time, in seconds from the start of the
@@ -167,7 +127,7 @@ pub fn listed_around(time: Duration, watcher: HostProcess) -> List<u8>? {
     if line.contains("has left") or not time_of(start) <= time < time_of(end) { continue }
     from = bytes.cut('-').0.to_int() else panic("{line}")
     at = from + mono.bytes_in(time - time_of(start))
-    file = scenarios.read_file_bytes("a/{name}") else panic("{line}")
+    file = read_file_bytes("a/{name}") else panic("{line}")
     return copy file[at..at + 32]
   }
 

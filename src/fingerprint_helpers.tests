@@ -1,4 +1,4 @@
-// Makes short files for tests, and the writes that a watcher would have saved for them.
+// For tests of recognizing files. Makes short ones, and the writes that a watcher would have saved.
 import ./marks { Mark }
 import ./signals { Signal, mono, samples }
 import ./sound

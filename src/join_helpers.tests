@@ -1,12 +1,8 @@
-// Plays the meeting of 50 s that the tests of `join` begin with, and reads what's made of it.
+// For tests of `join`. Plays a meeting of 50 s for them to begin with, runs the command, and traces
+// the recording back to what was said.
 import server/scenarios { CommandResult, read_file, read_file_bytes, run_command }
-import ./main
-import ./scenes { Room, burst, start_watch }
 import ./signals { Signal, mono, samples }
-
-pub fn with_folders(scene: fn()) {
-  scenarios.run(main.main, autostart: false, files: scenes.earlier_files, scene)
-}
+import ./watch_helpers { Room, burst_time, start_watch }
 
 // What a recorder has from one second to another, in place of speech. None is nothing at all.
 pub data Spell { from: Int, to: Int, signal: Signal? = none }
@@ -41,8 +37,10 @@ fn signal_at(second: Int, spells: [Spell]) -> Signal? {
 pub fn Sitting.from(began: Duration) -> Sitting {
   var said = [List<u8>(), List<u8>()]
   for seed in 0..2 {
-    for n in 0..55s / burst {
-      said[seed].append(samples(:speech, began + burst * n, began + burst * (n + 1), seed))
+    for n in 0..55s / burst_time {
+      said[seed].append(
+        samples(:speech, began + burst_time * n, began + burst_time * (n + 1), seed)
+      )
     }
   }
 

@@ -1,4 +1,4 @@
-// Plays two imaginary recorders to a Meeting.
+// For tests of a Meeting, which need no files. Plays two imaginary recorders straight to it.
 import ./catalog { File }
 import ./fingerprint { Remains }
 import ./limits { Limits }
