@@ -1,5 +1,5 @@
 import ./signals { mono }
-import ./fingerprint_helpers { file_of, write_of }
+import ./fingerprint_helpers { file_of, window_bytes, write_of }
 
 fn remains_in(file: [u8], writes: [Write]) -> Remains {
   prints = of_files(writes.map(write => Event.wrote(:main, write)), :main, mono)
@@ -8,7 +8,7 @@ fn remains_in(file: [u8], writes: [Write]) -> Remains {
 }
 
 fn windows_left(heard: [u8], now: [u8]) -> List<Int> {
-  remains_in(now, [write_of(heard)]).marks.map(mark => mark.from / 1000)
+  remains_in(now, [write_of(heard)]).marks.map(mark => mark.from / window_bytes)
 }
 
 test "a file keeps just the windows that haven't changed" {
@@ -16,8 +16,13 @@ test "a file keeps just the windows that haven't changed" {
   other = file_of([:speech, :speech, :speech, :speech, :speech], seed: 1)
   expect windows_left(heard, heard + other) == [0, 1, 2, 3, 4]
   expect windows_left(heard, heard[..3999]) == [0, 1, 2]
-  expect windows_left(heard, concat([heard[..2000], other[2000..4000], heard[4000..]])) == [0, 1, 4]
-  expect windows_left(heard, concat([other[..2000], heard[2000..]])) == [2, 3, 4]
+  expect windows_left(heard, concat([
+    heard[..2 * window_bytes],
+    other[2 * window_bytes..4 * window_bytes],
+    heard[4 * window_bytes..],
+  ])) == [0, 1, 4]
+  expect windows_left(heard, concat([other[..2 * window_bytes], heard[2 * window_bytes..]]))
+    == [2, 3, 4]
 }
 
 test "flat sound alone doesn't identify a file that had other sound too" {
@@ -27,25 +32,30 @@ test "flat sound alone doesn't identify a file that had other sound too" {
 
 test "a first window doesn't count if the flat sound after it has been overwritten" {
   heard = file_of([:speech, :zeros, :speech])
-  expect windows_left(heard, concat([file_of([:speech, :speech], seed: 1), heard[2000..]])) == [2]
+  expect windows_left(heard, concat([
+    file_of([:speech, :speech], seed: 1),
+    heard[2 * window_bytes..],
+  ])) == [2]
 }
 
 test "a file with no checksum remains whole or not at all" {
   heard = file_of([:speech, :zeros, :zeros])
   expect windows_left(heard, heard) == [0, 1, 2]
-  expect windows_left(heard, heard[..2000]) == []
+  expect windows_left(heard, heard[..2 * window_bytes]) == []
   expect windows_left(heard, file_of([:speech, :zeros, :speech])) == []
 }
 
 test "a write that's in the journal twice counts once" {
   heard = file_of([:speech, :speech])
   remains = remains_in(heard, [write_of(heard), write_of(heard)])
-  expect remains.is_whole and remains.count(0, 5000) == 2000 and remains.count(900, 1200) == 300
+  expect remains.is_whole
+    and remains.count(0, 5 * window_bytes) == 2 * window_bytes
+    and remains.count(900, 1200) == 300
 }
 
 test "a write that wasn't read to its end keeps the edges of its marks" {
   heard = file_of([:speech, :zeros, :speech, :speech])
   write = write_of(heard)
-  remains = remains_in(heard + heard, [Write { ..write, to: 4000 + each(-2, 2) }])
-  expect remains.marks_over(2000, 4000) == write.marks[..]
+  remains = remains_in(heard + heard, [Write { ..write, to: 4 * window_bytes + each(-2, 2) }])
+  expect remains.marks_over(2 * window_bytes, 4 * window_bytes) == write.marks[..]
 }

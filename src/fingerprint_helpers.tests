@@ -4,7 +4,8 @@ import ./signals { Signal, mono, samples }
 import ./sound
 import ./track { Write }
 
-// A window has 1,000 bytes.
+pub const window_bytes = mono.bytes_in(250ms)
+
 pub fn file_of(windows: [Signal], seed: Int = 0) -> List<u8> {
   var file = List<u8>()
   for n, signal in windows {
@@ -17,9 +18,11 @@ pub fn file_of(windows: [Signal], seed: Int = 0) -> List<u8> {
 // Hears a file in one write, as a follower does.
 pub fn write_of(file: [u8]) -> Write {
   var sounds = List<sound.Sound>(), marks = List<Mark>()
-  for index, frames in file.chunks(1000) {
+  for index, frames in file.chunks(window_bytes) {
     sounds.push(if sound.is_flat(mono, frames) { :flat } else { :voice })
-    if index > 0 and sounds[index] is not :flat { marks.push(Mark.of(1000 * index, frames)) }
+    if index > 0 and sounds[index] is not :flat {
+      marks.push(Mark.of(window_bytes * index, frames))
+    }
   }
 
   Write { file: 0, from: 0, to: file.size, at: 1s, sounds, marks }

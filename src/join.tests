@@ -9,11 +9,10 @@ import server/scenarios {
 }
 import ./disk_helpers { append, bytes_of, cut_to, rename, set_readable, write_at }
 import ./join_helpers {
-  Run, Sitting, Spell, clock_time, index_parts, index_text, joined, omitting, run_join, sit,
-  sit_with,
+  Run, Sitting, Spell, clock_time, index_parts, index_text, joined, run_join, sit, sit_with,
 }
 import ./pcm { Format }
-import ./signals { Signal, mono, samples }
+import ./signals { Signal, mono, samples, second_bytes }
 import ./spans { Side }
 import ./watch_helpers { Room, start_watch, with_folders }
 import ./wav
@@ -62,8 +61,8 @@ test "time that neither recorder captured is silence, and is named" with scenari
     expect sitting.contents() == "backup 0-20, zeros 7, main 27-50"
     expect index_parts().has("20 neither NOT")
 
-    omitting = run_join("--omit 09:00:18-09:00:29")
-    expect omitting.exit_code == 0 and not omitting.stdout.contains("NOT CAPTURED")
+    omitted = run_join("--omit 09:00:18-09:00:29")
+    expect omitted.exit_code == 0 and not omitted.stdout.contains("NOT CAPTURED")
     expect sitting.contents() == "backup 0-17.5, main 29.5-50"
   })
 }
@@ -90,7 +89,7 @@ test "backup fills the time of a file that's deleted, replaced or unreadable" wi
 test "sound that's overwritten in the middle of a file isn't used" with scenarios {
   with_folders(() => {
     sitting = sit()
-    write_at("a/2.raw", 20_000, samples(:speech, 100s, 102s))
+    write_at("a/2.raw", 5 * second_bytes, samples(:speech, 100s, 102s))
     expect run_join().stderr.contains("main's 2.raw is partly cut off, overwritten")
     expect sitting.contents() == "main 0-19, backup 19-21, main 21-50"
   })
@@ -111,7 +110,7 @@ const stuck = Spell { from: 10, to: 35, signal: :constant(13_107) }
 test "a stuck input doesn't fill the end of a file that's cut short" with scenarios {
   with_folders(() => {
     sitting = sit(backup: [stuck])
-    cut_to("a/2.raw", 8 * 4000)
+    cut_to("a/2.raw", 8 * second_bytes)
     expect run_join().exit_code == 1
     expect sitting.contents() == "main 0-22, zeros 8, main 30-50"
     expect index_parts().has("22 neither NOT")
@@ -138,7 +137,7 @@ test "a meeting whose watcher was cut off is joined, with a warning" with scenar
     watcher.signal(:kill)
     result = run_join()
     expect result.exit_code == 0 and result.stderr.contains("the watcher was cut off")
-    expect sitting.runs() is [run] and run.source == "main" and run.size > 7 * 4000
+    expect sitting.runs() is [run] and run.source == "main" and run.size > 7 * second_bytes
   })
 }
 
@@ -234,7 +233,7 @@ test "a range is left out with its slack, however it's given" with scenarios {
     sitting = sit()
     result = run_join("--omit 09:00:20.11-09:00:30.11")
     expect result.exit_code == 0 and result.stdout.ends_with("Time omitted: 0:00:11.00.\n")
-    expect sitting.contents() == "main 0-19.5, main 30.5-50" and joined().size == 39 * 4000
+    expect sitting.contents() == "main 0-19.5, main 30.5-50" and joined().size == 39 * second_bytes
     expect index_parts()[2..4] == ["19.5 neither OMITTED", "19.5 main 3.raw"]
 
     first = joined()
@@ -279,7 +278,7 @@ test "the write after lost time isn't used if that time meets a range" with scen
     for second in 0..54 {
       room.record(1s, none, backup)
       if not 22 <= second < 40 { buffer.append(sitting.main_at(second)) }
-      if buffer.size == 4 * 4000 { append("a/1.raw", replace(edit buffer, [])) }
+      if buffer.size == 4 * second_bytes { append("a/1.raw", replace(edit buffer, [])) }
     }
 
     expect watcher.wait_for_exit(30s) is some(0 | 1)
@@ -657,7 +656,7 @@ test "a fade has nothing that's omitted" with scenarios {
 test "a fade has nothing that has been overwritten" with scenarios {
   with_folders(() => {
     sitting = sit_for_fade()
-    write_at("b/1.raw", 17 * 4000, samples(:speech, 100s, 101s))
+    write_at("b/1.raw", 17 * second_bytes, samples(:speech, 100s, 101s))
     expect (fade_made(sitting, "5s") - 2s).abs() < 50ms
   })
 }
@@ -707,9 +706,10 @@ test "whatever befalls the files, the recording has all that's left and isn't om
     runs = if result.exit_code == 2 { [] } else { sitting.runs() }
     sounds = runs.filter(run => run.source != "zeros")
     for n, run in sounds {
-      expect n == 0 or run.from >= sounds[n - 1].from + sounds[n - 1].size - 200
+      expect n == 0 or run.from >= sounds[n - 1].from + sounds[n - 1].size - mono.bytes_in(50ms)
       for (from, length) in ranges {
-        expect run.from + run.size <= from * 4000 or run.from >= (from + length) * 4000
+        expect run.from + run.size <= from * second_bytes
+          or run.from >= (from + length) * second_bytes
       }
     }
 
@@ -718,7 +718,7 @@ test "whatever befalls the files, the recording has all that's left and isn't om
     for second in 0..50 {
       if ranges.any(((from, length)) => from - 1 <= second <= from + length) { continue }
       if not ranges.is_empty() and spells.any(spell => spell.to == second) { continue }
-      middle = second * 4000 + 2500
+      middle = mono.bytes_in(1s * second + 625ms)
       is_left =
         sitting.said.any(said => files.any(file => file.contains(said[middle..middle + 16])))
       expect sounds.any(run => run.from <= middle < run.from + run.size) == is_left
@@ -728,7 +728,8 @@ test "whatever befalls the files, the recording has all that's left and isn't om
     if sounds.is_empty() { return expect_refusal(result, "no recorded sound is left") }
     expect result.exit_code == if result.stdout.contains("NOT CAPTURED") { 1 } else { 0 }
     expect result.exit_code == 1 or runs == sounds
-    expect runs.sum(run => if run.source == "zeros" { run.size } else { 0 }) >= lacking * 3000
+    expect runs.sum(run => if run.source == "zeros" { run.size } else { 0 })
+      >= mono.bytes_in(750ms * lacking)
   })
 }
 
@@ -777,7 +778,7 @@ test "whatever befalls the files, each fade is of sound that may be used, and is
       }
 
       said = sitting.said[if next.source == "main" { 0 } else { 1 }]
-      size = if remarks.first()?.0 == at.ceil_div(40) {
+      size = if remarks.first()?.0 == at.ceil_div(mono.bytes_in(10ms)) {
         fade_size(made, own, said[..next.from], remarks.remove(0).1)
       } else {
         expect made == own
@@ -785,14 +786,14 @@ test "whatever befalls the files, each fade is of sound that may be used, and is
       }
 
       // With a second more, it would break a rule or come within the slack of a range.
-      for more in [0, 4400] {
-        (longer, margin) = (size + more, if more == 0 { 0 } else { 2000 })
-        is_allowed = longer <= min(400 * tenths, min(run.size, next.from))
+      for more in [0, mono.bytes_in(1.1s)] {
+        (longer, margin) = (size + more, if more == 0 { 0 } else { mono.bytes_in(500ms) })
+        is_allowed = longer <= min(mono.bytes_in(100ms * tenths), min(run.size, next.from))
           and files.any(file => file.contains(own.last_items(longer)))
           and files.any(file => file.contains(said[next.from - longer..next.from + 8]))
           and not (closed is some((from, length))
-            and next.from > from * 4000
-            and next.from - longer < (from + length) * 4000 + margin)
+            and next.from > from * second_bytes
+            and next.from - longer < (from + length) * second_bytes + margin)
         expect is_allowed == (more == 0)
       }
     }
@@ -810,10 +811,10 @@ fn befall(mishap: Mishap) {
   match mishap {
     :removed(_) => {}
     :renamed(_) => write_file("{path}.new", bytes)
-    :cut(_, second) => write_file(path, bytes.first_items(second * 4000))
+    :cut(_, second) => write_file(path, bytes.first_items(second * second_bytes))
     :overwritten(_, second) => {
       for at, byte in samples(:speech, 100s, 101s) {
-        if second * 4000 + at < bytes.size { bytes[second * 4000 + at] = byte }
+        if second * second_bytes + at < bytes.size { bytes[second * second_bytes + at] = byte }
       }
 
       write_file(path, bytes)

@@ -6,7 +6,7 @@ import server/scenarios {
 import ./disk_helpers {
   append, bytes_of, cut_to, deny, make_folder, rename, set_readable, write_at,
 }
-import ./signals { Loop, Signal, samples, speaker }
+import ./signals { Loop, Signal, samples, second_bytes, speaker }
 import ./watch_helpers {
   Report, Room, burst_bytes, burst_time, lines_with, listed_around, report_of, rows_of, start_watch,
   with_folders,
@@ -576,7 +576,6 @@ test "a meeting is taken up again beside a disk that has hung" with scenarios {
   })
 }
 
-// A second of sound is 4,000 bytes.
 test "a file that loses its end in a power cut keeps the rest, and doesn't fill the outage"
     with scenarios {
   with_folders(() => {
@@ -584,7 +583,7 @@ test "a file that loses its end in a power cut keeps the rest, and doesn't fill 
     _ = start_watch()
     room.record(12s, :speech, none)
     power_loss()
-    cut_to("a/1.raw", 36_001)
+    cut_to("a/1.raw", 9 * second_bytes + 1)
     room.record(15s, none, none)
     room.files[0] = "a/2.raw"
     second = start_watch("--for 5s")
@@ -1134,7 +1133,7 @@ test "a file that's copied back is no new sound, and counts again once it has it
     original = bytes_of("a/1.raw")
     rename("a/1.raw", "away.raw")
     room.record(2s, talk, none)
-    for chunk in [original[..chunk_size]] + original[chunk_size..].chunks(8000).list() {
+    for chunk in [original[..chunk_size]] + original[chunk_size..].chunks(2 * second_bytes).list() {
       append("a/{name}", chunk)
       room.record(burst_time, talk, none)
     }
@@ -1155,7 +1154,7 @@ test "a file that comes back short has been cut short, once it has stopped growi
     original = bytes_of("a/1.raw")
     rename("a/1.raw", "away.raw")
     room.record(2s, talk, none)
-    append("a/1.raw", original[..24_000])
+    append("a/1.raw", original[..6 * second_bytes])
     room.record(17s, talk, none)
     expect watcher.wait_for_exit(1m) == 1
     expect lines_with("ALARM  main", watcher) is [alarm]

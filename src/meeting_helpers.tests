@@ -77,13 +77,10 @@ pub fn Play.write_heard(edit self, side: Side, size: Size, sounds: [Sound], at: 
 }
 
 pub fn Play.flush(edit self, side: Side) {
-  machine = copy @machines[Int(side)]
-  if machine.buffer.is_empty() { return }
-  if machine.size == 0 { @apply(:file(side, file_record(side, machine.file))) }
-  to = machine.size + mono.bytes_in(step * machine.buffer.size)
-  write = Write { file: machine.file, from: machine.size, to, at: @now, sounds: machine.buffer }
-  @apply(:wrote(side, write))
-  @machines[Int(side)] = Machine { ..machine, buffer: [], size: to }
+  sounds = replace(edit @machines[Int(side)].buffer, [])
+  if not sounds.is_empty() {
+    @write_heard(side, mono.bytes_in(step * sounds.size), sounds, @now)
+  }
 }
 
 pub fn Play.change_file(edit self, side: Side) {

@@ -1,6 +1,6 @@
 import system { FakeDisk }
 import ./signals { Signal, mono }
-import ./fingerprint_helpers { file_of, write_of }
+import ./fingerprint_helpers { file_of, window_bytes, write_of }
 
 with Fs, Disk, FileInfo, FileControl = FakeDisk.new()
 
@@ -50,15 +50,15 @@ test "files are known by their sound, whatever their names" {
 }
 
 test "a file that's renamed is found though it has lost both of its ends" {
-  damaged = concat([speech(1)[..2500], speech(0)[2500..7000]])
+  damaged = concat([speech(1)[..2500], speech(0)[2500..7 * window_bytes]])
   expect find_among([("x", damaged)], wanted_for([speech(0)])).summary() == [(0, "x", 4)]
 }
 
 test "of several files that have its sound, the one with the most is used" {
   files: List<(Str, List<u8>)> = [
-    ("0.raw", copy speech(0)[..4000]),
-    ("x", copy speech(0)[..8000]),
-    ("y", copy speech(0)[..6000]),
+    ("0.raw", copy speech(0)[..4 * window_bytes]),
+    ("x", copy speech(0)[..8 * window_bytes]),
+    ("y", copy speech(0)[..6 * window_bytes]),
   ]
   expect find_among(files, wanted_for([speech(0)])).summary() == [(0, "x", 8)]
 }
@@ -84,7 +84,7 @@ test "a flat file may have any name, but only in the right folder" {
 
 test "the files of a journal with no checksums are known by their names" {
   found = find_among(
-    [("0.raw", speech(0)), ("1.raw", copy speech(1)[..9000]), ("x", speech(2))],
+    [("0.raw", speech(0)), ("1.raw", copy speech(1)[..9 * window_bytes]), ("x", speech(2))],
     wanted_for([speech(0), speech(1), speech(2)], has_marks: false),
   )
 

@@ -4,7 +4,7 @@ import ./disk_helpers { append, bytes_of, cut_to, rename, write_at }
 import ./join_helpers {
   Sitting, has_any_of, index_text, joined, joined_seconds, omitting, run_join,
 }
-import ./signals { Signal, samples }
+import ./signals { Signal, mono, samples, second_bytes }
 import ./watch_helpers { Room, burst_time, lines_with, rows_of, start_watch, with_folders }
 
 // Writes over main's 1.raw as `cp` does, with a chunk in each half second.
@@ -16,7 +16,6 @@ fn Room.copy_back(edit self, saved: [u8], chunks: Int, main: Signal?, backup: Si
   }
 }
 
-// A second of sound is 4,000 bytes.
 test "a file that's put back is joined once" with scenarios {
   is_cut = each(true, false)
   with_folders(() => {
@@ -28,7 +27,7 @@ test "a file that's put back is joined once" with scenarios {
     room.record(5s, :speech, :speech)
     saved = bytes_of("a/1.raw")
     if is_cut {
-      cut_to("a/1.raw", 12_000)
+      cut_to("a/1.raw", 3 * second_bytes)
       room.record(5s, :speech, :speech)
     }
 
@@ -50,7 +49,7 @@ test "a file that's put back fills no gap" with scenarios {
     room.record(15s, :speech, none)
     room.record(5s, none, none)
     saved = bytes_of("a/1.raw")
-    cut_to("a/1.raw", 12_000)
+    cut_to("a/1.raw", 3 * second_bytes)
     room.record(7s, none, none)
     room.files[0] = "a/2.raw"
     room.copy_back(saved, 1, :speech, none)
@@ -179,15 +178,18 @@ fn expect_in_place(sitting: Sitting, has_gap: Bool) {
   left = ["1", "2", "3"].filter_map(name => read_file_bytes("a/{name}.raw"))
   expect (joined_seconds() - 35.0).abs() <= 0.5
   expect not has_any_of(samples(:speech, 100s, 110s))
+  probe = mono.bytes_in(625ms)
   for second in 0..35 {
     said = sitting.main_at(second)
-    places = recording.find_all_bytes(said[2500..2516])
-    expect places.size <= 1 and places.all(at => (at - second * 4000 - 2500).abs() <= 2000)
+    places = recording.find_all_bytes(said[probe..probe + 16])
+    expect places.size <= 1
+      and places.all(at => (at - second * second_bytes - probe).abs() <= mono.bytes_in(500ms))
     if left.any(file => file.contains(said)) { expect places.size == 1 }
   }
 
   if has_gap {
-    expect result.exit_code == 1 and recording[13 * 4000..25 * 4000].all(byte => byte == 0)
+    expect result.exit_code == 1
+      and recording[13 * second_bytes..25 * second_bytes].all(byte => byte == 0)
     listed = read_file("m/list.txt") else ""
     expect listed.lines().all(line => {
       [start, end, _, "main", ..] = line.words().list() else return true

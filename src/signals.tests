@@ -4,6 +4,7 @@ import random
 import ./pcm { Format }
 
 pub const mono = Format { encoding: :s16le, rate: 2000, channels: 1 }
+pub const second_bytes = mono.bytes_in(1s)
 
 // Levels are in decibels from full scale. `talk` has syllables, and a pause every three seconds.
 // `wandering` is noise whose level moves by up to 5 dB. At this rate, `pink` can now and then move

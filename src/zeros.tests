@@ -5,7 +5,7 @@ import system { FileTime }
 import server/scenarios { main_host, read_file_bytes }
 import ./disk_helpers { cut_to, write_at }
 import ./join_helpers { Sitting, index_text, run_join }
-import ./signals { mono }
+import ./signals { mono, second_bytes }
 import ./watch_helpers {
   Room, burst_time, lines_with, listed_around, rows_of, start_watch, with_folders,
 }
@@ -22,7 +22,6 @@ fn set_time(path: Path, time: FileTime) {
   main_host().run_function(() => file_details.set_times(path, time, time) catch e { panic("{e}") })
 }
 
-// A second of sound is 4,000 bytes.
 test "zeros that a power cut leaves are a loss, and don't fill the outage" with scenarios {
   with_folders(() => {
     var room = Room.new()
@@ -32,8 +31,8 @@ test "zeros that a power cut leaves are a loss, and don't fill the outage" with 
     earlier = time_of("a/1.raw")
     room.record(1s, :speech, :speech)
     first.signal(:kill)
-    zero("a/1.raw", 60_000, 80_000)
-    zero("b/1.raw", 60_000, 80_000)
+    zero("a/1.raw", 15 * second_bytes, 20 * second_bytes)
+    zero("b/1.raw", 15 * second_bytes, 20 * second_bytes)
     set_time("a/1.raw", earlier)
     set_time("b/1.raw", earlier)
     room.record(10s, none, none)
@@ -68,8 +67,12 @@ fn expect_zeros_lost(harm: Harm) {
     (began, sitting) = (room.now, Sitting.from(room.now))
     room.record(20s, :speech, none)
     if harm.is_watched { room.record(1s, none, none) } else { watcher.signal(:kill) }
-    zero("a/1.raw", 2 * harm.from, min(2 * (harm.from + (harm.length else 40_000)), 80_000))
-    cut_to("a/1.raw", 80_000 - 2 * (harm.short_by else 0))
+    zero(
+      "a/1.raw",
+      2 * harm.from,
+      min(2 * (harm.from + (harm.length else 40_000)), 20 * second_bytes),
+    )
+    cut_to("a/1.raw", 20 * second_bytes - 2 * (harm.short_by else 0))
     room.record(began + 30s - room.now, none, none)
     if not harm.is_watched { watcher = start_watch() }
     room.record(2s, none, none)
