@@ -7,9 +7,12 @@ import server/scenarios {
   CommandResult, main_host, move_clock, read_file, read_file_bytes, remove_file, run_command,
   set_disk_fault, start_command, wait, write_file,
 }
-import ./disk_helpers { append, bytes_of, cut_to, rename, set_readable, write_at }
+import ./disk_helpers {
+  Mishap, Second, append, befall, bytes_of, cut_to, rename, set_readable, write_at,
+}
 import ./join_helpers {
-  Run, Sitting, Spell, clock_time, index_parts, index_text, joined, run_join, sit, sit_with,
+  Run, Sitting, Spell, clock_time, in_stereo, index_parts, index_text, joined, run_join, sit,
+  sit_in_other_formats, sit_with,
 }
 import ./pcm { Format }
 import ./signals { Signal, mono, samples, second_bytes }
@@ -181,32 +184,18 @@ fn sung(half: Int, rate: Int) -> List<F64> {
 test "other formats are converted, and a note keeps its time, pitch and level" with scenarios {
   set_time_limit(120s)
   with_folders(() => {
-    var room = Room.new()
-    watcher = start_command(
-      "watch a b --meeting m --format s24le,48000,2 --backup-format f32le,16000,1 --for 50s"
+    sit_in_other_formats(
+      half => {
+        if 30 <= half < 54 { return none }
+        var frames = sung(half, 48_000).map(in_stereo)
+        frames[100] = [25_600, 76_800]
+        frames[101] = [8_388_607; 2]
+        frames
+      },
+      half => if 70 <= half < 90 { none } else { sung(half, 16_000) },
     )
 
-    for half in 0..102 {
-      var on_main = List<u8>(), on_backup = List<u8>()
-      for n, value in sung(half, 48_000) {
-        sample = (value * 8_388_608.0).to_int_clamped(-8_388_608, 8_388_607)
-        frame = match n {
-          100 => [25_600, 76_800]
-          101 => [8_388_607; 2]
-          else => [sample; 2]
-        }
-
-        for channel in frame { on_main.extend(u32.wrap(channel).le_bytes()[..3]) }
-      }
-
-      for value in sung(half, 16_000) { on_backup.put_le32(F32(value).bits()) }
-      room.record(500ms, none, none)
-      wait(max(room.now - 1ms * scenarios.now(), 0s))
-      if not 30 <= half < 54 { append("a/1.raw", on_main) }
-      if not 70 <= half < 90 { append("b/1.raw", on_backup) }
-    }
-
-    expect watcher.wait_for_exit(30s) == 0 and run_join().exit_code == 0
+    expect run_join().exit_code == 0
     recording = joined()
     expect bytes_of("m/meeting.wav").le32(24) == 48_000
     expect (recording.size - 50 * 96_000).abs() < 9600
@@ -560,35 +549,21 @@ test "neither end of a silence has a fade" with scenarios {
 test "a fade between other formats is converted, and a note runs on through it" with scenarios {
   set_time_limit(120s)
   with_folders(() => {
-    var room = Room.new()
-    watcher = start_command(
-      "watch a b --meeting m --format s24le,48000,2 --backup-format f32le,16000,1 --for 50s"
+    sit_in_other_formats(
+      half => {
+        if 60 <= half < 80 { return none }
+        List.filled_by(24_000, n => in_stereo(spoken(half, n, 48_000)))
+      },
+      half => {
+        if 10 <= half < 30 { return none }
+        level = if 56 <= half < 64 { 0.25 } else { 0.0 }
+        List.filled_by(8000, n => {
+          spoken(half, n, 16_000) + level * (tau * 440.0 * F64(n) / 16_000.0 + 1.0).sin()
+        })
+      },
     )
 
-    for half in 0..102 {
-      var on_main = List<u8>(), on_backup = List<u8>()
-      for n in 0..24_000 {
-        sample = (spoken(half, n, 48_000) * 8_388_608.0).to_int_clamped(-8_388_608, 8_388_607)
-        for _ in 0..2 { on_main.extend(u32.wrap(sample).le_bytes()[..3]) }
-      }
-
-      for n in 0..8000 {
-        note = if 56 <= half < 64 {
-          0.25 * (tau * 440.0 * F64(n) / 16_000.0 + 1.0).sin()
-        } else {
-          0.0
-        }
-
-        on_backup.put_le32(F32(spoken(half, n, 16_000) + note).bits())
-      }
-
-      room.record(500ms, none, none)
-      wait(max(room.now - 1ms * scenarios.now(), 0s))
-      if not 60 <= half < 80 { append("a/1.raw", on_main) }
-      if not 10 <= half < 30 { append("b/1.raw", on_backup) }
-    }
-
-    expect watcher.wait_for_exit(30s) == 0 and run_join().exit_code == 0
+    expect run_join().exit_code == 0
     plain = joined()
     expect run_join("--fade 1s").exit_code == 0 and index_text().contains("faded in over 1.00 s")
     faded = joined()
@@ -681,21 +656,20 @@ test "a fade that isn't from 0s to 5s is refused" with scenarios {
   })
 }
 
-type Second = Int where 0 <= it < 50
 type Length = Int where 1 <= it <= 20
 type Which = Int where 0 <= it < 5
-type Mishap = removed(Which) | renamed(Which) | cut(Which, Second) | overwritten(Which, Second)
+type MishapAfterWatch = Mishap where it is :removed | :renamed | :cut(_) | :overwritten(_)
 
 // This goes by what's in the files in the end, and not by the journal or the list.
 test "whatever befalls the files, the recording has all that's left and isn't omitted, in order" (
   off: [(Second, Length); 2],
-  mishaps: (Mishap?, Mishap?, Mishap?),
+  mishaps: [(Which, MishapAfterWatch)?; 3],
   closed: [(Second, Length)?; 2],
 ) with scenarios {
   with_folders(() => {
     spells = off.map(((from, length)) => Spell { from, to: from + length })
     sitting = sit([spells[0]], [spells[1]])
-    for mishap in [mishaps.0, mishaps.1, mishaps.2] { befall(mishap else continue) }
+    for (which, mishap) in mishaps.filter_map(each => each) { befall(recorded[which], mishap) }
     ranges = closed.filter_map(range => range)
     options =
       ranges.map(((from, length)) => "--omit {clock_time(from)}-{clock_time(from + length)}")
@@ -738,14 +712,14 @@ type Tenths = Int where 1 <= it <= 50
 // This too goes by what's in the files.
 test "whatever befalls the files, each fade is of sound that may be used, and isn't cut far short" (
   off: [(Second, Length); 2],
-  mishaps: (Mishap?, Mishap?),
+  mishaps: [(Which, MishapAfterWatch)?; 2],
   closed: (Second, Length)?,
   tenths: Tenths,
 ) with scenarios {
   with_folders(() => {
     spells = off.map(((from, length)) => Spell { from, to: from + length })
     sitting = sit([spells[0]], [spells[1]])
-    for mishap in [mishaps.0, mishaps.1] { befall(mishap else continue) }
+    for (which, mishap) in mishaps.filter_map(each => each) { befall(recorded[which], mishap) }
     omit = closed.map(((from, length)) => "--omit {clock_time(from)}-{clock_time(from + length)}")
       else ""
     code = run_join(omit).exit_code
@@ -800,24 +774,4 @@ test "whatever befalls the files, each fade is of sound that may be used, and is
 
     expect remarks.is_empty() and faded.size == plain.size
   })
-}
-
-// A second that's cut or overwritten is counted from the start of the file.
-fn befall(mishap: Mishap) {
-  :removed(which) | :renamed(which) | :cut(which, _) | :overwritten(which, _) = mishap
-  path = recorded[which]
-  var bytes = read_file_bytes(path) else return
-  remove_file(path)
-  match mishap {
-    :removed(_) => {}
-    :renamed(_) => write_file("{path}.new", bytes)
-    :cut(_, second) => write_file(path, bytes.first_items(second * second_bytes))
-    :overwritten(_, second) => {
-      for at, byte in samples(:speech, 100s, 101s) {
-        if second * second_bytes + at < bytes.size { bytes[second * second_bytes + at] = byte }
-      }
-
-      write_file(path, bytes)
-    }
-  }
 }

@@ -1,6 +1,9 @@
 // For tests of `join`. Plays a meeting of 50 s for them to begin with, runs the command, and traces
 // the recording back to what was said.
-import server/scenarios { CommandResult, read_file, read_file_bytes, run_command }
+import server/scenarios {
+  CommandResult, read_file, read_file_bytes, run_command, start_command, wait,
+}
+import ./disk_helpers { append }
 import ./signals { Signal, mono, samples }
 import ./watch_helpers { Room, burst_time, start_watch }
 
@@ -145,4 +148,33 @@ pub fn index_parts() -> List<Text> {
     seconds = try position.strip_prefix("0:00:")
     "{((try seconds.to_float()) * 2.0).round() / 2.0} {side} {name}"
   })
+}
+
+// Watches a meeting of 50 s, with main at s24le,48000,2 and backup at f32le,16000,1. `main_at` and
+// `backup_at` return the frames for each half second, or none if that recorder is off.
+pub fn sit_in_other_formats(main_at: fn(Int) -> List<[Int; 2]>?, backup_at: fn(Int) -> List<F64>?) {
+  var room = Room.new()
+  watcher = start_command(
+    "watch a b --meeting m --format s24le,48000,2 --backup-format f32le,16000,1 --for 50s"
+  )
+
+  for half in 0..102 {
+    var on_main = List<u8>(), on_backup = List<u8>()
+    for frame in main_at(half) else [] {
+      for sample in frame { on_main.extend(u32.wrap(sample).le_bytes()[..3]) }
+    }
+
+    for value in backup_at(half) else [] { on_backup.put_le32(F32(value).bits()) }
+    room.record(500ms, none, none)
+    wait(max(room.now - 1ms * scenarios.now(), 0s))
+    if not on_main.is_empty() { append("a/1.raw", on_main) }
+    if not on_backup.is_empty() { append("b/1.raw", on_backup) }
+  }
+
+  expect watcher.wait_for_exit(30s) == 0
+}
+
+// Returns a frame with this value in both of its channels of 24 bits.
+pub fn in_stereo(value: F64) -> [Int; 2] {
+  [(value * 8_388_608.0).to_int_clamped(-8_388_608, 8_388_607); 2]
 }

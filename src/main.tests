@@ -4,12 +4,13 @@ import server/scenarios {
   remove_file, run_command, set_disk_fault, wait, write_file,
 }
 import ./disk_helpers {
-  append, bytes_of, cut_to, deny, make_folder, rename, set_readable, write_at,
+  Bursts, Mishap, append, befall, bytes_of, cut_to, deny, make_folder, rename, set_readable,
+  write_at,
 }
 import ./signals { Loop, Signal, samples, second_bytes, speaker }
 import ./watch_helpers {
-  Report, Room, burst_bytes, burst_time, lines_with, listed_around, report_of, rows_of, start_watch,
-  with_folders,
+  Opening, Report, Room, Watching, burst_bytes, burst_time, lines_with, listed_around, report_of,
+  restart, rows_of, start_watch, with_folders,
 }
 
 // Watches a meeting in which, for each length of time, main and backup record these signals.
@@ -613,30 +614,12 @@ test "a file that's begun again while the watcher is away has lost its earlier s
   })
 }
 
-type Bursts = Int where 1 <= it <= 24
-type Mishap = loses(Bursts) | emptied | removed | copied_over | trades_names
-
-fn befall(mishap: Mishap) {
-  bytes = read_file_bytes("a/2.raw") else panic("it has been recorded")
-  match mishap {
-    :loses(count) => cut_to("a/2.raw", max(bytes.size - count * burst_bytes, 0))
-    :emptied => cut_to("a/2.raw", 0)
-    :removed => remove_file("a/2.raw")
-    :copied_over => {
-      append("a/.copy", bytes)
-      rename("a/.copy", "a/2.raw")
-    }
-    :trades_names => {
-      rename("a/1.raw", "a/.other")
-      rename("a/2.raw", "a/1.raw")
-      rename("a/.other", "a/2.raw")
-    }
-  }
-}
+type MishapInWatch = Mishap
+  where it is :loses(_) | :emptied | :removed | :copied_over | :trades_names
 
 // This cuts up the files as they are at the end. Every burst has samples of its own.
 test "whatever befalls a file, each burst that's left is listed at its time, and nothing else is" (
-  mishap: Mishap,
+  mishap: MishapInWatch,
   is_watched: Bool,
   lengths: (Bursts, Bursts),
   is_file_used_again: Bool,
@@ -649,7 +632,7 @@ test "whatever befalls a file, each burst that's left is listed at its time, and
     room.record(burst_time * lengths.0, :speech, none)
     room.record(2s, none, none)
     if not is_watched { watcher.signal(:kill) }
-    befall(mishap)
+    befall("a/2.raw", mishap)
     room.record(4s, none, none)
 
     // Sound that's added to a whole file after a pause can't be placed without watching.
@@ -943,16 +926,16 @@ test "files that are all zeros aren't copies of each other" with scenarios {
   })
 }
 
-// How the file that's copied begins.
-type Opening = speech | before_the_meeting | quiet_room | zeros | stuck
-type Watching = throughout | restarted_midway | away_from_the_start
+// A restart just before the copy can change the alarms, which README.md gives as a limit.
+type WatchingOfCopy = Watching where it is not :restarted_before
+
 type FirstChunk = Int where 1 <= it <= 60_000
 type Chunks = Int where 1 <= it <= 12
 
 // Main's first file has 10 s of the meeting. From 18 s, it's copied a chunk at each half second.
 data Copying {
   opening: Opening,
-  watching: Watching,
+  watching: WatchingOfCopy,
   has_gap: Bool,
   first: FirstChunk,
   later: Chunks,
@@ -965,8 +948,8 @@ fn meeting_with(copying: Copying, is_copied: Bool) -> (Report, List<Text>) {
     if copying.opening is :before_the_meeting { append("a/1.raw", samples(talk, 1m, 70s)) }
 
     var room = Room.new(), watcher = start_watch()
-    room.record(1.5s, signal_at(copying.opening), none)
-    if copying.watching is :away_from_the_start { watcher.signal(:kill) }
+    room.record(1.5s, copying.opening.signal(talk), none)
+    if copying.watching is :away { watcher.signal(:kill) }
     room.record(8.5s, talk, none)
     room.files[0] = "a/2.raw"
     room.record(2s, talk, none)
@@ -980,10 +963,8 @@ fn meeting_with(copying: Copying, is_copied: Bool) -> (Report, List<Text>) {
       if is_copied and to > copied { append("a/0.raw", original[copied..to]) }
       copied = to
       room.record(burst_time, meanwhile, none)
-      if chunk == 4 and copying.watching is not :throughout {
-        if copying.watching is :restarted_midway { watcher.signal(:kill) }
-        watcher = start_watch()
-      }
+      if chunk == 4 and copying.watching is :restarted_midway { watcher = restart(watcher) }
+      if chunk == 4 and copying.watching is :away { watcher = start_watch() }
     }
 
     room.files[0] = "a/3.raw"
@@ -1002,13 +983,6 @@ fn meeting_with(copying: Copying, is_copied: Bool) -> (Report, List<Text>) {
   outcome else panic("the scene has run")
 }
 
-table signal_at(opening: Opening) -> Signal {
-  :speech or :before_the_meeting => talk
-  :quiet_room                    => :room
-  :zeros                         => :zeros
-  :stuck                         => :stuck_loop
-}
-
 test "however a file is copied, the alarms and the list are as they'd be without the copy" (
   copying: Copying,
 ) with scenarios {
@@ -1016,13 +990,7 @@ test "however a file is copied, the alarms and the list are as they'd be without
 }
 
 test "a copy that begins with a loop isn't taken for more of that loop" with scenarios {
-  copying = Copying {
-    opening: :stuck,
-    watching: :away_from_the_start,
-    has_gap: false,
-    first: 1,
-    later: 1,
-  }
+  copying = Copying { opening: :stuck, watching: :away, has_gap: false, first: 1, later: 1 }
 
   expect meeting_with(copying, is_copied: true) == meeting_with(copying, is_copied: false)
 }

@@ -1,11 +1,13 @@
 // Writes main's files again during a meeting, and joins it with the real main.
-import server/scenarios { HostProcess, read_file, read_file_bytes, remove_file }
+import server/scenarios { read_file, read_file_bytes, remove_file }
 import ./disk_helpers { append, bytes_of, cut_to, rename, write_at }
 import ./join_helpers {
   Sitting, has_any_of, index_text, joined, joined_seconds, omitting, run_join,
 }
 import ./signals { Signal, mono, samples, second_bytes }
-import ./watch_helpers { Room, burst_time, lines_with, rows_of, start_watch, with_folders }
+import ./watch_helpers {
+  Opening, Room, Watching, burst_time, lines_with, restart, rows_of, start_watch, with_folders,
+}
 
 // Writes over main's 1.raw as `cp` does, with a chunk in each half second.
 fn Room.copy_back(edit self, saved: [u8], chunks: Int, main: Signal?, backup: Signal?) {
@@ -89,10 +91,8 @@ test "a recorder that records over an old file is followed, even if its input is
 // A count of frames, in a file that has 12 s of the meeting.
 type Frames = Int where 1 <= it <= 24_000
 type Chunks = Int where 1 <= it <= 12
-type Opening = speech | before_the_meeting | zeros | stuck
 type Damage = unharmed | cut(Frames) | emptied | removed | start_overwritten
 type Way = over_it | renamed_over_it | from_the_cut
-type Watching = throughout | restarted_before | restarted_midway | away
 
 // Main's 1.raw is damaged at 14 s. From 17 s, all but `short_by` of it is put back: `first` at
 // once, and then a chunk in each half second. Main may go on in that file from 26 s.
@@ -122,13 +122,7 @@ fn sit_through(rewrite: Rewrite) -> Sitting {
   if rewrite.opening is :before_the_meeting { append("a/1.raw", samples(:speech, 100s, 110s)) }
   var room = Room.new(), watcher = start_watch()
   sitting = Sitting.from(room.now)
-  opening: Signal = match rewrite.opening {
-    :speech | :before_the_meeting => :speech
-    :zeros => :zeros
-    :stuck => :stuck_loop
-  }
-
-  room.record(2s, opening, none)
+  room.record(2s, rewrite.opening.signal(:speech), none)
   room.record(10s, :speech, none)
   room.files[0] = "a/2.raw"
   meanwhile: Signal? = if rewrite.has_gap { none } else { :speech }
@@ -164,11 +158,6 @@ fn sit_through(rewrite: Rewrite) -> Sitting {
   room.record(1s, :speech, none)
   expect watcher.wait_for_exit(1m) is some(0 | 1)
   sitting
-}
-
-fn restart(watcher: HostProcess) -> HostProcess {
-  watcher.signal(:kill)
-  start_watch()
 }
 
 // This goes by what's in the files in the end, and not by the journal or the list.

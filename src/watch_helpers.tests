@@ -58,6 +58,28 @@ pub fn start_watch(options: Str = "") -> HostProcess {
   start_command("watch a b --meeting m --format s16le,2000,1 {options}")
 }
 
+pub fn restart(watcher: HostProcess) -> HostProcess {
+  watcher.signal(:kill)
+  start_watch()
+}
+
+// How the watcher fares while a file is copied or put back. If it's `away`, it's killed well before
+// that begins.
+pub type Watching = throughout | restarted_before | restarted_midway | away
+
+// How such a file begins.
+pub type Opening = speech | before_the_meeting | quiet_room | zeros | stuck
+
+// `speech` is what the rest of the file has.
+pub fn Opening.signal(self, speech: Signal) -> Signal {
+  match self {
+    :speech | :before_the_meeting => speech
+    :quiet_room => :room
+    :zeros => :zeros
+    :stuck => :stuck_loop
+  }
+}
+
 // Presses Ctrl-C while the recorders carry on, and returns the exit code.
 pub fn Room.stop(edit self, watcher: HostProcess) -> Int? {
   watcher.signal(:int)
