@@ -1,8 +1,8 @@
-// Has main's input get stuck on a loop of its own speech, and runs the real main.
+// Has inputs get stuck on a loop, and runs the real main.
 import server/scenarios { HostProcess, wait }
 import ./disk_helpers { append, rename }
 import ./join_helpers { Sitting, has_any_of, joined, joined_seconds, omitting, run_join }
-import ./signals { Loop, Signal, mono, samples }
+import ./signals { Loop, Signal, mono, samples, speaker }
 import ./watch_helpers { Room, lines_with, rows_of, start_watch, with_folders }
 
 // In a meeting of 50 s, main repeats its last `turn` from one time to another. It writes every
@@ -213,5 +213,32 @@ test "a loop goes on though its file has gone at a restart, or a stray comes bet
     room.record(5s, :speech, none)
     expect room.stop(watcher) == 1 and lines_with("no longer stuck", watcher).size == 1
     expect rows_of(watcher).count(row => row.contains(".raw") and not row.contains("b.raw")) == 2
+  })
+}
+
+test "two inputs that get stuck while the room is quiet are reported" with scenarios {
+  stuck = Signal.repeat(Loop { frames: 1000, loud: 0, room_level: -66 })
+  with_folders(() => {
+    var room = Room.new()
+    watcher = start_watch()
+    room.record(10s, speaker, speaker)
+    room.record(30s, stuck, stuck)
+    room.record(5s, speaker, speaker)
+    report = room.report(watcher)
+    expect lines_with("has been repeating the same samples since 09:00:10", watcher).size == 2
+    expect report.alarms.size == 2 and report.oks == [("backup", 40), ("main", 40)]
+    expect report.rows is [.., (_, 11), ("neither", 40), ("main", 45)] and report.exit_code == 1
+  })
+}
+
+test "the pauses in a loop aren't listed as captured" with scenarios {
+  stuck = Signal.repeat(Loop { frames: 4000, loud: 2000, room_level: each(-66, none) })
+  with_folders(() => {
+    var room = Room.new()
+    watcher = start_watch()
+    room.record(10s, speaker, none)
+    room.record(16s, stuck, none)
+    room.record(4s, speaker, none)
+    expect room.report(watcher).rows == [("main", 12), ("neither", 26), ("main", 30)]
   })
 }

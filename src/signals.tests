@@ -34,6 +34,9 @@ pub data Loop { frames: Int, loud: Int, room_level: Int? }
 // What a working recorder hears while someone has the floor.
 pub const speaker = Signal.talk(-26, -66)
 
+// The same, with pauses for breath that come at uneven times.
+pub const talk = Signal.phrases(-26, 0)
+
 // Returns the frames from `start` to `end`. The same seed and times give the same samples.
 pub fn samples(signal: Signal, start: Duration, end: Duration, seed: Int = 0) -> List<u8> {
   var bytes = List<u8>()

@@ -155,3 +155,13 @@ pub fn listed_around(time: Duration, watcher: HostProcess) -> List<u8>? {
 
   none
 }
+
+// Watches a meeting in which, for each length of time, main and backup record these signals.
+pub fn expect_report(parts: [(Duration, Signal?, Signal?)], expected: Report) {
+  with_folders(() => {
+    var room = Room.new()
+    watcher = start_watch()
+    for (length, main, backup) in parts { room.record(length, main, backup) }
+    expect room.report(watcher) == expected
+  })
+}
