@@ -1,9 +1,9 @@
 // For tests of `join`. Plays a meeting of 50 s for them to begin with, runs the command, and traces
 // the recording back to what was said.
 import server/scenarios {
-  CommandResult, read_file, read_file_bytes, run_command, start_command, wait,
+  CommandResult, main_host, read_file, read_file_bytes, run_command, start_command, wait,
 }
-import ./disk_helpers { append }
+import ./disk_helpers { Mishap, Second, append, befall }
 import ./signals { Signal, mono, samples }
 import ./watch_helpers { Room, burst_time, start_watch }
 
@@ -12,6 +12,9 @@ pub data Spell { from: Int, to: Int, signal: Signal? = none }
 
 // `said` has what each recorder would have written if it had had speech throughout.
 pub data Sitting { said: [List<u8>; 2] }
+
+// The files that `sit` leaves.
+pub const recorded_files = ["a/1.raw", "a/2.raw", "a/3.raw", "a/4.raw", "b/1.raw"]
 
 // Main changes file at 14, 30 and 46. `at_second` is called as each second begins.
 pub fn sit_with(main: [Spell], backup: [Spell], at_second: fn(Int)) -> Sitting {
@@ -58,7 +61,7 @@ pub fn run_join(options: Str = "") -> CommandResult {
   run_command("join a b --meeting m {options}".trim())
 }
 
-pub fn clock_time(second: Int) -> Text { "09:0{second / 60}:{(second % 60).zero_pad(2)}.10" }
+fn clock_time(second: Int) -> Text { "09:0{second / 60}:{(second % 60).zero_pad(2)}.10" }
 
 pub fn omitting(from: Int, to: Int) -> Text { "--omit {clock_time(from)}-{clock_time(to)}" }
 
@@ -177,4 +180,32 @@ pub fn sit_in_other_formats(main_at: fn(Int) -> List<[Int; 2]>?, backup_at: fn(I
 // Returns a frame with this value in both of its channels of 24 bits.
 pub fn in_stereo(value: F64) -> [Int; 2] {
   [(value * 8_388_608.0).to_int_clamped(-8_388_608, 8_388_607); 2]
+}
+
+pub fn all_files() -> Map<Text, List<u8>> { main_host().edit_disk(disk => copy disk.files) }
+
+pub fn expect_refusal(result: CommandResult, message: Str) {
+  expect result.exit_code == 2 and result.stderr.contains(message)
+}
+
+pub const stuck_spell = Spell { from: 10, to: 35, signal: :constant(13_107) }
+
+pub type Length = Int where 1 <= it <= 20
+type Which = Int where 0 <= it < 5
+type MishapAfterWatch = Mishap where it is :removed | :renamed | :cut(_) | :overwritten(_)
+
+// What happens to one of `recorded_files` before the join.
+pub data Loss { which: Which, mishap: MishapAfterWatch }
+
+// Each recorder is off from a second for a length of time, and then the files have these losses.
+pub fn sit_with_losses(off: [(Second, Length); 2], losses: [Loss?]) -> Sitting {
+  spells = off.map(((from, length)) => Spell { from, to: from + length })
+  sitting = sit([spells[0]], [spells[1]])
+  for loss in losses.filter_map(each => each) { befall(recorded_files[loss.which], loss.mishap) }
+  sitting
+}
+
+// Returns the bytes of each file in the recorders' folders.
+pub fn files_left() -> List<List<u8>> {
+  all_files().filter_map((path, bytes) => if path[..1] == "m" { none } else { bytes })
 }
