@@ -3,7 +3,9 @@ import server/scenarios { HostProcess, wait }
 import ./disk_helpers { append, rename }
 import ./join_helpers { Sitting, has_any_of, joined, joined_seconds, omitting, run_join }
 import ./signals { Loop, Signal, mono, samples, speaker }
-import ./watch_helpers { Room, lines_with, rows_of, start_watch, with_folders }
+import ./watch_helpers {
+  Room, burst_bytes, burst_time, gaps_of, lines_with, rows_of, start_watch, with_folders,
+}
 
 // In a meeting of 50 s, main repeats its last `turn` from one time to another. It writes every
 // `burst`, and loses `loss` at each change of file. The watcher is killed at `killed_at` for 2 s.
@@ -240,5 +242,58 @@ test "the pauses in a loop aren't listed as captured" with scenarios {
     room.record(16s, stuck, none)
     room.record(4s, speaker, none)
     expect room.report(watcher).rows == [("main", 12), ("neither", 26), ("main", 30)]
+  })
+}
+
+// Makes this much of an input repeat the half second before it.
+fn get_stuck(edit input: [u8], from: Duration, to: Duration) {
+  for at in mono.bytes_in(from)..mono.bytes_in(to) { input[at] = input[at - burst_bytes] }
+}
+
+test "two loops get an alarm each, and the speech between them is kept" with scenarios {
+  with_folders(() => {
+    var room = Room.new(), input = samples(:speech, 0s, 61s)
+    get_stuck(edit input, 10s, 25s)
+    get_stuck(edit input, 35s, 50s)
+    watcher = start_watch("--for 60s")
+    for frames in input.chunks(burst_bytes) {
+      room.record(burst_time, none, none)
+      append("a/1.raw", frames)
+    }
+
+    expect watcher.wait_for_exit(30s) == 1 and gaps_of(watcher) == ["10-25", "35-50"]
+    expect words_on_main([watcher]) == ([20, 45], [25, 50])
+    expect run_join().exit_code == 1
+    recording = joined()
+    expect recording.contains(input[mono.bytes_in(25.5s)..mono.bytes_in(34.5s)])
+    for (from, to) in [(10.5s, 24.5s), (35.5s, 49.5s)] {
+      expect recording[mono.bytes_in(from)..mono.bytes_in(to)].all(byte => byte == 0)
+    }
+  })
+}
+
+test "a loop in another format keeps its alarm through a restart, and gets one ok" with scenarios {
+  with_folders(() => {
+    var room = Room.new(), input = samples(:speech, 0s, 51s, seed: 1)
+    get_stuck(edit input, 15s, 40s)
+    options = "--backup-format s24le,2000,2"
+    var watchers: List<HostProcess> = [start_watch(options)]
+    for half, frames in input.chunks(burst_bytes).list() {
+      if half == 60 { watchers[0].signal(:kill) }
+      if half == 64 { watchers.push(start_watch("{options} --for 18s")) }
+      room.record(burst_time, if half < 20 { :speech } else { none }, none)
+      append("b/1.raw", frames.chunks(2)
+        .list()
+        .flat_map(sample => concat([[0], sample, [0], sample])))
+    }
+
+    expect watchers[1].wait_for_exit(30s) == 1
+    expect watchers.map(watcher => seconds_of("backup has been repeating", watcher)) == [[25], [32]]
+    expect watchers.map(watcher => seconds_of("backup is no longer", watcher)) == [[], [40]]
+    expect rows_of(watchers[1]) == [
+      "0-15 backup 1.raw",
+      "15-40 neither: main: nothing recorded; backup: input stuck",
+      "40-50 backup 1.raw",
+    ]
   })
 }

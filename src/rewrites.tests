@@ -6,7 +6,8 @@ import ./join_helpers {
 }
 import ./signals { Signal, mono, samples, second_bytes }
 import ./watch_helpers {
-  Opening, Room, Watching, burst_time, lines_with, restart, rows_of, start_watch, with_folders,
+  Opening, Room, Watching, burst_time, gaps_of, lines_with, restart, rows_of, start_watch,
+  with_folders,
 }
 
 // Writes over main's 1.raw as `cp` does, with a chunk in each half second.
@@ -244,4 +245,30 @@ test "what comes before a file's first checksum is no new sound, even after a re
   }
 
   with_folders(() => expect_in_place(sit_through(rewrite), has_gap: true))
+}
+
+test "a file that's emptied and partly put back is listed as lost, and what it has is joined"
+    with scenarios {
+  with_folders(() => {
+    var room = Room.new()
+    sitting = Sitting.from(room.now)
+    watcher = start_watch("--for 40s")
+    room.record(15s, none, :speech)
+    room.files[1] = "b/2.raw"
+    room.record(5s, none, :speech)
+    saved = bytes_of("b/1.raw")
+    cut_to("b/1.raw", 0)
+    room.record(5s, none, :speech)
+    append("b/1.raw", saved[..10 * second_bytes])
+    room.record(16s, none, :speech)
+    expect watcher.wait_for_exit(30s) == 1 and gaps_of(watcher) == ["0-15"]
+    expect lines_with("ALARM  backup", watcher) is [alarm] and alarm.contains("overwritten 1.raw")
+    expect lines_with("backup's 1.raw is a copy", watcher).size == 1
+
+    result = run_join()
+    expect result.exit_code == 1 and sitting.contents() == "backup 0-10, zeros 5, backup 15-40"
+    expect result.stderr.lines() is [note]
+      and note.contains("backup's 1.raw")
+      and note.ends_with("only what's left is used")
+  })
 }

@@ -2,11 +2,13 @@
 import server/scenarios { CommandResult, remove_file, wait }
 import ./disk_helpers { append, bytes_of }
 import ./join_helpers {
-  Sitting, has_any_of, index_parts, index_text, joined_seconds, omitting, run_join,
+  Sitting, has_any_of, index_parts, index_text, joined, joined_seconds, omitting, run_join,
 }
 import ./signals { mono, samples }
 import ./spans
-import ./watch_helpers { Room, burst_bytes, burst_time, start_watch, with_folders }
+import ./watch_helpers {
+  Room, burst_bytes, burst_time, lines_with, rows_of, start_watch, with_folders,
+}
 
 // This recorder changes file at 15 s. At 25.3 s, its 1.raw is saved in main's folder.
 fn sit_with_stray(side: spans.Side, name: Str, header: [u8]) -> Sitting {
@@ -104,6 +106,67 @@ test "a file that begins by catching up is no stray" with scenarios {
     expect watcher.wait_for_exit(30s) == 0
     expect run_join(omitting(5, 12)) is CommandResult { exit_code: 0, stderr: "", .. }
     expect sitting.contents() == "main 0-4.5, main 12.5-40"
+  })
+}
+
+test "a stray in backup's folder is left out too, with the moment that it took" with scenarios {
+  with_folders(() => {
+    var room = Room.new()
+    sitting = Sitting.from(room.now)
+    watcher = start_watch("--for 40s")
+    room.record(15s, :speech, :speech)
+    room.record(10s, none, :speech)
+    wait(250ms)
+    append("b/m.raw", bytes_of("a/1.raw"))
+    room.record(16s, none, :speech)
+    expect watcher.wait_for_exit(30s) == 0
+
+    result = run_join(omitting(5, 12))
+    expect result.stderr.lines() is [note] and note.contains("backup's m.raw is a stray")
+    expect result.exit_code == 0 and sitting.contents() == "backup 0-4.5, backup 12.5-40"
+    expect result.stdout.lines().filter(line => line.contains("a stray file")) is [line]
+      and line.words().list() is [_, from, to, "neither", "OMITTED", ..]
+      and "09:00:24.7" < from < to < "09:00:25.7"
+    expect run_join().stderr == result.stderr and joined_seconds() == 55.0
+  })
+}
+
+test "a short file between two writes is only a stray if it's over 2 s too long" with scenarios {
+  (length, is_stray) = each((3s, true), (2s, false))
+  other = samples(:speech, 100s, 100s + length)
+  with_folders(() => {
+    var room = Room.new()
+    watcher = start_watch("--for 40s")
+    room.record(25s, :speech, none)
+    wait(250ms)
+    append("a/b.raw", other)
+    room.record(16s, :speech, none)
+    expect watcher.wait_for_exit(30s) == 0
+
+    notes = run_join(omitting(5, 12)).stderr
+    if is_stray {
+      expect notes.lines() is [note] and note.contains("main's b.raw is a stray")
+      expect joined_seconds() == 32.0 and not has_any_of(other)
+    } else {
+      expect notes == "" and joined_seconds() == 34.0 and joined().contains(other)
+    }
+  })
+}
+
+test "the list names a stray that lands in a real gap, and --omit leaves it out" with scenarios {
+  with_folders(() => {
+    var room = Room.new()
+    watcher = start_watch("--for 40s")
+    room.record(15s, :speech, none)
+    room.record(7s, none, none)
+    append("a/b.raw", samples(:speech, 100s, 120s))
+    room.files[0] = "a/2.raw"
+    room.record(19s, :speech, none)
+    expect watcher.wait_for_exit(30s) == 0 and rows_of(watcher).has("15-22 main b.raw")
+    expect watcher.stdout().ends_with("The whole meeting was captured.\n")
+    expect lines_with("ALARM  main has written more sound", watcher).size == 1
+    expect run_join(omitting(5, 12)).exit_code == 0 and joined_seconds() == 25.0
+    expect index_parts().has("7 neither OMITTED") and index_text().count("a stray file") == 1
   })
 }
 

@@ -134,6 +134,11 @@ pub fn rows_of(watcher: HostProcess) -> List<Text> {
   })
 }
 
+// Returns the times that the list has as NOT CAPTURED, each like "10-45".
+pub fn gaps_of(watcher: HostProcess) -> List<Text> {
+  rows_of(watcher).filter(row => row.contains(" neither")).map(row => copy row.cut(' ').0)
+}
+
 fn second_of(time: Str) -> Int { (time_of(time) + 500ms).seconds() }
 
 fn time_of(time: Str) -> Duration {

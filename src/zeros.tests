@@ -2,12 +2,12 @@
 import file_details
 import io
 import system { FileTime }
-import server/scenarios { main_host, read_file_bytes }
+import server/scenarios { CommandResult, HostProcess, main_host, read_file_bytes, run_command }
 import ./disk_helpers { cut_to, write_at }
 import ./join_helpers { Sitting, index_text, run_join }
 import ./signals { mono, second_bytes }
 import ./watch_helpers {
-  Room, burst_time, lines_with, listed_around, rows_of, start_watch, with_folders,
+  Room, burst_time, gaps_of, lines_with, listed_around, rows_of, start_watch, with_folders,
 }
 
 fn zero(path: Path, from: Size, to: Size) { write_at(path, from, List.filled(to - from, u8(0))) }
@@ -123,5 +123,46 @@ test "a hole is found in a file that's cut short at the same time" with scenario
     short_by: 1,
     is_watched: true,
     is_used_again: false,
+  })
+}
+
+// Only main's 1.raw has 5 to 30 s. At 35 s, its 10 to 20 s become zeros.
+fn sit_with_hole(is_restored_in_time: Bool) -> (Sitting, HostProcess) {
+  var room = Room.new()
+  sitting = Sitting.from(room.now)
+  watcher = start_watch("--for 45s")
+  for second in 0..46 {
+    if second == 30 { room.files[0] = "a/2.raw" }
+    if second == 35 { zero("a/1.raw", 10 * second_bytes, 20 * second_bytes) }
+    if second == 39 and is_restored_in_time { fill_hole(sitting) }
+    room.record(1s, :speech, if 5 <= second < 32 { none } else { :speech })
+  }
+
+  expect watcher.wait_for_exit(30s) is not none
+  (sitting, watcher)
+}
+
+fn fill_hole(sitting: Sitting) {
+  write_at("a/1.raw", 10 * second_bytes, sitting.said[0][10 * second_bytes..20 * second_bytes])
+}
+
+test "a hole that's filled again during the watch has one alarm, and loses nothing" with scenarios {
+  with_folders(() => {
+    (_, watcher) = sit_with_hole(is_restored_in_time: true)
+    expect lines_with("ALARM  main", watcher) is [alarm] and alarm.contains("overwritten 1.raw")
+    expect rows_of(watcher)[0] == "0-30 main 1.raw" and watcher.exit_code() == 0
+    expect watcher.stdout().ends_with("The whole meeting was captured.\n")
+  })
+}
+
+test "a hole that's filled after the watch is still listed, but is joined" with scenarios {
+  with_folders(() => {
+    (sitting, watcher) = sit_with_hole(is_restored_in_time: false)
+    fill_hole(sitting)
+    expect gaps_of(watcher) == ["10-20"] and watcher.exit_code() == 1
+    listed = run_command("list m")
+    expect listed.exit_code == 1 and watcher.stdout().ends_with(listed.stdout)
+    expect run_join() is CommandResult { exit_code: 0, stderr: "", .. }
+    expect sitting.contents() == "main 0-45"
   })
 }
