@@ -1,11 +1,11 @@
 // Tells a copy of one of the meeting's files from a new recording. A stuck input writes equal files
 // too, so it takes a window of sound that's neither flat nor part of a loop to show a copy. A file
 // that takes an earlier one's place is also checked for that one's sound, and for zeros instead.
-import io
 import ./catalog { Catalog, Copied, File, Listed }
 import ./folder
 import ./marks { Mark }
 import ./pcm { Format }
+import ./reading
 import ./sound { Ear }
 import ./track { FileId }
 
@@ -25,9 +25,6 @@ const longest_delay = 2s
 // replaced, and then it isn't read until it does tell.
 pub type Verdict = recording(from: Size) | copied(Copied) | undecided | stub
 
-// The file was renamed, replaced or cut short while it was being read.
-pub type Changed {}
-
 pub type Copies { folder: Path, format: Format, heads: Map<FileId, List<u8>> = Map() }
 
 pub fn Copies.new(folder: Path, format: Format) -> Copies { Copies { folder, format } }
@@ -46,7 +43,7 @@ pub fn Copies.judge(
   ear: Ear,
   on_progress: fn(),
 ) -> Verdict {
-  head = @read(listed, 0, min(listed.size, head_size))
+  head = reading.read(@folder, listed, 0, min(listed.size, head_size))
   var alike = candidates.filter(other => other != id and @begins_as(catalog, other, listed, head))
   if alike.is_empty() { return :recording(0) }
 
@@ -57,7 +54,7 @@ pub fn Copies.judge(
     added = min(step, listed.size - end)
     end += added
     from = max(end - step, 0)
-    frames = @read(listed, from, end)
+    frames = reading.read(@folder, listed, from, end)
     is_loop = listener.hear(frames.last_items(added)).is_looping()
     if is_loop or from < step or not sound.is_distinctive(@format, frames) { continue }
 
@@ -95,7 +92,7 @@ pub fn Copies.judge_rewrite(
       if mark.to <= (latest?.mark.to else file.followed) { break }
       if mark.to > listed.size { continue }
       on_progress()
-      if @holds(listed, mark) { latest = Copied { of: id, mark } }
+      if reading.holds(@folder, listed, mark) { latest = Copied { of: id, mark } }
     }
   }
 
@@ -126,7 +123,7 @@ pub fn Copies.judge_rewrite(
 
   // It may have only what the other had before the meeting.
   for id in displaced {
-    if catalog.file(id).head is some(head) and @holds(listed, head) {
+    if catalog.file(id).head is some(head) and reading.holds(@folder, listed, head) {
       from = min(catalog.marks_of(id)[0].from, listed.size)
       return :recording(@end_of_old(catalog, id, listed, from, on_progress))
     }
@@ -165,13 +162,14 @@ fn Copies.is_stub_of(self, catalog: Catalog, id: FileId, listed: Listed) -> Bool
   if first.to <= listed.size { return false }
 
   if catalog.file(id).head is some(head) {
-    return listed.size < head.to or (listed.is_fresh and @holds(listed, head))
+    return listed.size < head.to or (listed.is_fresh and reading.holds(@folder, listed, head))
   }
 
   // The first window has no mark, and nor has any that's flat.
   (step, end) = (@format.bytes_in(sound.window), min(listed.size, first.from))
   if end <= step { return true }
-  catalog.first_heard(id) == 0 and sound.is_flat(@format, @read(listed, max(end - step, step), end))
+  catalog.first_heard(id) == 0
+    and sound.is_flat(@format, reading.read(@folder, listed, max(end - step, step), end))
 }
 
 // Returns the mark of a file's first bytes, if they've been remembered and would show a copy.
@@ -210,7 +208,7 @@ fn Copies.end_of_flat(self, listed: Listed, from: Size, on_progress: fn()) -> Si
   var end = from + frame
   while end < listed.size {
     on_progress()
-    frames = @read(listed, end - frame, min(end + step, listed.size))
+    frames = reading.read(@folder, listed, end - frame, min(end + step, listed.size))
     var same = frame
     while same < frames.size and frames[same] == frames[same - frame] { same += 1 }
     end += @format.whole_frames(same) - frame
@@ -231,7 +229,7 @@ pub fn Copies.still_repeats(self, catalog: Catalog, copied: Copied, listed: List
 // has left.
 pub fn Copies.remember(edit self, id: FileId, listed: Listed) {
   if @heads.has(id) or listed.size < head_size { return }
-  @heads[id] = @try_read(listed, 0, head_size) else return
+  @heads[id] = reading.try_read(@folder, listed, 0, head_size) else return
 }
 
 fn Copies.begins_as(edit self, catalog: Catalog, id: FileId, listed: Listed, head: [u8]) -> Bool {
@@ -240,18 +238,22 @@ fn Copies.begins_as(edit self, catalog: Catalog, id: FileId, listed: Listed, hea
     return known.first_items(head.size).ends_with(head.last_items(compared_size))
   }
 
-  catalog.marks_of(id).first() is some(mark) and mark.to <= listed.size and @holds(listed, mark)
+  catalog.marks_of(id).first() is some(mark)
+    and mark.to <= listed.size
+    and reading.holds(@folder, listed, mark)
 }
 
 // Whether a file has the last that's known of the original's sound before this byte.
 fn Copies.agrees(self, catalog: Catalog, original: Original, listed: Listed, end: Size) -> Bool {
   mark = @mark_before(catalog, original, end) else return true
-  @holds(listed, mark)
+  reading.holds(@folder, listed, mark)
 }
 
+// An original that can't be read is known by its marks, and mustn't hold up a new recording.
 fn Copies.mark_before(self, catalog: Catalog, original: Original, end: Size) -> Mark? {
   from = max(end - @format.bytes_in(sound.window), 0)
-  if original.listed is some(listed) and @try_read(listed, from, end) is some(frames) {
+  if original.listed is some(listed)
+      and reading.try_read(@folder, listed, from, end) is some(frames) {
     return Mark.of(from, frames)
   }
 
@@ -273,7 +275,7 @@ fn Copies.comes_round_again(
     Original { size, listed, .. } = @original(catalog, id)
     end = min(size, at + wanted - ahead.size)
     if end <= at { break }
-    ahead.append(@try_read(listed else break, at, end) else break)
+    ahead.append(reading.try_read(@folder, listed else break, at, end) else break)
     at = 0
   }
 
@@ -284,20 +286,7 @@ fn Copies.original(self, catalog: Catalog, id: FileId) -> Original {
   file = catalog.file(id)
   absent = Original { id, size: file.followed, listed: none }
   if file.presence is not :present or file.cut_to is not none { return absent }
-  listed = (folder.look_up(@folder, file.name) catch io.Error(_) { none }) else return absent
+  listed = folder.try_look_up(@folder, file.name) else return absent
   if listed.inode != file.inode { return absent }
   Original { id, size: @format.whole_frames(listed.size), listed }
-}
-
-fn Copies.holds(self, listed: Listed, mark: Mark) -> Bool {
-  Mark.of(mark.from, @read(listed, mark.from, mark.to)) == mark
-}
-
-fn Copies.read(self, listed: Listed, from: Size, to: Size) -> List<u8> {
-  folder.read_part(@folder, listed, from, to) else fail Changed {}
-}
-
-// An original that can't be read is known by its marks, and mustn't hold up a new recording.
-fn Copies.try_read(self, listed: Listed, from: Size, to: Size) -> List<u8>? {
-  folder.read_part(@folder, listed, from, to) catch io.Error(_) { none }
 }

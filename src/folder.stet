@@ -1,7 +1,6 @@
-// Reads a recorder's folder. Other threads make the calls, so a disk or a share that has stopped
+// Lists a recorder's folder. Other threads make the calls, so a disk or a share that has stopped
 // answering holds up only its own follower, and the stall is still reported.
 import cores
-import file_details
 import file_watch { TreeWatch }
 import io
 import system
@@ -22,25 +21,16 @@ pub fn look_up(folder: Path, name: Str) -> Listed? {
   listed(name, try cores.without_blocking(() => io.stat_no_follow("{folder}/{name}")))
 }
 
+// Returns none if the file isn't there, or there's no telling.
+pub fn try_look_up(folder: Path, name: Str) -> Listed? {
+  look_up(folder, name) catch io.Error(_) { none }
+}
+
 fn listed(name: Str, stat: io.Stat) -> Listed? {
   if stat.kind is not :file { return none }
   modified = stat.modified.moment()
   is_fresh = (Clock.now() - modified).abs() < fresh_time
   Listed { name, inode: stat.inode, size: stat.size, modified, is_fresh }
-}
-
-// Returns none if the file has been renamed, replaced or cut short since it was listed.
-pub fn read_part(folder: Path, file: Listed, from: Size, to: Size) -> List<u8>? {
-  cores.without_blocking(() => {
-    opened = file_details.open_regular_file(
-      "{folder}/{file.name}"
-    ) catch io.Error { reason: :missing, .. } {
-      return none
-    }
-
-    if opened.stat().inode != file.inode { return none }
-    opened.read_exact(from, to - from)
-  })
 }
 
 // What the kernel says has changed in a folder. That's only a hint to list it sooner: it says

@@ -4,12 +4,13 @@ import glob
 import io
 import tasks
 import ./catalog { Catalog, File, Listed, Survey }
-import ./copies { Changed, Copies }
+import ./copies { Copies }
 import ./folder { Hints }
 import ./marks { Mark }
 import ./meeting { Event }
 import ./notices { Notice }
 import ./pcm { Format }
+import ./reading { Changed }
 import ./recorder { Recorder }
 import ./sound { Ear, Levels, Sound }
 import ./spans { Side }
@@ -44,16 +45,7 @@ fn Source.list(self) -> List<Listed> {
 }
 
 fn Source.holds(self, listed: Listed, mark: Mark) -> Bool? {
-  bytes = folder.read_part(@folder, listed, mark.from, mark.to) catch io.Error(_) { return none }
-  Mark.of(mark.from, try bytes) == mark
-}
-
-fn Source.read_again(self, file: File, from: Size, to: Size) -> List<u8>? {
-  {
-    folder.read_part(@folder, try folder.look_up(@folder, file.name), from, to)
-  } catch io.Error(_) {
-    none
-  }
+  reading.try_holds(@folder, listed, mark)
 }
 
 // Returns the files that are there already. What they hold so far is no part of the meeting.
@@ -171,7 +163,8 @@ fn Follower.recall(edit self) {
     to = min(extent.to, file.cut_to else extent.to)
     from = max(extent.from, to - wanted)
     if to <= from { continue }
-    earlier.push(@source.read_again(file, from, to) else break)
+    listed = folder.try_look_up(@source.folder, file.name) else break
+    earlier.push(reading.try_read(@source.folder, listed, from, to) else break)
     wanted -= to - from
   }
 
@@ -342,7 +335,7 @@ fn Follower.read_growth(edit self, id: FileId, listed: Listed, at: Duration, sen
   if @current != id { @ear.change_file() }
   for part in 1..=count {
     next = format.part_way(from, end, part, count)
-    read = folder.read_part(@source.folder, listed, to, next) catch io.Error(e) {
+    read = reading.read_if_unchanged(@source.folder, listed, to, next) catch io.Error(e) {
       failure = e
       break
     }

@@ -12,6 +12,11 @@ pub fn Mark.of(from: Size, bytes: [u8]) -> Mark {
   Mark { from, to: from + bytes.size, checksum: crc.crc32(0, bytes) }
 }
 
+// Whether these are the bytes that it was made from.
+pub fn Mark.matches(self, bytes: [u8]) -> Bool {
+  bytes.size == @to - @from and crc.crc32(0, bytes) == @checksum
+}
+
 // A file that had `known` bytes, with these marks in order, may be one that has `size` now. Returns
 // how many bytes at the start of that one are still the same, apart from any holes. With no mark to
 // go by, it's all of them unless the file is shorter, since recordings only grow.

@@ -1,10 +1,10 @@
 // Finds one recorder's files after the meeting, by their sound, and reads what's left of them.
 import error
-import file_details
 import io
 import ./catalog { File, Listed }
 import ./fingerprint { Fingerprint, Remains }
 import ./marks { Mark }
+import ./reading { OpenFile }
 import ./track { FileId }
 
 // A file that has been renamed is looked for by this many of its checksums, from first to last.
@@ -109,14 +109,14 @@ fn Recordings.match_leftovers(edit self, listing: [Listed], wanted: [Wanted]) {
   }
 }
 
-fn Recordings.try_open(self, listed: Listed) -> io.File? {
-  file_details.open_regular_file("{@folder}/{listed.name}") catch io.Error(_) { none }
+fn Recordings.try_open(self, listed: Listed) -> OpenFile? {
+  OpenFile(@folder, listed.name) catch io.Error(_) { none }
 }
 
 // What can't be read counts as not recorded.
-fn try_read(opened: io.File, listed: Listed, from: Size, to: Size) -> List<u8>? {
+fn try_read(opened: OpenFile, listed: Listed, from: Size, to: Size) -> List<u8>? {
   if to > listed.size { return none }
-  opened.read_exact(from, to - from) catch io.Error(_) { none }
+  opened.read(from, to) catch io.Error(_) { none }
 }
 
 pub fn Recordings.recording(self, id: FileId) -> read Recording {
@@ -151,13 +151,10 @@ pub fn Recordings.count(self, id: FileId, from: Size, to: Size) -> Size {
 // file may change at any time.
 pub fn Recordings.read<E>(self, id: FileId, from: Size, to: Size, add: fn([u8]) fails E) {
   recording = @recording(id)
-  opened = file_details.open_regular_file("{@folder}/{recording.name}")
+  opened = OpenFile(@folder, recording.name)
   for mark in recording.remains.marks_over(from, to) {
-    frames = opened.read_exact(mark.from, mark.to - mark.from) else []
-    if frames.is_empty() or Mark.of(mark.from, frames) != mark {
-      fail error.other("{recording.name} changed while it was being joined, so try again")
-    }
-
+    frames = opened.read_marked(mark)
+      else fail error.other("{recording.name} changed while it was being joined, so try again")
     add(frames[max(from, mark.from) - mark.from..min(to, mark.to) - mark.from])
   }
 }
