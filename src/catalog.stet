@@ -1,6 +1,6 @@
 // Keeps track of one recorder's files as they're created, renamed, cut short, overwritten and
 // removed.
-import json { Json }
+import ./file_record { Copied, File }
 import ./marks { Hole, Mark }
 import ./track { FileId, Write }
 
@@ -9,37 +9,6 @@ const recent_marks = 240
 
 // A file that changes without growing is checked at about this many places.
 const probe_count = 64
-
-// A file that has `left` may have been moved elsewhere, and may come back, as when a disk is
-// mounted again. One that's `overwritten` is gone for good.
-pub type Presence = present | left | overwritten
-
-pub data File {
-  id: FileId,
-  name: Text,
-  inode: Int,
-  // How many of its bytes are accounted for.
-  followed: Size,
-  presence: Presence = :present,
-  // How many of those are left, if it has been cut short. What's added after that is a new File.
-  cut_to: Size? = none,
-  copied: Copied? = none,
-  holes: List<Hole> = [],
-  // Its first bytes, if it had them before the meeting, since those have no other mark.
-  head: Mark? = none,
-}
-
-// Says that a file is only a copy of another, and has the mark that showed it.
-pub data Copied { of: FileId, mark: Mark }
-
-// Whether the sound that was read from this file, up to this byte, is known to be gone.
-pub fn File.has_lost(self, to: Size) -> Bool {
-  @presence is :overwritten or (@cut_to is some(size) and size < to) or @is_in_hole(to)
-}
-
-fn File.is_in_hole(self, to: Size) -> Bool { @holes.any(hole => hole.from < to <= hole.to) }
-
-pub File is Json
 
 // A file in a listing of the folder. It `is_fresh` if it was written in the last few seconds.
 pub data Listed { name: Text, inode: Int, size: Size, modified: Moment, is_fresh: Bool = false }
@@ -103,10 +72,10 @@ pub fn Catalog.first_heard(self, id: FileId) -> Size? {
 pub fn Catalog.displaced_by(self, file: File) -> List<FileId> {
   @files.filter_map((id, other) => {
     // An inode that's used again after a file has left shows nothing.
-    is_displaced = if other.presence is :left {
+    is_displaced = if other.has_left() {
       other.name == file.name
     } else {
-      other.has_lost(other.followed) and (other.inode == file.inode or other.name == file.name)
+      other.has_lost_its_end() and (other.inode == file.inode or other.name == file.name)
     }
 
     if not is_displaced or other.copied is not none or other.followed <= file.followed {
@@ -142,10 +111,9 @@ pub fn Catalog.survey<E>(
   var changed = List<File>()
   for id, file in @files {
     updated = if found.get(id) is some((listed, surviving)) {
-      cut_to = if surviving < file.followed { some(surviving) } else { none }
       holes = @holes_in(file, listed, surviving, holds)
-      File { ..file, name: listed.name, inode: listed.inode, presence: :present, cut_to, holes }
-    } else if file.presence is :present {
+      File { ..file.found_with(surviving, holes), name: listed.name, inode: listed.inode }
+    } else if file.is_present() {
       is_there = listing.any(listed => listed.inode == file.inode and listed.name == file.name)
       File { ..file, presence: if is_there { :overwritten } else { :left } }
     } else {
@@ -163,8 +131,8 @@ pub fn Catalog.survey<E>(
   // By inode, how much is left of the files that were cut short. None of that is new sound.
   var all = List<(FileId, Listed)>(), remains = Map<Int, Size>()
   for id, (listed, _) in found {
-    if @file(id).cut_to is some(size) {
-      remains[listed.inode] = max(size, remains.get(listed.inode) else 0)
+    if @file(id).is_cut_short() {
+      remains[listed.inode] = max(@file(id).size_left(), remains.get(listed.inode) else 0)
     } else {
       all.push((id, listed))
     }
@@ -199,10 +167,12 @@ fn Catalog.identify<E>(
 
   // A copy that's put in its original's place becomes the original.
   for are_copies in [false, true] {
-    var by_inode = Map<Int, FileId>(), by_name = Map<Text, FileId>(), cut_short = List<File>()
+    var by_inode = Map<Int, FileId>()
+    var by_name = Map<Text, FileId>()
+    var cut_short = List<File>()
     for id, file in @files {
-      if file.presence is :overwritten or (file.copied is not none) != are_copies { continue }
-      if file.cut_to is not none {
+      if file.is_overwritten() or (file.copied is not none) != are_copies { continue }
+      if file.is_cut_short() {
         cut_short.push(file)
       } else {
         by_inode[file.inode] = id
@@ -271,7 +241,7 @@ fn Catalog.recognize<E>(
   listed: Listed,
   holds: fn(Listed, Mark) -> Bool? fails E,
 ) -> Size? {
-  known = @file(id).cut_to else @file(id).followed
+  known = @file(id).size_left()
   if @recognized.get(id) == listed and listed.size >= known { return known }
 
   // A copy that's made again has lost nothing, and is just a new file.
@@ -285,9 +255,7 @@ fn Catalog.recognize<E>(
   }
 
   // One that's still being copied back hasn't been cut short.
-  if @file(id).presence is :left and listed.is_fresh and surviving == listed.size < known {
-    return none
-  }
+  if @file(id).has_left() and listed.is_fresh and surviving == listed.size < known { return none }
 
   if surviving == known and (@marks.has(id) or copied is not none) { @recognized[id] = listed }
   if surviving == 0 and known > 0 { none } else { surviving }
@@ -300,8 +268,5 @@ pub fn Catalog.has_only_grown<E>(
   holds: fn(Listed, Mark) -> Bool? fails E,
 ) -> Bool {
   file = copy @file(id)
-  file.presence is :present
-    and file.cut_to is none
-    and listed.inode == file.inode
-    and @recognize(id, listed, holds) == file.followed
+  file.can_grow() and listed.inode == file.inode and @recognize(id, listed, holds) == file.followed
 }

@@ -1,3 +1,5 @@
+import ./file_record { File }
+
 // Surveys a folder whose files each have a name, an inode and a size, in the order that they were
 // last written. Follows all that has grown, and describes what happened.
 fn Catalog.see(edit self, files: [(Str, Int, Size)]) -> Text {

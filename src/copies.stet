@@ -1,7 +1,8 @@
 // Tells a copy of one of the meeting's files from a new recording. A stuck input writes equal files
 // too, so it takes a window of sound that's neither flat nor part of a loop to show a copy. A file
 // that takes an earlier one's place is also checked for that one's sound, and for zeros instead.
-import ./catalog { Catalog, Copied, File, Listed }
+import ./catalog { Catalog, Listed }
+import ./file_record { Copied, File }
 import ./folder
 import ./marks { Mark }
 import ./pcm { Format }
@@ -106,7 +107,7 @@ pub fn Copies.judge_rewrite(
   if was_read or displaced.is_empty() { return none }
   for id in displaced {
     is_mid_window = catalog.marks_of(id).any(mark => mark.from < file.followed < mark.to)
-    if is_mid_window or catalog.file(id).cut_to == file.followed {
+    if is_mid_window or catalog.file(id).size_left() == file.followed {
       return :recording(@end_of_old(catalog, id, listed, file.followed, on_progress))
     }
   }
@@ -285,7 +286,7 @@ fn Copies.comes_round_again(
 fn Copies.original(self, catalog: Catalog, id: FileId) -> Original {
   file = catalog.file(id)
   absent = Original { id, size: file.followed, listed: none }
-  if file.presence is not :present or file.cut_to is not none { return absent }
+  if not file.can_grow() { return absent }
   listed = folder.try_look_up(@folder, file.name) else return absent
   if listed.inode != file.inode { return absent }
   Original { id, size: @format.whole_frames(listed.size), listed }

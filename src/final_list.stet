@@ -78,7 +78,7 @@ pub fn title(end: Duration, clock: WallClock) -> Text {
 }
 
 fn has_left(meeting: Meeting, row: Row) -> Bool {
-  row.pick is :file(side, id, _) and meeting.recorder(side).catalog.file(id).presence is :left
+  row.pick is :file(side, id, _) and meeting.recorder(side).catalog.file(id).has_left()
 }
 
 fn verdict(meeting: Meeting, rows: [Row]) -> Text {

@@ -3,8 +3,9 @@ import cores
 import glob
 import io
 import tasks
-import ./catalog { Catalog, File, Listed, Survey }
+import ./catalog { Catalog, Listed, Survey }
 import ./copies { Copies }
+import ./file_record { File }
 import ./folder { Hints }
 import ./marks { Mark }
 import ./meeting { Event }
@@ -149,7 +150,7 @@ fn Follower.look(edit self, send: fn(take News)) -> Text? {
 
   // With all of its files gone, the folder may be waiting for a disk that has more sound on it.
   files = @catalog.files
-  if files.is_empty() or files.any((_, file) => file.presence is :present) { @looked_at = began }
+  if files.is_empty() or files.any((_, file) => file.is_present()) { @looked_at = began }
   problem
 }
 
@@ -159,8 +160,8 @@ fn Follower.recall(edit self) {
   var earlier = List<List<u8>>(), wanted = @source.format.bytes_in(sound.loop_memory)
   for extent in reverse @catalog.heard {
     file = @catalog.file(extent.file)
-    if wanted == 0 or file.presence is not :present { break }
-    to = min(extent.to, file.cut_to else extent.to)
+    if wanted == 0 or not file.is_present() { break }
+    to = min(extent.to, file.size_left())
     from = max(extent.from, to - wanted)
     if to <= from { continue }
     listed = folder.try_look_up(@source.folder, file.name) else break

@@ -2,9 +2,9 @@
 // counts from where it began, and not from where it passed the limit.
 part grading_rules
 
-import ./catalog { File }
 import ./coverage { Failure, Offer, Quality, Stretch }
 import ./dropouts
+import ./file_record { File }
 import ./hush
 import ./inputs { Check, Fault }
 import ./limits { Limits }
@@ -224,7 +224,7 @@ fn offer_for(heard: Heard, file: File, leads_into_loop: Bool) -> Offer {
   if heard.sound.is_looping() or leads_into_loop { return :failed(:stuck) }
   :captured(
     heard.file,
-    if heard.is_unsure { :unsure } else if file.presence is :left { :moved } else { :good },
+    if heard.is_unsure { :unsure } else if file.has_left() { :moved } else { :good },
   )
 }
 

@@ -3,7 +3,7 @@
 // on.
 import json { Json }
 import time
-import ./catalog { File }
+import ./file_record { File }
 import ./meeting { Event, Meeting, Setup }
 import ./spans { Side }
 

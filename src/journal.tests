@@ -1,8 +1,9 @@
 import zone
+import ./file_record { File }
 import ./final_list
+import ./limits { Limits }
 import ./notices
 import ./pcm
-import ./limits { Limits }
 import ./signals { mono }
 import ./track { Write }
 

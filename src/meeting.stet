@@ -1,11 +1,11 @@
 // The state of a meeting. It takes what the recorders did and the time, and returns what the clerk
 // should be told. It uses no ports, so a saved meeting can be played through it again.
 import json { Json }
-import ./catalog { File }
 import ./comparison { Comparison }
+import ./file_record { File }
 import ./hush { Hush }
-import ./limits { Limits }
 import ./inputs { Fault, Proven }
+import ./limits { Limits }
 import ./notices { Notice, shows_dead }
 import ./outage
 import ./pcm { Format }

@@ -1,5 +1,5 @@
 // For tests of a Meeting, which need no files. Plays two imaginary recorders straight to it.
-import ./catalog { File }
+import ./file_record { File, Presence }
 import ./fingerprint { Remains }
 import ./limits { Limits }
 import ./marks { Mark }
@@ -72,7 +72,7 @@ pub fn Play.write_heard(edit self, side: Side, size: Size, sounds: [Sound], at: 
   (file, from, to) = (machine.file, machine.size, machine.size + size)
   machine.size = to
   @now = max(@now, at)
-  if from == 0 { @apply(:file(side, file_record(side, file))) }
+  if from == 0 { @apply(:file(side, new_file(side, file))) }
   @apply(:wrote(side, Write { file, from, to, at, sounds }))
 }
 
@@ -90,7 +90,7 @@ pub fn Play.change_file(edit self, side: Side) {
 }
 
 // Says that one of a recorder's files has left its folder, or has been overwritten.
-pub fn Play.lose_file(edit self, side: Side, id: FileId, presence: catalog.Presence) {
+pub fn Play.lose_file(edit self, side: Side, id: FileId, presence: Presence) {
   @apply(:file(side, File { ..@meeting.recorder(side).catalog.file(id), presence }))
 }
 
@@ -116,7 +116,7 @@ pub fn Play.alarms(self) -> List<(Duration, Notice)> {
   @told.filter(((_, notice)) => notice.is_alarm())
 }
 
-fn file_record(side: Side, id: FileId) -> File {
+fn new_file(side: Side, id: FileId) -> File {
   File { id, name: "{side.name[..1]}{id}.raw", inode: id, followed: 0 }
 }
 

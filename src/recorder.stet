@@ -1,6 +1,7 @@
 // All that's known about one recorder, and the alarms that it has raised.
 import ./alarms { Alarms, reminder_interval }
-import ./catalog { Catalog, File }
+import ./catalog { Catalog }
+import ./file_record { File }
 import ./inputs { Fault, Proven }
 import ./limits { Limits }
 import ./notices { Notice, adds_no_alarm, adds_no_word, shows_dead }
@@ -86,11 +87,8 @@ pub fn Recorder.update_file(edit self, file: File, edit told: List<Notice>) {
   }
 
   if file.copied is not none or not @used_files.has(file.id) { return }
-  if file.cut_to is not none and file.cut_to != before.cut_to {
-    told.push(:cut_short(@side, file.name))
-  }
-
-  if file.holes.size > before.holes.size { told.push(:overwritten(@side, file.name)) }
+  if file.has_new_cut(before) { told.push(:cut_short(@side, file.name)) }
+  if file.has_new_hole(before) { told.push(:overwritten(@side, file.name)) }
   if file.presence == before.presence { return }
   match file.presence {
     :present => {}

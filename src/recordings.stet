@@ -1,7 +1,8 @@
 // Finds one recorder's files after the meeting, by their sound, and reads what's left of them.
 import error
 import io
-import ./catalog { File, Listed }
+import ./catalog { Listed }
+import ./file_record { File }
 import ./fingerprint { Fingerprint, Remains }
 import ./marks { Mark }
 import ./reading { OpenFile }
@@ -91,7 +92,7 @@ fn Recordings.match_leftovers(edit self, listing: [Listed], wanted: [Wanted]) {
   // If a name was used twice, it's the later file's.
   for index, each in reverse wanted {
     Wanted { file, print, .. } = each
-    if @found.has(file.id) or print.has_checksums() or file.has_lost(file.followed) { continue }
+    if @found.has(file.id) or print.has_checksums() or file.has_lost_its_end() { continue }
     is_flat = print.is_flat()
     if not is_flat and not print.predates_checksums() { continue }
     may_have_grown = index == wanted.size - 1

@@ -1,6 +1,7 @@
 import system { FakeDisk }
-import ./signals { Signal, mono }
+import ./file_record { File }
 import ./fingerprint_helpers { file_of, window_bytes, write_of }
+import ./signals { Signal, mono }
 
 with Fs, Disk, FileInfo, FileControl = FakeDisk.new()
 

@@ -1,5 +1,4 @@
 // Brings the list's judgment of each stretch up to date with the files as they are now.
-import ./catalog { File }
 import ./coverage { Offer, Stretch }
 import ./grading
 import ./meeting { Event, Meeting }
@@ -96,17 +95,9 @@ fn returns_of(meeting: Meeting, side: Side, found: Recordings) -> List<Event> {
   var events = List<Event>()
   for id, recording in found.found {
     file = meeting.recorder(side).catalog.file(id)
-    end = recording.remains.marks.last()?.to else 0
-    cut_to = if recording.remains.is_whole {
-      none
-    } else if file.has_lost(end) {
-      some(end)
-    } else {
-      file.cut_to
-    }
-
-    holes = file.holes.filter(hole => recording.remains.count(hole.from, hole.to) == 0)
-    now = File { ..file, presence: :present, cut_to, holes }
+    remains = recording.remains
+    end = if remains.is_whole { none } else { some(remains.marks.last()?.to else 0) }
+    now = file.put_back(end, hole => remains.count(hole.from, hole.to) > 0)
     if now != file { events.push(:file(side, now)) }
   }
 
