@@ -5,6 +5,7 @@ import ./marks { Hole, Mark }
 import ./track { FileId, Write }
 
 // A power cut takes what the system hadn't yet written out, which is within about the last minute.
+// That's this many marks.
 const recent_marks = 240
 
 // A file that changes without growing is checked at about this many places.
@@ -108,11 +109,30 @@ pub fn Catalog.survey<E>(
   holds: fn(Listed, Mark) -> Bool? fails E,
 ) -> Survey {
   found = @identify(listing, holds)
+  changed = @update_known(listing, found, holds)
+  added = @add_new(listing, found, is_recording)
+
+  var grown = found.map((id, each) => (id, copy each.listed)) + added
+  grown.retain(((id, listed)) => @file(id).can_grow() and listed.size > @file(id).followed)
+  grown.sort_by(((id, listed)) => (listed.modified, id))
+  Survey { changed: changed + added.map(((id, _)) => copy @file(id)), grown }
+}
+
+// Where a cataloged file is in a listing, and how many of its bytes are left there.
+data Found { listed: Listed, size_left: Size }
+
+// Brings the records of the cataloged files up to date, and returns those that have changed.
+fn Catalog.update_known<E>(
+  edit self,
+  listing: [Listed],
+  found: Map<FileId, Found>,
+  holds: fn(Listed, Mark) -> Bool? fails E,
+) -> List<File> {
   var changed = List<File>()
   for id, file in @files {
-    updated = if found.get(id) is some((listed, surviving)) {
-      holes = @holes_in(file, listed, surviving, holds)
-      File { ..file.found_with(surviving, holes), name: listed.name, inode: listed.inode }
+    updated = if found.get(id) is some(Found { listed, size_left }) {
+      holes = @holes_in(file, listed, size_left, holds)
+      File { ..file.found_with(size_left, holes), name: listed.name, inode: listed.inode }
     } else if file.is_present() {
       is_there = listing.any(listed => listed.inode == file.inode and listed.name == file.name)
       File { ..file, presence: if is_there { :overwritten } else { :left } }
@@ -124,36 +144,44 @@ pub fn Catalog.survey<E>(
   }
 
   for file in changed { @put(file) }
-  for id, (listed, _) in found {
-    if @marks.has(id) { @inspected[id] = listed }
+  for id, each in found {
+    if @marks.has(id) { @inspected[id] = each.listed }
   }
 
+  changed
+}
+
+// Catalogs the recordings that are new in a listing, and returns them. What's added to a file after
+// it was cut short is one too.
+fn Catalog.add_new(
+  edit self,
+  listing: [Listed],
+  found: Map<FileId, Found>,
+  is_recording: fn(Str) -> Bool,
+) -> List<(FileId, Listed)> {
   // By inode, how much is left of the files that were cut short. None of that is new sound.
-  var all = List<(FileId, Listed)>(), remains = Map<Int, Size>()
-  for id, (listed, _) in found {
+  var remains = Map<Int, Size>(), inodes = Set<Int>()
+  for id, Found { listed, size_left } in found {
     if @file(id).is_cut_short() {
-      remains[listed.inode] = max(@file(id).size_left(), remains.get(listed.inode) else 0)
+      remains[listed.inode] = max(size_left, remains.get(listed.inode) else 0)
     } else {
-      all.push((id, listed))
+      _ = inodes.add(listed.inode)
     }
   }
 
-  var inodes = Set.of(all.map(((_, listed)) => listed.inode))
+  var added = List<(FileId, Listed)>()
   for listed in listing {
     followed = remains.get(listed.inode) else 0
     is_new = if followed > 0 { listed.size > followed } else { is_recording(listed.name) }
 
     // A second name for a file, as in the middle of a rename by linking, isn't a new file.
     if not is_new or not inodes.add(listed.inode) { continue }
-    file = File { id: @free_id(), name: listed.name, inode: listed.inode, followed }
-    all.push((file.id, listed))
-    @put(file)
-    changed.push(file)
+    id = @free_id()
+    @put(File { id, name: listed.name, inode: listed.inode, followed })
+    added.push((id, listed))
   }
 
-  all.retain(((id, listed)) => listed.size > @file(id).followed)
-  all.sort_by(((id, listed)) => (listed.modified, id))
-  Survey { changed, grown: all }
+  added
 }
 
 // Finds the cataloged files in a listing, and how much of each survives. A file keeps its inode
@@ -162,8 +190,8 @@ fn Catalog.identify<E>(
   edit self,
   listing: [Listed],
   holds: fn(Listed, Mark) -> Bool? fails E,
-) -> Map<FileId, (Listed, Size)> {
-  var found = Map<FileId, (Listed, Size)>(), inodes = Set<Int>()
+) -> Map<FileId, Found> {
+  var found = Map<FileId, Found>(), inodes = Set<Int>()
 
   // A copy that's put in its original's place becomes the original.
   for are_copies in [false, true] {
@@ -186,7 +214,7 @@ fn Catalog.identify<E>(
         known = if is_by_inode { by_inode.get(listed.inode) } else { by_name.get(listed.name) }
         id = known else continue
         if found.has(id) or inodes.has(listed.inode) { continue }
-        found[id] = (listed, @recognize(id, listed, holds) else continue)
+        found[id] = Found { listed, size_left: @recognize(id, listed, holds) else continue }
         _ = inodes.add(listed.inode)
       }
 
@@ -197,7 +225,10 @@ fn Catalog.identify<E>(
           if is_by_inode { each.inode == file.inode } else { each.name == file.name }
         }) else continue
 
-        found[file.id] = (listed, @recognize(file.id, listed, holds) else continue)
+        found[file.id] = Found {
+          listed,
+          size_left: @recognize(file.id, listed, holds) else continue,
+        }
       }
     }
   }
@@ -205,31 +236,47 @@ fn Catalog.identify<E>(
   found
 }
 
-// Reading a whole file would hold up the warnings, so that's only done once a few marks show
-// damage.
+// Returns the holes that a file has now. Reading all of it would hold up the warnings, so that's
+// only done once a probe finds a mark that has changed, or one in a hole that has been put back.
 fn Catalog.holes_in<E>(
   self,
   file: File,
   listed: Listed,
-  surviving: Size,
+  size_left: Size,
   holds: fn(Listed, Mark) -> Bool? fails E,
 ) -> List<Hole> {
   before = @inspected.get(file.id)
   is_untouched = before?.modified == listed.modified and before?.inode == listed.inode
   if is_untouched or file.copied is not none { return file.holes }
+
   all = @marks_of(file.id)
-  own = all[..all.partition_point(mark => mark.to <= surviving)]
-  first = own.first_where(mark => not file.is_in_hole(mark.to)) else return file.holes
+  left = all[..all.partition_point(mark => mark.to <= size_left)]
+  probes = @probes_for(file, listed, left)
+  is_as_before = probes.all(mark => holds(listed, mark) != file.is_in_hole(mark.to))
+  if is_as_before { file.holes } else { marks.holes(left, mark => holds(listed, mark) == false) }
+}
+
+// Picks the few of a file's marks at which damage would be likeliest to show.
+fn Catalog.probes_for(self, file: File, listed: Listed, left: [Mark]) -> List<Mark> {
+  // A file is recognized by its last mark, but whatever writes over it usually begins at its start.
+  first = left.first_where(mark => not file.is_in_hole(mark.to)) else return []
   var probes: List<Mark> = [first]
-  if before is none {
-    later = @marks.map((id, each) => if id > file.id { each.size } else { 0 }).sum()
-    probes.extend(own.last_items(max(recent_marks - later, 0)))
-  } else if before is some(earlier) and earlier.size >= listed.size {
-    for index in 0..own.size by own.size.ceil_div(probe_count) { probes.push(own[index]) }
+  match @inspected.get(file.id) {
+    // This run hasn't looked at it yet, and may follow a power cut. So probe all that it has of the
+    // recorder's last minute, of which the later files have the rest.
+    none => {
+      later = @marks.map((id, each) => if id > file.id { each.size } else { 0 }).sum()
+      probes.extend(left.last_items(max(recent_marks - later, 0)))
+    }
+    // It has changed without growing, so that may have been anywhere in it.
+    some(before) if listed.size <= before.size => {
+      for index in 0..left.size by left.size.ceil_div(probe_count) { probes.push(left[index]) }
+    }
+    // It's being recorded, and changes too often for any more probes.
+    some(_) => {}
   }
 
-  is_as_before = probes.all(mark => holds(listed, mark) != file.is_in_hole(mark.to))
-  if is_as_before { file.holes } else { marks.holes(own, mark => holds(listed, mark) == false) }
+  probes
 }
 
 type Unreadable {}
