@@ -5,7 +5,7 @@ import io
 import tasks
 import ./catalog { Catalog, Listed, Survey }
 import ./copies { Copies }
-import ./file_record { File }
+import ./file_record { Copied, File }
 import ./folder { Hints }
 import ./marks { Mark }
 import ./meeting { Event }
@@ -13,6 +13,7 @@ import ./notices { Notice }
 import ./pcm { Format }
 import ./reading { Changed }
 import ./recorder { Recorder }
+import ./rewrites
 import ./sound { Ear, Levels, Sound }
 import ./spans { Side }
 import ./stopwatch { Stopwatch }
@@ -83,7 +84,7 @@ type Follower {
   // For each file that has more than could be read, when a look last found nothing unread in it.
   behind_since: Map<FileId, Duration> = Map(),
   // When each file that may yet prove to be a copy was first seen to grow.
-  undecided_since: Map<FileId, Duration> = Map(),
+  suspected_since: Map<FileId, Duration> = Map(),
 }
 
 // Runs until its task is canceled. A failure is passed on once, and doesn't stop it from trying.
@@ -139,10 +140,12 @@ fn Follower.look(edit self, send: fn(take News)) -> Text? {
   for index, (id, listed) in survey.grown {
     since = @behind_since.swap_remove(id) else @looked_at
     at = time_written(date - listed.modified, since, now)
-    {
-      if @has_new_sound(survey.grown, index, send) { @read_growth(id, listed, at, send) }
-    } catch io.Error(e) {
-      problem = e.unquoted()
+    @take_in(Growth { id, listed, at, all: survey.grown, index }, send) catch e {
+      match e {
+        Changed(_) => {}  // The next look finds out how.
+        io.Error(reason) => problem = reason.unquoted()
+        cores.Interrupted(interrupted) => fail interrupted
+      }
     }
 
     if @catalog.file(id).followed < listed.size { @behind_since[id] = since }
@@ -205,99 +208,119 @@ fn Follower.survey(edit self, now: Duration) -> Survey {
   )
 }
 
-// Whether one of the files that have grown is to be read now, as a recording.
-fn Follower.has_new_sound(
-  edit self,
-  grown: [(FileId, Listed)],
-  index: Size,
-  send: fn(take News),
-) -> Bool {
-  (id, listed) = grown[index]
-  file = copy @catalog.file(id)
-  if listed.size <= file.followed { return false }
-  if file.copied is some(copied) {
-    is_copy = @copies.still_repeats(@catalog, copied, listed) catch Changed(_) { return false }
-    if is_copy {
-      @update(File { ..file, followed: listed.size }, send)
-    } else {
-      // It has turned into something else, which the next listing finds as a new file.
-      @update(File { ..file, presence: :overwritten }, send)
-    }
+// A file that was written to at the time `at`. It's at `index` in `all` that a survey found to have
+// grown.
+data Growth { id: FileId, listed: read Listed, at: Duration, all: [(FileId, Listed)], index: Size }
 
-    return false
-  }
+// Decides what a file has gained, and reads as much of that as is new sound.
+fn Follower.take_in(edit self, growth: Growth, send: fn(take News)) {
+  Growth { id, listed, .. } = growth
+  file = copy @catalog.file(id)
+  if listed.size <= file.followed { return }
+  if file.copied is some(copied) { return @follow_copy(file, copied, listed, send) }
 
   @copies.remember(id, listed)
-  if file.followed == 0 { _ = @undecided_since.get_or_insert(id, @stopwatch.now()) }
-  match @judge(grown, index, send) catch Changed(_) { return false } {
-    :stub => false
-    :undecided => not @holds_back(grown, index, send)
-    :recording(from) => {
-      @undecided_since.swap_remove(id)
-      is_taken_up = from > 0 and file.head is none and @catalog.first_heard(id) is none
-      head = if is_taken_up { @copies.head_of(id) } else { file.head }
-      now = File { ..file, followed: max(from, file.followed), head }
-      if now != file { @update(now, send) }
-      true
-    }
-    :copied(copied) => {
-      // Anything after the mark is left for the next look, since it may be new.
-      @undecided_since.swap_remove(id)
-      @update(File { ..file, followed: copied.mark.to, copied }, send)
-      false
-    }
+  if file.followed == 0 { _ = @suspected_since.get_or_insert(id, @stopwatch.now()) }
+
+  // This comes before looking for a copy, since a file that's no copy may still have some of the
+  // sound whose place it has taken.
+  var progress = @begin_progress()
+  idle = @stopwatch.now() - @wrote_at
+  match rewrites.judge(@copies, @catalog, file, listed, idle, () => progress.tell(send)) {
+    :unrelated => @take_in_unless_copy(file, growth, edit progress, send)
+    :put_back(copied) => @set_aside(file, copied, send)
+    :new_from(byte) => @take_as_recording(file, byte, growth, send)
+    :too_short_to_tell => {}
+  }
+}
+
+fn Follower.take_in_unless_copy(
+  edit self,
+  file: File,
+  growth: Growth,
+  edit progress: Progress,
+  send: fn(take News),
+) {
+  since =
+    @suspected_since.get(file.id) else return @take_as_recording(file, file.followed, growth, send)
+  originals = @possible_originals(growth)
+  match @copies.judge(
+    @catalog,
+    file.id,
+    growth.listed,
+    originals,
+    @ear,
+    () => progress.tell(send),
+  ) {
+    :copied(copied) => @set_aside(file, copied, send)
+    :new_from(byte) => @take_as_recording(file, byte, growth, send)
+    :may_be_copy if @can_wait(growth, since) => @put_off(send)
+    :may_be_copy => @read_growth(growth, send)
   }
 }
 
 // A file that hasn't been read yet may be the original too, if it's the longer.
-fn Follower.judge(
-  edit self,
-  grown: [(FileId, Listed)],
-  index: Size,
-  send: fn(take News),
-) -> copies.Verdict {
-  (id, listed) = grown[index]
-  (stopwatch, side, file) = (@stopwatch, @source.side, @catalog.file(id))
-  var reported_at = stopwatch.now()
-  rewritten = @copies.judge_rewrite(@catalog, file, listed, reported_at - @wrote_at, () => {
-    report_reading(edit reported_at, stopwatch, side, send)
-  })
-
-  if rewritten is some(verdict) { return verdict }
-  if not @undecided_since.has(id) { return :recording(file.followed) }
-
-  var candidates = @catalog.with_sound()
-  for (other, found) in grown {
+fn Follower.possible_originals(self, growth: Growth) -> List<FileId> {
+  var originals = @catalog.with_sound()
+  for (other, found) in growth.all {
     is_unheard = @catalog.marks_of(other).is_empty() and @catalog.file(other).copied is none
-    if is_unheard and found.size > listed.size { candidates.push(other) }
+    if is_unheard and found.size > growth.listed.size { originals.push(other) }
   }
 
-  @copies.judge(@catalog, id, listed, candidates, @ear, () => {
-    report_reading(edit reported_at, stopwatch, side, send)
-  })
+  originals
 }
 
-// Whether an undecided file is left for the next look. That's the watcher's delay, and no stall. It
-// isn't if that would put the files out of order, or put off the alarm for an input that's stuck.
-fn Follower.holds_back(
-  edit self,
-  grown: [(FileId, Listed)],
-  index: Size,
-  send: fn(take News),
-) -> Bool {
-  id = grown[index].0
-  since = @undecided_since.get(id) else panic("the file is undecided")
-  is_held = @catalog.file(id).followed == 0
-    and @stopwatch.now() - since < longest_hold
+// Whether a file that may be a copy can be left unread for now. It can't if that would put the
+// files out of order, or put off the alarm for an input that's stuck.
+fn Follower.can_wait(self, growth: Growth, suspected_since: Duration) -> Bool {
+  @catalog.file(growth.id).followed == 0
+    and @stopwatch.now() - suspected_since < longest_hold
     and not @ear.is_stuck()
-    and not grown[index + 1..].any(((later, _)) => @catalog.file(later).followed == 0)
+    and not growth.all[growth.index + 1..].any(((later, _)) => @catalog.file(later).followed == 0)
+}
 
-  if is_held {
-    @next_listing = 0s
-    send(:reading(@source.side))
+// Leaves a file for the next look. That's the watcher's delay, and no stall.
+fn Follower.put_off(edit self, send: fn(take News)) {
+  @next_listing = 0s
+  send(:reading(@source.side))
+}
+
+// Passes over the bytes before `from`, and reads the rest.
+fn Follower.take_as_recording(
+  edit self,
+  file: File,
+  from: Size,
+  growth: Growth,
+  send: fn(take News),
+) {
+  @suspected_since.swap_remove(file.id)
+  is_taken_up = from > 0 and file.head is none and @catalog.first_heard(file.id) is none
+  head = if is_taken_up { @copies.head_of(file.id) } else { file.head }
+  now = File { ..file, followed: max(from, file.followed), head }
+  if now != file { @update(now, send) }
+  @read_growth(growth, send)
+}
+
+// Records that a file is a copy. Anything after the mark is left for the next look, since it may be
+// new.
+fn Follower.set_aside(edit self, file: File, copied: Copied, send: fn(take News)) {
+  @suspected_since.swap_remove(file.id)
+  @update(File { ..file, followed: copied.mark.to, copied }, send)
+}
+
+fn Follower.follow_copy(
+  edit self,
+  file: File,
+  copied: Copied,
+  listed: Listed,
+  send: fn(take News),
+) {
+  if @copies.still_repeats(@catalog, copied, listed) {
+    @update(File { ..file, followed: listed.size }, send)
+  } else {
+    // It has turned into something else, which the next listing finds as a new file.
+    @update(File { ..file, presence: :overwritten }, send)
   }
-
-  is_held
 }
 
 fn Follower.update(edit self, file: File, send: fn(take News)) {
@@ -306,15 +329,17 @@ fn Follower.update(edit self, file: File, send: fn(take News)) {
   send(:event(:file(@source.side, file)))
 }
 
-fn report_reading(
-  edit reported_at: Duration,
-  stopwatch: Stopwatch,
-  side: Side,
-  send: fn(take News),
-) {
-  if stopwatch.now() - reported_at < look_interval { return }
-  send(:reading(side))
-  reported_at = stopwatch.now()
+// Says now and then that a long read is still going on, so that it isn't taken for a stall.
+data Progress { side: Side, stopwatch: Stopwatch, told_at: Duration }
+
+fn Follower.begin_progress(self) -> Progress {
+  Progress { side: @source.side, stopwatch: @stopwatch, told_at: @stopwatch.now() }
+}
+
+fn Progress.tell(edit self, send: fn(take News)) {
+  if @stopwatch.now() - @told_at < look_interval { return }
+  send(:reading(@side))
+  @told_at = @stopwatch.now()
 }
 
 // A file's own time says best when it grew, above all after the watcher has been away. But it comes
@@ -327,12 +352,13 @@ fn time_written(age: Duration, looked_at: Duration, now: Duration) -> Duration {
 }
 
 // Reads a window at a time, so that hours of sound take no more memory than a moment of it.
-fn Follower.read_growth(edit self, id: FileId, listed: Listed, at: Duration, send: fn(take News)) {
+fn Follower.read_growth(edit self, growth: Growth, send: fn(take News)) {
+  Growth { id, listed, at, .. } = growth
   format = @source.format
   (from, end) = (@catalog.file(id).followed, listed.size)
   count = (end - from).ceil_div(format.bytes_in(sound.window))
   var sounds = List<Sound>(), marks = List<Mark>(), to = from, failure: io.Error? = none
-  var loop_starts = List<LoopStart>(), reported_at = @stopwatch.now()
+  var loop_starts = List<LoopStart>(), progress = @begin_progress()
   if @current != id { @ear.change_file() }
   for part in 1..=count {
     next = format.part_way(from, end, part, count)
@@ -352,7 +378,7 @@ fn Follower.read_growth(edit self, id: FileId, listed: Listed, at: Duration, sen
     // Any file may be flat, and some recorders go back to fill in a header.
     if heard is not :flat and to > 0 { marks.push(Mark.of(to, frames)) }
     to = next
-    report_reading(edit reported_at, @stopwatch, @source.side, send)
+    progress.tell(send)
   }
 
   // What has been heard is kept even after a failure, since hearing it again would be a loop.

@@ -97,7 +97,7 @@ type Way = over_it | renamed_over_it | from_the_cut
 
 // Main's 1.raw is damaged at 14 s. From 17 s, all but `short_by` of it is put back: `first` at
 // once, and then a chunk in each half second. Main may go on in that file from 26 s.
-data Rewrite {
+data PuttingBack {
   opening: Opening,
   damage: Damage,
   way: Way,
@@ -119,7 +119,7 @@ fn spoil(damage: Damage) {
   }
 }
 
-fn sit_through(rewrite: Rewrite) -> Sitting {
+fn sit_through(rewrite: PuttingBack) -> Sitting {
   if rewrite.opening is :before_the_meeting { append("a/1.raw", samples(:speech, 100s, 110s)) }
   var room = Room.new(), watcher = start_watch()
   sitting = Sitting.from(room.now)
@@ -192,12 +192,12 @@ fn expect_in_place(sitting: Sitting, has_gap: Bool) {
 }
 
 test "however a file is put back, what it has is joined once, at the time that it was said" (
-  rewrite: Rewrite,
+  rewrite: PuttingBack,
 ) with scenarios {
   with_folders(() => expect_in_place(sit_through(rewrite), rewrite.has_gap))
 }
 
-const at_once = Rewrite {
+const at_once = PuttingBack {
   opening: :speech,
   damage: :unharmed,
   way: :over_it,
@@ -212,12 +212,12 @@ const at_once = Rewrite {
 test "a copy that stops before the file's first checksum is no new sound" with scenarios {
   (opening, way) =
     (each<Opening>(:speech, :before_the_meeting), each(Way.over_it, Way.renamed_over_it))
-  rewrite = Rewrite { ..at_once, opening, way, short_by: 23_600 }
+  rewrite = PuttingBack { ..at_once, opening, way, short_by: 23_600 }
   with_folders(() => expect_in_place(sit_through(rewrite), has_gap: true))
 }
 
 test "what's left of a file whose start is overwritten keeps its time" with scenarios {
-  rewrite = Rewrite {
+  rewrite = PuttingBack {
     ..at_once,
     damage: :start_overwritten,
     way: :from_the_cut,
@@ -228,13 +228,20 @@ test "what's left of a file whose start is overwritten keeps its time" with scen
 }
 
 test "less than a window that's put back a frame at a time is no new sound" with scenarios {
-  rewrite = Rewrite { ..at_once, damage: :cut(6003), way: :from_the_cut, first: 1, short_by: 6001 }
+  rewrite = PuttingBack {
+    ..at_once,
+    damage: :cut(6003),
+    way: :from_the_cut,
+    first: 1,
+    short_by: 6001,
+  }
+
   with_folders(() => expect_in_place(sit_through(rewrite), has_gap: true))
 }
 
 test "what comes before a file's first checksum is no new sound, even after a restart"
     with scenarios {
-  rewrite = Rewrite {
+  rewrite = PuttingBack {
     ..at_once,
     opening: each<Opening>(:before_the_meeting, :zeros),
     damage: :removed,
