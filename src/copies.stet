@@ -3,6 +3,7 @@
 import ./catalog { Catalog, Listed }
 import ./file_record { Copied }
 import ./folder
+import ./loops
 import ./marks { Mark }
 import ./pcm { Format }
 import ./reading
@@ -55,7 +56,7 @@ pub fn Copies.judge(
     end += added
     from = max(end - step, 0)
     frames = reading.read(@folder, listed, from, end)
-    is_loop = listener.hear(frames.last_items(added)).is_looping()
+    is_loop = listener.hear(frames.last_items(added)).sound.is_looping()
     if is_loop or from < step or not sound.is_distinctive(@format, frames) { continue }
 
     var originals = alike.map(other => @original(catalog, other))
@@ -133,7 +134,7 @@ fn Copies.comes_round_again(
   from: Size,
   frames: [u8],
 ) -> Bool {
-  wanted = @format.bytes_in(sound.longest_loop) + frames.size
+  wanted = @format.bytes_in(loops.longest_loop) + frames.size
   var ahead = List<u8>(), at = from
   for id in [original.id] + catalog.with_sound().filter(id => id > original.id) {
     Original { size, listed, .. } = @original(catalog, id)

@@ -7,6 +7,7 @@ import ./catalog { Catalog, Listed, Survey }
 import ./copies { Copies }
 import ./file_record { Copied, File }
 import ./folder { Hints }
+import ./loops
 import ./marks { Mark }
 import ./meeting { Event }
 import ./notices { Notice }
@@ -14,7 +15,7 @@ import ./pcm { Format }
 import ./reading { Changed }
 import ./recorder { Recorder }
 import ./rewrites
-import ./sound { Ear, Levels, Sound }
+import ./sound { Ear, Hearing, Levels, Sound }
 import ./spans { Side }
 import ./stopwatch { Stopwatch }
 import ./track { FileId, LoopStart, Write }
@@ -160,7 +161,7 @@ fn Follower.look(edit self, send: fn(take News)) -> Text? {
 // Listens again to the last that an earlier run heard, so that a restart doesn't hide a loop.
 fn Follower.recall(edit self) {
   @has_recalled = true
-  var earlier = List<List<u8>>(), wanted = @source.format.bytes_in(sound.loop_memory)
+  var earlier = List<List<u8>>(), wanted = @source.format.bytes_in(loops.loop_memory)
   for extent in reverse @catalog.heard {
     file = @catalog.file(extent.file)
     if wanted == 0 or not file.is_present() { break }
@@ -368,9 +369,9 @@ fn Follower.read_growth(edit self, growth: Growth, send: fn(take News)) {
     }
 
     frames = read else break
-    heard = @ear.hear(frames)
-    if @ear.loop_lead > 0 {
-      loop_starts.push(LoopStart { index: sounds.size, lead: @ear.loop_lead })
+    Hearing { sound: heard, loop_lead } = @ear.hear(frames)
+    if loop_lead > 0 {
+      loop_starts.push(LoopStart { index: sounds.size, lead: loop_lead })
     }
 
     sounds.push(heard)

@@ -57,13 +57,13 @@ pub fn Play.record(edit self, length: Duration, main: Signal?, backup: Signal?) 
 
 fn Play.listen(edit self, side: Side, signal: Signal?) -> Doing {
   frames = samples(signal else return :off, @now, @now + step, seed: Int(side))
-  :hears(@machines[Int(side)].ear.hear(frames))
+  :hears(@machines[Int(side)].ear.hear(frames).sound)
 }
 
 // Writes this side's next frames at the time `at`, and hears them in windows as a follower does.
 pub fn Play.write(edit self, side: Side, frames: [u8], at: Duration) {
   edit machine = @machines[Int(side)]
-  sounds = frames.chunks(mono.bytes_in(sound.window)).map(part => machine.ear.hear(part))
+  sounds = frames.chunks(mono.bytes_in(sound.window)).map(part => machine.ear.hear(part).sound)
   @write_heard(side, frames.size, sounds, at)
 }
 

@@ -10,6 +10,7 @@ part track_rules
 import json { Json }
 import time
 import ./limits { Limits }
+import ./loops
 import ./marks { Mark }
 import ./pcm { Format }
 import ./rhythm { Rhythm }
@@ -380,7 +381,7 @@ pub fn Track.leads_into_loop(self, moment: Duration) -> Bool {
   for later in @pieces[next..] {
     if later.loop_lead > between { return true }
     between += later.to - later.from
-    if between >= @format.bytes_in(sound.longest_loop) { break }
+    if between >= @format.bytes_in(loops.longest_loop) { break }
   }
 
   false
