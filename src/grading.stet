@@ -49,7 +49,7 @@ pub fn grade(meeting: Meeting, end: Duration) -> List<Stretch> {
   claim every i in 0..all.size {
     every side: Side {
       if all[i].sound(side) is some(:voice | :murmur)
-          and not meeting.recorder(side).track.leads_into_loop(all[i].start)
+          and not track.has_start_of_loop(meeting.recorder(side).track, all[i].start)
           and not rules.is_deaf(all[..i + 1], side, limit) {
         result[i].offer(side) is :captured(_, _) | :failed(:overwritten | :copied)
       }
@@ -74,7 +74,7 @@ pub fn grade(meeting: Meeting, end: Duration) -> List<Stretch> {
   prove every i in 0..all.size {
     every side: Side {
       if rules.is_lively(all[i].sound(side))
-          and not meeting.recorder(side).track.leads_into_loop(all[i].start)
+          and not track.has_start_of_loop(meeting.recorder(side).track, all[i].start)
           and not rules.is_deaf(all[..i + 1], side, limit) {
         stretches[i].offer(side) is :captured(_, _) | :failed(:overwritten | :copied)
       }

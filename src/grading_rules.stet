@@ -154,7 +154,7 @@ spec fn untested_offer(meeting: Meeting, side: Side, span: Span) -> Offer {
   }
 
   if heard.sound is :looping | :silent_loop
-      or meeting.recorder(side).track.leads_into_loop(span.start) {
+      or track.has_start_of_loop(meeting.recorder(side).track, span.start) {
     :failed(:stuck)
   } else {
     :captured(heard.file, :good)

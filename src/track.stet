@@ -110,7 +110,7 @@ pub type Track {
   claim every i in 0..@pieces.size {
     every j in 0..i { @pieces[j].end <= @pieces[i].start }
   }
-  claim every piece in @pieces { piece.start < piece.end }
+  claim every piece in @pieces { piece.start < piece.end and piece.from <= piece.to }
   claim every piece in @pieces { piece.end <= @settled }
   claim if @file is none {
     @settled == 0s and @pieces.is_empty() and @surplus == 0s and @unreported_loss == 0s
@@ -376,12 +376,20 @@ pub fn Track.piece_from(self, moment: Duration) -> Piece? {
 
 // Whether the piece that was recorded at this time has the start of a loop that was found later.
 pub fn Track.leads_into_loop(self, moment: Duration) -> Bool {
+  claim result == has_start_of_loop(self, moment)
+
   next = @pieces.partition_point(piece => piece.start <= moment)
+  reach = @format.bytes_in(loops.longest_loop)
+  prove reach == 2 * @format.rate * @format.channels * @format.encoding.width
   var between = 0
-  for later in @pieces[next..] {
+  for index in next..@pieces.size {
+    invariant between == bytes_after(@pieces[..index], moment) and between < reach
+    invariant every i in next..index { @pieces[i].loop_lead <= bytes_after(@pieces[..i], moment) }
+
+    later = @pieces[index]
     if later.loop_lead > between { return true }
     between += later.to - later.from
-    if between >= @format.bytes_in(loops.longest_loop) { break }
+    if between >= reach { break }
   }
 
   false

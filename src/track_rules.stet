@@ -1,4 +1,5 @@
-// What an ordinary recorder does, for the claims that its changes of file raise no alarm.
+// What the claims about a track mean: what an ordinary recorder does, whose changes of file raise
+// no alarm, and what may go with a loop.
 part of track
 
 // A write, with the length of its sound.
@@ -66,4 +67,21 @@ spec fn Track.is_in_step(self, began: [Duration]) -> Bool {
     and ahead >= -slack
     and ahead + @surplus.micros() <= slack
     and (@unreported_loss == 0s or (ahead >= 0 and @unreported_loss.micros() <= 2 * slack))
+}
+
+// Whether the piece that was recorded at this time has the start of a loop. That's so only if a
+// later piece says that its loop began that far back, and less than 2 s of sound lies between the
+// two. This shares no test and no constant with the code.
+pub spec fn has_start_of_loop(recorded: Track, moment: Duration) -> Bool {
+  Format { encoding, rate, channels } = recorded.format
+  any i, later in recorded.pieces {
+    later.start > moment
+      and bytes_after(recorded.pieces[..i], moment)
+        < min(later.loop_lead, 2 * rate * channels * encoding.width)
+  }
+}
+
+// How many bytes there are in those of these pieces that begin after this time.
+spec fn bytes_after(pieces: [Piece], moment: Duration) -> Int {
+  pieces.sum(piece => if piece.start > moment { piece.to - piece.from } else { 0 })
 }
