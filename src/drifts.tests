@@ -57,7 +57,7 @@ test "a real loss is still reported beside a slow clock" with scenarios {
 
 type Minutes = Int where 1 <= it <= 720
 type Files = Int where 1 <= it <= 6
-type Drift = Int where -500 <= it <= 500
+type Millionths = Int where -500 <= it <= 500
 type Thousandths = Int where 0 <= it <= 1000
 
 // Main alone records, and the watcher is away from 20 s for this long. What it then finds is in
@@ -99,7 +99,7 @@ test "a clock that's off by up to 0.05% is no fault, however long the backlog" (
   minutes: Minutes,
   files: Files,
   has_times: Bool,
-  millionths: Drift,
+  millionths: Millionths,
 ) {
   play = play_backlog(Backlog { away: 1m * minutes, files, has_times }, Pace { millionths })
   expect play.alarms().all(((_, notice)) => notice is :trouble(:backup, :stall, _))

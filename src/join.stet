@@ -169,8 +169,8 @@ pub fn plan(
       from,
       to,
       meeting.setup.limits.slack,
-      main.losses + intruders[0].times,
-      backup.losses + intruders[1].times,
+      main.losses + intruders[0].as_lost_time(),
+      backup.losses + intruders[1].as_lost_time(),
     )
   })
 

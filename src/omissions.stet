@@ -2,9 +2,10 @@
 import error
 import time { TimeOfDay }
 import zone { LocalTime }
+import ./drifts { Shortfall, share }
 import ./notices { WallClock }
 import ./spans { Side }
-import ./track { LostTime, Shortfall, share }
+import ./track { LostTime }
 
 // What the clerk asks to leave out, in local time.
 pub data Range { from: TimeOfDay, to: TimeOfDay }

@@ -1,20 +1,32 @@
 // Finds files that hold far more sound than there was time for, such as one that was copied into a
 // recorder's folder. Their sound may be from any time, so no cut can be sure to leave it out.
 import ./coverage { Offer, Stretch }
-import ./pcm { Format }
 import ./recorder { Recorder }
 import ./salvage { Choice }
 import ./spans { Side }
-import ./track { FileId, LostTime, Piece, Track }
+import ./track { FileId, LostTime, Track }
 
 // How long a file's sound is, and how much time the watcher could give it.
 pub data Fit { length: Duration = 0s, time: Duration = 0s }
 
 fn Fit.is_stray(self) -> Bool { @length > @time * 2 and @length > @time + 2s }
 
-// A stray takes time from the recorder's own writes, so those that follow it are placed late, just
-// as they may be after lost time. `times` has each such stretch, in order.
-pub data Strays { files: Map<FileId, Fit> = Map(), times: List<LostTime> = [] }
+// A stray had the time from `start` to `end`, and the recorder's own writes had caught up with the
+// clock again by `caught_up_at`.
+pub data TakenTime { start: Duration, end: Duration, caught_up_at: Duration }
+
+// `times` are in order.
+pub data Strays { files: Map<FileId, Fit> = Map(), times: List<TakenTime> = [] }
+
+// A stray takes time from the recorder's own writes, so those that follow it are placed late. A cut
+// has to allow for that just as it does after lost time.
+pub fn Strays.as_lost_time(self) -> List<LostTime> {
+  @times.map(time => LostTime {
+    start: time.start,
+    end: time.end,
+    doubtful_until: time.caught_up_at,
+  })
+}
 
 pub fn find(recorder: Recorder) -> Strays {
   recorded = recorder.track
@@ -28,7 +40,7 @@ pub fn find(recorder: Recorder) -> Strays {
   }
 
   files.retain((_, fit) => fit.is_stray())
-  var times = List<LostTime>(), first: Size? = none
+  var times = List<TakenTime>(), first: Size? = none
   for index in 0..=recorded.pieces.size {
     if recorded.pieces.get(index) is some(piece) and files.has(piece.file) {
       first = first else index
@@ -41,7 +53,7 @@ pub fn find(recorder: Recorder) -> Strays {
 }
 
 // Returns the time that was taken by the strays' pieces from `first` up to `end`.
-fn time_taken(recorded: Track, first: Size, end: Size) -> LostTime {
+fn time_taken(recorded: Track, first: Size, end: Size) -> TakenTime {
   pieces = recorded.pieces
 
   // Writes that were still waiting to be placed were moved earlier, to make room.
@@ -52,21 +64,16 @@ fn time_taken(recorded: Track, first: Size, end: Size) -> LostTime {
 
   start = pieces[moved].start
   next = pieces.get(end)
-    else return LostTime { start, end: pieces[end - 1].end, doubtful_until: pieces[end - 1].end }
+    else return TakenTime { start, end: pieces[end - 1].end, caught_up_at: pieces[end - 1].end }
 
   // The recorder may take several writes to catch up.
   var last = end
-  while pieces.get(last + 1) is some(piece) and is_squeezed(piece, recorded.format) { last += 1 }
-  LostTime { start, end: next.start, doubtful_until: pieces[last].written_at }
-}
-
-// Whether it's short of time by more than a fast clock would explain.
-fn is_squeezed(piece: Piece, format: Format) -> Bool {
-  format.duration(piece.to - piece.from) > (piece.end - piece.start) * 101 / 100
+  while pieces.get(last + 1) is some(piece) and piece.is_squeezed(recorded.format) { last += 1 }
+  TakenTime { start, end: next.start, caught_up_at: pieces[last].written_at }
 }
 
 // Returns the last time that a stray took, of those that had begun by this moment.
-fn Strays.latest(self, moment: Duration) -> LostTime? {
+fn Strays.latest(self, moment: Duration) -> TakenTime? {
   @times[..@times.partition_point(time => time.start <= moment)].last()
 }
 
@@ -101,7 +108,7 @@ fn without_strays(choice: Choice, strays: [Strays; 2]) -> Choice {
   // The writes that follow a stray would repeat what the other recorder has filled in.
   (own, other) = (choice.listed, choice.listed.other())
   is_late =
-    strays[Int(own)].latest(stretch.start) is some(time) and stretch.start < time.doubtful_until
+    strays[Int(own)].latest(stretch.start) is some(time) and stretch.start < time.caught_up_at
   is_replaced = is_late and stretch.offer(other).rank() >= stretch.offer(own).rank()
   Choice { stretch, listed: if is_replaced { other } else { own } }
 }

@@ -9,6 +9,7 @@ part track_rules
 
 import json { Json }
 import time
+import ./drifts { Drift, Shortfall }
 import ./limits { Limits }
 import ./loops
 import ./marks { Mark }
@@ -53,22 +54,13 @@ pub data Piece {
   loop_lead: Size,
 }
 
+pub fn Piece.is_squeezed(self, format: Format) -> Bool {
+  drifts.is_squeezed(format.duration(@to - @from), @end - @start)
+}
+
 // Time in which nothing was recorded. Its place is a guess: all that the recorder was holding when
 // it next wrote may be from before the loss, and that's placed from `end` to `doubtful_until`.
 pub data LostTime { start: Duration, end: Duration, doubtful_until: Duration }
-
-// Sound of this `length` was `amount` short of its time, by more than the slack. That was put down
-// to a slow clock and made up evenly, but it may really have been lost at any one moment.
-pub data Shortfall { start: Duration, length: Duration, amount: Duration }
-
-// Returns what goes with `part`, of an amount that's spread evenly over `whole`.
-pub fn share(amount: Duration, part: Duration, whole: Duration) -> Duration {
-  claim 0s <= result <= max(amount, 0s)
-
-  if part >= whole { return max(amount, 0s) }
-  if part <= 0s or amount <= 0s { return 0s }
-  1us * (amount.micros().mul_div(part.micros(), whole.micros(), :floor) else never)
-}
 
 // `lost` has the amount that's missing, and when the recorder took up again. `surplus` means that
 // the files hold more sound than there has been time for.
@@ -80,9 +72,6 @@ const settling_time = 3s
 // How long a new file waits for the end of the one before it, if that would be less than the slack.
 // It's shorter, since every ordinary change of file may hold up the warnings for this long.
 const tail_time = 1s
-
-// A sound card's clock is taken to be right to one part in this many.
-const drift_ratio = 2000
 
 // `pause` is the time since the write before.
 data Waiting { write: Write, length: Duration, pause: Duration }
@@ -232,65 +221,72 @@ fn Track.place_next(edit self, edit findings: List<Finding>) {
     if @is_ordinary(began) { findings == old findings }
   }
 
-  latest = @latest_start(@last_write_at else panic("a write is waiting"))
+  place = @place_for_next()
   Waiting { write, length, pause } = @waiting.remove(0)
-  is_first = @file is none
-  is_same_file = @file == write.file
-
-  // Files whose own times are no use all seem to have been written at once, and drift together.
-  backlog = if write.at - latest - length > @limits.slack { write.at - latest } else { length }
-  has_gap = latest - @settled - backlog / drift_ratio > @limits.slack
-
-  // The first write may begin with sound from before the meeting.
-  start = if has_gap or (@pieces.is_empty() and is_first and latest < 0s) {
-    latest
-  } else {
-    @settled
-  }
-
-  // A slow clock is made up for a little at a time, and a fast one is held to the time of writing.
-  lag = latest - start
-  drift = min(lag.abs(), backlog / drift_ratio)
-  if lag > @limits.slack {
-    @shortfalls.push(Shortfall { start, length: backlog, amount: drift })
-  }
-
-  // More drift than the slack is spread evenly over the backlog.
-  is_short = @shortfalls.last() is some(last) and start < last.start + last.length
-  stretch = if backlog > length and is_short and lag > 0s {
-    share(drift, length, backlog)
-  } else if backlog > length and -lag - drift <= @limits.slack < -lag {
-    -share(drift, length, backlog)
-  } else {
-    lag.clamp(0s, length / drift_ratio)
-  }
-
-  end = max(start, min(start + length + stretch, write.at))
-  squeeze = max(length - (end - start), 0s)
+  (is_first, is_same_file, slack) = (@file is none, @file == write.file, @limits.slack)
 
   if not is_first {
-    if not has_gap and pause <= @limits.stall { @rhythm.learn(pause, write.at) }
-    loss = start - @settled - squeeze
-    if count_loss(edit @unreported_loss, loss, is_same_file, @limits.slack) is some(amount) {
-      findings.push(:lost(amount, start))
+    if not place.has_gap and pause <= @limits.stall { @rhythm.learn(pause, write.at) }
+    if count_loss(edit @unreported_loss, place.loss(), is_same_file, slack) is some(amount) {
+      findings.push(:lost(amount, place.start))
     }
   }
 
-  // A gap that was taken to be too long is given back as a squeeze, which is no surplus.
-  gap = max(start - @settled, 0s)
-  if count_surplus(edit @surplus, squeeze - gap - length / drift_ratio, @limits.slack) {
-    findings.push(:surplus)
-  }
+  if count_surplus(edit @surplus, place.excess(), slack) { findings.push(:surplus) }
+  if place.shortfall is some(shortfall) { @shortfalls.push(shortfall) }
+  if place.has_gap { @losses.push(place.lost_time(write.at)) }
 
-  if has_gap {
-    @losses.push(LostTime { start: @settled, end: start, doubtful_until: max(end, write.at) })
-  }
-
-  is_unsure = has_gap and is_same_file and length > @limits.slack
-  fresh = cut_up(write, @format, start, end, is_unsure)
+  is_unsure = place.has_gap and is_same_file and length > slack
+  fresh = cut_up(write, @format, place.start, place.end, is_unsure)
   @file = write.file
-  @settled = end
+  @settled = place.end
   @pieces.extend(fresh)
+}
+
+// The time that a write with this `length` of sound is given. The one before it ended at `after`.
+data Place {
+  after: Duration,
+  start: Duration,
+  end: Duration,
+  length: Duration,
+  has_gap: Bool,
+  shortfall: Shortfall?,
+}
+
+// Decides where the first of the waiting writes goes.
+fn Track.place_for_next(self) -> Place {
+  Waiting { write, length, .. } = @waiting[0]
+  latest = @latest_start(@last_write_at else panic("a write is waiting"))
+  slack = @limits.slack
+
+  // Files whose own times are no use all seem to have been written at once, and drift together.
+  backlog = if write.at - latest - length > slack { write.at - latest } else { length }
+  has_gap = latest - @settled - drifts.most_in(backlog) > slack
+
+  // The first write may begin with sound from before the meeting.
+  start = if has_gap or (@file is none and latest < 0s) { latest } else { @settled }
+
+  drift = Drift { length, backlog, lag: latest - start }
+  shortfall = drift.shortfall(start, slack)
+  is_in_shortfall =
+    (shortfall else @shortfalls.last()) is some(last) and start < last.start + last.length
+  end = max(start, min(start + length + drift.correction(is_in_shortfall, slack), write.at))
+  Place { after: @settled, start, end, length, has_gap, shortfall }
+}
+
+// How much of the write's sound there was no time for.
+fn Place.squeeze(self) -> Duration { max(@length - (@end - @start), 0s) }
+
+// The time that was lost before the write. A squeeze gives some back, so it may be negative.
+fn Place.loss(self) -> Duration { @start - @after - @squeeze() }
+
+// The squeeze that neither a fast clock explains, nor a gap that was taken to be too long.
+fn Place.excess(self) -> Duration {
+  @squeeze() - max(@start - @after, 0s) - drifts.most_in(@length)
+}
+
+fn Place.lost_time(self, written_at: Duration) -> LostTime {
+  LostTime { start: @after, end: @start, doubtful_until: max(@end, written_at) }
 }
 
 // Returns the loss so far, if it's now enough to report. A change of file may lose the slack, and
