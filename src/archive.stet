@@ -5,6 +5,7 @@ import error
 import io
 import tasks
 import ./journal { Entry, History }
+import ./messages { warn }
 
 const retry_interval = 1s
 const recording_name = "meeting.wav"
@@ -100,7 +101,7 @@ fn Archive.put_in_place(self, name: Str) -> Undo {
 // The drafts are half made, or by now are the earlier files. Either way the outcome is settled.
 fn Archive.clear_up(self) {
   as_cleanup(() => @remove_drafts()) catch e {
-    Log.line("still-recording: a hidden draft may be left until the next join: {e}")
+    warn("a hidden draft may be left until the next join: {e}")
   }
 }
 

@@ -12,7 +12,9 @@ import ./fingerprint
 import ./folder
 import ./grading
 import ./index { Fade, Line }
-import ./meeting { Event, Meeting, Setup }
+import ./journal { Replay }
+import ./meeting { Meeting, Setup }
+import ./messages { warn }
 import ./omissions
 import ./parts { Part }
 import ./pcm { Rate }
@@ -27,14 +29,8 @@ const silence_step = 65_536
 
 // Looks for the files that had part of the meeting, and notes each one that has lost any of it or
 // is a stray.
-pub fn find_files(
-  place: Path,
-  side: Side,
-  meeting: Meeting,
-  events: [Event],
-  began: Moment,
-  end: Duration,
-) -> Recordings {
+pub fn find_files(place: Path, side: Side, past: Replay) -> Recordings {
+  Replay { meeting, events, end, clock } = past
   recorder = meeting.recorder(side)
   used = Set.of(recorder.track.pieces.filter_map(piece => {
     if piece.end > 0s and piece.start < end { piece.file } else { none }
@@ -43,32 +39,33 @@ pub fn find_files(
   var wanted = List<Wanted>()
   for id, print in fingerprint.of_files(events, side, meeting.setup.format(side)) {
     if not used.has(id) or recorder.catalog.file(id).copied is not none { continue }
-    written_by = began + print.last_write_at + meeting.setup.limits.slack
+    written_by = clock.began + print.last_write_at + meeting.setup.limits.slack
     wanted.push(Wanted { file: recorder.catalog.file(id), print, written_by })
   }
 
   listing = folder.list(place) catch io.Error(e) {
-    Log.line("still-recording: {side.name}'s folder counts as empty: {e}")
+    warn("{whose(side)} folder counts as empty: {e}")
     []
   }
 
   found = recordings.find(place, listing, wanted)
   for each in wanted {
     news = found.news_of(each.file.id) else continue
-    Log.line("still-recording: {side.name}'s {each.file.name} {system.unquoted_line(news)}")
+    warn("{whose(side)} {each.file.name} {system.unquoted_line(news)}")
   }
 
   for id, fit in strays.find(recorder).files {
     name = found.found.get(id)?.name else recorder.catalog.file(id).name
     news =
       "is a stray, with {final_list.length(fit.length)} of sound in {final_list.length(fit.time)}"
-    Log.line(
-      "still-recording: {side.name}'s {name} {system.unquoted_line(news)}, so --omit leaves it out"
-    )
+    warn("{whose(side)} {name} {system.unquoted_line(news)}, so --omit leaves it out")
   }
 
   found
 }
+
+// A log line would quote a name that began it.
+fn whose(side: Side) -> LogLine { system.unquoted_line("{side.name}'s") }
 
 // All that's needed to write the recording.
 pub type Plan { setup: Setup, found: [Recordings; 2], pub readonly lines: List<Line> }

@@ -3,8 +3,10 @@
 // on.
 import json { Json }
 import time
+import zone { Zone }
 import ./file_record { File }
 import ./meeting { Event, Meeting, Setup }
+import ./notices { WallClock }
 import ./spans { Side }
 
 // One run of the watcher. `began` is when the meeting did, so it's the same in every run.
@@ -87,4 +89,19 @@ pub fn History.replay(self, setup: Setup) -> Meeting {
 
   replayed.resume(@end)
   replayed
+}
+
+// A meeting that's over, as its journal tells it.
+pub data Replay { meeting: Meeting, events: List<Event>, end: Duration, clock: WallClock }
+
+pub fn History.replay_to_end(take self, run: Run, take local_zone: Zone) -> Replay {
+  var replayed = @replay(run.setup)
+  _ = replayed.finish()
+  end = @end_of_list(replayed)
+  Replay {
+    meeting: replayed,
+    events: @events,
+    end,
+    clock: WallClock { began: run.began, zone: local_zone },
+  }
 }

@@ -12,7 +12,8 @@ import ./final_list { FinalList }
 import ./follower { Source }
 import ./index { Index }
 import ./join
-import ./journal { Entry, History, Run }
+import ./journal { Entry, History, Replay, Run }
+import ./messages { warn }
 import ./notices { WallClock }
 import ./options { JoinOptions, Options, WatchOptions }
 import ./stopwatch { Stopwatch }
@@ -106,22 +107,22 @@ fn read_history(kept: Archive) -> (History, Run) {
   history = kept.history()
   run = copy (history.run else fail error.other("the meeting's journal has no readable first line"))
   if history.damaged_lines > 0 {
-    Log.line("still-recording: skipped damaged lines in the journal: {history.damaged_lines}")
+    warn("skipped damaged lines in the journal: {history.damaged_lines}")
   }
 
   (history, run)
 }
 
-fn list_meeting(kept: Archive) -> FinalList {
+// Gives this warning if the last watcher never got to the end of the meeting.
+fn replay_journal(kept: Archive, warning: LogLine) -> Replay {
   (history, run) = read_history(kept)
-  if not history.was_stopped {
-    Log.line("still-recording: the watcher is running or was cut off, so the list may end early")
-  }
+  if not history.was_stopped { warn(warning) }
+  history.replay_to_end(run, zone.local(system.time_zone()))
+}
 
-  var replayed = history.replay(run.setup)
-  _ = replayed.finish()
-  clock = WallClock { began: run.began, zone: zone.local(system.time_zone()) }
-  list = final_list.make(replayed, history.end_of_list(replayed), clock)
+fn list_meeting(kept: Archive) -> FinalList {
+  past = replay_journal(kept, "the watcher is running or was cut off, so the list may end early")
+  list = final_list.make(past.meeting, past.end, past.clock)
   io.write_stdout(list.text)
   list
 }
@@ -133,28 +134,17 @@ fn join_meeting(main_folder: Path, backup_folder: Path, options: JoinOptions) ->
   }
 
   _lock = kept.lock("a watcher or another join")
-  (history, run) = read_history(kept)
-  if not history.was_stopped {
-    Log.line("still-recording: the watcher was cut off, so the recording may end early")
-  }
-
-  var replayed = history.replay(run.setup)
-  _ = replayed.finish()
-  end = history.end_of_list(replayed)
-  clock = WallClock { began: run.began, zone: zone.local(system.time_zone()) }
-  closed = options.omit.map(range => range.place(clock, end))
-  found = [
-    join.find_files(main_folder, :main, replayed, history.events, run.began, end),
-    join.find_files(backup_folder, :backup, replayed, history.events, run.began, end),
-  ]
+  past = replay_journal(kept, "the watcher was cut off, so the recording may end early")
+  closed = options.omit.map(range => range.place(past.clock, past.end))
+  found = [join.find_files(main_folder, :main, past), join.find_files(backup_folder, :backup, past)]
 
   error.check(
     not found.any(each => each.found.any((_, file) => kept.would_replace(each.folder, file.name))),
     "one of the recorders' files has the name of a file that join writes, so rename it",
   )
 
-  plan = join.plan(replayed, end, found, closed, options.fade)
-  made = index.make(plan.lines, plan.rate(), end, clock)
+  plan = join.plan(past.meeting, past.end, found, closed, options.fade)
+  made = index.make(plan.lines, plan.rate(), past.end, past.clock)
 
   // A signal only cancels the work, so that what's half made is removed.
   _ = sockets.until_signal([:int, :term, :hup], cleanup_time, () => {
@@ -194,9 +184,9 @@ pub fn main() -> u8 {
 
   claim if carry_out failed _ { result == 2 }
 
-  Options { command } = cli.read<Options>("still-recording") catch e { return cli.report(e) }
+  Options { command } = cli.read<Options>(messages.program_name) catch e { return cli.report(e) }
   is_whole = carry_out(command) catch e {
-    return io.report(2, "still-recording: {system.unquoted_line("{e}")}")
+    return io.report(2, messages.signed(system.unquoted_line("{e}")))
   }
 
   if is_whole { 0 } else { 1 }
