@@ -1,7 +1,6 @@
 // Has the watcher come back to a long backlog from recorders whose clocks are a little slow.
 import server/scenarios { HostProcess, wait }
 import ./disk_helpers { append }
-import ./join
 import ./join_helpers { has_any_of, joined_seconds, run_join }
 import ./meeting_helpers { Play }
 import ./signals { mono, samples }
@@ -119,11 +118,7 @@ test "a loss that passes for a slow clock widens a cut by enough, and no more" (
   pace = Pace { loss, lost_at: (away - loss) * lost.1 / 1000 }
   play = play_backlog(Backlog { away, files, has_times }, pace)
   (from, to) = (away * min(closed.0, closed.1) / 1000, away * max(closed.0, closed.1) / 1000 + 1s)
-  found = [play.files(:main, none), play.files(:backup, none)]
-  plan = join.plan(play.meeting, play.now, found, [(20s + from, 20s + to)], 0s) catch e {
-    panic("{e}")
-  }
-
+  plan = play.plan([(20s + from, 20s + to)], 0s)
   for line in plan.lines {
     if line.part.content is not :sound(_, file, _, _) or not 1 <= file <= files { continue }
     before = pace.sound_by(file_length * (file - 1))

@@ -1,4 +1,3 @@
-import ./join
 import ./meeting_helpers { Doing, Play }
 import ./signals { mono }
 
@@ -12,8 +11,7 @@ fn Play.fades(
   changed: Duration? = none,
 ) -> List<(Duration, Duration)> {
   @finish()
-  found = [@files(:main, none), @files(:backup, changed)]
-  plan = join.plan(@meeting, @now, found, closed, length) catch e { panic("{e}") }
+  plan = @plan(closed, length, changed)
   plan.lines.filter_map(line => (line.part.start, mono.duration(2 * (try line.fade).samples)))
 }
 

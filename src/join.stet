@@ -1,24 +1,18 @@
 // Joins a meeting's sound into one recording.
 import error
 import io
-import system
 import tasks
 import ./blend { Blend }
 import ./converter { Converter }
 import ./coverage { Stretch }
 import ./fades { Material }
-import ./final_list
-import ./fingerprint
-import ./folder
 import ./grading
 import ./index { Fade, Line }
-import ./journal { Replay }
 import ./meeting { Meeting, Setup }
-import ./messages { warn }
 import ./omissions
 import ./parts { Part }
 import ./pcm { Rate }
-import ./recordings { Recordings, Wanted }
+import ./recordings { Recordings }
 import ./salvage
 import ./spans { Side }
 import ./strays { Strays }
@@ -26,46 +20,6 @@ import ./wav
 
 // Silence is written this many samples at a time.
 const silence_step = 65_536
-
-// Looks for the files that had part of the meeting, and notes each one that has lost any of it or
-// is a stray.
-pub fn find_files(place: Path, side: Side, past: Replay) -> Recordings {
-  Replay { meeting, events, end, clock } = past
-  recorder = meeting.recorder(side)
-  used = Set.of(recorder.track.pieces.filter_map(piece => {
-    if piece.end > 0s and piece.start < end { piece.file } else { none }
-  }))
-
-  var wanted = List<Wanted>()
-  for id, print in fingerprint.of_files(events, side, meeting.setup.format(side)) {
-    if not used.has(id) or recorder.catalog.file(id).copied is not none { continue }
-    written_by = clock.began + print.last_write_at + meeting.setup.limits.slack
-    wanted.push(Wanted { file: recorder.catalog.file(id), print, written_by })
-  }
-
-  listing = folder.list(place) catch io.Error(e) {
-    warn("{whose(side)} folder counts as empty: {e}")
-    []
-  }
-
-  found = recordings.find(place, listing, wanted)
-  for each in wanted {
-    news = found.news_of(each.file.id) else continue
-    warn("{whose(side)} {each.file.name} {system.unquoted_line(news)}")
-  }
-
-  for id, fit in strays.find(recorder).files {
-    name = found.found.get(id)?.name else recorder.catalog.file(id).name
-    news =
-      "is a stray, with {final_list.length(fit.length)} of sound in {final_list.length(fit.time)}"
-    warn("{whose(side)} {name} {system.unquoted_line(news)}, so --omit leaves it out")
-  }
-
-  found
-}
-
-// A log line would quote a name that began it.
-fn whose(side: Side) -> LogLine { system.unquoted_line("{side.name}'s") }
 
 // All that's needed to write the recording.
 pub type Plan { setup: Setup, found: [Recordings; 2], pub readonly lines: List<Line> }
@@ -110,9 +64,13 @@ pub fn plan(
   meeting: Meeting,
   end: Duration,
   take found: [Recordings; 2],
+  all_strays: [Strays; 2],
   closed: [(Duration, Duration)],
   fade: Duration,
 ) -> Plan {
+  proved require identical(all_strays[0], strays.find(meeting.recorder(:main)))
+    and identical(all_strays[1], strays.find(meeting.recorder(:backup)))
+
   // The lines account for the whole meeting, in order, and fit in a WAV.
   claim if succeeds {
     parts.run_to(result.lines.map(line => line.part), max(end, 0s))
@@ -153,12 +111,8 @@ pub fn plan(
     }
   }
 
-  intruders = if closed.is_empty() {
-    [Strays {}, Strays {}]
-  } else {
-    [strays.find(meeting.recorder(:main)), strays.find(meeting.recorder(:backup))]
-  }
-
+  // Strays are only left out along with a closed session.
+  unused: [Strays; 2] = if closed.is_empty() { [Strays {}, Strays {}] } else { all_strays }
   (main, backup) = (meeting.recorder(:main).track, meeting.recorder(:backup).track)
   left_out = closed.map(range => {
     (from, to) = omissions.allow_for(range.0, range.1, main.shortfalls + backup.shortfalls)
@@ -166,12 +120,12 @@ pub fn plan(
       from,
       to,
       meeting.setup.limits.slack,
-      main.losses + intruders[0].as_lost_time(),
-      backup.losses + intruders[1].as_lost_time(),
+      main.losses + unused[0].as_lost_time(),
+      backup.losses + unused[1].as_lost_time(),
     )
   })
 
-  choices = strays.leave_out(salvage.choices(meeting, end, found), intruders)
+  choices = strays.leave_out(salvage.choices(meeting, end, found), unused)
   prove every i in 0..listed.size {
     choices[i].stretch.start == listed[i].start
       and choices[i].stretch.end == listed[i].end

@@ -11,6 +11,7 @@ import ./archive { Archive }
 import ./final_list { FinalList }
 import ./follower { Source }
 import ./index { Index }
+import ./inventory
 import ./join
 import ./journal { Entry, History, Replay, Run }
 import ./messages { warn }
@@ -136,14 +137,16 @@ fn join_meeting(main_folder: Path, backup_folder: Path, options: JoinOptions) ->
   _lock = kept.lock("a watcher or another join")
   past = replay_journal(kept, "the watcher was cut off, so the recording may end early")
   closed = options.omit.map(range => range.place(past.clock, past.end))
-  found = [join.find_files(main_folder, :main, past), join.find_files(backup_folder, :backup, past)]
-
+  (on_main, main_strays) = inventory.make(main_folder, :main, past)
+  (on_backup, backup_strays) = inventory.make(backup_folder, :backup, past)
+  found = [on_main, on_backup]
   error.check(
     not found.any(each => each.found.any((_, file) => kept.would_replace(each.folder, file.name))),
     "one of the recorders' files has the name of a file that join writes, so rename it",
   )
 
-  plan = join.plan(past.meeting, past.end, found, closed, options.fade)
+  plan =
+    join.plan(past.meeting, past.end, found, [main_strays, backup_strays], closed, options.fade)
   made = index.make(plan.lines, plan.rate(), past.end, past.clock)
 
   // A signal only cancels the work, so that what's half made is removed.

@@ -1,6 +1,7 @@
 // For tests of a Meeting, which need no files. Plays two imaginary recorders straight to it.
 import ./file_record { File, Presence }
 import ./fingerprint { Remains }
+import ./join
 import ./limits { Limits }
 import ./marks { Mark }
 import ./meeting { Event, Meeting, Setup }
@@ -9,6 +10,7 @@ import ./recordings { Recording, Recordings }
 import ./signals { Signal, mono, samples }
 import ./sound { Ear, Levels, Sound }
 import ./spans { Side }
+import ./strays
 import ./track { FileId, Write }
 
 pub const step = 100ms
@@ -95,7 +97,7 @@ pub fn Play.lose_file(edit self, side: Side, id: FileId, presence: Presence) {
 }
 
 // Finds all of a recorder's files, apart from the tenth of a second at `changed` in each.
-pub fn Play.files(self, side: Side, changed: Duration?) -> Recordings {
+fn Play.files(self, side: Side, changed: Duration?) -> Recordings {
   var files = Recordings { folder: "a" }
   for piece in @meeting.recorder(side).track.pieces {
     edit recording =
@@ -105,6 +107,18 @@ pub fn Play.files(self, side: Side, changed: Duration?) -> Recordings {
   }
 
   files
+}
+
+// Plans a join with all of the files, of which backup's have changed at the time `changed`.
+pub fn Play.plan(
+  self,
+  closed: [(Duration, Duration)],
+  fade: Duration,
+  changed: Duration? = none,
+) -> join.Plan {
+  found = [@files(:main, none), @files(:backup, changed)]
+  all_strays = [strays.find(@meeting.recorder(:main)), strays.find(@meeting.recorder(:backup))]
+  join.plan(@meeting, @now, found, all_strays, closed, fade) catch e { panic("{e}") }
 }
 
 pub fn Play.finish(edit self) {

@@ -1,6 +1,7 @@
 // Finds files that hold far more sound than there was time for, such as one that was copied into a
 // recorder's folder. Their sound may be from any time, so no cut can be sure to leave it out.
 import ./coverage { Offer, Stretch }
+import ./final_list
 import ./recorder { Recorder }
 import ./salvage { Choice }
 import ./spans { Side }
@@ -10,6 +11,12 @@ import ./track { FileId, LostTime, Track }
 pub data Fit { length: Duration = 0s, time: Duration = 0s }
 
 fn Fit.is_stray(self) -> Bool { @length > @time * 2 and @length > @time + 2s }
+
+// What the clerk should be told about a stray, after its name.
+pub fn Fit.news(self) -> Text {
+  (length, time) = (final_list.length(@length), final_list.length(@time))
+  "is a stray, with {length} of sound in {time}, so --omit leaves it out"
+}
 
 // A stray had the time from `start` to `end`, and the recorder's own writes had caught up with the
 // clock again by `caught_up_at`.
