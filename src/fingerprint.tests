@@ -1,5 +1,5 @@
-import ./signals { mono }
 import ./fingerprint_helpers { file_of, window_bytes, write_of }
+import ./signals { mono }
 
 fn remains_in(file: [u8], writes: [Write]) -> Remains {
   prints = of_files(writes.map(write => Event.wrote(:main, write)), :main, mono)

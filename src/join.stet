@@ -9,7 +9,7 @@ import ./fades { Material }
 import ./grading
 import ./index { Fade, Line }
 import ./meeting { Meeting, Setup }
-import ./omissions
+import ./omissions { ClosedSession, Omission }
 import ./parts { Part }
 import ./pcm { Rate }
 import ./recordings { Recordings }
@@ -28,8 +28,9 @@ pub fn Plan.rate(self) -> Rate { @setup.main_format.rate }
 
 // Whether all of a closed session and its slack is omitted and has no samples, and no sound is from
 // the write after lost time that meets it.
-spec fn keeps_out(line: Line, from: Duration, to: Duration, meeting: Meeting) -> Bool {
-  (start, end) = (from - meeting.setup.limits.slack, to + meeting.setup.limits.slack)
+spec fn keeps_out(line: Line, session: ClosedSession, meeting: Meeting) -> Bool {
+  (start, end) =
+    (session.from - meeting.setup.limits.slack, session.to + meeting.setup.limits.slack)
   every moment: Duration {
     if line.part.start <= moment < line.part.end {
       (if start <= moment < end { line.part.content is :omitted and line.samples == 0 })
@@ -59,13 +60,12 @@ spec fn lead_of(line: Line, fade: Fade) -> Line {
   }
 }
 
-// `closed` has the two ends of each stretch that the clerk wants left out.
 pub fn plan(
   meeting: Meeting,
   end: Duration,
   take found: [Recordings; 2],
   all_strays: [Strays; 2],
-  closed: [(Duration, Duration)],
+  closed: [ClosedSession],
   fade: Duration,
 ) -> Plan {
   proved require identical(all_strays[0], strays.find(meeting.recorder(:main)))
@@ -79,7 +79,7 @@ pub fn plan(
 
   claim if succeeds {
     every line in result.lines {
-      every range in closed { keeps_out(line, range.0, range.1, meeting) }
+      every session in closed { keeps_out(line, session, meeting) }
     }
   }
 
@@ -105,7 +105,7 @@ pub fn plan(
     every line in result.lines {
       if line.fade is some(used) {
         line.part.content is :sound(_, _, _, _)
-          and (every range in closed { keeps_out(lead_of(line, used), range.0, range.1, meeting) })
+          and (every session in closed { keeps_out(lead_of(line, used), session, meeting) })
           and every stretch in listed { is_allowed(lead_of(line, used).part, stretch) }
       }
     }
@@ -113,18 +113,7 @@ pub fn plan(
 
   // Strays are only left out along with a closed session.
   unused: [Strays; 2] = if closed.is_empty() { [Strays {}, Strays {}] } else { all_strays }
-  (main, backup) = (meeting.recorder(:main).track, meeting.recorder(:backup).track)
-  left_out = closed.map(range => {
-    (from, to) = omissions.allow_for(range.0, range.1, main.shortfalls + backup.shortfalls)
-    omissions.widen(
-      from,
-      to,
-      meeting.setup.limits.slack,
-      main.losses + unused[0].as_lost_time(),
-      backup.losses + unused[1].as_lost_time(),
-    )
-  })
-
+  left_out = closed.map(session => omission_for(session, meeting, unused))
   choices = strays.leave_out(salvage.choices(meeting, end, found), unused)
   prove every i in 0..listed.size {
     choices[i].stretch.start == listed[i].start
@@ -138,8 +127,8 @@ pub fn plan(
 
   prove every i in 0..closed.size {
     every side: Side {
-      left_out[i].start <= closed[i].0 - meeting.setup.limits.slack
-        and closed[i].1 + meeting.setup.limits.slack <= left_out[i].end
+      left_out[i].start <= closed[i].from - meeting.setup.limits.slack
+        and closed[i].to + meeting.setup.limits.slack <= left_out[i].end
         and omissions.withholds_first_writes(left_out[i], side, meeting.recorder(side).track.losses)
     }
   }
@@ -154,6 +143,15 @@ pub fn plan(
 
   error.check(made.samples() <= wav.max_samples, "the recording would be over a WAV's 4 GiB")
   made
+}
+
+fn omission_for(session: ClosedSession, meeting: Meeting, unused: [Strays; 2]) -> Omission {
+  (main, backup) = (meeting.recorder(:main).track, meeting.recorder(:backup).track)
+  session.allow_for(main.shortfalls + backup.shortfalls).widen(
+    meeting.setup.limits.slack,
+    main.losses + unused[0].as_lost_time(),
+    backup.losses + unused[1].as_lost_time(),
+  )
 }
 
 fn Plan.samples(self) -> Int { @lines.sum(line => line.samples) }

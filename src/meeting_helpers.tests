@@ -6,6 +6,7 @@ import ./limits { Limits }
 import ./marks { Mark }
 import ./meeting { Event, Meeting, Setup }
 import ./notices { Notice }
+import ./omissions { ClosedSession }
 import ./recordings { Recording, Recordings }
 import ./signals { Signal, mono, samples }
 import ./sound { Ear, Levels, Sound }
@@ -118,7 +119,8 @@ pub fn Play.plan(
 ) -> join.Plan {
   found = [@files(:main, none), @files(:backup, changed)]
   all_strays = [strays.find(@meeting.recorder(:main)), strays.find(@meeting.recorder(:backup))]
-  join.plan(@meeting, @now, found, all_strays, closed, fade) catch e { panic("{e}") }
+  sessions = closed.map(((from, to)) => ClosedSession { from, to })
+  join.plan(@meeting, @now, found, all_strays, sessions, fade) catch e { panic("{e}") }
 }
 
 pub fn Play.finish(edit self) {

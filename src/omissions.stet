@@ -1,4 +1,6 @@
-// Works out what has to be left out, so that nothing from a closed session is in the recording.
+// Works out what has to be left out, so that nothing from a closed session is in the recording. The
+// clerk gives a Range in local time, which is placed in the meeting as a ClosedSession. That's then
+// widened into an Omission, to take in wherever its sound may have been placed.
 import error
 import time { TimeOfDay }
 import zone { LocalTime }
@@ -26,9 +28,14 @@ fn read_time(text: Str) -> TimeOfDay? {
   if text.count(":") == 2 { TimeOfDay.parse(text) } else { none }
 }
 
-// Returns the range's two ends, counted from the start of a meeting of this length.
-pub fn Range.place(self, clock: WallClock, length: Duration) -> (Duration, Duration) {
-  claim if succeeds { result.0 < result.1 and 0s < result.1 and result.0 < length }
+// When a closed session was, counted from the start of the meeting.
+pub data ClosedSession { from: Duration, to: Duration }
+
+// Finds the range in a meeting of this length.
+pub fn Range.place(self, clock: WallClock, length: Duration) -> ClosedSession {
+  claim if succeeds {
+    result.from < result.to and 0s < result.to and result.from < length
+  }
 
   (from, to) = (occurrence(@from, clock, length / 2), occurrence(@to, clock, length / 2))
   if to <= from {
@@ -37,7 +44,7 @@ pub fn Range.place(self, clock: WallClock, length: Duration) -> (Duration, Durat
 
   if to <= 0s or from >= length { fail error.other("--omit {self} is outside the meeting") }
 
-  (from, to)
+  ClosedSession { from, to }
 }
 
 // Returns when the clocks show this time, nearest to `middle`. On the day that they change, they
@@ -60,15 +67,16 @@ fn occurrence(shown: TimeOfDay, clock: WallClock, middle: Duration) -> Duration 
   times.min_by(at => (at - middle).abs()) else panic("clocks don't skip a time three days running")
 }
 
-// Returns a range that has all that was said in this one, even if each shortfall was a real loss.
+// Returns a session that has all that was said in this one, even if each shortfall was a real loss.
 // Sound is then placed early if it came after that, and late if it came before.
-pub fn allow_for(from: Duration, to: Duration, shortfalls: [Shortfall]) -> (Duration, Duration) {
-  claim result.0 <= from and to <= result.1
+pub fn ClosedSession.allow_for(self, shortfalls: [Shortfall]) -> ClosedSession {
+  claim result.from <= @from and @to <= result.to
 
   // Neither end moves by more than the sound fell short.
-  claim result.0 == from or any each in shortfalls { from - each.amount <= result.0 }
-  claim result.1 == to or any each in shortfalls { result.1 <= to + each.amount }
+  claim result.from == @from or any each in shortfalls { @from - each.amount <= result.from }
+  claim result.to == @to or any each in shortfalls { result.to <= @to + each.amount }
 
+  ClosedSession { from, to } = self
   var earliest = from, latest = to
   for each in shortfalls {
     (start, end) = (each.start, each.start + each.length + each.amount)
@@ -81,7 +89,7 @@ pub fn allow_for(from: Duration, to: Duration, shortfalls: [Shortfall]) -> (Dura
     }
   }
 
-  (earliest, latest)
+  ClosedSession { from: earliest, to: latest }
 }
 
 // Nothing is used from `start` to `end`, and nothing of each recorder's from then until its time in
@@ -118,14 +126,13 @@ spec fn is_no_wider(omission: Omission, side: Side, losses: [LostTime]) -> Bool 
     or any loss in losses { loss.start <= omission.end < until <= loss.doubtful_until }
 }
 
-pub fn widen(
-  from: Duration,
-  to: Duration,
+pub fn ClosedSession.widen(
+  self,
   slack: Duration,
   on_main: [LostTime],
   on_backup: [LostTime],
 ) -> Omission {
-  claim result.start == from - slack and result.end == to + slack
+  claim result.start == @from - slack and result.end == @to + slack
   claim withholds_first_writes(result, :main, on_main)
     and withholds_first_writes(result, :backup, on_backup)
 
@@ -135,7 +142,7 @@ pub fn widen(
   // Nothing else is withheld.
   claim is_no_wider(result, :main, on_main) and is_no_wider(result, :backup, on_backup)
 
-  (start, end) = (from - slack, to + slack)
+  (start, end) = (@from - slack, @to + slack)
   Omission {
     start,
     end,

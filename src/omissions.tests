@@ -9,7 +9,8 @@ fn placed(range: Str, began: Str, length: Duration, rule: Str = "UTC0") -> (Dura
     zone: zone.parse_posix(rule) else panic("{rule}"),
   }
 
-  (Range.read(range) else panic("{range}")).place(clock, length)
+  session = (Range.read(range) else panic("{range}")).place(clock, length)
+  (session.from, session.to)
 }
 
 const evening = "2027-01-09T19:30:00Z"
@@ -63,14 +64,15 @@ test "the write after lost time is withheld just if the lost time meets the rang
     (18s, 50s, 50.5s),
   )
 
-  expect widen(from, to, 500ms, [loss], [])
+  expect ClosedSession { from, to }.widen(500ms, [loss], [])
     == Omission { start: from - 500ms, end: to + 500ms, withheld_until: [until, to + 500ms] }
 }
 
 // A watcher that was away may have half an hour as one write, with a second lost anywhere in it.
 test "a range within the write after lost time is lengthened by that time" {
   loss = LostTime { start: 20s, end: 21s, doubtful_until: 30m }
-  expect widen(10m, 11m, 500ms, [], [loss]).withheld_until == [11m + 500ms, 11m + 1.5s]
+  expect ClosedSession { from: 10m, to: 11m }.widen(500ms, [], [loss]).withheld_until
+    == [11m + 500ms, 11m + 1.5s]
 }
 
 const step = 100ms
@@ -136,7 +138,8 @@ test "however time is lost, nothing that was said in a range is placed outside w
   for piece in machine.track.pieces {
     said = machine.written[piece.file][piece.from / mono.bytes_in(step)]
     for (before, after) in [(0s, step), (step * lengths.0, step * lengths.1)] {
-      omission = widen(said - before, said + after, 500ms, machine.track.losses, [])
+      session = ClosedSession { from: said - before, to: said + after }
+      omission = session.widen(500ms, machine.track.losses, [])
       for placed in [piece.start, piece.end - 1us] {
         expect omission.covers(placed) or omission.withholds(:main, placed)
       }

@@ -1,7 +1,7 @@
 import ./fingerprint { Remains }
 import ./marks { Mark }
-import ./parts
 import ./meeting_helpers { Doing, Play }
+import ./parts
 import ./recordings { Recording }
 import ./signals { mono }
 import ./track { FileId }
