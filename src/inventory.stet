@@ -4,18 +4,19 @@ import system
 import ./fingerprint
 import ./folder
 import ./journal { Replay }
+import ./meeting { Event }
 import ./messages { warn }
 import ./recordings { Recordings, Wanted }
 import ./spans { Side }
 import ./strays { Strays }
 
 // Returns what's left in this folder of the files that had part of the meeting, and the strays.
-pub fn make(place: Path, side: Side, past: Replay) -> (Recordings, Strays) {
+pub fn make(place: Path, side: Side, past: Replay, events: [Event]) -> (Recordings, Strays) {
   claim if succeeds {
     identical(result.1, strays.find(past.meeting.recorder(side)))
   }
 
-  wanted = wanted_files(side, past)
+  wanted = wanted_files(side, past, events)
   listing = folder.list(place) catch io.Error(e) {
     warn("{whose(side)} folder counts as empty: {e}")
     []
@@ -35,14 +36,14 @@ pub fn make(place: Path, side: Side, past: Replay) -> (Recordings, Strays) {
   (found, its_strays)
 }
 
-fn wanted_files(side: Side, past: Replay) -> List<Wanted> {
+fn wanted_files(side: Side, past: Replay, events: [Event]) -> List<Wanted> {
   (recorder, setup) = (past.meeting.recorder(side), past.meeting.setup)
   used = Set.of(recorder.track.pieces.filter_map(piece => {
     if piece.end > 0s and piece.start < past.end { piece.file } else { none }
   }))
 
   var wanted = List<Wanted>()
-  for id, print in fingerprint.of_files(past.events, side, setup.format(side)) {
+  for id, print in fingerprint.of_files(events, side, setup.format(side)) {
     if not used.has(id) or recorder.catalog.file(id).copied is not none { continue }
     written_by = past.clock.began + print.last_write_at + setup.limits.slack
     wanted.push(Wanted { file: recorder.catalog.file(id), print, written_by })

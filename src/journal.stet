@@ -92,16 +92,11 @@ pub fn History.replay(self, setup: Setup) -> Meeting {
 }
 
 // A meeting that's over, as its journal tells it.
-pub data Replay { meeting: Meeting, events: List<Event>, end: Duration, clock: WallClock }
+pub data Replay { meeting: Meeting, end: Duration, clock: WallClock }
 
-pub fn History.replay_to_end(take self, run: Run, take local_zone: Zone) -> Replay {
+pub fn History.replay_to_end(self, run: Run, take local_zone: Zone) -> Replay {
   var replayed = @replay(run.setup)
   _ = replayed.finish()
   end = @end_of_list(replayed)
-  Replay {
-    meeting: replayed,
-    events: @events,
-    end,
-    clock: WallClock { began: run.began, zone: local_zone },
-  }
+  Replay { meeting: replayed, end, clock: WallClock { began: run.began, zone: local_zone } }
 }

@@ -14,6 +14,7 @@ import ./index { Index }
 import ./inventory
 import ./join
 import ./journal { Entry, History, Replay, Run }
+import ./meeting { Event }
 import ./messages { warn }
 import ./notices { WallClock }
 import ./options { JoinOptions, Options, WatchOptions }
@@ -114,15 +115,18 @@ fn read_history(kept: Archive) -> (History, Run) {
   (history, run)
 }
 
-// Gives this warning if the last watcher never got to the end of the meeting.
-fn replay_journal(kept: Archive, warning: LogLine) -> Replay {
+// Gives this warning if the last watcher never got to the end of the meeting. The events are
+// returned apart, since they take much memory and can soon be dropped.
+fn replay_journal(kept: Archive, warning: LogLine) -> (Replay, List<Event>) {
   (history, run) = read_history(kept)
   if not history.was_stopped { warn(warning) }
-  history.replay_to_end(run, zone.local(system.time_zone()))
+  past = history.replay_to_end(run, zone.local(system.time_zone()))
+  (past, take history.events)
 }
 
 fn list_meeting(kept: Archive) -> FinalList {
-  past = replay_journal(kept, "the watcher is running or was cut off, so the list may end early")
+  (past, _) =
+    replay_journal(kept, "the watcher is running or was cut off, so the list may end early")
   list = final_list.make(past.meeting, past.end, past.clock)
   io.write_stdout(list.text)
   list
@@ -135,10 +139,10 @@ fn join_meeting(main_folder: Path, backup_folder: Path, options: JoinOptions) ->
   }
 
   _lock = kept.lock("a watcher or another join")
-  past = replay_journal(kept, "the watcher was cut off, so the recording may end early")
+  (past, events) = replay_journal(kept, "the watcher was cut off, so the recording may end early")
   closed = options.omit.map(range => range.place(past.clock, past.end))
-  (on_main, main_strays) = inventory.make(main_folder, :main, past)
-  (on_backup, backup_strays) = inventory.make(backup_folder, :backup, past)
+  (on_main, main_strays) = inventory.make(main_folder, :main, past, events)
+  (on_backup, backup_strays) = inventory.make(backup_folder, :backup, past, events)
   found = [on_main, on_backup]
   error.check(
     not found.any(each => each.found.any((_, file) => kept.would_replace(each.folder, file.name))),
