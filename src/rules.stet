@@ -1,5 +1,5 @@
-// The rules for a dead input, as NOTES.md gives them, for claims to use. They share no test and no
-// constant with the checks, so a slip in either shows up in the proof.
+// The rules for a dead input, as README.md and NOTES.md give them, for claims to use. They share no
+// test and no constant with the checks, so a slip in either shows up in the proof.
 import ./inputs { Evidence, Fault, Proven, Signs }
 import ./sound { Sound }
 import ./spans { Side, Span, are_joined }
